@@ -1,0 +1,95 @@
+// The record of what happened. It can only grow, a whole year at a time, and it's the only source
+// of Evidence.
+import ./events { Event }
+
+pub data Entry { year: Int, event: Event }
+
+// `year` is the last one that has passed, so it's 0 before anything has happened.
+pub type Annals { pub readonly year: Size = 0, pub readonly entries: List<Entry> = [] }
+  claim is_in_order(@entries)
+
+  // Nothing is recorded of a year that hasn't come.
+  claim every entry in @entries { 1 <= entry.year <= @year }
+
+  // What has been recorded is never changed, and nothing is added to a year that has passed.
+  claim every method {
+    @year >= old @year
+      and @entries.size >= old @entries.size
+      and @entries[..old @entries.size] == old @entries
+      and every i in old @entries.size..@entries.size { @entries[i].year > old @year }
+  }
+
+spec fn is_in_order(entries: [Entry]) -> Bool {
+  every j in 0..entries.size {
+    every i in 0..j { entries[i].year <= entries[j].year }
+  }
+}
+
+pub fn Annals.new() -> Annals { Annals {} }
+
+pub fn Annals.add_year(edit self, happened: [Event]) {
+  claim @year == old @year + 1
+  claim @entries == old @entries + happened.map(event => Entry { year: @year, event })
+
+  year = @year + 1
+  @entries.append(happened.map(event => Entry { year, event }))
+  @year = year
+}
+
+// Returns the entries of the years from `first` to `last`, including both.
+pub fn Annals.during(self, first: Int, last: Int) -> [Entry] {
+  claim result == @entries.filter(entry => first <= entry.year <= last)
+
+  start = @entries.partition_point(entry => entry.year < first)
+  end = @entries.partition_point(entry => entry.year <= last)
+  @entries[start..max(start, end)]
+}
+
+// One or more recorded events, in the order that they happened.
+pub type Evidence { pub readonly entries: List<Entry> }
+  claim @entries.size > 0 and is_in_order(@entries)
+
+// Returns every wanted event of those years, or none if there wasn't one.
+pub fn Annals.find(self, first: Int, last: Int, wanted: fn(Event) -> Bool) -> Evidence? {
+  spec found = @entries.filter(entry => first <= entry.year <= last and wanted(entry.event))
+  claim if result is some(evidence) { evidence.entries == found } else { found.size == 0 }
+
+  proof filters_combine(@entries, first, last, wanted)
+  select(@during(first, last), wanted)
+}
+
+proof fn filters_combine(entries: [Entry], first: Int, last: Int, wanted: fn(Event) -> Bool) {
+  claim entries.filter(entry => first <= entry.year <= last).filter(entry => wanted(entry.event))
+    == entries.filter(entry => first <= entry.year <= last and wanted(entry.event))
+}
+
+// Returns the wanted part of this evidence, or none if there isn't any.
+pub fn Evidence.only(self, wanted: fn(Event) -> Bool) -> Evidence? {
+  spec found = @entries.filter(entry => wanted(entry.event))
+  claim if result is some(evidence) { evidence.entries == found } else { found.size == 0 }
+
+  select(@entries, wanted)
+}
+
+fn select(entries: [Entry], wanted: fn(Event) -> Bool) -> Evidence? {
+  proved require is_in_order(entries)
+
+  found = entries.filter(entry => wanted(entry.event))
+  if found.is_empty() { none } else { Evidence { entries: found } }
+}
+
+pub fn Evidence.count(self) -> Size { @entries.size }
+
+pub fn Evidence.first_year(self) -> Int {
+  claim any entry in @entries { entry.year == result }
+  claim every entry in @entries { result <= entry.year }
+
+  @entries[0].year
+}
+
+pub fn Evidence.last_year(self) -> Int {
+  claim any entry in @entries { entry.year == result }
+  claim every entry in @entries { entry.year <= result }
+
+  @entries[@entries.size - 1].year
+}

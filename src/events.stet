@@ -1,0 +1,36 @@
+// The kinds of small event that make up a history. An event is a bare fact, with no opinion in it.
+import ./atlas { Place }
+import ./names { Name }
+
+pub type Sex = woman | man
+pub type Nature = bold | steady | devout
+
+// `number` is the II of Aldric II, and is 0 until the person is first crowned. Those who were grown
+// when the record began were born before year 1.
+pub data Person { name: Name, number: u32 = 0, sex: Sex, born: i32, nature: Nature }
+
+pub type Right = founder | heir | chosen | usurper | rebel | restored
+pub type Ending = old_age | illness | slain | murdered | deposed
+pub type Cause = ambition | revenge | hunger | reconquest
+pub type Means = conquest | dowry | inheritance | revolt
+pub type Work = abbey | aqueduct | bridge | citadel | college | granary | library | observatory
+
+pub type Event =
+  | founded(realm: Place, lands: List<Place>)
+  | revolted(realm: Place, against: Place)
+  | fell(realm: Place, to: Place)
+  | bounty(realm: Place)
+  | famine(realm: Place)
+  | built(realm: Place, ruler: Person, work: Work, site: Place)
+  | married(realm: Place, ruler: Person, consort: Name, house: Place)
+  | born(realm: Place, heir: Person)
+  | crowned(realm: Place, ruler: Person, right: Right)
+  | reign_ended(realm: Place, ruler: Person, ending: Ending)
+  | exiled(realm: Place, exile: Person, host: Place)
+  | repulsed(realm: Place, exile: Person)
+  | returned(realm: Place, exile: Person)
+  | died_in_exile(realm: Place, exile: Person)
+  | war(attacker: Place, defender: Place, cause: Cause)
+  | battle(winner: Place, loser: Place, field: Place)
+  | peace(attacker: Place, defender: Place)
+  | border(province: Place, from: Place, to: Place, means: Means)
