@@ -1,0 +1,60 @@
+import ./samples { ada, bors }
+
+fn after(happened: [Event]) -> World {
+  var state = World()
+  state.pass_year(1, samples.founding())
+  state.pass_year(2, happened)
+  state
+}
+
+test "a conquest moves one province, and leaves a grudge that a marriage ends" {
+  war: List<Event> = [
+    :war(0, 1, :ambition),
+    :battle(0, 1, 3),
+    :peace(0, 1),
+    :border(3, 1, 0, :conquest),
+  ]
+  expect after(war[..2]).wars == [War { attacker: 0, defender: 1, cause: :ambition, lead: 1 }]
+
+  state = after(war)
+  expect state.owner(3) == 0 and state.lands(1).size == 19 and state.wars.is_empty()
+  expect state.realm(1).grudge == 0
+  expect after(war + [:married(0, ada, "Col", 1)]).realm(1).grudge is none
+}
+
+test "a province that revolts becomes a realm with a color of its own, and can fall again" {
+  revolt: List<Event> = [:revolted(14, 0), :border(14, 0, 14, :revolt), :crowned(14, bors, :rebel)]
+  expect Set.of(after(revolt).realms.map((_, realm) => realm.tincture)).size == 3
+
+  state = after(revolt + [:war(14, 1, :hunger), :border(14, 14, 0, :conquest), :fell(14, 0)])
+  expect state.realms.keys() == [0, 1] and state.wars.is_empty() and state.realm(0).grudge is none
+}
+
+test "what can't have happened is refused" {
+  impossible: List<Event> = [
+    :bounty(2),
+    :founded(2, []),
+    :battle(0, 1, 3),
+    :war(0, 0, :ambition),
+    :border(3, 0, 1, :conquest),
+    :fell(0, 1),
+    :crowned(0, bors, :usurper),
+    :reign_ended(0, bors, :illness),
+    :returned(0, ada),
+
+    // These can happen, but a year can't end on them.
+    :reign_ended(0, ada, :illness),
+    :border(1, 1, 0, :conquest),
+    :revolted(2, 0),
+  ]
+  expect after([impossible[each(0..12)]]) fails Impossible { year: 2 }
+}
+
+test "any events are either applied or refused" (happened: List<Event>) {
+  state = after(happened) catch e {
+    expect e == Impossible { year: 2 }
+    return
+  }
+
+  expect state.realms.keys().sum(realm => state.lands(realm).size) == atlas.province_count
+}
