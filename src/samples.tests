@@ -1,6 +1,7 @@
 // People and events that several modules' tests share.
 import ./atlas
 import ./events { Event, Person }
+import ./history { History }
 
 pub const ada = Person { name: "Ada", number: 1, sex: :woman, born: -20, nature: :steady }
 pub const bors = Person { name: "Bors", number: 1, sex: :man, born: -20, nature: :bold }
@@ -13,4 +14,10 @@ pub fn founding() -> List<Event> {
     :founded(1, atlas.all_places().filter(place => place % 2 == 1)),
     :crowned(1, bors, :founder),
   ]
+}
+
+pub fn run(seed: u32, years: Int) -> History {
+  var story = History(seed)
+  while story.year() < years { story.advance() }
+  story
 }

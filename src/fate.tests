@@ -1,0 +1,32 @@
+import ./samples
+
+test "a world opens with seven ruled realms that share the whole island" (seed: u32) {
+  state = samples.run(seed, 1).state
+  expect state.realms.size == 7
+  expect state.realms.keys().sum(realm => state.lands(realm).size) == atlas.province_count
+}
+
+test "a seed always gives the same history" {
+  expect samples.run(5, 100).record.entries == samples.run(5, 100).record.entries
+  expect samples.run(5, 100).record.entries != samples.run(6, 100).record.entries
+}
+
+test "harvests, works, marriages, births and successions all happen" {
+  happened = samples.run(1, 200).record.entries.map(entry => entry.event)
+  expect happened.any(event => event is :bounty(_)) and happened.any(event => event is :famine(_))
+  expect happened.any(event => event is :built(_, _, _, _))
+  expect happened.any(event => event is :married(_, _, _, _))
+  expect happened.any(event => event is :crowned(_, _, :heir))
+  expect happened.any(event => event is :crowned(_, _, :chosen))
+}
+
+test "rulers of one name are numbered in turn, and no child marries" (seed: u32) {
+  var crowned = Map<(Place, Text), Int>()
+  for entry in samples.run(seed, 300).record.entries {
+    if entry.event is :married(_, ruler, _, _) { expect entry.year - ruler.born >= 16 }
+    if entry.event is :crowned(realm, ruler, _) {
+      crowned.increment((realm, ruler.name))
+      expect ruler.number == crowned[(realm, ruler.name)]
+    }
+  }
+}
