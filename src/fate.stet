@@ -1,11 +1,11 @@
 // The simple rules by which things happen. They know nothing of the chronicler.
-part fate_houses
+part fate_houses, fate_wars
 
 import random { Rng }
 import ./atlas { Atlas, Place }
-import ./events { Ending, Event, Nature, Person, Right, Sex, Work }
+import ./events { Ending, Event, Means, Nature, Person, Right, Sex, Work }
 import ./names
-import ./world { World }
+import ./world { Realm, War, World }
 
 // A year in the making. It has its own copy of the world, so all that leaves it is its events.
 type Turn { island: read Atlas, year: Int, rng: Rng, state: World, happened: List<Event> = [] }
@@ -37,7 +37,11 @@ pub fn decide_year(seed: u32, year: Int, island: Atlas, state: World) -> List<Ev
     turn.marry(realm)
     turn.bear_heir(realm)
     turn.end_reign(realm)
+    turn.revolt(realm)
+    turn.declare_war(realm)
   }
+
+  for war in copy turn.state.wars { turn.wage(war) }
 
   turn.happened
 }
