@@ -1,11 +1,11 @@
 // The simple rules by which things happen. They know nothing of the chronicler.
-part fate_houses, fate_wars
+part fate_exiles, fate_houses, fate_wars
 
 import random { Rng }
 import ./atlas { Atlas, Place }
 import ./events { Ending, Event, Means, Nature, Person, Right, Sex, Work }
 import ./names
-import ./world { Realm, War, World }
+import ./world { Exile, Realm, War, World }
 
 // A year in the making. It has its own copy of the world, so all that leaves it is its events.
 type Turn { island: read Atlas, year: Int, rng: Rng, state: World, happened: List<Event> = [] }
@@ -36,12 +36,14 @@ pub fn decide_year(seed: u32, year: Int, island: Atlas, state: World) -> List<Ev
     turn.build(realm)
     turn.marry(realm)
     turn.bear_heir(realm)
-    turn.end_reign(realm)
+    turn.plot(realm)
     turn.revolt(realm)
     turn.declare_war(realm)
   }
 
   for war in copy turn.state.wars { turn.wage(war) }
+  for realm in turn.state.realms.keys() { turn.end_reign(realm) }
+  for exile in state.exiles { turn.bide_time(exile) }
 
   turn.happened
 }

@@ -25,9 +25,13 @@ test "rulers of one name are numbered in turn, and no child marries" (seed: u32)
   var crowned = Map<(Place, Text), Int>()
   for entry in samples.run(seed, 300).record.entries {
     if entry.event is :married(_, ruler, _, _) { expect entry.year - ruler.born >= 16 }
-    if entry.event is :crowned(realm, ruler, _) {
-      crowned.increment((realm, ruler.name))
-      expect ruler.number == crowned[(realm, ruler.name)]
+    if entry.event is :crowned(realm, ruler, right) {
+      if right is :restored {
+        expect 1 <= ruler.number <= crowned[(realm, ruler.name)]
+      } else {
+        crowned.increment((realm, ruler.name))
+        expect ruler.number == crowned[(realm, ruler.name)]
+      }
     }
   }
 }
@@ -54,4 +58,17 @@ test "the map is what the recorded border changes add up to" (seed: u32) {
 
     expect holder == story.state.owner(province)
   }
+}
+
+test "some exiles return, some are beaten off and some die abroad" {
+  happened = samples.run(1, 1000).record.entries.map(entry => entry.event)
+  expect happened.any(event => event is :crowned(_, _, :restored))
+  expect happened.any(event => event is :repulsed(_, _))
+  expect happened.any(event => event is :died_in_exile(_, _))
+}
+
+test "land passes by each of the four means" {
+  means = each(Means.all)
+  expect samples.run(1, 1000).record.entries
+    .any(entry => entry.event is :border(_, _, _, how) and how == means)
 }

@@ -37,6 +37,11 @@ fn Turn.marry(edit self, realm: Place) {
 
   consort = names.person(edit @rng, if ruler.sex is :woman { :man } else { :woman }, house)
   @record(:married(realm, ruler, consort, house))
+
+  is_dowry_due = @state.lands(house).size > @state.lands(realm).size + 2 and @chance(200)
+  if is_dowry_due and @frontier(house, realm).first_where(land => land != house) is some(dowry) {
+    @record(:border(dowry, house, realm, :dowry))
+  }
 }
 
 fn Turn.bear_heir(edit self, realm: Place) {
@@ -46,10 +51,22 @@ fn Turn.bear_heir(edit self, realm: Place) {
   }
 }
 
+fn Turn.is_dying(edit self, person: Person) -> Bool {
+  @chance(8 + 7 * max(@age_of(person) - 55, 0))
+}
+
+// A small realm with no heir may pass to the house that its ruler married into.
 fn Turn.end_reign(edit self, realm: Place) {
-  age = @age_of(@state.ruler(realm))
-  if @chance(8 + 7 * max(age - 55, 0)) {
-    @succeed(realm, if age >= 62 { :old_age } else { :illness })
+  ruler = @state.ruler(realm)
+  if not @is_dying(ruler) { return }
+
+  ending: Ending = if @age_of(ruler) >= 62 { :old_age } else { :illness }
+  is_dying_out = @state.realm(realm).heir is none and @state.lands(realm).size <= 5
+  if is_dying_out and @state.realm(realm).ally is some(house) and @chance(600) {
+    @record(:reign_ended(realm, ruler, ending))
+    @absorb(house, realm, :inheritance)
+  } else {
+    @succeed(realm, ending)
   }
 }
 

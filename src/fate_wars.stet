@@ -65,18 +65,14 @@ fn Turn.sides_facing(self, province: Place, realm: Place) -> Int {
 // whole realm.
 fn Turn.take_spoils(edit self, victor: Place, vanquished: Place, lead: Int) {
   if @state.lands(vanquished).size <= lead and @neighbors(vanquished).has(victor) {
-    return @conquer(victor, vanquished)
+    @depose(vanquished, conqueror: victor)
+    return @absorb(victor, vanquished, :conquest)
   }
 
   for _ in 0..lead {
     prize = @frontier(vanquished, victor).first_where(land => land != vanquished) else return
     @record(:border(prize, vanquished, victor, :conquest))
   }
-}
-
-fn Turn.conquer(edit self, victor: Place, vanquished: Place) {
-  @record(:reign_ended(vanquished, @state.ruler(vanquished), :deposed))
-  @absorb(victor, vanquished, :conquest)
 }
 
 fn Turn.absorb(edit self, successor: Place, realm: Place, means: Means) {

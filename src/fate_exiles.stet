@@ -1,0 +1,50 @@
+// Usurpers, and the exiles that they make.
+part of fate
+
+// Plotters like a child on the throne, and a hungry people.
+fn Turn.plot(edit self, realm: Place) {
+  ruler = @state.ruler(realm)
+  weakness = (if @age_of(ruler) < adulthood { 30 } else { 0 })
+    + (if @state.realm(realm).grain < -1 { 10 } else { 0 })
+  if not @chance(2 + weakness) { return }
+
+  if @chance(650) { @depose(realm) } else { @record(:reign_ended(realm, ruler, :murdered)) }
+  @crown(realm, @grown_person(realm), :usurper)
+}
+
+// A deposed ruler flees to their consort's house if they can, and never to the realm that beat
+// them.
+fn Turn.depose(edit self, realm: Place, conqueror: Place? = none) {
+  ruler = @state.ruler(realm)
+  refuges = @state.realms.keys().filter(other => other != realm and some(other) != conqueror)
+  host =
+    refuges.first_where(other => some(other) == @state.realm(realm).ally) else @rng.choice(refuges)
+  @record(:reign_ended(realm, ruler, :deposed))
+  if host is some(refuge) { @record(:exiled(realm, ruler, refuge)) }
+}
+
+// An exile needs this many years to gather friends.
+const years_to_prepare = 4
+
+fn Turn.bide_time(edit self, exile: Exile) {
+  if @is_dying(exile.person) { return @record(:died_in_exile(exile.realm, exile.person)) }
+
+  is_ready = @year - exile.since >= years_to_prepare and @age_of(exile.person) >= adulthood
+  if not is_ready or not @chance(if exile.person.nature is :bold { 70 } else { 35 }) { return }
+
+  is_welcome = @chance(if @state.realm(@state.owner(exile.realm)).grain < 0 { 650 } else { 400 })
+  if is_welcome { @restore(exile) } else { @record(:repulsed(exile.realm, exile.person)) }
+}
+
+// The exile takes back the throne, or raises the realm again if it has fallen.
+fn Turn.restore(edit self, exile: Exile) {
+  realm = exile.realm
+  @record(:returned(realm, exile.person))
+  if @state.realms.has(realm) {
+    @record(:reign_ended(realm, @state.ruler(realm), :deposed))
+  } else {
+    @secede(realm, @state.owner(realm))
+  }
+
+  @crown(realm, exile.person, :restored)
+}
