@@ -11,7 +11,7 @@ pub data Person { name: Name, number: u32 = 0, sex: Sex, born: i32, nature: Natu
 
 pub type Right = founder | heir | chosen | usurper | rebel | restored
 pub type Ending = old_age | illness | slain | murdered | deposed
-pub type Cause = ambition | revenge | hunger | reconquest
+pub type Cause = ambition | revenge | hunger
 pub type Means = conquest | dowry | inheritance | revolt
 pub type Work = abbey | aqueduct | bridge | citadel | college | granary | library | observatory
 

@@ -1,0 +1,38 @@
+import ./fate
+import ./samples { ada, bors }
+
+// Realm 0 is written as A, realm 1 as B, and province 2 as C.
+fn told(event: Event) -> Text {
+  island = fate.invent_island(1)
+  describe(Entry { year: 10, event }, island)
+    .replace(island.name(0), "A")
+    .replace(island.name(1), "B")
+    .replace(island.name(2), "C")
+}
+
+test told {
+  :founded(0, [0, 2])            => "A was founded, with two provinces."
+  :revolted(0, 1)                => "A broke away from B."
+  :fell(0, 1)                    => "The realm of A was swallowed by B."
+  :bounty(0)                     => "A had a rich harvest."
+  :famine(0)                     => "The harvest failed in A."
+  :built(0, ada, :abbey, 2)      => "Queen Ada I of A built the abbey at C."
+  :married(0, ada, "Col", 1)     => "Queen Ada I of A married Col of B."
+  :born(0, ada)                  => "Ada was born heir to A."
+  :crowned(1, bors, :usurper)    => "King Bors I seized the crown of B, aged 30."
+  :reign_ended(1, bors, :slain)  => "King Bors I of B fell in battle, aged 30."
+  :exiled(0, ada, 1)             => "Ada I fled from A to the court of B."
+  :repulsed(0, ada)              => "Ada I tried to retake A and was driven off."
+  :returned(0, ada)              => "Ada I came home to A."
+  :died_in_exile(0, ada)         => "Ada I of A died in exile, aged 30."
+  :war(0, 1, :hunger)            => "A made war on B for bread."
+  :battle(0, 1, 2)               => "A defeated B at C."
+  :peace(0, 1)                   => "A and B made peace."
+  :border(2, 0, 1, :conquest)    => "B took C from A."
+  :border(0, 0, 1, :conquest)    => "B took the seat of A."
+  :border(2, 0, 1, :dowry)       => "A gave C to B as a dowry."
+  :border(2, 0, 1, :inheritance) => "B inherited C from A."
+  :border(0, 0, 1, :inheritance) => "B inherited the seat of A."
+  :border(2, 0, 1, :revolt)      => "C left A to join B."
+  :border(1, 0, 1, :revolt)      => "A lost the province of B."
+}
