@@ -1,12 +1,13 @@
 // chronicler [WORLD]
 //
-// Shows a map of invented realms on the terminal until the user quits.
+// Runs a map of invented realms on the terminal until the user quits.
 import cli
 import io
 import screen_io { ScreenIo }
 import terminal
 import extra/term_ui as ui
 import ./app { App }
+import ./history { History }
 import ./view
 
 // Runs a map of invented realms, and writes their history.
@@ -20,9 +21,9 @@ Options is cli.Cli { world as "WORLD" }
 const time_to_stop = 5s
 
 // Takes over the terminal, runs the view until it ends, and then puts the terminal back.
-fn run_on_screen(app: App) -> ui.Ending {
+fn run_on_screen(edit app: App) -> ui.Ending {
   (ending, received) = terminal.full_screen(time_to_stop, screen => with ScreenIo = screen.io() {
-    ui.run_without_undo((edit provider) => with ui.View = edit provider { view.show(app) })
+    ui.run_without_undo((edit provider) => with ui.View = edit provider { view.show(edit app) })
   })
 
   // If a signal stopped the program, it exits by that signal once main has returned.
@@ -32,8 +33,8 @@ fn run_on_screen(app: App) -> ui.Ending {
 
 fn main() -> u8 {
   options = cli.read<Options>("chronicler") catch e { return cli.report(e) }
-  app = App(options.world else u32(1 + Random.below(999_999)))
-  ending = run_on_screen(app) catch e {
+  var app = App(History(options.world else u32(1 + Random.below(999_999))))
+  ending = run_on_screen(edit app) catch e {
     return io.report(1, "chronicler: can't use the terminal: {e}")
   }
 

@@ -1,9 +1,48 @@
 // Draws the island at any size. Each character holds two square pixels, one above the other.
-import extra/tui { Color, Frame, Style }
-import ./atlas { Atlas, Cell, Place }
+import extra/tui { Color, Frame, Run, Style }
+import ./atlas { Cell, Place }
+import ./history { History }
+import ./world
 
 const sea: Color = :rgb(16, 32, 52)
 const wave = Style { color: :rgb(44, 74, 108), background: sea }
+
+// Each realm has a hatching as well as a color, so the map can be read without color.
+data Tincture { red: Int, green: Int, blue: Int, hatching: Char }
+
+const tinctures: [Tincture; world.tincture_count] = [
+  Tincture { red: 205, green: 92, blue: 82, hatching: '/' },
+  Tincture { red: 92, green: 146, blue: 210, hatching: '.' },
+  Tincture { red: 222, green: 188, blue: 88, hatching: ':' },
+  Tincture { red: 104, green: 170, blue: 98, hatching: '"' },
+  Tincture { red: 166, green: 120, blue: 200, hatching: '-' },
+  Tincture { red: 228, green: 142, blue: 70, hatching: '\\' },
+  Tincture { red: 78, green: 182, blue: 172, hatching: ',' },
+  Tincture { red: 226, green: 146, blue: 176, hatching: '\'' },
+  Tincture { red: 178, green: 200, blue: 96, hatching: '^' },
+  Tincture { red: 168, green: 126, blue: 92, hatching: '=' },
+  Tincture { red: 158, green: 204, blue: 230, hatching: '`' },
+  Tincture { red: 214, green: 204, blue: 178, hatching: ';' },
+  Tincture { red: 142, green: 150, blue: 160, hatching: '|' },
+  Tincture { red: 188, green: 88, blue: 140, hatching: '_' },
+]
+
+fn Tincture.shade(self, percent: Int) -> Color {
+  :rgb(u8(@red * percent / 100), u8(@green * percent / 100), u8(@blue * percent / 100))
+}
+
+fn tincture_of(story: History, realm: Place) -> Tincture {
+  tinctures[story.state.realm(realm).tincture]
+}
+
+// Returns a sample of a realm's land, for a legend.
+pub fn swatch(story: History, realm: Place) -> Run {
+  tincture = tincture_of(story, realm)
+  Run {
+    text: "{tincture.hatching}{tincture.hatching}",
+    style: Style { color: tincture.shade(80), background: tincture.shade(94) },
+  }
+}
 
 // Where the atlas's grid lies in a frame, in pixels.
 data Projection { left: Int, top: Int, width: Int, height: Int }
@@ -23,25 +62,110 @@ fn Projection.cell_at(self, column: Int, pixel_row: Int) -> Cell? {
   Cell(grid_row * atlas.width + (2 * x + 1) * atlas.width / (2 * @width))
 }
 
-pub fn draw(edit frame: Frame, island: Atlas) {
+// Returns the column and the row of the character that shows a cell.
+fn Projection.locate(self, cell: Cell) -> (Int, Int) {
+  column = @left + cell % atlas.width * @width / atlas.width
+  (column, (@top + cell / atlas.width * @height / atlas.height) / 2)
+}
+
+// Rows that the map needs to fill this many columns.
+pub fn rows_for(columns: Size) -> Size { columns * atlas.height / atlas.width / 2 }
+
+pub fn draw(edit frame: Frame, story: History) {
   projection = Projection(frame)
   for row in 0..frame.rows {
     for column in 0..frame.columns {
-      upper = province_at(island, projection, column, 2 * row)
-      lower = province_at(island, projection, column, 2 * row + 1)
-      if upper is none and lower is none {
-        frame.put(column, row, if (column + row * row * 5) % 13 == 0 { "~" } else { " " }, wave)
+      upper = province_at(story, projection, column, 2 * row)
+      lower = province_at(story, projection, column, 2 * row + 1)
+      (glyph, style) = if upper is none and lower is none {
+        (if (column + row * row * 5) % 13 == 0 { '~' } else { ' ' }, wave)
       } else {
-        frame.put(column, row, "▀", Style { color: color_of(upper), background: color_of(lower) })
+        land(story, upper, lower)
       }
+
+      frame.put(column, row, "{glyph}", style)
     }
+  }
+
+  put_labels(edit frame, story, projection)
+}
+
+fn province_at(story: History, projection: Projection, column: Int, pixel_row: Int) -> Place? {
+  story.island.province_at(try projection.cell_at(column, pixel_row))
+}
+
+fn land(story: History, upper: Place?, lower: Place?) -> (Char, Style) {
+  (above, below) = (color_of(story, upper), color_of(story, lower))
+  top = upper else return ('▄', Style { color: below, background: above })
+  realm = story.state.owner(top)
+  if lower.map(bottom => story.state.owner(bottom)) != some(realm) {
+    return ('▀', Style { color: above, background: below })
+  }
+
+  tincture = tincture_of(story, realm)
+  (tincture.hatching, Style { color: tincture.shade(brightness(top) - 10), background: above })
+}
+
+// The provinces of a realm differ a little, so that they can be told apart.
+fn brightness(province: Place) -> Int { 100 - 4 * (province % 5) }
+
+fn color_of(story: History, province: Place?) -> Color {
+  place = province else return sea
+  tincture_of(story, story.state.owner(place)).shade(brightness(place))
+}
+
+// A map has to be this wide to name the provinces as well as the realms.
+const detailed_width = 72
+
+const ink: Color = :rgb(20, 16, 12)
+
+// The largest realms are named first, and a name that would cover another is left out.
+fn put_labels(edit frame: Frame, story: History, projection: Projection) {
+  var taken = List<Label>()
+  realms = story.state.realms_by_size()
+  for realm in realms {
+    put_label(
+      edit frame,
+      edit taken,
+      story,
+      projection,
+      realm,
+      story.island.name(realm).upper_ascii(),
+    )
+  }
+
+  if projection.width < detailed_width { return }
+  for place in atlas.all_places() {
+    if realms.has(place) { continue }
+    put_label(edit frame, edit taken, story, projection, place, story.island.name(place))
   }
 }
 
-fn province_at(island: Atlas, projection: Projection, column: Int, pixel_row: Int) -> Place? {
-  island.province_at(try projection.cell_at(column, pixel_row))
-}
+data Label { row: Int, start: Int, end: Int }
 
-fn color_of(province: Place?) -> Color {
-  if province is some(place) { :rgb(90, u8(110 + 3 * place), 70) } else { sea }
+fn put_label(
+  edit frame: Frame,
+  edit taken: List<Label>,
+  story: History,
+  projection: Projection,
+  place: Place,
+  text: Str,
+) {
+  (column, town_row) = projection.locate(story.island.town(place))
+  start = max(min(column - text.size / 2, frame.columns - text.size), 0)
+  for row in [town_row, town_row + 1, town_row - 1] {
+    label = Label { row, start, end: start + text.size }
+    if taken.any(other => other.row == row and other.start <= label.end and start <= other.end) {
+      continue
+    }
+
+    is_seat = story.state.owner(place) == place
+    frame.put(start, row, text, Style {
+      color: ink,
+      background: color_of(story, place),
+      bold: is_seat,
+    })
+
+    return taken.push(label)
+  }
 }

@@ -13,17 +13,19 @@ const place_starts: List<Text> = [
 ]
 
 const place_endings: List<Text> = [
-  "mere", "mark", "wick", "holt", "dale", "moor", "ia", "and", "eth", "ay", "oria", "gard", "fell",
-  "ith", "esse", "mont", "haven", "wold", "une", "ary",
+  "mere", "mark", "wick", "holt", "dale", "moor", "ia", "and", "eth", "ay", "ovia", "gard", "fell",
+  "ost", "esse", "crag", "haven", "wold", "une", "by", "stead", "march", "ford", "heim", "shaw",
+  "combe", "ica", "anth", "ux", "ion", "ada", "minster", "bourne", "ney", "ecca", "ent", "umber",
+  "isle", "ach", "ene", "low", "tor",
 ]
 
-const women: List<Text> = [
+const women: List<Name> = [
   "Adela", "Brenna", "Cerys", "Dagna", "Edith", "Freya", "Gisla", "Hilde", "Isolde", "Jessamy",
   "Katla", "Linnet", "Maud", "Nessa", "Orla", "Petra", "Rowena", "Sigrid", "Thyra", "Una", "Vesna",
   "Wynne", "Ysolt", "Zora", "Averil", "Elspeth", "Imogen", "Morwen", "Sabeth", "Tamsin", "Odile",
 ]
 
-const men: List<Text> = [
+const men: List<Name> = [
   "Aldric", "Bertram", "Corvin", "Dunstan", "Edmar", "Fulk", "Godric", "Hamon", "Ivo", "Jocelin",
   "Kenric", "Leof", "Merric", "Niall", "Osric", "Piers", "Ranulf", "Soren", "Tancred", "Ulric",
   "Valdis", "Wystan", "Yorath", "Anselm", "Baldwin", "Emeric", "Garrick", "Lothar", "Odo", "Rurik",
@@ -33,16 +35,16 @@ const men: List<Text> = [
 // Each house has a few favorite names, which come round again over the generations.
 pub fn person(edit rng: Rng, sex: Sex, house: Size) -> Name {
   choices = if sex is :woman { women[..] } else { men[..] }
-  Name(choices[(house * 5 + rng.below(9)) % choices.size])
+  choices[(house * 5 + rng.below(9)) % choices.size]
 }
 
-// No two of the names begin alike, so that they're easy to tell apart.
+// No two of the names begin or end alike, so that they're easy to tell apart.
 pub fn places(edit rng: Rng, count: Size) -> List<Name> {
-  require count <= place_starts.size
+  require count <= min(place_starts.size, place_endings.size)
 
-  rng.sample(place_starts, count).map(start => Name("{start}{pick(edit rng, place_endings)}"))
-}
+  starts = rng.sample(place_starts, count)
+  endings = rng.sample(place_endings, count)
 
-fn pick(edit rng: Rng, words: [Text]) -> Text {
-  rng.choice(words) else panic("no list of words is empty")
+  // allow(slow-guard): a name is only a few letters long.
+  List.filled_by(count, at => Name("{starts[at]}{endings[at]}"))
 }

@@ -1,8 +1,70 @@
 // A Session runs the view with no terminal.
+import ./samples
 
-test "the screen shows the world's number, its island and the keys" {
-  var session = ui.Session.new((80, 24))
-  state = App(7)
-  screen = session.render((edit provider) => with ui.View = edit provider { show(state) }).text()
-  expect screen.contains("World 7") and screen.contains("▀▀▀") and screen.contains("quit")
+type Screen { state: App, session: ui.Session }
+
+fn Screen.new(years: Int = 1, size: (Int, Int) = (100, 30)) -> Screen {
+  var screen = Screen { state: App(samples.run(7, years)), session: ui.Session.new(size) }
+  _ = screen.text()
+  screen
+}
+
+fn Screen.frame(edit self) -> tui.Frame {
+  @session.render((edit provider) => with ui.View = edit provider { show(edit @state) })
+}
+
+fn Screen.text(edit self) -> Text { @frame().text() }
+
+fn Screen.press(edit self, typed: Str) -> ignorable Text {
+  @session.send_keys(typed)
+  @text()
+}
+
+fn Screen.wait(edit self, time: Duration) {
+  for _ in 0..time.ms() / 50 {
+    @session.advance(50ms)
+    _ = @frame()
+  }
+}
+
+test "the map and its legend name every realm" {
+  var screen = Screen()
+  shown = screen.text()
+  expect shown.contains("Year 1 ") and shown.contains("World 7")
+  for realm in screen.state.story.state.realms.keys() {
+    name = screen.state.story.island.name(realm)
+    expect shown.contains(name) and shown.contains(name.upper_ascii())
+  }
+}
+
+test "the years run by themselves, until they're paused" {
+  var screen = Screen()
+  screen.wait(3s)
+  expect screen.text().contains("Year 4 ")
+
+  expect screen.press(" ").contains("paused")
+  screen.wait(3s)
+  expect screen.press("n").contains("Year 5 ")
+
+  expect screen.press("++++++ ").contains("50 years a second")
+  screen.wait(1s)
+  expect screen.text().contains("Year 55 ")
+}
+
+test "the large map names provinces too" {
+  var screen = Screen(size: (120, 44))
+  shown = screen.press("m")
+  expect atlas.all_places().count(place => shown.contains(screen.state.story.island.name(place)))
+    > 25
+}
+
+test "any keys can be pressed on a screen of any size" (columns: u8, rows: u8, choices: List<u8>) {
+  var screen = Screen(years: 60, size: (columns, rows / 4))
+  for choice in choices.first_items(30) {
+    listening = screen.session.active_events()
+    if listening.is_empty() { break }
+    screen.session.send_event(listening[choice % listening.size])
+    screen.session.advance(100ms)
+    expect screen.frame().columns >= columns
+  }
 }

@@ -39,6 +39,8 @@ pub fn clause(entry: Entry, island: Atlas) -> Text {
       "{regnal_name(exile)} of {island.name(realm)} died in exile, {aged(exile, entry.year)}"
     :war(attacker, defender, cause) =>
       "{island.name(attacker)} made war on {island.name(defender)} {motive(cause)}"
+    :battle(winner, loser, field) if field == loser =>
+      "{island.name(winner)} defeated {island.name(loser)} at its own gates"
     :battle(winner, loser, field) =>
       "{island.name(winner)} defeated {island.name(loser)} at {island.name(field)}"
     :peace(a, b) => "{island.name(a)} and {island.name(b)} made peace"

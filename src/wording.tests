@@ -27,6 +27,7 @@ test told {
   :died_in_exile(0, ada)         => "Ada I of A died in exile, aged 30."
   :war(0, 1, :hunger)            => "A made war on B for bread."
   :battle(0, 1, 2)               => "A defeated B at C."
+  :battle(0, 1, 1)               => "A defeated B at its own gates."
   :peace(0, 1)                   => "A and B made peace."
   :border(2, 0, 1, :conquest)    => "B took C from A."
   :border(0, 0, 1, :conquest)    => "B took the seat of A."

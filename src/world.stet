@@ -43,6 +43,10 @@ pub fn World.lands(self, realm: Place) -> List<Place> {
   atlas.all_places().filter(province => @owner(province) == realm)
 }
 
+pub fn World.realms_by_size(self) -> List<Place> {
+  @realms.keys().sorted_by(realm => -@lands(realm).size)
+}
+
 pub fn World.realm(self, realm: Place) -> read Realm {
   @realms.get(realm) else panic("only a standing realm is looked up")
 }
