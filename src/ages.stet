@@ -1,0 +1,70 @@
+// The division of time into ages. Whatever the chronicler makes of the years, it can only lengthen
+// the present age or split it in two, so the ages always cover them.
+import ./sentences { Title, Titles }
+
+pub type Temper = founding | golden | calm | hunger | war | upheaval
+
+// An age includes its first year and its last.
+pub data Age { first: Int, last: Int, temper: Temper, headings: Titles }
+
+pub type Ages { pub readonly all: List<Age> }
+  claim @all.size > 0 and @all[0].first == 1
+  claim every age in @all { age.first <= age.last }
+  claim every i in 1..@all.size { @all[i].first == @all[i - 1].last + 1 }
+
+// The first age starts with just year 1.
+pub fn Ages.new(take heading: Title) -> Ages {
+  claim result.last_year() == 1
+
+  Ages { all: [Age { first: 1, last: 1, temper: :founding, headings: Titles(heading) }] }
+}
+
+pub fn Ages.present(self) -> read Age { @all[@all.size - 1] }
+
+pub fn Ages.last_year(self) -> Int { @present().last }
+
+pub fn Ages.add_year(edit self) {
+  claim @last_year() == old @last_year() + 1
+
+  @all[@all.size - 1].last += 1
+}
+
+// An age is only recognized some years after it began, so it takes those from the age before it.
+pub fn Ages.begin(edit self, first: Int, temper: Temper, take heading: Title) {
+  require @present().first < first <= @last_year()
+
+  claim @last_year() == old @last_year() and @present().first == first
+
+  age = Age { first, last: @last_year(), temper, headings: Titles(heading) }
+  @all[@all.size - 1].last = first - 1
+  @all.push(age)
+}
+
+pub fn Ages.revise(edit self, at: Size, heading: Title) {
+  require at < @all.size
+
+  claim @all.size == old @all.size
+  claim every i in 0..@all.size {
+    @all[i].first == (old @all)[i].first and @all[i].last == (old @all)[i].last
+  }
+
+  @all[at].headings.revise(heading)
+}
+
+// No year is left out or told twice, and no age reaches into the future.
+pub proof fn each_year_has_one_age(ages: Ages, year: Int) {
+  claim ages.all.count(age => age.first <= year <= age.last)
+    == if 1 <= year <= ages.last_year() { 1 } else { 0 }
+
+  count_up_to(ages, ages.all.size, year)
+}
+
+proof fn count_up_to(ages: Ages, size: Int, year: Int) {
+  require 1 <= size <= ages.all.size
+
+  claim ages.all[size - 1].last >= 1
+  claim ages.all[..size].count(age => age.first <= year <= age.last)
+    == if 1 <= year <= ages.all[size - 1].last { 1 } else { 0 }
+
+  if size > 1 { count_up_to(ages, size - 1, year) }
+}
