@@ -34,3 +34,16 @@ pub type Event =
   | battle(winner: Place, loser: Place, field: Place)
   | peace(attacker: Place, defender: Place)
   | border(province: Place, from: Place, to: Place, means: Means)
+
+// Returns the realm that acted, won or gained, or else the one that the event befell.
+pub fn Event.subject(self) -> Place {
+  match self {
+    :founded(realm, _) | :revolted(realm, _) | :fell(realm, _) => realm
+    :bounty(realm) | :famine(realm) | :built(realm, _, _, _) => realm
+    :married(realm, _, _, _) | :born(realm, _) => realm
+    :crowned(realm, _, _) | :reign_ended(realm, _, _) => realm
+    :exiled(realm, _, _) | :repulsed(realm, _) | :returned(realm, _) => realm
+    :died_in_exile(realm, _) => realm
+    :war(realm, _, _) | :battle(realm, _, _) | :peace(realm, _) | :border(_, _, realm, _) => realm
+  }
+}

@@ -1,7 +1,8 @@
 // One world from its first year to its latest: the island, the annals and all that follows from
 // them.
-import ./annals { Annals }
+import ./annals { Annals, Entry }
 import ./atlas { Atlas }
+import ./chronicle { Chronicle }
 import ./events { Event }
 import ./fate
 import ./world { World }
@@ -9,15 +10,27 @@ import ./world { World }
 pub type History {
   pub readonly seed: u32,
   pub readonly island: Atlas,
-  pub readonly record: Annals = Annals(),
-  pub readonly state: World = World(),
+  pub readonly record: Annals,
+  pub readonly state: World,
+  pub readonly book: Chronicle,
 }
+  // The ages reach exactly to the last year that has passed.
+  claim @book.year() == @record.year
 
 // A new history is in year 1, with its realms just founded.
 pub fn History.new(seed: u32) -> History {
-  var history = History { seed, island: fate.invent_island(seed) }
-  history.advance()
-  history
+  island = fate.invent_island(seed)
+  begin(seed, island, fate.decide_year(seed, 1, island, World())) catch _ {
+    panic("the rules found a whole world")
+  }
+}
+
+// Fails if the events don't share out the island among ruled realms.
+pub fn begin(seed: u32, island: Atlas, founding: [Event]) -> History {
+  var state = World(), record = Annals()
+  state.pass_year(1, founding)
+  record.add_year(founding)
+  History { seed, island, book: Chronicle(record, island), record, state }
 }
 
 pub fn History.year(self) -> Size { @record.year }
@@ -27,7 +40,16 @@ pub fn History.advance(edit self) {
   @add_year(happened) catch _ { panic("the rules leave the world whole each year") }
 }
 
-fn History.add_year(edit self, happened: [Event]) {
+// Fails if the events can't have happened, and the history is then only fit to be thrown away.
+pub fn History.add_year(edit self, happened: [Event]) {
+  // Whatever the chronicler makes of the year, the annals get its events and no other change.
+  claim if succeeds {
+    @record.year == old @record.year + 1
+      and @record.entries
+        == old @record.entries + happened.map(event => Entry { year: @record.year, event })
+  }
+
   @state.pass_year(@year() + 1, happened)
   @record.add_year(happened)
+  @book.read_year(@record, @island)
 }

@@ -1,5 +1,8 @@
 // People and events that several modules' tests share.
+import ./annals { Annals }
 import ./atlas
+import ./chronicle { Chronicle }
+import ./fate
 import ./events { Event, Person }
 import ./history { History }
 
@@ -20,4 +23,27 @@ pub fn run(seed: u32, years: Int) -> History {
   var story = History(seed)
   while story.year() < years { story.advance() }
   story
+}
+
+// A chronicler who is fed events directly, which needn't obey the rules of the world.
+pub data Scribe { island: atlas.Atlas, record: Annals, book: Chronicle }
+
+pub fn Scribe.new() -> Scribe {
+  island = fate.invent_island(1)
+  var record = Annals()
+  record.add_year(founding())
+  Scribe { island, book: Chronicle(record, island), record }
+}
+
+// The same events happen in each of the years.
+pub fn Scribe.live(edit self, years: Int, happened: [Event]) {
+  for _ in 0..years {
+    @record.add_year(happened)
+    @book.read_year(@record, @island)
+  }
+}
+
+// Writes realm 0 as A, realm 1 as B and province 2 as C.
+pub fn Scribe.plain(self, text: Str) -> Text {
+  text.replace(@island.name(0), "A").replace(@island.name(1), "B").replace(@island.name(2), "C")
 }

@@ -1,5 +1,7 @@
 // What the chronicler writes. There's no way to write anything without evidence.
 import ./annals { Evidence }
+import ./atlas { Place }
+import ./events { Event }
 
 pub data Sentence { text: Text, evidence: Evidence }
 
@@ -26,4 +28,14 @@ pub fn Titles.revise(edit self, title: Title) {
     == if title.name.text == (old self).latest().name.text { old @all } else { old @all + [title] }
 
   if title.name.text != @latest().name.text { @all.push(title) }
+}
+
+// Returns the place that the most events name, or the earliest of several that tie.
+pub fn commonest(evidence: Evidence, place_in: fn(Event) -> Place?) -> Place? {
+  var counts = Map<Place, Int>()
+  for entry in evidence.entries {
+    if place_in(entry.event) is some(place) { counts.increment(place) }
+  }
+
+  counts.keys().max_by(place => counts[place])
 }

@@ -1,0 +1,37 @@
+// What the chronicler has made of the annals so far. It reads them once a year, and is shown
+// nothing else but the names on the map.
+import ./ages { Ages }
+import ./annals { Annals }
+import ./atlas { Atlas }
+import ./sentences { Title }
+import ./tempers
+
+pub type Chronicle { pub readonly eras: Ages }
+
+// The annals have just their first year, in which the realms were founded.
+pub fn Chronicle.new(record: Annals, island: Atlas) -> Chronicle {
+  claim result.year() == 1
+
+  foundings = record.find(1, 1, event => tempers.is_hallmark(:founding, event))
+    else panic("a world begins with its realms")
+  name = tempers.first_heading(:founding, foundings, island)
+  Chronicle { eras: Ages(Title { year: 1, name }) }
+}
+
+// The last year that it has read.
+pub fn Chronicle.year(self) -> Int { @eras.last_year() }
+
+pub fn Chronicle.read_year(edit self, record: Annals, island: Atlas) {
+  require record.year == @year() + 1
+
+  claim @year() == record.year
+
+  @eras.add_year()
+  dawn = tempers.new_age(@eras.present(), record, island) else return
+  ended = @eras.all.size - 1
+  first = dawn.heading.evidence.first_year()
+  @eras.begin(first, dawn.temper, Title { year: record.year, name: dawn.heading })
+  if tempers.hindsight(@eras.all[ended], @eras.present(), record, island) is some(name) {
+    @eras.revise(ended, Title { year: record.year, name })
+  }
+}

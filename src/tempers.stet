@@ -1,0 +1,160 @@
+// How the chronicler tells that one age has given way to another, and what it calls them.
+import ./ages { Age, Temper }
+import ./annals { Annals, Evidence }
+import ./atlas { Atlas, Place }
+import ./english
+import ./events { Event }
+import ./sentences { Sentence, commonest }
+
+// The times are judged by this many of the latest years.
+const window = 10
+
+// A golden age that ends sooner than this was only supposed to be one.
+pub const lasting = 25
+
+// Says whether an event is of the kind that such an age is known for.
+pub fn is_hallmark(temper: Temper, event: Event) -> Bool {
+  match temper {
+    :founding => event is :founded(_, _)
+    :golden => event is :bounty(_)
+    :calm => event is :married(_, _, _, _) | :built(_, _, _, _) | :born(_, _)
+    :hunger => event is :famine(_)
+    :war => event is :battle(_, _, _)
+    :upheaval => event is :revolted(_, _) | :fell(_, _) | :crowned(_, _, :usurper | :restored)
+  }
+}
+
+// The counts of events in the window.
+data Times { bounties: Int, famines: Int, battles: Int, upsets: Int }
+
+fn Times.new(record: Annals) -> Times {
+  recent = record.during(record.year - window + 1, record.year)
+  Times {
+    bounties: recent.count(entry => is_hallmark(:golden, entry.event)),
+    famines: recent.count(entry => is_hallmark(:hunger, entry.event)),
+    battles: recent.count(entry => is_hallmark(:war, entry.event)),
+    upsets: recent.count(entry => is_hallmark(:upheaval, entry.event)),
+  }
+}
+
+fn Times.suggest(self) -> Temper? {
+  if @upsets >= 5 { return :upheaval }
+  if @battles >= 11 { return :war }
+  if @famines >= 15 { return :hunger }
+  if @bounties >= 12 and @famines <= 5 and @battles <= 4 { return :golden }
+  if @famines <= 7 and @battles <= 3 and @upsets <= 1 { :calm } else { none }
+}
+
+// It takes less to keep an age going than to begin one.
+fn Times.sustain(self, temper: Temper) -> Bool {
+  match temper {
+    :founding | :calm => false
+    :golden => @bounties >= 8 and @battles <= 7
+    :hunger => @famines >= 9
+    :war => @battles >= 6
+    :upheaval => @upsets >= 2
+  }
+}
+
+// A new age, which began with the first event of its heading's evidence.
+pub data Dawn { temper: Temper, heading: Sentence }
+
+// The window never reaches back to the year that the present age was named, so that age keeps all
+// the events that it was named for. Nor does it reach into the first ten years, which are the
+// founders'.
+pub fn new_age(present: Age, record: Annals, island: Atlas) -> Dawn? {
+  if record.year - window < max(present.headings.all[0].year, window) { return none }
+
+  times = Times(record)
+  temper = try times.suggest()
+  if temper == present.temper or times.sustain(present.temper) { return none }
+
+  evidence =
+    try record.find(record.year - window + 1, record.year, event => is_hallmark(temper, event))
+  Dawn { temper, heading: first_heading(temper, evidence, island) }
+}
+
+// The evidence is all of the temper's hallmarks.
+pub fn first_heading(temper: Temper, evidence: Evidence, island: Atlas) -> Sentence {
+  realm = island.name(foremost(evidence))
+  text = match temper {
+    :founding => "The Age of Founding"
+    :golden => "The Golden Age of {realm}"
+    :calm => "The Quiet Days of {realm}"
+    :hunger => "The Lean Years of {realm}"
+    :war => "The Wars of {realm}"
+    :upheaval => "The Troubles of {realm}"
+  }
+
+  Sentence { text, evidence }
+}
+
+// Returns the realm that the most of these events befell, or that won the most.
+pub fn foremost(evidence: Evidence) -> Place {
+  commonest(evidence, event => event.subject()) else panic("evidence is never empty")
+}
+
+// Returns a better heading for an age that has just ended, if there is one.
+pub fn hindsight(age: Age, next: Age, record: Annals, island: Atlas) -> Sentence? {
+  years = age.last - age.first + 1
+  realm = island.name(foremost(age.headings.all[0].name.evidence))
+  hallmarks = try record.find(age.first, age.last, event => is_hallmark(age.temper, event))
+  if age.temper is :golden | :calm and years < lasting {
+    text = match (age.temper, next.temper) {
+      (:golden, :hunger | :calm) => "The Brief Summer of {realm}"
+      (:golden, _) => "The False Dawn of {realm}"
+      (_, :war | :upheaval) =>
+        "The Lull before the {next.headings.latest().name.text.trim_prefix("The ")}"
+      else => return none
+    }
+
+    return Sentence { text, evidence: turning(age, next, record) }
+  }
+
+  match age.temper {
+    :founding => Sentence {
+      text: "The Age of the {english.capitalized(english.number(hallmarks.count()))} Crowns",
+      evidence: hallmarks,
+    }
+    :golden => none
+    :calm => {
+      works = try record.find(age.first, age.last, event => event is :built(_, _, _, _))
+      if works.count() < 5 { return none }
+      Sentence { text: "The Age of Builders", evidence: works }
+    }
+    :hunger if hallmarks.count() >= 60 => Sentence {
+      text: "The Great Hunger of {hallmarks.first_year()}",
+      evidence: hallmarks,
+    }
+    :hunger => none
+    :war | :upheaval => outcome_of_strife(age, record, island)
+  }
+}
+
+// Returns the events that made an age what it was, along with those that ended it.
+pub fn turning(age: Age, next: Age, record: Annals) -> Evidence {
+  record.find(
+    age.first,
+    next.first,
+    event => is_hallmark(age.temper, event) or is_hallmark(next.temper, event),
+  ) else panic("an age begins with one of its hallmarks")
+}
+
+fn outcome_of_strife(age: Age, record: Annals, island: Atlas) -> Sentence? {
+  if record.find(age.first, age.last, event => event is :border(_, _, _, :conquest)) is some(all) {
+    victor = foremost(all)
+    if all.only(event => event.subject() == victor) is some(won) and won.count() >= 8 {
+      return Sentence { text: "The Conquests of {island.name(victor)}", evidence: won }
+    }
+  }
+
+  if record.find(age.first, age.last, event => event is :fell(_, _)) is some(falls)
+      and falls.count() >= 3 {
+    count = english.capitalized(english.number(falls.count()))
+    return Sentence { text: "The Fall of {count} Crowns", evidence: falls }
+  }
+
+  revolts = try record.find(age.first, age.last, event => event is :revolted(_, _))
+  if revolts.count() < 3 { return none }
+  Sentence { text: "The Sundering of {revolts.first_year()}", evidence: revolts }
+}

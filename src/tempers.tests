@@ -1,0 +1,73 @@
+import ./samples { Scribe, ada }
+
+const plenty: List<Event> = [:bounty(0), :bounty(0)]
+const dearth: List<Event> = [:famine(1), :famine(1)]
+const fighting: List<Event> = [:battle(1, 0, 2), :battle(1, 0, 2)]
+
+// Each line has an age's years, and every heading that it has had.
+fn contents(scribe: Scribe) -> List<Text> {
+  scribe.book.eras.all.map(age => {
+    headings = age.headings.all.map(title => "{title.name.text} ({title.year})")
+    scribe.plain("{age.first}-{age.last} {headings.join(", ")}")
+  })
+}
+
+// Returns a chronicler in year 10, when the first age can end.
+fn after_founding() -> Scribe {
+  var scribe = Scribe()
+  scribe.live(9, [])
+  scribe
+}
+
+test "a golden age that proves brief is renamed, but not before it has ended" {
+  var scribe = after_founding()
+  scribe.live(15, plenty)
+  scribe.live(5, fighting)
+  expect contents(scribe)[1..] == ["11-30 The Golden Age of A (20)"]
+
+  scribe.live(1, fighting)
+  expect contents(scribe) == [
+    "1-10 The Age of Founding (1), The Age of the Two Crowns (20)",
+    "11-25 The Golden Age of A (20), The False Dawn of A (31)",
+    "26-31 The Wars of B (31)",
+  ]
+}
+
+test "a golden age keeps its name if it lasts 25 years" {
+  (years, told) = each(
+    (24, "11-34 The Golden Age of A (20), The Brief Summer of A (42)"),
+    (25, "11-35 The Golden Age of A (20)"),
+  )
+  var scribe = after_founding()
+  scribe.live(years, plenty)
+  scribe.live(10, dearth)
+  expect contents(scribe)[1] == told
+}
+
+test "other ages are renamed for what came of them" {
+  (happened, name): (List<Event>, Text) = each(
+    (dearth + dearth, "The Great Hunger of 11"),
+    (fighting + [:border(2, 0, 1, :conquest)], "The Conquests of B"),
+    ([:fell(0, 1)], "The Fall of 30 Crowns"),
+    ([:revolted(2, 0)], "The Sundering of 11"),
+    ([:built(0, ada, :abbey, 2)], "The Age of Builders"),
+  )
+  var scribe = after_founding()
+  scribe.live(30, happened)
+  scribe.live(10, plenty)
+  expect scribe.plain(scribe.book.eras.all[1].headings.latest().name.text) == name
+}
+
+test "years in which nothing happens still belong to an age" {
+  var scribe = Scribe()
+  scribe.live(99, [])
+  expect contents(scribe) == ["1-100 The Age of Founding (1)"]
+}
+
+test "a running world has ages of every temper, and golden ages both true and false" {
+  eras = samples.run(1, 2000).book.eras.all
+  expect Temper.all.all(temper => eras.any(age => age.temper == temper))
+  expect eras.any(age => age.headings.latest().name.text.contains("Golden Age"))
+  expect eras.any(age => age.headings.latest().name.text.contains("False Dawn"))
+  expect 40 <= eras.size <= 130
+}
