@@ -7,6 +7,8 @@ pub type Temper = founding | golden | calm | hunger | war | upheaval
 // An age includes its first year and its last.
 pub data Age { first: Int, last: Int, temper: Temper, headings: Titles }
 
+pub fn Age.years(self) -> Int { @last - @first + 1 }
+
 pub type Ages { pub readonly all: List<Age> }
   claim @all.size > 0 and @all[0].first == 1
   claim every age in @all { age.first <= age.last }

@@ -80,16 +80,20 @@ fn select(entries: [Entry], wanted: fn(Event) -> Bool) -> Evidence? {
 
 pub fn Evidence.count(self) -> Size { @entries.size }
 
+pub fn Evidence.first(self) -> read Entry { @entries[0] }
+
+pub fn Evidence.last(self) -> read Entry { @entries[@entries.size - 1] }
+
 pub fn Evidence.first_year(self) -> Int {
   claim any entry in @entries { entry.year == result }
   claim every entry in @entries { result <= entry.year }
 
-  @entries[0].year
+  @first().year
 }
 
 pub fn Evidence.last_year(self) -> Int {
   claim any entry in @entries { entry.year == result }
   claim every entry in @entries { entry.year <= result }
 
-  @entries[@entries.size - 1].year
+  @last().year
 }

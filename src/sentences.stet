@@ -1,7 +1,9 @@
 // What the chronicler writes. There's no way to write anything without evidence.
 import ./annals { Evidence }
-import ./atlas { Place }
+import ./atlas { Atlas, Place }
+import ./english
 import ./events { Event }
+import ./wording
 
 pub data Sentence { text: Text, evidence: Evidence }
 
@@ -20,8 +22,6 @@ pub fn Titles.new(take first: Title) -> Titles {
 
 pub fn Titles.latest(self) -> read Title { @all[@all.size - 1] }
 
-pub fn Titles.former(self) -> [Title] { @all[..@all.size - 1] }
-
 // A change of mind is added to the earlier names, and never replaces one.
 pub fn Titles.revise(edit self, title: Title) {
   claim @all
@@ -38,4 +38,22 @@ pub fn commonest(evidence: Evidence, place_in: fn(Event) -> Place?) -> Place? {
   }
 
   counts.keys().max_by(place => counts[place])
+}
+
+// Returns "in 12" or "between 12 and 30".
+pub fn dates(evidence: Evidence) -> Text {
+  (first, last) = (evidence.first_year(), evidence.last_year())
+  if first == last { "in {first}" } else { "between {first} and {last}" }
+}
+
+// Tells the events one by one.
+pub fn retell(evidence: Evidence, island: Atlas) -> Sentence {
+  clauses = evidence.entries.map(entry => "{entry.year}, {wording.clause(entry, island)}")
+  Sentence { text: "In {clauses.join("; in ")}.", evidence }
+}
+
+// Sums up the events with `summary`, unless there's just one, which is told as it was.
+pub fn sum_up(evidence: Evidence, island: Atlas, summary: fn() -> Text) -> Sentence {
+  if evidence.count() == 1 { return retell(evidence, island) }
+  Sentence { text: "{english.capitalized(summary())}.", evidence }
 }

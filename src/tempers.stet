@@ -9,8 +9,8 @@ import ./sentences { Sentence, commonest }
 // The times are judged by this many of the latest years.
 const window = 10
 
-// A golden age that ends sooner than this was only supposed to be one.
-pub const lasting = 25
+// Good times that end within 25 years were only supposed to be an age. Ask this once it's over.
+pub fn was_brief(age: Age) -> Bool { age.temper is :golden | :calm and age.years() < 25 }
 
 // Says whether an event is of the kind that such an age is known for.
 pub fn is_hallmark(temper: Temper, event: Event) -> Bool {
@@ -96,10 +96,9 @@ pub fn foremost(evidence: Evidence) -> Place {
 
 // Returns a better heading for an age that has just ended, if there is one.
 pub fn hindsight(age: Age, next: Age, record: Annals, island: Atlas) -> Sentence? {
-  years = age.last - age.first + 1
   realm = island.name(foremost(age.headings.all[0].name.evidence))
   hallmarks = try record.find(age.first, age.last, event => is_hallmark(age.temper, event))
-  if age.temper is :golden | :calm and years < lasting {
+  if was_brief(age) {
     text = match (age.temper, next.temper) {
       (:golden, :hunger | :calm) => "The Brief Summer of {realm}"
       (:golden, _) => "The False Dawn of {realm}"

@@ -1,0 +1,74 @@
+// A fact-checker for the chronicle. It reads the numbers and the names back out of a sentence's
+// words, and counts the annals again by itself. It uses none of the chronicler's code.
+import ./annals { Entry }
+import ./atlas { Place }
+import ./events { Event }
+import ./history { History }
+import ./sentences { Sentence }
+import ./wording
+
+const number_words: List<Text> = [
+  "no", "one", "two", "three", "four", "five", "six", "seven", "eight", "nine", "ten", "eleven",
+  "twelve",
+]
+
+// What a sentence says, beside all that was recorded in the years that it's about.
+pub data Reading {
+  text: Text,
+  numbers: List<Int>,
+  places: List<Place>,
+  cited: List<Entry>,
+  recorded: List<Entry>,
+}
+
+pub fn read_back(story: History, sentence: Sentence, first: Int, last: Int) -> Reading {
+  var numbers = List<Int>(), places = List<Place>()
+  for token in sentence.text.words() {
+    word = token.trim_chars(ascii_set(".,:;"))
+    lower = word.lower_ascii()
+    if (word.to_int() else number_words.find(lower)) is some(value) { numbers.push(value) }
+    if lower == "once" { numbers.push(1) }
+    if lower == "twice" { numbers.push(2) }
+    places.extend(atlas.all_places().filter(place => story.island.name(place) == word))
+  }
+
+  recorded = story.record.entries.filter(entry => first <= entry.year <= last)
+  cited = sentence.evidence.entries
+  expect not cited.is_empty() and cited.all(entry => recorded.has(entry))
+  Reading { text: sentence.text, numbers, places, cited, recorded }
+}
+
+pub fn Reading.says(self, phrase: Str) -> Bool { @text.contains(phrase) }
+
+// The sentence must cite every such event of its years, and nothing else.
+pub fn Reading.cites_all(self, wanted: fn(Event) -> Bool) {
+  expect (@text, @cited) == (@text, @recorded.filter(entry => wanted(entry.event)))
+}
+
+// These must be all of the sentence's numbers, in order.
+pub fn Reading.states(self, expected: [Int]) { expect (@text, @numbers) == (@text, copy expected) }
+
+pub fn Reading.total(self) -> List<Int> { [@cited.size] }
+
+pub fn Reading.count(self, wanted: fn(Event) -> Bool) -> Int {
+  @cited.count(entry => wanted(entry.event))
+}
+
+// "Six of them" has a number, and "all of them" doesn't.
+pub fn Reading.share(self, wanted: fn(Event) -> Bool) -> List<Int> {
+  if @says("all of them") and @count(wanted) == @cited.size { [] } else { [@count(wanted)] }
+}
+
+pub fn Reading.each_year(self) -> List<Int> { @cited.map(entry => entry.year) }
+
+// The first year and the last, or just one if they're the same.
+pub fn Reading.span(self) -> List<Int> {
+  var years = @each_year().sorted()
+  years.dedup()
+  if years.size <= 2 { years } else { [years[0], years[years.size - 1]] }
+}
+
+pub fn Reading.is_retelling(self, story: History) -> Bool {
+  clauses = @cited.map(entry => "{entry.year}, {wording.clause(entry, story.island)}")
+  @text == "In {clauses.join("; in ")}."
+}

@@ -1,0 +1,39 @@
+// Sets out the chronicle for reading, with a chapter for each age.
+import ./english
+import ./history { History }
+import ./sentences { Sentence, Titles }
+import ./surveys
+
+pub type Role = heading | former_title | body
+
+// `years` stands beside a title. It has the years that the title covers, or for a former title the
+// years in which the chronicler used it.
+pub data Line { role: Role, sentence: Sentence, years: Text = "" }
+
+pub fn count(story: History) -> Size { story.book.eras.all.size }
+
+pub fn chapter(story: History, at: Size) -> List<Line> {
+  require at < count(story)
+
+  eras = story.book.eras.all[..]
+  age = eras[at]
+  heading = Line {
+    role: :heading,
+    sentence: age.headings.latest().name,
+    years: english.span(age.first, age.last),
+  }
+
+  [heading]
+    + former_titles(age.headings)
+    + body(surveys.survey(age, eras.get(at + 1), story.record, story.island))
+}
+
+fn former_titles(titles: Titles) -> List<Line> {
+  List.filled_by(titles.all.size - 1, at => Line {
+    role: :former_title,
+    sentence: titles.all[at].name,
+    years: "my title from {titles.all[at].year} to {titles.all[at + 1].year}",
+  })
+}
+
+fn body(told: [Sentence]) -> List<Line> { told.map(sentence => Line { role: :body, sentence }) }

@@ -1,0 +1,96 @@
+// The sentences that sum up an age.
+import ./ages { Age, Temper }
+import ./annals { Annals, Evidence }
+import ./atlas { Atlas }
+import ./english { counted, number }
+import ./events { Event }
+import ./sentences { Sentence, dates }
+import ./tempers
+import ./wording
+
+type Theme =
+  | foundings
+  | bounties
+  | famines
+  | battles
+  | conquests
+  | usurpations
+  | works
+  | weddings
+  | revolts
+  | falls
+
+fn themes_of(temper: Temper) -> List<Theme> {
+  own: List<Theme> = match temper {
+    :founding => [:foundings, :weddings, :battles]
+    :golden => [:bounties, :works, :weddings]
+    :calm => [:weddings, :works, :battles]
+    :hunger => [:famines, :usurpations, :battles]
+    :war => [:battles, :conquests]
+    :upheaval => [:usurpations, :conquests]
+  }
+
+  own + [:revolts, :falls]
+}
+
+fn Theme.includes(self, event: Event) -> Bool {
+  match self {
+    :foundings => event is :founded(_, _)
+    :bounties => event is :bounty(_)
+    :famines => event is :famine(_)
+    :battles => event is :battle(_, _, _)
+    :conquests => event is :border(_, _, _, :conquest)
+    :usurpations => event is :crowned(_, _, :usurper)
+    :works => event is :built(_, _, _, _)
+    :weddings => event is :married(_, _, _, _)
+    :revolts => event is :revolted(_, _)
+    :falls => event is :fell(_, _)
+  }
+}
+
+// `next` is the age that followed, if this one is over.
+pub fn survey(age: Age, next: read Age?, record: Annals, island: Atlas) -> List<Sentence> {
+  var told = List<Sentence>()
+  for theme in themes_of(age.temper) {
+    evidence = record.find(age.first, age.last, event => theme.includes(event)) else continue
+    told.push(sentences.sum_up(evidence, island, () => summary(theme, evidence, island)))
+  }
+
+  if next is some(successor) and tempers.was_brief(age) {
+    told.push(brevity(age, successor, record, island))
+  }
+
+  told
+}
+
+fn summary(theme: Theme, evidence: Evidence, island: Atlas) -> Text {
+  (count, when) = (number(evidence.count()), dates(evidence))
+  foremost = tempers.foremost(evidence)
+  realm = island.name(foremost)
+  most = evidence.entries.count(entry => entry.event.subject() == foremost)
+  share = if most == evidence.count() { "all of them" } else { "{number(most)} of them" }
+  names = evidence.entries.map(entry => Text(island.name(entry.event.subject())))
+  roll = english.listed(
+    evidence.entries.map(entry => "{island.name(entry.event.subject())} in {entry.year}")
+  )
+  match theme {
+    :foundings => "{count} realms were founded {when}: {english.listed(names)}"
+    :bounties => "{when} there were {count} rich harvests, {share} in {realm}"
+    :famines => "{count} harvests failed {when}, {share} in {realm}"
+    :battles => "{when} the realms fought {count} battles, and {realm} won {share}"
+    :conquests => "{count} provinces were taken by the sword {when}, {share} by {realm}"
+    :usurpations => "{count} crowns were seized by usurpers: in {roll}"
+    :works => "{count} great works were built {when}, {share} by {realm}"
+    :weddings => "there were {count} royal weddings {when}"
+    :revolts => "{count} realms broke away: {roll}"
+    :falls => "{count} realms came to an end: {roll}"
+  }
+}
+
+fn brevity(age: Age, next: Age, record: Annals, island: Atlas) -> Sentence {
+  omen = next.headings.all[0].name.evidence.first()
+  Sentence {
+    text: "The age lasted only {counted(age.years(), "year")}, and the next had begun by {omen.year}, when {wording.clause(omen, island)}.",
+    evidence: tempers.turning(age, next, record),
+  }
+}
