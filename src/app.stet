@@ -1,5 +1,6 @@
 // The state of the interface, and what the user can do to it. This module knows nothing about the
 // screen.
+import ./chapters { Line }
 import ./history { History }
 
 pub table Pace | beat: Duration | years: Size | title: Str {
@@ -10,27 +11,74 @@ pub table Pace | beat: Duration | years: Size | title: Str {
   racing       | 100ms          | 5           | "50 years a second"
 }
 
+// `evidence` has the events of the chosen line of the chronicle.
+pub type Page = chronicle | evidence | contents | annals | map | help
+
+// Time stops while the user reads, so the chosen line can't change under them.
 pub type App {
   pub readonly story: History,
   pub readonly pace: Pace = :steady,
   pub readonly is_running: Bool = true,
-  pub is_map_large: Bool = false,
+  pub readonly page: Page = :chronicle,
+  pub readonly chapter: Size = 0,
+  pub readonly lines: List<Line> = [],  // that chapter's
+  pub line: Size = 0,
+  pub event: Size = 0,  // the chosen one on the page of evidence
 }
 
-pub fn App.new(take story: History) -> App { App { story } }
-
-pub fn App.beat(edit self) {
-  for _ in 0..@pace.years { @story.advance() }
+pub fn App.new(take story: History) -> App {
+  var app = App { story }
+  app.turn_to_end()
+  app
 }
 
-pub fn App.toggle_running(edit self) { @is_running = not @is_running }
+pub fn App.beat(edit self) { @advance(@pace.years) }
 
 pub fn App.step(edit self) {
   @is_running = false
-  @story.advance()
+  @advance(1)
+}
+
+fn App.advance(edit self, years: Size) {
+  for _ in 0..years { @story.advance() }
+  @turn_to_end()
+}
+
+pub fn App.pause(edit self) { @is_running = false }
+
+pub fn App.toggle_running(edit self) {
+  @is_running = not @is_running
+  if @is_running { @turn_to_end() }
 }
 
 // Nothing happens past the slowest pace or the fastest.
 pub fn App.change_pace(edit self, steps: Int) {
   @pace = Pace.all.get(Int(@pace) + steps) else @pace
+}
+
+// Asking for the page that's showing goes back to the chronicle.
+pub fn App.toggle_page(edit self, page: Page) {
+  @page = if @page == page { :chronicle } else { page }
+  if @page is :contents | :evidence { @pause() }
+  @event = 0
+}
+
+pub fn App.chosen_line(self) -> read Line { @lines[@line] }
+
+// Nothing happens if there's no such chapter.
+pub fn App.turn_to(edit self, chapter: Int) {
+  @pause()
+  if 0 <= chapter < chapters.count(@story) { @load_chapter(chapter) }
+}
+
+fn App.turn_to_end(edit self) {
+  @load_chapter(chapters.count(@story) - 1)
+  @line = @lines.size - 1
+}
+
+fn App.load_chapter(edit self, chapter: Size) {
+  @chapter = chapter
+  @lines = chapters.chapter(@story, chapter)
+  @line = 0
+  if @page is :evidence { @page = :chronicle }
 }

@@ -47,3 +47,14 @@ pub fn Event.subject(self) -> Place {
     :war(realm, _, _) | :battle(realm, _, _) | :peace(realm, _) | :border(_, _, realm, _) => realm
   }
 }
+
+// Returns every realm and province that the event names.
+pub fn Event.places(self) -> List<Place> {
+  match self {
+    :revolted(a, b) | :fell(a, b) | :built(a, _, _, b) | :married(a, _, _, b) => [a, b]
+    :exiled(a, _, b) | :war(a, b, _) | :peace(a, b) => [a, b]
+    :battle(a, b, c) | :border(a, b, c, _) => [a, b, c]
+    :founded(_, _) | :bounty(_) | :famine(_) | :born(_, _) | :crowned(_, _, _) => [@subject()]
+    :reign_ended(_, _, _) | :repulsed(_, _) | :returned(_, _) | :died_in_exile(_, _) => [@subject()]
+  }
+}

@@ -71,7 +71,8 @@ fn Projection.locate(self, cell: Cell) -> (Int, Int) {
 // Rows that the map needs to fill this many columns.
 pub fn rows_for(columns: Size) -> Size { columns * atlas.height / atlas.width / 2 }
 
-pub fn draw(edit frame: Frame, story: History) {
+// The marked provinces are named, and stand out.
+pub fn draw(edit frame: Frame, story: History, marked: [Place]) {
   projection = Projection(frame)
   for row in 0..frame.rows {
     for column in 0..frame.columns {
@@ -87,7 +88,7 @@ pub fn draw(edit frame: Frame, story: History) {
     }
   }
 
-  put_labels(edit frame, story, projection)
+  put_labels(edit frame, story, projection, marked)
 }
 
 fn province_at(story: History, projection: Projection, column: Int, pixel_row: Int) -> Place? {
@@ -119,53 +120,35 @@ const detailed_width = 72
 
 const ink: Color = :rgb(20, 16, 12)
 
-// The largest realms are named first, and a name that would cover another is left out.
-fn put_labels(edit frame: Frame, story: History, projection: Projection) {
-  var taken = List<Label>()
-  realms = story.state.realms_by_size()
-  for realm in realms {
-    put_label(
-      edit frame,
-      edit taken,
-      story,
-      projection,
-      realm,
-      story.island.name(realm).upper_ascii(),
-    )
-  }
+// Marked provinces are named first, and then the largest realms. A name that would cover another is
+// left out.
+fn put_labels(edit frame: Frame, story: History, projection: Projection, marked: [Place]) {
+  var places = List<Place>(), taken = List<Label>()
+  lesser = if projection.width >= detailed_width { atlas.all_places() } else { [] }
+  for place in marked + story.state.realms_by_size() + lesser { places.push_unique(place) }
+  for place in places {
+    is_seat = story.state.owner(place) == place
+    name = story.island.name(place)
+    text = if is_seat { name.upper_ascii() } else { Text(name) }
+    (column, town_row) = projection.locate(story.island.town(place))
+    start = max(min(column - text.size / 2, frame.columns - text.size), 0)
+    label = [town_row, town_row + 1, town_row - 1]
+        .map(row => Label { row, start, end: start + text.size })
+        .first_where(choice => not taken.any(other => other.touches(choice)))
+      else continue
+    style = if marked.has(place) {
+      Style { bold: true, reverse: true }
+    } else {
+      Style { color: ink, background: color_of(story, place), bold: is_seat }
+    }
 
-  if projection.width < detailed_width { return }
-  for place in atlas.all_places() {
-    if realms.has(place) { continue }
-    put_label(edit frame, edit taken, story, projection, place, story.island.name(place))
+    frame.put(start, label.row, text, style)
+    taken.push(label)
   }
 }
 
 data Label { row: Int, start: Int, end: Int }
 
-fn put_label(
-  edit frame: Frame,
-  edit taken: List<Label>,
-  story: History,
-  projection: Projection,
-  place: Place,
-  text: Str,
-) {
-  (column, town_row) = projection.locate(story.island.town(place))
-  start = max(min(column - text.size / 2, frame.columns - text.size), 0)
-  for row in [town_row, town_row + 1, town_row - 1] {
-    label = Label { row, start, end: start + text.size }
-    if taken.any(other => other.row == row and other.start <= label.end and start <= other.end) {
-      continue
-    }
-
-    is_seat = story.state.owner(place) == place
-    frame.put(start, row, text, Style {
-      color: ink,
-      background: color_of(story, place),
-      bold: is_seat,
-    })
-
-    return taken.push(label)
-  }
+fn Label.touches(self, other: Label) -> Bool {
+  @row == other.row and @start <= other.end and other.start <= @end
 }

@@ -1,16 +1,12 @@
 // What the screen shows, and what each key does.
 import extra/term_ui as ui
 import extra/tui { Run, Style }
-import ./annals { Entry }
-import ./app { App }
+import ./app { App, Page }
 import ./atlas { Place }
 import ./history { History }
 import ./map_view
+import ./pages { faint, gold, strong }
 import ./wording
-
-const gold = Style { color: :yellow, bold: true }
-const faint = Style { dim: true }
-const strong = Style { bold: true }
 
 // A narrower screen shows the map or the text, but not both.
 const two_pane_width = 70
@@ -20,24 +16,67 @@ const two_pane_width = 70
 pub fn show(edit state: App) {
   title_bar(state)
   ui.with_size((columns, rows) => {
-    if state.is_map_large { return map(state.story, height: :fill) }
+    if state.page is :map { return map(state, height: :fill) }
 
+    news_rows = if state.page is :annals { 0 } else { rows / 11 }
     ui.row(height: :fill, gap: 2, () => {
-      if columns >= two_pane_width { map_pane(state.story, columns * 44 / 100, rows) }
-      latest_events(state.story)
+      if columns >= two_pane_width { map_pane(state, columns * 44 / 100, rows - news_rows) }
+      ui.column(width: :fill, () => text_pane(edit state, rows))
     })
+
+    news(state.story, news_rows)
   })
 
-  ui.label("space pause  +/- pace  n next year  m map  q quit", style: faint)
+  ui.label(hints(state), style: faint)
   keys(edit state)
 }
 
+fn text_pane(edit state: App, rows: Size) {
+  match state.page {
+    :chronicle | :map => pages.chronicle(edit state, heading_count: rows / 7)
+    :evidence => pages.evidence(edit state)
+    :contents => pages.contents(edit state)
+    :annals => pages.annals(state.story)
+    :help => pages.help()
+  }
+}
+
+fn hints(state: App) -> Str {
+  match state.page {
+    :chronicle if state.is_running => "Space pause  ↑↓ read  ←→ chapters  +- pace  ? keys  q quit"
+    :chronicle => "Space run  ↑↓ choose  Enter show its events  ←→ chapters  ? keys  q quit"
+    :evidence => "↑↓ find an event on the map  Esc back  ? keys  q quit"
+    :contents => "↑↓ choose  Enter read  Esc back  ? keys  q quit"
+    :annals | :map | :help => "Esc back  Space pause or run  ? keys  q quit"
+  }
+}
+
+const page_keys: List<(Char, Page)> = [('c', :contents), ('a', :annals), ('m', :map), ('?', :help)]
+
 fn keys(edit state: App) {
+  // Trying to move through the chronicle stops time, which is what makes its lines choosable.
+  ui.intercept_keys(event => {
+    is_reading = event is :key(:up | :down | :page_up | :page_down | :home | :end, _)
+    if not (is_reading and state.is_running and state.page is :chronicle) { return false }
+    state.pause()
+    true
+  })
+
+  if ui.is_pressed(:enter) {
+    state.toggle_page(if state.page is :chronicle { :evidence } else { :chronicle })
+  }
+
+  if ui.is_pressed(:escape) { state.toggle_page(:chronicle) }
+  if ui.is_pressed(:left) { state.turn_to(state.chapter - 1) }
+  if ui.is_pressed(:right) { state.turn_to(state.chapter + 1) }
+  for (key, page) in page_keys {
+    if ui.is_pressed(:char(key)) { state.toggle_page(page) }
+  }
+
   if ui.is_pressed(:char(' ')) { state.toggle_running() }
   if ui.is_pressed(:char('+')) or ui.is_pressed(:char('=')) { state.change_pace(1) }
   if ui.is_pressed(:char('-')) { state.change_pace(-1) }
   if ui.is_pressed(:char('n')) { state.step() }
-  if ui.is_pressed(:char('m')) { state.is_map_large = not state.is_map_large }
   if ui.is_pressed(:char('q')) { ui.quit() }
   if state.is_running and ui.every("years", state.pace.beat) { state.beat() }
 }
@@ -55,14 +94,20 @@ fn title_bar(state: App) {
   })
 }
 
-fn map(story: History, height: ui.Length) {
-  ui.canvas(height: height, (edit frame) => map_view.draw(edit frame, story))
+fn map(state: App, height: ui.Length) {
+  marked = if state.page is :evidence {
+    state.chosen_line().sentence.evidence.entries[state.event].event.places()
+  } else {
+    []
+  }
+
+  ui.canvas(height: height, (edit frame) => map_view.draw(edit frame, state.story, marked))
 }
 
-fn map_pane(story: History, columns: Size, rows: Size) {
+fn map_pane(state: App, columns: Size, rows: Size) {
   ui.column(width: :fixed(columns), () => {
-    map(story, height: :fixed(min(map_view.rows_for(columns), rows * 2 / 3)))
-    for realm in story.state.realms_by_size() { legend_line(story, realm) }
+    map(state, height: :fixed(min(map_view.rows_for(columns), rows * 2 / 3)))
+    for realm in state.story.state.realms_by_size() { legend_line(state.story, realm) }
   })
 }
 
@@ -82,14 +127,9 @@ fn legend_line(story: History, realm: Place) {
   ui.styled_text(runs, wraps: false)
 }
 
-fn latest_events(story: History) {
-  entries = story.record.entries[..]
-  ui.scroll_list("annals", entries.size, follows_end: true, at => event_line(story, entries[at]))
-}
-
-fn event_line(story: History, entry: Entry) {
-  ui.row(gap: 1, () => {
-    ui.label("{entry.year}".pad_start("{story.year()}".size), style: faint)
-    ui.text(wording.describe(entry, story.island), width: :fill)
-  })
+// The latest events, a line each.
+fn news(story: History, rows: Size) {
+  for entry in story.record.entries.last_items(rows) {
+    ui.label("{entry.year} {wording.describe(entry, story.island)}", style: Style { italic: true })
+  }
 }

@@ -1,4 +1,5 @@
 // A Session runs the view with no terminal.
+import ./chapters
 import ./samples
 
 type Screen { state: App, session: ui.Session }
@@ -67,4 +68,56 @@ test "any keys can be pressed on a screen of any size" (columns: u8, rows: u8, c
     screen.session.advance(100ms)
     expect screen.frame().columns >= columns
   }
+}
+
+const up = "\x1b[A"
+const down = "\x1b[B"
+const right = "\x1b[C"
+const left = "\x1b[D"
+
+test "every line of every chapter opens to show its events" {
+  var screen = Screen(years: 150, size: (200, 90))
+  screen.press(left.repeat(20))
+  for chapter in 0..screen.state.story.book.eras.all.size {
+    expect screen.state.chapter == chapter
+    for line in chapters.chapter(screen.state.story, chapter) {
+      shown = screen.press("\r")
+      entries = line.sentence.evidence.entries
+      expect shown.contains(line.sentence.text.first_bytes(40))
+      expect shown.contains("rests on {entries.size} recorded event")
+      for entry in entries.first_items(60) {
+        expect shown.contains("{entry.year} {wording.describe(entry, screen.state.story.island)}")
+      }
+
+      screen.press("\r{down}")
+    }
+
+    screen.press(right)
+  }
+}
+
+test "reading stops time, and running it again goes back to the latest chapter" {
+  var screen = Screen(years: 150)
+  latest = screen.state.chapter
+  expect screen.press(each(up, left, "\r", "c")).contains("paused")
+  screen.wait(2s)
+  screen.press("{left} ")
+  expect screen.state.story.year() == 150 and screen.state.chapter == latest
+  expect screen.state.is_running and screen.state.page is not :evidence
+}
+
+test "the list of ages has every heading, and leads to its chapter" {
+  var screen = Screen(years: 300, size: (160, 40))
+  shown = screen.press("c")
+  for age in screen.state.story.book.eras.all {
+    expect age.headings.all.all(title => shown.contains(title.name.text))
+  }
+
+  expect screen.press("\x1b[H\r").contains("Seven realms were founded in 1")
+}
+
+test "the annals and the keys each have a page" {
+  var screen = Screen()
+  expect screen.press("a").contains("The annals: 14 events")
+  expect screen.press("?").contains("turn to another chapter")
 }

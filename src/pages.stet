@@ -1,0 +1,127 @@
+// The pages of text that stand beside the map.
+import extra/term_ui as ui
+import extra/tui { Color, Run, Style }
+import ./ages { Age, Temper }
+import ./annals { Entry }
+import ./app { App }
+import ./chapters { Line }
+import ./english
+import ./history { History }
+import ./wording
+
+pub const gold = Style { color: :yellow, bold: true }
+pub const faint = Style { dim: true }
+pub const strong = Style { bold: true }
+const struck = Style { dim: true, strike: true }
+
+table color_of(temper: Temper) -> Color {
+  :founding => :usual
+  :golden   => :yellow
+  :calm     => :green
+  :hunger   => :blue
+  :war      => :red
+  :upheaval => :magenta
+}
+
+// The chapter is shown below the headings that lead up to it, so a change to those is seen.
+pub fn chronicle(edit state: App, heading_count: Size) {
+  eras = state.story.book.eras.all[..]
+  first = max(state.chapter + 1 - heading_count, 0)
+  for at in first..min(first + heading_count, eras.size) {
+    contents_line(state.story, eras[at], is_marked: at == state.chapter)
+  }
+
+  ui.separator()
+  if state.is_running {
+    ui.scroll_list("latest", state.lines.size, follows_end: true, at => line(state.lines[at]))
+  } else {
+    name = "chapter {state.chapter}"
+    state.line = ui.list(name, state.lines.size, state.line, at => line(state.lines[at]))
+  }
+}
+
+fn line(shown: Line) {
+  text = shown.sentence.text
+  runs: List<Run> = match shown.role {
+    :heading => [Run { text, style: gold }, Run { text: "  {shown.years}", style: faint }]
+    :former_title => [Run { text, style: struck }, Run { text: " {shown.years}", style: faint }]
+    :body => [Run { text }]
+  }
+
+  ui.row(() => {
+    if shown.role is not :heading {
+      ui.label(if shown.role is :body { "· " } else { "  " }, style: faint)
+    }
+
+    ui.styled_text(runs, width: :fill)
+  })
+}
+
+pub fn contents(edit state: App) {
+  ui.label("The ages", style: gold)
+  ui.separator()
+  eras = state.story.book.eras.all[..]
+  chosen = ui.list("contents", eras.size, state.chapter, at => contents_line(state.story, eras[at]))
+  if chosen != state.chapter { state.turn_to(chosen) }
+}
+
+fn contents_line(story: History, age: Age, is_marked: Bool = false) {
+  years = english.span(age.first, age.last).pad_start(2 * "{story.year()}".size + 1)
+  style = Style { color: color_of(age.temper), bold: is_marked }
+  var runs: List<Run> = [
+    Run { text: "{if is_marked { "▸" } else { " " }}{years} ", style: faint },
+    Run { text: age.headings.latest().name.text, style },
+  ]
+  if age.headings.all.size > 1 {
+    runs += [Run { text: "  " }, Run { text: age.headings.all[0].name.text, style: struck }]
+  }
+
+  ui.styled_text(runs, wraps: false)
+}
+
+pub fn evidence(edit state: App) {
+  opened = state.chosen_line()
+  entries = opened.sentence.evidence.entries[..]
+  line(opened)
+  ui.label("This rests on {entries.size.with_noun("recorded event")}:", style: faint)
+  ui.separator()
+  state.event =
+    ui.list("evidence", entries.size, state.event, at => event(state.story, entries[at]))
+}
+
+pub fn annals(story: History) {
+  entries = story.record.entries[..]
+  ui.label("The annals: {entries.size.with_noun("event")}", style: gold)
+  ui.separator()
+  ui.scroll_list("annals", entries.size, follows_end: true, at => event(story, entries[at]))
+}
+
+pub fn event(story: History, entry: Entry) {
+  ui.row(gap: 1, () => {
+    ui.label("{entry.year}".pad_start("{story.year()}".size), style: faint)
+    ui.text(wording.describe(entry, story.island), width: :fill)
+  })
+}
+
+const key_guide: List<(Text, Text)> = [
+  ("Space", "stop time, or let it run"),
+  ("+ -", "run faster or slower"),
+  ("n", "go on by one year"),
+  ("↑ ↓", "choose a sentence"),
+  ("Enter", "open it to show its events"),
+  ("← →", "turn to another chapter"),
+  ("c", "list the ages"),
+  ("a", "read the annals of every event"),
+  ("m", "enlarge the map"),
+  ("Esc", "go back to the chronicle"),
+  ("q", "quit"),
+]
+
+pub fn help() {
+  ui.label("Keys", style: gold)
+  ui.separator()
+  ui.scroll_list("help", key_guide.size, at => ui.row(() => {
+    ui.label(key_guide[at].0, style: strong, width: :fixed(7))
+    ui.text(key_guide[at].1, width: :fill)
+  }))
+}
