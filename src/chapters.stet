@@ -1,10 +1,11 @@
 // Sets out the chronicle for reading, with a chapter for each age.
 import ./english
+import ./episodes { Episode }
 import ./history { History }
 import ./sentences { Sentence, Titles }
 import ./surveys
 
-pub type Role = heading | former_title | body
+pub type Role = heading | episode | former_title | body
 
 // `years` stands beside a title. It has the years that the title covers, or for a former title the
 // years in which the chronicler used it.
@@ -23,9 +24,32 @@ pub fn chapter(story: History, at: Size) -> List<Line> {
     years: english.span(age.first, age.last),
   }
 
-  [heading]
+  var lines = [heading]
     + former_titles(age.headings)
     + body(surveys.survey(age, eras.get(at + 1), story.record, story.island))
+
+  // An episode may run through several ages, and is told in the one that it has reached.
+  for episode in story.book.stories.all {
+    if age.first <= episode.thread.last <= age.last { lines += passage(story, episode) }
+  }
+
+  lines
+}
+
+fn passage(story: History, episode: Episode) -> List<Line> {
+  thread = episode.thread
+  evidence = thread.evidence(story.record)
+  title = Line {
+    role: :episode,
+    sentence: Sentence { text: episode.titles.latest().name.text, evidence },
+    years: if thread.is_over {
+      english.span(thread.first, thread.last)
+    } else {
+      "since {thread.first}"
+    },
+  }
+
+  [title] + former_titles(episode.titles) + body(thread.plot.tell(evidence, story.island))
 }
 
 fn former_titles(titles: Titles) -> List<Line> {

@@ -2,6 +2,7 @@
 // know how to read fails the test.
 import ./ages { Age }
 import ./audit { Reading }
+import ./episode_audit
 import ./samples
 import ./wording
 
@@ -98,7 +99,16 @@ fn check_chronicle(story: History) {
   for at, age in story.book.eras.all {
     expect age.first == next_year
     next_year = age.last + 1
-    check_age(story, age, chapter(story, at))
+    lines = chapter(story, at)
+    passages = lines.split_where(line => line.role is :episode).list()
+    check_age(story, age, passages[0])
+
+    told = story.book.stories.all.filter(episode => age.first <= episode.thread.last <= age.last)
+    titles = lines.filter(line => line.role is :episode)
+    expect titles.size == told.size
+    for i, episode in told {
+      episode_audit.check(story, episode, [titles[i]] + passages[i + 1])
+    }
   }
 
   expect next_year == story.year() + 1

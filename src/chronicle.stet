@@ -3,10 +3,11 @@
 import ./ages { Ages }
 import ./annals { Annals }
 import ./atlas { Atlas }
+import ./episodes { Episodes }
 import ./sentences { Title }
 import ./tempers
 
-pub type Chronicle { pub readonly eras: Ages }
+pub type Chronicle { pub readonly eras: Ages, pub readonly stories: Episodes }
 
 // The annals have just their first year, in which the realms were founded.
 pub fn Chronicle.new(record: Annals, island: Atlas) -> Chronicle {
@@ -15,7 +16,9 @@ pub fn Chronicle.new(record: Annals, island: Atlas) -> Chronicle {
   foundings = record.find(1, 1, event => tempers.is_hallmark(:founding, event))
     else panic("a world begins with its realms")
   name = tempers.first_heading(:founding, foundings, island)
-  Chronicle { eras: Ages(Title { year: 1, name }) }
+  var stories = Episodes()
+  stories.read_year(record, island)
+  Chronicle { eras: Ages(Title { year: 1, name }), stories }
 }
 
 // The last year that it has read.
@@ -26,6 +29,7 @@ pub fn Chronicle.read_year(edit self, record: Annals, island: Atlas) {
 
   claim @year() == record.year
 
+  @stories.read_year(record, island)
   @eras.add_year()
   dawn = tempers.new_age(@eras.present(), record, island) else return
   ended = @eras.all.size - 1

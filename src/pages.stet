@@ -12,6 +12,7 @@ import ./wording
 pub const gold = Style { color: :yellow, bold: true }
 pub const faint = Style { dim: true }
 pub const strong = Style { bold: true }
+const episode_title = Style { color: :cyan, bold: true }
 const struck = Style { dim: true, strike: true }
 
 table color_of(temper: Temper) -> Color {
@@ -44,15 +45,14 @@ fn line(shown: Line) {
   text = shown.sentence.text
   runs: List<Run> = match shown.role {
     :heading => [Run { text, style: gold }, Run { text: "  {shown.years}", style: faint }]
+    :episode => [Run { text, style: episode_title }, Run { text: "  {shown.years}", style: faint }]
     :former_title => [Run { text, style: struck }, Run { text: " {shown.years}", style: faint }]
     :body => [Run { text }]
   }
 
   ui.row(() => {
-    if shown.role is not :heading {
-      ui.label(if shown.role is :body { "· " } else { "  " }, style: faint)
-    }
-
+    if shown.role is :body { ui.label("· ", style: faint) }
+    if shown.role is :former_title { ui.label("  ") }
     ui.styled_text(runs, width: :fill)
   })
 }

@@ -47,3 +47,12 @@ pub fn Scribe.live(edit self, years: Int, happened: [Event]) {
 pub fn Scribe.plain(self, text: Str) -> Text {
   text.replace(@island.name(0), "A").replace(@island.name(1), "B").replace(@island.name(2), "C")
 }
+
+// Each item has an episode's years, and every name that it has had.
+pub fn Scribe.episodes(self) -> List<Text> {
+  @book.stories.all.map(episode => {
+    names = episode.titles.all.map(title => title.name.text).join(" > ")
+    ending = if episode.thread.is_over { "{episode.thread.last}" } else { "" }
+    @plain("{episode.thread.first}-{ending} {names}")
+  })
+}

@@ -1,0 +1,44 @@
+// Fact-checks an episode's sentences. One that it doesn't know how to read fails the test.
+import ./atlas { Place }
+import ./audit { Reading }
+import ./chapters { Line }
+import ./episodes { Episode }
+import ./history { History }
+
+pub fn check(story: History, episode: Episode, lines: [Line]) {
+  (first, last) = (episode.thread.first, episode.thread.last)
+  expect lines.any(line => line.role is :body)
+  for line in lines {
+    it = audit.read_back(story, line.sentence, first, last)
+    if line.role is :episode {
+      expect it.span() == if first == last { [first][..] } else { [first, last][..] }
+      expect ["{first}–{last}", "{first}", "since {first}"].has(line.years)
+    }
+
+    if line.role is not :body {
+      expect it.places.all(place => it.cited.any(entry => entry.event.places().has(place)))
+    } else if not it.is_retelling(story) {
+      match episode.thread.plot {
+        :rivalry(a, b) => check_rivalry(it, a, b)
+      }
+    }
+  }
+}
+
+fn check_rivalry(it: Reading, a: Place, b: Place) {
+  pair = [(a, b), (b, a)]
+  if it.says("went to war") {
+    it.cites_all(event => event is :war(x, y, _) and pair.has((x, y)))
+    it.states(it.total() + it.span())
+    expect it.places == [a, b]
+  } else if it.says("Of their") {
+    it.cites_all(event => event is :battle(x, y, _) and pair.has((x, y)))
+    it.states(it.total() + [it.count(event => event is :battle(x, _, _) and x == it.places[0])])
+  } else {
+    expect it.says("passed between them")
+    it.cites_all(
+      event => event is :border(land, x, y, :conquest) and land == it.places[0] and pair.has((x, y))
+    )
+    it.states(it.total() + it.each_year())
+  }
+}

@@ -1,0 +1,60 @@
+// Follows every story that might be beginning, and keeps the ones that earn a name.
+import ./annals { Annals, Evidence }
+import ./atlas { Atlas }
+import ./plots { Plot }
+import ./sentences { Sentence, Title, Titles }
+
+// A plot over some years. `first` and `last` are those of its first event and its latest.
+pub data Thread { plot: Plot, first: Int, last: Int, is_over: Bool = false }
+
+pub fn Thread.evidence(self, record: Annals) -> Evidence {
+  record.find(@first, @last, event => @plot.concerns(event))
+    else panic("a thread is opened by one of its own events")
+}
+
+pub data Episode { thread: Thread, titles: Titles }
+
+// A thread that isn't over. Once it has a name, `episode` is its position among the episodes.
+data Lead { thread: Thread, episode: Size? = none }
+
+// The episodes are in the order that they were recognized.
+pub type Episodes { pub readonly all: List<Episode> = [], leads: List<Lead> = [] }
+
+pub fn Episodes.new() -> Episodes { Episodes {} }
+
+pub fn Episodes.read_year(edit self, record: Annals, island: Atlas) {
+  year = record.year
+  news = record.during(year, year)
+  for entry in news {
+    for plot in plots.opened_by(entry.event) {
+      if @leads.any(lead => lead.thread.plot == plot) { continue }
+      @leads.push(Lead { thread: Thread { plot, first: year, last: year } })
+    }
+  }
+
+  for edit lead in @leads {
+    if news.any(entry => lead.thread.plot.concerns(entry.event)) {
+      reconsider(edit lead, edit @all, record, island)
+    } else if lead.thread.plot.patience() is some(years) and year - lead.thread.last >= years {
+      lead.thread.is_over = true
+    }
+
+    if lead.episode is some(at) { @all[at].thread = lead.thread }
+  }
+
+  @leads.retain(lead => not lead.thread.is_over)
+}
+
+fn reconsider(edit lead: Lead, edit named: List<Episode>, record: Annals, island: Atlas) {
+  lead.thread.last = record.year
+  evidence = lead.thread.evidence(record)
+  verdict = lead.thread.plot.judge(evidence, island)
+  lead.thread.is_over = verdict.is_over
+
+  text = verdict.name else return
+  title = Title { year: record.year, name: Sentence { text, evidence } }
+  if lead.episode is some(at) { return named[at].titles.revise(title) }
+
+  lead.episode = named.size
+  named.push(Episode { thread: lead.thread, titles: Titles(title) })
+}

@@ -1,0 +1,47 @@
+// The shapes of story that the chronicler watches for. Each has a module in shapes/, which says
+// what events belong to it, what to call it, and how to tell it.
+import ./annals { Evidence }
+import ./atlas { Atlas, Place }
+import ./events { Event }
+import ./sentences { Sentence }
+import ./shapes/rivalry
+
+// Of two realms, the one with the lower number comes first.
+pub type Plot = rivalry(Place, Place)
+
+// A story has no name until there's enough of it.
+pub data Verdict { name: Text? = none, is_over: Bool = false }
+
+// Returns the stories that this event could be the start of.
+pub fn opened_by(event: Event) -> List<Plot> {
+  match event {
+    :war(a, b, _) => [:rivalry(min(a, b), max(a, b))]
+    else => []
+  }
+}
+
+pub fn Plot.concerns(self, event: Event) -> Bool {
+  match self {
+    :rivalry(a, b) => rivalry.concerns(a, b, event)
+  }
+}
+
+// A story is over once this many years have added nothing to it. None means that it never lapses.
+pub fn Plot.patience(self) -> Int? {
+  match self {
+    :rivalry(_, _) => 25
+  }
+}
+
+// Here and in `tell`, the evidence is every event that concerns the plot, since the year it opened.
+pub fn Plot.judge(self, evidence: Evidence, island: Atlas) -> Verdict {
+  match self {
+    :rivalry(a, b) => rivalry.judge(a, b, evidence, island)
+  }
+}
+
+pub fn Plot.tell(self, evidence: Evidence, island: Atlas) -> List<Sentence> {
+  match self {
+    :rivalry(a, b) => rivalry.tell(a, b, evidence, island)
+  }
+}

@@ -1,0 +1,89 @@
+// Two realms that go to war again and again, until they marry or one of them is gone.
+import /src/annals { Evidence }
+import /src/atlas { Atlas, Place }
+import /src/english { number, times }
+import /src/events { Event }
+import /src/plots { Verdict }
+import /src/sentences { Sentence, dates, retell, sum_up }
+
+pub fn concerns(a: Place, b: Place, event: Event) -> Bool {
+  match event {
+    :war(x, y, _) | :battle(x, y, _) | :peace(x, y) | :married(x, _, _, y) =>
+      (x, y) == (a, b) or (x, y) == (b, a)
+    :border(_, x, y, :conquest) => (x, y) == (a, b) or (x, y) == (b, a)
+    :fell(realm, _) => realm == a or realm == b
+    else => false
+  }
+}
+
+pub fn judge(a: Place, b: Place, evidence: Evidence, island: Atlas) -> Verdict {
+  latest = evidence.last().event
+  is_over = latest is :married(_, _, _, _) | :fell(_, _)
+  wars = evidence.entries.count(entry => entry.event is :war(_, _, _))
+  if wars < 3 { return Verdict { is_over } }
+
+  pair = "{island.name(a)} and {island.name(b)}"
+  name = match latest {
+    :married(_, _, _, _) => "The Reconciliation of {pair}"
+    :fell(loser, victor) if victor == a or victor == b =>
+      "The Triumph of {island.name(victor)} over {island.name(loser)}"
+    _ if prize(evidence) is some((province, _)) => "The Struggle for {island.name(province)}"
+    _ if wars >= 5 => "The Long Feud of {pair}"
+    else => "The Rivalry of {pair}"
+  }
+
+  Verdict { name, is_over }
+}
+
+// Returns the province that has changed hands the most, and those changes, if there were three.
+fn prize(evidence: Evidence) -> (Place, Evidence)? {
+  province = try sentences.commonest(evidence, event => if event is :border(land, _, _, _) {
+    land
+  } else {
+    none
+  })
+
+  changes = try evidence.only(event => event is :border(land, _, _, _) and land == province)
+  if changes.count() >= 3 { (province, changes) } else { none }
+}
+
+pub fn tell(a: Place, b: Place, evidence: Evidence, island: Atlas) -> List<Sentence> {
+  (first, second) = (island.name(a), island.name(b))
+  var told = List<Sentence>()
+  if evidence.only(event => event is :war(_, _, _)) is some(wars) {
+    told.push(
+      sum_up(
+        wars,
+        island,
+        () => "{first} and {second} went to war {times(wars.count())} {dates(wars)}",
+      )
+    )
+  }
+
+  if evidence.only(event => event is :battle(_, _, _)) is some(battles) {
+    wins = battles.entries.count(entry => entry.event.subject() == a)
+    losses = battles.count() - wins
+    (leader, most) = if wins >= losses { (first, wins) } else { (second, losses) }
+    told.push(
+      sum_up(
+        battles,
+        island,
+        () => "of their {number(battles.count())} battles, {leader} won {number(most)}",
+      )
+    )
+  }
+
+  if prize(evidence) is some((province, changes)) {
+    years = english.listed(changes.entries.map(entry => "{entry.year}"))
+    told.push(Sentence {
+      text: "{island.name(province)} passed between them {times(changes.count())}, in {years}.",
+      evidence: changes,
+    })
+  }
+
+  if evidence.only(event => event is :married(_, _, _, _) | :fell(_, _)) is some(ending) {
+    told.push(retell(ending, island))
+  }
+
+  told
+}
