@@ -20,6 +20,7 @@ pub fn check(story: History, episode: Episode, lines: [Line]) {
     } else if not it.is_retelling(story) {
       match episode.thread.plot {
         :rivalry(a, b) => check_rivalry(it, a, b)
+        :fortune(realm, _) => check_fortune(it, realm)
       }
     }
   }
@@ -41,4 +42,16 @@ fn check_rivalry(it: Reading, a: Place, b: Place) {
     )
     it.states(it.total() + it.each_year())
   }
+}
+
+fn check_fortune(it: Reading, realm: Place) {
+  [named, other] = it.places else panic("{it.text} should name two realms")
+  is_gain = it.says(" gained ")
+  expect named == realm and (is_gain or it.says(" lost "))
+  it.cites_all(
+    event => event is :border(_, from, to, _) and realm == if is_gain { to } else { from }
+  )
+  share =
+    it.share(event => event is :border(_, from, to, _) and other == if is_gain { from } else { to })
+  it.states(it.total() + it.span() + share)
 }

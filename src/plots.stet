@@ -5,9 +5,10 @@ import ./atlas { Atlas, Place }
 import ./events { Event }
 import ./sentences { Sentence }
 import ./shapes/rivalry
+import ./shapes/fortune
 
 // Of two realms, the one with the lower number comes first.
-pub type Plot = rivalry(Place, Place)
+pub type Plot = rivalry(Place, Place) | fortune(Place, fortune.Direction)
 
 // A story has no name until there's enough of it.
 pub data Verdict { name: Text? = none, is_over: Bool = false }
@@ -16,6 +17,7 @@ pub data Verdict { name: Text? = none, is_over: Bool = false }
 pub fn opened_by(event: Event) -> List<Plot> {
   match event {
     :war(a, b, _) => [:rivalry(min(a, b), max(a, b))]
+    :border(_, from, to, _) => [:fortune(to, :rise), :fortune(from, :decline)]
     else => []
   }
 }
@@ -23,6 +25,7 @@ pub fn opened_by(event: Event) -> List<Plot> {
 pub fn Plot.concerns(self, event: Event) -> Bool {
   match self {
     :rivalry(a, b) => rivalry.concerns(a, b, event)
+    :fortune(realm, _) => fortune.concerns(realm, event)
   }
 }
 
@@ -30,6 +33,7 @@ pub fn Plot.concerns(self, event: Event) -> Bool {
 pub fn Plot.patience(self) -> Int? {
   match self {
     :rivalry(_, _) => 25
+    :fortune(_, _) => 20
   }
 }
 
@@ -37,11 +41,13 @@ pub fn Plot.patience(self) -> Int? {
 pub fn Plot.judge(self, evidence: Evidence, island: Atlas) -> Verdict {
   match self {
     :rivalry(a, b) => rivalry.judge(a, b, evidence, island)
+    :fortune(realm, direction) => fortune.judge(realm, direction, evidence, island)
   }
 }
 
 pub fn Plot.tell(self, evidence: Evidence, island: Atlas) -> List<Sentence> {
   match self {
     :rivalry(a, b) => rivalry.tell(a, b, evidence, island)
+    :fortune(realm, direction) => fortune.tell(realm, direction, evidence, island)
   }
 }

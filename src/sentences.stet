@@ -57,3 +57,9 @@ pub fn sum_up(evidence: Evidence, island: Atlas, summary: fn() -> Text) -> Sente
   if evidence.count() == 1 { return retell(evidence, island) }
   Sentence { text: "{english.capitalized(summary())}.", evidence }
 }
+
+// Returns "three of them" or "all of them".
+pub fn share(evidence: Evidence, wanted: fn(Event) -> Bool) -> Text {
+  count = evidence.entries.count(entry => wanted(entry.event))
+  if count == evidence.count() { "all of them" } else { "{english.number(count)} of them" }
+}

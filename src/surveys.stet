@@ -67,8 +67,7 @@ fn summary(theme: Theme, evidence: Evidence, island: Atlas) -> Text {
   (count, when) = (number(evidence.count()), dates(evidence))
   foremost = tempers.foremost(evidence)
   realm = island.name(foremost)
-  most = evidence.entries.count(entry => entry.event.subject() == foremost)
-  share = if most == evidence.count() { "all of them" } else { "{number(most)} of them" }
+  share = sentences.share(evidence, event => event.subject() == foremost)
   names = evidence.entries.map(entry => Text(island.name(entry.event.subject())))
   roll = english.listed(
     evidence.entries.map(entry => "{island.name(entry.event.subject())} in {entry.year}")

@@ -1,0 +1,80 @@
+// A realm's rise or its decline, judged by the provinces that it gains and loses.
+import /src/annals { Evidence }
+import /src/atlas { Atlas, Place }
+import /src/english { number }
+import /src/events { Event }
+import /src/plots { Verdict }
+import /src/sentences { Sentence, dates, retell, sum_up }
+
+pub type Direction = rise | decline
+
+pub fn concerns(realm: Place, event: Event) -> Bool {
+  match event {
+    :border(_, from, to, _) => from == realm or to == realm
+    :fell(fallen, to) => fallen == realm or to == realm
+    else => false
+  }
+}
+
+// The story is over once the realm has gone half of the way back to where it began.
+pub fn judge(realm: Place, direction: Direction, evidence: Evidence, island: Atlas) -> Verdict {
+  var distance = 0, farthest = 0
+  for entry in evidence.entries {
+    :border(_, _, to, _) = entry.event else continue
+    distance += if (to == realm) == (direction is :rise) { 1 } else { -1 }
+    farthest = max(farthest, distance)
+  }
+
+  has_fallen = evidence.entries.any(entry => entry.event is :fell(fallen, _) and fallen == realm)
+  has_turned = 2 * distance <= farthest
+  is_over = has_fallen or has_turned
+
+  // What happens all in one year is an event, and not yet a story.
+  if farthest < 5 or evidence.first_year() == evidence.last_year() { return Verdict { is_over } }
+
+  name = island.name(realm)
+  title = match direction {
+    :rise if is_over => "The Overreach of {name}"
+    :rise if farthest >= 10 => "The Empire of {name}"
+    :rise => "The Rise of {name}"
+    :decline if has_fallen => "The Decline and Fall of {name}"
+    :decline if has_turned => "The Ordeal and Recovery of {name}"
+    :decline => "The Decline of {name}"
+  }
+
+  Verdict { name: title, is_over }
+}
+
+pub fn tell(
+  realm: Place,
+  direction: Direction,
+  evidence: Evidence,
+  island: Atlas,
+) -> List<Sentence> {
+  var told = List<Sentence>()
+  for is_gain in [direction is :rise, direction is :decline] {
+    changes = evidence.only(event => event is :border(_, _, to, _) and (to == realm) == is_gain)
+      else continue
+    told.push(sum_up(changes, island, () => summary(realm, is_gain, changes, island)))
+  }
+
+  if evidence.only(event => event is :fell(_, _)) is some(falls) {
+    told.push(retell(falls, island))
+  }
+
+  told
+}
+
+fn summary(realm: Place, is_gain: Bool, changes: Evidence, island: Atlas) -> Text {
+  other = sentences.commonest(changes, event => other_party(realm, event))
+    else panic("a border has two sides")
+  share = sentences.share(changes, event => other_party(realm, event) == some(other))
+  (verb, side) = if is_gain { ("gained", "from") } else { ("lost", "to") }
+  change = "{island.name(realm)} {verb} {number(changes.count())} provinces {dates(changes)}"
+  "{change}, {share} {side} {island.name(other)}"
+}
+
+fn other_party(realm: Place, event: Event) -> Place? {
+  :border(_, from, to, _) = event else return none
+  if from == realm { to } else { from }
+}
