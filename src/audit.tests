@@ -69,6 +69,17 @@ pub fn Reading.span(self) -> List<Int> {
 }
 
 pub fn Reading.is_retelling(self, story: History) -> Bool {
-  clauses = @cited.map(entry => "{entry.year}, {wording.clause(entry, story.island)}")
-  @text == "In {clauses.join("; in ")}."
+  var told = "", year = 0
+  for entry in @cited {
+    if entry.year == year {
+      told.add(", and ")
+    } else {
+      told.add("{if year == 0 { "In" } else { "; in" }} {entry.year}, ")
+    }
+
+    told.add(wording.clause(entry, story.island))
+    year = entry.year
+  }
+
+  @text == "{told}."
 }

@@ -3,7 +3,9 @@ import ./atlas { Place }
 import ./audit { Reading }
 import ./chapters { Line }
 import ./episodes { Episode }
+import ./events { Person }
 import ./history { History }
+import ./wording
 
 pub fn check(story: History, episode: Episode, lines: [Line]) {
   (first, last) = (episode.thread.first, episode.thread.last)
@@ -21,6 +23,7 @@ pub fn check(story: History, episode: Episode, lines: [Line]) {
       match episode.thread.plot {
         :rivalry(a, b) => check_rivalry(it, a, b)
         :fortune(realm, _) => check_fortune(it, realm)
+        :exile(realm, person) => check_exile(it, story, realm, person)
       }
     }
   }
@@ -54,4 +57,18 @@ fn check_fortune(it: Reading, realm: Place) {
   share =
     it.share(event => event is :border(_, from, to, _) and other == if is_gain { from } else { to })
   it.states(it.total() + it.span() + share)
+}
+
+fn check_exile(it: Reading, story: History, realm: Place, person: Person) {
+  expect it.says(person.name) and it.places == [realm]
+  if it.says("in vain") {
+    it.cites_all(event => event == :repulsed(realm, person))
+    return it.states(it.total() + it.span())
+  }
+
+  [flight, ending] = it.cited else panic("{it.text} should cite a flight and its ending")
+  expect flight.event is :exiled(home, who, _) and (home, who) == (realm, person)
+  expect ending.event == :returned(realm, person) or ending.event == :died_in_exile(realm, person)
+  expect it.numbers[..2] == [ending.year, ending.year - flight.year]
+  expect it.text.ends_with(" abroad, {wording.clause(ending, story.island)}.")
 }

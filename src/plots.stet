@@ -2,13 +2,14 @@
 // what events belong to it, what to call it, and how to tell it.
 import ./annals { Evidence }
 import ./atlas { Atlas, Place }
-import ./events { Event }
+import ./events { Event, Person }
 import ./sentences { Sentence }
 import ./shapes/rivalry
+import ./shapes/exile
 import ./shapes/fortune
 
 // Of two realms, the one with the lower number comes first.
-pub type Plot = rivalry(Place, Place) | fortune(Place, fortune.Direction)
+pub type Plot = rivalry(Place, Place) | fortune(Place, fortune.Direction) | exile(Place, Person)
 
 // A story has no name until there's enough of it.
 pub data Verdict { name: Text? = none, is_over: Bool = false }
@@ -18,6 +19,7 @@ pub fn opened_by(event: Event) -> List<Plot> {
   match event {
     :war(a, b, _) => [:rivalry(min(a, b), max(a, b))]
     :border(_, from, to, _) => [:fortune(to, :rise), :fortune(from, :decline)]
+    :exiled(realm, person, _) => [:exile(realm, person)]
     else => []
   }
 }
@@ -26,6 +28,7 @@ pub fn Plot.concerns(self, event: Event) -> Bool {
   match self {
     :rivalry(a, b) => rivalry.concerns(a, b, event)
     :fortune(realm, _) => fortune.concerns(realm, event)
+    :exile(realm, person) => exile.concerns(realm, person, event)
   }
 }
 
@@ -34,6 +37,7 @@ pub fn Plot.patience(self) -> Int? {
   match self {
     :rivalry(_, _) => 25
     :fortune(_, _) => 20
+    :exile(_, _) => none
   }
 }
 
@@ -42,6 +46,7 @@ pub fn Plot.judge(self, evidence: Evidence, island: Atlas) -> Verdict {
   match self {
     :rivalry(a, b) => rivalry.judge(a, b, evidence, island)
     :fortune(realm, direction) => fortune.judge(realm, direction, evidence, island)
+    :exile(realm, person) => exile.judge(realm, person, evidence, island)
   }
 }
 
@@ -49,5 +54,6 @@ pub fn Plot.tell(self, evidence: Evidence, island: Atlas) -> List<Sentence> {
   match self {
     :rivalry(a, b) => rivalry.tell(a, b, evidence, island)
     :fortune(realm, direction) => fortune.tell(realm, direction, evidence, island)
+    :exile(realm, person) => exile.tell(realm, person, evidence, island)
   }
 }

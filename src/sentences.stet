@@ -48,8 +48,11 @@ pub fn dates(evidence: Evidence) -> Text {
 
 // Tells the events one by one.
 pub fn retell(evidence: Evidence, island: Atlas) -> Sentence {
-  clauses = evidence.entries.map(entry => "{entry.year}, {wording.clause(entry, island)}")
-  Sentence { text: "In {clauses.join("; in ")}.", evidence }
+  years = evidence.entries.group_by(entry => entry.year).map((year, entries) => {
+    "{year}, {entries.map(entry => wording.clause(entry, island)).join(", and ")}"
+  })
+
+  Sentence { text: "In {years.join("; in ")}.", evidence }
 }
 
 // Sums up the events with `summary`, unless there's just one, which is told as it was.
