@@ -71,6 +71,18 @@ pub fn Evidence.only(self, wanted: fn(Event) -> Bool) -> Evidence? {
   select(@entries, wanted)
 }
 
+// Returns the part from the first event that opens to the first after it that closes, or to the
+// end.
+pub fn Evidence.stretch(self, opens: fn(Event) -> Bool, closes: fn(Event) -> Bool) -> Evidence? {
+  claim if result is some(part) {
+    every entry in part.entries { @entries.has(entry) }
+  }
+
+  rest = @entries[try @entries.find_where(entry => opens(entry.event))..]
+  last = rest.find_where(entry => closes(entry.event)) else rest.size - 1
+  Evidence { entries: copy rest[..last + 1] }
+}
+
 fn select(entries: [Entry], wanted: fn(Event) -> Bool) -> Evidence? {
   proved require is_in_order(entries)
 

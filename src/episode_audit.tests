@@ -24,6 +24,7 @@ pub fn check(story: History, episode: Episode, lines: [Line]) {
         :rivalry(a, b) => check_rivalry(it, a, b)
         :fortune(realm, _) => check_fortune(it, realm)
         :exile(realm, person) => check_exile(it, story, realm, person)
+        :reign(realm, ruler) => check_reign(it, story, realm, ruler)
       }
     }
   }
@@ -69,6 +70,40 @@ fn check_exile(it: Reading, story: History, realm: Place, person: Person) {
   [flight, ending] = it.cited else panic("{it.text} should cite a flight and its ending")
   expect flight.event is :exiled(home, who, _) and (home, who) == (realm, person)
   expect ending.event == :returned(realm, person) or ending.event == :died_in_exile(realm, person)
-  expect it.numbers[..2] == [ending.year, ending.year - flight.year]
-  expect it.text.ends_with(" abroad, {wording.clause(ending, story.island)}.")
+  check_years_until(it, story, " abroad")
+}
+
+// The sentence counts the years from one event to another, and then tells the second.
+fn check_years_until(it: Reading, story: History, phrase: Str) {
+  [start, end] = it.cited else panic("{it.text} should cite two events")
+  expect it.numbers[..2] == [end.year, end.year - start.year]
+  expect it.text.ends_with("{phrase}, {wording.clause(end, story.island)}.")
+}
+
+fn check_reign(whole_years: Reading, story: History, realm: Place, ruler: Person) {
+  var it = Reading { ..whole_years, recorded: [] }, is_reigning = false
+  for entry in whole_years.recorded {
+    if entry.event is :crowned(home, who, _) and home == realm { is_reigning = who == ruler }
+    if is_reigning { it.recorded.push(entry) }
+    if entry.event is :reign_ended(home, _, _) and home == realm { is_reigning = false }
+  }
+
+  expect it.says(ruler.name) and it.places[0] == realm
+  if it.says("on the throne") {
+    it.cites_all(
+      event => event is :crowned(_, _, _) | :reign_ended(_, _, _) and event.subject() == realm
+    )
+    check_years_until(it, story, " on the throne")
+  } else if it.says(" built ") {
+    it.cites_all(event => event is :built(home, _, _, _) and home == realm)
+    it.states(it.each_year())
+    expect it.places[1..] == it.cited.map(entry => entry.event.places()[1])
+  } else if it.says(" conquered ") {
+    it.cites_all(event => event is :border(_, _, to, :conquest) and to == realm)
+    it.states(it.total() + it.span())
+  } else {
+    expect it.says(" lost ")
+    it.cites_all(event => event is :border(_, from, _, _) and from == realm)
+    it.states(it.total() + it.span())
+  }
 }

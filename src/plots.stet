@@ -5,11 +5,16 @@ import ./atlas { Atlas, Place }
 import ./events { Event, Person }
 import ./sentences { Sentence }
 import ./shapes/rivalry
+import ./shapes/reign
 import ./shapes/exile
 import ./shapes/fortune
 
 // Of two realms, the one with the lower number comes first.
-pub type Plot = rivalry(Place, Place) | fortune(Place, fortune.Direction) | exile(Place, Person)
+pub type Plot =
+  | rivalry(Place, Place)
+  | fortune(Place, fortune.Direction)
+  | exile(Place, Person)
+  | reign(Place, Person)
 
 // A story has no name until there's enough of it.
 pub data Verdict { name: Text? = none, is_over: Bool = false }
@@ -20,6 +25,7 @@ pub fn opened_by(event: Event) -> List<Plot> {
     :war(a, b, _) => [:rivalry(min(a, b), max(a, b))]
     :border(_, from, to, _) => [:fortune(to, :rise), :fortune(from, :decline)]
     :exiled(realm, person, _) => [:exile(realm, person)]
+    :crowned(realm, ruler, _) => [:reign(realm, ruler)]
     else => []
   }
 }
@@ -29,6 +35,7 @@ pub fn Plot.concerns(self, event: Event) -> Bool {
     :rivalry(a, b) => rivalry.concerns(a, b, event)
     :fortune(realm, _) => fortune.concerns(realm, event)
     :exile(realm, person) => exile.concerns(realm, person, event)
+    :reign(realm, ruler) => reign.concerns(realm, ruler, event)
   }
 }
 
@@ -37,7 +44,7 @@ pub fn Plot.patience(self) -> Int? {
   match self {
     :rivalry(_, _) => 25
     :fortune(_, _) => 20
-    :exile(_, _) => none
+    :exile(_, _) | :reign(_, _) => none
   }
 }
 
@@ -47,6 +54,7 @@ pub fn Plot.judge(self, evidence: Evidence, island: Atlas) -> Verdict {
     :rivalry(a, b) => rivalry.judge(a, b, evidence, island)
     :fortune(realm, direction) => fortune.judge(realm, direction, evidence, island)
     :exile(realm, person) => exile.judge(realm, person, evidence, island)
+    :reign(realm, ruler) => reign.judge(realm, ruler, evidence, island)
   }
 }
 
@@ -55,5 +63,6 @@ pub fn Plot.tell(self, evidence: Evidence, island: Atlas) -> List<Sentence> {
     :rivalry(a, b) => rivalry.tell(a, b, evidence, island)
     :fortune(realm, direction) => fortune.tell(realm, direction, evidence, island)
     :exile(realm, person) => exile.tell(realm, person, evidence, island)
+    :reign(realm, ruler) => reign.tell(realm, ruler, evidence, island)
   }
 }

@@ -26,6 +26,10 @@ test "a rise can become an empire, and a decline a fall" {
   var scribe = Scribe()
   scribe.live(10, [gain])
   scribe.live(1, [:fell(1, 0)])
-  expect scribe.episodes()
-    == ["2- The Rise of A > The Empire of A", "2-12 The Decline of B > The Decline and Fall of B"]
+  expect scribe.episodes() == [
+    "2- The Rise of A > The Empire of A",
+    "2-12 The Decline of B > The Decline and Fall of B",
+    "1- Ada I the Conqueror, of A",
+    "1- Bors I the Unlucky, of B",
+  ]
 }
