@@ -19,12 +19,17 @@ pub fn check(story: History, episode: Episode, lines: [Line]) {
 
     if line.role is not :body {
       expect it.places.all(place => it.cited.any(entry => entry.event.places().has(place)))
+      it.states(
+        if it.says("Coronations") { [it.count(event => event is :crowned(_, _, _))] } else { [] }
+      )
     } else if not it.is_retelling(story) {
       match episode.thread.plot {
         :rivalry(a, b) => check_rivalry(it, a, b)
         :fortune(realm, _) => check_fortune(it, realm)
         :exile(realm, person) => check_exile(it, story, realm, person)
         :reign(realm, ruler) => check_reign(it, story, realm, ruler)
+        :kinship(a, b) => check_kinship(it, a, b)
+        :unrest(realm) => check_unrest(it, realm)
       }
     }
   }
@@ -106,4 +111,20 @@ fn check_reign(whole_years: Reading, story: History, realm: Place, ruler: Person
     it.cites_all(event => event is :border(_, from, _, _) and from == realm)
     it.states(it.total() + it.span())
   }
+}
+
+fn check_kinship(it: Reading, a: Place, b: Place) {
+  expect it.says("The houses of") and it.places == [a, b]
+  it.cites_all(event => event is :married(x, _, _, y) and [(a, b), (b, a)].has((x, y)))
+  it.states(it.total() + it.each_year())
+}
+
+fn check_unrest(it: Reading, realm: Place) {
+  expect it.says(" crowned ") and it.places == [realm]
+  it.cites_all(event => event is :crowned(home, _, _) and home == realm)
+  it.states(it.each_year())
+  expect it.cited.all(
+    entry => entry.event is :crowned(_, ruler, _)
+      and it.says("{wording.regnal_name(ruler)} in {entry.year}")
+  )
 }

@@ -5,6 +5,8 @@ import ./atlas { Atlas, Place }
 import ./events { Event, Person }
 import ./sentences { Sentence }
 import ./shapes/rivalry
+import ./shapes/unrest
+import ./shapes/kinship
 import ./shapes/reign
 import ./shapes/exile
 import ./shapes/fortune
@@ -15,6 +17,8 @@ pub type Plot =
   | fortune(Place, fortune.Direction)
   | exile(Place, Person)
   | reign(Place, Person)
+  | kinship(Place, Place)
+  | unrest(Place)
 
 // A story has no name until there's enough of it.
 pub data Verdict { name: Text? = none, is_over: Bool = false }
@@ -25,7 +29,8 @@ pub fn opened_by(event: Event) -> List<Plot> {
     :war(a, b, _) => [:rivalry(min(a, b), max(a, b))]
     :border(_, from, to, _) => [:fortune(to, :rise), :fortune(from, :decline)]
     :exiled(realm, person, _) => [:exile(realm, person)]
-    :crowned(realm, ruler, _) => [:reign(realm, ruler)]
+    :crowned(realm, ruler, _) => [:reign(realm, ruler), :unrest(realm)]
+    :married(a, _, _, b) => [:kinship(min(a, b), max(a, b))]
     else => []
   }
 }
@@ -36,6 +41,8 @@ pub fn Plot.concerns(self, event: Event) -> Bool {
     :fortune(realm, _) => fortune.concerns(realm, event)
     :exile(realm, person) => exile.concerns(realm, person, event)
     :reign(realm, ruler) => reign.concerns(realm, ruler, event)
+    :kinship(a, b) => kinship.concerns(a, b, event)
+    :unrest(realm) => unrest.concerns(realm, event)
   }
 }
 
@@ -45,6 +52,8 @@ pub fn Plot.patience(self) -> Int? {
     :rivalry(_, _) => 25
     :fortune(_, _) => 20
     :exile(_, _) | :reign(_, _) => none
+    :kinship(_, _) => 40
+    :unrest(_) => 8
   }
 }
 
@@ -55,6 +64,8 @@ pub fn Plot.judge(self, evidence: Evidence, island: Atlas) -> Verdict {
     :fortune(realm, direction) => fortune.judge(realm, direction, evidence, island)
     :exile(realm, person) => exile.judge(realm, person, evidence, island)
     :reign(realm, ruler) => reign.judge(realm, ruler, evidence, island)
+    :kinship(a, b) => kinship.judge(a, b, evidence, island)
+    :unrest(realm) => unrest.judge(realm, evidence, island)
   }
 }
 
@@ -64,5 +75,7 @@ pub fn Plot.tell(self, evidence: Evidence, island: Atlas) -> List<Sentence> {
     :fortune(realm, direction) => fortune.tell(realm, direction, evidence, island)
     :exile(realm, person) => exile.tell(realm, person, evidence, island)
     :reign(realm, ruler) => reign.tell(realm, ruler, evidence, island)
+    :kinship(a, b) => kinship.tell(a, b, evidence, island)
+    :unrest(realm) => unrest.tell(realm, evidence, island)
   }
 }
