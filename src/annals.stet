@@ -45,6 +45,10 @@ pub fn Annals.during(self, first: Int, last: Int) -> [Entry] {
   @entries[start..max(start, end)]
 }
 
+pub fn Annals.events_of(self, year: Int) -> List<Event> {
+  @during(year, year).map(entry => entry.event)
+}
+
 // One or more recorded events, in the order that they happened.
 pub type Evidence { pub readonly entries: List<Entry> }
   claim @entries.size > 0 and is_in_order(@entries)

@@ -1,5 +1,6 @@
 // The state of the interface, and what the user can do to it. This module knows nothing about the
 // screen.
+import ./annals { Entry }
 import ./chapters { Line }
 import ./history { History }
 
@@ -16,7 +17,8 @@ pub type Page = chronicle | evidence | contents | annals | map | help
 
 // Time stops while the user reads, so the chosen line can't change under them.
 pub type App {
-  pub readonly story: History,
+  pub readonly present: History,
+  past: History? = none,  // an earlier year that the user has gone back to
   pub readonly pace: Pace = :steady,
   pub readonly is_running: Bool = true,
   pub readonly page: Page = :chronicle,
@@ -26,21 +28,49 @@ pub type App {
   pub event: Size = 0,  // the chosen one on the page of evidence
 }
 
-pub fn App.new(take story: History) -> App {
-  var app = App { story }
+pub fn App.new(take present: History) -> App {
+  var app = App { present }
   app.turn_to_end()
   app
 }
 
-pub fn App.beat(edit self) { @advance(@pace.years) }
-
-pub fn App.step(edit self) {
-  @is_running = false
-  @advance(1)
+// The history that's on the screen.
+pub fn App.story(self) -> read History {
+  if @past is some(edition) { edition } else { @present }
 }
 
+pub fn App.is_in_past(self) -> Bool { @past is not none }
+
+pub fn App.beat(edit self) { @advance(@pace.years) }
+
+pub fn App.skip(edit self, years: Size) {
+  @pause()
+  @advance(years)
+}
+
+// In the past, the recorded years pass again until they reach the present.
 fn App.advance(edit self, years: Size) {
-  for _ in 0..years { @story.advance() }
+  for _ in 0..years {
+    if edit @past is some(edition) {
+      edition.relive_year(@present)
+      if edition.year() == @present.year() { @past = none }
+    } else {
+      @present.advance()
+    }
+  }
+
+  @turn_to_end()
+}
+
+// A year before the first means the first, and one after the present means the present.
+pub fn App.visit(edit self, year: Int) {
+  @pause()
+  @past = if year < @present.year() and @present.year() > 1 {
+    @present.as_of(max(year, 1))
+  } else {
+    none
+  }
+
   @turn_to_end()
 }
 
@@ -65,20 +95,22 @@ pub fn App.toggle_page(edit self, page: Page) {
 
 pub fn App.chosen_line(self) -> read Line { @lines[@line] }
 
+pub fn App.chosen_event(self) -> read Entry { @chosen_line().sentence.evidence.entries[@event] }
+
 // Nothing happens if there's no such chapter.
 pub fn App.turn_to(edit self, chapter: Int) {
   @pause()
-  if 0 <= chapter < chapters.count(@story) { @load_chapter(chapter) }
+  if 0 <= chapter < chapters.count(@story()) { @load_chapter(chapter) }
 }
 
 fn App.turn_to_end(edit self) {
-  @load_chapter(chapters.count(@story) - 1)
+  @load_chapter(chapters.count(@story()) - 1)
   @line = @lines.size - 1
 }
 
 fn App.load_chapter(edit self, chapter: Size) {
   @chapter = chapter
-  @lines = chapters.chapter(@story, chapter)
+  @lines = chapters.chapter(@story(), chapter)
   @line = 0
   if @page is :evidence { @page = :chronicle }
 }

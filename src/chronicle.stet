@@ -24,7 +24,7 @@ pub fn Chronicle.new(record: Annals, island: Atlas) -> Chronicle {
 // The last year that it has read.
 pub fn Chronicle.year(self) -> Int { @eras.last_year() }
 
-pub fn Chronicle.read_year(edit self, record: Annals, island: Atlas) {
+pub fn Chronicle.read_year(edit self, record: Annals, island: Atlas) uses nothing {
   require record.year == @year() + 1
 
   claim @year() == record.year

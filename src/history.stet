@@ -40,6 +40,28 @@ pub fn History.advance(edit self) {
   @add_year(happened) catch _ { panic("the rules leave the world whole each year") }
 }
 
+// Returns the map and the chronicle as they stood in that year. They're made again from the start,
+// by a chronicler who is never shown the years after it.
+pub fn History.as_of(self, year: Int) -> History {
+  require 1 <= year <= @year()
+
+  var edition = begin(@seed, @island, @record.events_of(1)) catch _ {
+    panic("what has happened can happen again")
+  }
+
+  while edition.year() < year { edition.relive_year(self) }
+  edition
+}
+
+// Takes the next year's events from a later state of the same history.
+pub fn History.relive_year(edit self, later: History) {
+  require @year() < later.year()
+
+  @add_year(later.record.events_of(@year() + 1)) catch _ {
+    panic("what has happened can happen again")
+  }
+}
+
 // Fails if the events can't have happened, and the history is then only fit to be thrown away.
 pub fn History.add_year(edit self, happened: [Event]) {
   // Whatever the chronicler makes of the year, the annals get its events and no other change.

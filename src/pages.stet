@@ -26,10 +26,10 @@ table color_of(temper: Temper) -> Color {
 
 // The chapter is shown below the headings that lead up to it, so a change to those is seen.
 pub fn chronicle(edit state: App, heading_count: Size) {
-  eras = state.story.book.eras.all[..]
+  eras = state.story().book.eras.all[..]
   first = max(state.chapter + 1 - heading_count, 0)
   for at in first..min(first + heading_count, eras.size) {
-    contents_line(state.story, eras[at], is_marked: at == state.chapter)
+    contents_line(state.story(), eras[at], is_marked: at == state.chapter)
   }
 
   ui.separator()
@@ -60,8 +60,9 @@ fn line(shown: Line) {
 pub fn contents(edit state: App) {
   ui.label("The ages", style: gold)
   ui.separator()
-  eras = state.story.book.eras.all[..]
-  chosen = ui.list("contents", eras.size, state.chapter, at => contents_line(state.story, eras[at]))
+  eras = state.story().book.eras.all[..]
+  chosen =
+    ui.list("contents", eras.size, state.chapter, at => contents_line(state.story(), eras[at]))
   if chosen != state.chapter { state.turn_to(chosen) }
 }
 
@@ -86,7 +87,7 @@ pub fn evidence(edit state: App) {
   ui.label("This rests on {entries.size.with_noun("recorded event")}:", style: faint)
   ui.separator()
   state.event =
-    ui.list("evidence", entries.size, state.event, at => event(state.story, entries[at]))
+    ui.list("evidence", entries.size, state.event, at => event(state.story(), entries[at]))
 }
 
 pub fn annals(story: History) {
@@ -106,10 +107,13 @@ pub fn event(story: History, entry: Entry) {
 const key_guide: List<(Text, Text)> = [
   ("Space", "stop time, or let it run"),
   ("+ -", "run faster or slower"),
-  ("n", "go on by one year"),
+  ("n N", "go on by a year, or by a century"),
   ("↑ ↓", "choose a sentence"),
   ("Enter", "open it to show its events"),
   ("← →", "turn to another chapter"),
+  ("[ ]", "see it all as it stood ten years earlier or later"),
+  ("g", "go to the year of an opened event"),
+  ("p", "return to the present"),
   ("c", "list the ages"),
   ("a", "read the annals of every event"),
   ("m", "enlarge the map"),

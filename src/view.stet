@@ -24,7 +24,7 @@ pub fn show(edit state: App) {
       ui.column(width: :fill, () => text_pane(edit state, rows))
     })
 
-    news(state.story, news_rows)
+    news(state.story(), news_rows)
   })
 
   ui.label(hints(state), style: faint)
@@ -36,7 +36,7 @@ fn text_pane(edit state: App, rows: Size) {
     :chronicle | :map => pages.chronicle(edit state, heading_count: rows / 7)
     :evidence => pages.evidence(edit state)
     :contents => pages.contents(edit state)
-    :annals => pages.annals(state.story)
+    :annals => pages.annals(state.story())
     :help => pages.help()
   }
 }
@@ -45,7 +45,7 @@ fn hints(state: App) -> Str {
   match state.page {
     :chronicle if state.is_running => "Space pause  ↑↓ read  ←→ chapters  +- pace  ? keys  q quit"
     :chronicle => "Space run  ↑↓ choose  Enter show its events  ←→ chapters  ? keys  q quit"
-    :evidence => "↑↓ find an event on the map  Esc back  ? keys  q quit"
+    :evidence => "↑↓ find an event on the map  g go to its year  Esc back  ? keys  q quit"
     :contents => "↑↓ choose  Enter read  Esc back  ? keys  q quit"
     :annals | :map | :help => "Esc back  Space pause or run  ? keys  q quit"
   }
@@ -76,17 +76,29 @@ fn keys(edit state: App) {
   if ui.is_pressed(:char(' ')) { state.toggle_running() }
   if ui.is_pressed(:char('+')) or ui.is_pressed(:char('=')) { state.change_pace(1) }
   if ui.is_pressed(:char('-')) { state.change_pace(-1) }
-  if ui.is_pressed(:char('n')) { state.step() }
+  if ui.is_pressed(:char('n')) { state.skip(1) }
+  if ui.is_pressed(:char('N')) { state.skip(100) }
+  if ui.is_pressed(:char('[')) { state.visit(state.story().year() - 10) }
+  if ui.is_pressed(:char(']')) { state.visit(state.story().year() + 10) }
+  if ui.is_pressed(:char('p')) { state.visit(state.present.year()) }
+  if state.page is :evidence and ui.is_pressed(:char('g')) {
+    state.visit(state.chosen_event().year)
+  }
+
   if ui.is_pressed(:char('q')) { ui.quit() }
   if state.is_running and ui.every("years", state.pace.beat) { state.beat() }
 }
 
 fn title_bar(state: App) {
   ui.row(gap: 2, () => {
-    ui.label("Year {state.story.year()}", style: gold)
+    ui.label("Year {state.story().year()}", style: gold)
+    if state.is_in_past() {
+      ui.label(" of {state.present.year()} · p returns ", style: Style { reverse: true })
+    }
+
     ui.label(if state.is_running { state.pace.title } else { "paused" })
     ui.label(
-      "The Kingdoms' Chronicler · World {state.story.seed}",
+      "The Kingdoms' Chronicler · World {state.story().seed}",
       style: faint,
       align: :right,
       width: :fill,
@@ -95,19 +107,14 @@ fn title_bar(state: App) {
 }
 
 fn map(state: App, height: ui.Length) {
-  marked = if state.page is :evidence {
-    state.chosen_line().sentence.evidence.entries[state.event].event.places()
-  } else {
-    []
-  }
-
-  ui.canvas(height: height, (edit frame) => map_view.draw(edit frame, state.story, marked))
+  marked = if state.page is :evidence { state.chosen_event().event.places() } else { [] }
+  ui.canvas(height: height, (edit frame) => map_view.draw(edit frame, state.story(), marked))
 }
 
 fn map_pane(state: App, columns: Size, rows: Size) {
   ui.column(width: :fixed(columns), () => {
     map(state, height: :fixed(min(map_view.rows_for(columns), rows * 2 / 3)))
-    for realm in state.story.state.realms_by_size() { legend_line(state.story, realm) }
+    for realm in state.story().state.realms_by_size() { legend_line(state.story(), realm) }
   })
 }
 

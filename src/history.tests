@@ -1,0 +1,39 @@
+import ./chapters
+import ./samples
+import ./sentences { Titles }
+
+fn whole_text(story: History) -> List<List<chapters.Line>> {
+  List.filled_by(chapters.count(story), at => chapters.chapter(story, at))
+}
+
+test "the chronicle of a past year is the one that was written then" (seed: u32, year: u8) {
+  then = samples.run(seed, year)
+  recalled = samples.run(seed, 300).as_of(then.year())
+  expect recalled == then and whole_text(recalled) == whole_text(then)
+}
+
+fn all_titles(story: History) -> (List<Titles>, List<Titles>) {
+  (story.book.eras.all.map(age => age.headings), story.book.stories.all.map(each => each.titles))
+}
+
+fn only_adds_to(before: [Titles], after: [Titles], year: Int) -> Bool {
+  before.size <= after.size and List.filled_by(after.size, at => at).all(at => {
+    kept: [sentences.Title] = if at < before.size { before[at].all } else { [] }
+    after[at].all.first_items(kept.size) == kept
+      and after[at].all[kept.size..].all(
+        title => title.year == year and title.name.evidence.entries.all(entry => entry.year <= year)
+      )
+  })
+}
+
+test "each year only adds events and titles, and no title cites a later event" (seed: u32) {
+  var story = History(seed)
+  for year in 2..=200 {
+    entries = copy story.record.entries
+    (headings, titles) = all_titles(story)
+    story.advance()
+    (new_headings, new_titles) = all_titles(story)
+    expect story.record.entries[..entries.size] == entries
+    expect only_adds_to(headings, new_headings, year) and only_adds_to(titles, new_titles, year)
+  }
+}
