@@ -1,0 +1,36 @@
+// The whole chronicle as Markdown, with each sentence's events folded away beneath it.
+import ./chapters { Line }
+import ./history { History }
+import ./wording
+
+pub fn write(story: History) -> Text {
+  var text = "# The Chronicle of World {story.seed}\n\nAs written in year {story.year()}.\n\n"
+  for realm in story.state.realms_by_size() {
+    lands = story.state.lands(realm).map(land => Text(story.island.name(land))).join(", ")
+    ruler = wording.titled(story.state.ruler(realm))
+    text.add("- **{story.island.name(realm)}**, under {ruler}: {lands}\n")
+  }
+
+  for at in 0..chapters.count(story) {
+    for line in chapters.chapter(story, at) { text.add("\n{paragraph(story, line)}") }
+  }
+
+  text
+}
+
+// Names are plain letters, so nothing here needs escaping.
+fn paragraph(story: History, line: Line) -> Text {
+  text = line.sentence.text
+  match line.role {
+    :heading => "## {text} ({line.years})\n"
+    :episode => "### {text} ({line.years})\n"
+    :former_title => "~~{text}~~ ({line.years})\n"
+    :body => {
+      events = line.sentence.evidence.entries.map(entry => {
+        "<li>{entry.year}: {wording.describe(entry, story.island)}</li>"
+      })
+
+      "<details><summary>{text}</summary>\n<ul>{events.join("")}</ul></details>\n"
+    }
+  }
+}
