@@ -22,12 +22,13 @@ test "harvests, works, marriages, births and successions all happen" {
 }
 
 test "rulers of one name are numbered in turn, and no child marries" (seed: u32) {
-  var crowned = Map<(Place, Text), Int>()
+  var crowned = Map<(Place, Text), Int>(), exile_number = 0
   for entry in samples.run(seed, 300).record.entries {
     if entry.event is :married(_, ruler, _, _) { expect entry.year - ruler.born >= 16 }
+    if entry.event is :returned(_, exile) { exile_number = exile.number }
     if entry.event is :crowned(realm, ruler, right) {
-      if right is :restored {
-        expect 1 <= ruler.number <= crowned[(realm, ruler.name)]
+      if right is :restored and exile_number > 0 {
+        expect ruler.number == exile_number
       } else {
         crowned.increment((realm, ruler.name))
         expect ruler.number == crowned[(realm, ruler.name)]

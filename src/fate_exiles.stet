@@ -12,15 +12,16 @@ fn Turn.plot(edit self, realm: Place) {
   @crown(realm, @grown_person(realm), :usurper)
 }
 
-// A deposed ruler flees to their consort's house if they can, and never to the realm that beat
-// them.
+// A deposed ruler flees, or sends the heir if too old to hope for a return. They go to the
+// consort's house if they can, and never to the realm that beat them.
 fn Turn.depose(edit self, realm: Place, conqueror: Place? = none) {
   ruler = @state.ruler(realm)
+  fugitive = if @age_of(ruler) < 50 { some(ruler) } else { @state.realm(realm).heir }
   refuges = @state.realms.keys().filter(other => other != realm and some(other) != conqueror)
   host =
     refuges.first_where(other => some(other) == @state.realm(realm).ally) else @rng.choice(refuges)
   @record(:reign_ended(realm, ruler, :deposed))
-  if host is some(refuge) { @record(:exiled(realm, ruler, refuge)) }
+  if fugitive is some(exile) and host is some(refuge) { @record(:exiled(realm, exile, refuge)) }
 }
 
 // An exile needs this many years to gather friends.

@@ -11,11 +11,11 @@ fn Turn.declare_war(edit self, realm: Place) {
   is_ready = @year - last_peace > rest_after_war and @age_of(ruler) >= adulthood
   if not is_ready or @state.is_at_war(realm) { return }
 
-  eagerness = (if ruler.nature is :bold { 60 } else { 18 }) + (if grudge is none { 0 } else { 20 })
+  eagerness = (if ruler.nature is :bold { 50 } else { 12 }) + (if grudge is none { 0 } else { 25 })
   if not @chance(if grain > 0 { eagerness / 4 } else { eagerness }) { return }
 
   targets = @neighbors(realm).filter(other => some(other) != ally or ruler.nature is :bold)
-  if grudge is some(enemy) and targets.has(enemy) and @chance(750) {
+  if grudge is some(enemy) and targets.has(enemy) and @chance(850) {
     @record(:war(realm, enemy, :revenge))
   } else if @rng.choice(targets) is some(target) {
     @record(:war(realm, target, if grain < -1 { :hunger } else { :ambition }))

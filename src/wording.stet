@@ -73,7 +73,7 @@ table accession(right: Right) -> Str {
   :chosen   => "was chosen by the lords of"
   :usurper  => "seized the crown of"
   :rebel    => "was crowned by the rebels of"
-  :restored => "regained the crown of"
+  :restored => "won back the crown of"
 }
 
 table departure(ending: Ending) -> Str {

@@ -1,4 +1,5 @@
-// How things stand. Only an event can change that, so the annals are enough to rebuild it.
+// How things stand. Only events and the passing of years change that, so the annals are enough to
+// rebuild it.
 import ./atlas { Place }
 import ./borders { Borders }
 import ./events { Cause, Event, Person }
@@ -10,12 +11,15 @@ pub const tincture_count = 14
 // Granaries are only so large, and hunger is only so deep.
 const max_grain = 3
 
+// Hunger eases once in this many years, even without a rich harvest.
+const recovery_period = 6
+
 pub data Realm {
   tincture: Size,
   ruler: Person? = none,  // A throne is empty only between two events of one year.
   heir: Person? = none,
   ally: Place? = none,    // the realm that the ruler's consort came from
-  grudge: Place? = none,  // the last realm that took land from this one by force
+  grudge: Place? = none,  // the last realm that attacked this one or took its land by force
   grain: Int = 0,         // This is negative in a hungry realm.
   last_peace: Int,        // the year that its last war ended, or that it was founded
 }
@@ -68,6 +72,12 @@ pub fn World.last_number(self, realm: Place, name: Name) -> u32 {
 pub fn World.pass_year(edit self, year: Int, happened: [Event]) {
   for event in happened { @apply(year, event) }
 
+  if year % recovery_period == 0 {
+    for seat in @realms.keys() {
+      if @realms[seat].grain < 0 { @realms[seat].grain += 1 }
+    }
+  }
+
   is_whole = @borders.owners.all(owner => @realms.has(owner))
     and @realms.all((seat, realm) => @owner(seat) == seat and realm.ruler is not none)
   if not is_whole { fail Impossible { year } }
@@ -106,7 +116,10 @@ pub fn World.apply(edit self, year: Int, event: Event) {
     :repulsed(_, _) => {}
     :returned(realm, person) | :died_in_exile(realm, person) =>
       @exiles.retain(exile => exile.realm != realm or exile.person != person)
-    :war(attacker, defender, cause) => @wars.push(War { attacker, defender, cause })
+    :war(attacker, defender, cause) => {
+      @wars.push(War { attacker, defender, cause })
+      @realms[defender].grudge = attacker
+    }
     :battle(winner, loser, _) => for edit war in @wars {
       if war.involves(winner) and war.involves(loser) {
         war.lead += if war.attacker == winner { 1 } else { -1 }

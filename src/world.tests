@@ -58,3 +58,10 @@ test "any events are either applied or refused" (happened: List<Event>) {
 
   expect state.realms.keys().sum(realm => state.lands(realm).size) == atlas.province_count
 }
+
+test "hunger eases with time" {
+  var state = after([:famine(0), :famine(0)])
+  expect state.realm(0).grain == -2
+  for year in 3..=20 { state.pass_year(year, []) }
+  expect state.realm(0).grain == 0
+}
