@@ -54,9 +54,12 @@ pub fn Reading.count(self, wanted: fn(Event) -> Bool) -> Int {
   @cited.count(entry => wanted(entry.event))
 }
 
-// "Six of them" has a number, and "all of them" doesn't.
+// Returns the number in a remark such as "six of them", which "all of them" doesn't have.
 pub fn Reading.share(self, wanted: fn(Event) -> Bool) -> List<Int> {
-  if @says("all of them") and @count(wanted) == @cited.size { [] } else { [@count(wanted)] }
+  if not @says(" of them") { return [] }
+
+  is_all = @says("all of them") or (@says("both of them") and @cited.size == 2)
+  if is_all and @count(wanted) == @cited.size { [] } else { [@count(wanted)] }
 }
 
 pub fn Reading.each_year(self) -> List<Int> { @cited.map(entry => entry.year) }

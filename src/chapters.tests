@@ -15,23 +15,23 @@ fn check_survey(it: Reading) {
   } else if it.says("rich harvests") {
     it.cites_all(event => event is :bounty(_))
     it.states(it.span() + it.total() + it.share(event => event == :bounty(realm)))
-  } else if it.says("harvests failed") {
+  } else if it.says("failed harvests") {
     it.cites_all(event => event is :famine(_))
-    it.states(it.total() + it.span() + it.share(event => event == :famine(realm)))
+    it.states(it.span() + it.total() + it.share(event => event == :famine(realm)))
   } else if it.says("the realms fought") {
     it.cites_all(event => event is :battle(_, _, _))
     it.states(
       it.span() + it.total() + it.share(event => event is :battle(by, _, _) and by == realm)
     )
-  } else if it.says("taken by the sword") {
+  } else if it.says("the sword won") {
     it.cites_all(event => event is :border(_, _, _, :conquest))
     it.states(
-      it.total() + it.span() + it.share(event => event is :border(_, _, to, _) and to == realm)
+      it.span() + it.total() + it.share(event => event is :border(_, _, to, _) and to == realm)
     )
-  } else if it.says("great works were built") {
+  } else if it.says("great works") {
     it.cites_all(event => event is :built(_, _, _, _))
     it.states(
-      it.total() + it.span() + it.share(event => event is :built(by, _, _, _) and by == realm)
+      it.span() + it.total() + it.share(event => event is :built(by, _, _, _) and by == realm)
     )
   } else if it.says("royal weddings") {
     it.cites_all(event => event is :married(_, _, _, _))

@@ -1,4 +1,5 @@
 // Fact-checks an episode's sentences. One that it doesn't know how to read fails the test.
+import ./annals { Entry }
 import ./atlas { Place }
 import ./audit { Reading }
 import ./chapters { Line }
@@ -41,9 +42,9 @@ fn check_rivalry(it: Reading, a: Place, b: Place) {
     it.cites_all(event => event is :war(x, y, _) and pair.has((x, y)))
     it.states(it.total() + it.span())
     expect it.places == [a, b]
-  } else if it.says("Of their") {
+  } else if it.says("They fought") {
     it.cites_all(event => event is :battle(x, y, _) and pair.has((x, y)))
-    it.states(it.total() + [it.count(event => event is :battle(x, _, _) and x == it.places[0])])
+    it.states(it.total() + it.share(event => event is :battle(x, _, _) and it.places == [x]))
   } else {
     expect it.says("passed between them")
     it.cites_all(
@@ -54,7 +55,7 @@ fn check_rivalry(it: Reading, a: Place, b: Place) {
 }
 
 fn check_fortune(it: Reading, realm: Place) {
-  [named, other] = it.places else panic("{it.text} should name two realms")
+  (named, other) = (it.places[0], it.places[it.places.size - 1])
   is_gain = it.says(" gained ")
   expect named == realm and (is_gain or it.says(" lost "))
   it.cites_all(
@@ -66,6 +67,14 @@ fn check_fortune(it: Reading, realm: Place) {
 }
 
 fn check_exile(it: Reading, story: History, realm: Place, person: Person) {
+  if it.says(", and fled to") {
+    [downfall, Entry { year, event: :exiled(home, who, host) }] =
+      it.cited else panic("{it.text} should cite a downfall and a flight")
+    expect downfall == Entry { year, event: :reign_ended(realm, person, :deposed) }
+    expect (home, who) == (realm, person) and it.places == [realm, host] and it.says(person.name)
+    return it.states([year, year - person.born])
+  }
+
   expect it.says(person.name) and it.places == [realm]
   if it.says("in vain") {
     it.cites_all(event => event == :repulsed(realm, person))

@@ -61,8 +61,15 @@ pub fn sum_up(evidence: Evidence, island: Atlas, summary: fn() -> Text) -> Sente
   Sentence { text: "{english.capitalized(summary())}.", evidence }
 }
 
-// Returns "three of them" or "all of them".
-pub fn share(evidence: Evidence, wanted: fn(Event) -> Bool) -> Text {
+// Returns "three of them" or "all of them", or none if there are too few to be worth a remark.
+pub fn share(evidence: Evidence, wanted: fn(Event) -> Bool) -> Text? {
   count = evidence.entries.count(entry => wanted(entry.event))
-  if count == evidence.count() { "all of them" } else { "{english.number(count)} of them" }
+  if count < 2 { return none }
+  if count < evidence.count() { return "{english.number(count)} of them" }
+  if count == 2 { "both of them" } else { "all of them" }
+}
+
+// Returns a remark such as ", three of them in Vael", or nothing if there's no share.
+pub fn aside(part: Text?, link: Str, realm: Str) -> Text {
+  if part is some(amount) { ", {amount} {link} {realm}" } else { "" }
 }

@@ -4,7 +4,7 @@ import ./annals { Annals, Evidence }
 import ./atlas { Atlas }
 import ./english { counted, number }
 import ./events { Event }
-import ./sentences { Sentence, dates }
+import ./sentences { Sentence, aside, dates }
 import ./tempers
 import ./wording
 
@@ -74,12 +74,12 @@ fn summary(theme: Theme, evidence: Evidence, island: Atlas) -> Text {
   )
   match theme {
     :foundings => "{count} realms were founded {when}: {english.listed(names)}"
-    :bounties => "{when} there were {count} rich harvests, {share} in {realm}"
-    :famines => "{count} harvests failed {when}, {share} in {realm}"
-    :battles => "{when} the realms fought {count} battles, and {realm} won {share}"
-    :conquests => "{count} provinces were taken by the sword {when}, {share} by {realm}"
-    :usurpations => "{count} crowns were seized by usurpers: in {roll}"
-    :works => "{count} great works were built {when}, {share} by {realm}"
+    :bounties => "{when} there were {count} rich harvests{aside(share, "in", realm)}"
+    :famines => "{when} there were {count} failed harvests{aside(share, "in", realm)}"
+    :battles => "{when} the realms fought {count} battles{aside(share, "won by", realm)}"
+    :conquests => "{when} the sword won {count} provinces{aside(share, "for", realm)}"
+    :usurpations => "{count} crowns were seized by usurpers, in {roll}"
+    :works => "{when} the realms built {count} great works{aside(share, "owed to", realm)}"
     :weddings => "there were {count} royal weddings {when}"
     :revolts => "{count} realms broke away: {roll}"
     :falls => "{count} realms came to an end: {roll}"

@@ -5,6 +5,7 @@ import ./atlas { Atlas, Place }
 import ./english
 import ./events { Event }
 import ./sentences { Sentence, commonest }
+import ./wording
 
 // The times are judged by this many of the latest years.
 const window = 10
@@ -80,13 +81,23 @@ pub fn first_heading(temper: Temper, evidence: Evidence, island: Atlas) -> Sente
   text = match temper {
     :founding => "The Age of Founding"
     :golden => "The Golden Age of {realm}"
-    :calm => "The Quiet Days of {realm}"
+    :calm => "The Quiet Days of {first_ruler(evidence) else Text(realm)}"
     :hunger => "The Lean Years of {realm}"
     :war => "The Wars of {realm}"
     :upheaval => "The Troubles of {realm}"
   }
 
   Sentence { text, evidence }
+}
+
+fn first_ruler(evidence: Evidence) -> Text? {
+  for entry in evidence.entries {
+    if entry.event is :married(_, ruler, _, _) | :built(_, ruler, _, _) {
+      return wording.titled(ruler)
+    }
+  }
+
+  none
 }
 
 // Returns the realm that the most of these events befell, or that won the most.

@@ -18,7 +18,7 @@ pub fn clause(entry: Entry, island: Atlas) -> Text {
     :founded(realm, lands) =>
       "{island.name(realm)} was founded, with {english.counted(lands.size, "province")}"
     :revolted(realm, against) => "{island.name(realm)} broke away from {island.name(against)}"
-    :fell(realm, to) => "the realm of {island.name(realm)} was swallowed by {island.name(to)}"
+    :fell(realm, to) => "the realm of {island.name(realm)} passed to {island.name(to)}"
     :bounty(realm) => "{island.name(realm)} had a rich harvest"
     :famine(realm) => "the harvest failed in {island.name(realm)}"
     :built(realm, ruler, work, site) =>

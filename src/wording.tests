@@ -13,7 +13,7 @@ fn told(event: Event) -> Text {
 test told {
   :founded(0, [0, 2])            => "A was founded, with two provinces."
   :revolted(0, 1)                => "A broke away from B."
-  :fell(0, 1)                    => "The realm of A was swallowed by B."
+  :fell(0, 1)                    => "The realm of A passed to B."
   :bounty(0)                     => "A had a rich harvest."
   :famine(0)                     => "The harvest failed in A."
   :built(0, ada, :abbey, 2)      => "Queen Ada I of A built the abbey at C."

@@ -1,5 +1,5 @@
 // A ruler who is driven out, and comes home or doesn't.
-import /src/annals { Evidence }
+import /src/annals { Entry, Evidence }
 import /src/atlas { Atlas, Place }
 import /src/english { counted, times }
 import /src/events { Event, Person }
@@ -36,7 +36,7 @@ fn years_away(evidence: Evidence) -> Int { evidence.last_year() - evidence.first
 pub fn tell(realm: Place, person: Person, evidence: Evidence, island: Atlas) -> List<Sentence> {
   var told = List<Sentence>()
   if evidence.only(event => event is :reign_ended(_, _, _) | :exiled(_, _, _)) is some(flight) {
-    told.push(retell(flight, island))
+    told.push(tell_flight(flight, island))
   }
 
   if evidence.only(event => event is :repulsed(_, _)) is some(attempts) {
@@ -60,4 +60,15 @@ pub fn tell(realm: Place, person: Person, evidence: Evidence, island: Atlas) -> 
   }
 
   told
+}
+
+// An heir flees without having been deposed.
+fn tell_flight(flight: Evidence, island: Atlas) -> Sentence {
+  [Entry { year, event: :reign_ended(_, _, _) }, Entry { event: :exiled(_, _, host), .. }] =
+    flight.entries else return retell(flight, island)
+  downfall = wording.clause(flight.first(), island)
+  Sentence {
+    text: "In {year}, {downfall}, and fled to the court of {island.name(host)}.",
+    evidence: flight,
+  }
 }

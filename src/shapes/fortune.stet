@@ -71,7 +71,7 @@ fn summary(realm: Place, is_gain: Bool, changes: Evidence, island: Atlas) -> Tex
   share = sentences.share(changes, event => other_party(realm, event) == some(other))
   (verb, side) = if is_gain { ("gained", "from") } else { ("lost", "to") }
   change = "{island.name(realm)} {verb} {number(changes.count())} provinces {dates(changes)}"
-  "{change}, {share} {side} {island.name(other)}"
+  change + sentences.aside(share, side, island.name(other))
 }
 
 fn other_party(realm: Place, event: Event) -> Place? {

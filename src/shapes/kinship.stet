@@ -9,6 +9,7 @@ import /src/sentences { Sentence, retell, sum_up }
 pub fn concerns(a: Place, b: Place, event: Event) -> Bool {
   match event {
     :married(x, _, _, y) | :war(x, y, _) => (x, y) == (a, b) or (x, y) == (b, a)
+    :border(seat, x, y, :inheritance) => seat == x and ((x, y) == (a, b) or (x, y) == (b, a))
     :fell(realm, _) => realm == a or realm == b
     else => false
   }
@@ -16,13 +17,14 @@ pub fn concerns(a: Place, b: Place, event: Event) -> Bool {
 
 fn is_wedding(event: Event) -> Bool { event is :married(_, _, _, _) }
 
-// A realm that falls to its kin with no war between them has been inherited.
 pub fn judge(a: Place, b: Place, evidence: Evidence, island: Atlas) -> Verdict {
   pair = "{island.name(a)} and {island.name(b)}"
   is_over = not evidence.entries.all(entry => is_wedding(entry.event))
   has_fought = evidence.entries.any(entry => entry.event is :war(_, _, _))
-  is_union = evidence.entries.any(entry => entry.event is :fell(_, to) and (to == a or to == b))
-  if is_union and not has_fought { return Verdict { name: "The Union of {pair}", is_over } }
+  if evidence.entries.any(entry => entry.event is :border(_, _, _, :inheritance)) {
+    return Verdict { name: "The Union of {pair}", is_over }
+  }
+
   if evidence.entries.count(entry => is_wedding(entry.event)) < 3 { return Verdict { is_over } }
 
   Verdict {

@@ -15,6 +15,6 @@ test "three weddings entwine two houses, until a war breaks the bond" {
 test "one wedding is a story if it joins the realms" {
   var scribe = Scribe()
   scribe.live(1, [wedding])
-  scribe.live(1, [:fell(0, 1)])
+  scribe.live(1, [:border(0, 0, 1, :inheritance), :fell(0, 1)])
   expect scribe.episodes() == ["2-3 The Union of A and B"]
 }

@@ -4,7 +4,7 @@ import /src/atlas { Atlas, Place }
 import /src/english { number, times }
 import /src/events { Event }
 import /src/plots { Verdict }
-import /src/sentences { Sentence, dates, retell, sum_up }
+import /src/sentences { Sentence, aside, dates, retell, sum_up }
 
 pub fn concerns(a: Place, b: Place, event: Event) -> Bool {
   match event {
@@ -62,15 +62,10 @@ pub fn tell(a: Place, b: Place, evidence: Evidence, island: Atlas) -> List<Sente
 
   if evidence.only(event => event is :battle(_, _, _)) is some(battles) {
     wins = battles.entries.count(entry => entry.event.subject() == a)
-    losses = battles.count() - wins
-    (leader, most) = if wins >= losses { (first, wins) } else { (second, losses) }
-    told.push(
-      sum_up(
-        battles,
-        island,
-        () => "of their {number(battles.count())} battles, {leader} won {number(most)}",
-      )
-    )
+    leader = if 2 * wins >= battles.count() { a } else { b }
+    share = sentences.share(battles, event => event.subject() == leader)
+    fought = "they fought {number(battles.count())} battles"
+    told.push(sum_up(battles, island, () => fought + aside(share, "won by", island.name(leader))))
   }
 
   if prize(evidence) is some((province, changes)) {
