@@ -1,4 +1,5 @@
 // The island and its provinces, which never change.
+import json { Json }
 import random { Rng }
 import ./names { Name }
 
@@ -17,6 +18,8 @@ pub data Province { name: Name, town: Cell, neighbors: List<Place> }
 // A cell that's in no province is water.
 pub type Atlas { provinces: List<Province>, cells: List<Place?> }
   where provinces.size == province_count and cells.size == width * height
+
+pub Atlas is Json
 
 pub fn Atlas.name(self, place: Place) -> Str { @provinces[place].name }
 

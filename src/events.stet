@@ -1,4 +1,5 @@
 // The kinds of small event that make up a history. An event is a bare fact, with no opinion in it.
+import json { Json }
 import ./atlas { Place }
 import ./names { Name }
 
@@ -34,6 +35,8 @@ pub type Event =
   | battle(winner: Place, loser: Place, field: Place)
   | peace(attacker: Place, defender: Place)
   | border(province: Place, from: Place, to: Place, means: Means)
+
+pub Event is Json
 
 // Returns the realm that acted, won or gained, or else the one that the event befell.
 pub fn Event.subject(self) -> Place {

@@ -138,16 +138,24 @@ fn World.allows(self, year: Int, event: Event) -> Bool {
   match event {
     :founded(realm, lands) =>
       year == 1 and not @realms.has(realm) and lands.all(land => not @realms.has(@owner(land)))
-    :revolted(realm, against) => not @realms.has(realm) and @owner(realm) == against
+    :revolted(realm, against) =>
+      @realms.has(against) and not @realms.has(realm) and @owner(realm) == against
     :fell(realm, to) => @both_stand(realm, to) and @lands(realm).is_empty()
-    :bounty(realm) | :famine(realm) | :born(realm, _) => @realms.has(realm)
+    :bounty(realm) | :famine(realm) => @realms.has(realm)
+    :born(realm, heir) => @realms.has(realm) and heir.number == 0 and heir.born == year
     :built(realm, ruler, _, site) => @reigns(realm, ruler) and @owner(site) == realm
     :married(realm, ruler, _, house) => @reigns(realm, ruler) and @both_stand(realm, house)
-    :crowned(realm, _, _) => @realms.has(realm) and @realms[realm].ruler is none
+    :crowned(realm, ruler, _) => @realms.has(realm)
+      and @realms[realm].ruler is none
+      and ruler.born <= year
+      and 1 <= ruler.number <= Int(@last_number(realm, ruler.name)) + 1
     :reign_ended(realm, ruler, _) => @reigns(realm, ruler)
-    :exiled(realm, _, host) => @both_stand(realm, host)
+    :exiled(realm, person, host) => @both_stand(realm, host)
+      and not @is_exiled(realm, person)
+      and person.born <= year
+      and person.number <= @last_number(realm, person.name)
     :repulsed(realm, person) | :returned(realm, person) | :died_in_exile(realm, person) =>
-      @exiles.any(exile => exile.realm == realm and exile.person == person)
+      @is_exiled(realm, person)
     :war(a, b, _) => @both_stand(a, b) and not @are_fighting(a, b)
     :battle(a, b, _) | :peace(a, b) => @both_stand(a, b) and @are_fighting(a, b)
     :border(province, from, to, _) => @both_stand(from, to) and @owner(province) == from
@@ -160,6 +168,10 @@ fn World.both_stand(self, a: Place, b: Place) -> Bool {
 
 fn World.reigns(self, realm: Place, ruler: Person) -> Bool {
   @realms.has(realm) and @realms[realm].ruler == some(ruler)
+}
+
+fn World.is_exiled(self, realm: Place, person: Person) -> Bool {
+  @exiles.any(exile => exile.realm == realm and exile.person == person)
 }
 
 pub fn World.are_fighting(self, a: Place, b: Place) -> Bool {

@@ -41,13 +41,16 @@ test "what can't have happened is refused" {
     :crowned(0, bors, :usurper),
     :reign_ended(0, bors, :illness),
     :returned(0, ada),
+    :revolted(2, 2),
+    :born(0, ada),
+    :exiled(0, Person { ..ada, number: 2 }, 1),
 
     // These can happen, but a year can't end on them.
     :reign_ended(0, ada, :illness),
     :border(1, 1, 0, :conquest),
     :revolted(2, 0),
   ]
-  expect after([impossible[each(0..12)]]) fails Impossible { year: 2 }
+  expect after([impossible[each(0..15)]]) fails Impossible { year: 2 }
 }
 
 test "any events are either applied or refused" (happened: List<Event>) {

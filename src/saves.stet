@@ -1,0 +1,92 @@
+// Keeps each world in a folder, as its record in world-N.json and its chronicle in world-N.md.
+import io
+import json { Json }
+import ./atlas { Atlas }
+import ./events { Event }
+import ./history { History }
+import ./manuscript
+
+// Only what happened is saved, since the realms and the chronicle follow from it. `years` has the
+// events of year 1, then those of year 2, and so on.
+data Saved { seed: u32, island: Atlas, years: List<List<Event>> }
+
+Saved is Json { is_saved = true }
+
+pub data Problem { message: Text }
+
+// How long a save waits for one that another copy of the program is making.
+const turn_wait = 3s
+
+fn record_path(folder: Path, seed: u32) -> Path { "{folder}/world-{seed}.json" }
+
+fn manuscript_path(folder: Path, seed: u32) -> Path { "{folder}/world-{seed}.md" }
+
+// Returns none if that world has never been saved there.
+pub fn load(folder: Path, seed: u32) -> History? {
+  saved = try read_record(folder, seed)
+  if saved.seed != seed { fail unusable(folder, seed, "it holds world {saved.seed}") }
+  replay(saved) catch impossible {
+    fail unusable(folder, seed, "the events of year {impossible.year} can't have happened")
+  }
+}
+
+fn replay(saved: Saved) -> History {
+  var story = history.begin(saved.seed, saved.island, saved.years.first() else [])
+  for happened in saved.years[1..] { story.add_year(happened) }
+  story
+}
+
+// Returns the last year that's saved now, which is later than the history's if another copy of the
+// program has saved more of it.
+pub fn save(folder: Path, story: History) -> Size {
+  ours = Saved {
+    seed: story.seed,
+    island: story.island,
+    years: List.filled_by(story.year(), at => story.record.events_of(at + 1)),
+  }
+
+  save_in_turn(folder, ours, manuscript.write(story)) catch io.Error(e) {
+    fail Problem { message: e.unquoted() }
+  }
+}
+
+fn save_in_turn(folder: Path, ours: Saved, chronicle: Str) -> Size {
+  // The record is only replaced if the file was missing, or held the start of this same history.
+  claim before write_record(_, written) {
+    last read_record returned had and (if had is some(earlier) { is_start_of(earlier, written) })
+  }
+
+  io.make_folders(folder)
+  _lock = io.lock("{folder}/", wait: turn_wait)
+  if read_record(folder, ours.seed) is some(theirs) and not is_start_of(theirs, ours) {
+    if is_start_of(ours, theirs) { return theirs.years.size }
+    fail unusable(folder, ours.seed, "it holds a different history")
+  }
+
+  write_record(folder, ours)
+  io.save(manuscript_path(folder, ours.seed), chronicle)
+  ours.years.size
+}
+
+fn is_start_of(shorter: Saved, longer: Saved) -> Bool {
+  shorter.seed == longer.seed
+    and shorter.island == longer.island
+    and longer.years.first_items(shorter.years.size) == shorter.years
+}
+
+fn write_record(folder: Path, saved: Saved) {
+  io.save(record_path(folder, saved.seed), json.encode(saved))
+}
+
+fn read_record(folder: Path, seed: u32) -> Saved? {
+  contents = io.read(record_path(folder, seed)) catch e {
+    if e.reason is :missing { return none }
+    fail Problem { message: e.unquoted() }
+  }
+
+  json.decode_saved<Saved>(contents) catch e { fail unusable(folder, seed, "{e}") }
+}
+
+fn unusable(folder: Path, seed: u32, reason: Str) -> Problem {
+  Problem { message: "{record_path(folder, seed).display()}: {reason}" }
+}

@@ -1,0 +1,73 @@
+import system { FakeDisk }
+import ./chapters
+import ./samples
+
+with Fs, Disk, FileInfo, FileControl = FakeDisk.new()
+
+const file = "kept/world-7.json"
+
+test "a saved history comes back as it was, and goes on as it would have" (seed: u32, years: u8) {
+  story = samples.run(seed, years)
+  expect load("kept", seed) is none
+  expect save("kept", story) == story.year()
+  expect io.read_text("kept/world-{seed}.md") == manuscript.write(story)
+
+  var loaded = load("kept", seed) else panic("it was saved")
+  expect loaded == story
+  for _ in 0..30 { loaded.advance() }
+  expect loaded == samples.run(seed, story.year() + 30)
+}
+
+test "a save adds years, and never takes any away" {
+  expect save("kept", samples.run(7, 20)) == 20
+  expect save("kept", samples.run(7, 50)) == 50
+  expect save("kept", samples.run(7, 30)) == 50
+  expect load("kept", 7) == samples.run(7, 50)
+  expect io.read_text("kept/world-7.md").contains("in year 50.")
+}
+
+test "a file that isn't this history is neither loaded nor replaced" {
+  _ = save("kept", samples.run(7, 40))
+  good = io.read_text(file)
+  (bad, reason) = each(
+    ("", "world-7.json"),
+    (Text(good.first_bytes(good.size - 9)), "world-7.json"),
+    (good.replace(`"seed":7`, `"seed":8`), "it holds world 8"),
+    (good.replace(`"name":"`, `"name":"\u001b`), "name"),
+    (good.replace(`"founder"`, `"squatter"`), "years"),
+    ("{good.trim_suffix("]]}")}],[\{\"fell\":[3,3]}]]}", "year 41"),
+  )
+  io.save(file, bad)
+  expect load("kept", 7) fails Problem { .. }
+  _ = load("kept", 7) catch problem { expect problem.message.contains(reason) }
+  expect save("kept", samples.run(7, 60)) fails Problem { .. }
+  expect io.read_text(file) == bad
+}
+
+test "a record with no years is refused" {
+  expect replay(Saved { seed: 7, island: History(7).island, years: [] }) fails _
+}
+
+type Tampering = drop | repeat | move_on | insert(Event)
+
+test "an edited record is refused, or else can be read and run on" (edits: List<(u16, Tampering)>) {
+  story = samples.run(7, 60)
+  var years = List.filled_by(60, at => story.record.events_of(at + 1))
+  for (position, tampering) in edits.first_items(3) {
+    year = position % 59
+    if years[year].is_empty() { continue }
+    at = position / 59 % years[year].size
+    match tampering {
+      :drop => _ = years[year].remove(at)
+      :repeat => years[year].insert(at, years[year][at])
+      :move_on => years[year + 1].push(years[year].remove(at))
+      :insert(event) => years[year].insert(at, event)
+    }
+  }
+
+  var edited = replay(Saved { seed: 7, island: story.island, years }) catch _ { return }
+  for _ in 0..60 { edited.advance() }
+  expect List
+    .filled_by(chapters.count(edited), at => chapters.chapter(edited, at).size)
+    .all(size => size > 0)
+}
