@@ -3,6 +3,7 @@
 import ./annals { Entry }
 import ./chapters { Line }
 import ./history { History }
+import ./saves { Problem }
 
 pub table Pace | beat: Duration | years: Size | title: Str {
   slow         | 3s             | 1           | "a year in 3 seconds"
@@ -25,11 +26,14 @@ pub type App {
   pub readonly chapter: Size = 0,
   pub readonly lines: List<Line> = [],  // that chapter's
   pub line: Size = 0,
-  pub event: Size = 0,  // the chosen one on the page of evidence
+  pub readonly saved_year: Size,  // the last year that's saved, or 0
+  pub notice: Text = "",
+  pub is_leaving: Bool = false,  // whether the user is being asked to save first
+  pub event: Size = 0,           // the chosen one on the page of evidence
 }
 
-pub fn App.new(take present: History) -> App {
-  var app = App { present }
+pub fn App.new(take present: History, saved_year: Size = 0) -> App {
+  var app = App { present, saved_year }
   app.turn_to_end()
   app
 }
@@ -72,6 +76,20 @@ pub fn App.visit(edit self, year: Int) {
   }
 
   @turn_to_end()
+}
+
+pub fn App.has_unsaved_years(self) -> Bool { @saved_year < @present.year() }
+
+// Saves up to the present, whichever year is on the screen. `write` returns the last year that's
+// saved. The result says whether it worked.
+pub fn App.save(edit self, write: fn(History) -> Size fails Problem) -> ignorable Bool {
+  @saved_year = write(@present) catch problem {
+    @notice = "Not saved: {problem.message}"
+    return false
+  }
+
+  @notice = "Saved up to year {@saved_year}."
+  true
 }
 
 pub fn App.pause(edit self) { @is_running = false }

@@ -1,21 +1,51 @@
 // These tests run the real main on a fake terminal. Time is simulated, so waiting takes no time.
 import sockets { FakeSignals }
-import system { FakeEnv, FakeLog, FakeStdin, FakeStdout }
+import system { FakeDisk, FakeEnv, FakeLog, FakeStdin, FakeStdout }
 import unix { FakeTerminal }
 
-with Env = FakeEnv.new(),
+with Env = FakeEnv { vars: Map(), arguments: ["7"] },
+  Fs, Disk, FileInfo, FileControl = FakeDisk.new(),
   Log = FakeLog.new(),
   Signals = FakeSignals.new(),
   Stdin = FakeStdin { input: [], stays_open: true },
   Stdout, Console = FakeStdout.new(),
   Terminal = FakeTerminal.new()
 
-test "q quits, and the terminal is put back" {
+fn saved_year() -> Int? { saves.load("chronicles", 7).map(story => story.year()) }
+
+test "q asks whether to save, and the terminal is put back" {
   // If the q were lost, the program would rightly keep running.
   run_as_written()
-  Stdin.after(2s, "q")
+  Stdin.after(2500ms, "qn")
   expect main() == 0 and Terminal.mode is :normal
-  expect Stdout.out.contains("World")
+  expect Stdout.out.contains("World 7 reached year 3, and isn't saved.") and saved_year() is none
+}
+
+test "a saved world carries on where it was" {
+  run_as_written()
+  Stdin.after(500ms, "Nqy")
+  expect main() == 0 and saved_year() == 101
+  expect Stdout.out.contains("is saved up to year 101, in chronicles/world-7.md.")
+
+  // Saving from the past keeps the present, and then there's nothing to ask.
+  Stdin.after(500ms, "n[sq")
+  expect main() == 0 and saved_year() == 102
+}
+
+test "a save that fails says so, and doesn't leave" {
+  run_as_written()
+  Fs.free_bytes = 0
+  Stdin.after(500ms, "qy")
+  Stdin.after(2s, "\x03")
+  expect main() == 130 and Stdout.out.contains("Not saved") and saved_year() is none
+}
+
+test "a damaged save is reported, and left alone" {
+  run_as_written()
+  io.make_folders("chronicles")
+  io.save("chronicles/world-7.json", "oops")
+  expect main() == 1 and io.read_text("chronicles/world-7.json") == "oops"
+  expect Log.lines.any(line => line.contains("can't load chronicles/world-7.json"))
 }
 
 test "Ctrl-C isn't a success" {

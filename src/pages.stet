@@ -118,6 +118,7 @@ const key_guide: List<(Text, Text)> = [
   ("a", "read the annals of every event"),
   ("m", "enlarge the map"),
   ("Esc", "go back to the chronicle"),
+  ("s", "save the history"),
   ("q", "quit"),
 ]
 

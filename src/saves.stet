@@ -19,7 +19,7 @@ const turn_wait = 3s
 
 fn record_path(folder: Path, seed: u32) -> Path { "{folder}/world-{seed}.json" }
 
-fn manuscript_path(folder: Path, seed: u32) -> Path { "{folder}/world-{seed}.md" }
+pub fn manuscript_path(folder: Path, seed: u32) -> Path { "{folder}/world-{seed}.md" }
 
 // Returns none if that world has never been saved there.
 pub fn load(folder: Path, seed: u32) -> History? {

@@ -6,14 +6,17 @@ import ./atlas { Place }
 import ./history { History }
 import ./map_view
 import ./pages { faint, gold, strong }
+import ./saves { Problem }
 import ./wording
 
 // A narrower screen shows the map or the text, but not both.
 const two_pane_width = 70
 
+const notice_time = 6s
+
 // This runs again after every key or timer, so change the state only inside a handler, such as
 // `if ui.is_pressed(…)` or `if ui.every(…)`.
-pub fn show(edit state: App) {
+pub fn show(edit state: App, write: fn(History) -> Size fails Problem) {
   title_bar(state)
   ui.with_size((columns, rows) => {
     if state.page is :map { return map(state, height: :fill) }
@@ -27,8 +30,32 @@ pub fn show(edit state: App) {
     news(state.story(), news_rows)
   })
 
-  ui.label(hints(state), style: faint)
+  status_line(edit state)
+  if state.is_leaving { return leaving_dialog(edit state, write) }
+
   keys(edit state)
+  if ui.is_pressed(:char('s')) { state.save(write) }
+  if ui.is_pressed(:char('q')) {
+    if state.has_unsaved_years() { state.is_leaving = true } else { ui.quit() }
+  }
+}
+
+fn status_line(edit state: App) {
+  if state.notice.is_empty() { return ui.label(hints(state), style: faint) }
+  ui.text(state.notice, style: gold)
+
+  // The timer is named after the notice, so a new notice gets its full time.
+  if ui.after(state.notice, notice_time) { state.notice.clear() }
+}
+
+// If the save fails, the user is asked again.
+fn leaving_dialog(edit state: App, write: fn(History) -> Size fails Problem) {
+  ui.dialog("leave", "Save the history before leaving?", () => {
+    if ui.is_pressed(:char('y'), help: "save") and state.save(write) { ui.quit() }
+    if ui.is_pressed(:char('n'), help: "don't save") { ui.quit() }
+    if ui.is_pressed(:escape, help: "stay") { state.is_leaving = false }
+    ui.key_help()
+  })
 }
 
 fn text_pane(edit state: App, rows: Size) {
@@ -43,8 +70,9 @@ fn text_pane(edit state: App, rows: Size) {
 
 fn hints(state: App) -> Str {
   match state.page {
-    :chronicle if state.is_running => "Space pause  ↑↓ read  ←→ chapters  +- pace  ? keys  q quit"
-    :chronicle => "Space run  ↑↓ choose  Enter show its events  ←→ chapters  ? keys  q quit"
+    :chronicle if state.is_running =>
+      "Space pause  ↑↓ read  ←→ chapters  +- pace  s save  ? keys  q quit"
+    :chronicle => "Space run  ↑↓ choose  Enter its events  ←→ chapters  s save  ? keys  q quit"
     :evidence => "↑↓ find an event on the map  g go to its year  Esc back  ? keys  q quit"
     :contents => "↑↓ choose  Enter read  Esc back  ? keys  q quit"
     :annals | :map | :help => "Esc back  Space pause or run  ? keys  q quit"
@@ -85,7 +113,6 @@ fn keys(edit state: App) {
     state.visit(state.chosen_event().year)
   }
 
-  if ui.is_pressed(:char('q')) { ui.quit() }
   if state.is_running and ui.every("years", state.pace.beat) { state.beat() }
 }
 

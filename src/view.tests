@@ -11,7 +11,9 @@ fn Screen.new(years: Int = 1, size: (Int, Int) = (100, 30)) -> Screen {
 }
 
 fn Screen.frame(edit self) -> tui.Frame {
-  @session.render((edit provider) => with ui.View = edit provider { show(edit @state) })
+  @session.render((edit provider) => with ui.View = edit provider {
+    show(edit @state, story => story.year())
+  })
 }
 
 fn Screen.text(edit self) -> Text { @frame().text() }
