@@ -32,6 +32,13 @@ test "a saved world carries on where it was" {
   expect main() == 0 and saved_year() == 102
 }
 
+test "--folder says where to save" {
+  run_as_written()
+  Env.arguments = ["7", "--folder", "campaign"]
+  Stdin.after(500ms, "sq")
+  expect main() == 0 and io.list_names("campaign") == ["world-7.json", "world-7.md"]
+}
+
 test "a save that fails says so, and doesn't leave" {
   run_as_written()
   Fs.free_bytes = 0

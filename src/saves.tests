@@ -1,8 +1,10 @@
-import system { FakeDisk }
+import sim
+import system { FakeDisk, FakeLog }
+import tasks
 import ./chapters
 import ./samples
 
-with Fs, Disk, FileInfo, FileControl = FakeDisk.new()
+with Fs, Disk, FileInfo, FileControl = FakeDisk.new(), Log = FakeLog.new()
 
 const file = "kept/world-7.json"
 
@@ -70,4 +72,28 @@ test "an edited record is refused, or else can be read and run on" (edits: List<
   expect List
     .filled_by(chapters.count(edited), at => chapters.chapter(edited, at).size)
     .all(size => size > 0)
+}
+
+fn try_to_save(story: History) {
+  year = save("kept", story) catch _ { return }
+  Log.line("{year}")
+}
+
+// Returns the latest year that `try_to_save` has been told is saved, or 0.
+fn promised_year() -> Int { Log.lines.filter_map(line => line.to_int()).max() else 0 }
+
+test "saves at the same time never lose a year that one of them saved" {
+  stories = [samples.run(7, 10), samples.run(7, 30), samples.run(7, 20)]
+  simulate(() => _ = tasks.map(stories, story => try_to_save(story)))
+  expect (load("kept", 7).map(story => story.year()) else 0) >= promised_year()
+}
+
+test "whatever fails in a save, the old history or the new one is left" {
+  (earlier, later) = (samples.run(7, 10), samples.run(7, 20))
+  _ = save("kept", earlier)
+  simulate(() => sim.with_crashes(() => try_to_save(later)))
+  Disk.restart(Sim.below(9))
+
+  kept = load("kept", 7)
+  expect kept == later or (kept == earlier and promised_year() == 0)
 }
