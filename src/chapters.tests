@@ -3,7 +3,8 @@
 import ./ages { Age }
 import ./audit { Reading }
 import ./episode_audit
-import ./samples
+import ./events { Person }
+import ./samples { ada, bors }
 import ./wording
 
 fn check_survey(it: Reading) {
@@ -120,4 +121,20 @@ test "every sentence agrees with the annals, in any world and year" (seed: u32, 
 
 test "every sentence of a long history agrees with the annals" {
   check_chronicle(samples.run(each(1, 2, 3), 2000))
+}
+
+test "a ruler who is deposed in the year of their birth is told of correctly" {
+  heir = Person { name: "Col", sex: :man, born: 2, nature: :steady }
+  king = Person { ..heir, number: 1 }
+  var story = history.begin(1, History(1).island, samples.founding())
+  story.add_year([
+    :born(0, heir),
+    :reign_ended(0, ada, :illness),
+    :crowned(0, king, :heir),
+    :reign_ended(0, king, :deposed),
+    :exiled(0, king, 1),
+    :crowned(0, bors, :usurper),
+  ])
+  expect chapter(story, 0).any(line => line.sentence.text.contains("deposed, in infancy, and fled"))
+  check_chronicle(story)
 }

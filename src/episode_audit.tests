@@ -72,7 +72,8 @@ fn check_exile(it: Reading, story: History, realm: Place, person: Person) {
       it.cited else panic("{it.text} should cite a downfall and a flight")
     expect downfall == Entry { year, event: :reign_ended(realm, person, :deposed) }
     expect (home, who) == (realm, person) and it.places == [realm, host] and it.says(person.name)
-    return it.states([year, year - person.born])
+    expect it.says("in infancy") == (year == person.born)
+    return it.states(if year == person.born { [year] } else { [year, year - person.born] })
   }
 
   expect it.says(person.name) and it.places == [realm]
