@@ -11,7 +11,7 @@ fn Turn.declare_war(edit self, realm: Place) {
   is_ready = @year - last_peace > rest_after_war and @age_of(ruler) >= adulthood
   if not is_ready or @state.is_at_war(realm) { return }
 
-  eagerness = (if ruler.nature is :bold { 50 } else { 12 }) + (if grudge is none { 0 } else { 25 })
+  eagerness = (if ruler.nature is :bold { 55 } else { 16 }) + (if grudge is none { 0 } else { 30 })
   if not @chance(if grain > 0 { eagerness / 4 } else { eagerness }) { return }
 
   targets = @neighbors(realm).filter(other => some(other) != ally or ruler.nature is :bold)

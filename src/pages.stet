@@ -34,11 +34,21 @@ pub fn chronicle(edit state: App, heading_count: Size) {
 
   ui.separator()
   if state.is_running {
-    ui.scroll_list("latest", state.lines.size, follows_end: true, at => line(state.lines[at]))
+    ui.scroll_list(
+      "latest",
+      state.lines.size,
+      follows_end: true,
+      at => spaced_line(state.lines[at]),
+    )
   } else {
     name = "chapter {state.chapter}"
-    state.line = ui.list(name, state.lines.size, state.line, at => line(state.lines[at]))
+    state.line = ui.list(name, state.lines.size, state.line, at => spaced_line(state.lines[at]))
   }
+}
+
+fn spaced_line(shown: Line) {
+  if shown.role is :episode { ui.label(" ") }
+  line(shown)
 }
 
 fn line(shown: Line) {

@@ -30,8 +30,7 @@ pub fn clause(entry: Entry, island: Atlas) -> Text {
       "{titled(ruler)} {accession(right)} {island.name(realm)}, {aged(ruler, entry.year)}"
     :reign_ended(realm, ruler, ending) =>
       "{titled(ruler)} of {island.name(realm)} {departure(ending)}, {aged(ruler, entry.year)}"
-    :exiled(realm, exile, host) =>
-      "{regnal_name(exile)} fled from {island.name(realm)} to the court of {island.name(host)}"
+    :exiled(realm, exile, host) => "{if exile.number == 0 { "the heir " } else { "" }}{regnal_name(exile)} fled from {island.name(realm)} to the court of {island.name(host)}"
     :repulsed(realm, exile) =>
       "{regnal_name(exile)} tried to retake {island.name(realm)} and was driven off"
     :returned(realm, exile) => "{regnal_name(exile)} came home to {island.name(realm)}"

@@ -1,6 +1,8 @@
 import ./fate
 import ./samples { ada, bors }
 
+const heir = Person { ..ada, number: 0 }
+
 // Realm 0 is written as A, realm 1 as B, and province 2 as C.
 fn told(event: Event) -> Text {
   island = fate.invent_island(1)
@@ -22,6 +24,7 @@ test told {
   :crowned(1, bors, :usurper)    => "King Bors I seized the crown of B, aged 30."
   :reign_ended(1, bors, :slain)  => "King Bors I of B fell in battle, aged 30."
   :exiled(0, ada, 1)             => "Ada I fled from A to the court of B."
+  :exiled(0, heir, 1)            => "The heir Ada fled from A to the court of B."
   :repulsed(0, ada)              => "Ada I tried to retake A and was driven off."
   :returned(0, ada)              => "Ada I came home to A."
   :died_in_exile(0, ada)         => "Ada I of A died in exile, aged 30."
