@@ -50,6 +50,10 @@ pub fn Ages.revise(edit self, at: Size, heading: Title) {
     @all[i].first == (old @all)[i].first and @all[i].last == (old @all)[i].last
   }
 
+  claim @all[at].headings.latest().name.text == heading.name.text
+  claim @all[at].headings.all.first_items((old @all)[at].headings.all.size)
+    == (old @all)[at].headings.all
+
   @all[at].headings.revise(heading)
 }
 

@@ -2,7 +2,7 @@
 // rebuild it.
 import ./atlas { Place }
 import ./borders { Borders }
-import ./events { Cause, Event, Person }
+import ./events { Event, Person }
 import ./names { Name }
 
 // The number of colors that the map has for realms.
@@ -25,7 +25,7 @@ pub data Realm {
 }
 
 // `lead` is the attacker's victories less the defender's.
-pub data War { attacker: Place, defender: Place, cause: Cause, lead: Int = 0 }
+pub data War { attacker: Place, defender: Place, lead: Int = 0 }
 pub data Exile { realm: Place, person: Person, since: Int }
 
 pub type World {
@@ -116,8 +116,8 @@ pub fn World.apply(edit self, year: Int, event: Event) {
     :repulsed(_, _) => {}
     :returned(realm, person) | :died_in_exile(realm, person) =>
       @exiles.retain(exile => exile.realm != realm or exile.person != person)
-    :war(attacker, defender, cause) => {
-      @wars.push(War { attacker, defender, cause })
+    :war(attacker, defender, _) => {
+      @wars.push(War { attacker, defender })
       @realms[defender].grudge = attacker
     }
     :battle(winner, loser, _) => for edit war in @wars {

@@ -14,7 +14,7 @@ test "a conquest moves one province, and leaves a grudge that a marriage ends" {
     :peace(0, 1),
     :border(3, 1, 0, :conquest),
   ]
-  expect after(war[..2]).wars == [War { attacker: 0, defender: 1, cause: :ambition, lead: 1 }]
+  expect after(war[..2]).wars == [War { attacker: 0, defender: 1, lead: 1 }]
 
   state = after(war)
   expect state.owner(3) == 0 and state.lands(1).size == 19 and state.wars.is_empty()
