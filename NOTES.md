@@ -3,6 +3,7 @@
 ## Open questions about the spec
 - "The history can be saved" doesn't say whether that is to carry on later or to read elsewhere.
   A save does both: it writes the record, and the chronicle as Markdown.
+- It doesn't say how brief a golden age has to be to lose its name. Here it's under 25 years.
 
 ## Rules that must always hold
 1. Every sentence of the chronicle opens to events that were really recorded, and its dates and
@@ -12,3 +13,22 @@
 4. What the chronicler wrote in a year depends on nothing that happened later.
 5. The map shows what the record says: no province changes hands without an event.
 6. A saved history comes back as it was, and saving never erases years that were saved before.
+
+## Other rules
+- A world's number decides its whole history, so a world that wasn't saved can be run again.
+- A realm has the name of the province that is its seat, and falls when it loses that.
+- Ordinary harvests aren't recorded, only rich ones and failed ones.
+- An age is recognized from the last ten years, and is dated from the first sign of it in those. So
+  it takes up to ten years from the age before, which is given its final heading at that moment.
+- An age's length counts its first year and its last. A reign's or an exile's is the later year
+  less the earlier.
+- A count of provinces gained or lost is of border changes, so one that's lost twice counts twice.
+- An episode is told in the chapter of its latest event, so it moves on while it's unfinished.
+- An age's heading, and any former title, opens to the events that were known when it was written.
+- Moving through the chronicle stops time. Running it again returns to the latest chapter.
+- From a past year, time runs through the recorded years until it reaches the present.
+- A save always goes up to the present, whichever year is on the screen. If another copy of the
+  program has saved more years of that world, its save is kept.
+- `q` asks whether to save any unsaved years. Ctrl-C and signals leave without saving.
+- A save that can't be loaded ends the program with a message and exit code 1, and is left alone.
+- Below 70 columns, the map is only shown by `m`.
