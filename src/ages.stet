@@ -61,16 +61,4 @@ pub fn Ages.revise(edit self, at: Size, heading: Title) {
 pub proof fn each_year_has_one_age(ages: Ages, year: Int) {
   claim ages.all.count(age => age.first <= year <= age.last)
     == if 1 <= year <= ages.last_year() { 1 } else { 0 }
-
-  count_up_to(ages, ages.all.size, year)
-}
-
-proof fn count_up_to(ages: Ages, size: Int, year: Int) {
-  require 1 <= size <= ages.all.size
-
-  claim ages.all[size - 1].last >= 1
-  claim ages.all[..size].count(age => age.first <= year <= age.last)
-    == if 1 <= year <= ages.all[size - 1].last { 1 } else { 0 }
-
-  if size > 1 { count_up_to(ages, size - 1, year) }
 }
