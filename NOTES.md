@@ -19,7 +19,7 @@
 - A realm has the name of the province that is its seat, and falls when it loses that.
 - Ordinary harvests aren't recorded, only rich ones and failed ones.
 - An age is recognized from the last ten years, and is dated from the first sign of it in those. So
-  it takes up to ten years from the age before, which is given its final heading at that moment.
+  it takes five to ten years from the age before, which is given its final heading at that moment.
 - An age's length counts its first year and its last. A reign's or an exile's is the later year
   less the earlier.
 - A count of provinces gained or lost is of border changes, so one that's lost twice counts twice.

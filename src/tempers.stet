@@ -10,6 +10,9 @@ import ./wording
 // The times are judged by this many of the latest years.
 const window = 10
 
+// A new age isn't named until it has gone on for this many years.
+const shortest_age = 5
+
 // Good times that end within 25 years were only supposed to be an age. Ask this once it's over.
 pub fn was_brief(age: Age) -> Bool { age.temper is :golden | :calm and age.years() < 25 }
 
@@ -72,6 +75,8 @@ pub fn new_age(present: Age, record: Annals, island: Atlas) -> Dawn? {
 
   evidence =
     try record.find(record.year - window + 1, record.year, event => is_hallmark(temper, event))
+  if record.year - evidence.first_year() + 1 < shortest_age { return none }
+
   Dawn { temper, heading: first_heading(temper, evidence, island) }
 }
 
@@ -127,11 +132,7 @@ pub fn hindsight(age: Age, next: Age, record: Annals, island: Atlas) -> Sentence
       evidence: hallmarks,
     }
     :golden => none
-    :calm => {
-      works = try record.find(age.first, age.last, event => event is :built(_, _, _, _))
-      if works.count() < 5 { return none }
-      Sentence { text: "The Age of Builders", evidence: works }
-    }
+    :calm => outcome_of_calm(age, hallmarks)
     :hunger if hallmarks.count() >= 60 => Sentence {
       text: "The Great Hunger of {hallmarks.first_year()}",
       evidence: hallmarks,
@@ -148,6 +149,16 @@ pub fn turning(age: Age, next: Age, record: Annals) -> Evidence {
     next.first,
     event => is_hallmark(age.temper, event) or is_hallmark(next.temper, event),
   ) else panic("an age begins with one of its hallmarks")
+}
+
+// A long calm outlives the ruler that it was named for.
+fn outcome_of_calm(age: Age, hallmarks: Evidence) -> Sentence? {
+  if hallmarks.only(event => event is :built(_, _, _, _)) is some(works) and works.count() >= 5 {
+    return Sentence { text: "The Age of Builders", evidence: works }
+  }
+
+  if age.years() < 40 { return none }
+  Sentence { text: "The Long Calm", evidence: hallmarks }
 }
 
 fn outcome_of_strife(age: Age, record: Annals, island: Atlas) -> Sentence? {

@@ -58,6 +58,24 @@ test "other ages are renamed for what came of them" {
   expect scribe.plain(scribe.book.eras.all[1].headings.latest().name.text) == name
 }
 
+test "one eventful year isn't yet an age" {
+  var scribe = Scribe()
+  scribe.live(30, [])
+  scribe.live(1, [:born(0, ada)])
+  scribe.live(3, [])
+  expect contents(scribe).size == 1
+
+  scribe.live(1, [])
+  expect contents(scribe)[1] == "32-36 The Quiet Days of A (36)"
+}
+
+test "a calm of forty years is renamed when it ends" {
+  var scribe = after_founding()
+  scribe.live(40, [:married(0, ada, "Col", 1)])
+  scribe.live(10, dearth)
+  expect contents(scribe)[1] == "11-50 The Quiet Days of Queen Ada I (20), The Long Calm (58)"
+}
+
 test "years in which nothing happens still belong to an age" {
   var scribe = Scribe()
   scribe.live(99, [])
