@@ -16,7 +16,8 @@ pub type Ages { pub readonly all: List<Age> }
 
 // The first age starts with just year 1.
 pub fn Ages.new(take heading: Title) -> Ages {
-  claim result.last_year() == 1
+  claim result.all.size == 1 and result.last_year() == 1
+  claim result.all[0].headings.all == [heading]
 
   Ages { all: [Age { first: 1, last: 1, temper: :founding, headings: Titles(heading) }] }
 }
@@ -25,8 +26,12 @@ pub fn Ages.present(self) -> read Age { @all[@all.size - 1] }
 
 pub fn Ages.last_year(self) -> Int { @present().last }
 
+// The ages that are over.
+spec fn Ages.past(self) -> [Age] { @all[..@all.size - 1] }
+
 pub fn Ages.add_year(edit self) {
-  claim @last_year() == old @last_year() + 1
+  claim @past() == (old self).past()
+  claim @present() == Age { ..(old self).present(), last: old @last_year() + 1 }
 
   @all[@all.size - 1].last += 1
 }
@@ -35,7 +40,10 @@ pub fn Ages.add_year(edit self) {
 pub fn Ages.begin(edit self, first: Int, temper: Temper, take heading: Title) {
   require @present().first < first <= @last_year()
 
-  claim @last_year() == old @last_year() and @present().first == first
+  // The age that ends loses those years, and no other age or heading changes.
+  claim @past() == (old self).past() + [Age { ..(old self).present(), last: first - 1 }]
+  claim @present().first == first and @last_year() == old @last_year()
+  claim @present().temper == temper and @present().headings.all == [heading]
 
   age = Age { first, last: @last_year(), temper, headings: Titles(heading) }
   @all[@all.size - 1].last = first - 1
@@ -47,12 +55,11 @@ pub fn Ages.revise(edit self, at: Size, heading: Title) {
 
   claim @all.size == old @all.size
   claim every i in 0..@all.size {
-    @all[i].first == (old @all)[i].first and @all[i].last == (old @all)[i].last
+    if i != at { @all[i] == (old @all)[i] }
   }
 
-  claim @all[at].headings.latest().name.text == heading.name.text
-  claim @all[at].headings.all.first_items((old @all)[at].headings.all.size)
-    == (old @all)[at].headings.all
+  claim @all[at] == Age { ..(old @all)[at], headings: @all[at].headings }
+  claim @all[at].headings.all == (old @all)[at].headings.followed_by(heading)
 
   @all[at].headings.revise(heading)
 }

@@ -23,9 +23,12 @@ pub fn Titles.new(take first: Title) -> Titles {
 pub fn Titles.latest(self) -> read Title { @all[@all.size - 1] }
 
 // A change of mind is added to the earlier names, and never replaces one.
+pub spec fn Titles.followed_by(self, title: Title) -> [Title] {
+  if title.name.text == @all[@all.size - 1].name.text { @all } else { @all + [title] }
+}
+
 pub fn Titles.revise(edit self, title: Title) {
-  claim @all
-    == if title.name.text == (old self).latest().name.text { old @all } else { old @all + [title] }
+  claim @all == (old self).followed_by(title)
 
   if title.name.text != @latest().name.text { @all.push(title) }
 }
