@@ -1,5 +1,6 @@
 // The division of time into ages. Whatever the chronicler makes of the years, it can only lengthen
 // the present age or split it in two, so the ages always cover them.
+import ./annals { Annals }
 import ./sentences { Title, Titles }
 
 pub type Temper = founding | golden | calm | hunger | war | upheaval
@@ -62,6 +63,18 @@ pub fn Ages.revise(edit self, at: Size, heading: Title) {
   claim @all[at].headings.all == (old @all)[at].headings.followed_by(heading)
 
   @all[at].headings.revise(heading)
+}
+
+// Says whether these ages are the earlier ones after one more reading of the annals. One that was
+// over is just as it was, and the one that was running keeps its first year and its old headings.
+pub spec fn Ages.only_add_to(self, earlier: Ages, record: Annals) -> Bool {
+  running = earlier.all.size - 1
+  running < @all.size
+    and (every i in 0..running { @all[i] == earlier.all[i] })
+    and @all[running].first == earlier.all[running].first
+    and @all[running].temper == earlier.all[running].temper
+    and @all[running].headings.only_add_to(earlier.all[running].headings.all, record)
+    and every i in running + 1..@all.size { @all[i].headings.only_add_to([], record) }
 }
 
 // No year is left out or told twice, and no age reaches into the future.

@@ -53,6 +53,11 @@ pub fn Annals.events_of(self, year: Int) -> List<Event> {
 pub type Evidence { pub readonly entries: List<Entry> }
   claim @entries.size > 0 and is_in_order(@entries)
 
+// Says whether all of this evidence was really recorded here.
+pub spec fn Annals.backs(self, evidence: Evidence) -> Bool {
+  every entry in evidence.entries { @entries.has(entry) }
+}
+
 // Returns every wanted event of those years, or none if there wasn't one.
 pub fn Annals.find(self, first: Int, last: Int, wanted: fn(Event) -> Bool) -> Evidence? {
   spec found = @entries.filter(entry => first <= entry.year <= last and wanted(entry.event))

@@ -29,6 +29,10 @@ pub fn Chronicle.read_year(edit self, record: Annals, island: Atlas) uses nothin
 
   claim @year() == record.year
 
+  // A change of mind only adds a title, which has this year's date and cites recorded events.
+  claim @eras.only_add_to(old @eras, record)
+  claim episodes.only_add_to(@stories.all, old @stories.all, record)
+
   @stories.read_year(record, island)
   @eras.add_year()
   dawn = tempers.new_age(@eras.present(), record, island) else return

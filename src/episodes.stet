@@ -8,6 +8,8 @@ import ./sentences { Sentence, Title, Titles }
 pub data Thread { plot: Plot, first: Int, last: Int, is_over: Bool = false }
 
 pub fn Thread.evidence(self, record: Annals) -> Evidence {
+  claim record.backs(result)
+
   record.find(@first, @last, event => @plot.concerns(event))
     else panic("a thread is opened by one of its own events")
 }
@@ -22,7 +24,16 @@ pub type Episodes { pub readonly all: List<Episode> = [], leads: List<Lead> = []
 
 pub fn Episodes.new() -> Episodes { Episodes {} }
 
+// Says whether every earlier episode is still there, with its old titles.
+pub spec fn only_add_to(now: [Episode], earlier: [Episode], record: Annals) -> Bool {
+  earlier.size <= now.size
+    and (every i in 0..earlier.size { now[i].titles.only_add_to(earlier[i].titles.all, record) })
+    and every i in earlier.size..now.size { now[i].titles.only_add_to([], record) }
+}
+
 pub fn Episodes.read_year(edit self, record: Annals, island: Atlas) {
+  claim only_add_to(@all, old @all, record)
+
   year = record.year
   news = record.during(year, year)
   for entry in news {
@@ -33,6 +44,8 @@ pub fn Episodes.read_year(edit self, record: Annals, island: Atlas) {
   }
 
   for edit lead in @leads {
+    invariant only_add_to(@all, old @all, record)
+
     if news.any(entry => lead.thread.plot.concerns(entry.event)) {
       reconsider(edit lead, edit @all, record, island)
     } else if lead.thread.plot.patience() is some(years) and year - lead.thread.last >= years {
@@ -46,6 +59,8 @@ pub fn Episodes.read_year(edit self, record: Annals, island: Atlas) {
 }
 
 fn reconsider(edit lead: Lead, edit named: List<Episode>, record: Annals, island: Atlas) {
+  claim only_add_to(named, old named, record)
+
   lead.thread.last = record.year
   evidence = lead.thread.evidence(record)
   verdict = lead.thread.plot.judge(evidence, island)

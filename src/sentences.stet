@@ -1,5 +1,5 @@
 // What the chronicler writes. There's no way to write anything without evidence.
-import ./annals { Evidence }
+import ./annals { Annals, Evidence }
 import ./atlas { Atlas, Place }
 import ./english
 import ./events { Event }
@@ -31,6 +31,14 @@ pub fn Titles.revise(edit self, title: Title) {
   claim @all == (old self).followed_by(title)
 
   if title.name.text != @latest().name.text { @all.push(title) }
+}
+
+// Says whether these are the earlier titles, unchanged, and then only ones that were given in the
+// latest year of the annals, for events that are in them.
+pub spec fn Titles.only_add_to(self, earlier: [Title], record: Annals) -> Bool {
+  earlier.is_prefix_of(@all) and every i in earlier.size..@all.size {
+    @all[i].year == record.year and record.backs(@all[i].name.evidence)
+  }
 }
 
 // Returns the place that the most events name, or the earliest of several that tie.

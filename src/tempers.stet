@@ -67,6 +67,8 @@ pub data Dawn { temper: Temper, heading: Sentence }
 // the events that it was named for. Nor does it reach into the first ten years, which are the
 // founders'.
 pub fn new_age(present: Age, record: Annals, island: Atlas) -> Dawn? {
+  claim if result is some(dawn) { record.backs(dawn.heading.evidence) }
+
   if record.year - window < max(present.headings.all[0].year, window) { return none }
 
   times = Times(record)
@@ -112,6 +114,8 @@ pub fn foremost(evidence: Evidence) -> Place {
 
 // Returns a better heading for an age that has just ended, if there is one.
 pub fn hindsight(age: Age, next: Age, record: Annals, island: Atlas) -> Sentence? {
+  claim if result is some(heading) { record.backs(heading.evidence) }
+
   realm = island.name(foremost(age.headings.all[0].name.evidence))
   hallmarks = try record.find(age.first, age.last, event => is_hallmark(age.temper, event))
   if was_brief(age) {
