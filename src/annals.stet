@@ -46,7 +46,23 @@ pub fn Annals.during(self, first: Int, last: Int) -> [Entry] {
 }
 
 pub fn Annals.events_of(self, year: Int) -> List<Event> {
+  // They're just what the entries of the years before lack, to be those up to this one.
+  claim @up_to(year) == @up_to(year - 1) + result.map(event => Entry { year, event })
+
+  proof years_follow(@entries, year)
   @during(year, year).map(entry => entry.event)
+}
+
+pub spec fn Annals.up_to(self, year: Int) -> [Entry] {
+  @entries.filter(entry => entry.year <= year)
+}
+
+proof fn years_follow(entries: [Entry], year: Int) {
+  require is_in_order(entries)
+
+  claim entries.filter(entry => entry.year <= year)
+    == entries.filter(entry => entry.year <= year - 1)
+      + entries.filter(entry => year <= entry.year <= year)
 }
 
 // One or more recorded events, in the order that they happened.

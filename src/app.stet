@@ -31,6 +31,10 @@ pub type App {
   pub is_leaving: Bool = false,  // whether the user is being asked to save first
   pub event: Size = 0,           // the chosen one on the page of evidence
 }
+  // What's shown as the past is an earlier year of this same history.
+  claim if @past is some(edition) {
+    edition.year() < @present.year() and edition.is_start_of(@present)
+  }
 
 pub fn App.new(take present: History, saved_year: Size = 0) -> App {
   var app = App { present, saved_year }

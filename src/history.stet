@@ -19,6 +19,8 @@ pub type History {
 
 // A new history is in year 1, with its realms just founded.
 pub fn History.new(seed: u32) -> History {
+  claim result.seed == seed and result.year() == 1
+
   island = fate.invent_island(seed)
   begin(seed, island, fate.decide_year(seed, 1, island, World())) catch _ {
     panic("the rules found a whole world")
@@ -27,6 +29,13 @@ pub fn History.new(seed: u32) -> History {
 
 // Fails if the events don't share out the island among ruled realms.
 pub fn begin(seed: u32, island: Atlas, founding: [Event]) -> History {
+  claim if succeeds {
+    result.seed == seed
+      and result.island == island
+      and result.year() == 1
+      and result.record.entries == founding.map(event => Entry { year: 1, event })
+  }
+
   var state = World(), record = Annals()
   state.pass_year(1, founding)
   record.add_year(founding)
@@ -35,7 +44,18 @@ pub fn begin(seed: u32, island: Atlas, founding: [Event]) -> History {
 
 pub fn History.year(self) -> Size { @record.year }
 
+// Says whether this is the same world in the same year or an earlier one, with just the events
+// that `later` has of the years up to that.
+pub spec fn History.is_start_of(self, later: History) -> Bool {
+  @seed == later.seed
+    and @island == later.island
+    and @year() <= later.year()
+    and @record.entries == later.record.up_to(@year())
+}
+
 pub fn History.advance(edit self) {
+  claim @year() == old @year() + 1 and (old self).is_start_of(self)
+
   happened = fate.decide_year(@seed, @year() + 1, @island, @state)
   @add_year(happened) catch _ { panic("the rules leave the world whole each year") }
 }
@@ -45,17 +65,27 @@ pub fn History.advance(edit self) {
 pub fn History.as_of(self, year: Int) -> History {
   require 1 <= year <= @year()
 
+  claim result.year() == year and result.is_start_of(self)
+
   var edition = begin(@seed, @island, @record.events_of(1)) catch _ {
     panic("what has happened can happen again")
   }
 
-  while edition.year() < year { edition.relive_year(self) }
+  while edition.year() < year {
+    invariant edition.year() <= year and edition.is_start_of(self)
+
+    edition.relive_year(self)
+  }
+
   edition
 }
 
 // Takes the next year's events from a later state of the same history.
 pub fn History.relive_year(edit self, later: History) {
   require @year() < later.year()
+  proved require @is_start_of(later)
+
+  claim @year() == old @year() + 1 and @is_start_of(later)
 
   @add_year(later.record.events_of(@year() + 1)) catch _ {
     panic("what has happened can happen again")
