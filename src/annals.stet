@@ -28,7 +28,7 @@ spec fn is_in_order(entries: [Entry]) -> Bool {
 pub fn Annals.new() -> Annals { Annals {} }
 
 pub fn Annals.add_year(edit self, happened: [Event]) {
-  claim @year == old @year + 1
+  claim @year == old @year + 1 and @previous() == old self
   claim @entries == old @entries + happened.map(event => Entry { year: @year, event })
 
   year = @year + 1
@@ -55,6 +55,19 @@ pub fn Annals.events_of(self, year: Int) -> List<Event> {
 
 pub spec fn Annals.up_to(self, year: Int) -> [Entry] {
   @entries.filter(entry => entry.year <= year)
+}
+
+// The annals as they were a year before.
+pub spec fn Annals.previous(self) -> Annals {
+  year = max(@year - 1, 0)
+  Annals { year, entries: @up_to(year) }
+}
+
+pub proof fn cuts_combine(entries: [Entry], earlier: Int, later: Int) {
+  require earlier <= later
+
+  claim entries.filter(entry => entry.year <= later).filter(entry => entry.year <= earlier)
+    == entries.filter(entry => entry.year <= earlier)
 }
 
 proof fn years_follow(entries: [Entry], year: Int) {

@@ -43,3 +43,20 @@ pub fn Chronicle.read_year(edit self, record: Annals, island: Atlas) uses nothin
     @eras.revise(ended, Title { year: record.year, name })
   }
 }
+
+// The chronicle that comes of reading the annals a year at a time, and seeing no later year.
+pub spec fn written_from(record: Annals, island: Atlas) -> Chronicle? {
+  decreases record.year
+
+  if record.year <= 1 { return begun(record, island) }
+  continued(try written_from(record.previous(), island), record, island)
+}
+
+fn begun(record: Annals, island: Atlas) -> Chronicle? { Chronicle(record, island) }
+
+fn continued(book: Chronicle, record: Annals, island: Atlas) -> Chronicle? {
+  if record.year != book.year() + 1 { return none }
+  var next = copy book
+  next.read_year(record, island)
+  next
+}

@@ -17,6 +17,9 @@ pub type History {
   // The ages reach exactly to the last year that has passed.
   claim @book.year() == @record.year
 
+  // The chronicle follows from the annals so far, and from nothing else.
+  claim chronicle.written_from(@record, @island) == some(@book)
+
 // A new history is in year 1, with its realms just founded.
 pub fn History.new(seed: u32) -> History {
   claim result.seed == seed and result.year() == 1
@@ -104,4 +107,23 @@ pub fn History.add_year(edit self, happened: [Event]) {
   @state.pass_year(@year() + 1, happened)
   @record.add_year(happened)
   @book.read_year(@record, @island)
+}
+
+// Going back to a year gives the annals and the chronicle that there were then, whatever has
+// happened since.
+pub proof fn the_past_is_as_it_was(then: History, now: History) {
+  require then.is_start_of(now)
+
+  claim if now.as_of(then.year()) returns recalled {
+    recalled.record == then.record and recalled.book == then.book
+  }
+}
+
+// So `advance` can be repeated any number of times between the two.
+pub proof fn the_start_of_a_start(first: History, second: History, third: History) {
+  require first.is_start_of(second) and second.is_start_of(third)
+
+  claim first.is_start_of(third)
+
+  annals.cuts_combine(third.record.entries, first.year(), second.year())
 }
