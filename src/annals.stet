@@ -30,6 +30,7 @@ pub fn Annals.new() -> Annals { Annals {} }
 pub fn Annals.add_year(edit self, happened: [Event]) {
   claim @year == old @year + 1 and @previous() == old self
   claim @entries == old @entries + happened.map(event => Entry { year: @year, event })
+  claim @events_of(@year) == happened
 
   year = @year + 1
   @entries.append(happened.map(event => Entry { year, event }))

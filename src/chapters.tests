@@ -3,7 +3,7 @@
 import ./ages { Age }
 import ./audit { Reading }
 import ./episode_audit
-import ./events { Person }
+import ./events { Event, Person }
 import ./samples { ada, bors }
 import ./wording
 
@@ -126,15 +126,15 @@ test "every sentence of a long history agrees with the annals" {
 test "a ruler who is deposed in the year of their birth is told of correctly" {
   heir = Person { name: "Col", sex: :man, born: 2, nature: :steady }
   king = Person { ..heir, number: 1 }
-  var story = history.begin(1, History(1).island, samples.founding())
-  story.add_year([
+  coup: List<Event> = [
     :born(0, heir),
     :reign_ended(0, ada, :illness),
     :crowned(0, king, :heir),
     :reign_ended(0, king, :deposed),
     :exiled(0, king, 1),
     :crowned(0, bors, :usurper),
-  ])
+  ]
+  story = history.replay(1, History(1).island, [samples.founding(), coup])
   expect chapter(story, 0).any(line => line.sentence.text.contains("deposed, in infancy, and fled"))
   check_chronicle(story)
 }

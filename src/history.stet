@@ -20,6 +20,9 @@ pub type History {
   // The chronicle follows from the annals so far, and from nothing else.
   claim chronicle.written_from(@record, @island) == some(@book)
 
+  // So does how the realms stand.
+  claim world.left_by(@record, @state)
+
 // A new history is in year 1, with its realms just founded.
 pub fn History.new(seed: u32) -> History {
   claim result.seed == seed and result.year() == 1
@@ -31,7 +34,7 @@ pub fn History.new(seed: u32) -> History {
 }
 
 // Fails if the events don't share out the island among ruled realms.
-pub fn begin(seed: u32, island: Atlas, founding: [Event]) -> History {
+fn begin(seed: u32, island: Atlas, founding: [Event]) -> History {
   claim if succeeds {
     result.seed == seed
       and result.island == island
@@ -43,6 +46,24 @@ pub fn begin(seed: u32, island: Atlas, founding: [Event]) -> History {
   state.pass_year(1, founding)
   record.add_year(founding)
   History { seed, island, book: Chronicle(record, island), record, state }
+}
+
+// `years` has the events of year 1, then those of year 2, and so on. Fails if they can't have
+// happened.
+pub fn replay(seed: u32, island: Atlas, years: [List<Event>]) -> History {
+  // A failure leaves these partway through a year, so they're only a History once all have passed.
+  var History { record, state, book, .. } = take begin(seed, island, years.first() else [])
+  for happened in years[1..] {
+    invariant book.year() == record.year
+    invariant chronicle.written_from(record, island) == some(book)
+    invariant world.left_by(record, state)
+
+    state.pass_year(record.year + 1, happened)
+    record.add_year(happened)
+    book.read_year(record, island)
+  }
+
+  History { seed, island, record, state, book }
 }
 
 pub fn History.year(self) -> Size { @record.year }
@@ -59,8 +80,7 @@ pub spec fn History.is_start_of(self, later: History) -> Bool {
 pub fn History.advance(edit self) {
   claim @year() == old @year() + 1 and (old self).is_start_of(self)
 
-  happened = fate.decide_year(@seed, @year() + 1, @island, @state)
-  @add_year(happened) catch _ { panic("the rules leave the world whole each year") }
+  @add_year(fate.decide_year(@seed, @year() + 1, @island, @state))
 }
 
 // Returns the map and the chronicle as they stood in that year. They're made again from the start,
@@ -90,21 +110,16 @@ pub fn History.relive_year(edit self, later: History) {
 
   claim @year() == old @year() + 1 and @is_start_of(later)
 
-  @add_year(later.record.events_of(@year() + 1)) catch _ {
-    panic("what has happened can happen again")
-  }
+  @add_year(later.record.events_of(@year() + 1))
 }
 
-// Fails if the events can't have happened, and the history is then only fit to be thrown away.
-pub fn History.add_year(edit self, happened: [Event]) {
+fn History.add_year(edit self, happened: [Event]) {
   // Whatever the chronicler makes of the year, the annals get its events and no other change.
-  claim if succeeds {
-    @record.year == old @record.year + 1
-      and @record.entries
-        == old @record.entries + happened.map(event => Entry { year: @record.year, event })
-  }
+  claim @seed == old @seed and @island == old @island and @year() == old @year() + 1
+  claim @record.entries
+    == old @record.entries + happened.map(event => Entry { year: @record.year, event })
 
-  @state.pass_year(@year() + 1, happened)
+  @state.pass_year(@year() + 1, happened) catch _ { panic("the year's events fit those before") }
   @record.add_year(happened)
   @book.read_year(@record, @island)
 }
@@ -114,9 +129,7 @@ pub fn History.add_year(edit self, happened: [Event]) {
 pub proof fn the_past_is_as_it_was(then: History, now: History) {
   require then.is_start_of(now)
 
-  claim if now.as_of(then.year()) returns recalled {
-    recalled.record == then.record and recalled.book == then.book
-  }
+  claim if now.as_of(then.year()) returns recalled { identical(recalled, then) }
 }
 
 // So `advance` can be repeated any number of times between the two.

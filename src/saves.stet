@@ -30,11 +30,7 @@ pub fn load(folder: Path, seed: u32) -> History? {
   }
 }
 
-fn replay(saved: Saved) -> History {
-  var story = history.begin(saved.seed, saved.island, saved.years.first() else [])
-  for happened in saved.years[1..] { story.add_year(happened) }
-  story
-}
+fn replay(saved: Saved) -> History { history.replay(saved.seed, saved.island, saved.years) }
 
 // Returns the last year that's saved now, which is later than the history's if another copy of the
 // program has saved more of it.

@@ -1,5 +1,6 @@
 // How things stand. Only events and the passing of years change that, so the annals are enough to
 // rebuild it.
+import ./annals { Annals }
 import ./atlas { Place }
 import ./borders { Borders }
 import ./events { Event, Person }
@@ -197,4 +198,22 @@ fn World.remove_realm(edit self, fallen: Place) {
 
 fn World.forgive(edit self, realm: Place, other: Place) {
   if @realms[realm].grudge == some(other) { @realms[realm].grudge = none }
+}
+
+// The world that comes of the annals' events, if they can have happened.
+spec fn made_from(record: Annals) -> World? {
+  decreases record.year
+
+  if record.year == 0 { return World() }
+  continued(try made_from(record.previous()), record)
+}
+
+pub spec fn left_by(record: Annals, state: World) -> Bool {
+  identical(made_from(record), some(state))
+}
+
+fn continued(state: World, record: Annals) -> World? {
+  var next = copy state
+  next.pass_year(record.year, record.events_of(record.year)) catch _ { return none }
+  next
 }
