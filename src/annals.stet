@@ -58,6 +58,8 @@ pub spec fn Annals.up_to(self, year: Int) -> [Entry] {
   @entries.filter(entry => entry.year <= year)
 }
 
+pub spec fn Annals.events(self) -> [Event] { @entries.map(entry => entry.event) }
+
 // The annals as they were a year before.
 pub spec fn Annals.previous(self) -> Annals {
   year = max(@year - 1, 0)

@@ -1,7 +1,8 @@
 // One world from its first year to its latest: the island, the annals and all that follows from
 // them.
 import ./annals { Annals, Entry }
-import ./atlas { Atlas }
+import ./atlas { Atlas, Place }
+import ./borders
 import ./chronicle { Chronicle }
 import ./events { Event }
 import ./fate
@@ -139,4 +140,11 @@ pub proof fn the_start_of_a_start(first: History, second: History, third: Histor
   claim first.is_start_of(third)
 
   annals.cuts_combine(third.record.entries, first.year(), second.year())
+}
+
+// No province has changed hands without an event, and every such event has been carried out.
+pub proof fn each_border_is_on_record(story: History, place: Place) {
+  claim story.state.owner(place) == borders.holder(place, place, story.record.events())
+
+  world.owner_is_holder(story.record, story.state, place)
 }

@@ -71,7 +71,19 @@ pub fn World.last_number(self, realm: Place, name: Name) -> u32 {
 
 // After a failure, the world is left partway through the year.
 pub fn World.pass_year(edit self, year: Int, happened: [Event]) {
-  for event in happened { @apply(year, event) }
+  claim if succeeds {
+    every place: Place {
+      @owner(place) == borders.holder(place, old @owner(place), happened)
+    }
+  }
+
+  for at, event in happened {
+    invariant every place: Place {
+      @owner(place) == borders.holder(place, old @owner(place), happened[..at])
+    }
+
+    @apply(year, event)
+  }
 
   if year % recovery_period == 0 {
     for seat in @realms.keys() {
@@ -85,6 +97,15 @@ pub fn World.pass_year(edit self, year: Int, happened: [Event]) {
 }
 
 pub fn World.apply(edit self, year: Int, event: Event) {
+  claim if succeeds {
+    every place: Place {
+      @owner(place) == borders.holder(place, old @owner(place), [event])
+    }
+  }
+
+  // Nobody gives away or loses a province that wasn't theirs.
+  claim if succeeds and event is :border(province, from, _, _) { old @owner(province) == from }
+
   if not @allows(year, event) { fail Impossible { year } }
 
   @borders.apply(event)
@@ -216,4 +237,18 @@ fn continued(state: World, record: Annals) -> World? {
   var next = copy state
   next.pass_year(record.year, record.events_of(record.year)) catch _ { return none }
   next
+}
+
+pub proof fn owner_is_holder(record: Annals, state: World, place: Place) {
+  require left_by(record, state)
+  decreases record.year
+
+  claim state.owner(place) == borders.holder(place, place, record.events())
+
+  if record.year > 0 and made_from(record.previous()) is some(before) {
+    owner_is_holder(record.previous(), before, place)
+    prove record.up_to(record.year) == record.entries
+    prove record.events() == record.previous().events() + record.events_of(record.year)
+    borders.holders_follow(place, place, record.previous().events(), record.events_of(record.year))
+  }
 }
