@@ -104,6 +104,10 @@ proof fn filters_combine(entries: [Entry], first: Int, last: Int, wanted: fn(Eve
     == entries.filter(entry => first <= entry.year <= last and wanted(entry.event))
 }
 
+pub spec fn Evidence.includes(self, part: Evidence) -> Bool {
+  every entry in part.entries { @entries.has(entry) }
+}
+
 // Returns the wanted part of this evidence, or none if there isn't any.
 pub fn Evidence.only(self, wanted: fn(Event) -> Bool) -> Evidence? {
   spec found = @entries.filter(entry => wanted(entry.event))
@@ -115,8 +119,13 @@ pub fn Evidence.only(self, wanted: fn(Event) -> Bool) -> Evidence? {
 // Returns the part from the first event that opens to the first after it that closes, or to the
 // end.
 pub fn Evidence.stretch(self, opens: fn(Event) -> Bool, closes: fn(Event) -> Bool) -> Evidence? {
-  claim if result is some(part) {
-    every entry in part.entries { @entries.has(entry) }
+  claim (result is none) == not @entries.any(entry => opens(entry.event))
+  claim if result is some(part) { @includes(part) }
+  claim if result is some(part)
+      and @entries.find_where(entry => opens(entry.event)) is some(start) {
+    part.entries.is_prefix_of(@entries[start..])
+      and (every i in 0..part.entries.size - 1 { not closes(part.entries[i].event) })
+      and (closes(part.last().event) or start + part.entries.size == @entries.size)
   }
 
   rest = @entries[try @entries.find_where(entry => opens(entry.event))..]

@@ -16,6 +16,9 @@ pub fn count(story: History) -> Size { story.book.eras.all.size }
 pub fn chapter(story: History, at: Size) -> List<Line> {
   require at < count(story)
 
+  // Every line opens to events that were really recorded.
+  claim every line in result { story.record.backs(line.sentence.evidence) }
+
   eras = story.book.eras.all[..]
   age = eras[at]
   heading = Line {
@@ -37,6 +40,10 @@ pub fn chapter(story: History, at: Size) -> List<Line> {
 }
 
 fn passage(story: History, episode: Episode) -> List<Line> {
+  proved require episode.titles.rest_on(story.record)
+
+  claim every line in result { story.record.backs(line.sentence.evidence) }
+
   thread = episode.thread
   evidence = thread.evidence(story.record)
   title = Line {

@@ -9,9 +9,22 @@ import ./tempers
 
 pub type Chronicle { pub readonly eras: Ages, pub readonly stories: Episodes }
 
+pub spec fn Chronicle.rests_on(self, record: Annals) -> Bool {
+  (every age in @eras.all { age.headings.rest_on(record) })
+    and every episode in @stories.all { episode.titles.rest_on(record) }
+}
+
+// A change of mind only adds a title, which has this year's date and cites recorded events.
+pub spec fn Chronicle.only_adds_to(self, earlier: Chronicle, record: Annals) -> Bool {
+  @eras.only_add_to(earlier.eras, record)
+    and episodes.only_add_to(@stories.all, earlier.stories.all, record)
+}
+
 // The annals have just their first year, in which the realms were founded.
 pub fn Chronicle.new(record: Annals, island: Atlas) -> Chronicle {
-  claim result.year() == 1
+  require record.year == 1
+
+  claim result.year() == 1 and result.rests_on(record)
 
   foundings = record.find(1, 1, event => tempers.is_hallmark(:founding, event))
     else panic("a world begins with its realms")
@@ -29,9 +42,7 @@ pub fn Chronicle.read_year(edit self, record: Annals, island: Atlas) uses nothin
 
   claim @year() == record.year
 
-  // A change of mind only adds a title, which has this year's date and cites recorded events.
-  claim @eras.only_add_to(old @eras, record)
-  claim episodes.only_add_to(@stories.all, old @stories.all, record)
+  claim @only_adds_to(old self, record)
 
   @stories.read_year(record, island)
   @eras.add_year()
@@ -59,4 +70,10 @@ fn continued(book: Chronicle, record: Annals, island: Atlas) -> Chronicle? {
   var next = copy book
   next.read_year(record, island)
   next
+}
+
+pub proof fn still_rests_on(book: Chronicle, earlier: Chronicle, record: Annals) {
+  require earlier.rests_on(record.previous()) and book.only_adds_to(earlier, record)
+
+  claim book.rests_on(record)
 }

@@ -18,6 +18,9 @@ pub type History {
   // The ages reach exactly to the last year that has passed.
   claim @book.year() == @record.year
 
+  // No heading or title, whether it stands or is struck out, cites an event that came after it.
+  claim @book.rests_on(@record)
+
   // The chronicle follows from the annals so far, and from nothing else.
   claim chronicle.written_from(@record, @island) == some(@book)
 
@@ -55,13 +58,15 @@ pub fn replay(seed: u32, island: Atlas, years: [List<Event>]) -> History {
   // A failure leaves these partway through a year, so they're only a History once all have passed.
   var History { record, state, book, .. } = take begin(seed, island, years.first() else [])
   for happened in years[1..] {
-    invariant book.year() == record.year
+    invariant book.year() == record.year and book.rests_on(record)
     invariant chronicle.written_from(record, island) == some(book)
     invariant world.left_by(record, state)
 
     state.pass_year(record.year + 1, happened)
     record.add_year(happened)
+    spec earlier = book
     book.read_year(record, island)
+    proof chronicle.still_rests_on(book, earlier, record)
   }
 
   History { seed, island, record, state, book }
@@ -80,6 +85,7 @@ pub spec fn History.is_start_of(self, later: History) -> Bool {
 
 pub fn History.advance(edit self) {
   claim @year() == old @year() + 1 and (old self).is_start_of(self)
+  claim @book.only_adds_to(old @book, @record)
 
   @add_year(fate.decide_year(@seed, @year() + 1, @island, @state))
 }
@@ -123,6 +129,7 @@ fn History.add_year(edit self, happened: [Event]) {
   @state.pass_year(@year() + 1, happened) catch _ { panic("the year's events fit those before") }
   @record.add_year(happened)
   @book.read_year(@record, @island)
+  proof chronicle.still_rests_on(@book, old @book, @record)
 }
 
 // Going back to a year gives the annals and the chronicle that there were then, whatever has

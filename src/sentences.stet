@@ -41,6 +41,15 @@ pub spec fn Titles.only_add_to(self, earlier: [Title], record: Annals) -> Bool {
   }
 }
 
+// Says whether each title cites only events that had been recorded when it was given.
+pub spec fn Titles.rest_on(self, record: Annals) -> Bool {
+  every title in @all {
+    title.year <= record.year
+      and record.backs(title.name.evidence)
+      and every entry in title.name.evidence.entries { entry.year <= title.year }
+  }
+}
+
 // Returns the place that the most events name, or the earliest of several that tie.
 pub fn commonest(evidence: Evidence, place_in: fn(Event) -> Place?) -> Place? {
   var counts = Map<Place, Int>()

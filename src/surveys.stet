@@ -50,6 +50,8 @@ fn Theme.includes(self, event: Event) -> Bool {
 
 // `next` is the age that followed, if this one is over.
 pub fn survey(age: Age, next: read Age?, record: Annals, island: Atlas) -> List<Sentence> {
+  claim every sentence in result { record.backs(sentence.evidence) }
+
   var told = List<Sentence>()
   for theme in themes_of(age.temper) {
     evidence = record.find(age.first, age.last, event => theme.includes(event)) else continue

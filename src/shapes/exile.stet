@@ -34,6 +34,8 @@ fn is_ending(event: Event) -> Bool { event is :returned(_, _) | :died_in_exile(_
 fn years_away(evidence: Evidence) -> Int { evidence.last_year() - evidence.first_year() }
 
 pub fn tell(realm: Place, person: Person, evidence: Evidence, island: Atlas) -> List<Sentence> {
+  claim every sentence in result { evidence.includes(sentence.evidence) }
+
   var told = List<Sentence>()
   if evidence.only(event => event is :reign_ended(_, _, _) | :exiled(_, _, _)) is some(flight) {
     told.push(tell_flight(flight, island))

@@ -51,6 +51,8 @@ pub fn tell(
   evidence: Evidence,
   island: Atlas,
 ) -> List<Sentence> {
+  claim every sentence in result { evidence.includes(sentence.evidence) }
+
   var told = List<Sentence>()
   for is_gain in [direction is :rise, direction is :decline] {
     changes = evidence.only(event => event is :border(_, _, to, _) and (to == realm) == is_gain)

@@ -34,6 +34,8 @@ pub fn judge(a: Place, b: Place, evidence: Evidence, island: Atlas) -> Verdict {
 }
 
 pub fn tell(a: Place, b: Place, evidence: Evidence, island: Atlas) -> List<Sentence> {
+  claim every sentence in result { evidence.includes(sentence.evidence) }
+
   var told = List<Sentence>()
   if evidence.only(is_wedding) is some(weddings) {
     houses = "the houses of {island.name(a)} and {island.name(b)}"

@@ -52,6 +52,8 @@ fn byname(works: Int, conquests: Int, losses: Int, years: Int) -> Text? {
 }
 
 pub fn tell(realm: Place, ruler: Person, evidence: Evidence, island: Atlas) -> List<Sentence> {
+  claim every sentence in result { evidence.includes(sentence.evidence) }
+
   reign = while_reigning(evidence)
   under = "under {wording.regnal_name(ruler)}, {island.name(realm)}"
   var told = List<Sentence>()

@@ -48,6 +48,8 @@ fn prize(evidence: Evidence) -> (Place, Evidence)? {
 }
 
 pub fn tell(a: Place, b: Place, evidence: Evidence, island: Atlas) -> List<Sentence> {
+  claim every sentence in result { evidence.includes(sentence.evidence) }
+
   (first, second) = (island.name(a), island.name(b))
   var told = List<Sentence>()
   if evidence.only(event => event is :war(_, _, _)) is some(wars) {

@@ -20,6 +20,8 @@ pub fn judge(realm: Place, evidence: Evidence, island: Atlas) -> Verdict {
 }
 
 pub fn tell(realm: Place, evidence: Evidence, island: Atlas) -> List<Sentence> {
+  claim every sentence in result { evidence.includes(sentence.evidence) }
+
   var told = List<Sentence>()
   if evidence.only(event => event is :crowned(_, _, _)) is some(coronations) {
     rulers = coronations.entries.filter_map(entry => {
