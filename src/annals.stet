@@ -60,6 +60,16 @@ pub spec fn Annals.up_to(self, year: Int) -> [Entry] {
 
 pub spec fn Annals.events(self) -> [Event] { @entries.map(entry => entry.event) }
 
+// Says whether these are the events of year 1, then those of year 2, and so on to the latest.
+pub spec fn Annals.has_years(self, years: [List<Event>]) -> Bool {
+  decreases years.size
+
+  latest = years.last() else return @year == 0
+  @year == years.size
+    and @events_of(@year) == latest
+    and @previous().has_years(years[..years.size - 1])
+}
+
 // The annals as they were a year before.
 pub spec fn Annals.previous(self) -> Annals {
   year = max(@year - 1, 0)
@@ -79,6 +89,54 @@ proof fn years_follow(entries: [Entry], year: Int) {
   claim entries.filter(entry => entry.year <= year)
     == entries.filter(entry => entry.year <= year - 1)
       + entries.filter(entry => year <= entry.year <= year)
+}
+
+pub fn Annals.by_year(self) -> List<List<Event>> {
+  claim @has_years(result)
+
+  years = List.filled_by(@year, at => @events_of(at + 1))
+  proof has_its_years(self, years)
+  years
+}
+
+proof fn has_its_years(record: Annals, years: [List<Event>]) {
+  require years.size == record.year
+  require every i in 0..years.size {
+    years[i] == record.during(i + 1, i + 1).map(entry => entry.event)
+  }
+
+  decreases years.size
+
+  claim record.has_years(years)
+
+  if years.size > 0 {
+    prove every i in 0..years.size - 1 {
+      record.previous().during(i + 1, i + 1) == record.during(i + 1, i + 1)
+    } by {
+      year_is_kept(record.entries, i + 1, record.year - 1)
+    }
+
+    has_its_years(record.previous(), years[..years.size - 1])
+  }
+}
+
+proof fn year_is_kept(entries: [Entry], year: Int, last: Int) {
+  require year <= last
+
+  claim entries.filter(entry => entry.year <= last).filter(entry => year <= entry.year <= year)
+    == entries.filter(entry => year <= entry.year <= year)
+}
+
+// So a list of each year's events leaves nothing out.
+pub proof fn years_say_it_all(a: Annals, b: Annals, years: [List<Event>]) {
+  require a.has_years(years) and b.has_years(years)
+  decreases years.size
+
+  claim a == b
+
+  if years.size > 0 {
+    years_say_it_all(a.previous(), b.previous(), years[..years.size - 1])
+  }
 }
 
 // One or more recorded events, in the order that they happened.

@@ -43,7 +43,7 @@ fn begin(seed: u32, island: Atlas, founding: [Event]) -> History {
     result.seed == seed
       and result.island == island
       and result.year() == 1
-      and result.record.entries == founding.map(event => Entry { year: 1, event })
+      and result.record.has_years([founding])
   }
 
   var state = World(), record = Annals()
@@ -55,9 +55,14 @@ fn begin(seed: u32, island: Atlas, founding: [Event]) -> History {
 // `years` has the events of year 1, then those of year 2, and so on. Fails if they can't have
 // happened.
 pub fn replay(seed: u32, island: Atlas, years: [List<Event>]) -> History {
+  claim if succeeds {
+    result.seed == seed and result.island == island and result.record.has_years(years)
+  }
+
   // A failure leaves these partway through a year, so they're only a History once all have passed.
   var History { record, state, book, .. } = take begin(seed, island, years.first() else [])
-  for happened in years[1..] {
+  for at, happened in years[1..] {
+    invariant record.has_years(years[..at + 1])
     invariant book.year() == record.year and book.rests_on(record)
     invariant chronicle.written_from(record, island) == some(book)
     invariant world.left_by(record, state)

@@ -1,6 +1,7 @@
 // Keeps each world in a folder, as its record in world-N.json and its chronicle in world-N.md.
 import io
 import json { Json }
+import ./annals
 import ./atlas { Atlas }
 import ./events { Event }
 import ./history { History }
@@ -23,6 +24,8 @@ pub fn manuscript_path(folder: Path, seed: u32) -> Path { "{folder}/world-{seed}
 
 // Returns none if that world has never been saved there.
 pub fn load(folder: Path, seed: u32) -> History? {
+  claim if succeeds and result is some(story) { story.seed == seed }
+
   saved = try read_record(folder, seed)
   if saved.seed != seed { fail unusable(folder, seed, "it holds world {saved.seed}") }
   replay(saved) catch impossible {
@@ -32,16 +35,24 @@ pub fn load(folder: Path, seed: u32) -> History? {
 
 fn replay(saved: Saved) -> History { history.replay(saved.seed, saved.island, saved.years) }
 
+fn to_save(story: History) -> Saved {
+  Saved { seed: story.seed, island: story.island, years: story.record.by_year() }
+}
+
+// The text that's saved reads back, and what's replayed from it is the same history in every part.
+pub proof fn a_save_comes_back(story: History) {
+  claim json.decode_saved<Saved>(json.encode(to_save(story))) == to_save(story)
+  claim if replay(to_save(story)) returns loaded { identical(loaded, story) }
+
+  if to_save(story) returns saved and replay(saved) returns loaded {
+    annals.years_say_it_all(loaded.record, story.record, saved.years)
+  }
+}
+
 // Returns the last year that's saved now, which is later than the history's if another copy of the
 // program has saved more of it.
 pub fn save(folder: Path, story: History) -> Size {
-  ours = Saved {
-    seed: story.seed,
-    island: story.island,
-    years: List.filled_by(story.year(), at => story.record.events_of(at + 1)),
-  }
-
-  save_in_turn(folder, ours, manuscript.write(story)) catch io.Error(e) {
+  save_in_turn(folder, to_save(story), manuscript.write(story)) catch io.Error(e) {
     fail Problem { message: e.unquoted() }
   }
 }
@@ -65,6 +76,11 @@ fn save_in_turn(folder: Path, ours: Saved, chronicle: Str) -> Size {
 }
 
 fn is_start_of(shorter: Saved, longer: Saved) -> Bool {
+  claim result
+    == (shorter.seed == longer.seed
+      and shorter.island == longer.island
+      and shorter.years.is_prefix_of(longer.years))
+
   shorter.seed == longer.seed
     and shorter.island == longer.island
     and longer.years.first_items(shorter.years.size) == shorter.years
