@@ -36,6 +36,9 @@ pub type App {
     edition.year() < @present.year() and edition.is_start_of(@present)
   }
 
+  // Nothing that the user does takes back or alters a year that has passed.
+  claim every method { (old @present).is_start_of(@present) }
+
 pub fn App.new(take present: History, saved_year: Size = 0) -> App {
   var app = App { present, saved_year }
   app.turn_to_end()
@@ -59,11 +62,15 @@ pub fn App.skip(edit self, years: Size) {
 // In the past, the recorded years pass again until they reach the present.
 fn App.advance(edit self, years: Size) {
   for _ in 0..years {
+    invariant (old @present).is_start_of(@present)
+
     if edit @past is some(edition) {
       edition.relive_year(@present)
       if edition.year() == @present.year() { @past = none }
     } else {
+      spec before = @present
       @present.advance()
+      proof history.the_start_of_a_start(old @present, before, @present)
     }
   }
 

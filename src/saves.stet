@@ -24,6 +24,7 @@ pub fn manuscript_path(folder: Path, seed: u32) -> Path { "{folder}/world-{seed}
 
 // Returns none if that world has never been saved there.
 pub fn load(folder: Path, seed: u32) -> History? {
+  claim never uses files except [files.read]
   claim if succeeds and result is some(story) { story.seed == seed }
 
   saved = try read_record(folder, seed)
@@ -52,6 +53,17 @@ pub proof fn a_save_comes_back(story: History) {
 // Returns the last year that's saved now, which is later than the history's if another copy of the
 // program has saved more of it.
 pub fn save(folder: Path, story: History) -> Size {
+  claim never uses files except [
+    files.read,
+    io.make_folders,
+    io.lock,
+    write_record,
+    write_manuscript,
+  ]
+
+  // It never reports less than it was asked to save.
+  claim if succeeds { result >= story.year() }
+
   save_in_turn(folder, to_save(story), manuscript.write(story)) catch io.Error(e) {
     fail Problem { message: e.unquoted() }
   }
@@ -63,6 +75,9 @@ fn save_in_turn(folder: Path, ours: Saved, chronicle: Str) -> Size {
     last read_record returned had and (if had is some(earlier) { is_start_of(earlier, written) })
   }
 
+  // No other copy can save between that look at the file and the write.
+  claim before read_record(_, _) { io.lock returned _ }
+
   io.make_folders(folder)
   _lock = io.lock("{folder}/", wait: turn_wait)
   if read_record(folder, ours.seed) is some(theirs) and not is_start_of(theirs, ours) {
@@ -71,7 +86,7 @@ fn save_in_turn(folder: Path, ours: Saved, chronicle: Str) -> Size {
   }
 
   write_record(folder, ours)
-  io.save(manuscript_path(folder, ours.seed), chronicle)
+  write_manuscript(folder, ours.seed, chronicle)
   ours.years.size
 }
 
@@ -88,6 +103,10 @@ fn is_start_of(shorter: Saved, longer: Saved) -> Bool {
 
 fn write_record(folder: Path, saved: Saved) {
   io.save(record_path(folder, saved.seed), json.encode(saved))
+}
+
+fn write_manuscript(folder: Path, seed: u32, chronicle: Str) {
+  io.save(manuscript_path(folder, seed), chronicle)
 }
 
 fn read_record(folder: Path, seed: u32) -> Saved? {
