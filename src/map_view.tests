@@ -1,0 +1,131 @@
+// These tests read a drawn map as a person would, by matching its colors to the legend's.
+import ./ledger
+import ./samples
+
+data Glyph { char: Char, style: Style }
+
+fn drawn(story: History, size: (Int, Int), marked: [Place] = []) -> List<List<Glyph>> {
+  var frame = Frame.new(size)
+  draw(edit frame, story, marked)
+  frame.runs().map(row => row.flat_map(run => run.text.char_list()
+    .map(char => Glyph { char, style: run.style })))
+}
+
+// Returns every color that passes for a realm's, which is its sample in the legend or a little
+// lighter or darker.
+fn key_to(story: History) -> Map<Color, Place> {
+  var key = Map<Color, Place>()
+  for standing in ledger.standings(story) {
+    sample = swatch(story, standing.realm)
+    tincture = tinctures.first_where(each => each.shade(94) == sample.style.background)
+      else panic("a sample has one of the tinctures")
+    expect sample.text == "{tincture.hatching}".repeat(2)
+    for percent in 70..=100 {
+      expect not key.has(tincture.shade(percent))
+      key[tincture.shade(percent)] = standing.realm
+    }
+  }
+
+  key
+}
+
+// Returns the colors of a character's upper half and its lower.
+fn Glyph.halves(self) -> (Color, Color) {
+  match @char {
+    '▀' => (@style.color, @style.background)
+    '▄' => (@style.background, @style.color)
+    else => (@style.background, @style.background)
+  }
+}
+
+// Each size has the margins that it leaves beside the grid and above it, in pixels, and the number
+// of cells across a pixel.
+const layouts: List<((Int, Int), Int, Int, Int)> = [
+  ((96, 36), 0, 0, 1),
+  ((100, 36), 2, 0, 1),
+  ((32, 15), 0, 3, 3),
+]
+
+test "every pixel has the color of the realm that the annals give it to" (seed: u32, years: u8) {
+  story = samples.run(seed, 2 * Int(years))
+  (held, key) = (ledger.holders(story), key_to(story))
+  for (size, left, top, scale) in layouts {
+    for row, glyphs in drawn(story, size) {
+      for column, glyph in glyphs {
+        if Int(glyph.char) < 128 and u8(Int(glyph.char)).is_letter() { continue }
+
+        for half, color in [glyph.halves().0, glyph.halves().1] {
+          (x, y) = ((column - left) * scale + scale / 2, (2 * row + half - top) * scale + scale / 2)
+          is_on_grid = 0 <= x < atlas.width and 0 <= y < atlas.height
+          cell = if is_on_grid { story.island.province_at(Cell(y * atlas.width + x)) } else { none }
+          place = cell else {
+            expect color == sea
+            continue
+          }
+
+          expect (x, y, key.get(color)) == (x, y, some(held[place]))
+          expect glyph.char is '▀' | '▄'
+            or swatch(story, held[place]).text.starts_with("{glyph.char}")
+        }
+      }
+    }
+  }
+}
+
+data Word { text: Text, middle: Int, row: Int, style: Style }
+
+fn words(rows: [List<Glyph>]) -> List<Word> {
+  var found = List<Word>()
+  for row, glyphs in rows {
+    var text = ""
+    for column in 0..=glyphs.size {
+      if glyphs.get(column) is some(glyph) and glyph.char is 'a'..='z' | 'A'..='Z' {
+        text.push_char(glyph.char)
+      } else if not text.is_empty() {
+        middle = column - text.size + text.size / 2
+        found.push(Word { text, middle, row, style: glyphs[column - 1].style })
+        text = ""
+      }
+    }
+  }
+
+  found
+}
+
+test "each name is at its town, in its holder's color, or marked" (seed: u32, years: u8, a: Place) {
+  story = samples.run(seed, 2 * Int(years))
+  (held, key) = (ledger.holders(story), key_to(story))
+
+  // The margins leave room for a name at the coast.
+  labels = words(drawn(story, (116, 36), marked: [a]))
+  expect labels.count(label => label.style.reverse) == 1
+  for label in labels {
+    place = atlas.all_places()
+        .first_where(each => label.text.equals_no_case_ascii(story.island.name(each)))
+      else panic("{label.text} isn't a province")
+    town = story.island.town(place)
+    expect label.middle == 10 + town % atlas.width
+      and (label.row - town / atlas.width / 2).abs() <= 1
+    expect (label.text == label.text.upper_ascii()) == (held[place] == place)
+    expect if place == a {
+      label.style.reverse
+    } else {
+      key.get(label.style.background) == held[place]
+    }
+  }
+}
+
+test "no two realms on a map can have the same color or hatching" {
+  expect Set.of(tinctures.map(each => each.hatching)).size == world.tincture_count
+  var state = world.World()
+  state.pass_year(1, samples.founding())
+  for seat in [2, 14, 16, 28, 30, 4, 18, 32, 6, 20, 34, 8].map(each => Place(each)) {
+    state.pass_year(2, [
+      :revolted(seat, 0),
+      :border(seat, 0, seat, :revolt),
+      :crowned(seat, samples.bors, :rebel),
+    ])
+  }
+
+  expect Set.of(state.realms.map((_, realm) => realm.tincture)).size == world.tincture_count
+}
