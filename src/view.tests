@@ -1,5 +1,7 @@
 // A Session runs the view with no terminal.
 import ./chapters
+import ./annals { Entry }
+import ./ledger
 import ./samples
 
 type Screen { state: App, session: ui.Session }
@@ -151,4 +153,160 @@ test "an opened event leads to its year" {
   screen.press("{left}\r{down}")
   year = screen.state.chosen_event().year
   expect year < 150 and screen.press("g").contains("Year {year} ")
+}
+
+// The tests from here on read whole rows, on a screen that's large enough for none to be cut short.
+fn large_screen(take story: History) -> Screen {
+  var screen = Screen { state: App(story), session: ui.Session.new((400, 220)) }
+  _ = screen.text()
+  screen
+}
+
+// On that screen, the map and its legend have the columns before this one.
+const text_column = 176
+
+const news_size = 19
+
+// Returns the rows that aren't blank between the title bar and the news, with single spaces.
+fn Screen.pane(edit self, from: Size, to: Size) -> List<Text> {
+  rows = @text().lines().map(row => row.char_list())
+  end = rows.size - 1 - if @state.page is :annals { 0 } else { news_size }
+  rows[1..end].filter_map(row => {
+    text = row[min(from, row.size)..min(to, row.size)].map(char => "{char}").join("")
+    if text.is_blank() { none } else { text.words().list().join(" ") }
+  })
+}
+
+// Returns the rows of the text pane above its rule, and those below.
+fn Screen.page(edit self) -> (List<Text>, List<Text>) {
+  rows = @pane(text_column, 399)
+  rule = rows.find_where(row => row.starts_with("──")) else panic("a page has a rule")
+  (copy rows[..rule], copy rows[rule + 1..])
+}
+
+fn dated(story: History, entry: Entry) -> Text {
+  "{entry.year} {wording.describe(entry, story.island)}"
+}
+
+test "the legend and the news say just what the annals do" (seed: u32, years: u8) {
+  story = samples.run(seed, 10 + 2 * Int(years))
+  legend = ledger.standings(story).map(standing => {
+    realm = standing.realm
+    war = if standing.is_at_war { " war" } else { "" }
+    hunger = if story.state.realm(realm).grain <= -2 { " hunger" } else { "" }
+    names = "{story.island.name(realm)} {wording.regnal_name(standing.ruler)}"
+    "{map_view.swatch(story, realm).text} {standing.lands.size} {names}{war}{hunger}"
+  })
+
+  var screen = large_screen(story)
+  expect screen.pane(0, text_column)[map_view.rows_for(text_column)..] == legend
+
+  news = story.record.entries.last_items(news_size).map(entry => dated(story, entry))
+  expect screen.text().lines().map(row => Text(row.trim())).last_items(news_size + 1)[..news_size]
+    == news
+}
+
+test "the ages on the screen follow one another, from year 1 to the year that's shown" (
+  seed: u32,
+  years: u8,
+  goes_back: Bool,
+) {
+  var screen = large_screen(samples.run(seed, 20 + 2 * Int(years)))
+  screen.press(if goes_back { "[" } else { " " })
+  year = (if goes_back { 10 } else { 20 }) + 2 * Int(years)
+  expect screen.text().starts_with("Year {year} ")
+
+  // They're listed above the chapter, and on a page of their own.
+  above_chapter = screen.page().0
+  screen.press("c")
+  for rows in [above_chapter, screen.page().1] {
+    eras = samples.run(seed, year).book.eras.all
+    expect rows.size == eras.size
+    var next_year = 1
+    for at, row in rows {
+      (span, titles) = row.trim_prefix("▸").trim().cut(' ')
+      (first, last) = span.cut_text("–")
+      expect first.to_int() == next_year and next_year == eras[at].first
+      expect titles == eras[at].headings.all.reversed().map(title => title.name.text).join(" ")
+      next_year = 1 + ((last else first).to_int() else panic("{row} should begin with its years"))
+    }
+
+    expect next_year == year + 1
+  }
+
+  expect above_chapter.map(row => row.starts_with("▸")).find(true) == screen.state.chapter
+}
+
+fn as_shown(line: chapters.Line) -> Text {
+  if line.role is :body { "· {line.sentence.text}" } else { "{line.sentence.text} {line.years}" }
+}
+
+test "a chapter shows its lines and their years, whether time is running or not" (seed: u32) {
+  story = samples.run(seed, 120)
+  var screen = large_screen(story)
+  for at in reverse 0..chapters.count(story) {
+    expect screen.page().1.join(" ") == chapters.chapter(story, at).map(as_shown).join(" ")
+    screen.press(left)
+  }
+}
+
+test "an opened line shows its events and no others, and marks the chosen one on the map" {
+  story = samples.run(7, 150)
+  var screen = large_screen(story)
+  screen.press(left)
+  for line in chapters.chapter(story, screen.state.chapter) {
+    entries = line.sentence.evidence.entries
+    screen.press("\r{down}")
+    (opened, listed) = screen.page()
+    expect opened.join(" ").starts_with("{as_shown(line)} This rests on {entries.size} recorded")
+    expect listed == entries.map(entry => dated(story, entry))
+
+    // The names in the event's own words are the ones that stand out.
+    words = wording.clause(entries[min(1, entries.size - 1)], story.island)
+      .replace(",", "")
+      .words()
+      .list()
+    named =
+      atlas.all_places().map(place => story.island.name(place)).filter(name => words.has(name))
+    marked = screen.frame()
+      .runs()[1..map_view.rows_for(text_column)]
+      .flat_map(runs => runs.filter(run => run.style.reverse and run.style.bold))
+    expect marked.map(run => run.text.lower_ascii()).sorted()
+      == named.map(name => name.lower_ascii()).sorted()
+    screen.press("\r{down}")
+  }
+}
+
+test "the annals list every event up to the year that's shown, and none after" {
+  var screen = large_screen(samples.run(7, 35))
+  screen.press("[a")
+  story = samples.run(7, 25)
+  expect screen.page()
+    == (
+      ["The annals: {story.record.entries.size} events"],
+      story.record.entries.map(entry => dated(story, entry)),
+    )
+}
+
+type Move = char(u8) | arrow(u8) | enter | wait
+
+test "whatever is pressed, the screen has the chronicle of the year that it names" (
+  moves: List<Move>,
+) {
+  var screen = Screen(years: 40)
+  for move in moves.first_items(20) {
+    match move {
+      :char(key) => screen.press([" ", "n", "[", "]", "p", "g", "c", "a", "+", "s"][key % 10])
+      :arrow(key) => screen.press([up, down, left, right][key % 4])
+      :enter => screen.press("\r")
+      :wait => screen.wait(1s)
+    }
+
+    shown = screen.text()
+    story = screen.state.story()
+    expect shown.starts_with("Year {story.year()} ")
+    expect screen.state.lines == chapters.chapter(story, screen.state.chapter)
+  }
+
+  expect screen.state.story() == samples.run(7, screen.state.story().year())
 }
