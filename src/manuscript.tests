@@ -1,3 +1,4 @@
+import ./ledger
 import ./samples
 
 test "the manuscript has every line of the chronicle in order, and each sentence's events" {
@@ -13,6 +14,49 @@ test "the manuscript has every line of the chronicle in order, and each sentence
 
       folded = rest.cut_text("</details>").0
       expect folded.count("<li>") == line.sentence.evidence.count()
+    }
+  }
+}
+
+// Returns the paragraphs, without their line ends.
+fn paragraphs(story: History) -> List<Text> {
+  write(story).split_text("\n\n").map(each => each.replace("\n", ""))
+}
+
+test "the manuscript opens with each realm's ruler and lands" (seed: u32, years: u8) {
+  story = samples.run(seed, 1 + Int(years))
+  roll = ledger.standings(story).map(standing => {
+    lands = standing.lands.map(land => Text(story.island.name(land))).join(", ")
+    "- **{story.island.name(standing.realm)}**, under {wording.titled(standing.ruler)}: {lands}"
+  })
+
+  expect paragraphs(story)[..3]
+    == ["# The Chronicle of World {seed}", "As written in year {1 + Int(years)}.", roll.join("")]
+}
+
+test "each paragraph has its line's years, or its events with their dates" (seed: u32, years: u8) {
+  story = samples.run(seed, 2 * Int(years))
+  lines = List
+    .filled_by(chapters.count(story), at => chapters.chapter(story, at))
+    .flat_map(each => copy each)
+  written = paragraphs(story)
+  expect written.size == 3 + lines.size
+  for at, line in lines {
+    (text, found) = (line.sentence.text, written[3 + at])
+    match line.role {
+      :heading => expect found == "## {text} ({line.years})"
+      :episode => expect found == "### {text} ({line.years})"
+      :former_title => expect found == "~~{text}~~ ({line.years})"
+      :body => {
+        items = found.trim_prefix("<details><summary>{text}</summary><ul><li>")
+          .trim_suffix("</li></ul></details>")
+          .split_text("</li><li>")
+        expect items.size == line.sentence.evidence.count()
+        for i, entry in line.sentence.evidence.entries {
+          (year, words) = items[i].cut_text(": ")
+          expect year.to_int() == entry.year and words == wording.describe(entry, story.island)[..]
+        }
+      }
     }
   }
 }
