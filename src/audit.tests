@@ -2,9 +2,10 @@
 // words, and counts the annals again by itself. It uses none of the chronicler's code.
 import ./annals { Entry }
 import ./atlas { Place }
+import ./chapters { Line }
 import ./events { Event }
 import ./history { History }
-import ./sentences { Sentence }
+import ./sentences { Sentence, Titles }
 import ./wording
 
 const number_words: List<Text> = [
@@ -85,4 +86,19 @@ pub fn Reading.is_retelling(self, story: History) -> Bool {
   }
 
   @text == "{told}."
+}
+
+// The lines must begin with the latest title, and go on with each earlier one and the years in
+// which it was used. The rest must be sentences.
+pub fn check_titles(titles: Titles, lines: [Line]) {
+  count = titles.all.size
+  expect lines[0].sentence.text == titles.all[count - 1].name.text
+  for at, line in lines[1..count] {
+    (title, successor) = (titles.all[at], titles.all[at + 1])
+    expect line.role is :former_title and line.sentence == title.name
+    expect line.years == "my title from {title.year} to {successor.year}"
+      and title.year < successor.year
+  }
+
+  expect lines[count..].all(line => line.role is :body and line.years.is_empty())
 }

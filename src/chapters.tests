@@ -74,6 +74,8 @@ fn check_heading(it: Reading) {
 
 fn check_age(story: History, age: Age, lines: [Line]) {
   expect lines[0].role is :heading and lines[0].years == "{age.first}–{age.last}"
+  audit.check_titles(age.headings, lines)
+  expect lines[0].sentence == age.headings.latest().name
   for line in lines {
     // Only what says that an age was brief may reach into the year that ended it.
     text = line.sentence.text
@@ -137,4 +139,26 @@ test "a ruler who is deposed in the year of their birth is told of correctly" {
   story = history.replay(1, History(1).island, [samples.founding(), coup])
   expect chapter(story, 0).any(line => line.sentence.text.contains("deposed, in infancy, and fled"))
   check_chronicle(story)
+}
+
+test "a former title is dated by the years in which the chapter had it" {
+  // Each item has a chapter's headings as a reader saw them, with the first year for each.
+  var story = History(each(1, 2, 3)), seen = List<List<(Text, Int)>>()
+  while story.year() < 120 {
+    seen.grow_to(count(story), [])
+    for at in max(count(story) - 2, 0)..count(story) {
+      heading = chapter(story, at)[0].sentence.text
+      if not seen[at].any(((text, _)) => text == heading) { seen[at].push((heading, story.year())) }
+    }
+
+    story.advance()
+  }
+
+  expect seen.any(headings => headings.size > 1)
+  for at, headings in seen {
+    if headings is [(former, from), (_, to)] {
+      struck = chapter(story, at)[1]
+      expect (struck.sentence.text, struck.years) == (former, "my title from {from} to {to}")
+    }
+  }
 }

@@ -11,6 +11,7 @@ import ./wording
 pub fn check(story: History, episode: Episode, lines: [Line]) {
   (first, last) = (episode.thread.first, episode.thread.last)
   expect lines.any(line => line.role is :body)
+  audit.check_titles(episode.titles, lines)
   for line in lines {
     it = audit.read_back(story, line.sentence, first, last)
     if line.role is :episode {

@@ -37,10 +37,12 @@ pub fn standings(story: History) -> List<Standing> {
   }
 
   held = holders(story)
-  realms.map(realm => Standing {
-    realm,
-    lands: atlas.all_places().filter(place => held[place] == realm),
-    ruler: rulers[realm],
-    is_at_war: wars.any(sides => sides.has(realm)),
-  }).sorted_by(standing => -standing.lands.size)
+  realms
+    .map(realm => Standing {
+      realm,
+      lands: atlas.all_places().filter(place => held[place] == realm),
+      ruler: rulers[realm],
+      is_at_war: wars.any(sides => sides.has(realm)),
+    })
+    .sorted_by(standing => -standing.lands.size)
 }
