@@ -102,3 +102,15 @@ pub fn check_titles(titles: Titles, lines: [Line]) {
 
   expect lines[count..].all(line => line.role is :body and line.years.is_empty())
 }
+
+// Each topic that has any events must have a sentence, which cites them all and nothing else. That
+// goes for a sentence that retells its events too, whose words don't say what it's meant to cover.
+pub fn check_topics(told: [Line], topics: [List<Entry>]) {
+  expected = topics.filter(entries => not entries.is_empty())
+  for at, line in told {
+    expect (line.sentence.text, line.sentence.evidence.entries)
+      == (line.sentence.text, expected.get(at) else [])
+  }
+
+  expect told.size == expected.size
+}
