@@ -4,19 +4,31 @@ import ./atlas { Place }
 import ./audit { Reading }
 import ./chapters { Line }
 import ./episodes { Episode }
-import ./events { Person }
+import ./events { Event, Person }
 import ./history { History }
+import ./plots { Plot }
 import ./wording
 
 pub fn check(story: History, episode: Episode, lines: [Line]) {
   (first, last) = (episode.thread.first, episode.thread.last)
   expect lines.any(line => line.role is :body)
   audit.check_titles(episode.titles, lines)
+
+  plot = episode.thread.plot
+  whole =
+    story.record.entries.filter(entry => first <= entry.year <= last and belongs(plot, entry.event))
+  expect lines[0].sentence.evidence.entries == whole
+  audit.check_topics(lines[episode.titles.all.size..], topics(plot, whole))
+  for title in episode.titles.all {
+    expect title.name.evidence.entries == whole.filter(entry => entry.year <= title.year)
+  }
+
   for line in lines {
     it = audit.read_back(story, line.sentence, first, last)
     if line.role is :episode {
       expect it.span() == if first == last { [first][..] } else { [first, last][..] }
-      expect ["{first}–{last}", "{first}", "since {first}"].has(line.years)
+      span = if first == last { "{first}" } else { "{first}–{last}" }
+      expect line.years == if episode.thread.is_over { span } else { "since {first}" }
     }
 
     if line.role is not :body {
@@ -35,6 +47,110 @@ pub fn check(story: History, episode: Episode, lines: [Line]) {
       }
     }
   }
+}
+
+fn is_pair(a: Place, b: Place, x: Place, y: Place) -> Bool { [(a, b), (b, a)].has((x, y)) }
+
+fn belongs(plot: Plot, event: Event) -> Bool {
+  match (plot, event) {
+    (
+      :rivalry(a, b),
+      :war(x, y, _) | :battle(x, y, _) | :peace(x, y) | :border(_, x, y, :conquest),
+    ) => is_pair(a, b, x, y)
+    (:rivalry(a, b) | :kinship(a, b), :married(x, _, _, y)) => is_pair(a, b, x, y)
+    (:rivalry(a, b) | :kinship(a, b), :fell(fallen, _)) => [a, b].has(fallen)
+    (:kinship(a, b), :war(x, y, _)) => is_pair(a, b, x, y)
+    (:kinship(a, b), :border(land, x, y, :inheritance)) => land == x and is_pair(a, b, x, y)
+    (:fortune(realm, _) | :reign(realm, _), :border(_, x, y, _)) => [x, y].has(realm)
+    (:fortune(realm, _), :fell(x, y)) => [x, y].has(realm)
+    (
+      :reign(realm, person),
+      :crowned(home, who, _) | :reign_ended(home, who, _) | :built(home, who, _, _),
+    ) => (home, who) == (realm, person)
+    (:exile(realm, person), :exiled(home, who, _) | :reign_ended(home, who, :deposed)) =>
+      (home, who) == (realm, person)
+    (
+      :exile(realm, person),
+      :repulsed(home, who) | :returned(home, who) | :died_in_exile(home, who),
+    ) => (home, who) == (realm, person)
+    (:unrest(realm), :crowned(home, _, _) | :reign_ended(home, _, _) | :fell(home, _)) =>
+      home == realm
+    else => false
+  }
+}
+
+fn only(entries: [Entry], wanted: fn(Event) -> Bool) -> List<Entry> {
+  entries.filter(entry => wanted(entry.event))
+}
+
+// Returns the events that each of an episode's sentences should be about, out of all of its own.
+fn topics(plot: Plot, all: [Entry]) -> List<List<Entry>> {
+  match plot {
+    :rivalry(_, _) => [
+      only(all, event => event is :war(_, _, _)),
+      only(all, event => event is :battle(_, _, _)),
+      most_contested(all),
+      only(all, event => event is :married(_, _, _, _) | :fell(_, _)),
+    ]
+    :fortune(realm, direction) => {
+      gains = only(all, event => event is :border(_, _, to, _) and to == realm)
+      losses = only(all, event => event is :border(_, from, _, _) and from == realm)
+      falls = only(all, event => event is :fell(_, _))
+      if direction is :rise { [gains, losses, falls] } else { [losses, gains, falls] }
+    }
+    :exile(_, _) => {
+      flight =
+        all.find_where(entry => entry.event is :exiled(_, _, _)) else panic("an exile has fled")
+      ending = only(all, event => event is :returned(_, _) | :died_in_exile(_, _))
+      [
+        copy all[..flight + 1],
+        only(all, event => event is :repulsed(_, _)),
+        if ending.is_empty() { [] } else { [all[flight]] + ending },
+      ]
+    }
+    :reign(realm, ruler) => {
+      reign = while_reigning(all, realm, ruler)
+      ends = only(reign, event => event is :crowned(_, _, _) | :reign_ended(_, _, _))
+      [
+        [ends[0]],
+        only(reign, event => event is :built(_, _, _, _)),
+        only(reign, event => event is :border(_, _, to, :conquest) and to == realm),
+        only(reign, event => event is :border(_, from, _, _) and from == realm),
+        if ends.size == 1 { [] } else { ends },
+      ]
+    }
+    :kinship(_, _) => [
+      only(all, event => event is :married(_, _, _, _)),
+      only(all, event => event is not :married(_, _, _, _)),
+    ]
+    :unrest(_) => [
+      only(all, event => event is :crowned(_, _, _)),
+      only(all, event => event is not :crowned(_, _, _) | :reign_ended(_, _, :old_age | :illness)),
+    ]
+  }
+}
+
+// Returns the changes of the province that has changed hands the most, if it did so three times.
+fn most_contested(entries: [Entry]) -> List<Entry> {
+  var most = List<Entry>()
+  for entry in entries {
+    :border(province, _, _, _) = entry.event else continue
+    changes = only(entries, event => event is :border(land, _, _, _) and land == province)
+    if changes.size > max(most.size, 2) { most = changes }
+  }
+
+  most
+}
+
+fn while_reigning(entries: [Entry], realm: Place, ruler: Person) -> List<Entry> {
+  var reign = List<Entry>(), is_reigning = false
+  for entry in entries {
+    if entry.event is :crowned(home, who, _) and home == realm { is_reigning = who == ruler }
+    if is_reigning { reign.push(entry) }
+    if entry.event is :reign_ended(home, _, _) and home == realm { is_reigning = false }
+  }
+
+  reign
 }
 
 fn check_rivalry(it: Reading, a: Place, b: Place) {
@@ -97,13 +213,7 @@ fn check_years_until(it: Reading, story: History, phrase: Str) {
 }
 
 fn check_reign(whole_years: Reading, story: History, realm: Place, ruler: Person) {
-  var it = Reading { ..whole_years, recorded: [] }, is_reigning = false
-  for entry in whole_years.recorded {
-    if entry.event is :crowned(home, who, _) and home == realm { is_reigning = who == ruler }
-    if is_reigning { it.recorded.push(entry) }
-    if entry.event is :reign_ended(home, _, _) and home == realm { is_reigning = false }
-  }
-
+  it = Reading { ..whole_years, recorded: while_reigning(whole_years.recorded, realm, ruler) }
   expect it.says(ruler.name) and it.places[0] == realm
   if it.says("on the throne") {
     it.cites_all(

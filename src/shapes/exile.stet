@@ -29,6 +29,8 @@ pub fn judge(realm: Place, person: Person, evidence: Evidence, island: Atlas) ->
   Verdict { name: title, is_over: true }
 }
 
+fn is_downfall(event: Event) -> Bool { event is :reign_ended(_, _, _) | :exiled(_, _, _) }
+
 fn is_ending(event: Event) -> Bool { event is :returned(_, _) | :died_in_exile(_, _) }
 
 fn years_away(evidence: Evidence) -> Int { evidence.last_year() - evidence.first_year() }
@@ -37,7 +39,9 @@ pub fn tell(realm: Place, person: Person, evidence: Evidence, island: Atlas) -> 
   claim every sentence in result { evidence.includes(sentence.evidence) }
 
   var told = List<Sentence>()
-  if evidence.only(event => event is :reign_ended(_, _, _) | :exiled(_, _, _)) is some(flight) {
+
+  // One who comes home may be deposed again that same year, which is no part of the flight.
+  if evidence.stretch(is_downfall, event => event is :exiled(_, _, _)) is some(flight) {
     told.push(tell_flight(flight, island))
   }
 
