@@ -24,6 +24,7 @@
   less the earlier.
 - A count of provinces gained or lost is of border changes, so one that's lost twice counts twice.
 - An episode is told in the chapter of its latest event, so it moves on while it's unfinished.
+- A ruler's byname stays until another is earned, even if later events would no longer earn it.
 - An age's heading, and any former title, opens to the events that were known when it was written.
 - Moving through the chronicle stops time. Running it again returns to the latest chapter.
 - From a past year, time runs through the recorded years until it reaches the present.

@@ -7,6 +7,7 @@ import ./episodes { Episode }
 import ./events { Event, Person }
 import ./history { History }
 import ./plots { Plot }
+import ./title_audit
 import ./wording
 
 pub fn check(story: History, episode: Episode, lines: [Line]) {
@@ -21,7 +22,11 @@ pub fn check(story: History, episode: Episode, lines: [Line]) {
   audit.check_topics(lines[episode.titles.all.size..], topics(plot, whole))
   for title in episode.titles.all {
     expect title.name.evidence.entries == whole.filter(entry => entry.year <= title.year)
+    title_audit.check(story, plot, audit.read_back(story, title.name, first, title.year))
   }
+
+  // The title that stands has to be true of all that has happened since it was given, too.
+  title_audit.check(story, plot, audit.read_back(story, lines[0].sentence, first, last))
 
   for line in lines {
     it = audit.read_back(story, line.sentence, first, last)
@@ -131,7 +136,7 @@ fn topics(plot: Plot, all: [Entry]) -> List<List<Entry>> {
 }
 
 // Returns the changes of the province that has changed hands the most, if it did so three times.
-fn most_contested(entries: [Entry]) -> List<Entry> {
+pub fn most_contested(entries: [Entry]) -> List<Entry> {
   var most = List<Entry>()
   for entry in entries {
     :border(province, _, _, _) = entry.event else continue
@@ -142,7 +147,7 @@ fn most_contested(entries: [Entry]) -> List<Entry> {
   most
 }
 
-fn while_reigning(entries: [Entry], realm: Place, ruler: Person) -> List<Entry> {
+pub fn while_reigning(entries: [Entry], realm: Place, ruler: Person) -> List<Entry> {
   var reign = List<Entry>(), is_reigning = false
   for entry in entries {
     if entry.event is :crowned(home, who, _) and home == realm { is_reigning = who == ruler }

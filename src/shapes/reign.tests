@@ -24,6 +24,16 @@ test "a ruler gets no credit for what was done in the same year under another" {
   expect bynames(scribe).is_empty()
 }
 
+test "a byname stays until another is earned" {
+  var scribe = Scribe()
+  scribe.live(7, [:border(2, 0, 1, :conquest)])
+  scribe.live(6, [conquest])
+  expect bynames(scribe) == ["1- Ada I the Unlucky, of A"]
+
+  scribe.live(1, [conquest])
+  expect bynames(scribe) == ["1- Ada I the Unlucky, of A > Ada I the Rash, of A"]
+}
+
 test byname {
   2, 6, 12, 64 => none
   2, 7, 6, 0   => "Great"
