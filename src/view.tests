@@ -310,3 +310,55 @@ test "whatever is pressed, the screen has the chronicle of the year that it name
 
   expect screen.state.story() == samples.run(7, screen.state.story().year())
 }
+
+test "every page of a past year looks just as it did then" (seed: u32, years: u8) {
+  year = 1 + Int(years)
+  var then = Screen { state: App(samples.run(seed, year)), session: ui.Session.new((120, 40)) }
+  var recalled = Screen {
+    state: App(samples.run(seed, year + 100)),
+    session: ui.Session.new((120, 40)),
+  }
+
+  then.state.pause()
+  recalled.state.visit(year)
+  _ = (then.text(), recalled.text())
+
+  // Only the title bar tells them apart.
+  for keys in ["", right, "\r", "c", "a", "m"] {
+    then.press(keys)
+    recalled.press(keys)
+    expect recalled.frame().runs()[1..] == then.frame().runs()[1..]
+  }
+}
+
+test "a heading is struck out if, and only if, it has been replaced" {
+  story = samples.run(7, 300)
+  var screen = large_screen(story)
+  screen.press("c")
+  former = story.book.eras.all
+    .filter(age => age.headings.all.size > 1)
+    .map(age => age.headings.all[0].name.text)
+  expect screen.struck_out() == former
+
+  screen.press("\x1b[H\r")
+  expect screen.struck_out()
+    == former + chapters.chapter(story, 0)
+      .filter(line => line.role is :former_title)
+      .map(line => line.sentence.text)
+}
+
+fn Screen.struck_out(edit self) -> List<Text> {
+  @frame().runs().flat_map(runs => runs.filter(run => run.style.strike).map(run => run.text))
+}
+
+test "stepping through the years stops time, and a save says how far it went" {
+  var screen = Screen(years: 30)
+  expect screen.press(each("n", "[")).contains("paused")
+  expect screen.press("s").contains("Saved up to year {screen.state.present.year()}.")
+}
+
+test "Esc takes back a q" {
+  var screen = Screen()
+  expect screen.press("q").contains("Save the history before leaving?")
+  expect not screen.press("\x1b").contains("before leaving") and not screen.session.has_quit()
+}
