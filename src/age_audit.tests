@@ -184,11 +184,12 @@ fn check_outcome(story: History, age: Age, it: Reading) {
   } else if it.says("The Great Hunger of") {
     ([:famine], [it.cited[0].year])
   } else if it.says("The Sundering of") {
+    expect it.cited.size >= 3
     ([:revolt], [it.cited[0].year])
   } else if it.says("The Age of Builders") {
     ([:work], [])
   } else {
-    expect it.says("The Long Calm")
+    expect it.says("The Long Calm") and age.last + 1 - age.first >= 40
     (signs_of(:calm), [])
   }
 
@@ -198,7 +199,9 @@ fn check_outcome(story: History, age: Age, it: Reading) {
 }
 
 fn check_survey(it: Reading) {
+  // The words are all plural, and a remark is about the realm that had the most.
   realm = it.places.last() else 0
+  expect it.cited.size > 1 and (not it.says(" of them") or is_foremost(realm, it.cited))
   if it.says("realms were founded") {
     it.cites_all(event => event is :founded(_, _))
     it.states(it.total() + [1])

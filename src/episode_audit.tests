@@ -167,6 +167,9 @@ fn check_rivalry(it: Reading, a: Place, b: Place) {
   } else if it.says("They fought") {
     it.cites_all(event => event is :battle(x, y, _) and pair.has((x, y)))
     it.states(it.total() + it.share(event => event is :battle(x, _, _) and it.places == [x]))
+    expect it.places.all(
+      leader => 2 * it.count(event => event.subject() == leader) >= it.cited.size
+    )
   } else {
     expect it.says("passed between them")
     it.cites_all(
@@ -229,6 +232,10 @@ fn check_reign(whole_years: Reading, story: History, realm: Place, ruler: Person
     it.cites_all(event => event is :built(home, _, _, _) and home == realm)
     it.states(it.each_year())
     expect it.places[1..] == it.cited.map(entry => entry.event.places()[1])
+    expect it.cited.all(
+      entry => entry.event is :built(_, _, work, site)
+        and it.says("the {work.name} at {story.island.name(site)} in {entry.year}")
+    )
   } else if it.says(" conquered ") {
     it.cites_all(event => event is :border(_, _, to, :conquest) and to == realm)
     it.states(it.total() + it.span())

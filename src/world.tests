@@ -53,6 +53,42 @@ test "what can't have happened is refused" {
   expect after([impossible[each(0..15)]]) fails Impossible { year: 2 }
 }
 
+test "an event is refused if just one thing about it is wrong" {
+  child = Person { ..ada, number: 0, born: 2 }
+  (before, event): (List<Event>, Event) = each(
+    ([], :built(0, bors, :abbey, 2)),
+    ([], :built(0, ada, :abbey, 3)),
+    ([], :married(0, bors, "Col", 1)),
+    ([], :married(0, ada, "Col", 2)),
+    ([], :born(2, child)),
+    ([], :born(0, Person { ..child, born: 1 })),
+    ([], :born(0, Person { ..child, number: 1 })),
+    ([], :revolted(2, 1)),
+    ([], :revolted(0, 0)),
+    ([], :founded(2, [])),
+    ([], :peace(0, 1)),
+    ([], :exiled(0, ada, 2)),
+    ([], :exiled(0, Person { ..child, born: 3 }, 1)),
+    ([:exiled(0, ada, 1)], :exiled(0, ada, 1)),
+    ([:exiled(0, ada, 1), :returned(0, ada)], :died_in_exile(0, ada)),
+    ([:war(0, 1, :hunger)], :war(1, 0, :revenge)),
+    ([:reign_ended(0, ada, :slain)], :crowned(0, Person { ..ada, number: 3 }, :heir)),
+    ([:reign_ended(0, ada, :slain)], :crowned(0, child, :heir)),
+    ([:reign_ended(0, ada, :slain)], :crowned(0, Person { ..ada, born: 3 }, :heir)),
+  )
+  var state = after([])
+  for earlier in before { state.apply(2, earlier) }
+  expect state.apply(2, event) fails Impossible { year: 2 }
+}
+
+test "no realm is founded twice, or on another's land" {
+  var state = World()
+  state.apply(1, :founded(0, [0, 2]))
+  expect state.apply(1, each(Event.founded(0, [4]), :founded(1, [1, 2]))) fails Impossible {
+    year: 1,
+  }
+}
+
 test "any events are either applied or refused" (happened: List<Event>) {
   state = after(happened) catch e {
     expect e == Impossible { year: 2 }

@@ -34,6 +34,14 @@ test "a byname stays until another is earned" {
   expect bynames(scribe) == ["1- Ada I the Unlucky, of A > Ada I the Rash, of A"]
 }
 
+test "a reign of 65 years is enduring" {
+  (years, told): (Int, List<Text>) = each((64, []), (65, ["1-66 Ada I the Enduring, of A"]))
+  var scribe = Scribe()
+  scribe.live(years - 1, [])
+  scribe.live(1, [:reign_ended(0, ada, :old_age)])
+  expect bynames(scribe) == told
+}
+
 test byname {
   2, 6, 12, 64 => none
   2, 7, 6, 0   => "Great"
