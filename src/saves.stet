@@ -102,6 +102,9 @@ fn is_start_of(shorter: Saved, longer: Saved) -> Bool {
 }
 
 fn write_record(folder: Path, saved: Saved) {
+  // That call leaves the old file or the new one after a crash, and never a part.
+  claim never uses files except [io.save]
+
   io.save(record_path(folder, saved.seed), json.encode(saved))
 }
 

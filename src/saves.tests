@@ -1,3 +1,5 @@
+import codec
+import sha256
 import sim
 import system { FakeDisk, FakeLog }
 import tasks
@@ -18,6 +20,17 @@ test "a saved history comes back as it was, and goes on as it would have" (seed:
   expect loaded == story
   for _ in 0..30 { loaded.advance() }
   expect loaded == samples.run(seed, story.year() + 30)
+}
+
+fn fingerprint(contents: [u8]) -> Text { codec.hex(sha256.sha256(contents)[..8]) }
+
+// People keep a world by its number, and a save holds only events, from which its chronicle is
+// written again. So a change to the rules alters worlds that they already have. If that's meant,
+// put in the new fingerprint, and say so in the commit.
+test "a world's number gives the record and the chronicle that it always has" {
+  _ = save("kept", samples.run(7, 2000))
+  expect fingerprint(io.read(file)) == "920fa96a5cfb2d9f"
+  expect fingerprint(io.read("kept/world-7.md")) == "e8a2b125b45e1ed1"
 }
 
 test "a save adds years, and never takes any away" {
