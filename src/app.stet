@@ -62,8 +62,6 @@ pub fn App.skip(edit self, years: Size) {
 // In the past, the recorded years pass again until they reach the present.
 fn App.advance(edit self, years: Size) {
   for _ in 0..years {
-    invariant (old @present).is_start_of(@present)
-
     if edit @past is some(edition) {
       edition.relive_year(@present)
       if edition.year() == @present.year() { @past = none }

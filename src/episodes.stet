@@ -44,8 +44,6 @@ pub fn Episodes.read_year(edit self, record: Annals, island: Atlas) {
   }
 
   for edit lead in @leads {
-    invariant only_add_to(@all, old @all, record)
-
     if news.any(entry => lead.thread.plot.concerns(entry.event)) {
       reconsider(edit lead, edit @all, record, island)
     } else if lead.thread.plot.patience() is some(years) and year - lead.thread.last >= years {

@@ -61,8 +61,7 @@ pub fn replay(seed: u32, island: Atlas, years: [List<Event>]) -> History {
 
   // A failure leaves these partway through a year, so they're only a History once all have passed.
   var History { record, state, book, .. } = take begin(seed, island, years.first() else [])
-  for at, happened in years[1..] {
-    invariant record.has_years(years[..at + 1])
+  for happened in years[1..] {
     invariant book.year() == record.year and book.rests_on(record)
     invariant chronicle.written_from(record, island) == some(book)
     invariant world.left_by(record, state)

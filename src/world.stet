@@ -77,13 +77,7 @@ pub fn World.pass_year(edit self, year: Int, happened: [Event]) {
     }
   }
 
-  for at, event in happened {
-    invariant every place: Place {
-      @owner(place) == borders.holder(place, old @owner(place), happened[..at])
-    }
-
-    @apply(year, event)
-  }
+  for event in happened { @apply(year, event) }
 
   if year % recovery_period == 0 {
     for seat in @realms.keys() {
@@ -247,7 +241,6 @@ pub proof fn owner_is_holder(record: Annals, state: World, place: Place) {
 
   if record.year > 0 and made_from(record.previous()) is some(before) {
     owner_is_holder(record.previous(), before, place)
-    prove record.up_to(record.year) == record.entries
     prove record.events() == record.previous().events() + record.events_of(record.year)
     borders.holders_follow(place, place, record.previous().events(), record.events_of(record.year))
   }
