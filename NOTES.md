@@ -32,4 +32,5 @@
   program has saved more years of that world, its save is kept.
 - `q` asks whether to save any unsaved years. Ctrl-C and signals leave without saving.
 - A save that can't be loaded ends the program with a message and exit code 1, and is left alone.
+- The map has 14 colors. A realm that rises while all of them are in use shares one.
 - Below 70 columns, the map is only shown by `m`.

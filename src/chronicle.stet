@@ -63,6 +63,8 @@ pub spec fn written_from(record: Annals, island: Atlas) -> Chronicle? {
   continued(try written_from(record.previous(), island), record, island)
 }
 
+// These two never run. They let a claim call the real code, and to a proof they're none if it
+// panics.
 fn begun(record: Annals, island: Atlas) -> Chronicle? { Chronicle(record, island) }
 
 fn continued(book: Chronicle, record: Annals, island: Atlas) -> Chronicle? {

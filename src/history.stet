@@ -136,15 +136,15 @@ fn History.add_year(edit self, happened: [Event]) {
   proof chronicle.still_rests_on(@book, old @book, @record)
 }
 
-// Going back to a year gives the annals and the chronicle that there were then, whatever has
-// happened since.
+// Going back to a year gives the annals, the realms and the chronicle that there were then,
+// whatever has happened since.
 pub proof fn the_past_is_as_it_was(then: History, now: History) {
   require then.is_start_of(now)
 
   claim if now.as_of(then.year()) returns recalled { identical(recalled, then) }
 }
 
-// So `advance` can be repeated any number of times between the two.
+// A history is still the start of what comes of it after any number of calls of `advance`.
 pub proof fn the_start_of_a_start(first: History, second: History, third: History) {
   require first.is_start_of(second) and second.is_start_of(third)
 

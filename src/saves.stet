@@ -75,7 +75,7 @@ fn save_in_turn(folder: Path, ours: Saved, chronicle: Str) -> Size {
     last read_record returned had and (if had is some(earlier) { is_start_of(earlier, written) })
   }
 
-  // No other copy can save between that look at the file and the write.
+  // The folder is locked before that look at the file, to keep other copies from saving meanwhile.
   claim before read_record(_, _) { io.lock returned _ }
 
   io.make_folders(folder)

@@ -227,6 +227,7 @@ pub spec fn left_by(record: Annals, state: World) -> Bool {
   identical(made_from(record), some(state))
 }
 
+// This never runs. It lets a claim call the real code.
 fn continued(state: World, record: Annals) -> World? {
   var next = copy state
   next.pass_year(record.year, record.events_of(record.year)) catch _ { return none }
