@@ -199,9 +199,9 @@ fn check_outcome(story: History, age: Age, it: Reading) {
 }
 
 fn check_survey(it: Reading) {
-  // The words are all plural, and a remark is about the realm that had the most.
+  // A remark is about the realm that had the most.
   realm = it.places.last() else 0
-  expect it.cited.size > 1 and (not it.says(" of them") or is_foremost(realm, it.cited))
+  expect not it.says(" of them") or is_foremost(realm, it.cited)
   if it.says("realms were founded") {
     it.cites_all(event => event is :founded(_, _))
     it.states(it.total() + [1])

@@ -13,20 +13,23 @@ const number_words: List<Text> = [
   "twelve",
 ]
 
-// What a sentence says, beside all that was recorded in the years that it's about.
+// What a sentence says, beside all that was recorded in the years that it's about. `nouns` has the
+// words that come after its numbers.
 pub data Reading {
   text: Text,
   numbers: List<Int>,
+  nouns: List<Text>,
   places: List<Place>,
   cited: List<Entry>,
   recorded: List<Entry>,
 }
 
 pub fn read_back(story: History, sentence: Sentence, first: Int, last: Int) -> Reading {
-  var numbers = List<Int>(), places = List<Place>()
+  var numbers = List<Int>(), nouns = List<Text>(), places = List<Place>()
   for token in sentence.text.words() {
     word = token.trim_chars(ascii_set(".,:;"))
     lower = word.lower_ascii()
+    if nouns.size < numbers.size and lower != "different" { nouns.push(lower) }
     if (word.to_int() else number_words.find(lower)) is some(value) { numbers.push(value) }
     if lower == "once" { numbers.push(1) }
     if lower == "twice" { numbers.push(2) }
@@ -36,7 +39,7 @@ pub fn read_back(story: History, sentence: Sentence, first: Int, last: Int) -> R
   recorded = story.record.entries.filter(entry => first <= entry.year <= last)
   cited = sentence.evidence.entries
   expect not cited.is_empty() and cited.all(entry => recorded.has(entry))
-  Reading { text: sentence.text, numbers, places, cited, recorded }
+  Reading { text: sentence.text, numbers, nouns, places, cited, recorded }
 }
 
 pub fn Reading.says(self, phrase: Str) -> Bool { @text.contains(phrase) }
@@ -49,7 +52,24 @@ pub fn Reading.cites_all(self, wanted: fn(Event) -> Bool) {
 // These must be all of the sentence's numbers, in order.
 pub fn Reading.states(self, expected: [Int]) { expect (@text, @numbers) == (@text, copy expected) }
 
-pub fn Reading.total(self) -> List<Int> { [@cited.size] }
+// A number has to count the things that its noun names, which several events may share.
+fn Reading.things(self, wanted: fn(Event) -> Bool) -> Int {
+  happened = @cited.map(entry => entry.event).filter(event => wanted(event))
+  if @nouns.has("provinces") {
+    return atlas.all_places().count(
+      place => happened.any(event => event is :border(land, _, _, _) and land == place)
+    )
+  }
+
+  if not @nouns.has("realms") and not @nouns.has("crowns") { return happened.size }
+  atlas.all_places().count(place => happened.any(event => event.subject() == place))
+}
+
+// The words for a total are all plural.
+pub fn Reading.total(self) -> List<Int> {
+  expect (@text, @things(_ => true) > 1) == (@text, true)
+  [@things(_ => true)]
+}
 
 pub fn Reading.count(self, wanted: fn(Event) -> Bool) -> Int {
   @cited.count(entry => wanted(entry.event))
@@ -59,8 +79,9 @@ pub fn Reading.count(self, wanted: fn(Event) -> Bool) -> Int {
 pub fn Reading.share(self, wanted: fn(Event) -> Bool) -> List<Int> {
   if not @says(" of them") { return [] }
 
-  is_all = @says("all of them") or (@says("both of them") and @cited.size == 2)
-  if is_all and @count(wanted) == @cited.size { [] } else { [@count(wanted)] }
+  (part, whole) = (@things(wanted), @things(_ => true))
+  is_all = @says("all of them") or (@says("both of them") and whole == 2)
+  if is_all and part == whole { [] } else { [part] }
 }
 
 pub fn Reading.each_year(self) -> List<Int> { @cited.map(entry => entry.year) }
