@@ -22,7 +22,8 @@
   it takes five to ten years from the age before, which is given its final heading at that moment.
 - An age's length counts its first year and its last. A reign's or an exile's is the later year
   less the earlier.
-- A count of provinces gained or lost is of border changes, so one that's lost twice counts twice.
+- A count of provinces, realms or crowns counts each one once, so it may open to more events than
+  that. What earns a title, such as a rise or a byname, is the number of border changes.
 - An episode is told in the chapter of its latest event, so it moves on while it's unfinished.
 - A ruler's byname stays until another is earned, even if later events would no longer earn it.
 - An age's heading, and any former title, opens to the events that were known when it was written.

@@ -56,9 +56,8 @@ pub fn Reading.states(self, expected: [Int]) { expect (@text, @numbers) == (@tex
 fn Reading.things(self, wanted: fn(Event) -> Bool) -> Int {
   happened = @cited.map(entry => entry.event).filter(event => wanted(event))
   if @nouns.has("provinces") {
-    return atlas.all_places().count(
-      place => happened.any(event => event is :border(land, _, _, _) and land == place)
-    )
+    return atlas.all_places()
+      .count(place => happened.any(event => event is :border(land, _, _, _) and land == place))
   }
 
   if not @nouns.has("realms") and not @nouns.has("crowns") { return happened.size }

@@ -51,6 +51,12 @@ pub fn Event.subject(self) -> Place {
   }
 }
 
+// Returns the province that changed hands, if one did.
+pub fn Event.province(self) -> Place? {
+  :border(province, _, _, _) = self else return none
+  province
+}
+
 // Returns every realm and province that the event names.
 pub fn Event.places(self) -> List<Place> {
   match self {

@@ -1,5 +1,5 @@
 // What the chronicler writes. There's no way to write anything without evidence.
-import ./annals { Annals, Evidence }
+import ./annals { Annals, Entry, Evidence }
 import ./atlas { Atlas, Place }
 import ./english
 import ./events { Event }
@@ -75,17 +75,40 @@ pub fn retell(evidence: Evidence, island: Atlas) -> Sentence {
   Sentence { text: "In {years.join("; in ")}.", evidence }
 }
 
-// Sums up the events with `summary`, unless there's just one, which is told as it was.
-pub fn sum_up(evidence: Evidence, island: Atlas, summary: fn() -> Text) -> Sentence {
-  if evidence.count() == 1 { return retell(evidence, island) }
+// What a sentence counts. One province can change hands many times, and one realm can fall again.
+pub type Unit = events | provinces | realms
+
+pub fn tally(entries: [Entry], unit: Unit) -> Size {
+  match unit {
+    :events => entries.size
+    :provinces => Set.of(entries.filter_map(entry => entry.event.province())).size
+    :realms => Set.of(entries.map(entry => entry.event.subject())).size
+  }
+}
+
+// Returns "five provinces", or "five different provinces" if some of them moved more than once.
+pub fn provinces(changes: Evidence) -> Text {
+  count = tally(changes.entries, :provinces)
+  english.counted(count, if count < changes.count() { "different province" } else { "province" })
+}
+
+// Sums up the events with `summary`, unless there's just one thing to count. Then they're told as
+// they were.
+pub fn sum_up(
+  evidence: Evidence,
+  island: Atlas,
+  summary: fn() -> Text,
+  unit: Unit = :events,
+) -> Sentence {
+  if tally(evidence.entries, unit) == 1 { return retell(evidence, island) }
   Sentence { text: "{english.capitalized(summary())}.", evidence }
 }
 
 // Returns "three of them" or "all of them", or none if there are too few to be worth a remark.
-pub fn share(evidence: Evidence, wanted: fn(Event) -> Bool) -> Text? {
-  count = evidence.entries.count(entry => wanted(entry.event))
+pub fn share(evidence: Evidence, wanted: fn(Event) -> Bool, unit: Unit = :events) -> Text? {
+  count = tally(evidence.entries.filter(entry => wanted(entry.event)), unit)
   if count < 2 { return none }
-  if count < evidence.count() { return "{english.number(count)} of them" }
+  if count < tally(evidence.entries, unit) { return "{english.number(count)} of them" }
   if count == 2 { "both of them" } else { "all of them" }
 }
 

@@ -1,10 +1,10 @@
 // The sentences that sum up an age.
 import ./ages { Age, Temper }
 import ./annals { Annals, Evidence }
-import ./atlas { Atlas }
+import ./atlas { Atlas, Place }
 import ./english { counted, number }
 import ./events { Event }
-import ./sentences { Sentence, aside, dates }
+import ./sentences { Sentence, Unit, aside, dates, provinces }
 import ./tempers
 import ./wording
 
@@ -48,6 +48,14 @@ fn Theme.includes(self, event: Event) -> Bool {
   }
 }
 
+fn Theme.unit(self) -> Unit {
+  match self {
+    :bounties | :famines | :battles | :works | :weddings => :events
+    :conquests => :provinces
+    :foundings | :usurpations | :revolts | :falls => :realms
+  }
+}
+
 // `next` is the age that followed, if this one is over.
 pub fn survey(age: Age, next: read Age?, record: Annals, island: Atlas) -> List<Sentence> {
   claim every sentence in result { record.backs(sentence.evidence) }
@@ -55,7 +63,9 @@ pub fn survey(age: Age, next: read Age?, record: Annals, island: Atlas) -> List<
   var told = List<Sentence>()
   for theme in themes_of(age.temper) {
     evidence = record.find(age.first, age.last, event => theme.includes(event)) else continue
-    told.push(sentences.sum_up(evidence, island, () => summary(theme, evidence, island)))
+    told.push(
+      sentences.sum_up(evidence, island, () => summary(theme, evidence, island), theme.unit())
+    )
   }
 
   if next is some(successor) and tempers.was_brief(age) {
@@ -66,26 +76,35 @@ pub fn survey(age: Age, next: read Age?, record: Annals, island: Atlas) -> List<
 }
 
 fn summary(theme: Theme, evidence: Evidence, island: Atlas) -> Text {
-  (count, when) = (number(evidence.count()), dates(evidence))
+  (count, when) = (number(sentences.tally(evidence.entries, theme.unit())), dates(evidence))
   foremost = tempers.foremost(evidence)
   realm = island.name(foremost)
-  share = sentences.share(evidence, event => event.subject() == foremost)
+  share = sentences.share(evidence, event => event.subject() == foremost, theme.unit())
   names = evidence.entries.map(entry => Text(island.name(entry.event.subject())))
-  roll = english.listed(
-    evidence.entries.map(entry => "{island.name(entry.event.subject())} in {entry.year}")
-  )
   match theme {
     :foundings => "{count} realms were founded {when}: {english.listed(names)}"
     :bounties => "{when} there were {count} rich harvests{aside(share, "in", realm)}"
     :famines => "{when} there were {count} failed harvests{aside(share, "in", realm)}"
     :battles => "{when} the realms fought {count} battles{aside(share, "won by", realm)}"
-    :conquests => "{when} the sword won {count} provinces{aside(share, "for", realm)}"
-    :usurpations => "{count} crowns were seized by usurpers, in {roll}"
+    :conquests => "{when} the sword won {provinces(evidence)}{aside(share, "for", realm)}"
+    :usurpations => "{count} crowns were seized by usurpers, in {roll(evidence, island)}"
     :works => "{when} the realms built {count} great works{aside(share, "owed to", realm)}"
     :weddings => "there were {count} royal weddings {when}"
-    :revolts => "{count} realms broke away: {roll}"
-    :falls => "{count} realms came to an end: {roll}"
+    :revolts => "{count} realms broke away: {roll(evidence, island)}"
+    :falls => "{count} realms came to an end: {roll(evidence, island)}"
   }
+}
+
+// Returns a list such as "Vael in 12, Esk in 20 and Vael again in 31".
+fn roll(evidence: Evidence, island: Atlas) -> Text {
+  var items = List<Text>(), named = Set<Place>()
+  for entry in evidence.entries {
+    realm = entry.event.subject()
+    items.push("{island.name(realm)}{if named.has(realm) { " again" } else { "" }} in {entry.year}")
+    named.add(realm)
+  }
+
+  english.listed(items)
 }
 
 fn brevity(age: Age, next: Age, record: Annals, island: Atlas) -> Sentence {

@@ -173,10 +173,10 @@ fn outcome_of_strife(age: Age, record: Annals, island: Atlas) -> Sentence? {
     }
   }
 
-  if record.find(age.first, age.last, event => event is :fell(_, _)) is some(falls)
-      and falls.count() >= 3 {
-    count = english.capitalized(english.number(falls.count()))
-    return Sentence { text: "The Fall of {count} Crowns", evidence: falls }
+  if record.find(age.first, age.last, event => event is :fell(_, _)) is some(falls) {
+    crowns = sentences.tally(falls.entries, :realms)
+    text = "The Fall of {english.capitalized(english.number(crowns))} Crowns"
+    if crowns >= 3 { return Sentence { text, evidence: falls } }
   }
 
   revolts = try record.find(age.first, age.last, event => event is :revolted(_, _))

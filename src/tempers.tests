@@ -48,7 +48,8 @@ test "other ages are renamed for what came of them" {
   (happened, name): (List<Event>, Text) = each(
     (dearth + dearth, "The Great Hunger of 11"),
     (fighting + [:border(2, 0, 1, :conquest)], "The Conquests of B"),
-    ([:fell(0, 1)], "The Fall of 30 Crowns"),
+    ([:fell(0, 1), :fell(2, 1), :fell(3, 1)], "The Fall of Three Crowns"),
+    ([:fell(0, 1), :fell(2, 1)], "The Troubles of A"),
     ([:revolted(2, 0)], "The Sundering of 11"),
     ([:built(0, ada, :abbey, 2)], "The Age of Builders"),
   )

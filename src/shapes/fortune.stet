@@ -1,10 +1,9 @@
 // A realm's rise or its decline, judged by the provinces that it gains and loses.
 import /src/annals { Evidence }
 import /src/atlas { Atlas, Place }
-import /src/english { number }
 import /src/events { Event }
 import /src/plots { Verdict }
-import /src/sentences { Sentence, dates, retell, sum_up }
+import /src/sentences { Sentence, dates, provinces, retell, sum_up }
 
 pub type Direction = rise | decline
 
@@ -57,7 +56,7 @@ pub fn tell(
   for is_gain in [direction is :rise, direction is :decline] {
     changes = evidence.only(event => event is :border(_, _, to, _) and (to == realm) == is_gain)
       else continue
-    told.push(sum_up(changes, island, () => summary(realm, is_gain, changes, island)))
+    told.push(sum_up(changes, island, () => summary(realm, is_gain, changes, island), :provinces))
   }
 
   if evidence.only(event => event is :fell(_, _)) is some(falls) {
@@ -70,9 +69,9 @@ pub fn tell(
 fn summary(realm: Place, is_gain: Bool, changes: Evidence, island: Atlas) -> Text {
   other = sentences.commonest(changes, event => other_party(realm, event))
     else panic("a border has two sides")
-  share = sentences.share(changes, event => other_party(realm, event) == some(other))
+  share = sentences.share(changes, event => other_party(realm, event) == some(other), :provinces)
   (verb, side) = if is_gain { ("gained", "from") } else { ("lost", "to") }
-  change = "{island.name(realm)} {verb} {number(changes.count())} provinces {dates(changes)}"
+  change = "{island.name(realm)} {verb} {provinces(changes)} {dates(changes)}"
   change + sentences.aside(share, side, island.name(other))
 }
 

@@ -1,10 +1,10 @@
 // A reign that earns its ruler a byname.
 import /src/annals { Evidence }
 import /src/atlas { Atlas, Place }
-import /src/english { counted, number }
+import /src/english { counted }
 import /src/events { Event, Person }
 import /src/plots { Verdict }
-import /src/sentences { Sentence, dates, retell, sum_up }
+import /src/sentences { Sentence, dates, provinces, retell, sum_up }
 import /src/wording
 
 pub fn concerns(realm: Place, ruler: Person, event: Event) -> Bool {
@@ -71,11 +71,15 @@ pub fn tell(realm: Place, ruler: Person, evidence: Evidence, island: Atlas) -> L
   }
 
   if reign.only(event => is_conquest(realm, event)) is some(won) {
-    told.push(sum_up(won, island, () => "{under} conquered {provinces(won)}"))
+    told.push(
+      sum_up(won, island, () => "{under} conquered {provinces(won)} {dates(won)}", :provinces)
+    )
   }
 
   if reign.only(event => is_loss(realm, event)) is some(lost) {
-    told.push(sum_up(lost, island, () => "{under} lost {provinces(lost)}"))
+    told.push(
+      sum_up(lost, island, () => "{under} lost {provinces(lost)} {dates(lost)}", :provinces)
+    )
   }
 
   if reign.last().event is :reign_ended(_, _, _) {
@@ -88,5 +92,3 @@ pub fn tell(realm: Place, ruler: Person, evidence: Evidence, island: Atlas) -> L
 
   told
 }
-
-fn provinces(changes: Evidence) -> Text { "{number(changes.count())} provinces {dates(changes)}" }

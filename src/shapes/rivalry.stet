@@ -37,13 +37,8 @@ pub fn judge(a: Place, b: Place, evidence: Evidence, island: Atlas) -> Verdict {
 
 // Returns the province that has changed hands the most, and those changes, if there were three.
 fn prize(evidence: Evidence) -> (Place, Evidence)? {
-  province = try sentences.commonest(evidence, event => if event is :border(land, _, _, _) {
-    land
-  } else {
-    none
-  })
-
-  changes = try evidence.only(event => event is :border(land, _, _, _) and land == province)
+  province = try sentences.commonest(evidence, event => event.province())
+  changes = try evidence.only(event => event.province() == some(province))
   if changes.count() >= 3 { (province, changes) } else { none }
 }
 
