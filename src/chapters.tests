@@ -109,3 +109,11 @@ test "a realm or a province is counted once, however often it comes up" {
   )
   expect has_line(samples.run(seed, year), text)
 }
+
+// Halcombe was conquered three times, and then went back as a dowry when the rivalry ended.
+test "a count of a province's conquests isn't given as all the times that it changed hands" {
+  expect has_line(
+    samples.run(21, 205),
+    "Halcombe passed between them by conquest three times, in 167, 184 and 196.",
+  )
+}
