@@ -218,7 +218,7 @@ fn check_survey(it: Reading) {
       it.span() + it.total() + it.share(event => event is :battle(by, _, _) and by == realm)
     )
   } else if it.says("the sword won") {
-    it.cites_all(event => event is :border(_, _, _, :conquest))
+    it.cites_all_borders((_, _, _) => true)
     it.states(
       it.span() + it.total() + it.share(event => event is :border(_, _, to, _) and to == realm)
     )

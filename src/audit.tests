@@ -49,6 +49,17 @@ pub fn Reading.cites_all(self, wanted: fn(Event) -> Bool) {
   expect (@text, @cited) == (@text, @recorded.filter(entry => wanted(entry.event)))
 }
 
+// The same for border changes. It may leave out dowries, revolts and inheritances only if its words
+// say that it's about conquests.
+pub fn Reading.cites_all_borders(self, wanted: fn(Place, Place, Place) -> Bool) {
+  is_of_conquests = @says("conque") or @says("the sword")
+  @cites_all(
+    event => event is :border(land, from, to, means)
+      and wanted(land, from, to)
+      and (means is :conquest or not is_of_conquests)
+  )
+}
+
 // These must be all of the sentence's numbers, in order.
 pub fn Reading.states(self, expected: [Int]) { expect (@text, @numbers) == (@text, copy expected) }
 

@@ -172,9 +172,7 @@ fn check_rivalry(it: Reading, a: Place, b: Place) {
     )
   } else {
     expect it.says("passed between them")
-    it.cites_all(
-      event => event is :border(land, x, y, :conquest) and land == it.places[0] and pair.has((x, y))
-    )
+    it.cites_all_borders((land, x, y) => land == it.places[0] and pair.has((x, y)))
     it.states(it.total() + it.each_year())
   }
 }
@@ -183,9 +181,7 @@ fn check_fortune(it: Reading, realm: Place) {
   (named, other) = (it.places[0], it.places[it.places.size - 1])
   is_gain = it.says(" gained ")
   expect named == realm and (is_gain or it.says(" lost "))
-  it.cites_all(
-    event => event is :border(_, from, to, _) and realm == if is_gain { to } else { from }
-  )
+  it.cites_all_borders((_, from, to) => realm == if is_gain { to } else { from })
   share =
     it.share(event => event is :border(_, from, to, _) and other == if is_gain { from } else { to })
   it.states(it.total() + it.span() + share)
@@ -237,11 +233,11 @@ fn check_reign(whole_years: Reading, story: History, realm: Place, ruler: Person
         and it.says("the {work.name} at {story.island.name(site)} in {entry.year}")
     )
   } else if it.says(" conquered ") {
-    it.cites_all(event => event is :border(_, _, to, :conquest) and to == realm)
+    it.cites_all_borders((_, _, to) => to == realm)
     it.states(it.total() + it.span())
   } else {
     expect it.says(" lost ")
-    it.cites_all(event => event is :border(_, from, _, _) and from == realm)
+    it.cites_all_borders((_, from, _) => from == realm)
     it.states(it.total() + it.span())
   }
 }
