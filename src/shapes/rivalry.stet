@@ -35,7 +35,7 @@ pub fn judge(a: Place, b: Place, evidence: Evidence, island: Atlas) -> Verdict {
   Verdict { name, is_over }
 }
 
-// Returns the province that has changed hands the most, and those changes, if there were three.
+// Returns the province that has been conquered the most, and those changes, if there were three.
 fn prize(evidence: Evidence) -> (Place, Evidence)? {
   province = try sentences.commonest(evidence, event => event.province())
   changes = try evidence.only(event => event.province() == some(province))
@@ -68,7 +68,7 @@ pub fn tell(a: Place, b: Place, evidence: Evidence, island: Atlas) -> List<Sente
   if prize(evidence) is some((province, changes)) {
     years = english.listed(changes.entries.map(entry => "{entry.year}"))
     told.push(Sentence {
-      text: "{island.name(province)} passed between them {times(changes.count())}, in {years}.",
+      text: "{island.name(province)} passed between them by conquest {times(changes.count())}, in {years}.",
       evidence: changes,
     })
   }
