@@ -59,6 +59,27 @@ test "a file that isn't this history is neither loaded nor replaced" {
   expect io.read_text(file) == bad
 }
 
+test "a later record that can't be loaded doesn't pass for a save" {
+  _ = save("kept", samples.run(7, 40))
+  bad = "{io.read_text(file).trim_suffix("]]}")}],[\{\"fell\":[3,3]}]]}"
+  io.save(file, bad)
+  expect save("kept", samples.run(7, 30)) fails Problem { .. }
+  expect io.read_text(file) == bad
+}
+
+test "a save that finds a later record still leaves a chronicle" {
+  _ = save("kept", samples.run(7, 50))
+  io.remove("kept/world-7.md")
+  expect save("kept", samples.run(7, 30)) == 50
+  expect io.read_text("kept/world-7.md") == manuscript.write(samples.run(7, 50))
+}
+
+test "a world whose chronicle couldn't be written doesn't come back as saved" {
+  io.make_folders("kept/world-7.md")
+  expect save("kept", samples.run(7, 30)) fails Problem { .. }
+  expect load("kept", 7) is none
+}
+
 test "a record with no years is refused" {
   expect replay(Saved { seed: 7, island: History(7).island, years: [] }) fails _
 }
