@@ -78,6 +78,13 @@ fn save_in_turn(folder: Path, ours: Saved, chronicle: Str) -> Size {
   // The folder is locked before that look at the file, to keep other copies from saving meanwhile.
   claim before read_record(_, _) { io.lock returned _ }
 
+  // It only succeeds if it wrote the chronicle, and either wrote a record or replayed one.
+  claim if succeeds { write_manuscript returned _ }
+  claim if succeeds { write_record returned _ or replay returned _ }
+
+  // A record that's loaded counts as saved, so it's never written ahead of its chronicle.
+  claim before write_record(_, _) { write_manuscript returned _ }
+
   io.make_folders(folder)
   _lock = io.lock("{folder}/", wait: turn_wait)
   if read_record(folder, ours.seed) is some(theirs) and not is_start_of(theirs, ours) {

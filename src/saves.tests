@@ -108,6 +108,43 @@ test "an edited record is refused, or else can be read and run on" (edits: List<
     .all(size => size > 0)
 }
 
+// Returns the year of the chronicle that's in the folder, which must be whole, or 0 if there's
+// none.
+fn manuscript_year() -> Int {
+  text = io.read_text("kept/world-7.md") catch io.Error { reason: :missing, .. } { return 0 }
+  year = text.cut_text("As written in year ").1?.cut('.').0.to_int() else panic("it has no year")
+  expect text == manuscript.write(samples.run(7, year))
+  year
+}
+
+type Mishap = nothing | manuscript_removed | manuscript_of(u8) | record_removed | impossible_year
+
+test "whatever a save finds, the year that it reports is in both files" (
+  saves: List<(u8, Mishap)>,
+) {
+  for (years, mishap) in saves.first_items(4) {
+    story = samples.run(7, years / 8)
+    year = save("kept", story) catch _ {
+      expect load("kept", 7) fails Problem { .. }
+      return
+    }
+
+    expect year >= story.year() and manuscript_year() == year
+    expect load("kept", 7) == samples.run(7, year)
+    match mishap {
+      :nothing => {}
+      :manuscript_removed => io.remove("kept/world-7.md")
+      :manuscript_of(other) => write_manuscript("kept", 7, manuscript.write(samples.run(7, other)))
+      :record_removed => io.remove(file)
+      :impossible_year => {
+        var saved = to_save(samples.run(7, year))
+        saved.years.push([:fell(3, 3)])
+        write_record("kept", saved)
+      }
+    }
+  }
+}
+
 fn try_to_save(story: History) {
   year = save("kept", story) catch _ { return }
   Log.line("{year}")
@@ -119,7 +156,7 @@ fn promised_year() -> Int { Log.lines.filter_map(line => line.to_int()).max() el
 test "saves at the same time never lose a year that one of them saved" {
   stories = [samples.run(7, 10), samples.run(7, 30), samples.run(7, 20)]
   simulate(() => _ = tasks.map(stories, story => try_to_save(story)))
-  expect (load("kept", 7).map(story => story.year()) else 0) >= promised_year()
+  expect manuscript_year() >= (load("kept", 7).map(story => story.year()) else 0) >= promised_year()
 }
 
 test "whatever fails in a save, the old history or the new one is left" {
@@ -130,4 +167,5 @@ test "whatever fails in a save, the old history or the new one is left" {
 
   kept = load("kept", 7)
   expect kept == later or (kept == earlier and promised_year() == 0)
+  expect manuscript_year() >= if kept == later { 20 } else { 10 }
 }
