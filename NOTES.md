@@ -30,7 +30,9 @@
 - Moving through the chronicle stops time. Running it again returns to the latest chapter.
 - From a past year, time runs through the recorded years until it reaches the present.
 - A save always goes up to the present, whichever year is on the screen. If another copy of the
-  program has saved more years of that world, its save is kept.
+  program has saved more years of that world, its record is kept, and the Markdown is written from
+  that. If that record can't be loaded, the save fails.
+- A save writes the Markdown first. If that fails, the record is left as it was.
 - `q` asks whether to save any unsaved years. Ctrl-C and signals leave without saving.
 - A save that can't be loaded ends the program with a message and exit code 1, and is left alone.
 - The map has 14 colors. A realm that rises while all of them are in use shares one.

@@ -29,8 +29,12 @@ pub fn load(folder: Path, seed: u32) -> History? {
 
   saved = try read_record(folder, seed)
   if saved.seed != seed { fail unusable(folder, seed, "it holds world {saved.seed}") }
+  accept(folder, saved)
+}
+
+fn accept(folder: Path, saved: Saved) -> History {
   replay(saved) catch impossible {
-    fail unusable(folder, seed, "the events of year {impossible.year} can't have happened")
+    fail unusable(folder, saved.seed, "the events of year {impossible.year} can't have happened")
   }
 }
 
@@ -88,12 +92,17 @@ fn save_in_turn(folder: Path, ours: Saved, chronicle: Str) -> Size {
   io.make_folders(folder)
   _lock = io.lock("{folder}/", wait: turn_wait)
   if read_record(folder, ours.seed) is some(theirs) and not is_start_of(theirs, ours) {
-    if is_start_of(ours, theirs) { return theirs.years.size }
-    fail unusable(folder, ours.seed, "it holds a different history")
+    if not is_start_of(ours, theirs) {
+      fail unusable(folder, ours.seed, "it holds a different history")
+    }
+
+    // Their longer record stands in for ours, as long as it can be loaded.
+    write_manuscript(folder, ours.seed, manuscript.write(accept(folder, theirs)))
+    return theirs.years.size
   }
 
-  write_record(folder, ours)
   write_manuscript(folder, ours.seed, chronicle)
+  write_record(folder, ours)
   ours.years.size
 }
 
