@@ -5,6 +5,7 @@ import system { FakeDisk, FakeLog }
 import tasks
 import ./chapters
 import ./samples
+import ./world
 
 with Fs, Disk, FileInfo, FileControl = FakeDisk.new(), Log = FakeLog.new()
 
@@ -82,6 +83,14 @@ test "a world whose chronicle couldn't be written doesn't come back as saved" {
 
 test "a record with no years is refused" {
   expect replay(Saved { seed: 7, island: History(7).island, years: [] }) fails _
+}
+
+// In world 8, year 15 has a coup. Someone who liked the old ruler might take it out.
+test "a record in which an exile is still on the throne is refused" {
+  var saved = to_save(samples.run(8, 15))
+  saved.years[14].retain(event => event is not :reign_ended(_, _, _) | :crowned(_, _, _))
+  expect saved.years[14].any(event => event is :exiled(_, _, _))
+  expect replay(saved) fails world.Impossible { year: 15 }
 }
 
 type Tampering = drop | repeat | move_on | insert(Event)
