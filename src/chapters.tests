@@ -117,3 +117,35 @@ test "a count of a province's conquests isn't given as all the times that it cha
     "Halcombe passed between them by conquest three times, in 167, 184 and 196.",
   )
 }
+
+fn is_upset(event: Event) -> Bool {
+  event is :exiled(_, _, _) | :returned(_, _) | :revolted(_, _) | :fell(_, _)
+}
+
+// Returns the year's events with each choice of its first few changes of ruler left out.
+fn abridgements(happened: [Event]) -> List<List<Event>> {
+  var versions: List<List<Event>> = [[]]
+  for event in happened {
+    can_go = is_upset(event) or event is :crowned(_, _, _) | :reign_ended(_, _, _)
+    without: List<List<Event>> = if can_go and versions.size < 32 { copy versions } else { [] }
+    versions = versions.map(version => version + [event]) + without
+  }
+
+  versions
+}
+
+// No later event contradicts an edit to a record's last year, so that's where one can get through.
+test "with events cut from its last year, a record is refused, or runs on and is told truly" (
+  seed: u32,
+) {
+  story = samples.run(seed, 150)
+  years = story.record.by_year()
+  for at, happened in years {
+    if not happened.any(is_upset) { continue }
+    for abridged in abridgements(happened) {
+      var loaded = history.replay(seed, story.island, years[..at] + [abridged]) catch _ { continue }
+      for _ in 0..100 { loaded.advance() }
+      check_chronicle(loaded)
+    }
+  }
+}
