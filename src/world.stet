@@ -87,6 +87,7 @@ pub fn World.pass_year(edit self, year: Int, happened: [Event]) {
 
   is_whole = @borders.owners.all(owner => @realms.has(owner))
     and @realms.all((seat, realm) => @owner(seat) == seat and realm.ruler is not none)
+    and not @exiles.any(exile => @is_at_home(exile))
   if not is_whole { fail Impossible { year } }
 }
 
@@ -156,7 +157,8 @@ fn World.allows(self, year: Int, event: Event) -> Bool {
       year == 1 and not @realms.has(realm) and lands.all(land => not @realms.has(@owner(land)))
     :revolted(realm, against) =>
       @realms.has(against) and not @realms.has(realm) and @owner(realm) == against
-    :fell(realm, to) => @both_stand(realm, to) and @lands(realm).is_empty()
+    :fell(realm, to) =>
+      @both_stand(realm, to) and @lands(realm).is_empty() and @realms[realm].ruler is none
     :bounty(realm) | :famine(realm) => @realms.has(realm)
     :born(realm, heir) => @realms.has(realm) and heir.number == 0 and heir.born == year
     :built(realm, ruler, _, site) => @reigns(realm, ruler) and @owner(site) == realm
@@ -188,6 +190,11 @@ fn World.reigns(self, realm: Place, ruler: Person) -> Bool {
 
 fn World.is_exiled(self, realm: Place, person: Person) -> Bool {
   @exiles.any(exile => exile.realm == realm and exile.person == person)
+}
+
+fn World.is_at_home(self, exile: Exile) -> Bool {
+  home = @realms.get(exile.realm) else return false
+  home.ruler == some(exile.person) or home.heir == some(exile.person)
 }
 
 pub fn World.are_fighting(self, a: Place, b: Place) -> Bool {

@@ -26,7 +26,12 @@ test "a province that revolts becomes a realm with a color of its own, and can f
   revolt: List<Event> = [:revolted(14, 0), :border(14, 0, 14, :revolt), :crowned(14, bors, :rebel)]
   expect Set.of(after(revolt).realms.map((_, realm) => realm.tincture)).size == 3
 
-  state = after(revolt + [:war(14, 1, :hunger), :border(14, 14, 0, :conquest), :fell(14, 0)])
+  conquest: List<Event> = [
+    :reign_ended(14, bors, :deposed),
+    :border(14, 14, 0, :conquest),
+    :fell(14, 0),
+  ]
+  state = after(revolt + [:war(14, 1, :hunger)] + conquest)
   expect state.realms.keys() == [0, 1] and state.wars.is_empty() and state.realm(0).grudge is none
 }
 
@@ -79,6 +84,16 @@ test "an event is refused if just one thing about it is wrong" {
   var state = after([])
   for earlier in before { state.apply(2, earlier) }
   expect state.apply(2, event) fails Impossible { year: 2 }
+}
+
+test "a realm can't fall with its ruler on the throne" {
+  revolt: List<Event> = [:revolted(14, 0), :border(14, 0, 14, :revolt), :crowned(14, bors, :rebel)]
+  expect after(revolt + [:border(14, 14, 0, :conquest), :fell(14, 0)]) fails Impossible { year: 2 }
+}
+
+test "a year can't end with a realm's ruler or its heir in exile" {
+  child = Person { ..ada, number: 0, born: 2 }
+  expect after([:born(0, child), :exiled(0, each(ada, child), 1)]) fails Impossible { year: 2 }
 }
 
 test "no realm is founded twice, or on another's land" {
