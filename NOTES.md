@@ -4,6 +4,11 @@
 - "The history can be saved" doesn't say whether that is to carry on later or to read elsewhere.
   A save does both: it writes the record, and the chronicle as Markdown.
 - It doesn't say how brief a golden age has to be to lose its name. Here it's under 25 years.
+- It doesn't say how long a map is left running, and there's no limit. A night at the fastest pace
+  is 1.5 million years, which take 3 GB, 8 seconds for each `[` and half a minute to save. Twice the
+  years take more than twice as long to save. Should time stop at some year?
+- It doesn't say what counts as winning a rivalry. Here it's a "Triumph" whenever one realm passes to
+  the other, even by inheritance. That could be called a union instead.
 
 ## Rules that must always hold
 1. Every sentence of the chronicle opens to events that were really recorded, and its dates and
@@ -36,4 +41,5 @@
 - `q` asks whether to save any unsaved years. Ctrl-C and signals leave without saving.
 - A save that can't be loaded ends the program with a message and exit code 1, and is left alone.
 - The map has 14 colors. A realm that rises while all of them are in use shares one.
-- Below 70 columns, the map is only shown by `m`.
+- Below 70 columns, the map is only shown by `m`. At 80 by 24, the legend has room for the seven
+  largest realms.
