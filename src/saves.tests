@@ -117,12 +117,12 @@ test "an edited record is refused, or else can be read and run on" (edits: List<
     .all(size => size > 0)
 }
 
-// Returns the year of the chronicle that's in the folder, which must be whole, or 0 if there's
-// none.
-fn manuscript_year() -> Int {
+// Returns the year of the chronicle that's in the folder, or 0 if there's none. It must be the
+// whole of what this history had then.
+fn manuscript_year(story: History) -> Int {
   text = io.read_text("kept/world-7.md") catch io.Error { reason: :missing, .. } { return 0 }
   year = text.cut_text("As written in year ").1?.cut('.').0.to_int() else panic("it has no year")
-  expect text == manuscript.write(samples.run(7, year))
+  expect text == manuscript.write(story.as_of(year))
   year
 }
 
@@ -138,7 +138,7 @@ test "whatever a save finds, the year that it reports is in both files" (
       return
     }
 
-    expect year >= story.year() and manuscript_year() == year
+    expect year >= story.year() and manuscript_year(samples.run(7, year)) == year
     expect load("kept", 7) == samples.run(7, year)
     match mishap {
       :nothing => {}
@@ -163,18 +163,22 @@ fn try_to_save(story: History) {
 fn promised_year() -> Int { Log.lines.filter_map(line => line.to_int()).max() else 0 }
 
 test "saves at the same time never lose a year that one of them saved" {
-  stories = [samples.run(7, 10), samples.run(7, 30), samples.run(7, 20)]
+  longest = samples.run(7, 30)
+  stories = [longest.as_of(10), longest, longest.as_of(20)]
   simulate(() => _ = tasks.map(stories, story => try_to_save(story)))
-  expect manuscript_year() >= (load("kept", 7).map(story => story.year()) else 0) >= promised_year()
+  expect manuscript_year(longest)
+    >= (load("kept", 7).map(story => story.year()) else 0)
+    >= promised_year()
 }
 
 test "whatever fails in a save, the old history or the new one is left" {
-  (earlier, later) = (samples.run(7, 10), samples.run(7, 20))
+  later = samples.run(7, 20)
+  earlier = later.as_of(10)
   _ = save("kept", earlier)
   simulate(() => sim.with_crashes(() => try_to_save(later)))
   Disk.restart(Sim.below(9))
 
   kept = load("kept", 7)
   expect kept == later or (kept == earlier and promised_year() == 0)
-  expect manuscript_year() >= if kept == later { 20 } else { 10 }
+  expect manuscript_year(later) >= if kept == later { 20 } else { 10 }
 }
