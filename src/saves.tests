@@ -34,6 +34,11 @@ test "a world's number gives the record and the chronicle that it always has" {
   expect fingerprint(io.read("kept/world-7.md")) == "e8831bec86ced633"
 }
 
+test "fifty worlds have the events that they always have" {
+  records = List.filled_by(50, seed => to_save(samples.run(u32(seed), 300)))
+  expect fingerprint(json.encode(records)) == "289790528a917f57"
+}
+
 test "a save adds years, and never takes any away" {
   expect save("kept", samples.run(7, 20)) == 20
   expect save("kept", samples.run(7, 50)) == 50
