@@ -2,6 +2,7 @@
 import sockets { FakeSignals }
 import system { FakeDisk, FakeEnv, FakeLog, FakeStdin, FakeStdout }
 import unix { FakeTerminal }
+import ./samples
 
 with Env = FakeEnv { vars: Map(), arguments: ["7"] },
   Fs, Disk, FileInfo, FileControl = FakeDisk.new(),
@@ -30,6 +31,18 @@ test "a saved world carries on where it was" {
   // Saving from the past keeps the present, and then there's nothing to ask.
   Stdin.after(500ms, "n[sq")
   expect main() == 0 and saved_year() == 102
+}
+
+test "a save from beyond year 100000 loads whole, and is saved again with just those years" {
+  set_time_limit(120s)
+  run_as_written()
+  _ = saves.save("chronicles", samples.run(7, 100_100))
+  record = io.read("chronicles/world-7.json")
+  Stdin.after(2500ms, "nsq")
+  expect main() == 0
+  expect Stdout.out.contains("reached year 100100, and is saved up to year 100100")
+  is_unchanged = io.read("chronicles/world-7.json") == record
+  expect is_unchanged
 }
 
 test "--folder says where to save" {

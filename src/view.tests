@@ -362,3 +362,60 @@ test "Esc takes back a q" {
   expect screen.press("q").contains("Save the history before leaving?")
   expect not screen.press("\x1b").contains("before leaving") and not screen.session.has_quit()
 }
+
+const the_end = "The chronicle ends at year 100000."
+
+// Returns the title bar's year, and whether it says that time is paused.
+fn Screen.clock(edit self) -> (Int?, Bool) {
+  bar = @text().cut('\n').0
+  (bar.words().get(1)?.to_int(), bar.contains("paused"))
+}
+
+test "time stops at year 100000, and says so whenever it's asked to go on" {
+  set_time_limit(120s)
+  var screen = Screen(years: 99_950)
+  expect screen.press(" N").contains(the_end) and screen.clock() == (100_000, true)
+  for key in ["n", "N", " "] {
+    screen.wait(7s)
+    expect not screen.text().contains(the_end)
+    expect screen.press(key).contains(the_end) and screen.clock() == (100_000, true)
+  }
+
+  // It's said afresh even if the last time was about to fade.
+  screen.wait(5s)
+  screen.press("n")
+  screen.wait(5s)
+  expect screen.text().contains(the_end)
+
+  screen.press("[")
+  expect screen.clock() == (99_990, true)
+  screen.press(" ")
+  screen.wait(9s)
+  expect screen.clock() == (99_999, false) and not screen.text().contains(the_end)
+  screen.wait(2s)
+  expect screen.clock() == (100_000, true) and screen.text().contains(the_end)
+  expect screen.press("s").contains("Saved up to year 100000.")
+}
+
+test "the fastest pace doesn't run past the last year" {
+  set_time_limit(120s)
+  var screen = Screen(years: 99_998)
+  expect screen.press("+++").contains("50 years a second")
+  screen.wait(1s)
+  expect screen.clock() == (100_000, true) and screen.text().contains(the_end)
+}
+
+test "a history that is already longer keeps its years, and gets no more" {
+  set_time_limit(120s)
+  its_end = "The chronicle ends at year 100100."
+  var screen = Screen(years: 100_100)
+  expect screen.clock() == (100_100, true) and screen.text().contains(its_end)
+  expect screen.press("s").contains("Saved up to year 100100.")
+  expect screen.press("n").contains(its_end) and screen.clock() == (100_100, true)
+
+  // Its recorded years still pass, on both sides of year 100000.
+  screen.state.visit(99_950)
+  screen.wait(7s)
+  expect not screen.press("N").contains("chronicle ends") and screen.clock() == (100_050, true)
+  expect screen.press("N").contains(its_end) and screen.clock() == (100_100, true)
+}
