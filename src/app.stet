@@ -39,6 +39,15 @@ pub type App {
   // Nothing that the user does takes back or alters a year that has passed.
   claim every method { (old @present).is_start_of(@present) }
 
+  // Nor does anything add a year after 100000.
+  claim every method { @present.year() <= horizon(old @present) }
+
+  // Time only runs while it has somewhere to go.
+  claim if @is_running and @past is none { @present.year() < 100_000 }
+
+// The latest year that can ever be shown of this history.
+spec fn horizon(present: History) -> Int { max(present.year(), 100_000) }
+
 pub fn App.new(take present: History, saved_year: Size = 0) -> App {
   var app = App { present, saved_year }
   app.turn_to_end()
@@ -52,9 +61,15 @@ pub fn App.story(self) -> read History {
 
 pub fn App.is_in_past(self) -> Bool { @past is not none }
 
-pub fn App.beat(edit self) { @advance(@pace.years) }
+pub fn App.beat(edit self) {
+  claim @story().year() == min(old @story().year() + old @pace.years, horizon(old @present))
+
+  @advance(@pace.years)
+}
 
 pub fn App.skip(edit self, years: Size) {
+  claim @story().year() == min(old @story().year() + years, horizon(old @present))
+
   @pause()
   @advance(years)
 }
