@@ -4,9 +4,6 @@
 - "The history can be saved" doesn't say whether that is to carry on later or to read elsewhere.
   A save does both: it writes the record, and the chronicle as Markdown.
 - It doesn't say how brief a golden age has to be to lose its name. Here it's under 25 years.
-- It doesn't say how long a map is left running, and there's no limit. A night at the fastest pace
-  is 1.5 million years, which take 3 GB, 8 seconds for each `[` and half a minute to save. Twice the
-  years take more than twice as long to save. Should time stop at some year?
 - It doesn't say what counts as winning a rivalry. Here it's a "Triumph" whenever one realm passes to
   the other, even by inheritance. That could be called a union instead.
 
@@ -18,6 +15,7 @@
 4. What the chronicler wrote in a year depends on nothing that happened later.
 5. The map shows what the record says: no province changes hands without an event.
 6. A saved history comes back as it was, and saving never erases years that were saved before.
+7. No year is ever added after 100000, and none is dropped from a save that already has more.
 
 ## Other rules
 - A world's number decides its whole history, so a world that wasn't saved can be run again.
@@ -34,6 +32,8 @@
 - An age's heading, and any former title, opens to the events that were known when it was written.
 - Moving through the chronicle stops time. Running it again returns to the latest chapter.
 - From a past year, time runs through the recorded years until it reaches the present.
+- "The chronicle ends at year N." shows for six seconds when time reaches the end, when a save opens
+  there, and again for `n`, `N` or Space. `]` and `p` never go past the present, so they don't say it.
 - A save always goes up to the present, whichever year is on the screen. If another copy of the
   program has saved more years of that world, its record is kept, and the Markdown is written from
   that. If that record can't be loaded, the save fails.

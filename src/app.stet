@@ -13,6 +13,9 @@ pub table Pace | beat: Duration | years: Size | title: Str {
   racing       | 100ms          | 5           | "50 years a second"
 }
 
+// No year is added after this one, since memory and the time to go back grow with the years.
+const last_year = 100_000
+
 // `evidence` has the events of the chosen line of the chronicle.
 pub type Page = chronicle | evidence | contents | annals | map | help
 
@@ -21,15 +24,16 @@ pub type App {
   pub readonly present: History,
   past: History? = none,  // an earlier year that the user has gone back to
   pub readonly pace: Pace = :steady,
-  pub readonly is_running: Bool = true,
+  pub readonly is_running: Bool = false,
   pub readonly page: Page = :chronicle,
   pub readonly chapter: Size = 0,
   pub readonly lines: List<Line> = [],  // that chapter's
   pub line: Size = 0,
   pub readonly saved_year: Size,  // the last year that's saved, or 0
-  pub notice: Text = "",
-  pub is_leaving: Bool = false,  // whether the user is being asked to save first
-  pub event: Size = 0,           // the chosen one on the page of evidence
+  pub readonly notice: Text = "",
+  pub readonly notice_count: Size = 0,  // how many there have been, including repeats
+  pub is_leaving: Bool = false,         // whether the user is being asked to save first
+  pub event: Size = 0,                  // the chosen one on the page of evidence
 }
   // What's shown as the past is an earlier year of this same history.
   claim if @past is some(edition) {
@@ -50,7 +54,7 @@ spec fn horizon(present: History) -> Int { max(present.year(), 100_000) }
 
 pub fn App.new(take present: History, saved_year: Size = 0) -> App {
   var app = App { present, saved_year }
-  app.turn_to_end()
+  app.catch_up(runs: true)
   app
 }
 
@@ -64,29 +68,37 @@ pub fn App.is_in_past(self) -> Bool { @past is not none }
 pub fn App.beat(edit self) {
   claim @story().year() == min(old @story().year() + old @pace.years, horizon(old @present))
 
-  @advance(@pace.years)
+  @advance(@pace.years, then_runs: @is_running)
 }
 
 pub fn App.skip(edit self, years: Size) {
   claim @story().year() == min(old @story().year() + years, horizon(old @present))
 
-  @pause()
-  @advance(years)
+  @advance(years, then_runs: false)
 }
 
 // In the past, the recorded years pass again until they reach the present.
-fn App.advance(edit self, years: Size) {
+fn App.advance(edit self, years: Size, then_runs: Bool) {
+  @pause()
   for _ in 0..years {
     if edit @past is some(edition) {
       edition.relive_year(@present)
       if edition.year() == @present.year() { @past = none }
-    } else {
+    } else if @present.year() < last_year {
       spec before = @present
       @present.advance()
       proof history.the_start_of_a_start(old @present, before, @present)
     }
   }
 
+  @catch_up(runs: then_runs)
+}
+
+// Shows the latest line. If the chronicle has ended, it says so, and time doesn't run.
+fn App.catch_up(edit self, runs: Bool) {
+  has_ended = @past is none and @present.year() >= last_year
+  if has_ended { @announce("The chronicle ends at year {@present.year()}.") }
+  @is_running = runs and not has_ended
   @turn_to_end()
 }
 
@@ -108,19 +120,25 @@ pub fn App.has_unsaved_years(self) -> Bool { @saved_year < @present.year() }
 // saved. The result says whether it worked.
 pub fn App.save(edit self, write: fn(History) -> Size fails Problem) -> ignorable Bool {
   @saved_year = write(@present) catch problem {
-    @notice = "Not saved: {problem.message}"
+    @announce("Not saved: {problem.message}")
     return false
   }
 
-  @notice = "Saved up to year {@saved_year}."
+  @announce("Saved up to year {@saved_year}.")
   true
 }
+
+fn App.announce(edit self, notice: Str) {
+  @notice = notice
+  @notice_count += 1
+}
+
+pub fn App.clear_notice(edit self) { @notice.clear() }
 
 pub fn App.pause(edit self) { @is_running = false }
 
 pub fn App.toggle_running(edit self) {
-  @is_running = not @is_running
-  if @is_running { @turn_to_end() }
+  if @is_running { @pause() } else { @catch_up(runs: true) }
 }
 
 // Nothing happens past the slowest pace or the fastest.

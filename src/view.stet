@@ -44,8 +44,8 @@ fn status_line(edit state: App) {
   if state.notice.is_empty() { return ui.label(hints(state), style: faint) }
   ui.text(state.notice, style: gold)
 
-  // The timer is named after the notice, so a new notice gets its full time.
-  if ui.after(state.notice, notice_time) { state.notice.clear() }
+  // Each notice has its own timer, so even one that's repeated gets its full time.
+  if ui.after("notice {state.notice_count}", notice_time) { state.clear_notice() }
 }
 
 // If the save fails, the user is asked again.

@@ -43,12 +43,17 @@ fn play(steps: [(Text, Text)]) {
   if not exec.wait_for_end(child) is :exited(0) { panic("it didn't end cleanly") }
 }
 
-// A hundred centuries are nearly three hours at the usual pace.
+// A thousand centuries are the longest that a history can get.
 fn main() {
-  play([("", "Year 2 "), ("N".repeat(100) + "\r", "rests on"), ("s", "Saved up to year 100")])
+  play([
+    ("", "Year 2 "),
+    ("N".repeat(1000), "The chronicle ends at year 100000."),
+    ("Nn \r", "rests on"),
+    ("s", "Saved up to year 100000."),
+  ])
   if not io.read_text("chronicles/world-7.md").contains("The False Dawn") {
     panic("the saved chronicle has no revised golden age")
   }
 
-  play([("[", " of 100"), ("c\x1b[H\r", "Seven realms were founded in 1"), ("s", "Saved")])
+  play([("[", " of 100000 "), ("c\x1b[H\r", "Seven realms were founded in 1"), ("s", "Saved")])
 }
