@@ -4,6 +4,7 @@ import ./age_audit
 import ./episode_audit
 import ./events { Event, Person }
 import ./samples { ada, bors }
+import ./wording
 
 fn check_chronicle(story: History) {
   var next_year = 1
@@ -116,6 +117,42 @@ test "a count of a province's conquests isn't given as all the times that it cha
     samples.run(21, 205),
     "Halcombe passed between them by conquest three times, in 167, 184 and 196.",
   )
+}
+
+// Returns the lines of each episode, with its title first.
+fn episodes_told(story: History) -> List<List<Line>> {
+  story.book.stories.all.map(episode => passage(story, episode))
+}
+
+fn told_as(story: History, title: Str, years: Str) -> List<Line>? {
+  episodes_told(story)
+    .first_where(lines => lines[0].sentence.text == title and lines[0].years == years)
+}
+
+// Each item has a title that's struck out, and its years.
+fn struck_out(lines: [Line]) -> List<Text> {
+  lines.filter(line => line.role is :former_title).map(line => "{line.sentence.text}, {line.years}")
+}
+
+test "a rivalry that ends in an inheritance is named for it, and closes with it" {
+  story = samples.run(254, 170)
+  lines = told_as(story, "The Inheritance of Yarfell by Belune", "136–162") else panic("it's told")
+  expect struck_out(lines) == ["The Rivalry of Belune and Yarfell, my title from 160 to 162"]
+
+  closing = lines[lines.size - 1].sentence
+  expect closing.text
+    == "In 162, Belune inherited the seat of Yarfell, and the realm of Yarfell passed to Belune."
+  expect closing.evidence.entries.map(entry => wording.describe(entry, story.island))
+    == ["Belune inherited the seat of Yarfell.", "The realm of Yarfell passed to Belune."]
+}
+
+test "an inheritance leaves a union of houses as it was, and a conquest is still a triumph" {
+  (seed, year, title, years): (u32, Int, Text, Text) = each(
+    (117, 300, "The Inheritance of Ithcrag by Orene", "234–290"),
+    (117, 300, "The Union of Ithcrag and Orene", "290"),
+    (1, 150, "The Triumph of Marmark over Yarby", "61–146"),
+  )
+  expect told_as(samples.run(seed, year), title, years) is not none
 }
 
 fn is_upset(event: Event) -> Bool {
