@@ -2,7 +2,8 @@
 // know how to read fails the test.
 import ./age_audit
 import ./episode_audit
-import ./events { Event, Person }
+import ./atlas { Place }
+import ./events { Event, Means, Person }
 import ./samples { ada, bors }
 import ./wording
 
@@ -153,6 +154,50 @@ test "an inheritance leaves a union of houses as it was, and a conquest is still
     (1, 150, "The Triumph of Marmark over Yarby", "61–146"),
   )
   expect told_as(samples.run(seed, year), title, years) is not none
+}
+
+fn after_year(story: History, happened: List<Event>) -> History {
+  history.replay(story.seed, story.island, story.record.by_year() + [happened])
+}
+
+// The realm's ruler dies, and all of these lands pass to another.
+fn passing(story: History, realm: Place, lands: [Place], to: Place, means: Means) -> List<Event> {
+  var happened: List<Event> = [:reign_ended(realm, story.state.ruler(realm), :illness)]
+  for land in lands { happened.push(:border(land, realm, to, means)) }
+  happened + [:fell(realm, to)]
+}
+
+// Few rivalries end in an inheritance, so a drawn world seldom has one.
+test "however one rival passes to the other, the rivalry is told truly" {
+  col = Person { ..bors, name: "Col" }
+  var story = history.replay(1, History(1).island, [
+    samples.founding(),
+    [:revolted(2, 0), :border(2, 0, 2, :revolt), :crowned(2, col, :rebel)],
+  ])
+
+  is_over_land = each(false, true)
+  for _ in 0..each(2, 3, 5) {
+    holder = story.state.owner(4)
+    spoils: List<Event> = if is_over_land {
+      [:border(4, holder, 1 - holder, :conquest)]
+    } else {
+      []
+    }
+
+    war: List<Event> = [:war(0, 1, :revenge), :battle(1 - holder, holder, 4), :peace(0, 1)]
+    story = after_year(story, war + spoils)
+  }
+
+  // In that same year the rivals may have married, and the one that's left may pass to a third.
+  (loser, successor): (Place, Place) = each((0, 1), (1, 0))
+  var ending: List<Event> = if each(false, true) { [:married(0, ada, "Dara", 1)] } else { [] }
+  ending += passing(story, loser, story.state.lands(loser), successor, each(Means.all))
+  if each(false, true) {
+    lands = story.state.lands(0) + story.state.lands(1)
+    ending += passing(story, successor, lands, 2, :inheritance)
+  }
+
+  check_chronicle(after_year(story, ending))
 }
 
 fn is_upset(event: Event) -> Bool {

@@ -3,7 +3,7 @@
 import ./atlas { Place }
 import ./audit { Reading }
 import ./episode_audit { most_contested, while_reigning }
-import ./events { Person }
+import ./events { Event, Person }
 import ./history { History }
 import ./plots { Plot }
 import ./wording
@@ -30,8 +30,21 @@ fn is_true_of_rivalry(it: Reading, a: Place, b: Place) -> Bool {
   latest = it.cited[it.cited.size - 1].event
   wars = it.count(event => event is :war(_, _, _))
   if wars < 3 { return false }
+
+  // Whether one rival inherited the other is looked up in the annals, and not in what's cited.
+  for (realm, heir) in [(a, b), (b, a)] {
+    bequest: List<Event> = [:border(realm, realm, heir, :inheritance), :fell(realm, heir)]
+    if bequest.all(event => it.recorded.any(entry => entry.event == event)) {
+      return it.says("The Inheritance of")
+        and it.places == [realm, heir]
+        and bequest.all(event => it.count(cited => cited == event) == 1)
+    }
+  }
+
   if it.says("The Triumph of") {
-    return it.places is [victor, loser] and latest == :fell(loser, victor)
+    return it.places is [victor, loser]
+      and latest == :fell(loser, victor)
+      and it.count(event => event == :border(loser, loser, victor, :conquest)) == 1
   }
 
   if it.says("The Struggle for") {
