@@ -4,8 +4,6 @@
 - "The history can be saved" doesn't say whether that is to carry on later or to read elsewhere.
   A save does both: it writes the record, and the chronicle as Markdown.
 - It doesn't say how brief a golden age has to be to lose its name. Here it's under 25 years.
-- It doesn't say what counts as winning a rivalry. Here it's a "Triumph" whenever one realm passes to
-  the other, even by inheritance. That could be called a union instead.
 
 ## Rules that must always hold
 1. Every sentence of the chronicle opens to events that were really recorded, and its dates and
@@ -16,6 +14,8 @@
 5. The map shows what the record says: no province changes hands without an event.
 6. A saved history comes back as it was, and saving never erases years that were saved before.
 7. No year is ever added after 100000, and none is dropped from a save that already has more.
+8. A title's words are true of the events that it opens to: a Triumph is a conquest, and an
+   Inheritance is an inheritance.
 
 ## Other rules
 - A world's number decides its whole history, so a world that wasn't saved can be run again.
@@ -28,6 +28,8 @@
 - A count of provinces, realms or crowns counts each one once, so it may open to more events than
   that. What earns a title, such as a rise or a byname, is the number of border changes.
 - An episode is told in the chapter of its latest event, so it moves on while it's unfinished.
+- A rivalry that ends with one rival inheriting the other is "The Inheritance of B by A", and its
+  closing sentence says that the seat was inherited. The same event may also make a Union of houses.
 - A ruler's byname stays until another is earned, even if later events would no longer earn it.
 - An age's heading, and any former title, opens to the events that were known when it was written.
 - Moving through the chronicle stops time. Running it again returns to the latest chapter.

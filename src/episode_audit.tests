@@ -65,7 +65,8 @@ fn belongs(plot: Plot, event: Event) -> Bool {
     (:rivalry(a, b) | :kinship(a, b), :married(x, _, _, y)) => is_pair(a, b, x, y)
     (:rivalry(a, b) | :kinship(a, b), :fell(fallen, _)) => [a, b].has(fallen)
     (:kinship(a, b), :war(x, y, _)) => is_pair(a, b, x, y)
-    (:rivalry(a, b) | :kinship(a, b), :border(land, x, y, :inheritance)) => land == x and is_pair(a, b, x, y)
+    (:rivalry(a, b) | :kinship(a, b), :border(land, x, y, :inheritance)) =>
+      land == x and is_pair(a, b, x, y)
     (:fortune(realm, _) | :reign(realm, _), :border(_, x, y, _)) => [x, y].has(realm)
     (:fortune(realm, _), :fell(x, y)) => [x, y].has(realm)
     (
@@ -95,7 +96,10 @@ fn topics(plot: Plot, all: [Entry]) -> List<List<Entry>> {
       only(all, event => event is :war(_, _, _)),
       only(all, event => event is :battle(_, _, _)),
       most_contested(all),
-      only(all, event => event is :married(_, _, _, _) | :border(_, _, _, :inheritance) | :fell(_, _)),
+      only(
+        all,
+        event => event is :married(_, _, _, _) | :border(_, _, _, :inheritance) | :fell(_, _),
+      ),
     ]
     :fortune(realm, direction) => {
       gains = only(all, event => event is :border(_, _, to, _) and to == realm)

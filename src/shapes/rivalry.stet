@@ -2,7 +2,7 @@
 import /src/annals { Evidence }
 import /src/atlas { Atlas, Place }
 import /src/english { number, times }
-import /src/events { Event }
+import /src/events { Event, Means }
 import /src/plots { Verdict }
 import /src/sentences { Sentence, aside, dates, retell, sum_up }
 
@@ -11,6 +11,7 @@ pub fn concerns(a: Place, b: Place, event: Event) -> Bool {
     :war(x, y, _) | :battle(x, y, _) | :peace(x, y) | :married(x, _, _, y) =>
       (x, y) == (a, b) or (x, y) == (b, a)
     :border(_, x, y, :conquest) => (x, y) == (a, b) or (x, y) == (b, a)
+    :border(seat, x, y, :inheritance) => seat == x and ((x, y) == (a, b) or (x, y) == (b, a))
     :fell(realm, _) => realm == a or realm == b
     else => false
   }
@@ -25,8 +26,10 @@ pub fn judge(a: Place, b: Place, evidence: Evidence, island: Atlas) -> Verdict {
   pair = "{island.name(a)} and {island.name(b)}"
   name = match latest {
     :married(_, _, _, _) => "The Reconciliation of {pair}"
-    :fell(loser, victor) if victor == a or victor == b =>
+    :fell(loser, victor) if seat_change(evidence) == (loser, victor, :conquest) =>
       "The Triumph of {island.name(victor)} over {island.name(loser)}"
+    :fell(_, _) if seat_change(evidence) is some((realm, heir, :inheritance)) =>
+      "The Inheritance of {island.name(realm)} by {island.name(heir)}"
     _ if prize(evidence) is some((province, _)) => "The Struggle for {island.name(province)}"
     _ if wars >= 5 => "The Long Feud of {pair}"
     else => "The Rivalry of {pair}"
@@ -35,10 +38,20 @@ pub fn judge(a: Place, b: Place, evidence: Evidence, island: Atlas) -> Verdict {
   Verdict { name, is_over }
 }
 
+// If one rival's seat has passed to the other, returns whose it was, who got it, and how.
+fn seat_change(evidence: Evidence) -> (Place, Place, Means)? {
+  for entry in reverse evidence.entries {
+    if entry.event is :border(land, from, to, means) and land == from { return (from, to, means) }
+  }
+
+  none
+}
+
 // Returns the province that has been conquered the most, and those changes, if there were three.
 fn prize(evidence: Evidence) -> (Place, Evidence)? {
-  province = try sentences.commonest(evidence, event => event.province())
-  changes = try evidence.only(event => event.province() == some(province))
+  conquests = try evidence.only(event => event is :border(_, _, _, :conquest))
+  province = try sentences.commonest(conquests, event => event.province())
+  changes = try conquests.only(event => event.province() == some(province))
   if changes.count() >= 3 { (province, changes) } else { none }
 }
 
@@ -73,9 +86,10 @@ pub fn tell(a: Place, b: Place, evidence: Evidence, island: Atlas) -> List<Sente
     })
   }
 
-  if evidence.only(event => event is :married(_, _, _, _) | :fell(_, _)) is some(ending) {
-    told.push(retell(ending, island))
-  }
-
+  if evidence.only(is_ending) is some(ending) { told.push(retell(ending, island)) }
   told
+}
+
+fn is_ending(event: Event) -> Bool {
+  event is :married(_, _, _, _) | :border(_, _, _, :inheritance) | :fell(_, _)
 }

@@ -15,13 +15,21 @@ test "it takes three wars to make a rivalry, and five to make a feud" {
 }
 
 test "a rivalry is renamed for how it ends" {
-  (ending, told): (Event, Text) = each(
-    (:married(0, ada, "Col", 1), "2-5 The Rivalry of A and B > The Reconciliation of A and B"),
-    (:fell(1, 0), "2-5 The Rivalry of A and B > The Triumph of A over B"),
-    (:fell(1, 2), "2-5 The Rivalry of A and B"),
+  (ending, told): (List<Event>, Text) = each(
+    ([:married(0, ada, "Col", 1)], "2-5 The Rivalry of A and B > The Reconciliation of A and B"),
+    (
+      [:border(1, 1, 0, :conquest), :fell(1, 0)],
+      "2-5 The Rivalry of A and B > The Triumph of A over B",
+    ),
+    (
+      [:border(1, 1, 0, :inheritance), :fell(1, 0)],
+      "2-5 The Rivalry of A and B > The Inheritance of B by A",
+    ),
+    ([:fell(1, 2)], "2-5 The Rivalry of A and B"),
+    ([:border(1, 1, 2, :inheritance), :fell(1, 2)], "2-5 The Rivalry of A and B"),
   )
   var scribe = after_wars(3)
-  scribe.live(1, [ending])
+  scribe.live(1, ending)
   expect scribe.episodes() == [told]
 }
 
