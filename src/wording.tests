@@ -51,3 +51,13 @@ test told {
   :border(2, 0, 1, :revolt)       => "C left A to join B."
   :border(1, 0, 1, :revolt)       => "A lost the province of B."
 }
+
+test "a ruler under 16 is killed in the war, and an older one falls in battle" {
+  (seed, year, text): (u32, Int, Text) = each(
+    (29, 29, "Queen Orla II of Halisle was killed in the war, aged 2."),
+    (226, 17, "King Soren I of Orminster was killed in the war, aged 15."),
+    (12, 69, "Queen Odile I of Quengard fell in battle, aged 16."),
+  )
+  story = samples.run(seed, year)
+  expect story.record.during(year, year).map(entry => describe(entry, story.island)).has(text)
+}
