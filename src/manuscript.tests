@@ -60,3 +60,19 @@ test "each paragraph has its line's years, or its events with their dates" (seed
     }
   }
 }
+
+// Returns the age that follows each use of the phrase, as in "was deposed, aged 30".
+fn ages_after(text: Str, phrase: Str) -> List<Int> {
+  text.split_text(phrase).list()[1..].map(rest => {
+    if rest.starts_with(", in infancy") { return 0 }
+    rest.strip_prefix(", aged ")?.split_in(ascii_set(".,;")).first()?.to_int()
+      else panic("no age follows {phrase}")
+  })
+}
+
+// The manuscript has every sentence, and every event that one opens to.
+test "no child falls in battle, wherever a death is told" (seed: u32) {
+  text = write(samples.run(seed, 500))
+  expect ages_after(text, "fell in battle").all(age => age >= 16)
+  expect ages_after(text, "killed in the war").all(age => age < 16)
+}

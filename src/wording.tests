@@ -61,3 +61,11 @@ test "a ruler under 16 is killed in the war, and an older one falls in battle" {
   story = samples.run(seed, year)
   expect story.record.during(year, year).map(entry => describe(entry, story.island)).has(text)
 }
+
+test "a slain ruler's words suit their age, whatever it is" {
+  age = each(0..100)
+  how = if age >= 16 { "fell in battle" } else { "was killed in the war" }
+  when = if age == 0 { "in infancy" } else { "aged {age}" }
+  ruler = Person { ..ada, born: i32(10 - age) }
+  expect told(:reign_ended(0, ruler, :slain)) == "Queen Ada I of A {how}, {when}."
+}
