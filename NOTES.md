@@ -30,6 +30,7 @@
 - An episode is told in the chapter of its latest event, so it moves on while it's unfinished.
 - A rivalry that ends with one rival inheriting the other is "The Inheritance of B by A", and its
   closing sentence says that the seat was inherited. The same event may also make a Union of houses.
+- A slain ruler under 16 "was killed in the war", and from 16 "fell in battle".
 - A ruler's byname stays until another is earned, even if later events would no longer earn it.
 - An age's heading, and any former title, opens to the events that were known when it was written.
 - Moving through the chronicle stops time. Running it again returns to the latest chapter.

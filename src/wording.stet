@@ -4,6 +4,9 @@ import ./atlas { Atlas, Place }
 import ./english
 import ./events { Cause, Ending, Event, Person, Right }
 
+// A ruler who is younger than this isn't said to have fought.
+const fighting_age = 16
+
 pub fn regnal_name(person: Person) -> Text {
   if person.number == 0 { person.name } else { "{person.name} {english.roman(person.number)}" }
 }
@@ -28,8 +31,10 @@ pub fn clause(entry: Entry, island: Atlas) -> Text {
     :born(realm, heir) => "{heir.name} was born heir to {island.name(realm)}"
     :crowned(realm, ruler, right) =>
       "{titled(ruler)} {accession(right)} {island.name(realm)}, {aged(ruler, entry.year)}"
-    :reign_ended(realm, ruler, ending) =>
-      "{titled(ruler)} of {island.name(realm)} {departure(ending)}, {aged(ruler, entry.year)}"
+    :reign_ended(realm, ruler, ending) => {
+      how = departure(ending, is_child: entry.year - ruler.born < fighting_age)
+      "{titled(ruler)} of {island.name(realm)} {how}, {aged(ruler, entry.year)}"
+    }
     :exiled(realm, exile, host) => "{if exile.number == 0 { "the heir " } else { "" }}{regnal_name(exile)} fled from {island.name(realm)} to the court of {island.name(host)}"
     :repulsed(realm, exile) =>
       "{regnal_name(exile)} tried to retake {island.name(realm)} and was driven off"
@@ -75,12 +80,13 @@ table accession(right: Right) -> Str {
   :restored => "won back the crown of"
 }
 
-table departure(ending: Ending) -> Str {
-  :old_age  => "died in bed"
-  :illness  => "died of a fever"
-  :slain    => "fell in battle"
-  :murdered => "was murdered"
-  :deposed  => "was deposed"
+table departure(ending: Ending, is_child: Bool) -> Str {
+  :old_age  | _     => "died in bed"
+  :illness  | _     => "died of a fever"
+  :slain    | true  => "was killed in the war"
+  :slain    | false => "fell in battle"
+  :murdered | _     => "was murdered"
+  :deposed  | _     => "was deposed"
 }
 
 table motive(cause: Cause) -> Str {
