@@ -156,6 +156,34 @@ test "an inheritance leaves a union of houses as it was, and a conquest is still
   expect told_as(samples.run(seed, year), title, years) is not none
 }
 
+// Returns the first year of each episode that has that title, or once had it.
+fn beginnings(story: History, title: Str) -> List<Int> {
+  story.book.stories.all
+    .filter(episode => episode.titles.all.any(each => each.name.text == title))
+    .map(episode => episode.thread.first)
+}
+
+test "a decline isn't announced in a year of victory, or a rise in a year of defeat" {
+  story = samples.run(1, 1000)
+  expect not beginnings(story, "The Decline of Norumber").has(540)
+  expect not beginnings(story, "The Rise of Aldbourne").has(664)
+
+  overreach = told_as(story, "The Overreach of Norumber", "520–540") else panic("it's told")
+  expect struck_out(overreach) == ["The Rise of Norumber, my title from 528 to 540"]
+}
+
+test "a rise that had to wait is named in a later year of gains" {
+  year = each(42..=48)
+  expect beginnings(samples.run(43, year), "The Rise of Hesisle")
+    == if year < 48 { [] } else { [41] }
+}
+
+test "a rise that is over before it can be named has no former title" {
+  overreach =
+    told_as(samples.run(178, 40), "The Overreach of Dunbourne", "22–32") else panic("it's told")
+  expect struck_out(overreach).is_empty()
+}
+
 fn after_year(story: History, happened: List<Event>) -> History {
   history.replay(story.seed, story.island, story.record.by_year() + [happened])
 }
