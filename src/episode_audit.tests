@@ -25,6 +25,8 @@ pub fn check(story: History, episode: Episode, lines: [Line]) {
     title_audit.check(story, plot, audit.read_back(story, title.name, first, title.year))
   }
 
+  title_audit.check_first(story, episode.titles.all[0])
+
   // The title that stands has to be true of all that has happened since it was given, too.
   title_audit.check(story, plot, audit.read_back(story, lines[0].sentence, first, last))
 

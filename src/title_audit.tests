@@ -6,6 +6,7 @@ import ./episode_audit { most_contested, while_reigning }
 import ./events { Event, Person }
 import ./history { History }
 import ./plots { Plot }
+import ./sentences { Title }
 import ./wording
 
 pub fn check(story: History, plot: Plot, it: Reading) {
@@ -24,6 +25,24 @@ pub fn check(story: History, plot: Plot, it: Reading) {
   }
 
   if not is_true { panic("{it.text} isn't true of {it.cited}") }
+}
+
+// An episode's first title is news, so it mustn't go against what happened in its own year.
+pub fn check_first(story: History, title: Title) {
+  it = audit.read_back(story, title.name, title.name.evidence.first_year(), title.year)
+  [realm] = it.places else return
+  that_year = it.recorded.filter(entry => entry.year == title.year)
+  gained = that_year.count(entry => entry.event is :border(_, _, to, _) and to == realm)
+  lost = that_year.count(entry => entry.event is :border(_, from, _, _) and from == realm)
+  is_untimely = if it.says("The Rise of") or it.says("The Empire of") {
+    gained <= lost
+  } else {
+    it.says("The Decline of") and lost <= gained
+  }
+
+  if is_untimely {
+    panic("{it.text} is named in {title.year}, with {gained} won and {lost} lost")
+  }
 }
 
 fn is_true_of_rivalry(it: Reading, a: Place, b: Place) -> Bool {

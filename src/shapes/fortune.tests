@@ -1,3 +1,4 @@
+import /src/plots { Plot }
 import /src/samples { Scribe }
 
 const gain: Event = :border(2, 1, 0, :conquest)
@@ -32,4 +33,61 @@ test "a rise can become an empire, and a decline a fall" {
     "1- Ada I the Conqueror, of A",
     "1- Bors I the Unlucky, of B",
   ]
+}
+
+// The provinces that A takes from B in one year, and then those that it gives back.
+data Swing { won: Int where 0 <= it <= 11, lost: Int where 0 <= it <= 5 }
+
+// A plain model of the titles that A's rise gets, with their years, if it begins in year 2.
+fn titles_of_rise(swings: [Swing]) -> List<(Int, Text)> {
+  var titles = List<(Int, Text)>(), ahead = 0, most = 0
+  for at, swing in swings {
+    most = max(most, ahead + swing.won)
+    ahead += swing.won - swing.lost
+    has_turned = ahead <= most / 2
+    word: Text = if has_turned { "Overreach" } else if most >= 10 { "Empire" } else { "Rise" }
+    is_due = if titles.last() is some((_, latest)) {
+      word != latest
+    } else {
+      at > 0 and most >= 5 and (has_turned or swing.won > swing.lost)
+    }
+
+    if is_due { titles.push((2 + at, word)) }
+    if has_turned { break }
+  }
+
+  titles
+}
+
+// The fact-checker only reads the titles that were given, so it can't tell that one came late.
+test "a rise or a decline is named in the first year that fits it, and is then revised in any" (
+  first: Swing,
+  later: List<Swing>,
+) {
+  swings = [Swing { ..first, won: max(first.won, 1) }] + later.first_items(8)
+  var scribe = Scribe()
+  for swing in swings {
+    scribe.live(1, List.filled(swing.won, gain) + List.filled(swing.lost, loss))
+  }
+
+  rise = titles_of_rise(swings)
+  expect titles_since_year_2(scribe, :fortune(0, :rise))
+    == rise.map(((year, word)) => (year, "The {word} of A"))
+
+  // B's decline is the same story from the other side, with no title that answers to an empire.
+  var decline = rise.map(
+    ((year, word)) => (
+      year,
+      "The {if word == "Overreach" { "Ordeal and Recovery" } else { "Decline" }} of B",
+    )
+  )
+  decline.dedup_by(title => title.1)
+  expect titles_since_year_2(scribe, :fortune(1, :decline)) == decline
+}
+
+fn titles_since_year_2(scribe: Scribe, plot: Plot) -> List<(Int, Text)> {
+  episode = scribe.book.stories.all.first_where(
+    each => each.thread.plot == plot and each.thread.first == 2
+  ) else return []
+  episode.titles.all.map(title => (title.year, scribe.plain(title.name.text)))
 }
