@@ -28,6 +28,9 @@
 - A count of provinces, realms or crowns counts each one once, so it may open to more events than
   that. What earns a title, such as a rise or a byname, is the number of border changes.
 - An episode is told in the chapter of its latest event, so it moves on while it's unfinished.
+- An episode's first title is "The Rise of" or "The Empire of" only in a year when the realm gains
+  more provinces than it loses, and "The Decline of" only when it loses more than it gains. Until
+  then it has no name, and may never get one. Its other titles, and all revisions, come in any year.
 - A rivalry that ends with one rival inheriting the other is "The Inheritance of B by A", and its
   closing sentence says that the seat was inherited. The same event may also make a Union of houses.
 - A slain ruler under 16 "was killed in the war", and from 16 "fell in battle".

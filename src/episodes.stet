@@ -67,6 +67,7 @@ fn reconsider(edit lead: Lead, edit named: List<Episode>, record: Annals, island
   text = verdict.name else return
   title = Title { year: record.year, name: Sentence { text, evidence } }
   if lead.episode is some(at) { return named[at].titles.revise(title) }
+  if not verdict.can_be_first { return }
 
   lead.episode = named.size
   named.push(Episode { thread: lead.thread, titles: Titles(title) })

@@ -20,8 +20,9 @@ pub type Plot =
   | kinship(Place, Place)
   | unrest(Place)
 
-// A story has no name until there's enough of it.
-pub data Verdict { name: Text? = none, is_over: Bool = false }
+// A story has no name until there's enough of it. A name that can't be its first may still replace
+// an earlier one.
+pub data Verdict { name: Text? = none, is_over: Bool = false, can_be_first: Bool = true }
 
 // Returns the stories that this event could be the start of.
 pub fn opened_by(event: Event) -> List<Plot> {

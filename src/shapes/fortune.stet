@@ -17,11 +17,13 @@ pub fn concerns(realm: Place, event: Event) -> Bool {
 
 // The story is over once the realm has gone half of the way back to where it began.
 pub fn judge(realm: Place, direction: Direction, evidence: Evidence, island: Atlas) -> Verdict {
-  var distance = 0, farthest = 0
+  var distance = 0, farthest = 0, this_year = 0
   for entry in evidence.entries {
     :border(_, _, to, _) = entry.event else continue
-    distance += if (to == realm) == (direction is :rise) { 1 } else { -1 }
+    step = if (to == realm) == (direction is :rise) { 1 } else { -1 }
+    distance += step
     farthest = max(farthest, distance)
+    if entry.year == evidence.last_year() { this_year += step }
   }
 
   has_fallen = evidence.entries.any(entry => entry.event is :fell(fallen, _) and fallen == realm)
@@ -41,7 +43,8 @@ pub fn judge(realm: Place, direction: Direction, evidence: Evidence, island: Atl
     :decline => "The Decline of {name}"
   }
 
-  Verdict { name: title, is_over }
+  // A rise or a decline that's still going on is only announced in a year that takes it further.
+  Verdict { name: title, is_over, can_be_first: is_over or this_year > 0 }
 }
 
 pub fn tell(
