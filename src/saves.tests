@@ -47,6 +47,13 @@ test "a save adds years, and never takes any away" {
   expect io.read_text("kept/world-7.md").contains("in year 50.")
 }
 
+const warning = "Each save replaces this file, so copy it before you add notes."
+
+test "the Markdown warns that notes in it won't last" {
+  _ = save("kept", samples.run(7, 30))
+  expect io.read_text("kept/world-7.md").contains("\n\nAs written in year 30.\n\n{warning}\n\n")
+}
+
 test "a file that isn't this history is neither loaded nor replaced" {
   _ = save("kept", samples.run(7, 40))
   good = io.read_text(file)
