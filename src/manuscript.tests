@@ -23,15 +23,22 @@ fn paragraphs(story: History) -> List<Text> {
   write(story).split_text("\n\n").map(each => each.replace("\n", ""))
 }
 
-test "the manuscript opens with each realm's ruler and lands" (seed: u32, years: u8) {
+test "the manuscript opens with a warning, and each realm's ruler and lands" (
+  seed: u32,
+  years: u8,
+) {
   story = samples.run(seed, 1 + Int(years))
   roll = ledger.standings(story).map(standing => {
     lands = standing.lands.map(land => Text(story.island.name(land))).join(", ")
     "- **{story.island.name(standing.realm)}**, under {wording.titled(standing.ruler)}: {lands}"
   })
 
-  expect paragraphs(story)[..3]
-    == ["# The Chronicle of World {seed}", "As written in year {1 + Int(years)}.", roll.join("")]
+  expect paragraphs(story)[..4] == [
+    "# The Chronicle of World {seed}",
+    "As written in year {1 + Int(years)}.",
+    "Each save replaces this file, so copy it before you add notes.",
+    roll.join(""),
+  ]
 }
 
 test "each paragraph has its line's years, or its events with their dates" (seed: u32, years: u8) {
@@ -40,9 +47,9 @@ test "each paragraph has its line's years, or its events with their dates" (seed
     .filled_by(chapters.count(story), at => chapters.chapter(story, at))
     .flat_map(each => copy each)
   written = paragraphs(story)
-  expect written.size == 3 + lines.size
+  expect written.size == 4 + lines.size
   for at, line in lines {
-    (text, found) = (line.sentence.text, written[3 + at])
+    (text, found) = (line.sentence.text, written[4 + at])
     match line.role {
       :heading => expect found == "## {text} ({line.years})"
       :episode => expect found == "### {text} ({line.years})"

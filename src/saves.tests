@@ -130,11 +130,12 @@ test "an edited record is refused, or else can be read and run on" (edits: List<
 }
 
 // Returns the year of the chronicle that's in the folder, or 0 if there's none. It must be the
-// whole of what this history had then.
+// whole of what this history had then, and warn that it will be replaced.
 fn manuscript_year(story: History) -> Int {
   text = io.read_text("kept/world-7.md") catch io.Error { reason: :missing, .. } { return 0 }
   year = text.cut_text("As written in year ").1?.cut('.').0.to_int() else panic("it has no year")
   expect text == manuscript.write(story.as_of(year))
+  expect text.split_text("\n\n").get(2) == warning
   year
 }
 
