@@ -43,6 +43,7 @@
 - A save always goes up to the present, whichever year is on the screen. If another copy of the
   program has saved more years of that world, its record is kept, and the Markdown is written from
   that. If that record can't be loaded, the save fails.
+- Below its year, the Markdown warns that each save replaces it. No backup is kept.
 - A save writes the Markdown first. If that fails, the record is left as it was.
 - `q` asks whether to save any unsaved years. Ctrl-C and signals leave without saving.
 - A save that can't be loaded ends the program with a message and exit code 1, and is left alone.

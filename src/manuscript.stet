@@ -5,6 +5,7 @@ import ./wording
 
 pub fn write(story: History) -> Text {
   var text = "# The Chronicle of World {story.seed}\n\nAs written in year {story.year()}.\n\n"
+  text.add("Each save replaces this file, so copy it before you add notes.\n\n")
   for realm in story.state.realms_by_size() {
     lands = story.state.lands(realm).map(land => Text(story.island.name(land))).join(", ")
     ruler = wording.titled(story.state.ruler(realm))
