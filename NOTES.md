@@ -1,10 +1,5 @@
 # Notes
 
-## Open questions about the spec
-- "The history can be saved" doesn't say whether that is to carry on later or to read elsewhere.
-  A save does both: it writes the record, and the chronicle as Markdown.
-- It doesn't say how brief a golden age has to be to lose its name. Here it's under 25 years.
-
 ## Rules that must always hold
 1. Every sentence of the chronicle opens to events that were really recorded, and its dates and
    counts are exactly theirs.
@@ -16,6 +11,7 @@
 7. No year is ever added after 100000, and none is dropped from a save that already has more.
 8. A title's words are true of the events that it opens to: a Triumph is a conquest, and an
    Inheritance is an inheritance.
+9. Every world has exactly the events that it had in earlier versions.
 
 ## Other rules
 - A world's number decides its whole history, so a world that wasn't saved can be run again.
@@ -23,6 +19,7 @@
 - Ordinary harvests aren't recorded, only rich ones and failed ones.
 - An age is recognized from the last ten years, and is dated from the first sign of it in those. So
   it takes five to ten years from the age before, which is given its final heading at that moment.
+- A golden age is brief, and loses its name, if it lasts under 25 years.
 - An age's length counts its first year and its last. A reign's or an exile's is the later year
   less the earlier.
 - A count of provinces, realms or crowns counts each one once, so it may open to more events than
@@ -40,13 +37,16 @@
 - From a past year, time runs through the recorded years until it reaches the present.
 - "The chronicle ends at year N." shows for six seconds when time reaches the end, when a save opens
   there, and again for `n`, `N` or Space. `]` and `p` never go past the present, so they don't say it.
+- A save is both for carrying on and for reading.
 - A save always goes up to the present, whichever year is on the screen. If another copy of the
   program has saved more years of that world, its record is kept, and the Markdown is written from
   that. If that record can't be loaded, the save fails.
 - Below its year, the Markdown warns that each save replaces it. No backup is kept.
 - A save writes the Markdown first. If that fails, the record is left as it was.
-- `q` asks whether to save any unsaved years. Ctrl-C and signals leave without saving.
+- `q` asks whether to save any unsaved years. It doesn't notice files that were deleted since the
+  last save. Ctrl-C and signals leave without saving.
 - A save that can't be loaded ends the program with a message and exit code 1, and is left alone.
+- An edited save loads as long as its events fit one another, even if the rules would never give them.
 - The map has 14 colors. A realm that rises while all of them are in use shares one.
 - Below 70 columns, the map is only shown by `m`. At 80 by 24, the legend has room for the seven
   largest realms.
