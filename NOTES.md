@@ -30,6 +30,7 @@
   then it has no name, and may never get one. Its other titles, and all revisions, come in any year.
 - A rivalry that ends with one rival inheriting the other is "The Inheritance of B by A", and its
   closing sentence says that the seat was inherited. The same event may also make a Union of houses.
+- A conquest of a rival isn't a Triumph if the victor's own realm passes to a third in the same year.
 - A slain ruler under 16 "was killed in the war", and from 16 "fell in battle".
 - A ruler's byname stays until another is earned, even if later events would no longer earn it.
 - An age's heading, and any former title, opens to the events that were known when it was written.
