@@ -12,6 +12,11 @@
 8. A title's words are true of the events that it opens to: a Triumph is a conquest, and an
    Inheritance is an inheritance.
 9. Every world has exactly the events that it had in earlier versions.
+10. Every recorded reign is in its realm's book exactly once, and in no other. The reigns leave no
+    gap while the realm stood.
+11. Every sentence of a book opens to recorded events, and its dates and counts are exactly theirs.
+    Only "No stories yet." doesn't open.
+12. A past year's book is exactly the book that there was in that year.
 
 ## Other rules
 - A world's number decides its whole history, so a world that wasn't saved can be run again.
@@ -49,5 +54,25 @@
 - A save that can't be loaded ends the program with a message and exit code 1, and is left alone.
 - An edited save loads as long as its events fit one another, even if the rules would never give them.
 - The map has 14 colors. A realm that rises while all of them are in use shares one.
-- Below 70 columns, the map is only shown by `m`. At 80 by 24, the legend has room for the seven
-  largest realms.
+- Below 70 columns, the map is only shown by `m`. At 80 by 24, the legend has room for seven realms.
+  If there are more than fit, its last line counts the rest, as "and 2 more (r)".
+
+## The realms' books
+- The list has each realm that has stood by the year shown: standing ones in the legend's order, and
+  then fallen ones by the year of their latest fall, latest first, and then alphabetically.
+- A realm that falls and rises again has one book.
+- Today has a realm's provinces, ruler, heir, unfinished wars and grudge, or else its latest fall.
+  Then come the living exiles who fled from it or to it, even if either realm has since fallen.
+- The provinces open to the event that last gave it each, and a grudge to the latest that set it.
+- Someone who was born in the year shown is "in infancy", as in the chronicle.
+- Rulers has a line for each reign, so a restored ruler has several.
+- Stories go by first year, and then in the order that they were named. A rivalry or a bond between
+  houses belongs to both realms, and an exile to the realm that was fled.
+- `r` stops time, and starts at the top of the list. In a book it goes back to the list, and in the
+  list to the chronicle. Space returns to the chronicle, and runs time.
+- A book opens at Today, and ← and → stop at its first page and its last.
+- A change of year keeps the chosen realm, the page and the place on it, and closes an opened line.
+  If the realm hadn't yet arisen, it shows the top of the list.
+- `a`, `m` and `?` go back to the list or the book that they were pressed in. `c` leaves it.
+- `e` works in a book, and in the events of one of its lines. It writes the book of the year shown,
+  and replaces any earlier handout of that realm, whatever its year. It isn't a save.
