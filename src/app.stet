@@ -4,6 +4,7 @@ import ./annals { Entry }
 import ./chapters { Line }
 import ./history { History }
 import ./saves { Problem }
+import ./shelf { Shelf }
 
 pub table Pace | beat: Duration | years: Size | title: Str {
   slow         | 3s             | 1           | "a year in 3 seconds"
@@ -17,7 +18,7 @@ pub table Pace | beat: Duration | years: Size | title: Str {
 const last_year = 100_000
 
 // `evidence` has the events of the chosen line of the chronicle.
-pub type Page = chronicle | evidence | contents | annals | map | help
+pub type Page = chronicle | evidence | contents | annals | map | help | realms
 
 // Time stops while the user reads, so the chosen line can't change under them.
 pub type App {
@@ -34,6 +35,7 @@ pub type App {
   pub readonly notice_count: Size = 0,  // how many there have been, including repeats
   pub is_leaving: Bool = false,         // whether the user is being asked to save first
   pub event: Size = 0,                  // the chosen one on the page of evidence
+  pub shelf: Shelf? = none,             // This is none unless the user has gone to the realms.
 }
   // What's shown as the past is an earlier year of this same history.
   claim if @past is some(edition) {
@@ -99,7 +101,7 @@ fn App.catch_up(edit self, runs: Bool) {
   has_ended = @past is none and @present.year() >= last_year
   if has_ended { @announce("The chronicle ends at year {@present.year()}.") }
   @is_running = runs and not has_ended
-  @turn_to_end()
+  @show_year()
 }
 
 // A year before the first means the first, and one after the present means the present.
@@ -111,7 +113,7 @@ pub fn App.visit(edit self, year: Int) {
     none
   }
 
-  @turn_to_end()
+  @show_year()
 }
 
 pub fn App.has_unsaved_years(self) -> Bool { @saved_year < @present.year() }
@@ -138,7 +140,10 @@ pub fn App.clear_notice(edit self) { @notice.clear() }
 pub fn App.pause(edit self) { @is_running = false }
 
 pub fn App.toggle_running(edit self) {
-  if @is_running { @pause() } else { @catch_up(runs: true) }
+  if @is_running { return @pause() }
+
+  @leave_shelf()
+  @catch_up(runs: true)
 }
 
 // Nothing happens past the slowest pace or the fastest.
@@ -146,16 +151,48 @@ pub fn App.change_pace(edit self, steps: Int) {
   @pace = Pace.all.get(Int(@pace) + steps) else @pace
 }
 
-// Asking for the page that's showing goes back to the chronicle.
+// The page that the others go back to.
+fn App.home(self) -> Page {
+  if @shelf is none { :chronicle } else { :realms }
+}
+
+// Asking for the page that's showing goes back.
 pub fn App.toggle_page(edit self, page: Page) {
-  @page = if @page == page { :chronicle } else { page }
-  if @page is :contents | :evidence { @pause() }
+  if @page == page { return @go_back() }
+
+  if page is :contents { @leave_shelf() }
+  if page is :realms and @shelf is none { @shelf = Shelf(@story()) }
+  if page is :contents | :evidence | :realms { @pause() }
+  @page = page
   @event = 0
+}
+
+pub fn App.go_back(edit self) {
+  if @page is :realms { @leave_shelf() }
+  @page = @home()
+}
+
+// Opens what's chosen, on a page where something can be opened. Any other page goes back.
+pub fn App.open_chosen(edit self) {
+  match @page {
+    :chronicle => @toggle_page(:evidence)
+    :realms => {}
+    :evidence | :contents | :annals | :map | :help => @go_back()
+  }
+}
+
+fn App.leave_shelf(edit self) {
+  @shelf = none
+  if @page is :realms { @page = :chronicle }
 }
 
 pub fn App.chosen_line(self) -> read Line { @lines[@line] }
 
 pub fn App.chosen_event(self) -> read Entry { @chosen_line().sentence.evidence.entries[@event] }
+
+pub fn App.turn_by(edit self, steps: Int) {
+  if @shelf is none { @turn_to(@chapter + steps) }
+}
 
 // Nothing happens if there's no such chapter.
 pub fn App.turn_to(edit self, chapter: Int) {
@@ -163,7 +200,9 @@ pub fn App.turn_to(edit self, chapter: Int) {
   if 0 <= chapter < chapters.count(@story()) { @load_chapter(chapter) }
 }
 
-fn App.turn_to_end(edit self) {
+// Brings the pages up to date with the year that's shown, and chooses the chronicle's latest line.
+fn App.show_year(edit self) {
+  @shelf = @shelf.map(shelf => shelf.in_year_of(@story()))
   @load_chapter(chapters.count(@story()) - 1)
   @line = @lines.size - 1
 }

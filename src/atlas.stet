@@ -23,6 +23,10 @@ pub Atlas is Json
 
 pub fn Atlas.name(self, place: Place) -> Str { @provinces[place].name }
 
+pub fn Atlas.alphabetical(self, places: [Place]) -> List<Place> {
+  places.sorted_by(place => @name(place).lower_ascii())
+}
+
 pub fn Atlas.town(self, place: Place) -> Cell { @provinces[place].town }
 
 pub fn Atlas.neighbors(self, place: Place) -> [Place] { @provinces[place].neighbors }

@@ -90,6 +90,14 @@ fn contents_line(story: History, age: Age, is_marked: Bool = false) {
   ui.styled_text(runs, wraps: false)
 }
 
+pub fn realms(edit state: App) {
+  edit shelf = state.shelf else panic("the list is made before it's shown")
+  ui.label("The realms", style: gold)
+  ui.separator()
+  shelf.chosen =
+    ui.list("realms", shelf.listings.size, shelf.chosen, at => ui.label(shelf.listings[at].text))
+}
+
 pub fn evidence(edit state: App) {
   opened = state.chosen_line()
   entries = opened.sentence.evidence.entries[..]
@@ -124,10 +132,11 @@ const key_guide: List<(Text, Text)> = [
   ("[ ]", "see it all as it stood ten years earlier or later"),
   ("g", "go to the year of an opened event"),
   ("p", "return to the present"),
+  ("r", "list the realms and their books"),
   ("c", "list the ages"),
   ("a", "read the annals of every event"),
   ("m", "enlarge the map"),
-  ("Esc", "go back to the chronicle"),
+  ("Esc", "go back one step"),
   ("s", "save the history"),
   ("q", "quit"),
 ]

@@ -65,21 +65,29 @@ fn text_pane(edit state: App, rows: Size) {
     :contents => pages.contents(edit state)
     :annals => pages.annals(state.story())
     :help => pages.help()
+    :realms => pages.realms(edit state)
   }
 }
 
 fn hints(state: App) -> Str {
   match state.page {
     :chronicle if state.is_running =>
-      "Space pause  ↑↓ read  ←→ chapters  +- pace  s save  ? keys  q quit"
-    :chronicle => "Space run  ↑↓ choose  Enter its events  ←→ chapters  s save  ? keys  q quit"
+      "Space pause  ↑↓ read  ←→ chapters  +- pace  r realms  s save  ? keys  q quit"
+    :chronicle => "Space run  ↑↓ choose  Enter open  ←→ chapters  r realms  s save  ? keys  q quit"
     :evidence => "↑↓ find an event on the map  g go to its year  Esc back  ? keys  q quit"
     :contents => "↑↓ choose  Enter read  Esc back  ? keys  q quit"
+    :realms => "↑↓ choose  [ ] other years  Esc back  ? keys  q quit"
     :annals | :map | :help => "Esc back  Space pause or run  ? keys  q quit"
   }
 }
 
-const page_keys: List<(Char, Page)> = [('c', :contents), ('a', :annals), ('m', :map), ('?', :help)]
+const page_keys: List<(Char, Page)> = [
+  ('c', :contents),
+  ('a', :annals),
+  ('m', :map),
+  ('?', :help),
+  ('r', :realms),
+]
 
 fn keys(edit state: App) {
   // Trying to move through the chronicle stops time, which is what makes its lines choosable.
@@ -90,13 +98,10 @@ fn keys(edit state: App) {
     true
   })
 
-  if ui.is_pressed(:enter) {
-    state.toggle_page(if state.page is :chronicle { :evidence } else { :chronicle })
-  }
-
-  if ui.is_pressed(:escape) { state.toggle_page(:chronicle) }
-  if ui.is_pressed(:left) { state.turn_to(state.chapter - 1) }
-  if ui.is_pressed(:right) { state.turn_to(state.chapter + 1) }
+  if ui.is_pressed(:enter) { state.open_chosen() }
+  if ui.is_pressed(:escape) { state.go_back() }
+  if ui.is_pressed(:left) { state.turn_by(-1) }
+  if ui.is_pressed(:right) { state.turn_by(1) }
   for (key, page) in page_keys {
     if ui.is_pressed(:char(key)) { state.toggle_page(page) }
   }

@@ -2,12 +2,13 @@
 import ./chapters
 import ./annals { Entry }
 import ./ledger
+import ./realm_list
 import ./samples
 
 type Screen { state: App, session: ui.Session }
 
-fn Screen.new(years: Int = 1, size: (Int, Int) = (100, 30)) -> Screen {
-  var screen = Screen { state: App(samples.run(7, years)), session: ui.Session.new(size) }
+fn Screen.new(years: Int = 1, size: (Int, Int) = (100, 30), seed: u32 = 7) -> Screen {
+  var screen = Screen { state: App(samples.run(seed, years)), session: ui.Session.new(size) }
   _ = screen.text()
   screen
 }
@@ -418,4 +419,45 @@ test "a history that is already longer keeps its years, and gets no more" {
   screen.wait(7s)
   expect not screen.press("N").contains("chronicle ends") and screen.clock() == (100_050, true)
   expect screen.press("N").contains(its_end) and screen.clock() == (100_100, true)
+}
+
+const escape = "\x1b"
+
+// Returns the text of the chosen item, on one line.
+fn Screen.chosen(edit self) -> Text {
+  rows = @frame().runs()[1..].map(runs => {
+    runs.filter(run => run.style.reverse).map(run => run.text).join("")
+  })
+
+  rows.join(" ").words().list().join(" ")
+}
+
+test "r stops time, and lists the realms of the year that's shown" {
+  var screen = large_screen(samples.run(7, 170))
+  expect screen.press("r").contains("paused")
+  screen.wait(2s)
+  for (key, year) in [("", 170), ("[", 160), ("n", 161), ("]", 170), ("N", 270), ("[p", 270)] {
+    screen.press(key)
+    listed = realm_list.listings(samples.run(7, year)).map(listing => listing.text)
+    expect screen.clock() == (year, true) and screen.page() == (["The realms"], listed)
+  }
+}
+
+test "the chosen realm stays chosen in another year, if it had arisen" {
+  var screen = Screen(years: 170)
+  screen.press("r{down.repeat(7)}")
+  expect screen.chosen() == "Duntor, fell in 150"
+  screen.press("[[[")
+  expect screen.chosen().starts_with("Duntor, ") and screen.chosen().contains("province")
+}
+
+test "leaving the list finds the chronicle as it was, and Space runs time" {
+  var screen = Screen(years: 170)
+  before = screen.press("{left}{down}{down}")
+  screen.press("r{down}{left}")
+  expect screen.press(each(escape, "r")) == before
+
+  screen.press("r ")
+  screen.wait(1s)
+  expect screen.state.page is :chronicle and screen.clock() == (171, false)
 }
