@@ -145,9 +145,17 @@ fn map(state: App, height: ui.Length) {
 
 fn map_pane(state: App, columns: Size, rows: Size) {
   ui.column(width: :fixed(columns), () => {
-    map(state, height: :fixed(min(map_view.rows_for(columns), rows * 2 / 3)))
-    for realm in state.story().state.realms_by_size() { legend_line(state.story(), realm) }
+    map_rows = min(map_view.rows_for(columns), rows * 2 / 3)
+    map(state, height: :fixed(map_rows))
+    legend(state.story(), rows - map_rows)
   })
+}
+
+fn legend(story: History, rows: Size) {
+  realms = story.state.realms_by_size()
+  shown = if realms.size <= rows { realms.size } else { max(rows - 1, 0) }
+  for realm in realms[..shown] { legend_line(story, realm) }
+  if shown < realms.size { ui.label("and {realms.size - shown} more (r)", style: faint) }
 }
 
 fn legend_line(story: History, realm: Place) {

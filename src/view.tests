@@ -461,3 +461,34 @@ test "leaving the list finds the chronicle as it was, and Space runs time" {
   screen.wait(1s)
   expect screen.state.page is :chronicle and screen.clock() == (171, false)
 }
+
+// Returns the number of realms that the legend shows, and the row that follows them.
+fn Screen.legend(edit self) -> (Size, Text) {
+  rows = @text().lines()
+  swatches =
+    @state.story().state.realms.keys().map(realm => map_view.swatch(@state.story(), realm).text)
+  is_legend = rows.map(
+    row => swatches.any(swatch => row.strip_prefix("{swatch} ")?.trim().get(0)?.is_digit() == true)
+  )
+  end = is_legend.find_last_where(each => each).map(at => at + 1) else panic("there's no legend")
+  (is_legend.count(each => each), rows[end].cut_text("   ").0)
+}
+
+test "the legend's last line counts the realms that it has no room for" {
+  var seven = Screen(years: 170, size: (80, 24))
+  expect seven.legend().0 == 7 and not seven.text().contains("more (r)")
+
+  var small = Screen(years: 140, size: (80, 24), seed: 3)
+  expect small.legend() == (6, "and 2 more (r)")
+
+  var large = Screen(years: 140, size: (120, 40), seed: 3)
+  expect large.legend().0 == 8 and not large.text().contains("more (r)")
+}
+
+test "at any height, the legend shows or counts every realm" {
+  var screen = Screen(years: 140, size: (each(70, 80, 120), each(8..40)), seed: 3)
+  screen.press(each("", "a"))
+  (shown, next_row) = screen.legend()
+  expect shown == 8 or (shown < 7 and next_row == "and {8 - shown} more (r)")
+  expect screen.text().contains("more (r)") == (shown < 8)
+}
