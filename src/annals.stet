@@ -1,5 +1,6 @@
 // The record of what happened. It can only grow, a whole year at a time, and it's the only source
 // of Evidence.
+import ./atlas { Place }
 import ./events { Event }
 
 pub data Entry { year: Int, event: Event }
@@ -160,6 +161,30 @@ pub fn Annals.find(self, first: Int, last: Int, wanted: fn(Event) -> Bool) -> Ev
 proof fn filters_combine(entries: [Entry], first: Int, last: Int, wanted: fn(Event) -> Bool) {
   claim entries.filter(entry => first <= entry.year <= last).filter(entry => wanted(entry.event))
     == entries.filter(entry => first <= entry.year <= last and wanted(entry.event))
+}
+
+// Returns the latest event that opens, and every later one that follows from it.
+pub fn Annals.since_latest(
+  self,
+  opens: fn(Event) -> Bool,
+  follows: fn(Event) -> Bool,
+) -> Evidence? {
+  start = try @entries.find_last_where(entry => opens(entry.event))
+  later = @entries[start + 1..].filter(entry => follows(entry.event))
+  Evidence { entries: [@entries[start]] + later }
+}
+
+// Returns the latest event about each place that has one. An event about several is there once.
+pub fn Annals.latest_of_each(
+  self,
+  places: [Place],
+  is_about: fn(Place, Event) -> Bool,
+) -> Evidence? {
+  var positions =
+    places.filter_map(place => @entries.find_last_where(entry => is_about(place, entry.event)))
+  positions.sort()
+  positions.dedup()
+  if positions.is_empty() { none } else { Evidence { entries: positions.map(at => @entries[at]) } }
 }
 
 pub spec fn Evidence.includes(self, part: Evidence) -> Bool {

@@ -25,6 +25,11 @@ pub fn run(seed: u32, years: Int) -> History {
   story
 }
 
+pub fn place(story: History, name: Str) -> atlas.Place {
+  atlas.all_places().first_where(each => story.island.name(each) == name)
+    else panic("there's no {name}")
+}
+
 // A chronicler who is fed events directly, which needn't obey the rules of the world.
 pub data Scribe { island: atlas.Atlas, record: Annals, book: Chronicle }
 

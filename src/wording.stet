@@ -67,7 +67,7 @@ pub fn describe(entry: Entry, island: Atlas) -> Text {
   "{english.capitalized(clause(entry, island))}."
 }
 
-fn aged(person: Person, year: Int) -> Text {
+pub fn aged(person: Person, year: Int) -> Text {
   if year == person.born { "in infancy" } else { "aged {year - person.born}" }
 }
 

@@ -105,11 +105,7 @@ pub fn World.apply(edit self, year: Int, event: Event) {
 
   @borders.apply(event)
   match event {
-    :founded(realm, _) => @add_realm(realm, year)
-    :revolted(realm, against) => {
-      @add_realm(realm, year)
-      @realms[realm].grudge = against
-    }
+    :founded(realm, _) | :revolted(realm, _) => @add_realm(realm, year)
     :fell(realm, _) => @remove_realm(realm)
     :bounty(realm) => @realms[realm].grain = min(@realms[realm].grain + 1, max_grain)
     :famine(realm) => @realms[realm].grain = max(@realms[realm].grain - 1, -max_grain)
@@ -133,10 +129,7 @@ pub fn World.apply(edit self, year: Int, event: Event) {
     :repulsed(_, _) => {}
     :returned(realm, person) | :died_in_exile(realm, person) =>
       @exiles.retain(exile => exile.realm != realm or exile.person != person)
-    :war(attacker, defender, _) => {
-      @wars.push(War { attacker, defender })
-      @realms[defender].grudge = attacker
-    }
+    :war(attacker, defender, _) => @wars.push(War { attacker, defender })
     :battle(winner, loser, _) => for edit war in @wars {
       if war.involves(winner) and war.involves(loser) {
         war.lead += if war.attacker == winner { 1 } else { -1 }
@@ -147,7 +140,18 @@ pub fn World.apply(edit self, year: Int, event: Event) {
       @realms[attacker].last_peace = year
       @realms[defender].last_peace = year
     }
-    :border(_, from, to, means) => if means is :conquest | :revolt { @realms[from].grudge = to }
+    :border(_, _, _, _) => {}
+  }
+
+  if grievance(event) is some((wronged, enemy)) { @realms[wronged].grudge = enemy }
+}
+
+// If the event gives a realm a grudge, returns that realm and its enemy.
+pub fn grievance(event: Event) -> (Place, Place)? {
+  match event {
+    :revolted(wronged, enemy) | :war(enemy, wronged, _) => (wronged, enemy)
+    :border(_, wronged, enemy, :conquest | :revolt) => (wronged, enemy)
+    else => none
   }
 }
 
