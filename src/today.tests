@@ -1,4 +1,6 @@
+import ./realm_list
 import ./samples { ada, bors }
+import ./today_model
 
 fn page(story: History, name: Str) -> List<Sentence> { tell(story, samples.place(story, name)) }
 
@@ -79,4 +81,26 @@ test "a realm that an edited save founds with no lands has its seat from that fo
   lands = tell(story, 1)[0]
   expect lands.text == "{story.island.name(1)} holds one province: {story.island.name(1)}."
   expect lands.evidence.entries.map(entry => entry.event) == [founding[2]]
+}
+
+fn check_every_realm(story: History) {
+  for listing in realm_list.listings(story) {
+    expect tell(story, listing.realm).map(sentence => (sentence.text, sentence.evidence.entries))
+      == today_model.page(story, listing.realm)
+  }
+}
+
+test "every sentence and its events agree with a model, in any world and year" (
+  seed: u32,
+  years: u8,
+) {
+  check_every_realm(samples.run(seed, 4 * Int(years)))
+}
+
+test "every sentence and its events agree with a model, year after year" {
+  var story = History(each(3, 6, 7))
+  while story.year() <= 400 {
+    check_every_realm(story)
+    story.advance()
+  }
 }
