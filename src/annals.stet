@@ -216,6 +216,20 @@ pub fn Evidence.stretch(self, opens: fn(Event) -> Bool, closes: fn(Event) -> Boo
   Evidence { entries: copy rest[..last + 1] }
 }
 
+// Cuts the evidence into parts, beginning a new one at each event that opens.
+pub fn Evidence.split_before(self, opens: fn(Event) -> Bool) -> List<Evidence> {
+  var parts = List<Evidence>(), start = 0
+  for at in 1..@entries.size {
+    if opens(@entries[at].event) {
+      parts.push(Evidence { entries: copy @entries[start..at] })
+      start = at
+    }
+  }
+
+  parts.push(Evidence { entries: copy @entries[start..] })
+  parts
+}
+
 fn select(entries: [Entry], wanted: fn(Event) -> Bool) -> Evidence? {
   proved require is_in_order(entries)
 

@@ -32,7 +32,7 @@ pub fn clause(entry: Entry, island: Atlas) -> Text {
     :crowned(realm, ruler, right) =>
       "{titled(ruler)} {accession(right)} {island.name(realm)}, {aged(ruler, entry.year)}"
     :reign_ended(realm, ruler, ending) => {
-      how = departure(ending, is_child: entry.year - ruler.born < fighting_age)
+      how = how_ended(ruler, ending, entry.year)
       "{titled(ruler)} of {island.name(realm)} {how}, {aged(ruler, entry.year)}"
     }
     :exiled(realm, exile, host) => "{if exile.number == 0 { "the heir " } else { "" }}{regnal_name(exile)} fled from {island.name(realm)} to the court of {island.name(host)}"
@@ -78,6 +78,11 @@ table accession(right: Right) -> Str {
   :usurper  => "seized the crown of"
   :rebel    => "was crowned by the rebels of"
   :restored => "won back the crown of"
+}
+
+// Returns how a reign ended in that year, such as "died in bed".
+pub fn how_ended(ruler: Person, ending: Ending, year: Int) -> Str {
+  departure(ending, is_child: year - ruler.born < fighting_age)
 }
 
 table departure(ending: Ending, is_child: Bool) -> Str {
