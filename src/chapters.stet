@@ -39,7 +39,7 @@ pub fn chapter(story: History, at: Size) -> List<Line> {
   lines
 }
 
-fn passage(story: History, episode: Episode) -> List<Line> {
+pub fn passage(story: History, episode: Episode) -> List<Line> {
   proved require episode.titles.rest_on(story.record)
 
   claim every line in result { story.record.backs(line.sentence.evidence) }
@@ -67,4 +67,4 @@ fn former_titles(titles: Titles) -> List<Line> {
   })
 }
 
-fn body(told: [Sentence]) -> List<Line> { told.map(sentence => Line { role: :body, sentence }) }
+pub fn body(told: [Sentence]) -> List<Line> { told.map(sentence => Line { role: :body, sentence }) }

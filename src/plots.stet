@@ -47,6 +47,14 @@ pub fn Plot.concerns(self, event: Event) -> Bool {
   }
 }
 
+// Says whether the story belongs in that realm's book. An exile's doesn't belong in the host's.
+pub fn Plot.is_about(self, realm: Place) -> Bool {
+  match self {
+    :rivalry(a, b) | :kinship(a, b) => a == realm or b == realm
+    :fortune(home, _) | :exile(home, _) | :reign(home, _) | :unrest(home) => home == realm
+  }
+}
+
 // A story is over once this many years have added nothing to it. None means that it never lapses.
 pub fn Plot.patience(self) -> Int? {
   match self {

@@ -3,7 +3,9 @@ import sha256
 import sim
 import system { FakeDisk, FakeLog }
 import tasks
+import ./books
 import ./chapters
+import ./realm_list
 import ./samples
 import ./world
 
@@ -123,7 +125,16 @@ test "an edited record is refused, or else can be read and run on" (edits: List<
   }
 
   var edited = replay(Saved { seed: 7, island: story.island, years }) catch _ { return }
-  for _ in 0..60 { edited.advance() }
+  for _ in 0..60 {
+    for listing in realm_list.listings(edited) {
+      expect books.Leaf.all.all(
+        leaf => not books.page(edited, listing.realm, leaf).is_empty() or leaf is :stories
+      )
+    }
+
+    edited.advance()
+  }
+
   expect List
     .filled_by(chapters.count(edited), at => chapters.chapter(edited, at).size)
     .all(size => size > 0)

@@ -1,0 +1,33 @@
+// Sets out a realm's book for reading. It's made afresh from a history, and nothing of it is kept.
+import ./atlas { Place }
+import ./chapters { Line }
+import ./history { History }
+import ./rulers
+import ./today
+
+// The pages of a book, in order.
+pub table Leaf | title: Str {
+  today        | "Today"
+  rulers       | "Rulers"
+  stories      | "Stories"
+}
+
+// This stands in for the lines of a page that has none, which only Stories can be.
+pub const blank_page = "No stories yet."
+
+// The realm must have stood at some time.
+pub fn page(story: History, realm: Place, leaf: Leaf) -> List<Line> {
+  match leaf {
+    :today => chapters.body(today.tell(story, realm))
+    :rulers => chapters.body(rulers.tell(story.record, realm))
+    :stories => stories(story, realm)
+  }
+}
+
+// The sort is stable, so episodes with the same first year stay in the order that they were named.
+fn stories(story: History, realm: Place) -> List<Line> {
+  story.book.stories.all
+    .filter(episode => episode.thread.plot.is_about(realm))
+    .sorted_by(episode => episode.thread.first)
+    .flat_map(episode => chapters.passage(story, episode))
+}
