@@ -1,6 +1,7 @@
 // The state of the interface, and what the user can do to it. This module knows nothing about the
 // screen.
 import ./annals { Entry }
+import ./books { Leaf }
 import ./chapters { Line }
 import ./history { History }
 import ./saves { Problem }
@@ -17,8 +18,8 @@ pub table Pace | beat: Duration | years: Size | title: Str {
 // No year is added after this one, since memory and the time to go back grow with the years.
 const last_year = 100_000
 
-// `evidence` has the events of the chosen line of the chronicle.
-pub type Page = chronicle | evidence | contents | annals | map | help | realms
+// `evidence` has the events of the chosen line of the chronicle or of a book.
+pub type Page = chronicle | evidence | contents | annals | map | help | realms | book
 
 // Time stops while the user reads, so the chosen line can't change under them.
 pub type App {
@@ -153,7 +154,8 @@ pub fn App.change_pace(edit self, steps: Int) {
 
 // The page that the others go back to.
 fn App.home(self) -> Page {
-  if @shelf is none { :chronicle } else { :realms }
+  shelf = @shelf else return :chronicle
+  if shelf.leaf is none { :realms } else { :book }
 }
 
 // Asking for the page that's showing goes back.
@@ -162,6 +164,7 @@ pub fn App.toggle_page(edit self, page: Page) {
 
   if page is :contents { @leave_shelf() }
   if page is :realms and @shelf is none { @shelf = Shelf(@story()) }
+  if page is :realms { @close_book() }
   if page is :contents | :evidence | :realms { @pause() }
   @page = page
   @event = 0
@@ -169,6 +172,7 @@ pub fn App.toggle_page(edit self, page: Page) {
 
 pub fn App.go_back(edit self) {
   if @page is :realms { @leave_shelf() }
+  if @page is :book { @close_book() }
   @page = @home()
 }
 
@@ -176,22 +180,45 @@ pub fn App.go_back(edit self) {
 pub fn App.open_chosen(edit self) {
   match @page {
     :chronicle => @toggle_page(:evidence)
-    :realms => {}
+    :realms => @open_book(:today)
+    :book => if @shelf is some(shelf) and not shelf.lines.is_empty() { @toggle_page(:evidence) }
     :evidence | :contents | :annals | :map | :help => @go_back()
   }
 }
 
-fn App.leave_shelf(edit self) {
-  @shelf = none
-  if @page is :realms { @page = :chronicle }
+fn App.open_book(edit self, leaf: Leaf) {
+  var shelf = @shelf.take() else panic("a book is opened from the list")
+  shelf.open_book(@story(), leaf)
+  @shelf = shelf
+  @follow_home()
 }
 
-pub fn App.chosen_line(self) -> read Line { @lines[@line] }
+fn App.close_book(edit self) {
+  if edit @shelf is some(shelf) { shelf.close_book() }
+}
+
+fn App.leave_shelf(edit self) {
+  @shelf = none
+  @follow_home()
+}
+
+// The home page has new lines, so one that was opened is closed. Pages such as the map stay up.
+fn App.follow_home(edit self) {
+  if @page is :evidence | :realms | :book { @page = @home() }
+}
+
+pub fn App.chosen_line(self) -> read Line {
+  if @shelf is some(shelf) { shelf.lines[shelf.line] } else { @lines[@line] }
+}
 
 pub fn App.chosen_event(self) -> read Entry { @chosen_line().sentence.evidence.entries[@event] }
 
+// Turns the pages of the open book, or the chronicle's chapters. Nothing happens past either end.
 pub fn App.turn_by(edit self, steps: Int) {
-  if @shelf is none { @turn_to(@chapter + steps) }
+  if @shelf is none { return @turn_to(@chapter + steps) }
+  if @shelf?.leaf is some(leaf) and Leaf.all.get(Int(leaf) + steps) is some(next) {
+    @open_book(next)
+  }
 }
 
 // Nothing happens if there's no such chapter.
@@ -211,5 +238,5 @@ fn App.load_chapter(edit self, chapter: Size) {
   @chapter = chapter
   @lines = chapters.chapter(@story(), chapter)
   @line = 0
-  if @page is :evidence { @page = :chronicle }
+  @follow_home()
 }

@@ -4,6 +4,7 @@ import extra/tui { Color, Run, Style }
 import ./ages { Age, Temper }
 import ./annals { Entry }
 import ./app { App }
+import ./books { Leaf }
 import ./chapters { Line }
 import ./english
 import ./history { History }
@@ -98,6 +99,22 @@ pub fn realms(edit state: App) {
     ui.list("realms", shelf.listings.size, shelf.chosen, at => ui.label(shelf.listings[at].text))
 }
 
+pub fn book(edit state: App) {
+  realm = state.shelf?.realm() else panic("a book is opened from the list")
+  name = Text(state.story().island.name(realm))
+  edit shelf = state.shelf else panic("a book is opened from the list")
+  leaf = shelf.leaf else panic("the book is open")
+  ui.row(gap: 2, () => {
+    ui.label("{name}: {leaf.title}", style: gold)
+    ui.label("page {Int(leaf) + 1} of {Leaf.all.size}", style: faint)
+  })
+
+  ui.separator()
+  if shelf.lines.is_empty() { return ui.text(books.blank_page) }
+  shelf.line =
+    ui.list("book {leaf.name}", shelf.lines.size, shelf.line, at => spaced_line(shelf.lines[at]))
+}
+
 pub fn evidence(edit state: App) {
   opened = state.chosen_line()
   entries = opened.sentence.evidence.entries[..]
@@ -128,7 +145,7 @@ const key_guide: List<(Text, Text)> = [
   ("n N", "go on by a year, or by a century"),
   ("↑ ↓", "choose a sentence"),
   ("Enter", "open it to show its events"),
-  ("← →", "turn to another chapter"),
+  ("← →", "turn to another chapter or page"),
   ("[ ]", "see it all as it stood ten years earlier or later"),
   ("g", "go to the year of an opened event"),
   ("p", "return to the present"),

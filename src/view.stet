@@ -66,6 +66,7 @@ fn text_pane(edit state: App, rows: Size) {
     :annals => pages.annals(state.story())
     :help => pages.help()
     :realms => pages.realms(edit state)
+    :book => pages.book(edit state)
   }
 }
 
@@ -76,7 +77,8 @@ fn hints(state: App) -> Str {
     :chronicle => "Space run  ↑↓ choose  Enter open  ←→ chapters  r realms  s save  ? keys  q quit"
     :evidence => "↑↓ find an event on the map  g go to its year  Esc back  ? keys  q quit"
     :contents => "↑↓ choose  Enter read  Esc back  ? keys  q quit"
-    :realms => "↑↓ choose  [ ] other years  Esc back  ? keys  q quit"
+    :realms => "↑↓ choose  Enter its book  [ ] other years  Esc back  ? keys  q quit"
+    :book => "↑↓ choose  Enter its events  ←→ pages  Esc back  ? keys  q quit"
     :annals | :map | :help => "Esc back  Space pause or run  ? keys  q quit"
   }
 }

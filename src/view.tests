@@ -1,4 +1,5 @@
 // A Session runs the view with no terminal.
+import ./books
 import ./chapters
 import ./annals { Entry }
 import ./ledger
@@ -325,7 +326,7 @@ test "every page of a past year looks just as it did then" (seed: u32, years: u8
   _ = (then.text(), recalled.text())
 
   // Only the title bar tells them apart.
-  for keys in ["", right, "\r", "c", "a", "m"] {
+  for keys in ["", right, "\r", "c", "a", "m", "r", "\r", right, right, "\r"] {
     then.press(keys)
     recalled.press(keys)
     expect recalled.frame().runs()[1..] == then.frame().runs()[1..]
@@ -491,4 +492,107 @@ test "at any height, the legend shows or counts every realm" {
   (shown, next_row) = screen.legend()
   expect shown == 8 or (shown < 7 and next_row == "and {8 - shown} more (r)")
   expect screen.text().contains("more (r)") == (shown < 8)
+}
+
+// Opens a realm's book from the chronicle.
+fn Screen.open_book(edit self, name: Str) -> ignorable Text {
+  at = realm_list.listings(@state.story()).find_where(each => each.text.starts_with("{name},"))
+    else panic("{name} isn't listed")
+  @press("r{down.repeat(at)}\r")
+}
+
+test "each page of a book is headed, shows its lines, and opens each to its events" {
+  story = samples.run(7, 170)
+  name = each("Verney", "Duntor")
+  var screen = large_screen(story)
+  screen.open_book(name)
+  screen.press(left)
+  for at, title in ["Today", "Rulers", "Stories"] {
+    lines = books.page(story, samples.place(story, name), books.Leaf.all[at])
+    expect screen.page() == (["{name}: {title} page {at + 1} of 3"], lines.map(as_shown))
+    for line in lines {
+      screen.press("\r")
+      (opened, listed) = screen.page()
+      expect opened[0] == as_shown(line)
+      expect listed == line.sentence.evidence.entries.map(entry => dated(story, entry))
+      screen.press(escape)
+      screen.press(down)
+    }
+
+    screen.press(right)
+  }
+
+  expect screen.text().contains("{name}: Stories")
+}
+
+test "a page with no stories says so, and doesn't open" {
+  var screen = Screen(years: 130, seed: 6)
+  screen.open_book("Branost")
+  shown = screen.press("{right}{right}")
+  expect shown.contains("No stories yet.") and screen.press("\r{down}\rg") == shown
+}
+
+test "a change of year keeps the page, until the realm hasn't arisen" {
+  var screen = large_screen(samples.run(6, 110))
+  screen.open_book("Orecca")
+  screen.press("{right}{down}{down}[")
+  expect screen.clock() == (100, true)
+    and screen.page()
+      == (
+        ["Orecca: Rulers page 2 of 3"],
+        [
+          "· King Ivo I (49–54), rebel, died of a fever.",
+          "· King Merric I (54–78), heir, was deposed.",
+        ],
+      )
+  expect screen.press("\r").contains("54 King Merric I inherited the crown of Orecca")
+  expect screen.press(left).contains("In 78, the realm of Orecca passed to Ulminster.")
+
+  screen.press("[[[[[[")
+  (heading, listed) = screen.page()
+  expect screen.clock() == (40, true) and heading == ["The realms"]
+  expect listed.size == 7 and not listed.any(row => row.contains("Orecca"))
+}
+
+test "an event of a book leads to that book in its year, and Esc goes back a step at a time" {
+  war = "Jorion has been at war with Ravhaven since 139 (battles won 0, lost"
+  var screen = large_screen(samples.run(3, 140))
+  screen.open_book("Jorion")
+  screen.press(down.repeat(screen.page().1.find("· {war} 2).") else panic("there's no such war")))
+  expect screen.press("\r").contains("This rests on 3 recorded events")
+  expect screen.press("g").contains("{war} 1).") and screen.clock() == (139, true)
+  expect screen.press("p").contains("{war} 2).") and screen.clock() == (140, true)
+  expect screen.press(escape).contains("The realms")
+    and screen.state.shelf?.realm() == samples.place(screen.state.story(), "Jorion")
+  screen.press(escape)
+  expect screen.state.page is :chronicle
+}
+
+test "the annals, the map and the keys go back to the book, and Space leaves it" {
+  var screen = Screen(years: 170)
+  screen.open_book("Verney")
+  before = screen.press("{right}{down}")
+  screen.press(each("a", "m", "?"))
+  expect screen.press(escape) == before
+
+  screen.press(each(" ", "\r "))
+  screen.wait(1s)
+  expect screen.state.page is :chronicle and screen.clock() == (171, false)
+}
+
+test "whatever is pressed, the list and the book are those of the year that's shown" (
+  choices: List<u8>,
+) {
+  keys: List<Text> =
+    [up, down, left, right, escape, "\r", "\r", "r"] + "[]gpnN cam".char_list().map(key => "{key}")
+  var screen = Screen(years: 110, seed: 6)
+  screen.open_book("Orecca")
+  for choice in choices.first_items(20) {
+    screen.press(keys[choice % keys.size])
+    shelf = screen.state.shelf else continue
+    story = screen.state.story()
+    expect not screen.state.is_running and screen.state.page is not :chronicle | :contents
+    expect shelf.listings == realm_list.listings(story)
+    expect shelf.lines == (shelf.leaf.map(leaf => books.page(story, shelf.realm(), leaf)) else [])
+  }
 }
