@@ -70,6 +70,8 @@
   houses belongs to both realms, and an exile to the realm that was fled.
 - `r` stops time, and starts at the top of the list. In a book it goes back to the list, and in the
   list to the chronicle. Space returns to the chronicle, and runs time.
+- The map marks the provinces of the realm that's chosen in the list, or whose book is open. One
+  whose name has no room gets a star at its town, unless another's name is there.
 - A book opens at Today, and ← and → stop at its first page and its last.
 - A change of year keeps the chosen realm, the page and the place on it, and closes an opened line.
   If the realm hadn't yet arisen, it shows the top of the list.

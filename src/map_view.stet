@@ -119,9 +119,10 @@ fn color_of(story: History, province: Place?) -> Color {
 const detailed_width = 72
 
 const ink: Color = :rgb(20, 16, 12)
+const highlight = Style { bold: true, reverse: true }
 
 // Marked provinces are named first, and then the largest realms. A name that would cover another is
-// left out.
+// left out, and if its province is marked, the town gets a star.
 fn put_labels(edit frame: Frame, story: History, projection: Projection, marked: [Place]) {
   var places = List<Place>(), taken = List<Label>()
   lesser = if projection.width >= detailed_width { atlas.all_places() } else { [] }
@@ -134,10 +135,13 @@ fn put_labels(edit frame: Frame, story: History, projection: Projection, marked:
     start = max(min(column - text.size / 2, frame.columns - text.size), 0)
     label = [town_row, town_row + 1, town_row - 1]
         .map(row => Label { row, start, end: start + text.size })
-        .first_where(choice => not taken.any(other => other.touches(choice)))
-      else continue
+        .first_where(choice => not taken.any(other => other.touches(choice))) else {
+      if marked.has(place) { put_star(edit frame, edit taken, column, town_row) }
+      continue
+    }
+
     style = if marked.has(place) {
-      Style { bold: true, reverse: true }
+      highlight
     } else {
       Style { color: ink, background: color_of(story, place), bold: is_seat }
     }
@@ -145,6 +149,14 @@ fn put_labels(edit frame: Frame, story: History, projection: Projection, marked:
     frame.put(start, label.row, text, style)
     taken.push(label)
   }
+}
+
+// Only marks have been put so far, so a town that's covered already stands out.
+fn put_star(edit frame: Frame, edit taken: List<Label>, column: Int, row: Int) {
+  if taken.any(other => other.row == row and other.start <= column < other.end) { return }
+
+  frame.put(column, row, "*", highlight)
+  taken.push(Label { row, start: column, end: column + 1 })
 }
 
 data Label { row: Int, start: Int, end: Int }

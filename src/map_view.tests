@@ -115,6 +115,24 @@ test "each name is at its town, in its holder's color, or marked" (seed: u32, ye
   }
 }
 
+test "on a crowded map, each marked province is named or has its town marked" (
+  seed: u32,
+  years: u8,
+) {
+  story = samples.run(seed, 2 * Int(years))
+  size = (35, 13)  // as it is at 80 by 24
+  for standing in ledger.standings(story) {
+    rows = drawn(story, size, marked: standing.lands)
+    named = words(rows).filter(word => word.style.reverse).map(word => word.text.lower_ascii())
+    names = standing.lands.map(land => story.island.name(land).lower_ascii())
+    expect named.all(name => names.has(name))
+    for at, land in standing.lands {
+      (column, row) = Projection(Frame.new(size)).locate(story.island.town(land))
+      expect named.has(names[at]) or rows[row][column].style.reverse
+    }
+  }
+}
+
 test "no two realms on a map can have the same color or hatching" {
   expect Set.of(tinctures.map(each => each.hatching)).size == world.tincture_count
   var state = world.World()

@@ -141,8 +141,16 @@ fn title_bar(state: App) {
 }
 
 fn map(state: App, height: ui.Length) {
-  marked = if state.page is :evidence { state.chosen_event().event.places() } else { [] }
+  marked = marked_places(state)
   ui.canvas(height: height, (edit frame) => map_view.draw(edit frame, state.story(), marked))
+}
+
+fn marked_places(state: App) -> List<Place> {
+  if state.page is :evidence { return state.chosen_event().event.places() }
+  realm = state.shelf?.realm() else return []
+
+  // The seat goes first, so that it's named however crowded the map is.
+  state.story().state.lands(realm).sorted_by(land => land != realm)
 }
 
 fn map_pane(state: App, columns: Size, rows: Size) {

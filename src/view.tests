@@ -596,3 +596,28 @@ test "whatever is pressed, the list and the book are those of the year that's sh
     expect shelf.lines == (shelf.leaf.map(leaf => books.page(story, shelf.realm(), leaf)) else [])
   }
 }
+
+// Returns the names that stand out on the map, in small letters and in order.
+fn Screen.marked(edit self) -> List<Text> {
+  @frame()
+    .runs()[1..]
+    .flat_map(runs => runs.filter(run => run.style.reverse and run.style.bold))
+    .map(run => run.text.lower_ascii())
+    .sorted()
+}
+
+test "the map marks the chosen realm's provinces, until an event is opened" {
+  verney: List<Text> = ["brancrag", "lorheim", "verney"]
+  var screen = large_screen(samples.run(7, 170))
+  screen.press("r{down.repeat(7)}")
+  expect screen.marked().is_empty()
+  for key in [up, "\r", "m", "m"] {
+    screen.press(key)
+    expect screen.marked() == verney
+  }
+
+  screen.press("{down.repeat(4)}\r")
+  expect screen.marked() == ["drayux", "verney", "wyrlow"]
+  screen.press(" ")
+  expect screen.marked().is_empty()
+}
