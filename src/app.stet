@@ -1,6 +1,7 @@
 // The state of the interface, and what the user can do to it. This module knows nothing about the
 // screen.
 import ./annals { Entry }
+import ./atlas { Place }
 import ./books { Leaf }
 import ./chapters { Line }
 import ./history { History }
@@ -129,6 +130,16 @@ pub fn App.save(edit self, write: fn(History) -> Size fails Problem) -> ignorabl
 
   @announce("Saved up to year {@saved_year}.")
   true
+}
+
+// Writes the book that's on the screen, if there is one, as it stands in the year that's shown.
+// `write` returns the name of the file.
+pub fn App.hand_out(edit self, write: fn(History, Place) -> Text fails Problem) {
+  if @page is not :book | :evidence { return }
+
+  realm = @shelf?.realm() else return
+  name = write(@story(), realm) catch problem { return @announce("Not written: {problem.message}") }
+  @announce("Wrote {name}.")
 }
 
 fn App.announce(edit self, notice: Str) {

@@ -28,7 +28,11 @@ fn run_on_screen(edit app: App, folder: Path) -> ui.Ending {
   (ending, received) = terminal.full_screen(time_to_stop, screen => with ScreenIo = screen.io() {
     // `ui.run` would copy the whole history for every key and every year.
     ui.run_without_undo((edit provider) => with ui.View = edit provider {
-      view.show(edit app, story => saves.save(folder, story))
+      view.show(
+        edit app,
+        story => saves.save(folder, story),
+        (story, realm) => saves.write_handout(folder, story, realm),
+      )
     })
   })
 

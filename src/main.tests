@@ -2,6 +2,7 @@
 import sockets { FakeSignals }
 import system { FakeDisk, FakeEnv, FakeLog, FakeStdin, FakeStdout }
 import unix { FakeTerminal }
+import ./realm_list
 import ./samples
 
 with Env = FakeEnv { vars: Map(), arguments: ["7"] },
@@ -58,6 +59,47 @@ test "a save that fails says so, and doesn't leave" {
   Stdin.after(500ms, "qy")
   Stdin.after(2s, "\x03")
   expect main() == 130 and Stdout.out.contains("Not saved") and saved_year() is none
+}
+
+// These keys go from year 1 to Verney's book in year 180.
+fn keys_to_verney() -> Text {
+  at = realm_list.listings(samples.run(7, 180))
+      .find_where(each => each.text == "Verney, fell in 174")
+    else panic("Verney is listed")
+  "N{"n".repeat(79)}r{"\x1b[B".repeat(at)}\r"
+}
+
+test "e writes a handout of the year that's shown, which isn't a save" {
+  run_as_written()
+  Stdin.after(500ms, "{keys_to_verney()}[e")
+  Stdin.after(1s, "q")
+  Stdin.after(2s, "n")
+  expect main() == 0 and io.list_names("chronicles") == ["world-7-Verney.md"]
+  expect Stdout.out.contains("Wrote world-7-Verney.md.") and Stdout.out.contains("before leaving?")
+  expect Stdout.out.contains("reached year 180, and isn't saved.")
+
+  var rest = io.read_text("chronicles/world-7-Verney.md")
+  expect rest.starts_with("# The Book of Verney, World 7\n\nAs written in year 170.\n")
+  for part in [
+    "\nWriting this book again replaces this file, so copy it before you add notes.\n",
+    "\n## Today\n",
+    "<summary>Verney bears a grudge against Drayux.</summary>\n<ul><li>165: Drayux took Wyrlow",
+    "\n## Rulers\n",
+    "<summary>King Garrick I (since 135), heir.</summary>",
+    "\n## Stories\n",
+    "\n### The Long Feud of Drayux and Verney (since 125)\n",
+  ] {
+    rest = rest.cut_text(part).1 else panic("{part} is missing")
+  }
+}
+
+test "a handout that can't be written says why, and the program carries on" {
+  run_as_written()
+  io.make_folders("chronicles/world-7-Verney.md")
+  Stdin.after(500ms, "{keys_to_verney()}e")
+  Stdin.after(1s, "sq")
+  expect main() == 0 and saved_year() == 180
+  expect Stdout.out.contains("Not written: chronicles/world-7-Verney.md: ")
 }
 
 test "a damaged save is reported, and left alone" {

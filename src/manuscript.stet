@@ -1,4 +1,7 @@
-// The whole chronicle as Markdown, with each sentence's events folded away beneath it.
+// The whole chronicle, or a realm's book, as Markdown, with each sentence's events folded away
+// beneath it.
+import ./atlas { Place }
+import ./books { Leaf }
 import ./chapters { Line }
 import ./history { History }
 import ./wording
@@ -14,6 +17,20 @@ pub fn write(story: History) -> Text {
 
   for at in 0..chapters.count(story) {
     for line in chapters.chapter(story, at) { text.add("\n{paragraph(story, line)}") }
+  }
+
+  text
+}
+
+pub fn write_book(story: History, realm: Place) -> Text {
+  var text = "# The Book of {story.island.name(realm)}, World {story.seed}\n\n"
+  text.add("As written in year {story.year()}.\n\n")
+  text.add("Writing this book again replaces this file, so copy it before you add notes.\n")
+  for leaf in Leaf.all {
+    lines = books.page(story, realm, leaf)
+    text.add("\n## {leaf.title}\n")
+    if lines.is_empty() { text.add("\n{books.blank_page}\n") }
+    for line in lines { text.add("\n{paragraph(story, line)}") }
   }
 
   text

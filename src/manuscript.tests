@@ -1,4 +1,5 @@
 import ./ledger
+import ./realm_list
 import ./samples
 
 test "the manuscript has every line of the chronicle in order, and each sentence's events" {
@@ -82,4 +83,28 @@ test "no child falls in battle, wherever a death is told" (seed: u32) {
   text = write(samples.run(seed, 500))
   expect ages_after(text, "fell in battle").all(age => age >= 16)
   expect ages_after(text, "killed in the war").all(age => age < 16)
+}
+
+test "a book has its three pages, with each line in the chronicle's form" (seed: u32, years: u8) {
+  story = samples.run(seed, 1 + Int(years))
+  chronicle = write(story)
+  for listing in realm_list.listings(story) {
+    [today, rulers, stories] = Leaf.all.map(leaf => {
+      books.page(story, listing.realm, leaf).map(line => paragraph(story, line)).join("\n")
+    }) else panic("there are three pages")
+
+    expect stories.split_text("\n### ").all(passage => chronicle.contains(passage))
+    expect write_book(story, listing.realm)
+      == [
+        "# The Book of {story.island.name(listing.realm)}, World {seed}\n",
+        "As written in year {story.year()}.\n",
+        "Writing this book again replaces this file, so copy it before you add notes.\n",
+        "## Today\n",
+        today,
+        "## Rulers\n",
+        rulers,
+        "## Stories\n",
+        if stories.is_empty() { "No stories yet.\n" } else { stories },
+      ].join("\n")
+  }
 }

@@ -150,6 +150,7 @@ const key_guide: List<(Text, Text)> = [
   ("g", "go to the year of an opened event"),
   ("p", "return to the present"),
   ("r", "list the realms and their books"),
+  ("e", "write the open book as a handout"),
   ("c", "list the ages"),
   ("a", "read the annals of every event"),
   ("m", "enlarge the map"),

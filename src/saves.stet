@@ -1,8 +1,9 @@
 // Keeps each world in a folder, as its record in world-N.json and its chronicle in world-N.md.
+// A realm's book can be written beside them, as a handout that's never read back.
 import io
 import json { Json }
 import ./annals
-import ./atlas { Atlas }
+import ./atlas { Atlas, Place }
 import ./events { Event }
 import ./history { History }
 import ./manuscript
@@ -126,6 +127,19 @@ fn write_record(folder: Path, saved: Saved) {
 
 fn write_manuscript(folder: Path, seed: u32, chronicle: Str) {
   io.save(manuscript_path(folder, seed), chronicle)
+}
+
+// Returns the name of the file.
+pub fn write_handout(folder: Path, story: History, realm: Place) -> Text {
+  name = "world-{story.seed}-{story.island.name(realm)}.md"
+  {
+    io.make_folders(folder)
+    io.save("{folder}/{name}", manuscript.write_book(story, realm))
+  } catch e {
+    fail Problem { message: e.unquoted() }
+  }
+
+  name
 }
 
 fn read_record(folder: Path, seed: u32) -> Saved? {

@@ -178,6 +178,20 @@ test "whatever a save finds, the year that it reports is in both files" (
   }
 }
 
+test "a handout replaces the last of its realm, and leaves the other files as they are" {
+  _ = save("kept", samples.run(7, 30))
+  before = (io.read(file), io.read("kept/world-7.md"))
+  for year in [180, 170] {
+    story = samples.run(7, year)
+    verney = samples.place(story, "Verney")
+    expect write_handout("kept", story, verney) == "world-7-Verney.md"
+    expect io.read_text("kept/world-7-Verney.md") == manuscript.write_book(story, verney)
+  }
+
+  expect io.list_names("kept") == ["world-7-Verney.md", "world-7.json", "world-7.md"]
+  expect (io.read(file), io.read("kept/world-7.md")) == before
+}
+
 fn try_to_save(story: History) {
   year = save("kept", story) catch _ { return }
   Log.line("{year}")

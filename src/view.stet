@@ -16,7 +16,11 @@ const notice_time = 6s
 
 // This runs again after every key or timer, so change the state only inside a handler, such as
 // `if ui.is_pressed(…)` or `if ui.every(…)`.
-pub fn show(edit state: App, write: fn(History) -> Size fails Problem) {
+pub fn show(
+  edit state: App,
+  write: fn(History) -> Size fails Problem,
+  write_handout: fn(History, Place) -> Text fails Problem,
+) {
   title_bar(state)
   ui.with_size((columns, rows) => {
     if state.page is :map { return map(state, height: :fill) }
@@ -35,6 +39,7 @@ pub fn show(edit state: App, write: fn(History) -> Size fails Problem) {
 
   keys(edit state)
   if ui.is_pressed(:char('s')) { state.save(write) }
+  if ui.is_pressed(:char('e')) { state.hand_out(write_handout) }
   if ui.is_pressed(:char('q')) {
     if state.has_unsaved_years() { state.is_leaving = true } else { ui.quit() }
   }
@@ -78,7 +83,7 @@ fn hints(state: App) -> Str {
     :evidence => "↑↓ find an event on the map  g go to its year  Esc back  ? keys  q quit"
     :contents => "↑↓ choose  Enter read  Esc back  ? keys  q quit"
     :realms => "↑↓ choose  Enter its book  [ ] other years  Esc back  ? keys  q quit"
-    :book => "↑↓ choose  Enter its events  ←→ pages  Esc back  ? keys  q quit"
+    :book => "↑↓ choose  Enter its events  ←→ pages  e handout  Esc back  ? keys  q quit"
     :annals | :map | :help => "Esc back  Space pause or run  ? keys  q quit"
   }
 }

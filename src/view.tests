@@ -16,7 +16,11 @@ fn Screen.new(years: Int = 1, size: (Int, Int) = (100, 30), seed: u32 = 7) -> Sc
 
 fn Screen.frame(edit self) -> tui.Frame {
   @session.render((edit provider) => with ui.View = edit provider {
-    show(edit @state, story => story.year())
+    show(
+      edit @state,
+      story => story.year(),
+      (story, realm) => "{story.island.name(realm)} of {story.year()}",
+    )
   })
 }
 
@@ -620,4 +624,30 @@ test "the map marks the chosen realm's provinces, until an event is opened" {
   expect screen.marked() == ["drayux", "verney", "wyrlow"]
   screen.press(" ")
   expect screen.marked().is_empty()
+}
+
+test "e writes the open book in the year that's shown, and does nothing elsewhere" {
+  var screen = Screen(years: 180)
+  for key in ["[", "\r", "r"] {
+    before = screen.press(key)
+    expect screen.press("e") == before
+  }
+
+  screen.press("r")
+  screen.open_book("Verney")
+  screen.press(each("", right, "\r"))
+  expect screen.press("e").contains("Wrote Verney of 170.") and screen.state.has_unsaved_years()
+}
+
+test "at 80 by 24, the hints and the page of keys are whole" {
+  var screen = Screen(years: 170, size: (80, 24))
+  for (key, hint) in [("", "r realms"), (" ", "r realms"), ("r", "its book"), ("\r", "e handout")] {
+    shown = screen.press(key)
+    expect shown.contains(hint) and shown.trim().ends_with("q quit")
+  }
+
+  shown = screen.press("?")
+  expect ["stop time", "list the realms", "as a handout", "q      quit"].all(
+    each => shown.contains(each)
+  )
 }
