@@ -56,4 +56,17 @@ fn main() {
   }
 
   play([("[", " of 100000 "), ("c\x1b[H\r", "Seven realms were founded in 1"), ("s", "Saved")])
+
+  // Wyrlow is the largest realm in that year, and has had over 1,500 reigns.
+  play([
+    ("r", "Wyrlow, nine provinces"),
+    ("\r", "Wyrlow holds nine provinces"),
+    ("\x1b[C", "King Ivo I (1–43), founder"),
+    ("\x1b[B".repeat(1000) + "\x1b[F", "Queen Katla LXXIX (since 99989)"),
+    ("\x1b[C", "Wyrlow: Stories"),
+    ("e", "Wrote world-7-Wyrlow.md."),
+  ])
+  if not io.read_text("chronicles/world-7-Wyrlow.md").contains("Katla LXXIX (since 99989), heir.") {
+    panic("the handout lacks the latest reign")
+  }
 }
