@@ -169,6 +169,9 @@ pub fn Annals.since_latest(
   opens: fn(Event) -> Bool,
   follows: fn(Event) -> Bool,
 ) -> Evidence? {
+  claim (result is none) == not @entries.any(entry => opens(entry.event))
+  claim if result is some(evidence) { @backs(evidence) }
+
   start = try @entries.find_last_where(entry => opens(entry.event))
   later = @entries[start + 1..].filter(entry => follows(entry.event))
   Evidence { entries: [@entries[start]] + later }
@@ -180,6 +183,8 @@ pub fn Annals.latest_of_each(
   places: [Place],
   is_about: fn(Place, Event) -> Bool,
 ) -> Evidence? {
+  claim if result is some(evidence) { @backs(evidence) }
+
   var positions =
     places.filter_map(place => @entries.find_last_where(entry => is_about(place, entry.event)))
   positions.sort()
@@ -218,6 +223,12 @@ pub fn Evidence.stretch(self, opens: fn(Event) -> Bool, closes: fn(Event) -> Boo
 
 // Cuts the evidence into parts, beginning a new one at each event that opens.
 pub fn Evidence.split_before(self, opens: fn(Event) -> Bool) -> List<Evidence> {
+  claim every part in result { @includes(part) }
+  claim result.size > 0 and result[0].entries[0] == @entries[0]
+  claim if opens(@entries[0].event) {
+    result.map(part => part.entries[0]) == @entries.filter(entry => opens(entry.event))
+  }
+
   var parts = List<Evidence>(), start = 0
   for at in 1..@entries.size {
     if opens(@entries[at].event) {

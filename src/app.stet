@@ -135,6 +135,8 @@ pub fn App.save(edit self, write: fn(History) -> Size fails Problem) -> ignorabl
 // Writes the book that's on the screen, if there is one, as it stands in the year that's shown.
 // `write` returns the name of the file.
 pub fn App.hand_out(edit self, write: fn(History, Place) -> Text fails Problem) {
+  claim @has_unsaved_years() == old @has_unsaved_years()
+
   if @page is not :book | :evidence { return }
 
   realm = @shelf?.realm() else return

@@ -17,6 +17,9 @@ pub const blank_page = "No stories yet."
 
 // The realm must have stood at some time.
 pub fn page(story: History, realm: Place, leaf: Leaf) -> List<Line> {
+  // Every line opens to events that were really recorded.
+  claim every line in result { story.record.backs(line.sentence.evidence) }
+
   match leaf {
     :today => chapters.body(today.tell(story, realm))
     :rulers => chapters.body(rulers.tell(story.record, realm))
@@ -30,4 +33,15 @@ fn stories(story: History, realm: Place) -> List<Line> {
     .filter(episode => episode.thread.plot.is_about(realm))
     .sorted_by(episode => episode.thread.first)
     .flat_map(episode => chapters.passage(story, episode))
+}
+
+// Going back to a year gives the book that there was then, whatever has happened since.
+pub proof fn a_past_book_is_as_it_was(then: History, now: History, realm: Place, leaf: Leaf) {
+  require then.is_start_of(now)
+
+  claim if now.as_of(then.year()) returns recalled {
+    page(recalled, realm, leaf) == page(then, realm, leaf)
+  }
+
+  history.the_past_is_as_it_was(then, now)
 }

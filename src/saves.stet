@@ -131,6 +131,12 @@ fn write_manuscript(folder: Path, seed: u32, chronicle: Str) {
 
 // Returns the name of the file.
 pub fn write_handout(folder: Path, story: History, realm: Place) -> Text {
+  // It isn't a save, and writes just one file.
+  claim write_record never called and write_manuscript never called
+  claim never uses files except [io.make_folders, io.save]
+  claim io.save.calls.size <= 1
+  claim if succeeds { io.save returned _ }
+
   name = "world-{story.seed}-{story.island.name(realm)}.md"
   {
     io.make_folders(folder)

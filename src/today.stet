@@ -10,6 +10,8 @@ import ./wording
 import ./world { Exile, War }
 
 pub fn tell(story: History, realm: Place) -> List<Sentence> {
+  claim every sentence in result { story.record.backs(sentence.evidence) }
+
   var told = List<Sentence>()
   if story.state.realms.get(realm) is some(standing) {
     told.push(tell_lands(story, realm))
