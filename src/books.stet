@@ -43,5 +43,6 @@ pub proof fn a_past_book_is_as_it_was(then: History, now: History, realm: Place,
     page(recalled, realm, leaf) == page(then, realm, leaf)
   }
 
+  // A page depends on nothing but the history, and that's the same in every part.
   history.the_past_is_as_it_was(then, now)
 }

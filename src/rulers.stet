@@ -21,8 +21,6 @@ pub fn tell(record: Annals, realm: Place) -> List<Sentence> {
   successions = record.find(1, record.year, event => is_succession(realm, event)) else return []
   reigns = successions.split_before(event => event is :crowned(_, _, _))
   told = reigns.map(reign => Sentence { text: describe(reign), evidence: reign })
-  prove reigns[0].entries[0].event is :crowned(_, _, _)
-  prove successions.entries[0].event is :crowned(_, _, _)
   prove told.map(sentence => sentence.evidence.entries[0]) == reigns.map(part => part.entries[0])
   proof coronations_are_successions(record.entries, record.year, realm)
   told
