@@ -133,7 +133,10 @@ fn put_labels(edit frame: Frame, story: History, projection: Projection, marked:
     text = if is_seat { name.upper_ascii() } else { Text(name) }
     (column, town_row) = projection.locate(story.island.town(place))
     start = max(min(column - text.size / 2, frame.columns - text.size), 0)
+
+    // A mark mustn't be lost over the edge of the map.
     label = [town_row, town_row + 1, town_row - 1]
+        .filter(row => 0 <= row < frame.rows or not marked.has(place))
         .map(row => Label { row, start, end: start + text.size })
         .first_where(choice => not taken.any(other => other.touches(choice))) else {
       if marked.has(place) { put_star(edit frame, edit taken, column, town_row) }

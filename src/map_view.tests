@@ -115,11 +115,7 @@ test "each name is at its town, in its holder's color, or marked" (seed: u32, ye
   }
 }
 
-test "on a crowded map, each marked province is named or has its town marked" (
-  seed: u32,
-  years: u8,
-) {
-  story = samples.run(seed, 2 * Int(years))
+fn check_marks(story: History) {
   size = (35, 13)  // as it is at 80 by 24
   for standing in ledger.standings(story) {
     rows = drawn(story, size, marked: standing.lands)
@@ -132,6 +128,16 @@ test "on a crowded map, each marked province is named or has its town marked" (
     }
   }
 }
+
+test "on a crowded map, each marked province is named or has its town marked" (
+  seed: u32,
+  years: u8,
+) {
+  check_marks(samples.run(seed, 2 * Int(years)))
+}
+
+// Eskby's town is in the last row, where another name comes first.
+test "a marked name isn't moved off the map" { check_marks(History(108)) }
 
 test "no two realms on a map can have the same color or hatching" {
   expect Set.of(tinctures.map(each => each.hatching)).size == world.tincture_count
