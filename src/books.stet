@@ -20,6 +20,18 @@ pub fn page(story: History, realm: Place, leaf: Leaf) -> List<Line> {
   // Every line opens to events that were really recorded.
   claim every line in result { story.record.backs(line.sentence.evidence) }
 
+  // Every reign is in its realm's Rulers exactly once, and in no other's.
+  claim if leaf is :rulers {
+    result.map(line => line.sentence.evidence.entries[0])
+      == story.record.entries.filter(entry => entry.event is :crowned(home, _, _) and home == realm)
+  }
+
+  claim if leaf is :rulers {
+    every line in result {
+      every entry in line.sentence.evidence.entries { entry.event.subject() == realm }
+    }
+  }
+
   match leaf {
     :today => chapters.body(today.tell(story, realm))
     :rulers => chapters.body(rulers.tell(story.record, realm))
