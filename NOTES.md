@@ -1,5 +1,11 @@
 # Notes
 
+## Open question
+What should `S` do when later years are already saved, as after `s` in year 180 and then `[`? The
+ticket has the world reopen in the year on the screen, but that would erase saved years, against
+rule 6. For now the rule wins: `S` says "Not saved: " and why, and writes neither file. It works once
+the record has been moved out of the folder. Should it offer to erase those years, or to save a copy?
+
 ## Rules that must always hold
 1. Every sentence of the chronicle opens to events that were really recorded, and its dates and
    counts are exactly theirs.
@@ -17,6 +23,9 @@
 11. Every sentence of a book opens to recorded events, and its dates and counts are exactly theirs.
     Only "No stories yet." doesn't open.
 12. A past year's book is exactly the book that there was in that year.
+13. When `S` says that it saved up to the year on the screen, the Markdown is exactly the chronicle
+    of that year, with no word of a later one.
+14. `S` changes nothing in the world that's being read.
 
 ## Other rules
 - A world's number decides its whole history, so a world that wasn't saved can be run again.
@@ -44,9 +53,12 @@
 - "The chronicle ends at year N." shows for six seconds when time reaches the end, when a save opens
   there, and again for `n`, `N` or Space. `]` and `p` never go past the present, so they don't say it.
 - A save is both for carrying on and for reading.
-- A save always goes up to the present, whichever year is on the screen. If another copy of the
-  program has saved more years of that world, its record is kept, and the Markdown is written from
-  that. If that record can't be loaded, the save fails.
+- `s`, and `y` after `q`, save up to the present, whichever year is on the screen. If another copy of
+  the program has saved more years of that world, its record is kept, and the Markdown is written
+  from that. If that record can't be loaded, the save fails. In the present, `S` does the same.
+- In a past year, `S` saves exactly that year, or fails. It fails if the record in the folder has later
+  years, whoever saved them. The years after the one that it saved count as unsaved.
+- `S`, like `s`, doesn't stop time.
 - Below its year, the Markdown warns that each save replaces it. No backup is kept.
 - A save writes the Markdown first. If that fails, the record is left as it was.
 - `q` asks whether to save any unsaved years. It doesn't notice files that were deleted since the
