@@ -16,6 +16,10 @@ Saved is Json { is_saved = true }
 
 pub data Problem { message: Text }
 
+// What a save does if the folder has later years of the same history, since those are never erased.
+// It can adopt them, and write their chronicle, or refuse, and write nothing.
+pub type LaterYears = adopt | refuse
+
 // How long a save waits for one that another copy of the program is making.
 const turn_wait = 3s
 
@@ -55,9 +59,8 @@ pub proof fn a_save_comes_back(story: History) {
   }
 }
 
-// Returns the last year that's saved now, which is later than the history's if another copy of the
-// program has saved more of it.
-pub fn save(folder: Path, story: History) -> Size {
+// Returns the last year that's saved now, which is the history's unless later years were adopted.
+pub fn save(folder: Path, story: History, later_years: LaterYears = :adopt) -> Size {
   claim never uses files except [
     files.read,
     io.make_folders,
@@ -69,12 +72,12 @@ pub fn save(folder: Path, story: History) -> Size {
   // It never reports less than it was asked to save.
   claim if succeeds { result >= story.year() }
 
-  save_in_turn(folder, to_save(story), manuscript.write(story)) catch io.Error(e) {
+  save_in_turn(folder, to_save(story), manuscript.write(story), later_years) catch io.Error(e) {
     fail Problem { message: e.unquoted() }
   }
 }
 
-fn save_in_turn(folder: Path, ours: Saved, chronicle: Str) -> Size {
+fn save_in_turn(folder: Path, ours: Saved, chronicle: Str, later_years: LaterYears) -> Size {
   // The record is only replaced if the file was missing, or held the start of this same history.
   claim before write_record(_, written) {
     last read_record returned had and (if had is some(earlier) { is_start_of(earlier, written) })
@@ -95,6 +98,10 @@ fn save_in_turn(folder: Path, ours: Saved, chronicle: Str) -> Size {
   if read_record(folder, ours.seed) is some(theirs) and not is_start_of(theirs, ours) {
     if not is_start_of(ours, theirs) {
       fail unusable(folder, ours.seed, "it holds a different history")
+    }
+
+    if later_years is :refuse {
+      fail unusable(folder, ours.seed, "it already has later years, up to {theirs.years.size}")
     }
 
     // Their longer record stands in for ours, as long as it can be loaded.

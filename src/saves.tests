@@ -49,6 +49,18 @@ test "a save adds years, and never takes any away" {
   expect io.read_text("kept/world-7.md").contains("in year 50.")
 }
 
+test "a save that refuses later years leaves both files alone if there's even one" {
+  for year in [20, 50, 50] { expect save("kept", samples.run(7, year), :refuse) == year }
+
+  record = io.read(file)
+  io.save("kept/world-7.md", "my notes")
+  expect save("kept", samples.run(7, each(1, 49)), :refuse) fails Problem {
+    message: "{file}: it already has later years, up to 50",
+  }
+
+  expect io.read(file) == record and io.read_text("kept/world-7.md") == "my notes"
+}
+
 const warning = "Each save replaces this file, so copy it before you add notes."
 
 test "the Markdown warns that notes in it won't last" {
@@ -70,7 +82,7 @@ test "a file that isn't this history is neither loaded nor replaced" {
   io.save(file, bad)
   expect load("kept", 7) fails Problem { .. }
   _ = load("kept", 7) catch problem { expect problem.message.contains(reason) }
-  expect save("kept", samples.run(7, 60)) fails Problem { .. }
+  expect save("kept", samples.run(7, 60), each(LaterYears.all)) fails Problem { .. }
   expect io.read_text(file) == bad
 }
 
@@ -192,8 +204,9 @@ test "a handout replaces the last of its realm, and leaves the other files as th
   expect (io.read(file), io.read("kept/world-7.md")) == before
 }
 
-fn try_to_save(story: History) {
-  year = save("kept", story) catch _ { return }
+fn try_to_save(story: History, later_years: LaterYears = :adopt) {
+  year = save("kept", story, later_years) catch _ { return }
+  expect later_years is :adopt or year == story.year()
   Log.line("{year}")
 }
 
@@ -205,6 +218,19 @@ test "saves at the same time never lose a year that one of them saved" {
   stories = [longest.as_of(10), longest, longest.as_of(20)]
   simulate(() => _ = tasks.map(stories, story => try_to_save(story)))
   expect manuscript_year(longest)
+    >= (load("kept", 7).map(story => story.year()) else 0)
+    >= promised_year()
+}
+
+test "nor do saves of past years, made while another copy saves its present" {
+  present = samples.run(7, 30)
+  saves: List<(History, LaterYears)> = [
+    (present.as_of(20), :refuse),
+    (present, :adopt),
+    (present.as_of(10), :refuse),
+  ]
+  simulate(() => _ = tasks.map(saves, ((story, later_years)) => try_to_save(story, later_years)))
+  expect manuscript_year(present)
     >= (load("kept", 7).map(story => story.year()) else 0)
     >= promised_year()
 }
