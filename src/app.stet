@@ -5,7 +5,7 @@ import ./atlas { Place }
 import ./books { Leaf }
 import ./chapters { Line }
 import ./history { History }
-import ./saves { Problem }
+import ./saves { LaterYears, Problem }
 import ./shelf { Shelf }
 
 pub table Pace | beat: Duration | years: Size | title: Str {
@@ -21,6 +21,9 @@ const last_year = 100_000
 
 // `evidence` has the events of the chosen line of the chronicle or of a book.
 pub type Page = chronicle | evidence | contents | annals | map | help | realms | book
+
+// How far a save goes.
+pub type SaveEnd = present | year_shown
 
 // Time stops while the user reads, so the chosen line can't change under them.
 pub type App {
@@ -120,10 +123,20 @@ pub fn App.visit(edit self, year: Int) {
 
 pub fn App.has_unsaved_years(self) -> Bool { @saved_year < @present.year() }
 
-// Saves up to the present, whichever year is on the screen. `write` returns the last year that's
-// saved. The result says whether it worked.
-pub fn App.save(edit self, write: fn(History) -> Size fails Problem) -> ignorable Bool {
-  @saved_year = write(@present) catch problem {
+// `write` returns the last year that's saved. The result says whether it worked.
+pub fn App.save(
+  edit self,
+  up_to: SaveEnd,
+  write: fn(History, LaterYears) -> Size fails Problem,
+) -> ignorable Bool {
+  @saved_year = {
+    // A past year is saved so that the chronicle ends there, so a longer one won't do.
+    if up_to is :year_shown and @past is some(edition) {
+      write(edition, :refuse)
+    } else {
+      write(@present, :adopt)
+    }
+  } catch problem {
     @announce("Not saved: {problem.message}")
     return false
   }

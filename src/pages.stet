@@ -146,7 +146,7 @@ const key_guide: List<(Text, Text)> = [
   ("↑ ↓", "choose a sentence"),
   ("Enter", "open it to show its events"),
   ("← →", "turn to another chapter or page"),
-  ("[ ]", "see it all as it stood ten years earlier or later"),
+  ("[ ]", "see it ten years earlier or later"),
   ("g", "go to the year of an opened event"),
   ("p", "return to the present"),
   ("r", "list the realms and their books"),
@@ -156,6 +156,7 @@ const key_guide: List<(Text, Text)> = [
   ("m", "enlarge the map"),
   ("Esc", "go back one step"),
   ("s", "save the history"),
+  ("S", "save up to the year on the screen"),
   ("q", "quit"),
 ]
 

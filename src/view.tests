@@ -18,7 +18,7 @@ fn Screen.frame(edit self) -> tui.Frame {
   @session.render((edit provider) => with ui.View = edit provider {
     show(
       edit @state,
-      story => story.year(),
+      (story, _) => story.year(),
       (story, realm) => "{story.island.name(realm)} of {story.year()}",
     )
   })
@@ -302,7 +302,7 @@ test "whatever is pressed, the screen has the chronicle of the year that it name
   var screen = Screen(years: 40)
   for move in moves.first_items(20) {
     match move {
-      :char(key) => screen.press([" ", "n", "[", "]", "p", "g", "c", "a", "+", "s"][key % 10])
+      :char(key) => screen.press([" ", "n", "[", "]", "p", "g", "c", "a", "+", "s", "S"][key % 11])
       :arrow(key) => screen.press([up, down, left, right][key % 4])
       :enter => screen.press("\r")
       :wait => screen.wait(1s)
@@ -650,4 +650,40 @@ test "at 80 by 24, the hints and the page of keys are whole" {
   expect ["stop time", "list the realms", "as a handout", "q      quit"].all(
     each => shown.contains(each)
   )
+  expect shown.contains("S      save up to the year on the screen")
+}
+
+test "S saves the year that's shown on every page, and changes only the status line" {
+  var screen = Screen(years: 180, size: (80, 24))
+  screen.press("[{left}{down}")
+  screen.press(each("", "\r{down}", "c", "a", "m", "?", "r{down}", "r\r{right}{down}", "r\r\r"))
+  before = screen.frame().runs()[..23]
+  expect screen.press("S").contains("Saved up to year 170.")
+  expect screen.frame().runs()[..23] == before and screen.state.present == samples.run(7, 180)
+}
+
+test "S keeps a book's page and its chosen line" {
+  var screen = Screen(years: 110, size: (120, 40), seed: 6)
+  screen.open_book("Orecca")
+  shown = screen.press("{right}[{down}S")
+  expect shown.contains("Saved up to year 100.") and shown.contains("Orecca: Rulers")
+  expect screen.chosen().contains("King Merric I (54–78), heir, was deposed.")
+}
+
+test "after S, the later years can be read, and are unsaved until s" {
+  var screen = Screen(years: 180)
+  expect screen.press("[S").starts_with("Year 170   of 180 ")
+  expect screen.press("q").contains("Save the history before leaving?")
+  screen.press(escape)
+  expect screen.press(each("p", "]")).starts_with("Year 180 ")
+  expect screen.press("s").contains("Saved up to year 180.")
+  screen.press("q")
+  expect screen.session.has_quit()
+}
+
+test "S doesn't stop time" {
+  var screen = Screen(years: 180)
+  expect screen.press("[ S").contains("Saved up to year 170.")
+  screen.wait(2s)
+  expect screen.clock() == (172, false)
 }
