@@ -1,6 +1,7 @@
 // These tests run the real main on a fake terminal. Time is simulated, so waiting takes no time.
 import sockets { FakeSignals }
 import system { FakeDisk, FakeEnv, FakeLog, FakeStdin, FakeStdout }
+import tasks
 import unix { FakeTerminal }
 import ./realm_list
 import ./samples
@@ -61,13 +62,19 @@ test "a save that fails says so, and doesn't leave" {
   expect main() == 130 and Stdout.out.contains("Not saved") and saved_year() is none
 }
 
-// These keys go from year 1 to Verney's book in year 180.
-fn keys_to_verney() -> Text {
-  at = realm_list.listings(samples.run(7, 180))
-      .find_where(each => each.text == "Verney, fell in 174")
-    else panic("Verney is listed")
-  "N{"n".repeat(79)}r{"\x1b[B".repeat(at)}\r"
+// These keys go from year 1 to that year, and leave time stopped.
+fn keys_to_year(year: Int) -> Text { "N".repeat((year - 1) / 100) + "n".repeat((year - 1) % 100) }
+
+// These keys open a realm's book in that year.
+fn keys_to_book(seed: u32, year: Int, name: Str) -> Text {
+  at = realm_list.listings(samples.run(seed, year))
+      .find_where(each => each.text.starts_with("{name},"))
+    else panic("{name} isn't listed")
+  "r{"\x1b[B".repeat(at)}\r"
 }
+
+// These keys go from year 1 to Verney's book in year 180.
+fn keys_to_verney() -> Text { keys_to_year(180) + keys_to_book(7, 180, "Verney") }
 
 test "e writes a handout of the year that's shown, which isn't a save" {
   run_as_written()
@@ -100,6 +107,136 @@ test "a handout that can't be written says why, and the program carries on" {
   Stdin.after(1s, "sq")
   expect main() == 0 and saved_year() == 180
   expect Stdout.out.contains("Not written: chronicles/world-7-Verney.md: ")
+}
+
+// Runs the program with those keys, which have to end it, and returns all that it printed. The
+// screen is only drawn between bursts of keys, so a comma stands for a pause of half a second.
+fn play(keys: Str) -> ignorable Text {
+  Stdout.out.clear()
+  for at, burst in keys.split(',').list() { Stdin.after(500ms * (at + 1), burst) }
+  expect main() == 0
+  Stdout.out.utf8_lossy()
+}
+
+// Returns the record and the Markdown.
+fn saved_files(seed: u32, folder: Path = "chronicles") -> (Text, Text) {
+  (io.read_text("{folder}/world-{seed}.json"), io.read_text("{folder}/world-{seed}.md"))
+}
+
+// Returns the files that s writes in an empty folder, when that year is the present.
+fn files_of_s(seed: u32, year: Int) -> (Text, Text) {
+  io.remove_tree("empty")
+  Env.arguments = ["{seed}", "--folder", "empty"]
+  play("{keys_to_year(year)}sq")
+  Env.arguments = ["{seed}"]
+  saved_files(seed, "empty")
+}
+
+test "S writes what s would have in that year, and the world reopens there" {
+  run_as_written()
+  printed = play("{keys_to_year(180)}[S,q,n")
+  expect printed.contains("Saved up to year 170.") and printed.contains("before leaving?")
+  expect printed.contains(
+    "World 7 reached year 180, and is saved up to year 170, in chronicles/world-7.md."
+  )
+  expect saved_files(7) == files_of_s(7, 170)
+
+  markdown = saved_files(7).1
+  expect markdown.contains("As written in year 170.")
+    and markdown.contains("The Wars of Duntor (133–170)")
+  expect markdown.contains("The Long Feud of Drayux and Verney (since 125)")
+  expect not markdown.contains("The Triumph of Drayux over Verney")
+
+  expect play("q").contains("World 7 reached year 170,")
+  play("{"n".repeat(10)}{keys_to_book(7, 180, "Verney")}esq")
+  expect io.read_text("chronicles/world-7-Verney.md")
+    .contains("In 174, the realm of Verney passed to Drayux.")
+  expect saved_files(7) == files_of_s(7, 180)
+}
+
+test "after S, the later years are saved by s, or by y on leaving" {
+  run_as_written()
+  play("{keys_to_year(180)}[S{each("psq", "sq", "qy")}")
+  expect saved_files(7).1.contains("The Triumph of Drayux over Verney (125–174)")
+  expect saved_files(7) == files_of_s(7, 180)
+}
+
+test "S adds years to an earlier save, and writes no handout from a book" {
+  run_as_written()
+  Env.arguments = ["6"]
+  play("{keys_to_year(60)}sq")
+  printed = play("{"n".repeat(50)}{keys_to_book(6, 110, "Orecca")}\x1b[C[\x1b[BS,q,n")
+  expect printed.contains("Saved up to year 100.")
+  expect io.list_names("chronicles") == ["world-6.json", "world-6.md"]
+  expect saved_files(6).1.contains("The Exile of Merric I of Orecca (since 78)")
+  expect not saved_files(6).1.contains("The Long Road Home of Merric I of Orecca")
+  expect saved_files(6) == files_of_s(6, 100)
+}
+
+test "in the present, S does what s does" {
+  run_as_written()
+  Env.arguments = ["3"]
+  expect play("{keys_to_year(140)}S,q").contains("Saved up to year 140.")
+  expect saved_files(3) == files_of_s(3, 140)
+}
+
+test "S can save the first year alone" {
+  run_as_written()
+  expect play("{keys_to_year(5)}[S,q,n").contains("Saved up to year 1.") and saved_year() == 1
+  expect saved_files(7).1.lines().filter(line => line.starts_with("## "))
+    == ["## The Age of Founding (1)"]
+}
+
+test "an S that can't save says why, and the program carries on" {
+  run_as_written()
+  io.make_folders("chronicles/world-7.md")
+  printed = play("{keys_to_year(180)}[S,q,n")
+  expect printed.contains("Not saved: chronicles/world-7.md: it's a folder")
+  expect printed.contains("reached year 180, and isn't saved.")
+  expect io.list_names("chronicles") == ["world-7.md"]
+}
+
+test "S never erases saved years, whichever key saved them" {
+  run_as_written()
+  (keys, year) = each(("s[S,q", 180), ("[S[S,q,n", 170))
+  printed = play(keys_to_year(180) + keys)
+  expect printed.contains("later years, up to {year}")
+    and printed.contains("is saved up to year {year},")
+  expect saved_files(7) == files_of_s(7, year)
+}
+
+// Plays the keys while something else happens in the folder, during their first pause.
+fn play_around<E>(keys: Str, meanwhile: fn() fails E) -> Text {
+  tasks.all(
+    () => play(keys),
+    () => {
+      _ = tasks.sleep(750ms)
+      meanwhile()
+    },
+  ).0
+}
+
+test "S goes back before a save once its record has been moved away" {
+  run_as_written()
+  printed = play_around(
+    "{keys_to_year(180)}s[S,S,q,n",
+    () => io.rename("chronicles/world-7.json", "kept.json"),
+  )
+  expect printed.contains("before leaving?") and printed.contains("is saved up to year 170,")
+  expect saved_files(7) == files_of_s(7, 170)
+}
+
+test "S adopts another copy's later years in the present, and refuses them in the past" {
+  run_as_written()
+  (keys, notice) = each(
+    ("S,q", "Saved up to year 200."),
+    ("[S,q,n", "Not saved: chronicles/world-7.json: it already has later years, up to 200"),
+  )
+  printed = play_around("{keys_to_year(180)},{keys}", () => {
+    _ = saves.save("chronicles", samples.run(7, 200))
+  })
+
+  expect printed.contains(notice) and saved_files(7) == files_of_s(7, 200)
 }
 
 test "a damaged save is reported, and left alone" {
