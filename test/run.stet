@@ -48,6 +48,8 @@ fn main() {
   play([
     ("", "Year 2 "),
     ("N".repeat(1000), "The chronicle ends at year 100000."),
+    ("[S", "Saved up to year 99990."),
+    ("p", "Year 100000 "),
     ("Nn \r", "rests on"),
     ("s", "Saved up to year 100000."),
   ])
@@ -55,7 +57,12 @@ fn main() {
     panic("the saved chronicle has no revised golden age")
   }
 
-  play([("[", " of 100000 "), ("c\x1b[H\r", "Seven realms were founded in 1"), ("s", "Saved")])
+  play([
+    ("[", " of 100000 "),
+    ("S", "it already has later years, up to 100000"),
+    ("c\x1b[H\r", "Seven realms were founded in 1"),
+    ("s", "Saved"),
+  ])
 
   // Wyrlow is the largest realm in that year, and has had over 1,500 reigns.
   play([
