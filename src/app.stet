@@ -129,6 +129,16 @@ pub fn App.save(
   up_to: SaveEnd,
   write: fn(History, LaterYears) -> Size fails Problem,
 ) -> ignorable Bool {
+  // The world, the year that's shown, the page and what's chosen on it all stay as they are.
+  claim identical(self, App {
+    ..old self,
+    saved_year: @saved_year,
+    notice: @notice,
+    notice_count: @notice_count,
+  })
+
+  claim result or @saved_year == old @saved_year
+
   @saved_year = {
     // A past year is saved so that the chronicle ends there, so a longer one won't do.
     if up_to is :year_shown and @past is some(edition) {

@@ -72,6 +72,21 @@ pub fn save(folder: Path, story: History, later_years: LaterYears = :adopt) -> S
   // It never reports less than it was asked to save.
   claim if succeeds { result >= story.year() }
 
+  // Unless it may adopt later years, it reports just that year.
+  claim if succeeds and later_years is :refuse { result == story.year() }
+
+  // If it reports that year, the Markdown that it leaves is this history's own.
+  claim if succeeds and result == story.year() {
+    last write_manuscript(_, seed, text) returned _
+      and seed == story.seed
+      and text == manuscript.write(story)
+  }
+
+  // Nor is any other ever written, even by a save that goes on to fail.
+  claim before write_manuscript(_, _, text) {
+    later_years is :adopt or text == manuscript.write(story)
+  }
+
   save_in_turn(folder, to_save(story), manuscript.write(story), later_years) catch io.Error(e) {
     fail Problem { message: e.unquoted() }
   }
