@@ -137,6 +137,7 @@ pub fn App.save(
     notice_count: @notice_count,
   })
 
+  // A save that fails counts for nothing.
   claim result or @saved_year == old @saved_year
 
   @saved_year = {

@@ -82,7 +82,7 @@ pub fn save(folder: Path, story: History, later_years: LaterYears = :adopt) -> S
       and text == manuscript.write(story)
   }
 
-  // Nor is any other ever written, even by a save that goes on to fail.
+  // One that refuses later years never writes any other, even if it goes on to fail.
   claim before write_manuscript(_, _, text) {
     later_years is :adopt or text == manuscript.write(story)
   }
