@@ -161,6 +161,16 @@ test "after S, the later years are saved by s, or by y on leaving" {
   expect saved_files(7) == files_of_s(7, 180)
 }
 
+test "q says which year it would save, and which save that would replace" {
+  run_as_written()
+  (answer, year) = each(("n", 170), ("y", 180))
+  printed = play("{keys_to_year(180)}q,\x1b,[S,q,{answer}")
+  (before, after) = printed.cut_text("Saved up to year 170.")
+  expect before.contains("Save up to year 180 before leaving?")
+  expect after?.contains("Replace the save of year 170 with year 180?") == true
+  expect saved_files(7) == files_of_s(7, year)
+}
+
 test "S adds years to an earlier save, and writes no handout from a book" {
   run_as_written()
   Env.arguments = ["6"]
