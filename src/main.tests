@@ -249,6 +249,50 @@ test "S adopts another copy's later years in the present, and refuses them in th
   expect printed.contains(notice) and saved_files(7) == files_of_s(7, 200)
 }
 
+table Deed     | key: Str {
+  next_year    | "n"
+  next_century | "N"
+  go_back      | "["
+  save         | "s"
+  save_shown   | "S"
+}
+
+fn keys_of(deeds: [Deed]) -> Text { deeds.first_items(6).map(deed => deed.key).join("") }
+
+// Returns the title of the first dialog, without its question mark.
+fn question_in(printed: Str) -> Text? {
+  title = try printed.cut_text("╭").1?.cut('?').0
+  Text(try title.cut(' ').1)
+}
+
+// The program was left by q and then n. What it asked, and its farewell, have to be true of the
+// record in the folder.
+fn check_leaving(printed: Str) {
+  reached = printed.cut_text("reached year ").1?.cut(',').0.to_int() else panic("it says no year")
+  question = question_in(printed)
+  saved = saved_year() else {
+    expect question == "Save up to year {reached} before leaving"
+    expect printed.contains(", and isn't saved.")
+    return
+  }
+
+  expect printed.contains(", and is saved up to year {saved}, in chronicles/world-7.md.")
+  if saved >= reached {
+    expect question is none
+  } else {
+    expect question == "Replace the save of year {saved} with year {reached}"
+  }
+}
+
+test "whatever was saved, q and the farewell are true of the folder" (
+  earlier: u8?,
+  deeds: List<Deed>,
+) {
+  run_as_written()
+  if earlier is some(year) { _ = saves.save("chronicles", samples.run(7, year)) }
+  check_leaving(play("{keys_of(deeds)},q,n"))
+}
+
 test "a damaged save is reported, and left alone" {
   run_as_written()
   io.make_folders("chronicles")
