@@ -61,8 +61,9 @@ the record has been moved out of the folder. Should it offer to erase those year
 - `S`, like `s`, doesn't stop time.
 - Below its year, the Markdown warns that each save replaces it. No backup is kept.
 - A save writes the Markdown first. If that fails, the record is left as it was.
-- `q` asks whether to save any unsaved years. It doesn't notice files that were deleted since the
-  last save. Ctrl-C and signals leave without saving.
+- `q` asks whether to save any unsaved years: "Save up to year 180 before leaving?" if nothing is
+  saved, and otherwise "Replace the save of year 170 with year 180?" It doesn't notice files that
+  were deleted since the last save. Ctrl-C and signals leave without saving.
 - A save that can't be loaded ends the program with a message and exit code 1, and is left alone.
 - An edited save loads as long as its events fit one another, even if the rules would never give them.
 - The map has 14 colors. A realm that rises while all of them are in use shares one.

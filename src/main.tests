@@ -135,7 +135,8 @@ fn files_of_s(seed: u32, year: Int) -> (Text, Text) {
 test "S writes what s would have in that year, and the world reopens there" {
   run_as_written()
   printed = play("{keys_to_year(180)}[S,q,n")
-  expect printed.contains("Saved up to year 170.") and printed.contains("before leaving?")
+  expect printed.contains("Saved up to year 170.")
+  expect printed.contains("Replace the save of year 170 with year 180?")
   expect printed.contains(
     "World 7 reached year 180, and is saved up to year 170, in chronicles/world-7.md."
   )
@@ -232,7 +233,8 @@ test "S goes back before a save once its record has been moved away" {
     "{keys_to_year(180)}s[S,S,q,n",
     () => io.rename("chronicles/world-7.json", "kept.json"),
   )
-  expect printed.contains("before leaving?") and printed.contains("is saved up to year 170,")
+  expect printed.contains("Replace the save of year 170 with year 180?")
+  expect printed.contains("is saved up to year 170,")
   expect saved_files(7) == files_of_s(7, 170)
 }
 

@@ -56,7 +56,14 @@ fn status_line(edit state: App) {
 
 // If the save fails, the user is asked again.
 fn leaving_dialog(edit state: App, write: fn(History, LaterYears) -> Size fails Problem) {
-  ui.dialog("leave", "Save the history before leaving?", () => {
+  question = if state.saved_year == 0 {
+    "Save up to year {state.present.year()} before leaving?"
+  } else {
+    "Replace the save of year {state.saved_year} with year {state.present.year()}?"
+  }
+
+  // The question is the box's title, which would be cut short at the usual width in late years.
+  ui.dialog("leave", question, width: :fixed(question.size + 6), () => {
     if ui.is_pressed(:char('y'), help: "save") and state.save(:present, write) { ui.quit() }
     if ui.is_pressed(:char('n'), help: "don't save") { ui.quit() }
     if ui.is_pressed(:escape, help: "stay") { state.is_leaving = false }

@@ -365,7 +365,7 @@ test "stepping through the years stops time, and a save says how far it went" {
 
 test "Esc takes back a q" {
   var screen = Screen()
-  expect screen.press("q").contains("Save the history before leaving?")
+  expect screen.press("q").contains("Save up to year 1 before leaving?")
   expect not screen.press("\x1b").contains("before leaving") and not screen.session.has_quit()
 }
 
@@ -401,6 +401,17 @@ test "time stops at year 100000, and says so whenever it's asked to go on" {
   screen.wait(2s)
   expect screen.clock() == (100_000, true) and screen.text().contains(the_end)
   expect screen.press("s").contains("Saved up to year 100000.")
+}
+
+test "at 80 by 24, the longest question on leaving is whole" {
+  set_time_limit(120s)
+  var screen = Screen {
+    state: App(samples.run(7, 100_000), saved_year: 99_990),
+    session: ui.Session.new((80, 24)),
+  }
+
+  _ = screen.text()
+  expect screen.press("q").contains("Replace the save of year 99990 with year 100000?")
 }
 
 test "the fastest pace doesn't run past the last year" {
@@ -673,7 +684,7 @@ test "S keeps a book's page and its chosen line" {
 test "after S, the later years can be read, and are unsaved until s" {
   var screen = Screen(years: 180)
   expect screen.press("[S").starts_with("Year 170   of 180 ")
-  expect screen.press("q").contains("Save the history before leaving?")
+  expect screen.press("q").contains("Replace the save of year 170 with year 180?")
   screen.press(escape)
   expect screen.press(each("p", "]")).starts_with("Year 180 ")
   expect screen.press("s").contains("Saved up to year 180.")
