@@ -1,4 +1,5 @@
 // These tests run the real main on a fake terminal. Time is simulated, so waiting takes no time.
+import json
 import sockets { FakeSignals }
 import system { FakeDisk, FakeEnv, FakeLog, FakeStdin, FakeStdout }
 import tasks
@@ -244,11 +245,52 @@ test "S adopts another copy's later years in the present, and refuses them in th
     ("S,q", "Saved up to year 200."),
     ("[S,q,n", "Not saved: chronicles/world-7.json: it already has later years, up to 200"),
   )
-  printed = play_around("{keys_to_year(180)},{keys}", () => {
-    _ = saves.save("chronicles", samples.run(7, 200))
+  printed = play_around("{keys_to_year(180)},{keys}", () => save_elsewhere(200))
+  expect printed.contains(notice) and saved_files(7) == files_of_s(7, 200)
+}
+
+const later_years = "Not saved: world-7.json goes up to year 200. Move it away first."
+
+fn save_elsewhere(year: Int) { _ = saves.save("chronicles", samples.run(7, year)) }
+
+test "the later years that S finds count as saved, and it says what to do" {
+  run_as_written()
+  printed = play_around("{keys_to_year(180)},[S,q,n", () => save_elsewhere(200))
+  expect question_in(printed) is none and printed.contains(later_years)
+  expect printed.contains(
+    "World 7 reached year 180, and is saved up to year 200, in chronicles/world-7.md."
+  )
+  expect saved_files(7) == files_of_s(7, 200)
+}
+
+test "those years stop counting once they're moved away and S is pressed again" {
+  run_as_written()
+  printed = play_around("{keys_to_year(180)},[S,S,q,n", () => {
+    save_elsewhere(200)
+    _ = tasks.sleep(500ms)
+    io.rename("chronicles/world-7.json", "kept.json")
   })
 
-  expect printed.contains(notice) and saved_files(7) == files_of_s(7, 200)
+  expect printed.contains(later_years) and saved_files(7) == files_of_s(7, 170)
+  expect question_in(printed) == "Replace the save of year 170 with year 180"
+}
+
+test "later years that can't be loaded aren't replaced by S, and don't count as saved" {
+  run_as_written()
+  var years = samples.run(7, 200).record.by_year()
+  years[189].push(:fell(3, 3))
+  island = json.encode(History(7).island)
+  record = "\{\"seed\":7,\"island\":{island},\"years\":{json.encode(years)}}"
+  printed = play_around("{keys_to_year(180)},[S,q,n", () => {
+    io.make_folders("chronicles")
+    io.save("chronicles/world-7.json", record)
+  })
+
+  expect printed.contains("Not saved: chronicles/world-7.json: the events of year 190 can't have")
+  expect question_in(printed) == "Save up to year 180 before leaving"
+  expect printed.contains("World 7 reached year 180, and isn't saved.")
+  expect io.list_names("chronicles") == ["world-7.json"]
+  expect io.read_text("chronicles/world-7.json") == record
 }
 
 table Deed     | key: Str {
@@ -291,7 +333,7 @@ test "whatever was saved, q and the farewell are true of the folder" (
   deeds: List<Deed>,
 ) {
   run_as_written()
-  if earlier is some(year) { _ = saves.save("chronicles", samples.run(7, year)) }
+  if earlier is some(year) { save_elsewhere(year) }
   check_leaving(play("{keys_of(deeds)},q,n"))
 }
 
