@@ -337,6 +337,17 @@ test "whatever was saved, q and the farewell are true of the folder" (
   check_leaving(play("{keys_of(deeds)},q,n"))
 }
 
+// Another copy's save isn't noticed until this one tries to save.
+test "so they are after any attempt to save, whatever another copy has saved" (
+  before: List<Deed>,
+  theirs: u8,
+  after: List<Deed>,
+) {
+  run_as_written()
+  keys = "{keys_of(before)},{keys_of(after)}{each("s", "S", "[S")},q,n"
+  check_leaving(play_around(keys, () => save_elsewhere(theirs)))
+}
+
 test "a damaged save is reported, and left alone" {
   run_as_written()
   io.make_folders("chronicles")
