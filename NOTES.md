@@ -1,11 +1,5 @@
 # Notes
 
-## Open question
-What should `S` do when later years are already saved, as after `s` in year 180 and then `[`? The
-ticket has the world reopen in the year on the screen, but that would erase saved years, against
-rule 6. For now the rule wins: `S` says "Not saved: " and why, and writes neither file. It works once
-the record has been moved out of the folder. Should it offer to erase those years, or to save a copy?
-
 ## Rules that must always hold
 1. Every sentence of the chronicle opens to events that were really recorded, and its dates and
    counts are exactly theirs.
@@ -26,6 +20,7 @@ the record has been moved out of the folder. Should it offer to erase those year
 13. When `S` says that it saved up to the year on the screen, the Markdown is exactly the chronicle
     of that year, with no word of a later one.
 14. `S` changes nothing in the world that's being read.
+15. If later years are saved, `S` in a past year writes nothing.
 
 ## Other rules
 - A world's number decides its whole history, so a world that wasn't saved can be run again.
@@ -56,8 +51,11 @@ the record has been moved out of the folder. Should it offer to erase those year
 - `s`, and `y` after `q`, save up to the present, whichever year is on the screen. If another copy of
   the program has saved more years of that world, its record is kept, and the Markdown is written
   from that. If that record can't be loaded, the save fails. In the present, `S` does the same.
-- In a past year, `S` saves exactly that year, or fails. It fails if the record in the folder has later
-  years, whoever saved them. The years after the one that it saved count as unsaved.
+- In a past year, `S` saves exactly that year, or fails. The years after the one that it saved count
+  as unsaved.
+- If the record has later years, whoever saved them, `S` in a past year says "Not saved: world-7.json
+  goes up to year 200. Move it away first." Those years then count as saved, for `q` and the farewell.
+  If that record can't be loaded, `S` says why instead, as `s` does, and they don't count.
 - `S`, like `s`, doesn't stop time.
 - Below its year, the Markdown warns that each save replaces it. No backup is kept.
 - A save writes the Markdown first. If that fails, the record is left as it was.

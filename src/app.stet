@@ -137,13 +137,16 @@ pub fn App.save(
     notice_count: @notice_count,
   })
 
-  // A save that fails counts for nothing.
-  claim result or @saved_year == old @saved_year
+  // A save that fails counts for nothing, though one of a past year may find later years saved.
+  claim result or @saved_year == old @saved_year or (up_to is :year_shown and @is_in_past())
 
   @saved_year = {
     // A past year is saved so that the chronicle ends there, so a longer one won't do.
     if up_to is :year_shown and @past is some(edition) {
-      write(edition, :refuse)
+      write(edition, :refuse) catch problem {
+        if problem.saved_year is some(year) { @saved_year = year }
+        fail problem
+      }
     } else {
       write(@present, :adopt)
     }

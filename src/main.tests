@@ -212,7 +212,7 @@ test "S never erases saved years, whichever key saved them" {
   run_as_written()
   (keys, year) = each(("s[S,q", 180), ("[S[S,q,n", 170))
   printed = play(keys_to_year(180) + keys)
-  expect printed.contains("later years, up to {year}")
+  expect printed.contains("Not saved: world-7.json goes up to year {year}. Move it away first.")
     and printed.contains("is saved up to year {year},")
   expect saved_files(7) == files_of_s(7, year)
 }
@@ -243,7 +243,7 @@ test "S adopts another copy's later years in the present, and refuses them in th
   run_as_written()
   (keys, notice) = each(
     ("S,q", "Saved up to year 200."),
-    ("[S,q,n", "Not saved: chronicles/world-7.json: it already has later years, up to 200"),
+    ("[S,q", "Not saved: world-7.json goes up to year 200. Move it away first."),
   )
   printed = play_around("{keys_to_year(180)},{keys}", () => save_elsewhere(200))
   expect printed.contains(notice) and saved_files(7) == files_of_s(7, 200)
@@ -255,7 +255,7 @@ fn save_elsewhere(year: Int) { _ = saves.save("chronicles", samples.run(7, year)
 
 test "the later years that S finds count as saved, and it says what to do" {
   run_as_written()
-  printed = play_around("{keys_to_year(180)},[S,q,n", () => save_elsewhere(200))
+  printed = play_around("{keys_to_year(180)},[S,q", () => save_elsewhere(200))
   expect question_in(printed) is none and printed.contains(later_years)
   expect printed.contains(
     "World 7 reached year 180, and is saved up to year 200, in chronicles/world-7.md."

@@ -14,7 +14,8 @@ data Saved { seed: u32, island: Atlas, years: List<List<Event>> }
 
 Saved is Json { is_saved = true }
 
-pub data Problem { message: Text }
+// If a save was refused because the folder has later years, `saved_year` is the last of those.
+pub data Problem { message: Text, saved_year: Size? = none }
 
 // What a save does if the folder has later years of the same history, since those are never erased.
 // It can adopt them, and write their chronicle, or refuse, and write nothing.
@@ -23,7 +24,9 @@ pub type LaterYears = adopt | refuse
 // How long a save waits for one that another copy of the program is making.
 const turn_wait = 3s
 
-fn record_path(folder: Path, seed: u32) -> Path { "{folder}/world-{seed}.json" }
+fn record_name(seed: u32) -> Text { "world-{seed}.json" }
+
+fn record_path(folder: Path, seed: u32) -> Path { "{folder}/{record_name(seed)}" }
 
 pub fn manuscript_path(folder: Path, seed: u32) -> Path { "{folder}/world-{seed}.md" }
 
@@ -87,6 +90,11 @@ pub fn save(folder: Path, story: History, later_years: LaterYears = :adopt) -> S
     later_years is :adopt or text == manuscript.write(story)
   }
 
+  // A failure only says that years are saved if they're later ones, in a record that it could load.
+  claim if fails Problem { saved_year: some(year), .. } {
+    later_years is :refuse and year > story.year() and replay returned _
+  }
+
   save_in_turn(folder, to_save(story), manuscript.write(story), later_years) catch io.Error(e) {
     fail Problem { message: e.unquoted() }
   }
@@ -96,6 +104,13 @@ fn save_in_turn(folder: Path, ours: Saved, chronicle: Str, later_years: LaterYea
   // The record is only replaced if the file was missing, or held the start of this same history.
   claim before write_record(_, written) {
     last read_record returned had and (if had is some(earlier) { is_start_of(earlier, written) })
+  }
+
+  // Nor is the chronicle replaced otherwise, unless later years may be adopted.
+  claim before write_manuscript(_, _, _) {
+    later_years is :adopt
+      or (last read_record returned had
+        and (if had is some(earlier) { is_start_of(earlier, ours) }))
   }
 
   // The folder is locked before that look at the file, to keep other copies from saving meanwhile.
@@ -115,13 +130,16 @@ fn save_in_turn(folder: Path, ours: Saved, chronicle: Str, later_years: LaterYea
       fail unusable(folder, ours.seed, "it holds a different history")
     }
 
+    // Their longer record only counts as a save if it can be loaded.
+    longer = accept(folder, theirs)
+    year = theirs.years.size
     if later_years is :refuse {
-      fail unusable(folder, ours.seed, "it already has later years, up to {theirs.years.size}")
+      message = "{record_name(ours.seed)} goes up to year {year}. Move it away first."
+      fail Problem { message, saved_year: year }
     }
 
-    // Their longer record stands in for ours, as long as it can be loaded.
-    write_manuscript(folder, ours.seed, manuscript.write(accept(folder, theirs)))
-    return theirs.years.size
+    write_manuscript(folder, ours.seed, manuscript.write(longer))
+    return year
   }
 
   write_manuscript(folder, ours.seed, chronicle)

@@ -55,7 +55,8 @@ test "a save that refuses later years leaves both files alone if there's even on
   record = io.read(file)
   io.save("kept/world-7.md", "my notes")
   expect save("kept", samples.run(7, each(1, 49)), :refuse) fails Problem {
-    message: "{file}: it already has later years, up to 50",
+    message: "world-7.json goes up to year 50. Move it away first.",
+    saved_year: some(50),
   }
 
   expect io.read(file) == record and io.read_text("kept/world-7.md") == "my notes"
@@ -90,7 +91,11 @@ test "a later record that can't be loaded doesn't pass for a save" {
   _ = save("kept", samples.run(7, 40))
   bad = "{io.read_text(file).trim_suffix("]]}")}],[\{\"fell\":[3,3]}]]}"
   io.save(file, bad)
-  expect save("kept", samples.run(7, 30)) fails Problem { .. }
+  expect save("kept", samples.run(7, 30), each(LaterYears.all)) fails Problem {
+    saved_year: none,
+    ..,
+  }
+
   expect io.read_text(file) == bad
 }
 

@@ -59,7 +59,7 @@ fn main() {
 
   play([
     ("[", " of 100000 "),
-    ("S", "it already has later years, up to 100000"),
+    ("S", "Not saved: world-7.json goes up to year 100000. Move it away first."),
     ("c\x1b[H\r", "Seven realms were founded in 1"),
     ("s", "Saved"),
   ])
