@@ -184,6 +184,42 @@ test "a rise that is over before it can be named has no former title" {
   expect struck_out(overreach).is_empty()
 }
 
+// Returns the lines of the chapter that begins in that year.
+fn chapter_from(story: History, first: Int) -> List<Line> {
+  chapter(story, story.book.eras.all.find_where(age => age.first == first) else panic("none does"))
+}
+
+// Returns a chapter's heading and its years, and then the one that's struck out, if there is one.
+fn headings(seed: u32, year: Int, first: Int) -> List<Text> {
+  lines = chapter_from(samples.run(seed, year), first).split_where(line => line.role is :episode)
+  own = lines.first() else panic("a chapter has a heading")
+  ["{own[0].sentence.text}, {own[0].years}"] + struck_out(own)
+}
+
+test "a golden age isn't named for a realm that has fallen by then" {
+  expect headings(736, 46, first: 37) == ["The Golden Age of 37, 37–46"]
+  expect headings(736, 146, first: 37) == ["The Golden Age of 37, 37–81"]
+  expect headings(466, 30, first: 21) == ["The Golden Age of 21, 21–30"]
+  expect headings(466, 44, first: 21)
+    == ["The False Dawn of Ulent, 21–37", "The Golden Age of 21, my title from 30 to 44"]
+}
+
+test "a golden age loses its realm's name when it ends, if that stood for less than half of it" {
+  expect headings(228, 76, first: 24) == ["The Golden Age of Wenmoor, 24–76"]
+  expect headings(228, 77, first: 24)
+    == ["The Golden Age of 24, 24–68", "The Golden Age of Wenmoor, my title from 32 to 77"]
+
+  cited = chapter_from(samples.run(228, 77), 24)[0].sentence.evidence.entries
+  expect cited.size == 60 and cited.all(entry => entry.event is :bounty(_))
+}
+
+test "quiet days keep the name of a ruler who reigned for half of them, but not for less" {
+  expect headings(78, 64, first: 33)
+    == ["The Quiet Days of 33, 33–54", "The Quiet Days of Queen Wynne I, my title from 42 to 64"]
+  expect chapter_from(samples.run(78, 64), 33)[0].sentence.evidence.count() == 14
+  expect headings(183, 200, first: 113) == ["The Quiet Days of Queen Imogen I, 113–136"]
+}
+
 fn after_year(story: History, happened: List<Event>) -> History {
   history.replay(story.seed, story.island, story.record.by_year() + [happened])
 }
