@@ -4,8 +4,9 @@ import ./annals { Entry }
 import ./atlas { Place }
 import ./audit { Reading }
 import ./chapters { Line }
-import ./events { Event }
+import ./events { Event, Person }
 import ./history { History }
+import ./ledger
 import ./sentences { Title }
 import ./wording
 
@@ -82,6 +83,8 @@ pub fn check(story: History, age: Age, next: read Age?, lines: [Line]) {
     check_revision(story, age, next else panic("only an age that's over is renamed"), title)
   }
 
+  if next is some(successor) { check_namesake(story, age, successor) }
+
   var told = lines[age.headings.all.size..]
   if next is some(successor) and was_brief(age) {
     check_brevity(story, age, successor, told[told.size - 1])
@@ -131,42 +134,82 @@ table opening(temper: Temper) -> Str {
   :upheaval => "The Troubles of "
 }
 
+// Returns the realm that an age's first events point to, and the ruler too if they name one.
+fn namesake(age: Age) -> (Place, Person?) {
+  cited = age.headings.all[0].name.evidence.entries
+  for entry in cited {
+    if entry.event is :married(realm, ruler, _, _) | :built(realm, ruler, _, _) {
+      return (realm, ruler)
+    }
+  }
+
+  realm = cited.map(entry => entry.event.subject()).first_where(each => is_foremost(each, cited))
+    else panic("some realm has the most")
+  (realm, none)
+}
+
+fn named_for_year(age: Age) -> Text { "{opening(age.temper)}{age.first}" }
+
 // An age begins with the first of the signs that it's named for, and keeps all of them.
 fn check_first_heading(story: History, age: Age) {
   title = age.headings.all[0]
   it = audit.read_back(story, title.name, age.first, age.last)
   expect it.cited == recorded(story, age.first, title.year, signs_of(age.temper))
   expect it.cited[0].year == age.first and it.text.starts_with(opening(age.temper))
-  it.states([])
-  if age.temper is :founding { return }
+  if age.temper is :founding { return it.states([]) }
 
   expect 5 <= title.year + 1 - age.first <= 10
-  rulers = it.cited.filter_map(entry => {
-    :married(_, ruler, _, _) | :built(_, ruler, _, _) = entry.event else return none
-    wording.titled(ruler)
-  })
-
-  if rulers.first() is some(ruler) {
-    expect it.text == "The Quiet Days of {ruler}"
+  (realm, ruler) = namesake(age)
+  expect it.text == if age.temper is :golden and not ledger.is_ruled(story, title.year, realm) {
+    named_for_year(age)
   } else {
-    expect it.places is [realm] and is_foremost(realm, it.cited)
+    "{opening(age.temper)}{ruler.map(wording.titled) else Text(story.island.name(realm))}"
   }
+}
+
+// Good times that are over, and have earned no other heading, keep the one that they had if its
+// realm or ruler was there for half of them. Otherwise they're named for their first year.
+fn check_namesake(story: History, age: Age, next: Age) {
+  if age.temper is not :golden | :calm { return }
+
+  (first, latest) = (age.headings.all[0].name.text, age.headings.latest().name.text)
+  if has_earned_another(story, age, next) {
+    expect not latest.starts_with(opening(age.temper))
+    return
+  }
+
+  (realm, ruler) = namesake(age)
+  years = List.filled_by(age.last + 1 - age.first, at => age.first + at)
+  there = years.count(year => ledger.is_ruled(story, year, realm, ruler))
+  expect latest == if there >= years.size - there { first } else { named_for_year(age) }
+}
+
+fn has_earned_another(story: History, age: Age, next: Age) -> Bool {
+  if was_brief(age) { return age.temper is :golden or next.temper is :war | :upheaval }
+  age.temper is :calm
+    and (age.last + 1 - age.first >= 40 or recorded(story, age.first, age.last, [:work]).size >= 5)
 }
 
 // An age gets its last heading in the year that the next gets its first.
 fn check_revision(story: History, age: Age, next: Age, title: Title) {
   expect title.year == next.headings.all[0].year
+  if title.name.text == named_for_year(age) {
+    expect age.temper is :golden | :calm
+    expect title.name.evidence.entries == recorded(story, age.first, age.last, signs_of(age.temper))
+    return
+  }
+
   if not was_brief(age) {
     return check_outcome(story, age, audit.read_back(story, title.name, age.first, age.last))
   }
 
   expect title.name.evidence.entries == rise_and_end(story, age, next)
-  (was, followed) = (age.headings.all[0].name.text, next.headings.all[0].name.text)
   is_violent = next.temper is :war | :upheaval
   if age.temper is :golden {
-    expect title.name.text
-      == was.replace("Golden Age", if is_violent { "False Dawn" } else { "Brief Summer" })
+    realm = story.island.name(namesake(age).0)
+    expect title.name.text == "The {if is_violent { "False Dawn" } else { "Brief Summer" }} of {realm}"
   } else {
+    followed = next.headings.all[0].name.text
     expect is_violent and title.name.text == "The Lull before the {followed[4..]}"
   }
 }

@@ -264,6 +264,45 @@ test "however one rival passes to the other, the rivalry is told truly" {
   check_chronicle(after_year(story, ending))
 }
 
+type GoodTimes = harvests | births | weddings
+type YearOfChange = Int where 2 <= it <= 48
+type LastGoodYear = Int where 25 <= it <= 48
+
+// In a drawn world, few ages see a realm rise again or a ruler return. Here realm 2 rises or falls
+// in each of the drawn years, with the same ruler each time, and famine ends the good times.
+test "however a realm and its ruler come and go, an age is named truly" (
+  times: GoodTimes,
+  changes: List<YearOfChange>,
+  last: LastGoodYear,
+) {
+  col = Person { ..bors, name: "Col" }
+  var years: List<List<Event>> = [samples.founding()], stands = false
+  for year in 2..=last {
+    var happened = List<Event>()
+    for _ in 0..changes.first_items(5).count(each => each == year) {
+      happened += if stands {
+        [:reign_ended(2, col, :deposed), :border(2, 2, 0, :conquest), :fell(2, 0)]
+      } else {
+        [:revolted(2, 0), :border(2, 0, 2, :revolt), :crowned(2, col, :rebel)]
+      }
+
+      stands = not stands
+    }
+
+    (realm, ruler): (Place, Person) = if stands { (2, col) } else { (0, ada) }
+    happened += match times {
+      :harvests => [:bounty(realm), :bounty(realm)]
+      :births => [:born(realm, Person { ..col, number: 0, born: i32(year) })]
+      :weddings => [:married(realm, ruler, "Dara", 1)]
+    }
+
+    years.push(happened)
+  }
+
+  years.grow_by(10, [:famine(1), :famine(1)])
+  check_chronicle(history.replay(1, History(1).island, years))
+}
+
 fn is_upset(event: Event) -> Bool {
   event is :exiled(_, _, _) | :returned(_, _) | :revolted(_, _) | :fell(_, _)
 }

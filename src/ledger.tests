@@ -46,3 +46,12 @@ pub fn standings(story: History) -> List<Standing> {
     })
     .sorted_by(standing => -standing.lands.size)
 }
+
+// Says whether the realm had a ruler at the end of that year, as every standing one does. With
+// `ruler`, it has to be that one.
+pub fn is_ruled(story: History, year: Int, realm: Place, ruler: Person? = none) -> Bool {
+  latest = story.record.during(1, year).last_where(
+    entry => entry.event is :crowned(home, _, _) | :reign_ended(home, _, _) and home == realm
+  ) else return false
+  latest.event is :crowned(_, who, _) and who == (ruler else who)
+}
