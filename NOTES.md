@@ -29,6 +29,12 @@
 - An age is recognized from the last ten years, and is dated from the first sign of it in those. So
   it takes five to ten years from the age before, which is given its final heading at that moment.
 - A golden age is brief, and loses its name, if it lasts under 25 years.
+- If a golden age's realm doesn't stand at the end of the year of naming, the age is named for its
+  first year, as "The Golden Age of 37". If it proves brief, its new heading still names the realm.
+- An age that ends, and would keep "The Golden Age of" or "The Quiet Days of" a realm or ruler, is
+  renamed for its first year if that realm stood, or that ruler reigned, at the end of fewer than half
+  of its years. Years after a realm rises again, or a ruler is restored, count too. The new heading
+  opens to all of the age's rich harvests, or its weddings, births and works.
 - An age's length counts its first year and its last. A reign's or an exile's is the later year
   less the earlier.
 - A count of provinces, realms or crowns counts each one once, so it may open to more events than

@@ -160,11 +160,12 @@ fn check_first_heading(story: History, age: Age) {
 
   expect 5 <= title.year + 1 - age.first <= 10
   (realm, ruler) = namesake(age)
-  expect it.text == if age.temper is :golden and not ledger.is_ruled(story, title.year, realm) {
-    named_for_year(age)
-  } else {
-    "{opening(age.temper)}{ruler.map(wording.titled) else Text(story.island.name(realm))}"
-  }
+  expect it.text
+    == if age.temper is :golden and not ledger.is_ruled(story, title.year, realm) {
+      named_for_year(age)
+    } else {
+      "{opening(age.temper)}{ruler.map(wording.titled) else Text(story.island.name(realm))}"
+    }
 }
 
 // Good times that are over, and have earned no other heading, keep the one that they had if its
@@ -185,7 +186,10 @@ fn check_namesake(story: History, age: Age, next: Age) {
 }
 
 fn has_earned_another(story: History, age: Age, next: Age) -> Bool {
-  if was_brief(age) { return age.temper is :golden or next.temper is :war | :upheaval }
+  if was_brief(age) {
+    return age.temper is :golden or next.temper is :war | :upheaval
+  }
+
   age.temper is :calm
     and (age.last + 1 - age.first >= 40 or recorded(story, age.first, age.last, [:work]).size >= 5)
 }
@@ -207,7 +211,8 @@ fn check_revision(story: History, age: Age, next: Age, title: Title) {
   is_violent = next.temper is :war | :upheaval
   if age.temper is :golden {
     realm = story.island.name(namesake(age).0)
-    expect title.name.text == "The {if is_violent { "False Dawn" } else { "Brief Summer" }} of {realm}"
+    expect title.name.text
+      == "The {if is_violent { "False Dawn" } else { "Brief Summer" }} of {realm}"
   } else {
     followed = next.headings.all[0].name.text
     expect is_violent and title.name.text == "The Lull before the {followed[4..]}"

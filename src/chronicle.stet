@@ -28,7 +28,7 @@ pub fn Chronicle.new(record: Annals, island: Atlas) -> Chronicle {
 
   foundings = record.find(1, 1, event => tempers.is_hallmark(:founding, event))
     else panic("a world begins with its realms")
-  name = tempers.first_heading(:founding, foundings, island)
+  name = tempers.first_heading(:founding, foundings, record, island)
   var stories = Episodes()
   stories.read_year(record, island)
   Chronicle { eras: Ages(Title { year: 1, name }), stories }

@@ -4,8 +4,8 @@ import ./annals { Annals, Evidence }
 import ./atlas { Atlas, Place }
 import ./english
 import ./events { Event }
+import ./namesakes
 import ./sentences { Sentence, commonest }
-import ./wording
 
 // The times are judged by this many of the latest years.
 const window = 10
@@ -79,32 +79,32 @@ pub fn new_age(present: Age, record: Annals, island: Atlas) -> Dawn? {
     try record.find(record.year - window + 1, record.year, event => is_hallmark(temper, event))
   if record.year - evidence.first_year() + 1 < shortest_age { return none }
 
-  Dawn { temper, heading: first_heading(temper, evidence, island) }
+  Dawn { temper, heading: first_heading(temper, evidence, record, island) }
 }
 
 // The evidence is all of the temper's hallmarks.
-pub fn first_heading(temper: Temper, evidence: Evidence, island: Atlas) -> Sentence {
-  realm = island.name(foremost(evidence))
-  text = match temper {
-    :founding => "The Age of Founding"
-    :golden => "The Golden Age of {realm}"
-    :calm => "The Quiet Days of {first_ruler(evidence) else Text(realm)}"
-    :hunger => "The Lean Years of {realm}"
-    :war => "The Wars of {realm}"
-    :upheaval => "The Troubles of {realm}"
-  }
-
-  Sentence { text, evidence }
+pub fn first_heading(
+  temper: Temper,
+  evidence: Evidence,
+  record: Annals,
+  island: Atlas,
+) -> Sentence {
+  namesake = namesakes.of(evidence)
+  first = evidence.first_year()
+  has_fallen = temper is :golden and namesake.presence(first, record.year, record).last() == false
+  name = if has_fallen { "{first}" } else { namesake.title(island) }
+  Sentence { text: heading_of(temper, name), evidence }
 }
 
-fn first_ruler(evidence: Evidence) -> Text? {
-  for entry in evidence.entries {
-    if entry.event is :married(_, ruler, _, _) | :built(_, ruler, _, _) {
-      return wording.titled(ruler)
-    }
+fn heading_of(temper: Temper, name: Str) -> Text {
+  match temper {
+    :founding => "The Age of Founding"
+    :golden => "The Golden Age of {name}"
+    :calm => "The Quiet Days of {name}"
+    :hunger => "The Lean Years of {name}"
+    :war => "The Wars of {name}"
+    :upheaval => "The Troubles of {name}"
   }
-
-  none
 }
 
 // Returns the realm that the most of these events befell, or that won the most.
@@ -124,7 +124,7 @@ pub fn hindsight(age: Age, next: Age, record: Annals, island: Atlas) -> Sentence
       (:golden, _) => "The False Dawn of {realm}"
       (_, :war | :upheaval) =>
         "The Lull before the {next.headings.latest().name.text.trim_prefix("The ")}"
-      else => return none
+      else => return without_namesake(age, hallmarks, record)
     }
 
     return Sentence { text, evidence: turning(age, next, record) }
@@ -135,8 +135,8 @@ pub fn hindsight(age: Age, next: Age, record: Annals, island: Atlas) -> Sentence
       text: "The Age of the {english.capitalized(english.number(hallmarks.count()))} Crowns",
       evidence: hallmarks,
     }
-    :golden => none
-    :calm => outcome_of_calm(age, hallmarks)
+    :golden => without_namesake(age, hallmarks, record)
+    :calm => outcome_of_calm(age, hallmarks) else without_namesake(age, hallmarks, record)
     :hunger if hallmarks.count() >= 60 => Sentence {
       text: "The Great Hunger of {hallmarks.first_year()}",
       evidence: hallmarks,
@@ -153,6 +153,15 @@ pub fn turning(age: Age, next: Age, record: Annals) -> Evidence {
     next.first,
     event => is_hallmark(age.temper, event) or is_hallmark(next.temper, event),
   ) else panic("an age begins with one of its hallmarks")
+}
+
+// Good times are named for their first year if their realm or ruler was there for less than half of
+// them. That's no change for a golden age that has had that name from the start.
+fn without_namesake(age: Age, hallmarks: Evidence, record: Annals) -> Sentence? {
+  namesake = namesakes.of(age.headings.all[0].name.evidence)
+  years_there = namesake.presence(age.first, age.last, record).count(is_there => is_there)
+  if 2 * years_there >= age.years() { return none }
+  Sentence { text: heading_of(age.temper, "{age.first}"), evidence: hallmarks }
 }
 
 // A long calm outlives the ruler that it was named for.
