@@ -184,6 +184,20 @@ test "a rise that is over before it can be named has no former title" {
   expect struck_out(overreach).is_empty()
 }
 
+test "a finished rise is only an overreach if the realm conquered something" {
+  waning = told_as(samples.run(401, 65), "The Waxing and Waning of Hesumber", "60–65")
+    else panic("it isn't told")
+  expect waning[0].sentence.evidence.count() == 11
+
+  renamed = told_as(samples.run(15, 155), "The Waxing and Waning of Dunhaven", "117–155")
+    else panic("it isn't told")
+  expect struck_out(renamed) is [rise]
+    and rise.starts_with("The Rise of Dunhaven,")
+    and rise.ends_with(" to 155")
+
+  expect told_as(samples.run(7, 180), "The Overreach of Duntor", "23–53") is not none
+}
+
 // Returns the lines of the chapter that begins in that year.
 fn chapter_from(story: History, first: Int) -> List<Line> {
   chapter(story, story.book.eras.all.find_where(age => age.first == first) else panic("none does"))
