@@ -88,7 +88,11 @@ fn is_true_of_fortune(it: Reading, realm: Place, is_rise: Bool) -> Bool {
   has_fallen = it.count(event => event is :fell(fallen, _) and fallen == realm) > 0
   has_turned = now <= most / 2
   if most < 5 or it.span().size == 1 { return false }
-  if is_rise and (has_fallen or has_turned) { return it.says("The Overreach of") }
+  if is_rise and (has_fallen or has_turned) {
+    conquests = it.count(event => event is :border(_, from, _, :conquest) and from != realm)
+    return it.says(if conquests == 0 { "The Waxing and Waning of" } else { "The Overreach of" })
+  }
+
   if is_rise {
     return it.says(if most >= 10 { "The Empire of" } else { "The Rise of" })
   }

@@ -1,3 +1,4 @@
+import /src/events { Means }
 import /src/plots { Plot }
 import /src/samples { Scribe }
 
@@ -35,8 +36,13 @@ test "a rise can become an empire, and a decline a fall" {
   ]
 }
 
-// The provinces that A takes from B in one year, and then those that it gives back.
-data Swing { won: Int where 0 <= it <= 11, lost: Int where 0 <= it <= 5 }
+// The provinces that A gets from B in one year, and then those that it gives back.
+data Swing {
+  won: Int where 0 <= it <= 11,
+  won_by: Means,
+  lost: Int where 0 <= it <= 5,
+  lost_by: Means,
+}
 
 // A plain model of the titles that A's rise gets, with their years, if it begins in year 2.
 fn titles_of_rise(swings: [Swing]) -> List<(Int, Text)> {
@@ -45,7 +51,9 @@ fn titles_of_rise(swings: [Swing]) -> List<(Int, Text)> {
     most = max(most, ahead + swing.won)
     ahead += swing.won - swing.lost
     has_turned = ahead <= most / 2
-    word: Text = if has_turned { "Overreach" } else if most >= 10 { "Empire" } else { "Rise" }
+    has_conquered = swings[..at + 1].any(each => each.won > 0 and each.won_by is :conquest)
+    ending = if has_conquered { "Overreach" } else { "Waxing and Waning" }
+    word: Text = if has_turned { ending } else if most >= 10 { "Empire" } else { "Rise" }
     is_due = if titles.last() is some((_, latest)) {
       word != latest
     } else {
@@ -67,7 +75,8 @@ test "a rise or a decline is named in the first year that fits it, and is then r
   swings = [Swing { ..first, won: max(first.won, 1) }] + later.first_items(8)
   var scribe = Scribe()
   for swing in swings {
-    scribe.live(1, List.filled(swing.won, gain) + List.filled(swing.lost, loss))
+    gains = List.filled(swing.won, Event.border(2, 1, 0, swing.won_by))
+    scribe.live(1, gains + List.filled(swing.lost, Event.border(2, 0, 1, swing.lost_by)))
   }
 
   rise = titles_of_rise(swings)
@@ -78,7 +87,7 @@ test "a rise or a decline is named in the first year that fits it, and is then r
   var decline = rise.map(
     ((year, word)) => (
       year,
-      "The {if word == "Overreach" { "Ordeal and Recovery" } else { "Decline" }} of B",
+      "The {if word is "Rise" | "Empire" { "Decline" } else { "Ordeal and Recovery" }} of B",
     )
   )
   decline.dedup_by(title => title.1)
