@@ -43,6 +43,8 @@
 - An episode's first title is "The Rise of" or "The Empire of" only in a year when the realm gains
   more provinces than it loses, and "The Decline of" only when it loses more than it gains. Until
   then it has no name, and may never get one. Its other titles, and all revisions, come in any year.
+- A rise that ends in the realm's fall, or in the loss of half its gains, is "The Overreach of" only if
+  the realm takes a province by conquest among its events. Otherwise it's "The Waxing and Waning of".
 - A rivalry that ends with one rival inheriting the other is "The Inheritance of B by A", and its
   closing sentence says that the seat was inherited. The same event may also make a Union of houses.
 - A conquest of a rival isn't a Triumph if the victor's own realm passes to a third in the same year.

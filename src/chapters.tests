@@ -179,9 +179,9 @@ test "a rise that had to wait is named in a later year of gains" {
 }
 
 test "a rise that is over before it can be named has no former title" {
-  overreach =
-    told_as(samples.run(178, 40), "The Overreach of Dunbourne", "22–32") else panic("it's told")
-  expect struck_out(overreach).is_empty()
+  waning = told_as(samples.run(178, 40), "The Waxing and Waning of Dunbourne", "22–32")
+    else panic("it's told")
+  expect struck_out(waning).is_empty()
 }
 
 test "a finished rise is only an overreach if the realm conquered something" {

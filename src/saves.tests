@@ -33,7 +33,7 @@ fn fingerprint(contents: [u8]) -> Text { codec.hex(sha256.sha256(contents)[..8])
 test "a world's number gives the record and the chronicle that it always has" {
   _ = save("kept", samples.run(7, 2000))
   expect fingerprint(io.read(file)) == "920fa96a5cfb2d9f"
-  expect fingerprint(io.read("kept/world-7.md")) == "d8ed8a15a1470c38"
+  expect fingerprint(io.read("kept/world-7.md")) == "f31dc42cb3f221d9"
 }
 
 test "fifty worlds have the events that they always have" {

@@ -33,9 +33,12 @@ pub fn judge(realm: Place, direction: Direction, evidence: Evidence, island: Atl
   // What happens all in one year is an event, and not yet a story.
   if farthest < 5 or evidence.first_year() == evidence.last_year() { return Verdict { is_over } }
 
+  has_conquered =
+    evidence.entries.any(entry => entry.event is :border(_, _, to, :conquest) and to == realm)
   name = island.name(realm)
   title = match direction {
-    :rise if is_over => "The Overreach of {name}"
+    :rise if is_over and has_conquered => "The Overreach of {name}"
+    :rise if is_over => "The Waxing and Waning of {name}"
     :rise if farthest >= 10 => "The Empire of {name}"
     :rise => "The Rise of {name}"
     :decline if has_fallen => "The Decline and Fall of {name}"
