@@ -234,6 +234,26 @@ test "quiet days keep the name of a ruler who reigned for half of them, but not 
   expect headings(183, 200, first: 113) == ["The Quiet Days of Queen Imogen I, 113–136"]
 }
 
+test "a lull also opens to the events of the heading that it quotes" {
+  story = samples.run(149, 40)
+  lines = chapter_from(story, 11)
+  expect (lines[0].sentence.text, lines[0].years)
+    == ("The Lull before the Wars of Grimcombe", "11–21")
+
+  cited = lines[0].sentence.evidence.entries
+  told = cited.map(entry => "{entry.year} {wording.describe(entry, story.island)}")
+  expect told.size == 13 and cited[1..].all(entry => entry.event is :battle(_, _, _))
+  expect [told[0], told[1], told[12]] == [
+    "11 Wynne was born heir to Hestor.",
+    "22 Thorncrag defeated Irmarch at Drayhaven.",
+    "30 Grimcombe defeated Hestor at Ithia.",
+  ]
+
+  brevity =
+    lines.first_where(line => line.sentence.text.starts_with("The age lasted only eleven years,"))
+  expect brevity?.sentence.evidence.count() == 2
+}
+
 fn after_year(story: History, happened: List<Event>) -> History {
   history.replay(story.seed, story.island, story.record.by_year() + [happened])
 }
