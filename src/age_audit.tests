@@ -207,15 +207,18 @@ fn check_revision(story: History, age: Age, next: Age, title: Title) {
     return check_outcome(story, age, audit.read_back(story, title.name, age.first, age.last))
   }
 
-  expect title.name.evidence.entries == rise_and_end(story, age, next)
+  it = audit.read_back(story, title.name, age.first, title.year)
   is_violent = next.temper is :war | :upheaval
   if age.temper is :golden {
     realm = story.island.name(namesake(age).0)
-    expect title.name.text
-      == "The {if is_violent { "False Dawn" } else { "Brief Summer" }} of {realm}"
+    expect it.text == "The {if is_violent { "False Dawn" } else { "Brief Summer" }} of {realm}"
+    expect it.cited == rise_and_end(story, age, next)
   } else {
-    followed = next.headings.all[0].name.text
-    expect is_violent and title.name.text == "The Lull before the {followed[4..]}"
+    expect is_violent and it.text == "The Lull before the {next.headings.all[0].name.text[4..]}"
+
+    // It goes on with the rest of the signs that the next age was named for.
+    later_signs = recorded(story, next.first + 1, title.year, signs_of(next.temper))
+    expect it.cited == rise_and_end(story, age, next) + later_signs
   }
 }
 

@@ -39,6 +39,11 @@ pub fn read_back(story: History, sentence: Sentence, first: Int, last: Int) -> R
   recorded = story.record.entries.filter(entry => first <= entry.year <= last)
   cited = sentence.evidence.entries
   expect not cited.is_empty() and cited.all(entry => recorded.has(entry))
+
+  // Whatever kind of line it is, it can't name a place that's in none of its events.
+  strangers = places.filter(place => not cited.any(entry => entry.event.places().has(place)))
+  expect (sentence.text, strangers) == (sentence.text, [])
+
   Reading { text: sentence.text, numbers, nouns, places, cited, recorded }
 }
 

@@ -39,7 +39,6 @@ pub fn check(story: History, episode: Episode, lines: [Line]) {
     }
 
     if line.role is not :body {
-      expect it.places.all(place => it.cited.any(entry => entry.event.places().has(place)))
       it.states(
         if it.says("Coronations") { [it.count(event => event is :crowned(_, _, _))] } else { [] }
       )
