@@ -35,6 +35,8 @@
   renamed for its first year if that realm stood, or that ruler reigned, at the end of fewer than half
   of its years. Years after a realm rises again, or a ruler is restored, count too. The new heading
   opens to all of the age's rich harvests, or its weddings, births and works.
+- A Lull opens to the events that made and ended its calm, and to all those of the heading that it
+  quotes, each once, in the annals' order. Its words stay if that heading is later struck out.
 - An age's length counts its first year and its last. A reign's or an exile's is the later year
   less the earlier.
 - A count of provinces, realms or crowns counts each one once, so it may open to more events than

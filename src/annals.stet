@@ -192,6 +192,18 @@ pub fn Annals.latest_of_each(
   if positions.is_empty() { none } else { Evidence { entries: positions.map(at => @entries[at]) } }
 }
 
+// Returns the recorded events that are in either, each once.
+pub fn Annals.union(self, a: Evidence, b: Evidence) -> Evidence {
+  claim @backs(result)
+  claim if @backs(a) { result.includes(a) }
+  claim if @backs(b) { result.includes(b) }
+
+  years = @during(min(a.first_year(), b.first_year()), max(a.last_year(), b.last_year()))
+  found = years.filter(entry => a.entries.has(entry) or b.entries.has(entry))
+  if found.is_empty() { panic("evidence comes from the annals") }
+  Evidence { entries: found }
+}
+
 pub spec fn Evidence.includes(self, part: Evidence) -> Bool {
   every entry in part.entries { @entries.has(entry) }
 }

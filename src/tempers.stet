@@ -122,8 +122,7 @@ pub fn hindsight(age: Age, next: Age, record: Annals, island: Atlas) -> Sentence
     text = match (age.temper, next.temper) {
       (:golden, :hunger | :calm) => "The Brief Summer of {realm}"
       (:golden, _) => "The False Dawn of {realm}"
-      (_, :war | :upheaval) =>
-        "The Lull before the {next.headings.latest().name.text.trim_prefix("The ")}"
+      (_, :war | :upheaval) => return lull(age, next, record)
       else => return without_namesake(age, hallmarks, record)
     }
 
@@ -143,6 +142,20 @@ pub fn hindsight(age: Age, next: Age, record: Annals, island: Atlas) -> Sentence
     }
     :hunger => none
     :war | :upheaval => outcome_of_strife(age, record, island)
+  }
+}
+
+// It quotes the next age's heading, so it rests on that one's events as well as its own.
+fn lull(age: Age, next: Age, record: Annals) -> Sentence {
+  claim record.backs(result.evidence)
+  claim if record.backs(next.headings.latest().name.evidence) {
+    result.evidence.includes(next.headings.latest().name.evidence)
+  }
+
+  quoted = next.headings.latest().name
+  Sentence {
+    text: "The Lull before the {quoted.text.trim_prefix("The ")}",
+    evidence: record.union(turning(age, next, record), quoted.evidence),
   }
 }
 
