@@ -698,3 +698,45 @@ test "S doesn't stop time" {
   screen.wait(2s)
   expect screen.clock() == (172, false)
 }
+
+// Returns the rows that an opened line has, and all those that its events have, on a screen of two
+// panes. They're trimmed, and lack the scroll bar.
+fn Screen.opened(edit self) -> (List<Text>, List<Text>) {
+  frame = @frame()
+  from = frame.columns * 44 / 100 + 2
+  rows = frame.text().lines()[1..frame.rows - 1 - (frame.rows - 2) / 11].map(row => {
+    text = row.char_list()[min(from, row.char_count())..].map(char => "{char}").join("")
+    Text(text.trim_suffix("┃").trim())
+  })
+
+  rule = rows.find_where(row => row.starts_with("──")) else panic("the events have no room")
+  (copy rows[..rule - 1], copy rows[rule + 1..])
+}
+
+fn open_longest_sentence(size: (Int, Int)) -> Screen {
+  var screen = Screen(years: 1383, size: size, seed: 46001)
+  screen.press(" \x1b[H{down}{down}\r")
+  screen
+}
+
+test "at 80 by 24, a long sentence is cut short so that each of its events can be read" {
+  var screen = open_longest_sentence((80, 24))
+  (sentence, listed) = screen.opened()
+  expect listed.join(" ").starts_with("1067 Queen Maud IV seized the crown of Lynlow, aged 38.")
+  expect sentence[0].starts_with("· Eleven crowns were seized by usurpers,")
+  expect sentence.join(" ").ends_with("…") and listed.size == 6
+
+  entries = screen.state.chosen_line().sentence.evidence.entries
+  expect entries.size == 33
+  for entry in entries[1..] {
+    screen.press(down)
+    expect screen.opened().1.join(" ").contains(dated(screen.state.story(), entry))
+  }
+}
+
+test "on a larger screen, that sentence is whole" {
+  var screen = open_longest_sentence((100, 70))
+  sentence = screen.opened().0.join(" ")
+  expect sentence == as_shown(screen.state.chosen_line())
+    and sentence.ends_with("and Umanth in 1383.")
+}
