@@ -1,4 +1,6 @@
 // A Session runs the view with no terminal.
+import json
+import ./atlas { Atlas }
 import ./books
 import ./chapters
 import ./annals { Entry }
@@ -739,4 +741,58 @@ test "on a larger screen, that sentence is whole" {
   sentence = screen.opened().0.join(" ")
   expect sentence == as_shown(screen.state.chosen_line())
     and sentence.ends_with("and Umanth in 1383.")
+}
+
+// Long sentences are rare, but an edited record may have long names, which make many of them.
+fn with_longer_names(story: History, letters: Size) -> History {
+  edited = json.encode(story.island).replace(`"name":"`, `"name":"` + "A".repeat(letters))
+  island = json.try_decode<Atlas>(edited) else panic("a name may have any length")
+  history.replay(story.seed, island, story.record.by_year())
+}
+
+// A long name may be broken across rows.
+fn without_spaces(rows: [Text]) -> Text { rows.join("").replace(" ", "") }
+
+// Opens the chosen line, and reads its first few events and its last.
+fn Screen.check_opening(edit self) {
+  @press("\r")
+  whole = without_spaces([as_shown(@state.chosen_line())])
+  for key in ["", down, down, down, "\x1b[F", up] {
+    @press(key)
+    (sentence, listed) = @opened()
+    chosen = without_spaces([dated(@state.story(), @state.chosen_event())])
+    expect listed.size >= 6 and without_spaces(listed).contains(chosen)
+    if without_spaces(sentence) == whole { continue }
+
+    start = without_spaces(sentence).strip_suffix("…") else panic("{sentence} has no ellipsis")
+    expect whole.starts_with(start)
+
+    // It's cut no more than it has to be, so any rows beyond six are all the chosen event's.
+    expect listed.size == 6 or (without_spaces(listed) == chosen and not listed.has(""))
+  }
+
+  @press(escape)
+}
+
+type Extra = Int where 0 <= it <= 60
+
+test "at 80 by 24 or larger, any line leaves room to read each of its events" (
+  seed: u32,
+  letters: Extra,
+  columns: Extra,
+  rows: Extra,
+) {
+  story = with_longer_names(samples.run(seed, 80), letters)
+  size = each((80, 24), (80 + columns, 24 + rows / 4))
+  var screen = Screen { state: App(story), session: ui.Session.new(size) }
+  _ = screen.text()
+
+  // These are the first lines of a chapter, and then of a book.
+  for keys in [" \x1b[H", "r\r"] {
+    screen.press(keys)
+    for _ in 0..5 {
+      screen.check_opening()
+      screen.press(down)
+    }
+  }
 }
