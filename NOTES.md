@@ -21,6 +21,7 @@
     of that year, with no word of a later one.
 14. `S` changes nothing in the world that's being read.
 15. If later years are saved, `S` in a past year writes nothing.
+16. Each event of any sentence can be read at 80 by 24.
 
 ## Other rules
 - A world's number decides its whole history, so a world that wasn't saved can be run again.
@@ -74,6 +75,8 @@
   were deleted since the last save. Ctrl-C and signals leave without saving.
 - A save that can't be loaded ends the program with a message and exit code 1, and is left alone.
 - An edited save loads as long as its events fit one another, even if the rules would never give them.
+- An opened line's events get at least six rows, and more if the chosen one needs them. The line above
+  them is cut short with "…", only as far as that takes. On a screen too small for both, it keeps a row.
 - The map has 14 colors. A realm that rises while all of them are in use shares one.
 - Below 70 columns, the map is only shown by `m`. At 80 by 24, the legend has room for seven realms.
   If there are more than fit, its last line counts the rest, as "and 2 more (r)".

@@ -115,14 +115,22 @@ pub fn book(edit state: App) {
     ui.list("book {leaf.name}", shelf.lines.size, shelf.line, at => spaced_line(shelf.lines[at]))
 }
 
+// An opened line is cut short if that's what it takes to leave its events this many rows.
+const min_event_rows = 6
+
 pub fn evidence(edit state: App) {
-  opened = state.chosen_line()
-  entries = opened.sentence.evidence.entries[..]
-  line(opened)
-  ui.label("This rests on {entries.size.with_noun("recorded event")}:", style: faint)
-  ui.separator()
-  state.event =
-    ui.list("evidence", entries.size, state.event, at => event(state.story(), entries[at]))
+  ui.with_size((columns, rows) => {
+    opened = state.chosen_line()
+    entries = opened.sentence.evidence.entries[..]
+
+    // The list's scroll bar takes a column, and the count and the rule take a row each.
+    event_rows = max(min_event_rows, event_height(state.story(), state.chosen_event(), columns - 1))
+    ui.column(height: :at_most(max(rows - 2 - event_rows, 1)), () => line(opened))
+    ui.label("This rests on {entries.size.with_noun("recorded event")}:", style: faint)
+    ui.separator()
+    state.event =
+      ui.list("evidence", entries.size, state.event, at => event(state.story(), entries[at]))
+  })
 }
 
 pub fn annals(story: History) {
@@ -137,6 +145,12 @@ pub fn event(story: History, entry: Entry) {
     ui.label("{entry.year}".pad_start("{story.year()}".size), style: faint)
     ui.text(wording.describe(entry, story.island), width: :fill)
   })
+}
+
+// Returns the number of rows that `event` takes in that many columns.
+fn event_height(story: History, entry: Entry, columns: Int) -> Size {
+  beside_year = max(columns - "{story.year()} ".size, 1)
+  tui.wrap([Run { text: wording.describe(entry, story.island) }], beside_year).size
 }
 
 const key_guide: List<(Text, Text)> = [
