@@ -46,8 +46,9 @@
 - An episode's first title is "The Rise of" or "The Empire of" only in a year when the realm gains
   more provinces than it loses, and "The Decline of" only when it loses more than it gains. Until
   then it has no name, and may never get one. Its other titles, and all revisions, come in any year.
-- A rise that ends in the realm's fall, or in the loss of half its gains, is "The Overreach of" only if
-  the realm takes a province by conquest among its events. Otherwise it's "The Waxing and Waning of".
+- A rise that ends in the realm's fall, or in the loss of half its gains, is "The Overreach of" only
+  if the realm takes a province by conquest among its events. Otherwise it's "The Waxing and Waning
+  of". One that just lapses keeps its title.
 - A rivalry that ends with one rival inheriting the other is "The Inheritance of B by A", and its
   closing sentence says that the seat was inherited. The same event may also make a Union of houses.
 - A conquest of a rival isn't a Triumph if the victor's own realm passes to a third in the same year.
@@ -71,12 +72,14 @@
 - Below its year, the Markdown warns that each save replaces it. No backup is kept.
 - A save writes the Markdown first. If that fails, the record is left as it was.
 - `q` asks whether to save any unsaved years: "Save up to year 180 before leaving?" if nothing is
-  saved, and otherwise "Replace the save of year 170 with year 180?" It doesn't notice files that
-  were deleted since the last save. Ctrl-C and signals leave without saving.
+  saved, and otherwise "Replace the save of year 170 with year 180?" It goes by the last record
+  that was loaded, written or found by a save, so it doesn't notice one that has since been moved,
+  damaged or saved by another copy. Ctrl-C and signals leave without saving.
 - A save that can't be loaded ends the program with a message and exit code 1, and is left alone.
 - An edited save loads as long as its events fit one another, even if the rules would never give them.
-- An opened line's events get at least six rows, and more if the chosen one needs them. The line above
-  them is cut short with "…", only as far as that takes. On a screen too small for both, it keeps a row.
+- An opened line's events get at least six rows, and more if the chosen one needs them. The line is
+  cut short with "…", only as far as that takes. That goes for screens below 80 by 24 too, though the
+  line always keeps a row.
 - The map has 14 colors. A realm that rises while all of them are in use shares one.
 - Below 70 columns, the map is only shown by `m`. At 80 by 24, the legend has room for seven realms.
   If there are more than fit, its last line counts the rest, as "and 2 more (r)".
