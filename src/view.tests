@@ -796,3 +796,15 @@ test "at 80 by 24 or larger, any line leaves room to read each of its events" (
     }
   }
 }
+
+// The drawn names are too short for that.
+test "an event that takes more than six rows is given them" {
+  story = with_longer_names(samples.run(7, 80), 100)
+  var screen = Screen { state: App(story), session: ui.Session.new((80, 24)) }
+  _ = screen.text()
+  screen.press(" {left}\x1b[H")
+  for _ in 0..screen.state.lines.size {
+    screen.check_opening()
+    screen.press(down)
+  }
+}
