@@ -254,6 +254,14 @@ test "a lull also opens to the events of the heading that it quotes" {
   expect brevity?.sentence.evidence.count() == 2
 }
 
+test "a lull keeps its words when the heading that it quotes is struck out" {
+  lull = "The Lull before the Wars of Selbourne, 21–32"
+  expect headings(229, 60, first: 21)[0] == lull and headings(229, 72, first: 21)[0] == lull
+  expect headings(229, 60, first: 33) == ["The Wars of Selbourne, 33–60"]
+  expect headings(229, 72, first: 33)
+    == ["The Sundering of 37, 33–62", "The Wars of Selbourne, my title from 40 to 72"]
+}
+
 fn after_year(story: History, happened: List<Event>) -> History {
   history.replay(story.seed, story.island, story.record.by_year() + [happened])
 }

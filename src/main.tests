@@ -373,3 +373,38 @@ test "it says so if there's no terminal" {
   Terminal.attached = false
   expect main() == 1 and Log.lines.any(line => line.contains("can't use the terminal"))
 }
+
+test "--folder takes handouts too, and Ctrl-C leaves the later years unsaved" {
+  run_as_written()
+  Env.arguments = ["7", "--folder", "campaign"]
+  Stdin.after(500ms, "{keys_to_year(170)}r\re")
+  Stdin.after(1s, "snnn")
+  Stdin.after(1500ms, "\x03")
+  expect main() == 130 and Stdout.out.contains("Wrote world-7-Rosbourne.md.")
+  expect Stdout.out.contains(
+    "World 7 reached year 173, and is saved up to year 170, in campaign/world-7.md."
+  )
+  expect io.list_names("campaign") == ["world-7-Rosbourne.md", "world-7.json", "world-7.md"]
+  expect not io.exists("chronicles")
+}
+
+test "with no arguments, a world is drawn from 1 to 999999" {
+  run_as_written()
+  Env.arguments = []
+  (drawn, seed) = each((0, 1), (41, 42), (999_998, 999_999))
+  Random.below.answer_next(drawn)
+  printed = play("q,y")
+  expect Random.below.calls.map(call => call.args.n) == [999_999]
+  expect printed.contains("Chronicler · World {seed}")
+    and printed.contains(
+      "World {seed} reached year 1, and is saved up to year 1, in chronicles/world-{seed}.md."
+    )
+  expect io.list_names("chronicles") == ["world-{seed}.json", "world-{seed}.md"]
+}
+
+test "a world that isn't a number from 0 to 4294967295 is refused" {
+  (argument, reason) =
+    each(("seven", "has to be an integer"), ("4294967296", "must be from 0 to 4294967295"))
+  Env.arguments = [argument]
+  expect main() == 2 and Log.lines == ["chronicler: WORLD {reason} (see --help)"]
+}

@@ -808,3 +808,56 @@ test "an event that takes more than six rows is given them" {
     screen.press(down)
   }
 }
+
+test "the pace stops at its slowest, and = does what + does" {
+  var screen = Screen()
+  for (key, pace) in [
+    ("", "a year a second"),
+    ("-", "a year in 3 seconds"),
+    ("-", "a year in 3 seconds"),
+    ("=", "a year a second"),
+    ("=", "4 years a second"),
+  ] {
+    expect screen.press(key).starts_with("Year 1  {pace} ")
+  }
+}
+
+test "below 70 columns, the map is only shown by m" {
+  legend = "10 Rosbourne Thyra I war"
+  var wide = Screen(years: 170, size: (70, 24))
+  expect wide.text().contains("ROSBOURNE") and wide.text().contains(legend)
+  expect wide.text().contains("The Wars of Duntor")
+
+  var narrow = Screen(years: 170, size: (69, 24))
+  expect not narrow.text().contains("ROSBOURNE") and not narrow.text().contains(legend)
+  expect narrow.text().contains("The Wars of Duntor") and narrow.press("m").contains("ROSBOURNE")
+}
+
+test "r goes back from a book to its realm, and c leaves the list, which then starts at the top" {
+  var screen = Screen(years: 170)
+  screen.open_book("Verney")
+  expect screen.press(right).contains("Verney: Rulers")
+  expect screen.press("r").contains("The realms")
+    and screen.chosen().contains("Verney, three provinces")
+  expect screen.press("\r").contains("Verney: Today")
+  expect screen.press("c").contains("The ages")
+  screen.press(escape)
+  expect screen.state.page is :chronicle and screen.press("r\r").contains("Rosbourne: Today")
+}
+
+test "the map and the keys close an opened sentence" {
+  var screen = Screen(years: 170, size: (80, 24))
+  before = screen.press(" ")
+  screen.press("\r")
+  expect screen.opened().0.join(" ")
+    == "· The houses of Thorngard and Rosbourne married three times, in 137, 141 and 168."
+  screen.press(each("m", "?"))
+  expect screen.press(escape) == before
+}
+
+test "at 80 by 10, that sentence keeps one row, and its events get the rest" {
+  var screen = open_longest_sentence((80, 10))
+  (sentence, listed) = screen.opened()
+  expect sentence == ["· Eleven crowns were seized by usurpers, i…"] and listed.size == 5
+  expect screen.text().contains("This rests on 33 recorded events:") and not listed.has("")
+}
