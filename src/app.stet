@@ -5,7 +5,7 @@ import ./atlas { Place }
 import ./books { Leaf }
 import ./chapters { Line }
 import ./history { History }
-import ./saves { LaterYears, Problem }
+import ./saves { LaterYears, Outcome, Problem }
 import ./shelf { Shelf }
 
 pub table Pace | beat: Duration | years: Size | title: Str {
@@ -21,9 +21,6 @@ const last_year = 100_000
 
 // `evidence` has the events of the chosen line of the chronicle or of a book.
 pub type Page = chronicle | evidence | contents | annals | map | help | realms | book
-
-// How far a save goes.
-pub type SaveEnd = present | year_shown
 
 // Time stops while the user reads, so the chosen line can't change under them.
 pub type App {
@@ -123,40 +120,54 @@ pub fn App.visit(edit self, year: Int) {
 
 pub fn App.has_unsaved_years(self) -> Bool { @saved_year < @present.year() }
 
-// `write` returns the last year that's saved. The result says whether it worked.
-pub fn App.save(
-  edit self,
-  up_to: SaveEnd,
-  write: fn(History, LaterYears) -> Size fails Problem,
-) -> ignorable Bool {
-  // The world, the year that's shown, the page and what's chosen on it all stay as they are.
-  claim identical(self, App {
-    ..old self,
+// Saves up to the present, whichever year is shown. Returns false if that failed.
+pub fn App.save_present(edit self, write: fn(History, LaterYears) -> Outcome) -> ignorable Bool {
+  claim @only_saved_since(old self)
+
+  // A save that fails counts for nothing.
+  claim result or @saved_year == old @saved_year
+
+  @report(write(@present, :adopt))
+}
+
+// A past year is saved so that the chronicle ends there, so a longer one won't do.
+pub fn App.save_year_shown(edit self, write: fn(History, LaterYears) -> Outcome) -> ignorable Bool {
+  claim @only_saved_since(old self)
+
+  // One that fails only counts for something in a past year, where it may find later years saved.
+  claim result or @saved_year == old @saved_year or @is_in_past()
+
+  if @past is some(edition) { @report(write(edition, :refuse)) } else { @save_present(write) }
+}
+
+// The world, the year that's shown, the page and what's chosen on it all stay as they were.
+spec fn App.only_saved_since(self, before: App) -> Bool {
+  identical(self, App {
+    ..before,
     saved_year: @saved_year,
     notice: @notice,
     notice_count: @notice_count,
   })
+}
 
-  // A save that fails counts for nothing, though one of a past year may find later years saved.
-  claim result or @saved_year == old @saved_year or (up_to is :year_shown and @is_in_past())
+// Tells the user how a save ended, and returns true if it did what was asked.
+fn App.report(edit self, outcome: Outcome) -> ignorable Bool {
+  claim if outcome is :failed(_) { not result and @saved_year == old @saved_year }
 
-  @saved_year = {
-    // A past year is saved so that the chronicle ends there, so a longer one won't do.
-    if up_to is :year_shown and @past is some(edition) {
-      write(edition, :refuse) catch problem {
-        if problem.saved_year is some(year) { @saved_year = year }
-        fail problem
-      }
-    } else {
-      write(@present, :adopt)
+  match outcome {
+    :saved(year) | :adopted(year) => {
+      @saved_year = year
+      @announce("Saved up to year {year}.")
     }
-  } catch problem {
-    @announce("Not saved: {problem.message}")
-    return false
+    :refused(year) => {
+      @saved_year = year
+      name = saves.record_name(@present.seed)
+      @announce("Not saved: {name} goes up to year {year}. Move it away first.")
+    }
+    :failed(problem) => @announce("Not saved: {problem.message}")
   }
 
-  @announce("Saved up to year {@saved_year}.")
-  true
+  outcome is :saved(_) | :adopted(_)
 }
 
 // Writes the book that's on the screen, if there is one, as it stands in the year that's shown.

@@ -39,7 +39,7 @@ test "a saved world carries on where it was" {
 test "a save from beyond year 100000 loads whole, and is saved again with just those years" {
   set_time_limit(120s)
   run_as_written()
-  _ = saves.save("chronicles", samples.run(7, 100_100))
+  save_elsewhere(100_100)
   record = io.read("chronicles/world-7.json")
   Stdin.after(2500ms, "nsq")
   expect main() == 0
@@ -251,7 +251,9 @@ test "S adopts another copy's later years in the present, and refuses them in th
 
 const later_years = "Not saved: world-7.json goes up to year 200. Move it away first."
 
-fn save_elsewhere(year: Int) { _ = saves.save("chronicles", samples.run(7, year)) }
+fn save_elsewhere(year: Int) {
+  expect saves.save("chronicles", samples.run(7, year)) is :saved(_) | :adopted(_)
+}
 
 test "the later years that S finds count as saved, and it says what to do" {
   run_as_written()

@@ -14,17 +14,22 @@ data Saved { seed: u32, island: Atlas, years: List<List<Event>> }
 
 Saved is Json { is_saved = true }
 
-// If a save was refused because the folder has later years, `saved_year` is the last of those.
-pub data Problem { message: Text, saved_year: Size? = none }
+pub data Problem { message: Text }
 
-// What a save does if the folder has later years of the same history, since those are never erased.
-// It can adopt them, and write their chronicle, or refuse, and write nothing.
+// What a save is to do if the record has later years of the same history, which are never erased.
 pub type LaterYears = adopt | refuse
+
+// Every way in which a save can end. The number is the last year that's in the record now.
+pub type Outcome =
+  | saved(Size)      // Both files were written, up to the year that was asked for.
+  | adopted(Size)    // The record has later years, so only their Markdown was written.
+  | refused(Size)    // The record has later years, so nothing was written.
+  | failed(Problem)  // A file couldn't be used, so nothing counts as saved.
 
 // How long a save waits for one that another copy of the program is making.
 const turn_wait = 3s
 
-fn record_name(seed: u32) -> Text { "world-{seed}.json" }
+pub fn record_name(seed: u32) -> Text { "world-{seed}.json" }
 
 fn record_path(folder: Path, seed: u32) -> Path { "{folder}/{record_name(seed)}" }
 
@@ -62,8 +67,7 @@ pub proof fn a_save_comes_back(story: History) {
   }
 }
 
-// Returns the last year that's saved now, which is the history's unless later years were adopted.
-pub fn save(folder: Path, story: History, later_years: LaterYears = :adopt) -> Size {
+pub fn save(folder: Path, story: History, later_years: LaterYears = :adopt) -> Outcome {
   claim never uses files except [
     files.read,
     io.make_folders,
@@ -72,35 +76,33 @@ pub fn save(folder: Path, story: History, later_years: LaterYears = :adopt) -> S
     write_manuscript,
   ]
 
-  // It never reports less than it was asked to save.
-  claim if succeeds { result >= story.year() }
-
-  // Unless it may adopt later years, it reports just that year.
-  claim if succeeds and later_years is :refuse { result == story.year() }
-
-  // If it reports that year, the Markdown that it leaves is this history's own.
-  claim if succeeds and result == story.year() {
-    last write_manuscript(_, seed, text) returned _
+  // It has saved just the year that was asked for, and the Markdown that it leaves is that year's.
+  claim if result is :saved(year) {
+    year == story.year()
+      and last write_manuscript(_, seed, text) returned _
       and seed == story.seed
       and text == manuscript.write(story)
   }
 
-  // One that refuses later years never writes any other, even if it goes on to fail.
+  // Any other year that it reports is a later one, in a record that it could load.
+  claim if result is :adopted(year) | :refused(year) { year > story.year() and replay returned _ }
+  claim if result is :adopted(_) { later_years is :adopt }
+  claim if result is :refused(_) { later_years is :refuse }
+
+  // One that refuses later years never writes any other chronicle, even if it goes on to fail.
   claim before write_manuscript(_, _, text) {
     later_years is :adopt or text == manuscript.write(story)
   }
 
-  // A failure only says that years are saved if they're later ones, in a record that it could load.
-  claim if fails Problem { saved_year: some(year), .. } {
-    later_years is :refuse and year > story.year() and replay returned _
-  }
-
-  save_in_turn(folder, to_save(story), manuscript.write(story), later_years) catch io.Error(e) {
-    fail Problem { message: e.unquoted() }
+  save_in_turn(folder, to_save(story), manuscript.write(story), later_years) catch e {
+    match e {
+      Problem(problem) => :failed(problem)
+      io.Error(error) => :failed(Problem { message: error.unquoted() })
+    }
   }
 }
 
-fn save_in_turn(folder: Path, ours: Saved, chronicle: Str, later_years: LaterYears) -> Size {
+fn save_in_turn(folder: Path, ours: Saved, chronicle: Str, later_years: LaterYears) -> Outcome {
   // The record is only replaced if the file was missing, or held the start of this same history.
   claim before write_record(_, written) {
     last read_record returned had and (if had is some(earlier) { is_start_of(earlier, written) })
@@ -116,8 +118,8 @@ fn save_in_turn(folder: Path, ours: Saved, chronicle: Str, later_years: LaterYea
   // The folder is locked before that look at the file, to keep other copies from saving meanwhile.
   claim before read_record(_, _) { io.lock returned _ }
 
-  // It only succeeds if it wrote the chronicle, and either wrote a record or replayed one.
-  claim if succeeds { write_manuscript returned _ }
+  // Unless it was refused, it wrote the chronicle. It also either wrote a record or replayed one.
+  claim if succeeds and result is not :refused(_) { write_manuscript returned _ }
   claim if succeeds { write_record returned _ or replay returned _ }
 
   // A record that's loaded counts as saved, so it's never written ahead of its chronicle.
@@ -132,19 +134,15 @@ fn save_in_turn(folder: Path, ours: Saved, chronicle: Str, later_years: LaterYea
 
     // Their longer record only counts as a save if it can be loaded.
     longer = accept(folder, theirs)
-    year = theirs.years.size
-    if later_years is :refuse {
-      message = "{record_name(ours.seed)} goes up to year {year}. Move it away first."
-      fail Problem { message, saved_year: year }
-    }
+    if later_years is :refuse { return :refused(theirs.years.size) }
 
     write_manuscript(folder, ours.seed, manuscript.write(longer))
-    return year
+    return :adopted(theirs.years.size)
   }
 
   write_manuscript(folder, ours.seed, chronicle)
   write_record(folder, ours)
-  ours.years.size
+  :saved(ours.years.size)
 }
 
 fn is_start_of(shorter: Saved, longer: Saved) -> Bool {

@@ -13,10 +13,13 @@ with Fs, Disk, FileInfo, FileControl = FakeDisk.new(), Log = FakeLog.new()
 
 const file = "kept/world-7.json"
 
+// Saves world 7 up to that year.
+fn keep(year: Size) { expect save("kept", samples.run(7, year)) == :saved(year) }
+
 test "a saved history comes back as it was, and goes on as it would have" (seed: u32, years: u8) {
   story = samples.run(seed, years)
   expect load("kept", seed) is none
-  expect save("kept", story) == story.year()
+  expect save("kept", story) == :saved(story.year())
   expect io.read_text("kept/world-{seed}.md") == manuscript.write(story)
 
   var loaded = load("kept", seed) else panic("it was saved")
@@ -31,7 +34,7 @@ fn fingerprint(contents: [u8]) -> Text { codec.hex(sha256.sha256(contents)[..8])
 // written again. So a change to the rules alters worlds that they already have. If that's meant,
 // put in the new fingerprint, and say so in the commit.
 test "a world's number gives the record and the chronicle that it always has" {
-  _ = save("kept", samples.run(7, 2000))
+  keep(2000)
   expect fingerprint(io.read(file)) == "920fa96a5cfb2d9f"
   expect fingerprint(io.read("kept/world-7.md")) == "f31dc42cb3f221d9"
 }
@@ -42,35 +45,33 @@ test "fifty worlds have the events that they always have" {
 }
 
 test "a save adds years, and never takes any away" {
-  expect save("kept", samples.run(7, 20)) == 20
-  expect save("kept", samples.run(7, 50)) == 50
-  expect save("kept", samples.run(7, 30)) == 50
+  expect save("kept", samples.run(7, 20)) == :saved(20)
+  expect save("kept", samples.run(7, 50)) == :saved(50)
+  expect save("kept", samples.run(7, 30)) == :adopted(50)
   expect load("kept", 7) == samples.run(7, 50)
   expect io.read_text("kept/world-7.md").contains("in year 50.")
 }
 
 test "a save that refuses later years leaves both files alone if there's even one" {
-  for year in [20, 50, 50] { expect save("kept", samples.run(7, year), :refuse) == year }
+  for year in [20, 50, 50] {
+    expect save("kept", samples.run(7, year), :refuse) == :saved(year)
+  }
 
   record = io.read(file)
   io.save("kept/world-7.md", "my notes")
-  expect save("kept", samples.run(7, each(1, 49)), :refuse) fails Problem {
-    message: "world-7.json goes up to year 50. Move it away first.",
-    saved_year: some(50),
-  }
-
+  expect save("kept", samples.run(7, each(1, 49)), :refuse) == :refused(50)
   expect io.read(file) == record and io.read_text("kept/world-7.md") == "my notes"
 }
 
 const warning = "Each save replaces this file, so copy it before you add notes."
 
 test "the Markdown warns that notes in it won't last" {
-  _ = save("kept", samples.run(7, 30))
+  keep(30)
   expect io.read_text("kept/world-7.md").contains("\n\nAs written in year 30.\n\n{warning}\n\n")
 }
 
 test "a file that isn't this history is neither loaded nor replaced" {
-  _ = save("kept", samples.run(7, 40))
+  keep(40)
   good = io.read_text(file)
   (bad, reason) = each(
     ("", "world-7.json"),
@@ -83,32 +84,28 @@ test "a file that isn't this history is neither loaded nor replaced" {
   io.save(file, bad)
   expect load("kept", 7) fails Problem { .. }
   _ = load("kept", 7) catch problem { expect problem.message.contains(reason) }
-  expect save("kept", samples.run(7, 60), each(LaterYears.all)) fails Problem { .. }
+  expect save("kept", samples.run(7, 60), each(LaterYears.all)) is :failed(_)
   expect io.read_text(file) == bad
 }
 
 test "a later record that can't be loaded doesn't pass for a save" {
-  _ = save("kept", samples.run(7, 40))
+  keep(40)
   bad = "{io.read_text(file).trim_suffix("]]}")}],[\{\"fell\":[3,3]}]]}"
   io.save(file, bad)
-  expect save("kept", samples.run(7, 30), each(LaterYears.all)) fails Problem {
-    saved_year: none,
-    ..,
-  }
-
+  expect save("kept", samples.run(7, 30), each(LaterYears.all)) is :failed(_)
   expect io.read_text(file) == bad
 }
 
 test "a save that finds a later record still leaves a chronicle" {
-  _ = save("kept", samples.run(7, 50))
+  keep(50)
   io.remove("kept/world-7.md")
-  expect save("kept", samples.run(7, 30)) == 50
+  expect save("kept", samples.run(7, 30)) == :adopted(50)
   expect io.read_text("kept/world-7.md") == manuscript.write(samples.run(7, 50))
 }
 
 test "a world whose chronicle couldn't be written doesn't come back as saved" {
   io.make_folders("kept/world-7.md")
-  expect save("kept", samples.run(7, 30)) fails Problem { .. }
+  expect save("kept", samples.run(7, 30)) is :failed(_)
   expect load("kept", 7) is none
 }
 
@@ -174,7 +171,7 @@ test "whatever a save finds, the year that it reports is in both files" (
 ) {
   for (years, mishap) in saves.first_items(4) {
     story = samples.run(7, years / 8)
-    year = save("kept", story) catch _ {
+    :saved(year) | :adopted(year) = save("kept", story) else {
       expect load("kept", 7) fails Problem { .. }
       return
     }
@@ -196,7 +193,7 @@ test "whatever a save finds, the year that it reports is in both files" (
 }
 
 test "a handout replaces the last of its realm, and leaves the other files as they are" {
-  _ = save("kept", samples.run(7, 30))
+  keep(30)
   before = (io.read(file), io.read("kept/world-7.md"))
   for year in [180, 170] {
     story = samples.run(7, year)
@@ -210,7 +207,7 @@ test "a handout replaces the last of its realm, and leaves the other files as th
 }
 
 fn try_to_save(story: History, later_years: LaterYears = :adopt) {
-  year = save("kept", story, later_years) catch _ { return }
+  :saved(year) | :adopted(year) = save("kept", story, later_years) else return
   expect later_years is :adopt or year == story.year()
   Log.line("{year}")
 }
@@ -243,7 +240,7 @@ test "nor do saves of past years, made while another copy saves its present" {
 test "whatever fails in a save, the old history or the new one is left" {
   later = samples.run(7, 20)
   earlier = later.as_of(10)
-  _ = save("kept", earlier)
+  keep(10)
   simulate(() => sim.with_crashes(() => try_to_save(later)))
   Disk.restart(Sim.below(9))
 

@@ -6,7 +6,7 @@ import ./atlas { Place }
 import ./history { History }
 import ./map_view
 import ./pages { faint, gold, strong }
-import ./saves { LaterYears, Problem }
+import ./saves { LaterYears, Outcome, Problem }
 import ./wording
 
 // A narrower screen shows the map or the text, but not both.
@@ -18,7 +18,7 @@ const notice_time = 6s
 // `if ui.is_pressed(…)` or `if ui.every(…)`.
 pub fn show(
   edit state: App,
-  write: fn(History, LaterYears) -> Size fails Problem,
+  write: fn(History, LaterYears) -> Outcome,
   write_handout: fn(History, Place) -> Text fails Problem,
 ) {
   title_bar(state)
@@ -38,8 +38,8 @@ pub fn show(
   if state.is_leaving { return leaving_dialog(edit state, write) }
 
   keys(edit state)
-  if ui.is_pressed(:char('s')) { state.save(:present, write) }
-  if ui.is_pressed(:char('S')) { state.save(:year_shown, write) }
+  if ui.is_pressed(:char('s')) { state.save_present(write) }
+  if ui.is_pressed(:char('S')) { state.save_year_shown(write) }
   if ui.is_pressed(:char('e')) { state.hand_out(write_handout) }
   if ui.is_pressed(:char('q')) {
     if state.has_unsaved_years() { state.is_leaving = true } else { ui.quit() }
@@ -55,7 +55,7 @@ fn status_line(edit state: App) {
 }
 
 // If the save fails, the user is asked again.
-fn leaving_dialog(edit state: App, write: fn(History, LaterYears) -> Size fails Problem) {
+fn leaving_dialog(edit state: App, write: fn(History, LaterYears) -> Outcome) {
   question = if state.saved_year == 0 {
     "Save up to year {state.present.year()} before leaving?"
   } else {
@@ -64,7 +64,7 @@ fn leaving_dialog(edit state: App, write: fn(History, LaterYears) -> Size fails 
 
   // The question is the box's title, which would be cut short at the usual width in late years.
   ui.dialog("leave", question, width: :fixed(question.size + 6), () => {
-    if ui.is_pressed(:char('y'), help: "save") and state.save(:present, write) { ui.quit() }
+    if ui.is_pressed(:char('y'), help: "save") and state.save_present(write) { ui.quit() }
     if ui.is_pressed(:char('n'), help: "don't save") { ui.quit() }
     if ui.is_pressed(:escape, help: "stay") { state.is_leaving = false }
     ui.key_help()

@@ -20,7 +20,7 @@ fn Screen.frame(edit self) -> tui.Frame {
   @session.render((edit provider) => with ui.View = edit provider {
     show(
       edit @state,
-      (story, _) => story.year(),
+      (story, _) => :saved(story.year()),
       (story, realm) => "{story.island.name(realm)} of {story.year()}",
     )
   })
