@@ -4,8 +4,9 @@ import ./ages { Ages }
 import ./annals { Annals }
 import ./atlas { Atlas }
 import ./episodes { Episodes }
+import ./headings
 import ./sentences { Title }
-import ./tempers
+import ./tempers { Dawn }
 
 pub type Chronicle { pub readonly eras: Ages, pub readonly stories: Episodes }
 
@@ -28,7 +29,7 @@ pub fn Chronicle.new(record: Annals, island: Atlas) -> Chronicle {
 
   foundings = record.find(1, 1, event => tempers.is_hallmark(:founding, event))
     else panic("a world begins with its realms")
-  name = tempers.first_heading(:founding, foundings, record, island)
+  name = headings.at_dawn(Dawn { temper: :founding, hallmarks: foundings }, record, island)
   var stories = Episodes()
   stories.read_year(record, island)
   Chronicle { eras: Ages(Title { year: 1, name }), stories }
@@ -46,11 +47,11 @@ pub fn Chronicle.read_year(edit self, record: Annals, island: Atlas) uses nothin
 
   @stories.read_year(record, island)
   @eras.add_year()
-  dawn = tempers.new_age(@eras.present(), record, island) else return
+  dawn = tempers.new_age(@eras.present(), record) else return
   ended = @eras.all.size - 1
-  first = dawn.heading.evidence.first_year()
-  @eras.begin(first, dawn.temper, Title { year: record.year, name: dawn.heading })
-  if tempers.hindsight(@eras.all[ended], @eras.present(), record, island) is some(name) {
+  heading = Title { year: record.year, name: headings.at_dawn(dawn, record, island) }
+  @eras.begin(dawn.hallmarks.first_year(), dawn.temper, heading)
+  if headings.in_hindsight(@eras.all[ended], @eras.present(), record, island) is some(name) {
     @eras.revise(ended, Title { year: record.year, name })
   }
 }

@@ -2,7 +2,7 @@
 import ./annals { Annals, Evidence }
 import ./atlas { Atlas, Place }
 import ./events { Event, Person }
-import ./tempers
+import ./sentences
 import ./wording
 
 pub type Namesake = realm(Place) | ruler(Place, Person)
@@ -15,7 +15,7 @@ pub fn of(evidence: Evidence) -> Namesake {
     }
   }
 
-  :realm(tempers.foremost(evidence))
+  :realm(sentences.foremost(evidence))
 }
 
 pub fn Namesake.title(self, island: Atlas) -> Text {
@@ -25,27 +25,43 @@ pub fn Namesake.title(self, island: Atlas) -> Text {
   }
 }
 
-// Says, for each of those years, whether the realm stood or the ruler reigned at its end. They have
-// to include the years of the events that it was chosen from, and then no earlier one is needed.
-pub fn Namesake.presence(self, first: Int, last: Int, record: Annals) -> List<Bool> {
-  // It was there at some time, so it was there from the start unless its first move is to come.
-  moves = record.during(first, last).filter_map(entry => @is_there_after(entry.event))
-  var is_there = moves.first() != true, year_ends = List<Bool>()
-  for year in first..=last {
-    for entry in record.during(year, year) { is_there = @is_there_after(entry.event) else is_there }
-    year_ends.push(is_there)
-  }
+// A realm arrives when it's founded or rises again, and leaves when it falls. A ruler arrives when
+// crowned, and leaves when the reign ends.
+type Move = arrives | leaves
 
-  year_ends
-}
-
-// Returns none if the event makes no difference to that.
-fn Namesake.is_there_after(self, event: Event) -> Bool? {
+fn Namesake.move_in(self, event: Event) -> Move? {
   match event {
-    :founded(realm, _) | :revolted(realm, _) if self == :realm(realm) => true
-    :fell(realm, _) if self == :realm(realm) => false
-    :crowned(realm, ruler, _) if self == :ruler(realm, ruler) => true
-    :reign_ended(realm, ruler, _) if self == :ruler(realm, ruler) => false
+    :founded(realm, _) | :revolted(realm, _) if self == :realm(realm) => :arrives
+    :fell(realm, _) if self == :realm(realm) => :leaves
+    :crowned(realm, ruler, _) if self == :ruler(realm, ruler) => :arrives
+    :reign_ended(realm, ruler, _) if self == :ruler(realm, ruler) => :leaves
     else => none
   }
+}
+
+fn Namesake.moves(self, first: Int, last: Int, record: Annals) -> List<Move> {
+  record.during(first, last).filter_map(entry => @move_in(entry.event))
+}
+
+// Says whether it left in those years, and didn't come back.
+pub fn Namesake.has_gone(self, first: Int, last: Int, record: Annals) -> Bool {
+  @moves(first, last, record).last() is some(:leaves)
+}
+
+// Counts the years at whose end the realm stood, or the ruler reigned. They have to include those
+// of the events that it was chosen from, and then no earlier year needs to be searched.
+pub fn Namesake.years_there(self, first: Int, last: Int, record: Annals) -> Int {
+  var is_there = match @moves(first, last, record).first() {
+    some(:arrives) => false  // It had yet to come.
+    some(:leaves) => true    // It was there to leave.
+    none => true             // It was there for those events, and so all along.
+  }
+
+  var years = 0
+  for year in first..=last {
+    if @moves(year, year, record).last() is some(move) { is_there = move is :arrives }
+    if is_there { years += 1 }
+  }
+
+  years
 }

@@ -60,6 +60,11 @@ pub fn commonest(evidence: Evidence, place_in: fn(Event) -> Place?) -> Place? {
   counts.keys().max_by(place => counts[place])
 }
 
+// Returns the realm that the most of these events befell, or that won the most.
+pub fn foremost(evidence: Evidence) -> Place {
+  commonest(evidence, event => event.subject()) else panic("evidence is never empty")
+}
+
 // Returns "in 12" or "between 12 and 30".
 pub fn dates(evidence: Evidence) -> Text {
   (first, last) = (evidence.first_year(), evidence.last_year())

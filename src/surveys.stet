@@ -77,7 +77,7 @@ pub fn survey(age: Age, next: read Age?, record: Annals, island: Atlas) -> List<
 
 fn summary(theme: Theme, evidence: Evidence, island: Atlas) -> Text {
   (count, when) = (number(sentences.tally(evidence.entries, theme.unit())), dates(evidence))
-  foremost = tempers.foremost(evidence)
+  foremost = sentences.foremost(evidence)
   realm = island.name(foremost)
   share = sentences.share(evidence, event => event.subject() == foremost, theme.unit())
   names = evidence.entries.map(entry => Text(island.name(entry.event.subject())))

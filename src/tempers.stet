@@ -1,11 +1,7 @@
-// How the chronicler tells that one age has given way to another, and what it calls them.
+// How the chronicler tells that one age has given way to another.
 import ./ages { Age, Temper }
 import ./annals { Annals, Evidence }
-import ./atlas { Atlas, Place }
-import ./english
 import ./events { Event }
-import ./namesakes
-import ./sentences { Sentence, commonest }
 
 // The times are judged by this many of the latest years.
 const window = 10
@@ -60,14 +56,14 @@ fn Times.sustain(self, temper: Temper) -> Bool {
   }
 }
 
-// A new age, which began with the first event of its heading's evidence.
-pub data Dawn { temper: Temper, heading: Sentence }
+// A new age, with all of its hallmarks so far. It began with the first of them.
+pub data Dawn { temper: Temper, hallmarks: Evidence }
 
 // The window never reaches back to the year that the present age was named, so that age keeps all
 // the events that it was named for. Nor does it reach into the first ten years, which are the
 // founders'.
-pub fn new_age(present: Age, record: Annals, island: Atlas) -> Dawn? {
-  claim if result is some(dawn) { record.backs(dawn.heading.evidence) }
+pub fn new_age(present: Age, record: Annals) -> Dawn? {
+  claim if result is some(dawn) { record.backs(dawn.hallmarks) }
 
   if record.year - window < max(present.headings.all[0].year, window) { return none }
 
@@ -75,88 +71,11 @@ pub fn new_age(present: Age, record: Annals, island: Atlas) -> Dawn? {
   temper = try times.suggest()
   if temper == present.temper or times.sustain(present.temper) { return none }
 
-  evidence =
+  hallmarks =
     try record.find(record.year - window + 1, record.year, event => is_hallmark(temper, event))
-  if record.year - evidence.first_year() + 1 < shortest_age { return none }
+  if record.year - hallmarks.first_year() + 1 < shortest_age { return none }
 
-  Dawn { temper, heading: first_heading(temper, evidence, record, island) }
-}
-
-// The evidence is all of the temper's hallmarks.
-pub fn first_heading(
-  temper: Temper,
-  evidence: Evidence,
-  record: Annals,
-  island: Atlas,
-) -> Sentence {
-  namesake = namesakes.of(evidence)
-  first = evidence.first_year()
-  has_fallen = temper is :golden and namesake.presence(first, record.year, record).last() == false
-  name = if has_fallen { "{first}" } else { namesake.title(island) }
-  Sentence { text: heading_of(temper, name), evidence }
-}
-
-fn heading_of(temper: Temper, name: Str) -> Text {
-  match temper {
-    :founding => "The Age of Founding"
-    :golden => "The Golden Age of {name}"
-    :calm => "The Quiet Days of {name}"
-    :hunger => "The Lean Years of {name}"
-    :war => "The Wars of {name}"
-    :upheaval => "The Troubles of {name}"
-  }
-}
-
-// Returns the realm that the most of these events befell, or that won the most.
-pub fn foremost(evidence: Evidence) -> Place {
-  commonest(evidence, event => event.subject()) else panic("evidence is never empty")
-}
-
-// Returns a better heading for an age that has just ended, if there is one.
-pub fn hindsight(age: Age, next: Age, record: Annals, island: Atlas) -> Sentence? {
-  claim if result is some(heading) { record.backs(heading.evidence) }
-
-  realm = island.name(foremost(age.headings.all[0].name.evidence))
-  hallmarks = try record.find(age.first, age.last, event => is_hallmark(age.temper, event))
-  if was_brief(age) {
-    text = match (age.temper, next.temper) {
-      (:golden, :hunger | :calm) => "The Brief Summer of {realm}"
-      (:golden, _) => "The False Dawn of {realm}"
-      (_, :war | :upheaval) => return lull(age, next, record)
-      else => return without_namesake(age, hallmarks, record)
-    }
-
-    return Sentence { text, evidence: turning(age, next, record) }
-  }
-
-  match age.temper {
-    :founding => Sentence {
-      text: "The Age of the {english.capitalized(english.number(hallmarks.count()))} Crowns",
-      evidence: hallmarks,
-    }
-    :golden => without_namesake(age, hallmarks, record)
-    :calm => outcome_of_calm(age, hallmarks) else without_namesake(age, hallmarks, record)
-    :hunger if hallmarks.count() >= 60 => Sentence {
-      text: "The Great Hunger of {hallmarks.first_year()}",
-      evidence: hallmarks,
-    }
-    :hunger => none
-    :war | :upheaval => outcome_of_strife(age, record, island)
-  }
-}
-
-// It quotes the next age's heading, so it rests on that one's events as well as its own.
-fn lull(age: Age, next: Age, record: Annals) -> Sentence {
-  claim record.backs(result.evidence)
-  claim if record.backs(next.headings.latest().name.evidence) {
-    result.evidence.includes(next.headings.latest().name.evidence)
-  }
-
-  quoted = next.headings.latest().name
-  Sentence {
-    text: "The Lull before the {quoted.text.trim_prefix("The ")}",
-    evidence: record.union(turning(age, next, record), quoted.evidence),
-  }
+  Dawn { temper, hallmarks }
 }
 
 // Returns the events that made an age what it was, along with those that ended it.
@@ -166,42 +85,4 @@ pub fn turning(age: Age, next: Age, record: Annals) -> Evidence {
     next.first,
     event => is_hallmark(age.temper, event) or is_hallmark(next.temper, event),
   ) else panic("an age begins with one of its hallmarks")
-}
-
-// Good times are named for their first year if their realm or ruler was there for less than half of
-// them. That's no change for a golden age that has had that name from the start.
-fn without_namesake(age: Age, hallmarks: Evidence, record: Annals) -> Sentence? {
-  namesake = namesakes.of(age.headings.all[0].name.evidence)
-  years_there = namesake.presence(age.first, age.last, record).count(is_there => is_there)
-  if 2 * years_there >= age.years() { return none }
-  Sentence { text: heading_of(age.temper, "{age.first}"), evidence: hallmarks }
-}
-
-// A long calm outlives the ruler that it was named for.
-fn outcome_of_calm(age: Age, hallmarks: Evidence) -> Sentence? {
-  if hallmarks.only(event => event is :built(_, _, _, _)) is some(works) and works.count() >= 5 {
-    return Sentence { text: "The Age of Builders", evidence: works }
-  }
-
-  if age.years() < 40 { return none }
-  Sentence { text: "The Long Calm", evidence: hallmarks }
-}
-
-fn outcome_of_strife(age: Age, record: Annals, island: Atlas) -> Sentence? {
-  if record.find(age.first, age.last, event => event is :border(_, _, _, :conquest)) is some(all) {
-    victor = foremost(all)
-    if all.only(event => event.subject() == victor) is some(won) and won.count() >= 8 {
-      return Sentence { text: "The Conquests of {island.name(victor)}", evidence: won }
-    }
-  }
-
-  if record.find(age.first, age.last, event => event is :fell(_, _)) is some(falls) {
-    crowns = sentences.tally(falls.entries, :realms)
-    text = "The Fall of {english.capitalized(english.number(crowns))} Crowns"
-    if crowns >= 3 { return Sentence { text, evidence: falls } }
-  }
-
-  revolts = try record.find(age.first, age.last, event => event is :revolted(_, _))
-  if revolts.count() < 3 { return none }
-  Sentence { text: "The Sundering of {revolts.first_year()}", evidence: revolts }
 }
