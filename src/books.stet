@@ -41,7 +41,7 @@ pub fn page(story: History, realm: Place, leaf: Leaf) -> List<Line> {
 
 // The sort is stable, so episodes with the same first year stay in the order that they were named.
 fn stories(story: History, realm: Place) -> List<Line> {
-  story.book.stories.all
+  story.chronicle.episodes.all
     .filter(episode => episode.thread.plot.is_about(realm))
     .sorted_by(episode => episode.thread.first)
     .flat_map(episode => chapters.passage(story, episode))

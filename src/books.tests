@@ -58,11 +58,11 @@ fn realms_of(plot: Plot) -> List<Place> {
 
 test "Stories has just the chronicle's passages about the realm, in order" (seed: u32, years: u8) {
   story = samples.run(seed, 3 * Int(years))
-  episodes = story.book.stories.all
+  episodes = story.chronicle.episodes.all
 
   // Each episode's passage is read out of the chapter that it has reached.
   var told = List<(Int, Size, List<Line>)>()
-  for chapter, age in story.book.eras.all {
+  for chapter, age in story.chronicle.ages.all {
     positions = List
       .filled_by(episodes.size, at => at)
       .filter(at => age.first <= episodes[at].thread.last <= age.last)

@@ -11,7 +11,7 @@ pub type Role = heading | episode | former_title | body
 // years in which the chronicler used it.
 pub data Line { role: Role, sentence: Sentence, years: Text = "" }
 
-pub fn count(story: History) -> Size { story.book.eras.all.size }
+pub fn count(story: History) -> Size { story.chronicle.ages.all.size }
 
 pub fn chapter(story: History, at: Size) -> List<Line> {
   require at < count(story)
@@ -19,8 +19,8 @@ pub fn chapter(story: History, at: Size) -> List<Line> {
   // Every line opens to events that were really recorded.
   claim every line in result { story.record.backs(line.sentence.evidence) }
 
-  eras = story.book.eras.all[..]
-  age = eras[at]
+  ages = story.chronicle.ages.all[..]
+  age = ages[at]
   heading = Line {
     role: :heading,
     sentence: age.headings.latest().name,
@@ -29,10 +29,10 @@ pub fn chapter(story: History, at: Size) -> List<Line> {
 
   var lines = [heading]
     + former_titles(age.headings)
-    + body(surveys.survey(age, eras.get(at + 1), story.record, story.island))
+    + body(surveys.survey(age, ages.get(at + 1), story.record, story.island))
 
   // An episode may run through several ages, and is told in the one that it has reached.
-  for episode in story.book.stories.all {
+  for episode in story.chronicle.episodes.all {
     if age.first <= episode.thread.last <= age.last { lines += passage(story, episode) }
   }
 

@@ -9,14 +9,15 @@ import ./wording
 
 fn check_chronicle(story: History) {
   var next_year = 1
-  for at, age in story.book.eras.all {
+  for at, age in story.chronicle.ages.all {
     expect age.first == next_year
     next_year = age.last + 1
     lines = chapter(story, at)
     passages = lines.split_where(line => line.role is :episode).list()
-    age_audit.check(story, age, story.book.eras.all.get(at + 1), passages[0])
+    age_audit.check(story, age, story.chronicle.ages.all.get(at + 1), passages[0])
 
-    told = story.book.stories.all.filter(episode => age.first <= episode.thread.last <= age.last)
+    told =
+      story.chronicle.episodes.all.filter(episode => age.first <= episode.thread.last <= age.last)
     titles = lines.filter(line => line.role is :episode)
     expect titles.size == told.size
     for i, episode in told {
@@ -122,7 +123,7 @@ test "a count of a province's conquests isn't given as all the times that it cha
 
 // Returns the lines of each episode, with its title first.
 fn episodes_told(story: History) -> List<List<Line>> {
-  story.book.stories.all.map(episode => passage(story, episode))
+  story.chronicle.episodes.all.map(episode => passage(story, episode))
 }
 
 fn told_as(story: History, title: Str, years: Str) -> List<Line>? {
@@ -158,7 +159,7 @@ test "an inheritance leaves a union of houses as it was, and a conquest is still
 
 // Returns the first year of each episode that has that title, or once had it.
 fn beginnings(story: History, title: Str) -> List<Int> {
-  story.book.stories.all
+  story.chronicle.episodes.all
     .filter(episode => episode.titles.all.any(each => each.name.text == title))
     .map(episode => episode.thread.first)
 }
@@ -200,7 +201,10 @@ test "a finished rise is only an overreach if the realm conquered something" {
 
 // Returns the lines of the chapter that begins in that year.
 fn chapter_from(story: History, first: Int) -> List<Line> {
-  chapter(story, story.book.eras.all.find_where(age => age.first == first) else panic("none does"))
+  chapter(
+    story,
+    story.chronicle.ages.all.find_where(age => age.first == first) else panic("none does"),
+  )
 }
 
 // Returns a chapter's heading and its years, and then the one that's struck out, if there is one.

@@ -8,17 +8,17 @@ import ./headings
 import ./sentences { Title }
 import ./tempers { Dawn }
 
-pub type Chronicle { pub readonly eras: Ages, pub readonly stories: Episodes }
+pub type Chronicle { pub readonly ages: Ages, pub readonly episodes: Episodes }
 
 pub spec fn Chronicle.rests_on(self, record: Annals) -> Bool {
-  (every age in @eras.all { age.headings.rest_on(record) })
-    and every episode in @stories.all { episode.titles.rest_on(record) }
+  (every age in @ages.all { age.headings.rest_on(record) })
+    and every episode in @episodes.all { episode.titles.rest_on(record) }
 }
 
 // A change of mind only adds a title, which has this year's date and cites recorded events.
 pub spec fn Chronicle.only_adds_to(self, earlier: Chronicle, record: Annals) -> Bool {
-  @eras.only_add_to(earlier.eras, record)
-    and episodes.only_add_to(@stories.all, earlier.stories.all, record)
+  @ages.only_add_to(earlier.ages, record)
+    and episodes.only_add_to(@episodes.all, earlier.episodes.all, record)
 }
 
 // The annals have just their first year, in which the realms were founded.
@@ -30,13 +30,13 @@ pub fn Chronicle.new(record: Annals, island: Atlas) -> Chronicle {
   foundings = record.find(1, 1, event => tempers.is_hallmark(:founding, event))
     else panic("a world begins with its realms")
   name = headings.at_dawn(Dawn { temper: :founding, hallmarks: foundings }, record, island)
-  var stories = Episodes()
-  stories.read_year(record, island)
-  Chronicle { eras: Ages(Title { year: 1, name }), stories }
+  var episodes = Episodes()
+  episodes.read_year(record, island)
+  Chronicle { ages: Ages(Title { year: 1, name }), episodes }
 }
 
 // The last year that it has read.
-pub fn Chronicle.year(self) -> Int { @eras.last_year() }
+pub fn Chronicle.year(self) -> Int { @ages.last_year() }
 
 pub fn Chronicle.read_year(edit self, record: Annals, island: Atlas) uses nothing {
   require record.year == @year() + 1
@@ -45,14 +45,14 @@ pub fn Chronicle.read_year(edit self, record: Annals, island: Atlas) uses nothin
 
   claim @only_adds_to(old self, record)
 
-  @stories.read_year(record, island)
-  @eras.add_year()
-  dawn = tempers.new_age(@eras.present(), record) else return
-  ended = @eras.all.size - 1
+  @episodes.read_year(record, island)
+  @ages.add_year()
+  dawn = tempers.new_age(@ages.present(), record) else return
+  ended = @ages.all.size - 1
   heading = Title { year: record.year, name: headings.at_dawn(dawn, record, island) }
-  @eras.begin(dawn.hallmarks.first_year(), dawn.temper, heading)
-  if headings.in_hindsight(@eras.all[ended], @eras.present(), record, island) is some(name) {
-    @eras.revise(ended, Title { year: record.year, name })
+  @ages.begin(dawn.hallmarks.first_year(), dawn.temper, heading)
+  if headings.in_hindsight(@ages.all[ended], @ages.present(), record, island) is some(name) {
+    @ages.revise(ended, Title { year: record.year, name })
   }
 }
 
@@ -68,15 +68,15 @@ pub spec fn written_from(record: Annals, island: Atlas) -> Chronicle? {
 // panics.
 fn begun(record: Annals, island: Atlas) -> Chronicle? { Chronicle(record, island) }
 
-fn continued(book: Chronicle, record: Annals, island: Atlas) -> Chronicle? {
-  if record.year != book.year() + 1 { return none }
-  var next = copy book
+fn continued(chronicle: Chronicle, record: Annals, island: Atlas) -> Chronicle? {
+  if record.year != chronicle.year() + 1 { return none }
+  var next = copy chronicle
   next.read_year(record, island)
   next
 }
 
-pub proof fn still_rests_on(book: Chronicle, earlier: Chronicle, record: Annals) {
-  require earlier.rests_on(record.previous()) and book.only_adds_to(earlier, record)
+pub proof fn still_rests_on(chronicle: Chronicle, earlier: Chronicle, record: Annals) {
+  require earlier.rests_on(record.previous()) and chronicle.only_adds_to(earlier, record)
 
-  claim book.rests_on(record)
+  claim chronicle.rests_on(record)
 }

@@ -1,4 +1,4 @@
-// Follows every story that might be beginning, and keeps the ones that earn a name.
+// Follows every episode that might be beginning, and keeps the ones that earn a name.
 import ./annals { Annals, Evidence }
 import ./atlas { Atlas }
 import ./plots { Plot }

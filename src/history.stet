@@ -3,7 +3,7 @@
 import ./annals { Annals, Entry }
 import ./atlas { Atlas, Place }
 import ./borders
-import ./chronicle { Chronicle }
+import ./chronicle { Chronicle, still_rests_on, written_from }
 import ./events { Event }
 import ./fate
 import ./world { World }
@@ -13,16 +13,16 @@ pub type History {
   pub readonly island: Atlas,
   pub readonly record: Annals,
   pub readonly state: World,
-  pub readonly book: Chronicle,
+  pub readonly chronicle: Chronicle,
 }
   // The ages reach exactly to the last year that has passed.
-  claim @book.year() == @record.year
+  claim @chronicle.year() == @record.year
 
   // No heading or title, whether it stands or is struck out, cites an event that came after it.
-  claim @book.rests_on(@record)
+  claim @chronicle.rests_on(@record)
 
   // The chronicle follows from the annals so far, and from nothing else.
-  claim chronicle.written_from(@record, @island) == some(@book)
+  claim written_from(@record, @island) == some(@chronicle)
 
   // So does how the realms stand.
   claim world.left_by(@record, @state)
@@ -49,7 +49,7 @@ fn begin(seed: u32, island: Atlas, founding: [Event]) -> History {
   var state = World(), record = Annals()
   state.pass_year(1, founding)
   record.add_year(founding)
-  History { seed, island, book: Chronicle(record, island), record, state }
+  History { seed, island, chronicle: Chronicle(record, island), record, state }
 }
 
 // `years` has the events of year 1, then those of year 2, and so on. Fails if they can't have
@@ -60,20 +60,20 @@ pub fn replay(seed: u32, island: Atlas, years: [List<Event>]) -> History {
   }
 
   // A failure leaves these partway through a year, so they're only a History once all have passed.
-  var History { record, state, book, .. } = take begin(seed, island, years.first() else [])
+  var History { record, state, chronicle, .. } = take begin(seed, island, years.first() else [])
   for happened in years[1..] {
-    invariant book.year() == record.year and book.rests_on(record)
-    invariant chronicle.written_from(record, island) == some(book)
+    invariant chronicle.year() == record.year and chronicle.rests_on(record)
+    invariant written_from(record, island) == some(chronicle)
     invariant world.left_by(record, state)
 
     state.pass_year(record.year + 1, happened)
     record.add_year(happened)
-    spec earlier = book
-    book.read_year(record, island)
-    proof chronicle.still_rests_on(book, earlier, record)
+    spec earlier = chronicle
+    chronicle.read_year(record, island)
+    proof still_rests_on(chronicle, earlier, record)
   }
 
-  History { seed, island, record, state, book }
+  History { seed, island, record, state, chronicle }
 }
 
 pub fn History.year(self) -> Size { @record.year }
@@ -89,7 +89,7 @@ pub spec fn History.is_start_of(self, later: History) -> Bool {
 
 pub fn History.advance(edit self) {
   claim @year() == old @year() + 1 and (old self).is_start_of(self)
-  claim @book.only_adds_to(old @book, @record)
+  claim @chronicle.only_adds_to(old @chronicle, @record)
 
   @add_year(fate.decide_year(@seed, @year() + 1, @island, @state))
 }
@@ -132,8 +132,8 @@ fn History.add_year(edit self, happened: [Event]) {
 
   @state.pass_year(@year() + 1, happened) catch _ { panic("the year's events fit those before") }
   @record.add_year(happened)
-  @book.read_year(@record, @island)
-  proof chronicle.still_rests_on(@book, old @book, @record)
+  @chronicle.read_year(@record, @island)
+  proof still_rests_on(@chronicle, old @chronicle, @record)
 }
 
 // Going back to a year gives the annals, the realms and the chronicle that there were then,

@@ -13,7 +13,10 @@ test "the chronicle of a past year is the one that was written then" (seed: u32,
 }
 
 fn all_titles(story: History) -> (List<Titles>, List<Titles>) {
-  (story.book.eras.all.map(age => age.headings), story.book.stories.all.map(each => each.titles))
+  (
+    story.chronicle.ages.all.map(age => age.headings),
+    story.chronicle.episodes.all.map(each => each.titles),
+  )
 }
 
 fn only_adds_to(before: [Titles], after: [Titles], year: Int) -> Bool {

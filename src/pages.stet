@@ -27,10 +27,10 @@ table color_of(temper: Temper) -> Color {
 
 // The chapter is shown below the headings that lead up to it, so a change to those is seen.
 pub fn chronicle(edit state: App, heading_count: Size) {
-  eras = state.story().book.eras.all[..]
+  ages = state.story().chronicle.ages.all[..]
   first = max(state.chapter + 1 - heading_count, 0)
-  for at in first..min(first + heading_count, eras.size) {
-    contents_line(state.story(), eras[at], is_marked: at == state.chapter)
+  for at in first..min(first + heading_count, ages.size) {
+    contents_line(state.story(), ages[at], is_marked: at == state.chapter)
   }
 
   ui.separator()
@@ -71,9 +71,9 @@ fn line(shown: Line) {
 pub fn contents(edit state: App) {
   ui.label("The ages", style: gold)
   ui.separator()
-  eras = state.story().book.eras.all[..]
+  ages = state.story().chronicle.ages.all[..]
   chosen =
-    ui.list("contents", eras.size, state.chapter, at => contents_line(state.story(), eras[at]))
+    ui.list("contents", ages.size, state.chapter, at => contents_line(state.story(), ages[at]))
   if chosen != state.chapter { state.turn_to(chosen) }
 }
 

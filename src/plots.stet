@@ -1,4 +1,4 @@
-// The shapes of story that the chronicler watches for. Each has a module in shapes/, which says
+// The shapes of episode that the chronicler watches for. Each has a module in shapes/, which says
 // what events belong to it, what to call it, and how to tell it.
 import ./annals { Evidence }
 import ./atlas { Atlas, Place }
@@ -20,11 +20,11 @@ pub type Plot =
   | kinship(Place, Place)
   | unrest(Place)
 
-// A story has no name until there's enough of it. A name that can't be its first may still replace
-// an earlier one.
+// An episode has no name until there's enough of it. A name that can't be its first may still
+// replace an earlier one.
 pub data Verdict { name: Text? = none, is_over: Bool = false, can_be_first: Bool = true }
 
-// Returns the stories that this event could be the start of.
+// Returns the plots that this event could be the start of.
 pub fn opened_by(event: Event) -> List<Plot> {
   match event {
     :war(a, b, _) => [:rivalry(min(a, b), max(a, b))]
@@ -47,7 +47,7 @@ pub fn Plot.concerns(self, event: Event) -> Bool {
   }
 }
 
-// Says whether the story belongs in that realm's book. An exile's doesn't belong in the host's.
+// Says whether the episode belongs in that realm's book. An exile's doesn't belong in the host's.
 pub fn Plot.is_about(self, realm: Place) -> Bool {
   match self {
     :rivalry(a, b) | :kinship(a, b) => a == realm or b == realm
@@ -55,7 +55,8 @@ pub fn Plot.is_about(self, realm: Place) -> Bool {
   }
 }
 
-// A story is over once this many years have added nothing to it. None means that it never lapses.
+// An episode is over once this many years have added nothing to it. None means that it never
+// lapses.
 pub fn Plot.patience(self) -> Int? {
   match self {
     :rivalry(_, _) => 25

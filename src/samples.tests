@@ -31,20 +31,20 @@ pub fn place(story: History, name: Str) -> atlas.Place {
 }
 
 // A chronicler who is fed events directly, which needn't obey the rules of the world.
-pub data Scribe { island: atlas.Atlas, record: Annals, book: Chronicle }
+pub data Scribe { island: atlas.Atlas, record: Annals, chronicle: Chronicle }
 
 pub fn Scribe.new() -> Scribe {
   island = fate.invent_island(1)
   var record = Annals()
   record.add_year(founding())
-  Scribe { island, book: Chronicle(record, island), record }
+  Scribe { island, chronicle: Chronicle(record, island), record }
 }
 
 // The same events happen in each of the years.
 pub fn Scribe.live(edit self, years: Int, happened: [Event]) {
   for _ in 0..years {
     @record.add_year(happened)
-    @book.read_year(@record, @island)
+    @chronicle.read_year(@record, @island)
   }
 }
 
@@ -55,7 +55,7 @@ pub fn Scribe.plain(self, text: Str) -> Text {
 
 // Each item has an episode's years, and every name that it has had.
 pub fn Scribe.episodes(self) -> List<Text> {
-  @book.stories.all.map(episode => {
+  @chronicle.episodes.all.map(episode => {
     names = episode.titles.all.map(title => title.name.text).join(" > ")
     ending = if episode.thread.is_over { "{episode.thread.last}" } else { "" }
     @plain("{episode.thread.first}-{ending} {names}")

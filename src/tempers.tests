@@ -6,7 +6,7 @@ const fighting: List<Event> = [:battle(1, 0, 2), :battle(1, 0, 2)]
 
 // Each line has an age's years, and every heading that it has had.
 fn contents(scribe: Scribe) -> List<Text> {
-  scribe.book.eras.all.map(age => {
+  scribe.chronicle.ages.all.map(age => {
     headings = age.headings.all.map(title => "{title.name.text} ({title.year})")
     scribe.plain("{age.first}-{age.last} {headings.join(", ")}")
   })
@@ -56,7 +56,7 @@ test "other ages are renamed for what came of them" {
   var scribe = after_founding()
   scribe.live(30, happened)
   scribe.live(10, plenty)
-  expect scribe.plain(scribe.book.eras.all[1].headings.latest().name.text) == name
+  expect scribe.plain(scribe.chronicle.ages.all[1].headings.latest().name.text) == name
 }
 
 test "one eventful year isn't yet an age" {
@@ -84,9 +84,9 @@ test "years in which nothing happens still belong to an age" {
 }
 
 test "a running world has ages of every temper, and golden ages both true and false" {
-  eras = samples.run(1, 2000).book.eras.all
-  expect Temper.all.all(temper => eras.any(age => age.temper == temper))
-  expect eras.any(age => age.headings.latest().name.text.contains("Golden Age"))
-  expect eras.any(age => age.headings.latest().name.text.contains("False Dawn"))
-  expect 40 <= eras.size <= 130
+  ages = samples.run(1, 2000).chronicle.ages.all
+  expect Temper.all.all(temper => ages.any(age => age.temper == temper))
+  expect ages.any(age => age.headings.latest().name.text.contains("Golden Age"))
+  expect ages.any(age => age.headings.latest().name.text.contains("False Dawn"))
+  expect 40 <= ages.size <= 130
 }

@@ -90,7 +90,7 @@ const left = "\x1b[D"
 test "every line of every chapter opens to show its events" {
   var screen = Screen(years: 150, size: (200, 90))
   screen.press(left.repeat(20))
-  for chapter in 0..screen.state.story().book.eras.all.size {
+  for chapter in 0..screen.state.story().chronicle.ages.all.size {
     expect screen.state.chapter == chapter
     for line in chapters.chapter(screen.state.story(), chapter) {
       shown = screen.press("\r")
@@ -121,7 +121,7 @@ test "reading stops time, and running it again goes back to the latest chapter" 
 test "the list of ages has every heading, and leads to its chapter" {
   var screen = Screen(years: 300, size: (160, 40))
   shown = screen.press("c")
-  for age in screen.state.story().book.eras.all {
+  for age in screen.state.story().chronicle.ages.all {
     expect age.headings.all.all(title => shown.contains(title.name.text))
   }
 
@@ -136,8 +136,8 @@ test "the annals and the keys each have a page" {
 
 test "going back shows a golden age under the heading that it had then" {
   var screen = Screen(years: 1000, size: (160, 80))
-  eras = screen.state.present.book.eras.all
-  age = eras.first_where(each => each.headings.latest().name.text.contains("False Dawn"))
+  ages = screen.state.present.chronicle.ages.all
+  age = ages.first_where(each => each.headings.latest().name.text.contains("False Dawn"))
     else panic("this world has one")
   [hopeful, revised] = age.headings.all else panic("it's renamed once")
   screen.state.visit(revised.year)
@@ -228,14 +228,14 @@ test "the ages on the screen follow one another, from year 1 to the year that's 
   above_chapter = screen.page().0
   screen.press("c")
   for rows in [above_chapter, screen.page().1] {
-    eras = samples.run(seed, year).book.eras.all
-    expect rows.size == eras.size
+    ages = samples.run(seed, year).chronicle.ages.all
+    expect rows.size == ages.size
     var next_year = 1
     for at, row in rows {
       (span, titles) = row.trim_prefix("▸").trim().cut(' ')
       (first, last) = span.cut_text("–")
-      expect first.to_int() == next_year and next_year == eras[at].first
-      expect titles == eras[at].headings.all.reversed().map(title => title.name.text).join(" ")
+      expect first.to_int() == next_year and next_year == ages[at].first
+      expect titles == ages[at].headings.all.reversed().map(title => title.name.text).join(" ")
       next_year = 1 + ((last else first).to_int() else panic("{row} should begin with its years"))
     }
 
@@ -343,7 +343,7 @@ test "a heading is struck out if, and only if, it has been replaced" {
   story = samples.run(7, 300)
   var screen = large_screen(story)
   screen.press("c")
-  former = story.book.eras.all
+  former = story.chronicle.ages.all
     .filter(age => age.headings.all.size > 1)
     .map(age => age.headings.all[0].name.text)
   expect screen.struck_out() == former

@@ -15,7 +15,7 @@ pub fn concerns(realm: Place, event: Event) -> Bool {
   }
 }
 
-// The story is over once the realm has gone half of the way back to where it began.
+// The episode is over once the realm has gone half of the way back to where it began.
 pub fn judge(realm: Place, direction: Direction, evidence: Evidence, island: Atlas) -> Verdict {
   var distance = 0, farthest = 0, this_year = 0
   for entry in evidence.entries {
@@ -30,7 +30,7 @@ pub fn judge(realm: Place, direction: Direction, evidence: Evidence, island: Atl
   has_turned = 2 * distance <= farthest
   is_over = has_fallen or has_turned
 
-  // What happens all in one year is an event, and not yet a story.
+  // What happens all in one year is an event, and not yet an episode.
   if farthest < 5 or evidence.first_year() == evidence.last_year() { return Verdict { is_over } }
 
   has_conquered =

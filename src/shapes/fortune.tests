@@ -83,7 +83,7 @@ test "a rise or a decline is named in the first year that fits it, and is then r
   expect titles_since_year_2(scribe, :fortune(0, :rise))
     == rise.map(((year, word)) => (year, "The {word} of A"))
 
-  // B's decline is the same story from the other side, with no title that answers to an empire.
+  // B's decline is the same episode from the other side, with no title that answers to an empire.
   var decline = rise.map(
     ((year, word)) => (
       year,
@@ -95,7 +95,7 @@ test "a rise or a decline is named in the first year that fits it, and is then r
 }
 
 fn titles_since_year_2(scribe: Scribe, plot: Plot) -> List<(Int, Text)> {
-  episode = scribe.book.stories.all.first_where(
+  episode = scribe.chronicle.episodes.all.first_where(
     each => each.thread.plot == plot and each.thread.first == 2
   ) else return []
   episode.titles.all.map(title => (title.year, scribe.plain(title.name.text)))

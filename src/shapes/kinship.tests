@@ -12,7 +12,7 @@ test "three weddings entwine two houses, until a war breaks the bond" {
   expect scribe.episodes() == ["2-5 The Entwined Houses of A and B > The Broken Bond of A and B"]
 }
 
-test "one wedding is a story if it joins the realms" {
+test "one wedding is an episode if it joins the realms" {
   var scribe = Scribe()
   scribe.live(1, [wedding])
   scribe.live(1, [:border(0, 0, 1, :inheritance), :fell(0, 1)])

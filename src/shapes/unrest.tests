@@ -12,12 +12,12 @@ fn after_coronations(count: u32, years_apart: Int) -> List<Text> {
   scribe.episodes()
 }
 
-test "coronations make a story when they come close together, and its name keeps count" {
+test "coronations make an episode when they come close together, and its name keeps count" {
   expect after_coronations(2, 1).is_empty() and after_coronations(4, 9).is_empty()
   expect after_coronations(4, 8) == ["1- The Three Coronations of A > The Four Coronations of A"]
 }
 
-test "a troubled throne's story ends with its realm" {
+test "a troubled throne's episode ends with its realm" {
   var scribe = Scribe()
   scribe.live(2, [:crowned(0, Person { ..ada, number: 2 }, :usurper)])
   scribe.live(1, [:fell(0, 1)])
