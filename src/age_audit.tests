@@ -67,35 +67,37 @@ fn topics_of(temper: Temper) -> List<Kind> {
   }
 }
 
-fn recorded(story: History, first: Int, last: Int, kinds: [Kind]) -> List<Entry> {
-  story.record.entries.filter(
+fn recorded(history: History, first: Int, last: Int, kinds: [Kind]) -> List<Entry> {
+  history.record.entries.filter(
     entry => first <= entry.year <= last and kinds.has(kind_of(entry.event))
   )
 }
 
 // `next` is the age that followed, if there's one.
-pub fn check(story: History, age: Age, next: read Age?, lines: [Line]) {
+pub fn check(history: History, age: Age, next: read Age?, lines: [Line]) {
   expect lines[0].role is :heading and lines[0].sentence == age.headings.latest().name
-  expect lines[0].years == if story.year() == 1 { "1" } else { "{age.first}–{age.last}" }
+  expect lines[0].years == if history.year() == 1 { "1" } else { "{age.first}–{age.last}" }
   audit.check_titles(age.headings, lines)
-  check_first_heading(story, age)
+  check_first_heading(history, age)
   for title in age.headings.all[1..] {
-    check_revision(story, age, next else panic("only an age that's over is renamed"), title)
+    check_revision(history, age, next else panic("only an age that's over is renamed"), title)
   }
 
-  if next is some(successor) { check_namesake(story, age, successor) }
+  if next is some(successor) { check_namesake(history, age, successor) }
 
   var told = lines[age.headings.all.size..]
   if next is some(successor) and was_brief(age) {
-    check_brevity(story, age, successor, told[told.size - 1])
+    check_brevity(history, age, successor, told[told.size - 1])
     told = told[..told.size - 1]
   }
 
-  audit.check_topics(told, topics_of(age.temper)
-    .map(kind => recorded(story, age.first, age.last, [kind])))
+  audit.check_topics(
+    told,
+    topics_of(age.temper).map(kind => recorded(history, age.first, age.last, [kind])),
+  )
   for line in told {
-    it = audit.read_back(story, line.sentence, age.first, age.last)
-    if not it.is_retelling(story) { check_survey(it) }
+    it = audit.read_back(history, line.sentence, age.first, age.last)
+    if not it.is_retelling(history) { check_survey(it) }
   }
 }
 
@@ -104,17 +106,17 @@ fn was_brief(age: Age) -> Bool {
 }
 
 // Only what says that an age was brief may reach into the year that ended it.
-fn rise_and_end(story: History, age: Age, next: Age) -> List<Entry> {
-  recorded(story, age.first, age.last + 1, signs_of(age.temper) + signs_of(next.temper))
+fn rise_and_end(history: History, age: Age, next: Age) -> List<Entry> {
+  recorded(history, age.first, age.last + 1, signs_of(age.temper) + signs_of(next.temper))
 }
 
-fn check_brevity(story: History, age: Age, next: Age, line: Line) {
-  it = audit.read_back(story, line.sentence, age.first, age.last + 1)
+fn check_brevity(history: History, age: Age, next: Age, line: Line) {
+  it = audit.read_back(history, line.sentence, age.first, age.last + 1)
   expect it.says("lasted only") and it.numbers[..2] == [age.last + 1 - age.first, age.last + 1]
-  expect it.cited == rise_and_end(story, age, next) and it.span() == [age.first, age.last + 1]
+  expect it.cited == rise_and_end(history, age, next) and it.span() == [age.first, age.last + 1]
 
-  omen = recorded(story, next.first, next.first, signs_of(next.temper))[0]
-  expect it.text.ends_with("when {wording.clause(omen, story.island)}.")
+  omen = recorded(history, next.first, next.first, signs_of(next.temper))[0]
+  expect it.text.ends_with("when {wording.clause(omen, history.island)}.")
 }
 
 // Says whether no other realm has more of these events.
@@ -151,81 +153,83 @@ fn namesake(age: Age) -> (Place, Person?) {
 fn named_for_year(age: Age) -> Text { "{opening(age.temper)}{age.first}" }
 
 // An age begins with the first of the signs that it's named for, and keeps all of them.
-fn check_first_heading(story: History, age: Age) {
+fn check_first_heading(history: History, age: Age) {
   title = age.headings.all[0]
-  it = audit.read_back(story, title.name, age.first, age.last)
-  expect it.cited == recorded(story, age.first, title.year, signs_of(age.temper))
+  it = audit.read_back(history, title.name, age.first, age.last)
+  expect it.cited == recorded(history, age.first, title.year, signs_of(age.temper))
   expect it.cited[0].year == age.first and it.text.starts_with(opening(age.temper))
   if age.temper is :founding { return it.states([]) }
 
   expect 5 <= title.year + 1 - age.first <= 10
   (realm, ruler) = namesake(age)
   expect it.text
-    == if age.temper is :golden and not ledger.is_ruled(story, title.year, realm) {
+    == if age.temper is :golden and not ledger.is_ruled(history, title.year, realm) {
       named_for_year(age)
     } else {
-      "{opening(age.temper)}{ruler.map(wording.titled) else Text(story.island.name(realm))}"
+      "{opening(age.temper)}{ruler.map(wording.titled) else Text(history.island.name(realm))}"
     }
 }
 
 // Good times that are over, and have earned no other heading, keep the one that they had if its
 // realm or ruler was there for half of them. Otherwise they're named for their first year.
-fn check_namesake(story: History, age: Age, next: Age) {
+fn check_namesake(history: History, age: Age, next: Age) {
   if age.temper is not :golden | :calm { return }
 
   (first, latest) = (age.headings.all[0].name.text, age.headings.latest().name.text)
-  if has_earned_another(story, age, next) {
+  if has_earned_another(history, age, next) {
     expect not latest.starts_with(opening(age.temper))
     return
   }
 
   (realm, ruler) = namesake(age)
   years = List.filled_by(age.last + 1 - age.first, at => age.first + at)
-  there = years.count(year => ledger.is_ruled(story, year, realm, ruler))
+  there = years.count(year => ledger.is_ruled(history, year, realm, ruler))
   expect latest == if there >= years.size - there { first } else { named_for_year(age) }
 }
 
-fn has_earned_another(story: History, age: Age, next: Age) -> Bool {
+fn has_earned_another(history: History, age: Age, next: Age) -> Bool {
   if was_brief(age) {
     return age.temper is :golden or next.temper is :war | :upheaval
   }
 
   age.temper is :calm
-    and (age.last + 1 - age.first >= 40 or recorded(story, age.first, age.last, [:work]).size >= 5)
+    and (age.last + 1 - age.first >= 40
+      or recorded(history, age.first, age.last, [:work]).size >= 5)
 }
 
 // An age gets its last heading in the year that the next gets its first.
-fn check_revision(story: History, age: Age, next: Age, title: Title) {
+fn check_revision(history: History, age: Age, next: Age, title: Title) {
   expect title.year == next.headings.all[0].year
   if title.name.text == named_for_year(age) {
     expect age.temper is :golden | :calm
-    expect title.name.evidence.entries == recorded(story, age.first, age.last, signs_of(age.temper))
+    expect title.name.evidence.entries
+      == recorded(history, age.first, age.last, signs_of(age.temper))
     return
   }
 
   if not was_brief(age) {
-    return check_outcome(story, age, audit.read_back(story, title.name, age.first, age.last))
+    return check_outcome(history, age, audit.read_back(history, title.name, age.first, age.last))
   }
 
-  it = audit.read_back(story, title.name, age.first, title.year)
+  it = audit.read_back(history, title.name, age.first, title.year)
   is_violent = next.temper is :war | :upheaval
   if age.temper is :golden {
-    realm = story.island.name(namesake(age).0)
+    realm = history.island.name(namesake(age).0)
     expect it.text == "The {if is_violent { "False Dawn" } else { "Brief Summer" }} of {realm}"
-    expect it.cited == rise_and_end(story, age, next)
+    expect it.cited == rise_and_end(history, age, next)
   } else {
     expect is_violent and it.text == "The Lull before the {next.headings.all[0].name.text[4..]}"
 
     // It goes on with the rest of the signs that the next age was named for.
-    later_signs = recorded(story, next.first + 1, title.year, signs_of(next.temper))
-    expect it.cited == rise_and_end(story, age, next) + later_signs
+    later_signs = recorded(history, next.first + 1, title.year, signs_of(next.temper))
+    expect it.cited == rise_and_end(history, age, next) + later_signs
   }
 }
 
-fn check_outcome(story: History, age: Age, it: Reading) {
+fn check_outcome(history: History, age: Age, it: Reading) {
   if it.says("The Conquests of") {
     [victor] = it.places else panic("{it.text} should name a realm")
-    expect is_foremost(victor, recorded(story, age.first, age.last, [:conquest]))
+    expect is_foremost(victor, recorded(history, age.first, age.last, [:conquest]))
     it.cites_all(event => event is :border(_, _, to, :conquest) and to == victor)
     return it.states([])
   }

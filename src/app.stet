@@ -40,9 +40,7 @@ pub type App {
   pub shelf: Shelf? = none,             // This is none unless the user has gone to the realms.
 }
   // What's shown as the past is an earlier year of this same history.
-  claim if @past is some(edition) {
-    edition.year() < @present.year() and edition.is_start_of(@present)
-  }
+  claim if @past is some(past) { past.year() < @present.year() and past.is_start_of(@present) }
 
   // Nothing that the user does takes back or alters a year that has passed.
   claim every method { (old @present).is_start_of(@present) }
@@ -63,20 +61,20 @@ pub fn App.new(take present: History, saved_year: Size = 0) -> App {
 }
 
 // The history that's on the screen.
-pub fn App.story(self) -> read History {
-  if @past is some(edition) { edition } else { @present }
+pub fn App.shown(self) -> read History {
+  if @past is some(past) { past } else { @present }
 }
 
 pub fn App.is_in_past(self) -> Bool { @past is not none }
 
 pub fn App.beat(edit self) {
-  claim @story().year() == min(old @story().year() + old @pace.years, horizon(old @present))
+  claim @shown().year() == min(old @shown().year() + old @pace.years, horizon(old @present))
 
   @advance(@pace.years, then_runs: @is_running)
 }
 
 pub fn App.skip(edit self, years: Size) {
-  claim @story().year() == min(old @story().year() + years, horizon(old @present))
+  claim @shown().year() == min(old @shown().year() + years, horizon(old @present))
 
   @advance(years, then_runs: false)
 }
@@ -85,9 +83,9 @@ pub fn App.skip(edit self, years: Size) {
 fn App.advance(edit self, years: Size, then_runs: Bool) {
   @pause()
   for _ in 0..years {
-    if edit @past is some(edition) {
-      edition.relive_year(@present)
-      if edition.year() == @present.year() { @past = none }
+    if edit @past is some(past) {
+      past.relive_year(@present)
+      if past.year() == @present.year() { @past = none }
     } else if @present.year() < last_year {
       spec before = @present
       @present.advance()
@@ -137,7 +135,7 @@ pub fn App.save_year_shown(edit self, write: fn(History, LaterYears) -> Outcome)
   // One that fails only counts for something in a past year, where it may find later years saved.
   claim result or @saved_year == old @saved_year or @is_in_past()
 
-  if @past is some(edition) { @report(write(edition, :refuse)) } else { @save_present(write) }
+  if @past is some(past) { @report(write(past, :refuse)) } else { @save_present(write) }
 }
 
 // The world, the year that's shown, the page and what's chosen on it all stay as they were.
@@ -178,7 +176,7 @@ pub fn App.hand_out(edit self, write: fn(History, Place) -> Text fails Problem) 
   if @page is not :book | :evidence { return }
 
   realm = @shelf?.realm() else return
-  name = write(@story(), realm) catch problem { return @announce("Not written: {problem.message}") }
+  name = write(@shown(), realm) catch problem { return @announce("Not written: {problem.message}") }
   @announce("Wrote {name}.")
 }
 
@@ -214,7 +212,7 @@ pub fn App.toggle_page(edit self, page: Page) {
   if @page == page { return @go_back() }
 
   if page is :contents { @leave_shelf() }
-  if page is :realms and @shelf is none { @shelf = Shelf(@story()) }
+  if page is :realms and @shelf is none { @shelf = Shelf(@shown()) }
   if page is :realms { @close_book() }
   if page is :contents | :evidence | :realms { @pause() }
   @page = page
@@ -239,7 +237,7 @@ pub fn App.open_chosen(edit self) {
 
 fn App.open_book(edit self, leaf: Leaf) {
   var shelf = @shelf.take() else panic("a book is opened from the list")
-  shelf.open_book(@story(), leaf)
+  shelf.open_book(@shown(), leaf)
   @shelf = shelf
   @follow_home()
 }
@@ -275,19 +273,19 @@ pub fn App.turn_by(edit self, steps: Int) {
 // Nothing happens if there's no such chapter.
 pub fn App.turn_to(edit self, chapter: Int) {
   @pause()
-  if 0 <= chapter < chapters.count(@story()) { @load_chapter(chapter) }
+  if 0 <= chapter < chapters.count(@shown()) { @load_chapter(chapter) }
 }
 
 // Brings the pages up to date with the year that's shown, and chooses the chronicle's latest line.
 fn App.show_year(edit self) {
-  @shelf = @shelf.map(shelf => shelf.in_year_of(@story()))
-  @load_chapter(chapters.count(@story()) - 1)
+  @shelf = @shelf.map(shelf => shelf.in_year_of(@shown()))
+  @load_chapter(chapters.count(@shown()) - 1)
   @line = @lines.size - 1
 }
 
 fn App.load_chapter(edit self, chapter: Size) {
   @chapter = chapter
-  @lines = chapters.chapter(@story(), chapter)
+  @lines = chapters.chapter(@shown(), chapter)
   @line = 0
   @follow_home()
 }

@@ -24,7 +24,7 @@ pub data Reading {
   recorded: List<Entry>,
 }
 
-pub fn read_back(story: History, sentence: Sentence, first: Int, last: Int) -> Reading {
+pub fn read_back(history: History, sentence: Sentence, first: Int, last: Int) -> Reading {
   var numbers = List<Int>(), nouns = List<Text>(), places = List<Place>()
   for token in sentence.text.words() {
     word = token.trim_chars(ascii_set(".,:;"))
@@ -33,10 +33,10 @@ pub fn read_back(story: History, sentence: Sentence, first: Int, last: Int) -> R
     if (word.to_int() else number_words.find(lower)) is some(value) { numbers.push(value) }
     if lower == "once" { numbers.push(1) }
     if lower == "twice" { numbers.push(2) }
-    places.extend(atlas.all_places().filter(place => story.island.name(place) == word))
+    places.extend(atlas.all_places().filter(place => history.island.name(place) == word))
   }
 
-  recorded = story.record.entries.filter(entry => first <= entry.year <= last)
+  recorded = history.record.entries.filter(entry => first <= entry.year <= last)
   cited = sentence.evidence.entries
   expect not cited.is_empty() and cited.all(entry => recorded.has(entry))
 
@@ -108,7 +108,7 @@ pub fn Reading.span(self) -> List<Int> {
   if years.size <= 2 { years } else { [years[0], years[years.size - 1]] }
 }
 
-pub fn Reading.is_retelling(self, story: History) -> Bool {
+pub fn Reading.is_retelling(self, history: History) -> Bool {
   var told = "", year = 0
   for entry in @cited {
     if entry.year == year {
@@ -117,7 +117,7 @@ pub fn Reading.is_retelling(self, story: History) -> Bool {
       told.add("{if year == 0 { "In" } else { "; in" }} {entry.year}, ")
     }
 
-    told.add(wording.clause(entry, story.island))
+    told.add(wording.clause(entry, history.island))
     year = entry.year
   }
 

@@ -16,14 +16,15 @@ pub table Leaf | title: Str {
 pub const blank_page = "No stories yet."
 
 // The realm must have stood at some time.
-pub fn page(story: History, realm: Place, leaf: Leaf) -> List<Line> {
+pub fn page(history: History, realm: Place, leaf: Leaf) -> List<Line> {
   // Every line opens to events that were really recorded.
-  claim every line in result { story.record.backs(line.sentence.evidence) }
+  claim every line in result { history.record.backs(line.sentence.evidence) }
 
   // Every reign is in its realm's Rulers exactly once, and in no other's.
   claim if leaf is :rulers {
-    result.map(line => line.sentence.evidence.entries[0])
-      == story.record.entries.filter(entry => entry.event is :crowned(home, _, _) and home == realm)
+    result.map(line => line.sentence.evidence.entries[0]) == history.record.entries.filter(
+      entry => entry.event is :crowned(home, _, _) and home == realm
+    )
   }
 
   claim if leaf is :rulers {
@@ -33,18 +34,18 @@ pub fn page(story: History, realm: Place, leaf: Leaf) -> List<Line> {
   }
 
   match leaf {
-    :today => chapters.body(today.tell(story, realm))
-    :rulers => chapters.body(rulers.tell(story.record, realm))
-    :stories => stories(story, realm)
+    :today => chapters.body(today.tell(history, realm))
+    :rulers => chapters.body(rulers.tell(history.record, realm))
+    :stories => stories(history, realm)
   }
 }
 
 // The sort is stable, so episodes with the same first year stay in the order that they were named.
-fn stories(story: History, realm: Place) -> List<Line> {
-  story.chronicle.episodes.all
+fn stories(history: History, realm: Place) -> List<Line> {
+  history.chronicle.episodes.all
     .filter(episode => episode.thread.plot.is_about(realm))
     .sorted_by(episode => episode.thread.first)
-    .flat_map(episode => chapters.passage(story, episode))
+    .flat_map(episode => chapters.passage(history, episode))
 }
 
 // Going back to a year gives the book that there was then, whatever has happened since.

@@ -11,15 +11,15 @@ pub type Role = heading | episode | former_title | body
 // years in which the chronicler used it.
 pub data Line { role: Role, sentence: Sentence, years: Text = "" }
 
-pub fn count(story: History) -> Size { story.chronicle.ages.all.size }
+pub fn count(history: History) -> Size { history.chronicle.ages.all.size }
 
-pub fn chapter(story: History, at: Size) -> List<Line> {
-  require at < count(story)
+pub fn chapter(history: History, at: Size) -> List<Line> {
+  require at < count(history)
 
   // Every line opens to events that were really recorded.
-  claim every line in result { story.record.backs(line.sentence.evidence) }
+  claim every line in result { history.record.backs(line.sentence.evidence) }
 
-  ages = story.chronicle.ages.all[..]
+  ages = history.chronicle.ages.all[..]
   age = ages[at]
   heading = Line {
     role: :heading,
@@ -29,23 +29,23 @@ pub fn chapter(story: History, at: Size) -> List<Line> {
 
   var lines = [heading]
     + former_titles(age.headings)
-    + body(surveys.survey(age, ages.get(at + 1), story.record, story.island))
+    + body(surveys.survey(age, ages.get(at + 1), history.record, history.island))
 
   // An episode may run through several ages, and is told in the one that it has reached.
-  for episode in story.chronicle.episodes.all {
-    if age.first <= episode.thread.last <= age.last { lines += passage(story, episode) }
+  for episode in history.chronicle.episodes.all {
+    if age.first <= episode.thread.last <= age.last { lines += passage(history, episode) }
   }
 
   lines
 }
 
-pub fn passage(story: History, episode: Episode) -> List<Line> {
-  proved require episode.titles.rest_on(story.record)
+pub fn passage(history: History, episode: Episode) -> List<Line> {
+  proved require episode.titles.rest_on(history.record)
 
-  claim every line in result { story.record.backs(line.sentence.evidence) }
+  claim every line in result { history.record.backs(line.sentence.evidence) }
 
   thread = episode.thread
-  evidence = thread.evidence(story.record)
+  evidence = thread.evidence(history.record)
   title = Line {
     role: :episode,
     sentence: Sentence { text: episode.titles.latest().name.text, evidence },
@@ -56,7 +56,7 @@ pub fn passage(story: History, episode: Episode) -> List<Line> {
     },
   }
 
-  [title] + former_titles(episode.titles) + body(thread.plot.tell(evidence, story.island))
+  [title] + former_titles(episode.titles) + body(thread.plot.tell(evidence, history.island))
 }
 
 fn former_titles(titles: Titles) -> List<Line> {

@@ -4,28 +4,29 @@ import ./age_audit
 import ./episode_audit
 import ./atlas { Place }
 import ./events { Event, Means, Person }
+import ./history { replay }
 import ./samples { ada, bors }
 import ./wording
 
-fn check_chronicle(story: History) {
+fn check_chronicle(history: History) {
   var next_year = 1
-  for at, age in story.chronicle.ages.all {
+  for at, age in history.chronicle.ages.all {
     expect age.first == next_year
     next_year = age.last + 1
-    lines = chapter(story, at)
+    lines = chapter(history, at)
     passages = lines.split_where(line => line.role is :episode).list()
-    age_audit.check(story, age, story.chronicle.ages.all.get(at + 1), passages[0])
+    age_audit.check(history, age, history.chronicle.ages.all.get(at + 1), passages[0])
 
     told =
-      story.chronicle.episodes.all.filter(episode => age.first <= episode.thread.last <= age.last)
+      history.chronicle.episodes.all.filter(episode => age.first <= episode.thread.last <= age.last)
     titles = lines.filter(line => line.role is :episode)
     expect titles.size == told.size
     for i, episode in told {
-      episode_audit.check(story, episode, [titles[i]] + passages[i + 1])
+      episode_audit.check(history, episode, [titles[i]] + passages[i + 1])
     }
   }
 
-  expect next_year == story.year() + 1
+  expect next_year == history.year() + 1
 }
 
 test "every sentence agrees with the annals, in any world and year" (seed: u32, years: u8) {
@@ -51,36 +52,39 @@ test "a ruler who is deposed in the year of their birth is told of correctly" {
     :exiled(0, king, 1),
     :crowned(0, bors, :usurper),
   ]
-  story = history.replay(1, History(1).island, [samples.founding(), coup])
-  expect chapter(story, 0).any(line => line.sentence.text.contains("deposed, in infancy, and fled"))
-  check_chronicle(story)
+  history = replay(1, History(1).island, [samples.founding(), coup])
+  expect chapter(history, 0)
+    .any(line => line.sentence.text.contains("deposed, in infancy, and fled"))
+  check_chronicle(history)
 }
 
 test "a former title is dated by the years in which the chapter had it" {
   // Each item has a chapter's headings as a reader saw them, with the first year for each.
-  var story = History(each(1, 2, 3)), seen = List<List<(Text, Int)>>()
-  while story.year() < 120 {
-    seen.grow_to(count(story), [])
-    for at in max(count(story) - 2, 0)..count(story) {
-      heading = chapter(story, at)[0].sentence.text
-      if not seen[at].any(((text, _)) => text == heading) { seen[at].push((heading, story.year())) }
+  var history = History(each(1, 2, 3)), seen = List<List<(Text, Int)>>()
+  while history.year() < 120 {
+    seen.grow_to(count(history), [])
+    for at in max(count(history) - 2, 0)..count(history) {
+      heading = chapter(history, at)[0].sentence.text
+      if not seen[at].any(((text, _)) => text == heading) {
+        seen[at].push((heading, history.year()))
+      }
     }
 
-    story.advance()
+    history.advance()
   }
 
   expect seen.any(headings => headings.size > 1)
   for at, headings in seen {
     if headings is [(former, from), (_, to)] {
-      struck = chapter(story, at)[1]
+      struck = chapter(history, at)[1]
       expect (struck.sentence.text, struck.years) == (former, "my title from {from} to {to}")
     }
   }
 }
 
-fn has_line(story: History, text: Str) -> Bool {
+fn has_line(history: History, text: Str) -> Bool {
   List
-    .filled_by(count(story), at => chapter(story, at))
+    .filled_by(count(history), at => chapter(history, at))
     .any(lines => lines.any(line => line.sentence.text == text))
 }
 
@@ -122,12 +126,12 @@ test "a count of a province's conquests isn't given as all the times that it cha
 }
 
 // Returns the lines of each episode, with its title first.
-fn episodes_told(story: History) -> List<List<Line>> {
-  story.chronicle.episodes.all.map(episode => passage(story, episode))
+fn episodes_told(history: History) -> List<List<Line>> {
+  history.chronicle.episodes.all.map(episode => passage(history, episode))
 }
 
-fn told_as(story: History, title: Str, years: Str) -> List<Line>? {
-  episodes_told(story)
+fn told_as(history: History, title: Str, years: Str) -> List<Line>? {
+  episodes_told(history)
     .first_where(lines => lines[0].sentence.text == title and lines[0].years == years)
 }
 
@@ -137,14 +141,15 @@ fn struck_out(lines: [Line]) -> List<Text> {
 }
 
 test "a rivalry that ends in an inheritance is named for it, and closes with it" {
-  story = samples.run(254, 170)
-  lines = told_as(story, "The Inheritance of Yarfell by Belune", "136–162") else panic("it's told")
+  history = samples.run(254, 170)
+  lines =
+    told_as(history, "The Inheritance of Yarfell by Belune", "136–162") else panic("it's told")
   expect struck_out(lines) == ["The Rivalry of Belune and Yarfell, my title from 160 to 162"]
 
   closing = lines[lines.size - 1].sentence
   expect closing.text
     == "In 162, Belune inherited the seat of Yarfell, and the realm of Yarfell passed to Belune."
-  expect closing.evidence.entries.map(entry => wording.describe(entry, story.island))
+  expect closing.evidence.entries.map(entry => wording.describe(entry, history.island))
     == ["Belune inherited the seat of Yarfell.", "The realm of Yarfell passed to Belune."]
 }
 
@@ -158,18 +163,18 @@ test "an inheritance leaves a union of houses as it was, and a conquest is still
 }
 
 // Returns the first year of each episode that has that title, or once had it.
-fn beginnings(story: History, title: Str) -> List<Int> {
-  story.chronicle.episodes.all
+fn beginnings(history: History, title: Str) -> List<Int> {
+  history.chronicle.episodes.all
     .filter(episode => episode.titles.all.any(each => each.name.text == title))
     .map(episode => episode.thread.first)
 }
 
 test "a decline isn't announced in a year of victory, or a rise in a year of defeat" {
-  story = samples.run(1, 1000)
-  expect not beginnings(story, "The Decline of Norumber").has(540)
-  expect not beginnings(story, "The Rise of Aldbourne").has(664)
+  history = samples.run(1, 1000)
+  expect not beginnings(history, "The Decline of Norumber").has(540)
+  expect not beginnings(history, "The Rise of Aldbourne").has(664)
 
-  overreach = told_as(story, "The Overreach of Norumber", "520–540") else panic("it's told")
+  overreach = told_as(history, "The Overreach of Norumber", "520–540") else panic("it's told")
   expect struck_out(overreach) == ["The Rise of Norumber, my title from 528 to 540"]
 }
 
@@ -200,10 +205,10 @@ test "a finished rise is only an overreach if the realm conquered something" {
 }
 
 // Returns the lines of the chapter that begins in that year.
-fn chapter_from(story: History, first: Int) -> List<Line> {
+fn chapter_from(history: History, first: Int) -> List<Line> {
   chapter(
-    story,
-    story.chronicle.ages.all.find_where(age => age.first == first) else panic("none does"),
+    history,
+    history.chronicle.ages.all.find_where(age => age.first == first) else panic("none does"),
   )
 }
 
@@ -239,13 +244,13 @@ test "quiet days keep the name of a ruler who reigned for half of them, but not 
 }
 
 test "a lull also opens to the events of the heading that it quotes" {
-  story = samples.run(149, 40)
-  lines = chapter_from(story, 11)
+  history = samples.run(149, 40)
+  lines = chapter_from(history, 11)
   expect (lines[0].sentence.text, lines[0].years)
     == ("The Lull before the Wars of Grimcombe", "11–21")
 
   cited = lines[0].sentence.evidence.entries
-  told = cited.map(entry => "{entry.year} {wording.describe(entry, story.island)}")
+  told = cited.map(entry => "{entry.year} {wording.describe(entry, history.island)}")
   expect told.size == 13 and cited[1..].all(entry => entry.event is :battle(_, _, _))
   expect [told[0], told[1], told[12]] == [
     "11 Wynne was born heir to Hestor.",
@@ -266,13 +271,13 @@ test "a lull keeps its words when the heading that it quotes is struck out" {
     == ["The Sundering of 37, 33–62", "The Wars of Selbourne, my title from 40 to 72"]
 }
 
-fn after_year(story: History, happened: List<Event>) -> History {
-  history.replay(story.seed, story.island, story.record.by_year() + [happened])
+fn after_year(history: History, happened: List<Event>) -> History {
+  replay(history.seed, history.island, history.record.by_year() + [happened])
 }
 
 // The realm's ruler dies, and all of these lands pass to another.
-fn passing(story: History, realm: Place, lands: [Place], to: Place, means: Means) -> List<Event> {
-  var happened: List<Event> = [:reign_ended(realm, story.state.ruler(realm), :illness)]
+fn passing(history: History, realm: Place, lands: [Place], to: Place, means: Means) -> List<Event> {
+  var happened: List<Event> = [:reign_ended(realm, history.state.ruler(realm), :illness)]
   for land in lands { happened.push(:border(land, realm, to, means)) }
   happened + [:fell(realm, to)]
 }
@@ -280,14 +285,14 @@ fn passing(story: History, realm: Place, lands: [Place], to: Place, means: Means
 // Few rivalries end in an inheritance, so a drawn world seldom has one.
 test "however one rival passes to the other, the rivalry is told truly" {
   col = Person { ..bors, name: "Col" }
-  var story = history.replay(1, History(1).island, [
+  var history = replay(1, History(1).island, [
     samples.founding(),
     [:revolted(2, 0), :border(2, 0, 2, :revolt), :crowned(2, col, :rebel)],
   ])
 
   is_over_land = each(false, true)
   for _ in 0..each(2, 3, 5) {
-    holder = story.state.owner(4)
+    holder = history.state.owner(4)
     spoils: List<Event> = if is_over_land {
       [:border(4, holder, 1 - holder, :conquest)]
     } else {
@@ -295,19 +300,19 @@ test "however one rival passes to the other, the rivalry is told truly" {
     }
 
     war: List<Event> = [:war(0, 1, :revenge), :battle(1 - holder, holder, 4), :peace(0, 1)]
-    story = after_year(story, war + spoils)
+    history = after_year(history, war + spoils)
   }
 
   // In that same year the rivals may have married, and the one that's left may pass to a third.
   (loser, successor): (Place, Place) = each((0, 1), (1, 0))
   var ending: List<Event> = if each(false, true) { [:married(0, ada, "Dara", 1)] } else { [] }
-  ending += passing(story, loser, story.state.lands(loser), successor, each(Means.all))
+  ending += passing(history, loser, history.state.lands(loser), successor, each(Means.all))
   if each(false, true) {
-    lands = story.state.lands(0) + story.state.lands(1)
-    ending += passing(story, successor, lands, 2, :inheritance)
+    lands = history.state.lands(0) + history.state.lands(1)
+    ending += passing(history, successor, lands, 2, :inheritance)
   }
 
-  check_chronicle(after_year(story, ending))
+  check_chronicle(after_year(history, ending))
 }
 
 type GoodTimes = harvests | births | weddings
@@ -346,7 +351,7 @@ test "however a realm and its ruler come and go, an age is named truly" (
   }
 
   years.grow_by(10, [:famine(1), :famine(1)])
-  check_chronicle(history.replay(1, History(1).island, years))
+  check_chronicle(replay(1, History(1).island, years))
 }
 
 fn is_upset(event: Event) -> Bool {
@@ -369,12 +374,12 @@ fn abridgements(happened: [Event]) -> List<List<Event>> {
 test "with events cut from its last year, a record is refused, or runs on and is told truly" (
   seed: u32,
 ) {
-  story = samples.run(seed, 150)
-  years = story.record.by_year()
+  history = samples.run(seed, 150)
+  years = history.record.by_year()
   for at, happened in years {
     if not happened.any(is_upset) { continue }
     for abridged in abridgements(happened) {
-      var loaded = history.replay(seed, story.island, years[..at] + [abridged]) catch _ { continue }
+      var loaded = replay(seed, history.island, years[..at] + [abridged]) catch _ { continue }
       for _ in 0..100 { loaded.advance() }
       check_chronicle(loaded)
     }

@@ -10,28 +10,29 @@ import ./plots { Plot }
 import ./title_audit
 import ./wording
 
-pub fn check(story: History, episode: Episode, lines: [Line]) {
+pub fn check(history: History, episode: Episode, lines: [Line]) {
   (first, last) = (episode.thread.first, episode.thread.last)
   expect lines.any(line => line.role is :body)
   audit.check_titles(episode.titles, lines)
 
   plot = episode.thread.plot
-  whole =
-    story.record.entries.filter(entry => first <= entry.year <= last and belongs(plot, entry.event))
+  whole = history.record.entries.filter(
+    entry => first <= entry.year <= last and belongs(plot, entry.event)
+  )
   expect lines[0].sentence.evidence.entries == whole
   audit.check_topics(lines[episode.titles.all.size..], topics(plot, whole))
   for title in episode.titles.all {
     expect title.name.evidence.entries == whole.filter(entry => entry.year <= title.year)
-    title_audit.check(story, plot, audit.read_back(story, title.name, first, title.year))
+    title_audit.check(history, plot, audit.read_back(history, title.name, first, title.year))
   }
 
-  title_audit.check_first(story, episode.titles.all[0])
+  title_audit.check_first(history, episode.titles.all[0])
 
   // The title that stands has to be true of all that has happened since it was given, too.
-  title_audit.check(story, plot, audit.read_back(story, lines[0].sentence, first, last))
+  title_audit.check(history, plot, audit.read_back(history, lines[0].sentence, first, last))
 
   for line in lines {
-    it = audit.read_back(story, line.sentence, first, last)
+    it = audit.read_back(history, line.sentence, first, last)
     if line.role is :episode {
       expect it.span() == if first == last { [first][..] } else { [first, last][..] }
       span = if first == last { "{first}" } else { "{first}–{last}" }
@@ -42,12 +43,12 @@ pub fn check(story: History, episode: Episode, lines: [Line]) {
       it.states(
         if it.says("Coronations") { [it.count(event => event is :crowned(_, _, _))] } else { [] }
       )
-    } else if not it.is_retelling(story) {
+    } else if not it.is_retelling(history) {
       match episode.thread.plot {
         :rivalry(a, b) => check_rivalry(it, a, b)
         :fortune(realm, _) => check_fortune(it, realm)
-        :exile(realm, person) => check_exile(it, story, realm, person)
-        :reign(realm, ruler) => check_reign(it, story, realm, ruler)
+        :exile(realm, person) => check_exile(it, history, realm, person)
+        :reign(realm, ruler) => check_reign(it, history, realm, ruler)
         :kinship(a, b) => check_kinship(it, a, b)
         :unrest(realm) => check_unrest(it, realm)
       }
@@ -192,7 +193,7 @@ fn check_fortune(it: Reading, realm: Place) {
   it.states(it.total() + it.span() + share)
 }
 
-fn check_exile(it: Reading, story: History, realm: Place, person: Person) {
+fn check_exile(it: Reading, history: History, realm: Place, person: Person) {
   if it.says(", and fled to") {
     [downfall, Entry { year, event: :exiled(home, who, host) }] =
       it.cited else panic("{it.text} should cite a downfall and a flight")
@@ -211,31 +212,31 @@ fn check_exile(it: Reading, story: History, realm: Place, person: Person) {
   [flight, ending] = it.cited else panic("{it.text} should cite a flight and its ending")
   expect flight.event is :exiled(home, who, _) and (home, who) == (realm, person)
   expect ending.event == :returned(realm, person) or ending.event == :died_in_exile(realm, person)
-  check_years_until(it, story, " abroad")
+  check_years_until(it, history, " abroad")
 }
 
 // The sentence counts the years from one event to another, and then tells the second.
-fn check_years_until(it: Reading, story: History, phrase: Str) {
+fn check_years_until(it: Reading, history: History, phrase: Str) {
   [start, end] = it.cited else panic("{it.text} should cite two events")
   expect it.numbers[..2] == [end.year, end.year - start.year]
-  expect it.text.ends_with("{phrase}, {wording.clause(end, story.island)}.")
+  expect it.text.ends_with("{phrase}, {wording.clause(end, history.island)}.")
 }
 
-fn check_reign(whole_years: Reading, story: History, realm: Place, ruler: Person) {
+fn check_reign(whole_years: Reading, history: History, realm: Place, ruler: Person) {
   it = Reading { ..whole_years, recorded: while_reigning(whole_years.recorded, realm, ruler) }
   expect it.says(ruler.name) and it.places[0] == realm
   if it.says("on the throne") {
     it.cites_all(
       event => event is :crowned(_, _, _) | :reign_ended(_, _, _) and event.subject() == realm
     )
-    check_years_until(it, story, " on the throne")
+    check_years_until(it, history, " on the throne")
   } else if it.says(" built ") {
     it.cites_all(event => event is :built(home, _, _, _) and home == realm)
     it.states(it.each_year())
     expect it.places[1..] == it.cited.map(entry => entry.event.places()[1])
     expect it.cited.all(
       entry => entry.event is :built(_, _, work, site)
-        and it.says("the {work.name} at {story.island.name(site)} in {entry.year}")
+        and it.says("the {work.name} at {history.island.name(site)} in {entry.year}")
     )
   } else if it.says(" conquered ") {
     it.cites_all_borders((_, _, to) => to == realm)

@@ -38,18 +38,18 @@ test "rulers of one name are numbered in turn, and no child marries" (seed: u32)
 }
 
 test "realms fall and others rise, and no single one swallows the island for good" {
-  story = samples.run(each(1, 2, 3), 1500)
-  late = story.record.during(1000, 1500)
+  history = samples.run(each(1, 2, 3), 1500)
+  late = history.record.during(1000, 1500)
   expect late.any(entry => entry.event is :fell(_, _))
   expect late.any(entry => entry.event is :revolted(_, _))
-  expect 3 <= story.state.realms.size <= world.tincture_count
+  expect 3 <= history.state.realms.size <= world.tincture_count
 }
 
 test "the map is what the recorded border changes add up to" (seed: u32) {
-  story = samples.run(seed, 300)
+  history = samples.run(seed, 300)
   for province in atlas.all_places() {
     var holder: Place? = none
-    for entry in story.record.entries {
+    for entry in history.record.entries {
       if entry.event is :founded(realm, lands) and lands.has(province) { holder = realm }
       if entry.event is :border(moved, from, to, _) and moved == province {
         expect holder == from
@@ -57,7 +57,7 @@ test "the map is what the recorded border changes add up to" (seed: u32) {
       }
     }
 
-    expect holder == story.state.owner(province)
+    expect holder == history.state.owner(province)
   }
 }
 

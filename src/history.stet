@@ -101,17 +101,17 @@ pub fn History.as_of(self, year: Int) -> History {
 
   claim result.year() == year and result.is_start_of(self)
 
-  var edition = begin(@seed, @island, @record.events_of(1)) catch _ {
+  var recalled = begin(@seed, @island, @record.events_of(1)) catch _ {
     panic("what has happened can happen again")
   }
 
-  while edition.year() < year {
-    invariant edition.year() <= year and edition.is_start_of(self)
+  while recalled.year() < year {
+    invariant recalled.year() <= year and recalled.is_start_of(self)
 
-    edition.relive_year(self)
+    recalled.relive_year(self)
   }
 
-  edition
+  recalled
 }
 
 // Takes the next year's events from a later state of the same history.
@@ -154,8 +154,8 @@ pub proof fn the_start_of_a_start(first: History, second: History, third: Histor
 }
 
 // No province has changed hands without an event, and every such event has been carried out.
-pub proof fn each_border_is_on_record(story: History, place: Place) {
-  claim story.state.owner(place) == borders.holder(place, place, story.record.events())
+pub proof fn each_border_is_on_record(history: History, place: Place) {
+  claim history.state.owner(place) == borders.holder(place, place, history.record.events())
 
-  world.owner_is_holder(story.record, story.state, place)
+  world.owner_is_holder(history.record, history.state, place)
 }

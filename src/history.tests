@@ -2,8 +2,8 @@ import ./chapters
 import ./samples
 import ./sentences { Titles }
 
-fn whole_text(story: History) -> List<List<chapters.Line>> {
-  List.filled_by(chapters.count(story), at => chapters.chapter(story, at))
+fn whole_text(history: History) -> List<List<chapters.Line>> {
+  List.filled_by(chapters.count(history), at => chapters.chapter(history, at))
 }
 
 test "the chronicle of a past year is the one that was written then" (seed: u32, year: u8) {
@@ -12,10 +12,10 @@ test "the chronicle of a past year is the one that was written then" (seed: u32,
   expect recalled == then and whole_text(recalled) == whole_text(then)
 }
 
-fn all_titles(story: History) -> (List<Titles>, List<Titles>) {
+fn all_titles(history: History) -> (List<Titles>, List<Titles>) {
   (
-    story.chronicle.ages.all.map(age => age.headings),
-    story.chronicle.episodes.all.map(each => each.titles),
+    history.chronicle.ages.all.map(age => age.headings),
+    history.chronicle.episodes.all.map(each => each.titles),
   )
 }
 
@@ -30,13 +30,13 @@ fn only_adds_to(before: [Titles], after: [Titles], year: Int) -> Bool {
 }
 
 test "each year only adds events and titles, and no title cites a later event" (seed: u32) {
-  var story = History(seed)
+  var history = History(seed)
   for year in 2..=200 {
-    entries = copy story.record.entries
-    (headings, titles) = all_titles(story)
-    story.advance()
-    (new_headings, new_titles) = all_titles(story)
-    expect story.record.entries[..entries.size] == entries
+    entries = copy history.record.entries
+    (headings, titles) = all_titles(history)
+    history.advance()
+    (new_headings, new_titles) = all_titles(history)
+    expect history.record.entries[..entries.size] == entries
     expect only_adds_to(headings, new_headings, year) and only_adds_to(titles, new_titles, year)
   }
 }

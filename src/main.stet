@@ -30,8 +30,8 @@ fn run_on_screen(edit app: App, folder: Path) -> ui.Ending {
     ui.run_without_undo((edit provider) => with ui.View = edit provider {
       view.show(
         edit app,
-        (story, later_years) => saves.save(folder, story, later_years),
-        (story, realm) => saves.write_handout(folder, story, realm),
+        (history, later_years) => saves.save(folder, history, later_years),
+        (history, realm) => saves.write_handout(folder, history, realm),
       )
     })
   })

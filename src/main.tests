@@ -15,7 +15,7 @@ with Env = FakeEnv { vars: Map(), arguments: ["7"] },
   Stdout, Console = FakeStdout.new(),
   Terminal = FakeTerminal.new()
 
-fn saved_year() -> Int? { saves.load("chronicles", 7).map(story => story.year()) }
+fn saved_year() -> Int? { saves.load("chronicles", 7).map(history => history.year()) }
 
 test "q asks whether to save, and the terminal is put back" {
   // If the q were lost, the program would rightly keep running.

@@ -3,13 +3,13 @@ import ./realm_list
 import ./samples
 
 test "the manuscript has every line of the chronicle in order, and each sentence's events" {
-  story = samples.run(7, 200)
-  text = write(story)
+  history = samples.run(7, 200)
+  text = write(history)
   expect text.starts_with("# The Chronicle of World 7\n\nAs written in year 200.\n")
 
   var rest = text[..]
-  for at in 0..chapters.count(story) {
-    for line in chapters.chapter(story, at) {
+  for at in 0..chapters.count(history) {
+    for line in chapters.chapter(history, at) {
       rest = rest.cut_text(line.sentence.text).1 else panic("{line.sentence.text} is missing")
       if line.role is not :body { continue }
 
@@ -20,21 +20,21 @@ test "the manuscript has every line of the chronicle in order, and each sentence
 }
 
 // Returns the paragraphs, without their line ends.
-fn paragraphs(story: History) -> List<Text> {
-  write(story).split_text("\n\n").map(each => each.replace("\n", ""))
+fn paragraphs(history: History) -> List<Text> {
+  write(history).split_text("\n\n").map(each => each.replace("\n", ""))
 }
 
 test "the manuscript opens with a warning, and each realm's ruler and lands" (
   seed: u32,
   years: u8,
 ) {
-  story = samples.run(seed, 1 + Int(years))
-  roll = ledger.standings(story).map(standing => {
-    lands = standing.lands.map(land => Text(story.island.name(land))).join(", ")
-    "- **{story.island.name(standing.realm)}**, under {wording.titled(standing.ruler)}: {lands}"
+  history = samples.run(seed, 1 + Int(years))
+  roll = ledger.standings(history).map(standing => {
+    lands = standing.lands.map(land => Text(history.island.name(land))).join(", ")
+    "- **{history.island.name(standing.realm)}**, under {wording.titled(standing.ruler)}: {lands}"
   })
 
-  expect paragraphs(story)[..4] == [
+  expect paragraphs(history)[..4] == [
     "# The Chronicle of World {seed}",
     "As written in year {1 + Int(years)}.",
     "Each save replaces this file, so copy it before you add notes.",
@@ -43,11 +43,11 @@ test "the manuscript opens with a warning, and each realm's ruler and lands" (
 }
 
 test "each paragraph has its line's years, or its events with their dates" (seed: u32, years: u8) {
-  story = samples.run(seed, 2 * Int(years))
+  history = samples.run(seed, 2 * Int(years))
   lines = List
-    .filled_by(chapters.count(story), at => chapters.chapter(story, at))
+    .filled_by(chapters.count(history), at => chapters.chapter(history, at))
     .flat_map(each => copy each)
-  written = paragraphs(story)
+  written = paragraphs(history)
   expect written.size == 4 + lines.size
   for at, line in lines {
     (text, found) = (line.sentence.text, written[4 + at])
@@ -62,7 +62,8 @@ test "each paragraph has its line's years, or its events with their dates" (seed
         expect items.size == line.sentence.evidence.count()
         for i, entry in line.sentence.evidence.entries {
           (year, words) = items[i].cut_text(": ")
-          expect year.to_int() == entry.year and words == wording.describe(entry, story.island)[..]
+          expect year.to_int() == entry.year
+            and words == wording.describe(entry, history.island)[..]
         }
       }
     }
@@ -86,18 +87,18 @@ test "no child falls in battle, wherever a death is told" (seed: u32) {
 }
 
 test "a book has its three pages, with each line in the chronicle's form" (seed: u32, years: u8) {
-  story = samples.run(seed, 1 + Int(years))
-  chronicle = write(story)
-  for listing in realm_list.listings(story) {
+  history = samples.run(seed, 1 + Int(years))
+  chronicle = write(history)
+  for listing in realm_list.listings(history) {
     [today, rulers, stories] = Leaf.all.map(leaf => {
-      books.page(story, listing.realm, leaf).map(line => paragraph(story, line)).join("\n")
+      books.page(history, listing.realm, leaf).map(line => paragraph(history, line)).join("\n")
     }) else panic("there are three pages")
 
     expect stories.split_text("\n### ").all(passage => chronicle.contains(passage))
-    expect write_book(story, listing.realm)
+    expect write_book(history, listing.realm)
       == [
-        "# The Book of {story.island.name(listing.realm)}, World {seed}\n",
-        "As written in year {story.year()}.\n",
+        "# The Book of {history.island.name(listing.realm)}, World {seed}\n",
+        "As written in year {history.year()}.\n",
         "Writing this book again replaces this file, so copy it before you add notes.\n",
         "## Today\n",
         today,

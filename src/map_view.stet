@@ -31,13 +31,13 @@ fn Tincture.shade(self, percent: Int) -> Color {
   :rgb(u8(@red * percent / 100), u8(@green * percent / 100), u8(@blue * percent / 100))
 }
 
-fn tincture_of(story: History, realm: Place) -> Tincture {
-  tinctures[story.state.realm(realm).tincture]
+fn tincture_of(history: History, realm: Place) -> Tincture {
+  tinctures[history.state.realm(realm).tincture]
 }
 
 // Returns a sample of a realm's land, for a legend.
-pub fn swatch(story: History, realm: Place) -> Run {
-  tincture = tincture_of(story, realm)
+pub fn swatch(history: History, realm: Place) -> Run {
+  tincture = tincture_of(history, realm)
   Run {
     text: "{tincture.hatching}{tincture.hatching}",
     style: Style { color: tincture.shade(80), background: tincture.shade(94) },
@@ -72,47 +72,47 @@ fn Projection.locate(self, cell: Cell) -> (Int, Int) {
 pub fn rows_for(columns: Size) -> Size { columns * atlas.height / atlas.width / 2 }
 
 // The marked provinces are named, and stand out.
-pub fn draw(edit frame: Frame, story: History, marked: [Place]) {
+pub fn draw(edit frame: Frame, history: History, marked: [Place]) {
   projection = Projection(frame)
   for row in 0..frame.rows {
     for column in 0..frame.columns {
-      upper = province_at(story, projection, column, 2 * row)
-      lower = province_at(story, projection, column, 2 * row + 1)
+      upper = province_at(history, projection, column, 2 * row)
+      lower = province_at(history, projection, column, 2 * row + 1)
       (glyph, style) = if upper is none and lower is none {
         (if (column + row * row * 5) % 13 == 0 { '~' } else { ' ' }, wave)
       } else {
-        land(story, upper, lower)
+        land(history, upper, lower)
       }
 
       frame.put(column, row, "{glyph}", style)
     }
   }
 
-  put_labels(edit frame, story, projection, marked)
+  put_labels(edit frame, history, projection, marked)
 }
 
-fn province_at(story: History, projection: Projection, column: Int, pixel_row: Int) -> Place? {
-  story.island.province_at(try projection.cell_at(column, pixel_row))
+fn province_at(history: History, projection: Projection, column: Int, pixel_row: Int) -> Place? {
+  history.island.province_at(try projection.cell_at(column, pixel_row))
 }
 
-fn land(story: History, upper: Place?, lower: Place?) -> (Char, Style) {
-  (above, below) = (color_of(story, upper), color_of(story, lower))
+fn land(history: History, upper: Place?, lower: Place?) -> (Char, Style) {
+  (above, below) = (color_of(history, upper), color_of(history, lower))
   top = upper else return ('▄', Style { color: below, background: above })
-  realm = story.state.owner(top)
-  if lower.map(bottom => story.state.owner(bottom)) != some(realm) {
+  realm = history.state.owner(top)
+  if lower.map(bottom => history.state.owner(bottom)) != some(realm) {
     return ('▀', Style { color: above, background: below })
   }
 
-  tincture = tincture_of(story, realm)
+  tincture = tincture_of(history, realm)
   (tincture.hatching, Style { color: tincture.shade(brightness(top) - 10), background: above })
 }
 
 // The provinces of a realm differ a little, so that they can be told apart.
 fn brightness(province: Place) -> Int { 100 - 4 * (province % 5) }
 
-fn color_of(story: History, province: Place?) -> Color {
+fn color_of(history: History, province: Place?) -> Color {
   place = province else return sea
-  tincture_of(story, story.state.owner(place)).shade(brightness(place))
+  tincture_of(history, history.state.owner(place)).shade(brightness(place))
 }
 
 // A map has to be this wide to name the provinces as well as the realms.
@@ -123,15 +123,15 @@ const highlight = Style { bold: true, reverse: true }
 
 // Marked provinces are named first, and then the largest realms. A name that would cover another is
 // left out, and if its province is marked, the town gets a star.
-fn put_labels(edit frame: Frame, story: History, projection: Projection, marked: [Place]) {
+fn put_labels(edit frame: Frame, history: History, projection: Projection, marked: [Place]) {
   var places = List<Place>(), taken = List<Label>()
   lesser = if projection.width >= detailed_width { atlas.all_places() } else { [] }
-  for place in marked + story.state.realms_by_size() + lesser { places.push_unique(place) }
+  for place in marked + history.state.realms_by_size() + lesser { places.push_unique(place) }
   for place in places {
-    is_seat = story.state.owner(place) == place
-    name = story.island.name(place)
+    is_seat = history.state.owner(place) == place
+    name = history.island.name(place)
     text = if is_seat { name.upper_ascii() } else { Text(name) }
-    (column, town_row) = projection.locate(story.island.town(place))
+    (column, town_row) = projection.locate(history.island.town(place))
     start = max(min(column - text.size / 2, frame.columns - text.size), 0)
 
     // A mark mustn't be lost over the edge of the map.
@@ -146,7 +146,7 @@ fn put_labels(edit frame: Frame, story: History, projection: Projection, marked:
     style = if marked.has(place) {
       highlight
     } else {
-      Style { color: ink, background: color_of(story, place), bold: is_seat }
+      Style { color: ink, background: color_of(history, place), bold: is_seat }
     }
 
     frame.put(start, label.row, text, style)

@@ -4,19 +4,19 @@ import ./samples
 
 data Glyph { char: Char, style: Style }
 
-fn drawn(story: History, size: (Int, Int), marked: [Place] = []) -> List<List<Glyph>> {
+fn drawn(history: History, size: (Int, Int), marked: [Place] = []) -> List<List<Glyph>> {
   var frame = Frame.new(size)
-  draw(edit frame, story, marked)
+  draw(edit frame, history, marked)
   frame.runs().map(row => row.flat_map(run => run.text.char_list()
     .map(char => Glyph { char, style: run.style })))
 }
 
 // Returns every color that passes for a realm's, which is its sample in the legend or a little
 // lighter or darker.
-fn key_to(story: History) -> Map<Color, Place> {
+fn key_to(history: History) -> Map<Color, Place> {
   var key = Map<Color, Place>()
-  for standing in ledger.standings(story) {
-    sample = swatch(story, standing.realm)
+  for standing in ledger.standings(history) {
+    sample = swatch(history, standing.realm)
     tincture = tinctures.first_where(each => each.shade(94) == sample.style.background)
       else panic("a sample has one of the tinctures")
     expect sample.text == "{tincture.hatching}".repeat(2)
@@ -47,17 +47,22 @@ const layouts: List<((Int, Int), Int, Int, Int)> = [
 ]
 
 test "every pixel has the color of the realm that the annals give it to" (seed: u32, years: u8) {
-  story = samples.run(seed, 2 * Int(years))
-  (held, key) = (ledger.holders(story), key_to(story))
+  history = samples.run(seed, 2 * Int(years))
+  (held, key) = (ledger.holders(history), key_to(history))
   for (size, left, top, scale) in layouts {
-    for row, glyphs in drawn(story, size) {
+    for row, glyphs in drawn(history, size) {
       for column, glyph in glyphs {
         if Int(glyph.char) < 128 and u8(Int(glyph.char)).is_letter() { continue }
 
         for half, color in [glyph.halves().0, glyph.halves().1] {
           (x, y) = ((column - left) * scale + scale / 2, (2 * row + half - top) * scale + scale / 2)
           is_on_grid = 0 <= x < atlas.width and 0 <= y < atlas.height
-          cell = if is_on_grid { story.island.province_at(Cell(y * atlas.width + x)) } else { none }
+          cell = if is_on_grid {
+            history.island.province_at(Cell(y * atlas.width + x))
+          } else {
+            none
+          }
+
           place = cell else {
             expect color == sea
             continue
@@ -65,7 +70,7 @@ test "every pixel has the color of the realm that the annals give it to" (seed: 
 
           expect (x, y, key.get(color)) == (x, y, some(held[place]))
           expect glyph.char is '▀' | '▄'
-            or swatch(story, held[place]).text.starts_with("{glyph.char}")
+            or swatch(history, held[place]).text.starts_with("{glyph.char}")
         }
       }
     }
@@ -93,17 +98,17 @@ fn words(rows: [List<Glyph>]) -> List<Word> {
 }
 
 test "each name is at its town, in its holder's color, or marked" (seed: u32, years: u8, a: Place) {
-  story = samples.run(seed, 2 * Int(years))
-  (held, key) = (ledger.holders(story), key_to(story))
+  history = samples.run(seed, 2 * Int(years))
+  (held, key) = (ledger.holders(history), key_to(history))
 
   // The margins leave room for a name at the coast.
-  labels = words(drawn(story, (116, 36), marked: [a]))
+  labels = words(drawn(history, (116, 36), marked: [a]))
   expect labels.count(label => label.style.reverse) == 1
   for label in labels {
     place = atlas.all_places()
-        .first_where(each => label.text.equals_no_case_ascii(story.island.name(each)))
+        .first_where(each => label.text.equals_no_case_ascii(history.island.name(each)))
       else panic("{label.text} isn't a province")
-    town = story.island.town(place)
+    town = history.island.town(place)
     expect label.middle == 10 + town % atlas.width
       and (label.row - town / atlas.width / 2).abs() <= 1
     expect (label.text == label.text.upper_ascii()) == (held[place] == place)
@@ -115,15 +120,15 @@ test "each name is at its town, in its holder's color, or marked" (seed: u32, ye
   }
 }
 
-fn check_marks(story: History) {
+fn check_marks(history: History) {
   size = (35, 13)  // as it is at 80 by 24
-  for standing in ledger.standings(story) {
-    rows = drawn(story, size, marked: standing.lands)
+  for standing in ledger.standings(history) {
+    rows = drawn(history, size, marked: standing.lands)
     named = words(rows).filter(word => word.style.reverse).map(word => word.text.lower_ascii())
-    names = standing.lands.map(land => story.island.name(land).lower_ascii())
+    names = standing.lands.map(land => history.island.name(land).lower_ascii())
     expect named.all(name => names.has(name))
     for at, land in standing.lands {
-      (column, row) = Projection(Frame.new(size)).locate(story.island.town(land))
+      (column, row) = Projection(Frame.new(size)).locate(history.island.town(land))
       expect named.has(names[at]) or rows[row][column].style.reverse
     }
   }

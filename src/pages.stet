@@ -27,10 +27,10 @@ table color_of(temper: Temper) -> Color {
 
 // The chapter is shown below the headings that lead up to it, so a change to those is seen.
 pub fn chronicle(edit state: App, heading_count: Size) {
-  ages = state.story().chronicle.ages.all[..]
+  ages = state.shown().chronicle.ages.all[..]
   first = max(state.chapter + 1 - heading_count, 0)
   for at in first..min(first + heading_count, ages.size) {
-    contents_line(state.story(), ages[at], is_marked: at == state.chapter)
+    contents_line(state.shown(), ages[at], is_marked: at == state.chapter)
   }
 
   ui.separator()
@@ -71,14 +71,14 @@ fn line(shown: Line) {
 pub fn contents(edit state: App) {
   ui.label("The ages", style: gold)
   ui.separator()
-  ages = state.story().chronicle.ages.all[..]
+  ages = state.shown().chronicle.ages.all[..]
   chosen =
-    ui.list("contents", ages.size, state.chapter, at => contents_line(state.story(), ages[at]))
+    ui.list("contents", ages.size, state.chapter, at => contents_line(state.shown(), ages[at]))
   if chosen != state.chapter { state.turn_to(chosen) }
 }
 
-fn contents_line(story: History, age: Age, is_marked: Bool = false) {
-  years = english.span(age.first, age.last).pad_start(2 * "{story.year()}".size + 1)
+fn contents_line(history: History, age: Age, is_marked: Bool = false) {
+  years = english.span(age.first, age.last).pad_start(2 * "{history.year()}".size + 1)
   style = Style { color: color_of(age.temper), bold: is_marked }
   var runs: List<Run> = [
     Run { text: "{if is_marked { "▸" } else { " " }}{years} ", style: faint },
@@ -101,7 +101,7 @@ pub fn realms(edit state: App) {
 
 pub fn book(edit state: App) {
   realm = state.shelf?.realm() else panic("a book is opened from the list")
-  name = Text(state.story().island.name(realm))
+  name = Text(state.shown().island.name(realm))
   edit shelf = state.shelf else panic("a book is opened from the list")
   leaf = shelf.leaf else panic("the book is open")
   ui.row(gap: 2, () => {
@@ -124,33 +124,33 @@ pub fn evidence(edit state: App) {
     entries = opened.sentence.evidence.entries[..]
 
     // The list's scroll bar takes a column, and the count and the rule take a row each.
-    event_rows = max(min_event_rows, event_height(state.story(), state.chosen_event(), columns - 1))
+    event_rows = max(min_event_rows, event_height(state.shown(), state.chosen_event(), columns - 1))
     ui.column(height: :at_most(max(rows - 2 - event_rows, 1)), () => line(opened))
     ui.label("This rests on {entries.size.with_noun("recorded event")}:", style: faint)
     ui.separator()
     state.event =
-      ui.list("evidence", entries.size, state.event, at => event(state.story(), entries[at]))
+      ui.list("evidence", entries.size, state.event, at => event(state.shown(), entries[at]))
   })
 }
 
-pub fn annals(story: History) {
-  entries = story.record.entries[..]
+pub fn annals(history: History) {
+  entries = history.record.entries[..]
   ui.label("The annals: {entries.size.with_noun("event")}", style: gold)
   ui.separator()
-  ui.scroll_list("annals", entries.size, follows_end: true, at => event(story, entries[at]))
+  ui.scroll_list("annals", entries.size, follows_end: true, at => event(history, entries[at]))
 }
 
-pub fn event(story: History, entry: Entry) {
+pub fn event(history: History, entry: Entry) {
   ui.row(gap: 1, () => {
-    ui.label("{entry.year}".pad_start("{story.year()}".size), style: faint)
-    ui.text(wording.describe(entry, story.island), width: :fill)
+    ui.label("{entry.year}".pad_start("{history.year()}".size), style: faint)
+    ui.text(wording.describe(entry, history.island), width: :fill)
   })
 }
 
 // Returns the number of rows that `event` takes in that many columns.
-fn event_height(story: History, entry: Entry, columns: Int) -> Size {
-  beside_year = max(columns - "{story.year()} ".size, 1)
-  tui.wrap([Run { text: wording.describe(entry, story.island) }], beside_year).size
+fn event_height(history: History, entry: Entry, columns: Int) -> Size {
+  beside_year = max(columns - "{history.year()} ".size, 1)
+  tui.wrap([Run { text: wording.describe(entry, history.island) }], beside_year).size
 }
 
 const key_guide: List<(Text, Text)> = [

@@ -2,7 +2,7 @@ import ./ledger
 import ./samples { bors }
 import ./events { Event }
 
-fn texts(story: History) -> List<Text> { listings(story).map(listing => listing.text) }
+fn texts(history: History) -> List<Text> { listings(history).map(listing => listing.text) }
 
 test "world 7 has seven standing realms and four fallen ones in year 170" {
   expect texts(samples.run(7, 170)) == [
@@ -30,37 +30,37 @@ fn fall(seat: Place) -> List<Event> {
 
 test "realms that fell in one year are alphabetical, and one that fell twice has its latest fall" {
   (first, second) = each((Place(2), Place(4)), (Place(4), Place(2)))
-  story = history.replay(1, History(1).island, [
+  history = history.replay(1, History(1).island, [
     samples.founding(),
     rise(6) + fall(6) + rise(8) + fall(8),
     rise(first) + rise(second) + fall(first) + fall(second),
     rise(6) + fall(6) + rise(8),
   ])
-  island = story.island
-  expect texts(story)[2..]
+  island = history.island
+  expect texts(history)[2..]
     == ["{island.name(8)}, one province", "{island.name(6)}, fell in 4"]
       + ["{island.name(2)}, fell in 3", "{island.name(4)}, fell in 3"].sorted()
 }
 
 test "each realm that has stood is listed once, in order" (seed: u32, years: u8) {
-  story = samples.run(seed, 4 * Int(years))
-  (listed, standing) = (listings(story), ledger.standings(story))
-  arisen = story.record.entries
+  history = samples.run(seed, 4 * Int(years))
+  (listed, standing) = (listings(history), ledger.standings(history))
+  arisen = history.record.entries
     .filter(entry => entry.event is :founded(_, _) | :revolted(_, _))
     .map(entry => entry.event.subject())
   expect listed.map(listing => listing.realm).sorted() == Set.of(arisen).keys().sorted()
 
   for at, each in standing {
     lands = english.counted(each.lands.size, "province")
-    expect listed[at].text == "{story.island.name(each.realm)}, {lands}"
+    expect listed[at].text == "{history.island.name(each.realm)}, {lands}"
   }
 
   var order = List<(Int, Text)>()
   for listing in listed[standing.size..] {
-    end = story.record.entries.last_where(
+    end = history.record.entries.last_where(
       entry => entry.event is :fell(realm, _) and realm == listing.realm
     ) else panic("{listing.text} never fell")
-    expect listing.text == "{story.island.name(listing.realm)}, fell in {end.year}"
+    expect listing.text == "{history.island.name(listing.realm)}, fell in {end.year}"
     order.push((-end.year, listing.text))
   }
 

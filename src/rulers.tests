@@ -4,8 +4,8 @@ import ./history { History }
 import ./realm_list
 import ./samples { ada, bors }
 
-fn page(story: History, name: Str) -> List<Sentence> {
-  tell(story.record, samples.place(story, name))
+fn page(history: History, name: Str) -> List<Sentence> {
+  tell(history.record, samples.place(history, name))
 }
 
 test "each reign has its years, its right and its ending" {
@@ -34,8 +34,8 @@ test "a reign within one year gives that year once, even if it's repeated" {
   child = Person { name: "Col", number: 1, sex: :man, born: 0, nature: :steady }
   brief: List<Event> = [:crowned(0, child, :restored), :reign_ended(0, child, :slain)]
   year: List<Event> = [:reign_ended(0, ada, :slain)] + brief + brief + [:crowned(0, bors, :usurper)]
-  story = history.replay(1, History(1).island, [samples.founding(), year])
-  expect tell(story.record, 0).map(sentence => sentence.text) == [
+  history = history.replay(1, History(1).island, [samples.founding(), year])
+  expect tell(history.record, 0).map(sentence => sentence.text) == [
     "Queen Ada I (1–2), founder, fell in battle.",
     "King Col I (2), restored, was killed in the war.",
     "King Col I (2), restored, was killed in the war.",
@@ -51,7 +51,7 @@ fn years_of(sentence: Sentence) -> (Int, Int?) {
   (start, if span.starts_with("since ") { none } else { (last else first).to_int() })
 }
 
-fn check_words(story: History, realm: Place, sentence: Sentence) {
+fn check_words(history: History, realm: Place, sentence: Sentence) {
   [coronation, ..] = sentence.evidence.entries else panic("there's evidence")
   :crowned(home, ruler, right) = coronation.event else panic("{sentence.text} has no coronation")
   (name, rest) = sentence.text.cut_text(" (")
@@ -63,17 +63,17 @@ fn check_words(story: History, realm: Place, sentence: Sentence) {
     [end] => {
       expect end.event is :reign_ended(from, who, _) and (from, who) == (realm, ruler)
       expect years_of(sentence) == (coronation.year, some(end.year))
-      expect wording.clause(end, story.island)
-        .starts_with("{name} of {story.island.name(realm)} {ending else "?"}, ")
+      expect wording.clause(end, history.island)
+        .starts_with("{name} of {history.island.name(realm)} {ending else "?"}, ")
     }
     else => panic("{sentence.text} has too many events")
   }
 }
 
 // Returns the first and last years of each time that the realm stood.
-fn lives(story: History, realm: Place) -> List<(Int, Int?)> {
+fn lives(history: History, realm: Place) -> List<(Int, Int?)> {
   var spans = List<(Int, Int?)>()
-  for entry in story.record.entries.filter(each => each.event.subject() == realm) {
+  for entry in history.record.entries.filter(each => each.event.subject() == realm) {
     if entry.event is :founded(_, _) | :revolted(_, _) { spans.push((entry.year, none)) }
     if entry.event is :fell(_, _) { spans[spans.size - 1].1 = entry.year }
   }
@@ -95,20 +95,20 @@ fn joined(spans: [(Int, Int?)]) -> List<(Int, Int?)> {
   whole
 }
 
-fn check_every_realm(story: History) {
+fn check_every_realm(history: History) {
   var cited = List<Entry>()
-  for listing in realm_list.listings(story) {
-    told = tell(story.record, listing.realm)
+  for listing in realm_list.listings(history) {
+    told = tell(history.record, listing.realm)
     for sentence in told {
-      check_words(story, listing.realm, sentence)
+      check_words(history, listing.realm, sentence)
       cited.extend(sentence.evidence.entries)
     }
 
-    expect joined(told.map(years_of)) == joined(lives(story, listing.realm))
+    expect joined(told.map(years_of)) == joined(lives(history, listing.realm))
   }
 
   recorded =
-    story.record.entries.filter(entry => entry.event is :crowned(_, _, _) | :reign_ended(_, _, _))
+    history.record.entries.filter(entry => entry.event is :crowned(_, _, _) | :reign_ended(_, _, _))
   expect cited.sorted_by(entry => entry.event.subject())
     == recorded.sorted_by(entry => entry.event.subject())
 }

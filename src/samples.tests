@@ -20,13 +20,13 @@ pub fn founding() -> List<Event> {
 }
 
 pub fn run(seed: u32, years: Int) -> History {
-  var story = History(seed)
-  while story.year() < years { story.advance() }
-  story
+  var history = History(seed)
+  while history.year() < years { history.advance() }
+  history
 }
 
-pub fn place(story: History, name: Str) -> atlas.Place {
-  atlas.all_places().first_where(each => story.island.name(each) == name)
+pub fn place(history: History, name: Str) -> atlas.Place {
+  atlas.all_places().first_where(each => history.island.name(each) == name)
     else panic("there's no {name}")
 }
 

@@ -38,7 +38,7 @@ pub fn manuscript_path(folder: Path, seed: u32) -> Path { "{folder}/world-{seed}
 // Returns none if that world has never been saved there.
 pub fn load(folder: Path, seed: u32) -> History? {
   claim never uses files except [files.read]
-  claim if succeeds and result is some(story) { story.seed == seed }
+  claim if succeeds and result is some(history) { history.seed == seed }
 
   saved = try read_record(folder, seed)
   if saved.seed != seed { fail unusable(folder, seed, "it holds world {saved.seed}") }
@@ -53,21 +53,21 @@ fn accept(folder: Path, saved: Saved) -> History {
 
 fn replay(saved: Saved) -> History { history.replay(saved.seed, saved.island, saved.years) }
 
-fn to_save(story: History) -> Saved {
-  Saved { seed: story.seed, island: story.island, years: story.record.by_year() }
+fn to_save(history: History) -> Saved {
+  Saved { seed: history.seed, island: history.island, years: history.record.by_year() }
 }
 
 // The text that's saved reads back, and what's replayed from it is the same history in every part.
-pub proof fn a_save_comes_back(story: History) {
-  claim json.decode_saved<Saved>(json.encode(to_save(story))) == to_save(story)
-  claim if replay(to_save(story)) returns loaded { identical(loaded, story) }
+pub proof fn a_save_comes_back(history: History) {
+  claim json.decode_saved<Saved>(json.encode(to_save(history))) == to_save(history)
+  claim if replay(to_save(history)) returns loaded { identical(loaded, history) }
 
-  if to_save(story) returns saved and replay(saved) returns loaded {
-    annals.years_say_it_all(loaded.record, story.record, saved.years)
+  if to_save(history) returns saved and replay(saved) returns loaded {
+    annals.years_say_it_all(loaded.record, history.record, saved.years)
   }
 }
 
-pub fn save(folder: Path, story: History, later_years: LaterYears = :adopt) -> Outcome {
+pub fn save(folder: Path, history: History, later_years: LaterYears = :adopt) -> Outcome {
   claim never uses files except [
     files.read,
     io.make_folders,
@@ -78,23 +78,23 @@ pub fn save(folder: Path, story: History, later_years: LaterYears = :adopt) -> O
 
   // It has saved just the year that was asked for, and the Markdown that it leaves is that year's.
   claim if result is :saved(year) {
-    year == story.year()
+    year == history.year()
       and last write_manuscript(_, seed, text) returned _
-      and seed == story.seed
-      and text == manuscript.write(story)
+      and seed == history.seed
+      and text == manuscript.write(history)
   }
 
   // Any other year that it reports is a later one, in a record that it could load.
-  claim if result is :adopted(year) | :refused(year) { year > story.year() and replay returned _ }
+  claim if result is :adopted(year) | :refused(year) { year > history.year() and replay returned _ }
   claim if result is :adopted(_) { later_years is :adopt }
   claim if result is :refused(_) { later_years is :refuse }
 
   // One that refuses later years never writes any other chronicle, even if it goes on to fail.
   claim before write_manuscript(_, _, text) {
-    later_years is :adopt or text == manuscript.write(story)
+    later_years is :adopt or text == manuscript.write(history)
   }
 
-  save_in_turn(folder, to_save(story), manuscript.write(story), later_years) catch e {
+  save_in_turn(folder, to_save(history), manuscript.write(history), later_years) catch e {
     match e {
       Problem(problem) => :failed(problem)
       io.Error(error) => :failed(Problem { message: error.unquoted() })
@@ -168,17 +168,17 @@ fn write_manuscript(folder: Path, seed: u32, chronicle: Str) {
 }
 
 // Returns the name of the file.
-pub fn write_handout(folder: Path, story: History, realm: Place) -> Text {
+pub fn write_handout(folder: Path, history: History, realm: Place) -> Text {
   // It isn't a save, and writes just one file.
   claim write_record never called and write_manuscript never called
   claim never uses files except [io.make_folders, io.save]
   claim io.save.calls.size <= 1
   claim if succeeds { io.save returned _ }
 
-  name = "world-{story.seed}-{story.island.name(realm)}.md"
+  name = "world-{history.seed}-{history.island.name(realm)}.md"
   {
     io.make_folders(folder)
-    io.save("{folder}/{name}", manuscript.write_book(story, realm))
+    io.save("{folder}/{name}", manuscript.write_book(history, realm))
   } catch e {
     fail Problem { message: e.unquoted() }
   }

@@ -17,15 +17,15 @@ const file = "kept/world-7.json"
 fn keep(year: Size) { expect save("kept", samples.run(7, year)) == :saved(year) }
 
 test "a saved history comes back as it was, and goes on as it would have" (seed: u32, years: u8) {
-  story = samples.run(seed, years)
+  history = samples.run(seed, years)
   expect load("kept", seed) is none
-  expect save("kept", story) == :saved(story.year())
-  expect io.read_text("kept/world-{seed}.md") == manuscript.write(story)
+  expect save("kept", history) == :saved(history.year())
+  expect io.read_text("kept/world-{seed}.md") == manuscript.write(history)
 
   var loaded = load("kept", seed) else panic("it was saved")
-  expect loaded == story
+  expect loaded == history
   for _ in 0..30 { loaded.advance() }
-  expect loaded == samples.run(seed, story.year() + 30)
+  expect loaded == samples.run(seed, history.year() + 30)
 }
 
 fn fingerprint(contents: [u8]) -> Text { codec.hex(sha256.sha256(contents)[..8]) }
@@ -124,8 +124,8 @@ test "a record in which an exile is still on the throne is refused" {
 type Tampering = drop | repeat | move_on | insert(Event)
 
 test "an edited record is refused, or else can be read and run on" (edits: List<(u16, Tampering)>) {
-  story = samples.run(7, 60)
-  var years = List.filled_by(60, at => story.record.events_of(at + 1))
+  history = samples.run(7, 60)
+  var years = List.filled_by(60, at => history.record.events_of(at + 1))
   for (position, tampering) in edits.first_items(3) {
     year = position % 59
     if years[year].is_empty() { continue }
@@ -138,7 +138,7 @@ test "an edited record is refused, or else can be read and run on" (edits: List<
     }
   }
 
-  var edited = replay(Saved { seed: 7, island: story.island, years }) catch _ { return }
+  var edited = replay(Saved { seed: 7, island: history.island, years }) catch _ { return }
   for _ in 0..60 {
     for listing in realm_list.listings(edited) {
       expect books.Leaf.all.all(
@@ -156,10 +156,10 @@ test "an edited record is refused, or else can be read and run on" (edits: List<
 
 // Returns the year of the chronicle that's in the folder, or 0 if there's none. It must be the
 // whole of what this history had then, and warn that it will be replaced.
-fn manuscript_year(story: History) -> Int {
+fn manuscript_year(history: History) -> Int {
   text = io.read_text("kept/world-7.md") catch io.Error { reason: :missing, .. } { return 0 }
   year = text.cut_text("As written in year ").1?.cut('.').0.to_int() else panic("it has no year")
-  expect text == manuscript.write(story.as_of(year))
+  expect text == manuscript.write(history.as_of(year))
   expect text.split_text("\n\n").get(2) == warning
   year
 }
@@ -170,13 +170,13 @@ test "whatever a save finds, the year that it reports is in both files" (
   saves: List<(u8, Mishap)>,
 ) {
   for (years, mishap) in saves.first_items(4) {
-    story = samples.run(7, years / 8)
-    :saved(year) | :adopted(year) = save("kept", story) else {
+    history = samples.run(7, years / 8)
+    :saved(year) | :adopted(year) = save("kept", history) else {
       expect load("kept", 7) fails Problem { .. }
       return
     }
 
-    expect year >= story.year() and manuscript_year(samples.run(7, year)) == year
+    expect year >= history.year() and manuscript_year(samples.run(7, year)) == year
     expect load("kept", 7) == samples.run(7, year)
     match mishap {
       :nothing => {}
@@ -196,19 +196,19 @@ test "a handout replaces the last of its realm, and leaves the other files as th
   keep(30)
   before = (io.read(file), io.read("kept/world-7.md"))
   for year in [180, 170] {
-    story = samples.run(7, year)
-    verney = samples.place(story, "Verney")
-    expect write_handout("kept", story, verney) == "world-7-Verney.md"
-    expect io.read_text("kept/world-7-Verney.md") == manuscript.write_book(story, verney)
+    history = samples.run(7, year)
+    verney = samples.place(history, "Verney")
+    expect write_handout("kept", history, verney) == "world-7-Verney.md"
+    expect io.read_text("kept/world-7-Verney.md") == manuscript.write_book(history, verney)
   }
 
   expect io.list_names("kept") == ["world-7-Verney.md", "world-7.json", "world-7.md"]
   expect (io.read(file), io.read("kept/world-7.md")) == before
 }
 
-fn try_to_save(story: History, later_years: LaterYears = :adopt) {
-  :saved(year) | :adopted(year) = save("kept", story, later_years) else return
-  expect later_years is :adopt or year == story.year()
+fn try_to_save(history: History, later_years: LaterYears = :adopt) {
+  :saved(year) | :adopted(year) = save("kept", history, later_years) else return
+  expect later_years is :adopt or year == history.year()
   Log.line("{year}")
 }
 
@@ -217,10 +217,10 @@ fn promised_year() -> Int { Log.lines.filter_map(line => line.to_int()).max() el
 
 test "saves at the same time never lose a year that one of them saved" {
   longest = samples.run(7, 30)
-  stories = [longest.as_of(10), longest, longest.as_of(20)]
-  simulate(() => _ = tasks.map(stories, story => try_to_save(story)))
+  histories = [longest.as_of(10), longest, longest.as_of(20)]
+  simulate(() => _ = tasks.map(histories, history => try_to_save(history)))
   expect manuscript_year(longest)
-    >= (load("kept", 7).map(story => story.year()) else 0)
+    >= (load("kept", 7).map(history => history.year()) else 0)
     >= promised_year()
 }
 
@@ -231,9 +231,11 @@ test "nor do saves of past years, made while another copy saves its present" {
     (present, :adopt),
     (present.as_of(10), :refuse),
   ]
-  simulate(() => _ = tasks.map(saves, ((story, later_years)) => try_to_save(story, later_years)))
+  simulate(
+    () => _ = tasks.map(saves, ((history, later_years)) => try_to_save(history, later_years))
+  )
   expect manuscript_year(present)
-    >= (load("kept", 7).map(story => story.year()) else 0)
+    >= (load("kept", 7).map(history => history.year()) else 0)
     >= promised_year()
 }
 

@@ -14,21 +14,21 @@ pub type Shelf {
   pub line: Size = 0,
 }
 
-pub fn Shelf.new(story: History) -> Shelf { Shelf { listings: realm_list.listings(story) } }
+pub fn Shelf.new(history: History) -> Shelf { Shelf { listings: realm_list.listings(history) } }
 
 pub fn Shelf.realm(self) -> Place { @listings[@chosen].realm }
 
-pub fn Shelf.open_book(edit self, story: History, leaf: Leaf) {
-  (@leaf, @lines, @line) = (leaf, books.page(story, @realm(), leaf), 0)
+pub fn Shelf.open_book(edit self, history: History, leaf: Leaf) {
+  (@leaf, @lines, @line) = (leaf, books.page(history, @realm(), leaf), 0)
 }
 
 pub fn Shelf.close_book(edit self) { (@leaf, @lines, @line) = (none, [], 0) }
 
 // Returns the same place in another year, or the top of the list if the realm hadn't yet arisen.
-pub fn Shelf.in_year_of(self, story: History) -> Shelf {
-  var moved = Shelf(story)
+pub fn Shelf.in_year_of(self, history: History) -> Shelf {
+  var moved = Shelf(history)
   moved.chosen = moved.listings.find_where(listing => listing.realm == @realm()) else return moved
-  if @leaf is some(leaf) { moved.open_book(story, leaf) }
+  if @leaf is some(leaf) { moved.open_book(history, leaf) }
 
   // The page may be shorter in that year.
   moved.line = min(@line, max(moved.lines.size - 1, 0))

@@ -9,13 +9,13 @@ import ./plots { Plot }
 import ./sentences { Title }
 import ./wording
 
-pub fn check(story: History, plot: Plot, it: Reading) {
+pub fn check(history: History, plot: Plot, it: Reading) {
   is_true = match plot {
     :rivalry(a, b) => is_true_of_rivalry(it, a, b)
     :fortune(realm, direction) =>
       it.places == [realm] and is_true_of_fortune(it, realm, is_rise: direction is :rise)
     :exile(realm, person) => it.text.ends_with(
-      " of {wording.regnal_name(person)} of {story.island.name(realm)}"
+      " of {wording.regnal_name(person)} of {history.island.name(realm)}"
     ) and is_true_of_exile(it)
     :reign(realm, ruler) => it.places == [realm]
       and it.text.starts_with("{wording.regnal_name(ruler)} the ")
@@ -28,8 +28,8 @@ pub fn check(story: History, plot: Plot, it: Reading) {
 }
 
 // An episode's first title is news, so it mustn't go against what happened in its own year.
-pub fn check_first(story: History, title: Title) {
-  it = audit.read_back(story, title.name, title.name.evidence.first_year(), title.year)
+pub fn check_first(history: History, title: Title) {
+  it = audit.read_back(history, title.name, title.name.evidence.first_year(), title.year)
   [realm] = it.places else return
   that_year = it.recorded.filter(entry => entry.year == title.year)
   gained = that_year.count(entry => entry.event is :border(_, _, to, _) and to == realm)

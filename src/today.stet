@@ -9,41 +9,41 @@ import ./sentences { Sentence }
 import ./wording
 import ./world { Exile, War }
 
-pub fn tell(story: History, realm: Place) -> List<Sentence> {
-  claim every sentence in result { story.record.backs(sentence.evidence) }
+pub fn tell(history: History, realm: Place) -> List<Sentence> {
+  claim every sentence in result { history.record.backs(sentence.evidence) }
 
   var told = List<Sentence>()
-  if story.state.realms.get(realm) is some(standing) {
-    told.push(tell_lands(story, realm))
-    told.push(tell_ruler(story, realm))
-    if standing.heir is some(heir) { told.push(tell_heir(story, realm, heir)) }
-    for war in story.state.wars {
-      if war.involves(realm) { told.push(tell_war(story, realm, war)) }
+  if history.state.realms.get(realm) is some(standing) {
+    told.push(tell_lands(history, realm))
+    told.push(tell_ruler(history, realm))
+    if standing.heir is some(heir) { told.push(tell_heir(history, realm, heir)) }
+    for war in history.state.wars {
+      if war.involves(realm) { told.push(tell_war(history, realm, war)) }
     }
 
-    if standing.grudge is some(enemy) { told.push(tell_grudge(story, realm, enemy)) }
+    if standing.grudge is some(enemy) { told.push(tell_grudge(history, realm, enemy)) }
   } else {
-    fall = latest(story, event => event is :fell(fallen, _) and fallen == realm)
-    told.push(sentences.retell(fall, story.island))
+    fall = latest(history, event => event is :fell(fallen, _) and fallen == realm)
+    told.push(sentences.retell(fall, history.island))
   }
 
-  for exile in story.state.exiles {
-    if tell_exile(story, realm, exile) is some(sentence) { told.push(sentence) }
+  for exile in history.state.exiles {
+    if tell_exile(history, realm, exile) is some(sentence) { told.push(sentence) }
   }
 
   told
 }
 
-fn latest(story: History, wanted: fn(Event) -> Bool) -> Evidence {
-  story.record.since_latest(wanted, _ => false) else panic("only events change the world")
+fn latest(history: History, wanted: fn(Event) -> Bool) -> Evidence {
+  history.record.since_latest(wanted, _ => false) else panic("only events change the world")
 }
 
-fn tell_lands(story: History, realm: Place) -> Sentence {
-  lands = story.island.alphabetical(story.state.lands(realm))
-  names = english.listed(lands.map(land => Text(story.island.name(land))))
+fn tell_lands(history: History, realm: Place) -> Sentence {
+  lands = history.island.alphabetical(history.state.lands(realm))
+  names = english.listed(lands.map(land => Text(history.island.name(land))))
   Sentence {
-    text: "{story.island.name(realm)} holds {english.counted(lands.size, "province")}: {names}.",
-    evidence: story.record.latest_of_each(lands, (land, event) => gives(event, land, realm))
+    text: "{history.island.name(realm)} holds {english.counted(lands.size, "province")}: {names}.",
+    evidence: history.record.latest_of_each(lands, (land, event) => gives(event, land, realm))
       else panic("a realm was given its seat"),
   }
 }
@@ -57,56 +57,56 @@ fn gives(event: Event, land: Place, realm: Place) -> Bool {
   }
 }
 
-fn tell_ruler(story: History, realm: Place) -> Sentence {
-  ruler = story.state.ruler(realm)
-  coronation = latest(story, event => event is :crowned(home, _, _) and home == realm)
-  age = wording.aged(ruler, story.year())
+fn tell_ruler(history: History, realm: Place) -> Sentence {
+  ruler = history.state.ruler(realm)
+  coronation = latest(history, event => event is :crowned(home, _, _) and home == realm)
+  age = wording.aged(ruler, history.year())
   Sentence {
     text: "{wording.titled(ruler)}, {age}, has reigned since {coronation.first_year()}.",
     evidence: coronation,
   }
 }
 
-fn tell_heir(story: History, realm: Place, heir: Person) -> Sentence {
+fn tell_heir(history: History, realm: Place, heir: Person) -> Sentence {
   Sentence {
-    text: "The heir is {heir.name}, {wording.aged(heir, story.year())}.",
-    evidence: latest(story, event => event is :born(home, _) and home == realm),
+    text: "The heir is {heir.name}, {wording.aged(heir, history.year())}.",
+    evidence: latest(history, event => event is :born(home, _) and home == realm),
   }
 }
 
-fn tell_war(story: History, realm: Place, war: War) -> Sentence {
-  evidence = story.record.since_latest(
+fn tell_war(history: History, realm: Place, war: War) -> Sentence {
+  evidence = history.record.since_latest(
     event => event is :war(a, b, _) and war.involves(a) and war.involves(b),
     event => event is :battle(a, b, _) and war.involves(a) and war.involves(b),
   ) else panic("a war is declared")
   won = evidence.entries.count(entry => entry.event is :battle(winner, _, _) and winner == realm)
   lost = evidence.entries.count(entry => entry.event is :battle(_, loser, _) and loser == realm)
-  enemy = story.island.name(if war.attacker == realm { war.defender } else { war.attacker })
+  enemy = history.island.name(if war.attacker == realm { war.defender } else { war.attacker })
   Sentence {
-    text: "{story.island.name(realm)} has been at war with {enemy} since {evidence.first_year()} (battles won {won}, lost {lost}).",
+    text: "{history.island.name(realm)} has been at war with {enemy} since {evidence.first_year()} (battles won {won}, lost {lost}).",
     evidence,
   }
 }
 
-fn tell_grudge(story: History, realm: Place, enemy: Place) -> Sentence {
+fn tell_grudge(history: History, realm: Place, enemy: Place) -> Sentence {
   Sentence {
-    text: "{story.island.name(realm)} bears a grudge against {story.island.name(enemy)}.",
-    evidence: latest(story, event => world.grievance(event) == (realm, enemy)),
+    text: "{history.island.name(realm)} bears a grudge against {history.island.name(enemy)}.",
+    evidence: latest(history, event => world.grievance(event) == (realm, enemy)),
   }
 }
 
 // Returns none if the exile fled neither from this realm nor to it.
-fn tell_exile(story: History, realm: Place, exile: Exile) -> Sentence? {
+fn tell_exile(history: History, realm: Place, exile: Exile) -> Sentence? {
   flight = latest(
-    story,
+    history,
     event => event is :exiled(home, who, _) and home == exile.realm and who == exile.person,
   )
   :exiled(home, who, host) = flight.first().event else panic("that was the search")
   if realm != home and realm != host { return none }
 
-  route = "from {story.island.name(home)} to {story.island.name(host)}"
+  route = "from {history.island.name(home)} to {history.island.name(host)}"
   Sentence {
-    text: "{wording.regnal_name(who)}, now {wording.aged(who, story.year())}, fled {route} in {flight.first_year()}, and is still in exile.",
+    text: "{wording.regnal_name(who)}, now {wording.aged(who, history.year())}, fled {route} in {flight.first_year()}, and is still in exile.",
     evidence: flight,
   }
 }

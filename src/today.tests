@@ -2,19 +2,21 @@ import ./realm_list
 import ./samples { ada, bors }
 import ./today_model
 
-fn page(story: History, name: Str) -> List<Sentence> { tell(story, samples.place(story, name)) }
+fn page(history: History, name: Str) -> List<Sentence> {
+  tell(history, samples.place(history, name))
+}
 
-fn texts(story: History, name: Str) -> List<Text> { page(story, name).map(each => each.text) }
+fn texts(history: History, name: Str) -> List<Text> { page(history, name).map(each => each.text) }
 
-fn opened(story: History, sentence: Sentence) -> List<Text> {
-  sentence.evidence.entries.map(entry => "{entry.year} {wording.describe(entry, story.island)}")
+fn opened(history: History, sentence: Sentence) -> List<Text> {
+  sentence.evidence.entries.map(entry => "{entry.year} {wording.describe(entry, history.island)}")
 }
 
 const adela = "Adela II, now aged 66, fled from Duntor to Verney in 150, and is still in exile."
 
 test "a standing realm has its lands, ruler, heir, war, grudge and guest" {
-  story = samples.run(7, 170)
-  expect texts(story, "Verney") == [
+  history = samples.run(7, 170)
+  expect texts(history, "Verney") == [
     "Verney holds three provinces: Brancrag, Lorheim and Verney.",
     "King Garrick I, aged 65, has reigned since 135.",
     "The heir is Vesna, aged 31.",
@@ -23,10 +25,10 @@ test "a standing realm has its lands, ruler, heir, war, grudge and guest" {
     adela,
   ]
 
-  told = page(story, "Verney")
+  told = page(history, "Verney")
   expect told.map(sentence => sentence.evidence.entries.map(entry => entry.year))
     == [[1, 150, 158], [135], [139], [170, 170], [165], [150]]
-  expect opened(story, told[4]) == ["165 Drayux took Wyrlow from Verney."]
+  expect opened(history, told[4]) == ["165 Drayux took Wyrlow from Verney."]
 }
 
 test "a fallen realm has its latest fall and its exiles" {
@@ -63,10 +65,10 @@ test "someone who was born this year is in infancy" {
 }
 
 test "a war leaves out the battles of one that ended in the year that it began" {
-  story = after([
+  history = after([
     [:war(0, 1, :hunger), :battle(0, 1, 3), :peace(0, 1), :war(0, 1, :hunger), :battle(1, 0, 2)],
   ])
-  war = tell(story, 0)[2]
+  war = tell(history, 0)[2]
   expect war.text.ends_with(" since 2 (battles won 0, lost 1).") and war.evidence.count() == 2
 }
 
@@ -77,16 +79,16 @@ test "a realm that an edited save founds with no lands has its seat from that fo
     :founded(1, []),
     :crowned(1, bors, :founder),
   ]
-  story = history.replay(1, History(1).island, [founding])
-  lands = tell(story, 1)[0]
-  expect lands.text == "{story.island.name(1)} holds one province: {story.island.name(1)}."
+  history = history.replay(1, History(1).island, [founding])
+  lands = tell(history, 1)[0]
+  expect lands.text == "{history.island.name(1)} holds one province: {history.island.name(1)}."
   expect lands.evidence.entries.map(entry => entry.event) == [founding[2]]
 }
 
-fn check_every_realm(story: History) {
-  for listing in realm_list.listings(story) {
-    expect tell(story, listing.realm).map(sentence => (sentence.text, sentence.evidence.entries))
-      == today_model.page(story, listing.realm)
+fn check_every_realm(history: History) {
+  for listing in realm_list.listings(history) {
+    expect tell(history, listing.realm).map(sentence => (sentence.text, sentence.evidence.entries))
+      == today_model.page(history, listing.realm)
   }
 }
 
@@ -98,9 +100,9 @@ test "every sentence and its events agree with a model, in any world and year" (
 }
 
 test "every sentence and its events agree with a model, year after year" {
-  var story = History(each(3, 6, 7))
-  while story.year() <= 400 {
-    check_every_realm(story)
-    story.advance()
+  var history = History(each(3, 6, 7))
+  while history.year() <= 400 {
+    check_every_realm(history)
+    history.advance()
   }
 }

@@ -61,16 +61,16 @@ fn Dossier.note(edit self, realm: Place, entry: Entry) {
   }
 }
 
-fn age(story: History, person: Person) -> Text {
-  years = story.year() - person.born
+fn age(history: History, person: Person) -> Text {
+  years = history.year() - person.born
   if years == 0 { "in infancy" } else { "aged {years}" }
 }
 
-pub fn page(story: History, realm: Place) -> List<Told> {
+pub fn page(history: History, realm: Place) -> List<Told> {
   var dossier = Dossier {}, told = List<Told>()
-  for entry in story.record.entries { dossier.note(realm, entry) }
+  for entry in history.record.entries { dossier.note(realm, entry) }
 
-  island = story.island
+  island = history.island
   name = island.name(realm)
   if dossier.fall is some(entry) and entry.event is :fell(_, to) {
     told.push(("In {entry.year}, the realm of {name} passed to {island.name(to)}.", [entry]))
@@ -81,12 +81,12 @@ pub fn page(story: History, realm: Place) -> List<Told> {
   }
 
   if dossier.coronation is some(entry) and entry.event is :crowned(_, ruler, _) {
-    text = "{wording.titled(ruler)}, {age(story, ruler)}, has reigned since {entry.year}."
+    text = "{wording.titled(ruler)}, {age(history, ruler)}, has reigned since {entry.year}."
     told.push((text, [entry]))
   }
 
   if dossier.birth is some(entry) and entry.event is :born(_, heir) {
-    told.push(("The heir is {heir.name}, {age(story, heir)}.", [entry]))
+    told.push(("The heir is {heir.name}, {age(history, heir)}.", [entry]))
   }
 
   for war in dossier.wars {
@@ -103,7 +103,7 @@ pub fn page(story: History, realm: Place) -> List<Told> {
   for entry in dossier.flights {
     :exiled(home, who, host) = entry.event else panic("only flights are kept")
     flight = "fled from {island.name(home)} to {island.name(host)} in {entry.year}"
-    text = "{wording.regnal_name(who)}, now {age(story, who)}, {flight}, and is still in exile."
+    text = "{wording.regnal_name(who)}, now {age(history, who)}, {flight}, and is still in exile."
     told.push((text, [entry]))
   }
 

@@ -31,7 +31,7 @@ pub fn show(
       ui.column(width: :fill, () => text_pane(edit state, rows))
     })
 
-    news(state.story(), news_rows)
+    news(state.shown(), news_rows)
   })
 
   status_line(edit state)
@@ -76,7 +76,7 @@ fn text_pane(edit state: App, rows: Size) {
     :chronicle | :map => pages.chronicle(edit state, heading_count: rows / 7)
     :evidence => pages.evidence(edit state)
     :contents => pages.contents(edit state)
-    :annals => pages.annals(state.story())
+    :annals => pages.annals(state.shown())
     :help => pages.help()
     :realms => pages.realms(edit state)
     :book => pages.book(edit state)
@@ -126,8 +126,8 @@ fn keys(edit state: App) {
   if ui.is_pressed(:char('-')) { state.change_pace(-1) }
   if ui.is_pressed(:char('n')) { state.skip(1) }
   if ui.is_pressed(:char('N')) { state.skip(100) }
-  if ui.is_pressed(:char('[')) { state.visit(state.story().year() - 10) }
-  if ui.is_pressed(:char(']')) { state.visit(state.story().year() + 10) }
+  if ui.is_pressed(:char('[')) { state.visit(state.shown().year() - 10) }
+  if ui.is_pressed(:char(']')) { state.visit(state.shown().year() + 10) }
   if ui.is_pressed(:char('p')) { state.visit(state.present.year()) }
   if state.page is :evidence and ui.is_pressed(:char('g')) {
     state.visit(state.chosen_event().year)
@@ -138,14 +138,14 @@ fn keys(edit state: App) {
 
 fn title_bar(state: App) {
   ui.row(gap: 2, () => {
-    ui.label("Year {state.story().year()}", style: gold)
+    ui.label("Year {state.shown().year()}", style: gold)
     if state.is_in_past() {
       ui.label(" of {state.present.year()} · p returns ", style: Style { reverse: true })
     }
 
     ui.label(if state.is_running { state.pace.title } else { "paused" })
     ui.label(
-      "The Kingdoms' Chronicler · World {state.story().seed}",
+      "The Kingdoms' Chronicler · World {state.shown().seed}",
       style: faint,
       align: :right,
       width: :fill,
@@ -155,7 +155,7 @@ fn title_bar(state: App) {
 
 fn map(state: App, height: ui.Length) {
   marked = marked_places(state)
-  ui.canvas(height: height, (edit frame) => map_view.draw(edit frame, state.story(), marked))
+  ui.canvas(height: height, (edit frame) => map_view.draw(edit frame, state.shown(), marked))
 }
 
 fn marked_places(state: App) -> List<Place> {
@@ -163,33 +163,33 @@ fn marked_places(state: App) -> List<Place> {
   realm = state.shelf?.realm() else return []
 
   // The seat goes first, so that it's named however crowded the map is.
-  state.story().state.lands(realm).sorted_by(land => land != realm)
+  state.shown().state.lands(realm).sorted_by(land => land != realm)
 }
 
 fn map_pane(state: App, columns: Size, rows: Size) {
   ui.column(width: :fixed(columns), () => {
     map_rows = min(map_view.rows_for(columns), rows * 2 / 3)
     map(state, height: :fixed(map_rows))
-    legend(state.story(), rows - map_rows)
+    legend(state.shown(), rows - map_rows)
   })
 }
 
-fn legend(story: History, rows: Size) {
-  realms = story.state.realms_by_size()
+fn legend(history: History, rows: Size) {
+  realms = history.state.realms_by_size()
   shown = if realms.size <= rows { realms.size } else { max(rows - 1, 0) }
-  for realm in realms[..shown] { legend_line(story, realm) }
+  for realm in realms[..shown] { legend_line(history, realm) }
   if shown < realms.size { ui.label("and {realms.size - shown} more (r)", style: faint) }
 }
 
-fn legend_line(story: History, realm: Place) {
-  is_hungry = story.state.realm(realm).grain < -1
+fn legend_line(history: History, realm: Place) {
+  is_hungry = history.state.realm(realm).grain < -1
   runs: List<Run> = [
-    map_view.swatch(story, realm),
-    Run { text: "{story.state.lands(realm).size}".pad_start(3), style: faint },
-    Run { text: " {story.island.name(realm)} ", style: strong },
-    Run { text: wording.regnal_name(story.state.ruler(realm)) },
+    map_view.swatch(history, realm),
+    Run { text: "{history.state.lands(realm).size}".pad_start(3), style: faint },
+    Run { text: " {history.island.name(realm)} ", style: strong },
+    Run { text: wording.regnal_name(history.state.ruler(realm)) },
     Run {
-      text: if story.state.is_at_war(realm) { " war" } else { "" },
+      text: if history.state.is_at_war(realm) { " war" } else { "" },
       style: Style { color: :red },
     },
     Run { text: if is_hungry { " hunger" } else { "" }, style: Style { color: :yellow } },
@@ -198,8 +198,10 @@ fn legend_line(story: History, realm: Place) {
 }
 
 // The latest events, a line each.
-fn news(story: History, rows: Size) {
-  for entry in story.record.entries.last_items(rows) {
-    ui.label("{entry.year} {wording.describe(entry, story.island)}", style: Style { italic: true })
+fn news(history: History, rows: Size) {
+  for entry in history.record.entries.last_items(rows) {
+    ui.label("{entry.year} {wording.describe(entry, history.island)}", style: Style {
+      italic: true,
+    })
   }
 }

@@ -4,6 +4,7 @@ import ./atlas { Atlas }
 import ./books
 import ./chapters
 import ./annals { Entry }
+import ./history { replay }
 import ./ledger
 import ./realm_list
 import ./samples
@@ -20,8 +21,8 @@ fn Screen.frame(edit self) -> tui.Frame {
   @session.render((edit provider) => with ui.View = edit provider {
     show(
       edit @state,
-      (story, _) => :saved(story.year()),
-      (story, realm) => "{story.island.name(realm)} of {story.year()}",
+      (history, _) => :saved(history.year()),
+      (history, realm) => "{history.island.name(realm)} of {history.year()}",
     )
   })
 }
@@ -44,8 +45,8 @@ test "the map and its legend name every realm" {
   var screen = Screen()
   shown = screen.text()
   expect shown.contains("Year 1 ") and shown.contains("World 7")
-  for realm in screen.state.story().state.realms.keys() {
-    name = screen.state.story().island.name(realm)
+  for realm in screen.state.shown().state.realms.keys() {
+    name = screen.state.shown().island.name(realm)
     expect shown.contains(name) and shown.contains(name.upper_ascii())
   }
 }
@@ -67,7 +68,7 @@ test "the years run by themselves, until they're paused" {
 test "the large map names provinces too" {
   var screen = Screen(size: (120, 44))
   shown = screen.press("m")
-  expect atlas.all_places().count(place => shown.contains(screen.state.story().island.name(place)))
+  expect atlas.all_places().count(place => shown.contains(screen.state.shown().island.name(place)))
     > 25
 }
 
@@ -90,15 +91,15 @@ const left = "\x1b[D"
 test "every line of every chapter opens to show its events" {
   var screen = Screen(years: 150, size: (200, 90))
   screen.press(left.repeat(20))
-  for chapter in 0..screen.state.story().chronicle.ages.all.size {
+  for chapter in 0..screen.state.shown().chronicle.ages.all.size {
     expect screen.state.chapter == chapter
-    for line in chapters.chapter(screen.state.story(), chapter) {
+    for line in chapters.chapter(screen.state.shown(), chapter) {
       shown = screen.press("\r")
       entries = line.sentence.evidence.entries
       expect shown.contains(line.sentence.text.first_bytes(40))
       expect shown.contains("rests on {entries.size} recorded event")
       for entry in entries.first_items(60) {
-        expect shown.contains("{entry.year} {wording.describe(entry, screen.state.story().island)}")
+        expect shown.contains("{entry.year} {wording.describe(entry, screen.state.shown().island)}")
       }
 
       screen.press("\r{down}")
@@ -114,14 +115,14 @@ test "reading stops time, and running it again goes back to the latest chapter" 
   expect screen.press(each(up, left, "\r", "c")).contains("paused")
   screen.wait(2s)
   screen.press("{left} ")
-  expect screen.state.story().year() == 150 and screen.state.chapter == latest
+  expect screen.state.shown().year() == 150 and screen.state.chapter == latest
   expect screen.state.is_running and screen.state.page is not :evidence
 }
 
 test "the list of ages has every heading, and leads to its chapter" {
   var screen = Screen(years: 300, size: (160, 40))
   shown = screen.press("c")
-  for age in screen.state.story().chronicle.ages.all {
+  for age in screen.state.shown().chronicle.ages.all {
     expect age.headings.all.all(title => shown.contains(title.name.text))
   }
 
@@ -164,8 +165,8 @@ test "an opened event leads to its year" {
 }
 
 // The tests from here on read whole rows, on a screen that's large enough for none to be cut short.
-fn large_screen(take story: History) -> Screen {
-  var screen = Screen { state: App(story), session: ui.Session.new((400, 220)) }
+fn large_screen(take history: History) -> Screen {
+  var screen = Screen { state: App(history), session: ui.Session.new((400, 220)) }
   _ = screen.text()
   screen
 }
@@ -192,24 +193,24 @@ fn Screen.page(edit self) -> (List<Text>, List<Text>) {
   (copy rows[..rule], copy rows[rule + 1..])
 }
 
-fn dated(story: History, entry: Entry) -> Text {
-  "{entry.year} {wording.describe(entry, story.island)}"
+fn dated(history: History, entry: Entry) -> Text {
+  "{entry.year} {wording.describe(entry, history.island)}"
 }
 
 test "the legend and the news say just what the annals do" (seed: u32, years: u8) {
-  story = samples.run(seed, 10 + 2 * Int(years))
-  legend = ledger.standings(story).map(standing => {
+  history = samples.run(seed, 10 + 2 * Int(years))
+  legend = ledger.standings(history).map(standing => {
     realm = standing.realm
     war = if standing.is_at_war { " war" } else { "" }
-    hunger = if story.state.realm(realm).grain <= -2 { " hunger" } else { "" }
-    names = "{story.island.name(realm)} {wording.regnal_name(standing.ruler)}"
-    "{map_view.swatch(story, realm).text} {standing.lands.size} {names}{war}{hunger}"
+    hunger = if history.state.realm(realm).grain <= -2 { " hunger" } else { "" }
+    names = "{history.island.name(realm)} {wording.regnal_name(standing.ruler)}"
+    "{map_view.swatch(history, realm).text} {standing.lands.size} {names}{war}{hunger}"
   })
 
-  var screen = large_screen(story)
+  var screen = large_screen(history)
   expect screen.pane(0, text_column)[map_view.rows_for(text_column)..] == legend
 
-  news = story.record.entries.last_items(news_size).map(entry => dated(story, entry))
+  news = history.record.entries.last_items(news_size).map(entry => dated(history, entry))
   expect screen.text().lines().map(row => Text(row.trim())).last_items(news_size + 1)[..news_size]
     == news
 }
@@ -250,32 +251,32 @@ fn as_shown(line: chapters.Line) -> Text {
 }
 
 test "a chapter shows its lines and their years, whether time is running or not" (seed: u32) {
-  story = samples.run(seed, 120)
-  var screen = large_screen(story)
-  for at in reverse 0..chapters.count(story) {
-    expect screen.page().1.join(" ") == chapters.chapter(story, at).map(as_shown).join(" ")
+  history = samples.run(seed, 120)
+  var screen = large_screen(history)
+  for at in reverse 0..chapters.count(history) {
+    expect screen.page().1.join(" ") == chapters.chapter(history, at).map(as_shown).join(" ")
     screen.press(left)
   }
 }
 
 test "an opened line shows its events and no others, and marks the chosen one on the map" {
-  story = samples.run(7, 150)
-  var screen = large_screen(story)
+  history = samples.run(7, 150)
+  var screen = large_screen(history)
   screen.press(left)
-  for line in chapters.chapter(story, screen.state.chapter) {
+  for line in chapters.chapter(history, screen.state.chapter) {
     entries = line.sentence.evidence.entries
     screen.press("\r{down}")
     (opened, listed) = screen.page()
     expect opened.join(" ").starts_with("{as_shown(line)} This rests on {entries.size} recorded")
-    expect listed == entries.map(entry => dated(story, entry))
+    expect listed == entries.map(entry => dated(history, entry))
 
     // The names in the event's own words are the ones that stand out.
-    words = wording.clause(entries[min(1, entries.size - 1)], story.island)
+    words = wording.clause(entries[min(1, entries.size - 1)], history.island)
       .replace(",", "")
       .words()
       .list()
     named =
-      atlas.all_places().map(place => story.island.name(place)).filter(name => words.has(name))
+      atlas.all_places().map(place => history.island.name(place)).filter(name => words.has(name))
     marked = screen.frame()
       .runs()[1..map_view.rows_for(text_column)]
       .flat_map(runs => runs.filter(run => run.style.reverse and run.style.bold))
@@ -288,11 +289,11 @@ test "an opened line shows its events and no others, and marks the chosen one on
 test "the annals list every event up to the year that's shown, and none after" {
   var screen = large_screen(samples.run(7, 35))
   screen.press("[a")
-  story = samples.run(7, 25)
+  history = samples.run(7, 25)
   expect screen.page()
     == (
-      ["The annals: {story.record.entries.size} events"],
-      story.record.entries.map(entry => dated(story, entry)),
+      ["The annals: {history.record.entries.size} events"],
+      history.record.entries.map(entry => dated(history, entry)),
     )
 }
 
@@ -311,12 +312,12 @@ test "whatever is pressed, the screen has the chronicle of the year that it name
     }
 
     shown = screen.text()
-    story = screen.state.story()
-    expect shown.starts_with("Year {story.year()} ")
-    expect screen.state.lines == chapters.chapter(story, screen.state.chapter)
+    history = screen.state.shown()
+    expect shown.starts_with("Year {history.year()} ")
+    expect screen.state.lines == chapters.chapter(history, screen.state.chapter)
   }
 
-  expect screen.state.story() == samples.run(7, screen.state.story().year())
+  expect screen.state.shown() == samples.run(7, screen.state.shown().year())
 }
 
 test "every page of a past year looks just as it did then" (seed: u32, years: u8) {
@@ -340,17 +341,17 @@ test "every page of a past year looks just as it did then" (seed: u32, years: u8
 }
 
 test "a heading is struck out if, and only if, it has been replaced" {
-  story = samples.run(7, 300)
-  var screen = large_screen(story)
+  history = samples.run(7, 300)
+  var screen = large_screen(history)
   screen.press("c")
-  former = story.chronicle.ages.all
+  former = history.chronicle.ages.all
     .filter(age => age.headings.all.size > 1)
     .map(age => age.headings.all[0].name.text)
   expect screen.struck_out() == former
 
   screen.press("\x1b[H\r")
   expect screen.struck_out()
-    == former + chapters.chapter(story, 0)
+    == former + chapters.chapter(history, 0)
       .filter(line => line.role is :former_title)
       .map(line => line.sentence.text)
 }
@@ -484,7 +485,7 @@ test "leaving the list finds the chronicle as it was, and Space runs time" {
 fn Screen.legend(edit self) -> (Size, Text) {
   rows = @text().lines()
   swatches =
-    @state.story().state.realms.keys().map(realm => map_view.swatch(@state.story(), realm).text)
+    @state.shown().state.realms.keys().map(realm => map_view.swatch(@state.shown(), realm).text)
   is_legend = rows.map(
     row => swatches.any(swatch => row.strip_prefix("{swatch} ")?.trim().get(0)?.is_digit() == true)
   )
@@ -513,25 +514,25 @@ test "at any height, the legend shows or counts every realm" {
 
 // Opens a realm's book from the chronicle.
 fn Screen.open_book(edit self, name: Str) -> ignorable Text {
-  at = realm_list.listings(@state.story()).find_where(each => each.text.starts_with("{name},"))
+  at = realm_list.listings(@state.shown()).find_where(each => each.text.starts_with("{name},"))
     else panic("{name} isn't listed")
   @press("r{down.repeat(at)}\r")
 }
 
 test "each page of a book is headed, shows its lines, and opens each to its events" {
-  story = samples.run(7, 170)
+  history = samples.run(7, 170)
   name = each("Verney", "Duntor")
-  var screen = large_screen(story)
+  var screen = large_screen(history)
   screen.open_book(name)
   screen.press(left)
   for at, title in ["Today", "Rulers", "Stories"] {
-    lines = books.page(story, samples.place(story, name), books.Leaf.all[at])
+    lines = books.page(history, samples.place(history, name), books.Leaf.all[at])
     expect screen.page() == (["{name}: {title} page {at + 1} of 3"], lines.map(as_shown))
     for line in lines {
       screen.press("\r")
       (opened, listed) = screen.page()
       expect opened[0] == as_shown(line)
-      expect listed == line.sentence.evidence.entries.map(entry => dated(story, entry))
+      expect listed == line.sentence.evidence.entries.map(entry => dated(history, entry))
       screen.press(escape)
       screen.press(down)
     }
@@ -580,7 +581,7 @@ test "an event of a book leads to that book in its year, and Esc goes back a ste
   expect screen.press("g").contains("{war} 1).") and screen.clock() == (139, true)
   expect screen.press("p").contains("{war} 2).") and screen.clock() == (140, true)
   expect screen.press(escape).contains("The realms")
-    and screen.state.shelf?.realm() == samples.place(screen.state.story(), "Jorion")
+    and screen.state.shelf?.realm() == samples.place(screen.state.shown(), "Jorion")
   screen.press(escape)
   expect screen.state.page is :chronicle
 }
@@ -607,10 +608,10 @@ test "whatever is pressed, the list and the book are those of the year that's sh
   for choice in choices.first_items(20) {
     screen.press(keys[choice % keys.size])
     shelf = screen.state.shelf else continue
-    story = screen.state.story()
+    history = screen.state.shown()
     expect not screen.state.is_running and screen.state.page is not :chronicle | :contents
-    expect shelf.listings == realm_list.listings(story)
-    expect shelf.lines == (shelf.leaf.map(leaf => books.page(story, shelf.realm(), leaf)) else [])
+    expect shelf.listings == realm_list.listings(history)
+    expect shelf.lines == (shelf.leaf.map(leaf => books.page(history, shelf.realm(), leaf)) else [])
   }
 }
 
@@ -732,7 +733,7 @@ test "at 80 by 24, a long sentence is cut short so that each of its events can b
   expect entries.size == 33
   for entry in entries[1..] {
     screen.press(down)
-    expect screen.opened().1.join(" ").contains(dated(screen.state.story(), entry))
+    expect screen.opened().1.join(" ").contains(dated(screen.state.shown(), entry))
   }
 }
 
@@ -744,10 +745,10 @@ test "on a larger screen, that sentence is whole" {
 }
 
 // Long sentences are rare, but an edited record may have long names, which make many of them.
-fn with_longer_names(story: History, letters: Size) -> History {
-  edited = json.encode(story.island).replace(`"name":"`, `"name":"` + "A".repeat(letters))
+fn with_longer_names(history: History, letters: Size) -> History {
+  edited = json.encode(history.island).replace(`"name":"`, `"name":"` + "A".repeat(letters))
   island = json.try_decode<Atlas>(edited) else panic("a name may have any length")
-  history.replay(story.seed, island, story.record.by_year())
+  replay(history.seed, island, history.record.by_year())
 }
 
 // A long name may be broken across rows.
@@ -760,7 +761,7 @@ fn Screen.check_opening(edit self) {
   for key in ["", down, down, down, "\x1b[F", up] {
     @press(key)
     (sentence, listed) = @opened()
-    chosen = without_spaces([dated(@state.story(), @state.chosen_event())])
+    chosen = without_spaces([dated(@state.shown(), @state.chosen_event())])
     expect listed.size >= 6 and without_spaces(listed).contains(chosen)
     if without_spaces(sentence) == whole { continue }
 
@@ -782,9 +783,9 @@ test "at 80 by 24 or larger, any line leaves room to read each of its events" (
   columns: Extra,
   rows: Extra,
 ) {
-  story = with_longer_names(samples.run(seed, 80), letters)
+  history = with_longer_names(samples.run(seed, 80), letters)
   size = each((80, 24), (80 + columns, 24 + rows / 4))
-  var screen = Screen { state: App(story), session: ui.Session.new(size) }
+  var screen = Screen { state: App(history), session: ui.Session.new(size) }
   _ = screen.text()
 
   // These are the first lines of a chapter, and then of a book.
@@ -799,8 +800,8 @@ test "at 80 by 24 or larger, any line leaves room to read each of its events" (
 
 // The drawn names are too short for that.
 test "an event that takes more than six rows is given them" {
-  story = with_longer_names(samples.run(7, 80), 100)
-  var screen = Screen { state: App(story), session: ui.Session.new((80, 24)) }
+  history = with_longer_names(samples.run(7, 80), 100)
+  var screen = Screen { state: App(history), session: ui.Session.new((80, 24)) }
   _ = screen.text()
   screen.press(" {left}\x1b[H")
   for _ in 0..screen.state.lines.size {

@@ -58,8 +58,8 @@ test "a ruler under 16 is killed in the war, and an older one falls in battle" {
     (226, 17, "King Soren I of Orminster was killed in the war, aged 15."),
     (12, 69, "Queen Odile I of Quengard fell in battle, aged 16."),
   )
-  story = samples.run(seed, year)
-  expect story.record.during(year, year).map(entry => describe(entry, story.island)).has(text)
+  history = samples.run(seed, year)
+  expect history.record.during(year, year).map(entry => describe(entry, history.island)).has(text)
 }
 
 test "a slain ruler's words suit their age, whatever it is" {
