@@ -68,7 +68,7 @@ fn topics_of(temper: Temper) -> List<Kind> {
 }
 
 fn recorded(history: History, first: Int, last: Int, kinds: [Kind]) -> List<Entry> {
-  history.record.entries.filter(
+  history.annals.entries.filter(
     entry => first <= entry.year <= last and kinds.has(kind_of(entry.event))
   )
 }

@@ -67,14 +67,14 @@ pub fn Ages.revise(edit self, at: Size, heading: Title) {
 
 // Says whether these ages are the earlier ones after one more reading of the annals. One that was
 // over is just as it was, and the one that was running keeps its first year and its old headings.
-pub spec fn Ages.only_add_to(self, earlier: Ages, record: Annals) -> Bool {
+pub spec fn Ages.only_add_to(self, earlier: Ages, annals: Annals) -> Bool {
   running = earlier.all.size - 1
   running < @all.size
     and (every i in 0..running { @all[i] == earlier.all[i] })
     and @all[running].first == earlier.all[running].first
     and @all[running].temper == earlier.all[running].temper
-    and @all[running].headings.only_add_to(earlier.all[running].headings.all, record)
-    and every i in running + 1..@all.size { @all[i].headings.only_add_to([], record) }
+    and @all[running].headings.only_add_to(earlier.all[running].headings.all, annals)
+    and every i in running + 1..@all.size { @all[i].headings.only_add_to([], annals) }
 }
 
 // No year is left out or told twice, and no age reaches into the future.

@@ -2,9 +2,9 @@ import ./annals { Annals }
 import ./sentences { Sentence }
 
 fn heading(year: Int, text: Str) -> Title {
-  var record = Annals()
-  record.add_year([:bounty(0)])
-  evidence = record.find(1, 1, _ => true) else panic("there's an event")
+  var annals = Annals()
+  annals.add_year([:bounty(0)])
+  evidence = annals.find(1, 1, _ => true) else panic("there's an event")
   Title { year, name: Sentence { text, evidence } }
 }
 

@@ -1,5 +1,5 @@
-// The record of what happened. It can only grow, a whole year at a time, and it's the only source
-// of Evidence.
+// All that has happened. The annals can only grow, a whole year at a time, and they're the only
+// source of Evidence.
 import ./atlas { Place }
 import ./events { Event }
 
@@ -100,24 +100,24 @@ pub fn Annals.by_year(self) -> List<List<Event>> {
   years
 }
 
-proof fn has_its_years(record: Annals, years: [List<Event>]) {
-  require years.size == record.year
+proof fn has_its_years(annals: Annals, years: [List<Event>]) {
+  require years.size == annals.year
   require every i in 0..years.size {
-    years[i] == record.during(i + 1, i + 1).map(entry => entry.event)
+    years[i] == annals.during(i + 1, i + 1).map(entry => entry.event)
   }
 
   decreases years.size
 
-  claim record.has_years(years)
+  claim annals.has_years(years)
 
   if years.size > 0 {
     prove every i in 0..years.size - 1 {
-      record.previous().during(i + 1, i + 1) == record.during(i + 1, i + 1)
+      annals.previous().during(i + 1, i + 1) == annals.during(i + 1, i + 1)
     } by {
-      year_is_kept(record.entries, i + 1, record.year - 1)
+      year_is_kept(annals.entries, i + 1, annals.year - 1)
     }
 
-    has_its_years(record.previous(), years[..years.size - 1])
+    has_its_years(annals.previous(), years[..years.size - 1])
   }
 }
 

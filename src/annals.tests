@@ -1,11 +1,11 @@
 // Year 3 is blank.
 fn sample() -> Annals {
-  var record = Annals()
-  record.add_year([:bounty(1), :famine(2)])
-  record.add_year([:famine(1)])
-  record.add_year([])
-  record.add_year([:famine(2), :bounty(2), :famine(1)])
-  record
+  var annals = Annals()
+  annals.add_year([:bounty(1), :famine(2)])
+  annals.add_year([:famine(1)])
+  annals.add_year([])
+  annals.add_year([:famine(2), :bounty(2), :famine(1)])
+  annals
 }
 
 test "evidence has every wanted event of its years, with their count and dates" {

@@ -36,7 +36,7 @@ pub fn read_back(history: History, sentence: Sentence, first: Int, last: Int) ->
     places.extend(atlas.all_places().filter(place => history.island.name(place) == word))
   }
 
-  recorded = history.record.entries.filter(entry => first <= entry.year <= last)
+  recorded = history.annals.entries.filter(entry => first <= entry.year <= last)
   cited = sentence.evidence.entries
   expect not cited.is_empty() and cited.all(entry => recorded.has(entry))
 

@@ -18,11 +18,11 @@ pub const blank_page = "No stories yet."
 // The realm must have stood at some time.
 pub fn page(history: History, realm: Place, leaf: Leaf) -> List<Line> {
   // Every line opens to events that were really recorded.
-  claim every line in result { history.record.backs(line.sentence.evidence) }
+  claim every line in result { history.annals.backs(line.sentence.evidence) }
 
   // Every reign is in its realm's Rulers exactly once, and in no other's.
   claim if leaf is :rulers {
-    result.map(line => line.sentence.evidence.entries[0]) == history.record.entries.filter(
+    result.map(line => line.sentence.evidence.entries[0]) == history.annals.entries.filter(
       entry => entry.event is :crowned(home, _, _) and home == realm
     )
   }
@@ -35,7 +35,7 @@ pub fn page(history: History, realm: Place, leaf: Leaf) -> List<Line> {
 
   match leaf {
     :today => chapters.body(today.tell(history, realm))
-    :rulers => chapters.body(rulers.tell(history.record, realm))
+    :rulers => chapters.body(rulers.tell(history.annals, realm))
     :stories => stories(history, realm)
   }
 }

@@ -17,7 +17,7 @@ pub fn chapter(history: History, at: Size) -> List<Line> {
   require at < count(history)
 
   // Every line opens to events that were really recorded.
-  claim every line in result { history.record.backs(line.sentence.evidence) }
+  claim every line in result { history.annals.backs(line.sentence.evidence) }
 
   ages = history.chronicle.ages.all[..]
   age = ages[at]
@@ -29,7 +29,7 @@ pub fn chapter(history: History, at: Size) -> List<Line> {
 
   var lines = [heading]
     + former_titles(age.headings)
-    + body(surveys.survey(age, ages.get(at + 1), history.record, history.island))
+    + body(surveys.survey(age, ages.get(at + 1), history.annals, history.island))
 
   // An episode may run through several ages, and is told in the one that it has reached.
   for episode in history.chronicle.episodes.all {
@@ -40,12 +40,12 @@ pub fn chapter(history: History, at: Size) -> List<Line> {
 }
 
 pub fn passage(history: History, episode: Episode) -> List<Line> {
-  proved require episode.titles.rest_on(history.record)
+  proved require episode.titles.rest_on(history.annals)
 
-  claim every line in result { history.record.backs(line.sentence.evidence) }
+  claim every line in result { history.annals.backs(line.sentence.evidence) }
 
   thread = episode.thread
-  evidence = thread.evidence(history.record)
+  evidence = thread.evidence(history.annals)
   title = Line {
     role: :episode,
     sentence: Sentence { text: episode.titles.latest().name.text, evidence },

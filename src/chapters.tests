@@ -272,7 +272,7 @@ test "a lull keeps its words when the heading that it quotes is struck out" {
 }
 
 fn after_year(history: History, happened: List<Event>) -> History {
-  replay(history.seed, history.island, history.record.by_year() + [happened])
+  replay(history.seed, history.island, history.annals.by_year() + [happened])
 }
 
 // The realm's ruler dies, and all of these lands pass to another.
@@ -375,7 +375,7 @@ test "with events cut from its last year, a record is refused, or runs on and is
   seed: u32,
 ) {
   history = samples.run(seed, 150)
-  years = history.record.by_year()
+  years = history.annals.by_year()
   for at, happened in years {
     if not happened.any(is_upset) { continue }
     for abridged in abridgements(happened) {

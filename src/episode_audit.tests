@@ -16,7 +16,7 @@ pub fn check(history: History, episode: Episode, lines: [Line]) {
   audit.check_titles(episode.titles, lines)
 
   plot = episode.thread.plot
-  whole = history.record.entries.filter(
+  whole = history.annals.entries.filter(
     entry => first <= entry.year <= last and belongs(plot, entry.event)
   )
   expect lines[0].sentence.evidence.entries == whole

@@ -7,10 +7,10 @@ import ./sentences { Sentence, Title, Titles }
 // A plot over some years. `first` and `last` are those of its first event and its latest.
 pub data Thread { plot: Plot, first: Int, last: Int, is_over: Bool = false }
 
-pub fn Thread.evidence(self, record: Annals) -> Evidence {
-  claim record.backs(result)
+pub fn Thread.evidence(self, annals: Annals) -> Evidence {
+  claim annals.backs(result)
 
-  record.find(@first, @last, event => @plot.concerns(event))
+  annals.find(@first, @last, event => @plot.concerns(event))
     else panic("a thread is opened by one of its own events")
 }
 
@@ -25,17 +25,17 @@ pub type Episodes { pub readonly all: List<Episode> = [], leads: List<Lead> = []
 pub fn Episodes.new() -> Episodes { Episodes {} }
 
 // Says whether every earlier episode is still there, with its old titles.
-pub spec fn only_add_to(now: [Episode], earlier: [Episode], record: Annals) -> Bool {
+pub spec fn only_add_to(now: [Episode], earlier: [Episode], annals: Annals) -> Bool {
   earlier.size <= now.size
-    and (every i in 0..earlier.size { now[i].titles.only_add_to(earlier[i].titles.all, record) })
-    and every i in earlier.size..now.size { now[i].titles.only_add_to([], record) }
+    and (every i in 0..earlier.size { now[i].titles.only_add_to(earlier[i].titles.all, annals) })
+    and every i in earlier.size..now.size { now[i].titles.only_add_to([], annals) }
 }
 
-pub fn Episodes.read_year(edit self, record: Annals, island: Atlas) {
-  claim only_add_to(@all, old @all, record)
+pub fn Episodes.read_year(edit self, annals: Annals, island: Atlas) {
+  claim only_add_to(@all, old @all, annals)
 
-  year = record.year
-  news = record.during(year, year)
+  year = annals.year
+  news = annals.during(year, year)
   for entry in news {
     for plot in plots.opened_by(entry.event) {
       if @leads.any(lead => lead.thread.plot == plot) { continue }
@@ -45,7 +45,7 @@ pub fn Episodes.read_year(edit self, record: Annals, island: Atlas) {
 
   for edit lead in @leads {
     if news.any(entry => lead.thread.plot.concerns(entry.event)) {
-      reconsider(edit lead, edit @all, record, island)
+      reconsider(edit lead, edit @all, annals, island)
     } else if lead.thread.plot.patience() is some(years) and year - lead.thread.last >= years {
       lead.thread.is_over = true
     }
@@ -56,16 +56,16 @@ pub fn Episodes.read_year(edit self, record: Annals, island: Atlas) {
   @leads.retain(lead => not lead.thread.is_over)
 }
 
-fn reconsider(edit lead: Lead, edit named: List<Episode>, record: Annals, island: Atlas) {
-  claim only_add_to(named, old named, record)
+fn reconsider(edit lead: Lead, edit named: List<Episode>, annals: Annals, island: Atlas) {
+  claim only_add_to(named, old named, annals)
 
-  lead.thread.last = record.year
-  evidence = lead.thread.evidence(record)
+  lead.thread.last = annals.year
+  evidence = lead.thread.evidence(annals)
   verdict = lead.thread.plot.judge(evidence, island)
   lead.thread.is_over = verdict.is_over
 
   text = verdict.name else return
-  title = Title { year: record.year, name: Sentence { text, evidence } }
+  title = Title { year: annals.year, name: Sentence { text, evidence } }
   if lead.episode is some(at) { return named[at].titles.revise(title) }
   if not verdict.can_be_first { return }
 

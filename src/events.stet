@@ -7,7 +7,7 @@ pub type Sex = woman | man
 pub type Nature = bold | steady | devout
 
 // `number` is the II of Aldric II, and is 0 until the person is first crowned. Those who were grown
-// when the record began were born before year 1.
+// when the annals began were born before year 1.
 pub data Person { name: Name, number: u32 = 0, sex: Sex, born: i32, nature: Nature }
 
 pub type Right = founder | heir | chosen | usurper | rebel | restored

@@ -48,7 +48,7 @@ pub fn decide_year(seed: u32, year: Int, island: Atlas, state: World) -> List<Ev
   turn.happened
 }
 
-fn Turn.record(edit self, event: Event) {
+fn Turn.enact(edit self, event: Event) {
   @state.apply(@year, event) catch _ { panic("the rules allowed {event}, which can't happen") }
   @happened.push(event)
 }
@@ -85,7 +85,7 @@ fn Turn.found_realms(edit self) {
   }
 
   for at, seat in seats {
-    @record(:founded(seat, lands[at]))
+    @enact(:founded(seat, lands[at]))
     @crown(seat, @grown_person(seat), :founder)
   }
 }
@@ -120,9 +120,9 @@ fn climate(seed: u32, year: Int) -> Int {
 fn Turn.reap(edit self, realm: Place, weather: Int) {
   trampled = if @state.is_at_war(realm) { 50 } else { 0 }
   if @chance(25 + 3 * max(-weather, 0) + trampled) {
-    @record(:famine(realm))
+    @enact(:famine(realm))
   } else if @chance(35 + 3 * max(weather, 0)) {
-    @record(:bounty(realm))
+    @enact(:bounty(realm))
   }
 }
 
@@ -131,6 +131,6 @@ fn Turn.build(edit self, realm: Place) {
 
   ruler = @state.ruler(realm)
   if @chance(if ruler.nature is :devout { 250 } else { 60 }) {
-    @record(:built(realm, ruler, @one_of(Work.all), @one_of(@state.lands(realm))))
+    @enact(:built(realm, ruler, @one_of(Work.all), @one_of(@state.lands(realm))))
   }
 }

@@ -8,7 +8,7 @@ fn Turn.plot(edit self, realm: Place) {
     + (if @state.realm(realm).grain < -1 { 10 } else { 0 })
   if not @chance(2 + weakness) { return }
 
-  if @chance(650) { @depose(realm) } else { @record(:reign_ended(realm, ruler, :murdered)) }
+  if @chance(650) { @depose(realm) } else { @enact(:reign_ended(realm, ruler, :murdered)) }
   @crown(realm, @grown_person(realm), :usurper)
 }
 
@@ -20,29 +20,29 @@ fn Turn.depose(edit self, realm: Place, conqueror: Place? = none) {
   refuges = @state.realms.keys().filter(other => other != realm and some(other) != conqueror)
   host =
     refuges.first_where(other => some(other) == @state.realm(realm).ally) else @rng.choice(refuges)
-  @record(:reign_ended(realm, ruler, :deposed))
-  if fugitive is some(exile) and host is some(refuge) { @record(:exiled(realm, exile, refuge)) }
+  @enact(:reign_ended(realm, ruler, :deposed))
+  if fugitive is some(exile) and host is some(refuge) { @enact(:exiled(realm, exile, refuge)) }
 }
 
 // An exile needs this many years to gather friends.
 const years_to_prepare = 4
 
 fn Turn.bide_time(edit self, exile: Exile) {
-  if @is_dying(exile.person) { return @record(:died_in_exile(exile.realm, exile.person)) }
+  if @is_dying(exile.person) { return @enact(:died_in_exile(exile.realm, exile.person)) }
 
   is_ready = @year - exile.since >= years_to_prepare and @age_of(exile.person) >= adulthood
   if not is_ready or not @chance(if exile.person.nature is :bold { 70 } else { 35 }) { return }
 
   is_welcome = @chance(if @state.realm(@state.owner(exile.realm)).grain < 0 { 650 } else { 400 })
-  if is_welcome { @restore(exile) } else { @record(:repulsed(exile.realm, exile.person)) }
+  if is_welcome { @restore(exile) } else { @enact(:repulsed(exile.realm, exile.person)) }
 }
 
 // The exile takes back the throne, or raises the realm again if it has fallen.
 fn Turn.restore(edit self, exile: Exile) {
   realm = exile.realm
-  @record(:returned(realm, exile.person))
+  @enact(:returned(realm, exile.person))
   if @state.realms.has(realm) {
-    @record(:reign_ended(realm, @state.ruler(realm), :deposed))
+    @enact(:reign_ended(realm, @state.ruler(realm), :deposed))
   } else {
     @secede(realm, @state.owner(realm))
   }

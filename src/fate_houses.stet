@@ -22,7 +22,7 @@ fn Turn.crown(edit self, realm: Place, person: Person, right: Right) {
     @state.last_number(realm, person.name) + 1
   }
 
-  @record(:crowned(realm, Person { ..person, number }, right))
+  @enact(:crowned(realm, Person { ..person, number }, right))
 }
 
 // A ruler marries into a neighbor's house, though seldom into one that either has a grudge against.
@@ -36,18 +36,18 @@ fn Turn.marry(edit self, realm: Place) {
   if @state.are_fighting(realm, house) or (is_bitter and not @chance(250)) { return }
 
   consort = names.person(edit @rng, if ruler.sex is :woman { :man } else { :woman }, house)
-  @record(:married(realm, ruler, consort, house))
+  @enact(:married(realm, ruler, consort, house))
 
   is_dowry_due = @state.lands(house).size > @state.lands(realm).size + 2 and @chance(200)
   if is_dowry_due and @frontier(house, realm).first_where(land => land != house) is some(dowry) {
-    @record(:border(dowry, house, realm, :dowry))
+    @enact(:border(dowry, house, realm, :dowry))
   }
 }
 
 fn Turn.bear_heir(edit self, realm: Place) {
   is_hoping = @state.realm(realm).ally is not none and @state.realm(realm).heir is none
   if is_hoping and @age_of(@state.ruler(realm)) <= last_fertile_age and @chance(200) {
-    @record(:born(realm, @person(realm, 0)))
+    @enact(:born(realm, @person(realm, 0)))
   }
 }
 
@@ -63,7 +63,7 @@ fn Turn.end_reign(edit self, realm: Place) {
   ending: Ending = if @age_of(ruler) >= 62 { :old_age } else { :illness }
   is_dying_out = @state.realm(realm).heir is none and @state.lands(realm).size <= 5
   if is_dying_out and @state.realm(realm).ally is some(house) and @chance(600) {
-    @record(:reign_ended(realm, ruler, ending))
+    @enact(:reign_ended(realm, ruler, ending))
     @absorb(house, realm, :inheritance)
   } else {
     @succeed(realm, ending)
@@ -72,7 +72,7 @@ fn Turn.end_reign(edit self, realm: Place) {
 
 // The throne goes to the heir, and failing that to whomever the lords choose.
 fn Turn.succeed(edit self, realm: Place, ending: Ending) {
-  @record(:reign_ended(realm, @state.ruler(realm), ending))
+  @enact(:reign_ended(realm, @state.ruler(realm), ending))
   if @state.realm(realm).heir is some(heir) {
     @crown(realm, heir, :heir)
   } else {

@@ -16,9 +16,9 @@ fn Turn.declare_war(edit self, realm: Place) {
 
   targets = @neighbors(realm).filter(other => some(other) != ally or ruler.nature is :bold)
   if grudge is some(enemy) and targets.has(enemy) and @chance(850) {
-    @record(:war(realm, enemy, :revenge))
+    @enact(:war(realm, enemy, :revenge))
   } else if @rng.choice(targets) is some(target) {
-    @record(:war(realm, target, if grain < -1 { :hunger } else { :ambition }))
+    @enact(:war(realm, target, if grain < -1 { :hunger } else { :ambition }))
   }
 }
 
@@ -35,12 +35,12 @@ fn Turn.wage(edit self, war: War) {
   (attack, defense) = (@strength(war.attacker), @strength(war.defender))
   attacker_wins = @rng.below(attack + defense) < attack
   (winner, loser) = sides(war, attacker_wins)
-  @record(:battle(winner, loser, @frontier(loser, winner).first() else loser))
+  @enact(:battle(winner, loser, @frontier(loser, winner).first() else loser))
   if @chance(35) { @succeed(loser, :slain) }
 
   lead = war.lead + if attacker_wins { 1 } else { -1 }
   if lead.abs() >= 3 or @chance(220) {
-    @record(:peace(war.attacker, war.defender))
+    @enact(:peace(war.attacker, war.defender))
     (victor, vanquished) = sides(war, lead > 0)
     @take_spoils(victor, vanquished, lead.abs())
   }
@@ -71,13 +71,13 @@ fn Turn.take_spoils(edit self, victor: Place, vanquished: Place, lead: Int) {
 
   for _ in 0..lead {
     prize = @frontier(vanquished, victor).first_where(land => land != vanquished) else return
-    @record(:border(prize, vanquished, victor, :conquest))
+    @enact(:border(prize, vanquished, victor, :conquest))
   }
 }
 
 fn Turn.absorb(edit self, successor: Place, realm: Place, means: Means) {
-  for land in @state.lands(realm) { @record(:border(land, realm, successor, means)) }
-  @record(:fell(realm, successor))
+  for land in @state.lands(realm) { @enact(:border(land, realm, successor, means)) }
+  @enact(:fell(realm, successor))
 }
 
 // Large realms and hungry ones come apart, beginning at the province farthest from the seat.
@@ -96,10 +96,10 @@ fn Turn.revolt(edit self, realm: Place) {
 // A province breaks away, with up to a third of its master's lands.
 fn Turn.secede(edit self, seat: Place, master: Place) {
   followers = @state.lands(master).size / 3 - 1
-  @record(:revolted(seat, master))
-  @record(:border(seat, master, seat, :revolt))
+  @enact(:revolted(seat, master))
+  @enact(:border(seat, master, seat, :revolt))
   for _ in 0..followers {
     follower = @frontier(master, seat).first_where(land => land != master) else return
-    @record(:border(follower, master, seat, :revolt))
+    @enact(:border(follower, master, seat, :revolt))
   }
 }

@@ -11,21 +11,21 @@ import ./world { World }
 pub type History {
   pub readonly seed: u32,
   pub readonly island: Atlas,
-  pub readonly record: Annals,
+  pub readonly annals: Annals,
   pub readonly state: World,
   pub readonly chronicle: Chronicle,
 }
   // The ages reach exactly to the last year that has passed.
-  claim @chronicle.year() == @record.year
+  claim @chronicle.year() == @annals.year
 
   // No heading or title, whether it stands or is struck out, cites an event that came after it.
-  claim @chronicle.rests_on(@record)
+  claim @chronicle.rests_on(@annals)
 
   // The chronicle follows from the annals so far, and from nothing else.
-  claim written_from(@record, @island) == some(@chronicle)
+  claim written_from(@annals, @island) == some(@chronicle)
 
   // So does how the realms stand.
-  claim world.left_by(@record, @state)
+  claim world.left_by(@annals, @state)
 
 // A new history is in year 1, with its realms just founded.
 pub fn History.new(seed: u32) -> History {
@@ -43,40 +43,40 @@ fn begin(seed: u32, island: Atlas, founding: [Event]) -> History {
     result.seed == seed
       and result.island == island
       and result.year() == 1
-      and result.record.has_years([founding])
+      and result.annals.has_years([founding])
   }
 
-  var state = World(), record = Annals()
+  var state = World(), annals = Annals()
   state.pass_year(1, founding)
-  record.add_year(founding)
-  History { seed, island, chronicle: Chronicle(record, island), record, state }
+  annals.add_year(founding)
+  History { seed, island, chronicle: Chronicle(annals, island), annals, state }
 }
 
 // `years` has the events of year 1, then those of year 2, and so on. Fails if they can't have
 // happened.
 pub fn replay(seed: u32, island: Atlas, years: [List<Event>]) -> History {
   claim if succeeds {
-    result.seed == seed and result.island == island and result.record.has_years(years)
+    result.seed == seed and result.island == island and result.annals.has_years(years)
   }
 
   // A failure leaves these partway through a year, so they're only a History once all have passed.
-  var History { record, state, chronicle, .. } = take begin(seed, island, years.first() else [])
+  var History { annals, state, chronicle, .. } = take begin(seed, island, years.first() else [])
   for happened in years[1..] {
-    invariant chronicle.year() == record.year and chronicle.rests_on(record)
-    invariant written_from(record, island) == some(chronicle)
-    invariant world.left_by(record, state)
+    invariant chronicle.year() == annals.year and chronicle.rests_on(annals)
+    invariant written_from(annals, island) == some(chronicle)
+    invariant world.left_by(annals, state)
 
-    state.pass_year(record.year + 1, happened)
-    record.add_year(happened)
+    state.pass_year(annals.year + 1, happened)
+    annals.add_year(happened)
     spec earlier = chronicle
-    chronicle.read_year(record, island)
-    proof still_rests_on(chronicle, earlier, record)
+    chronicle.read_year(annals, island)
+    proof still_rests_on(chronicle, earlier, annals)
   }
 
-  History { seed, island, record, state, chronicle }
+  History { seed, island, annals, state, chronicle }
 }
 
-pub fn History.year(self) -> Size { @record.year }
+pub fn History.year(self) -> Size { @annals.year }
 
 // Says whether this is the same world in the same year or an earlier one, with just the events
 // that `later` has of the years up to that.
@@ -84,12 +84,12 @@ pub spec fn History.is_start_of(self, later: History) -> Bool {
   @seed == later.seed
     and @island == later.island
     and @year() <= later.year()
-    and @record.entries == later.record.up_to(@year())
+    and @annals.entries == later.annals.up_to(@year())
 }
 
 pub fn History.advance(edit self) {
   claim @year() == old @year() + 1 and (old self).is_start_of(self)
-  claim @chronicle.only_adds_to(old @chronicle, @record)
+  claim @chronicle.only_adds_to(old @chronicle, @annals)
 
   @add_year(fate.decide_year(@seed, @year() + 1, @island, @state))
 }
@@ -101,7 +101,7 @@ pub fn History.as_of(self, year: Int) -> History {
 
   claim result.year() == year and result.is_start_of(self)
 
-  var recalled = begin(@seed, @island, @record.events_of(1)) catch _ {
+  var recalled = begin(@seed, @island, @annals.events_of(1)) catch _ {
     panic("what has happened can happen again")
   }
 
@@ -121,19 +121,19 @@ pub fn History.relive_year(edit self, later: History) {
 
   claim @year() == old @year() + 1 and @is_start_of(later)
 
-  @add_year(later.record.events_of(@year() + 1))
+  @add_year(later.annals.events_of(@year() + 1))
 }
 
 fn History.add_year(edit self, happened: [Event]) {
   // Whatever the chronicler makes of the year, the annals get its events and no other change.
   claim @seed == old @seed and @island == old @island and @year() == old @year() + 1
-  claim @record.entries
-    == old @record.entries + happened.map(event => Entry { year: @record.year, event })
+  claim @annals.entries
+    == old @annals.entries + happened.map(event => Entry { year: @annals.year, event })
 
   @state.pass_year(@year() + 1, happened) catch _ { panic("the year's events fit those before") }
-  @record.add_year(happened)
-  @chronicle.read_year(@record, @island)
-  proof still_rests_on(@chronicle, old @chronicle, @record)
+  @annals.add_year(happened)
+  @chronicle.read_year(@annals, @island)
+  proof still_rests_on(@chronicle, old @chronicle, @annals)
 }
 
 // Going back to a year gives the annals, the realms and the chronicle that there were then,
@@ -150,12 +150,12 @@ pub proof fn the_start_of_a_start(first: History, second: History, third: Histor
 
   claim first.is_start_of(third)
 
-  annals.cuts_combine(third.record.entries, first.year(), second.year())
+  annals.cuts_combine(third.annals.entries, first.year(), second.year())
 }
 
 // No province has changed hands without an event, and every such event has been carried out.
 pub proof fn each_border_is_on_record(history: History, place: Place) {
-  claim history.state.owner(place) == borders.holder(place, place, history.record.events())
+  claim history.state.owner(place) == borders.holder(place, place, history.annals.events())
 
-  world.owner_is_holder(history.record, history.state, place)
+  world.owner_is_holder(history.annals, history.state, place)
 }

@@ -32,11 +32,11 @@ fn only_adds_to(before: [Titles], after: [Titles], year: Int) -> Bool {
 test "each year only adds events and titles, and no title cites a later event" (seed: u32) {
   var history = History(seed)
   for year in 2..=200 {
-    entries = copy history.record.entries
+    entries = copy history.annals.entries
     (headings, titles) = all_titles(history)
     history.advance()
     (new_headings, new_titles) = all_titles(history)
-    expect history.record.entries[..entries.size] == entries
+    expect history.annals.entries[..entries.size] == entries
     expect only_adds_to(headings, new_headings, year) and only_adds_to(titles, new_titles, year)
   }
 }

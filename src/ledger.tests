@@ -9,7 +9,7 @@ pub data Standing { realm: Place, lands: List<Place>, ruler: Person, is_at_war: 
 // Returns the realm that holds each province.
 pub fn holders(history: History) -> List<Place> {
   var held = atlas.all_places()
-  for entry in history.record.entries {
+  for entry in history.annals.entries {
     if entry.event is :border(province, _, to, _) { held[province] = to }
     if entry.event is :founded(realm, lands) {
       for land in lands { held[land] = realm }
@@ -22,7 +22,7 @@ pub fn holders(history: History) -> List<Place> {
 // The largest realm comes first, and of two that tie, the older.
 pub fn standings(history: History) -> List<Standing> {
   var realms = List<Place>(), rulers = Map<Place, Person>(), wars = List<List<Place>>()
-  for entry in history.record.entries {
+  for entry in history.annals.entries {
     match entry.event {
       :founded(realm, _) | :revolted(realm, _) => realms.push(realm)
       :crowned(realm, ruler, _) => rulers[realm] = ruler
@@ -50,7 +50,7 @@ pub fn standings(history: History) -> List<Standing> {
 // Says whether the realm had a ruler at the end of that year, as every standing one does. With
 // `ruler`, it has to be that one.
 pub fn is_ruled(history: History, year: Int, realm: Place, ruler: Person? = none) -> Bool {
-  latest = history.record.during(1, year).last_where(
+  latest = history.annals.during(1, year).last_where(
     entry => entry.event is :crowned(home, _, _) | :reign_ended(home, _, _) and home == realm
   ) else return false
   latest.event is :crowned(_, who, _) and who == (ruler else who)

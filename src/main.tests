@@ -279,7 +279,7 @@ test "those years stop counting once they're moved away and S is pressed again" 
 
 test "later years that can't be loaded aren't replaced by S, and don't count as saved" {
   run_as_written()
-  var years = samples.run(7, 200).record.by_year()
+  var years = samples.run(7, 200).annals.by_year()
   years[189].push(:fell(3, 3))
   island = json.encode(History(7).island)
   record = "\{\"seed\":7,\"island\":{island},\"years\":{json.encode(years)}}"

@@ -39,19 +39,19 @@ fn Namesake.move_in(self, event: Event) -> Move? {
   }
 }
 
-fn Namesake.moves(self, first: Int, last: Int, record: Annals) -> List<Move> {
-  record.during(first, last).filter_map(entry => @move_in(entry.event))
+fn Namesake.moves(self, first: Int, last: Int, annals: Annals) -> List<Move> {
+  annals.during(first, last).filter_map(entry => @move_in(entry.event))
 }
 
 // Says whether it left in those years, and didn't come back.
-pub fn Namesake.has_gone(self, first: Int, last: Int, record: Annals) -> Bool {
-  @moves(first, last, record).last() is some(:leaves)
+pub fn Namesake.has_gone(self, first: Int, last: Int, annals: Annals) -> Bool {
+  @moves(first, last, annals).last() is some(:leaves)
 }
 
 // Counts the years at whose end the realm stood, or the ruler reigned. They have to include those
 // of the events that it was chosen from, and then no earlier year needs to be searched.
-pub fn Namesake.years_there(self, first: Int, last: Int, record: Annals) -> Int {
-  var is_there = match @moves(first, last, record).first() {
+pub fn Namesake.years_there(self, first: Int, last: Int, annals: Annals) -> Int {
+  var is_there = match @moves(first, last, annals).first() {
     some(:arrives) => false  // It had yet to come.
     some(:leaves) => true    // It was there to leave.
     none => true             // It was there for those events, and so all along.
@@ -59,7 +59,7 @@ pub fn Namesake.years_there(self, first: Int, last: Int, record: Annals) -> Int 
 
   var years = 0
   for year in first..=last {
-    if @moves(year, year, record).last() is some(move) { is_there = move is :arrives }
+    if @moves(year, year, annals).last() is some(move) { is_there = move is :arrives }
     if is_there { years += 1 }
   }
 

@@ -134,7 +134,7 @@ pub fn evidence(edit state: App) {
 }
 
 pub fn annals(history: History) {
-  entries = history.record.entries[..]
+  entries = history.annals.entries[..]
   ui.label("The annals: {entries.size.with_noun("event")}", style: gold)
   ui.separator()
   ui.scroll_list("annals", entries.size, follows_end: true, at => event(history, entries[at]))

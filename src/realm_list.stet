@@ -13,7 +13,7 @@ pub fn listings(history: History) -> List<Listing> {
   })
 
   var last_falls = Map<Place, Int>()
-  for entry in history.record.entries {
+  for entry in history.annals.entries {
     if entry.event is :fell(realm, _) and not history.state.realms.has(realm) {
       last_falls[realm] = entry.year
     }

@@ -45,7 +45,7 @@ test "realms that fell in one year are alphabetical, and one that fell twice has
 test "each realm that has stood is listed once, in order" (seed: u32, years: u8) {
   history = samples.run(seed, 4 * Int(years))
   (listed, standing) = (listings(history), ledger.standings(history))
-  arisen = history.record.entries
+  arisen = history.annals.entries
     .filter(entry => entry.event is :founded(_, _) | :revolted(_, _))
     .map(entry => entry.event.subject())
   expect listed.map(listing => listing.realm).sorted() == Set.of(arisen).keys().sorted()
@@ -57,7 +57,7 @@ test "each realm that has stood is listed once, in order" (seed: u32, years: u8)
 
   var order = List<(Int, Text)>()
   for listing in listed[standing.size..] {
-    end = history.record.entries.last_where(
+    end = history.annals.entries.last_where(
       entry => entry.event is :fell(realm, _) and realm == listing.realm
     ) else panic("{listing.text} never fell")
     expect listing.text == "{history.island.name(listing.realm)}, fell in {end.year}"

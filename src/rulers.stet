@@ -6,23 +6,23 @@ import ./events { Event }
 import ./sentences { Sentence }
 import ./wording
 
-pub fn tell(record: Annals, realm: Place) -> List<Sentence> {
-  claim every sentence in result { record.backs(sentence.evidence) }
+pub fn tell(annals: Annals, realm: Place) -> List<Sentence> {
+  claim every sentence in result { annals.backs(sentence.evidence) }
 
   // Each of the realm's coronations begins just one line, in order, and nothing else begins one.
   claim result.map(sentence => sentence.evidence.entries[0])
-    == record.entries.filter(entry => entry.event is :crowned(home, _, _) and home == realm)
+    == annals.entries.filter(entry => entry.event is :crowned(home, _, _) and home == realm)
 
   // No line cites another realm's reign.
   claim every sentence in result {
     every entry in sentence.evidence.entries { entry.event.subject() == realm }
   }
 
-  successions = record.find(1, record.year, event => is_succession(realm, event)) else return []
+  successions = annals.find(1, annals.year, event => is_succession(realm, event)) else return []
   reigns = successions.split_before(event => event is :crowned(_, _, _))
   told = reigns.map(reign => Sentence { text: describe(reign), evidence: reign })
   prove told.map(sentence => sentence.evidence.entries[0]) == reigns.map(part => part.entries[0])
-  proof coronations_are_successions(record.entries, record.year, realm)
+  proof coronations_are_successions(annals.entries, annals.year, realm)
   told
 }
 

@@ -5,7 +5,7 @@ import ./realm_list
 import ./samples { ada, bors }
 
 fn page(history: History, name: Str) -> List<Sentence> {
-  tell(history.record, samples.place(history, name))
+  tell(history.annals, samples.place(history, name))
 }
 
 test "each reign has its years, its right and its ending" {
@@ -35,7 +35,7 @@ test "a reign within one year gives that year once, even if it's repeated" {
   brief: List<Event> = [:crowned(0, child, :restored), :reign_ended(0, child, :slain)]
   year: List<Event> = [:reign_ended(0, ada, :slain)] + brief + brief + [:crowned(0, bors, :usurper)]
   history = history.replay(1, History(1).island, [samples.founding(), year])
-  expect tell(history.record, 0).map(sentence => sentence.text) == [
+  expect tell(history.annals, 0).map(sentence => sentence.text) == [
     "Queen Ada I (1–2), founder, fell in battle.",
     "King Col I (2), restored, was killed in the war.",
     "King Col I (2), restored, was killed in the war.",
@@ -73,7 +73,7 @@ fn check_words(history: History, realm: Place, sentence: Sentence) {
 // Returns the first and last years of each time that the realm stood.
 fn lives(history: History, realm: Place) -> List<(Int, Int?)> {
   var spans = List<(Int, Int?)>()
-  for entry in history.record.entries.filter(each => each.event.subject() == realm) {
+  for entry in history.annals.entries.filter(each => each.event.subject() == realm) {
     if entry.event is :founded(_, _) | :revolted(_, _) { spans.push((entry.year, none)) }
     if entry.event is :fell(_, _) { spans[spans.size - 1].1 = entry.year }
   }
@@ -98,7 +98,7 @@ fn joined(spans: [(Int, Int?)]) -> List<(Int, Int?)> {
 fn check_every_realm(history: History) {
   var cited = List<Entry>()
   for listing in realm_list.listings(history) {
-    told = tell(history.record, listing.realm)
+    told = tell(history.annals, listing.realm)
     for sentence in told {
       check_words(history, listing.realm, sentence)
       cited.extend(sentence.evidence.entries)
@@ -108,7 +108,7 @@ fn check_every_realm(history: History) {
   }
 
   recorded =
-    history.record.entries.filter(entry => entry.event is :crowned(_, _, _) | :reign_ended(_, _, _))
+    history.annals.entries.filter(entry => entry.event is :crowned(_, _, _) | :reign_ended(_, _, _))
   expect cited.sorted_by(entry => entry.event.subject())
     == recorded.sorted_by(entry => entry.event.subject())
 }

@@ -31,20 +31,20 @@ pub fn place(history: History, name: Str) -> atlas.Place {
 }
 
 // A chronicler who is fed events directly, which needn't obey the rules of the world.
-pub data Scribe { island: atlas.Atlas, record: Annals, chronicle: Chronicle }
+pub data Scribe { island: atlas.Atlas, annals: Annals, chronicle: Chronicle }
 
 pub fn Scribe.new() -> Scribe {
   island = fate.invent_island(1)
-  var record = Annals()
-  record.add_year(founding())
-  Scribe { island, chronicle: Chronicle(record, island), record }
+  var annals = Annals()
+  annals.add_year(founding())
+  Scribe { island, chronicle: Chronicle(annals, island), annals }
 }
 
 // The same events happen in each of the years.
 pub fn Scribe.live(edit self, years: Int, happened: [Event]) {
   for _ in 0..years {
-    @record.add_year(happened)
-    @chronicle.read_year(@record, @island)
+    @annals.add_year(happened)
+    @chronicle.read_year(@annals, @island)
   }
 }
 

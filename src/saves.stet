@@ -8,8 +8,8 @@ import ./events { Event }
 import ./history { History }
 import ./manuscript
 
-// Only what happened is saved, since the realms and the chronicle follow from it. `years` has the
-// events of year 1, then those of year 2, and so on.
+// A world's record. Only what happened is saved, since the realms and the chronicle follow from it.
+// `years` has the events of year 1, then those of year 2, and so on.
 data Saved { seed: u32, island: Atlas, years: List<List<Event>> }
 
 Saved is Json { is_saved = true }
@@ -54,7 +54,7 @@ fn accept(folder: Path, saved: Saved) -> History {
 fn replay(saved: Saved) -> History { history.replay(saved.seed, saved.island, saved.years) }
 
 fn to_save(history: History) -> Saved {
-  Saved { seed: history.seed, island: history.island, years: history.record.by_year() }
+  Saved { seed: history.seed, island: history.island, years: history.annals.by_year() }
 }
 
 // The text that's saved reads back, and what's replayed from it is the same history in every part.
@@ -63,7 +63,7 @@ pub proof fn a_save_comes_back(history: History) {
   claim if replay(to_save(history)) returns loaded { identical(loaded, history) }
 
   if to_save(history) returns saved and replay(saved) returns loaded {
-    annals.years_say_it_all(loaded.record, history.record, saved.years)
+    annals.years_say_it_all(loaded.annals, history.annals, saved.years)
   }
 }
 

@@ -125,7 +125,7 @@ type Tampering = drop | repeat | move_on | insert(Event)
 
 test "an edited record is refused, or else can be read and run on" (edits: List<(u16, Tampering)>) {
   history = samples.run(7, 60)
-  var years = List.filled_by(60, at => history.record.events_of(at + 1))
+  var years = List.filled_by(60, at => history.annals.events_of(at + 1))
   for (position, tampering) in edits.first_items(3) {
     year = position % 59
     if years[year].is_empty() { continue }

@@ -35,17 +35,17 @@ pub fn Titles.revise(edit self, title: Title) {
 
 // Says whether these are the earlier titles, unchanged, and then only ones that were given in the
 // latest year of the annals, for events that are in them.
-pub spec fn Titles.only_add_to(self, earlier: [Title], record: Annals) -> Bool {
+pub spec fn Titles.only_add_to(self, earlier: [Title], annals: Annals) -> Bool {
   earlier.is_prefix_of(@all) and every i in earlier.size..@all.size {
-    @all[i].year == record.year and record.backs(@all[i].name.evidence)
+    @all[i].year == annals.year and annals.backs(@all[i].name.evidence)
   }
 }
 
 // Says whether each title cites only events that had been recorded when it was given.
-pub spec fn Titles.rest_on(self, record: Annals) -> Bool {
+pub spec fn Titles.rest_on(self, annals: Annals) -> Bool {
   every title in @all {
-    title.year <= record.year
-      and record.backs(title.name.evidence)
+    title.year <= annals.year
+      and annals.backs(title.name.evidence)
       and every entry in title.name.evidence.entries { entry.year <= title.year }
   }
 }

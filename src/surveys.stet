@@ -57,19 +57,19 @@ fn Theme.unit(self) -> Unit {
 }
 
 // `next` is the age that followed, if this one is over.
-pub fn survey(age: Age, next: read Age?, record: Annals, island: Atlas) -> List<Sentence> {
-  claim every sentence in result { record.backs(sentence.evidence) }
+pub fn survey(age: Age, next: read Age?, annals: Annals, island: Atlas) -> List<Sentence> {
+  claim every sentence in result { annals.backs(sentence.evidence) }
 
   var told = List<Sentence>()
   for theme in themes_of(age.temper) {
-    evidence = record.find(age.first, age.last, event => theme.includes(event)) else continue
+    evidence = annals.find(age.first, age.last, event => theme.includes(event)) else continue
     told.push(
       sentences.sum_up(evidence, island, () => summary(theme, evidence, island), theme.unit())
     )
   }
 
   if next is some(successor) and tempers.was_brief(age) {
-    told.push(brevity(age, successor, record, island))
+    told.push(brevity(age, successor, annals, island))
   }
 
   told
@@ -107,10 +107,10 @@ fn roll(evidence: Evidence, island: Atlas) -> Text {
   english.listed(items)
 }
 
-fn brevity(age: Age, next: Age, record: Annals, island: Atlas) -> Sentence {
+fn brevity(age: Age, next: Age, annals: Annals, island: Atlas) -> Sentence {
   omen = next.headings.all[0].name.evidence.first()
   Sentence {
     text: "The age lasted only {counted(age.years(), "year")}, and the next had begun by {omen.year}, when {wording.clause(omen, island)}.",
-    evidence: tempers.turning(age, next, record),
+    evidence: tempers.turning(age, next, annals),
   }
 }

@@ -27,8 +27,8 @@ pub fn is_hallmark(temper: Temper, event: Event) -> Bool {
 // The counts of events in the window.
 data Times { bounties: Int, famines: Int, battles: Int, upsets: Int }
 
-fn Times.new(record: Annals) -> Times {
-  recent = record.during(record.year - window + 1, record.year)
+fn Times.new(annals: Annals) -> Times {
+  recent = annals.during(annals.year - window + 1, annals.year)
   Times {
     bounties: recent.count(entry => is_hallmark(:golden, entry.event)),
     famines: recent.count(entry => is_hallmark(:hunger, entry.event)),
@@ -62,25 +62,25 @@ pub data Dawn { temper: Temper, hallmarks: Evidence }
 // The window never reaches back to the year that the present age was named, so that age keeps all
 // the events that it was named for. Nor does it reach into the first ten years, which are the
 // founders'.
-pub fn new_age(present: Age, record: Annals) -> Dawn? {
-  claim if result is some(dawn) { record.backs(dawn.hallmarks) }
+pub fn new_age(present: Age, annals: Annals) -> Dawn? {
+  claim if result is some(dawn) { annals.backs(dawn.hallmarks) }
 
-  if record.year - window < max(present.headings.all[0].year, window) { return none }
+  if annals.year - window < max(present.headings.all[0].year, window) { return none }
 
-  times = Times(record)
+  times = Times(annals)
   temper = try times.suggest()
   if temper == present.temper or times.sustain(present.temper) { return none }
 
   hallmarks =
-    try record.find(record.year - window + 1, record.year, event => is_hallmark(temper, event))
-  if record.year - hallmarks.first_year() + 1 < shortest_age { return none }
+    try annals.find(annals.year - window + 1, annals.year, event => is_hallmark(temper, event))
+  if annals.year - hallmarks.first_year() + 1 < shortest_age { return none }
 
   Dawn { temper, hallmarks }
 }
 
 // Returns the events that made an age what it was, along with those that ended it.
-pub fn turning(age: Age, next: Age, record: Annals) -> Evidence {
-  record.find(
+pub fn turning(age: Age, next: Age, annals: Annals) -> Evidence {
+  annals.find(
     age.first,
     next.first,
     event => is_hallmark(age.temper, event) or is_hallmark(next.temper, event),

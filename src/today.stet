@@ -10,7 +10,7 @@ import ./wording
 import ./world { Exile, War }
 
 pub fn tell(history: History, realm: Place) -> List<Sentence> {
-  claim every sentence in result { history.record.backs(sentence.evidence) }
+  claim every sentence in result { history.annals.backs(sentence.evidence) }
 
   var told = List<Sentence>()
   if history.state.realms.get(realm) is some(standing) {
@@ -35,7 +35,7 @@ pub fn tell(history: History, realm: Place) -> List<Sentence> {
 }
 
 fn latest(history: History, wanted: fn(Event) -> Bool) -> Evidence {
-  history.record.since_latest(wanted, _ => false) else panic("only events change the world")
+  history.annals.since_latest(wanted, _ => false) else panic("only events change the world")
 }
 
 fn tell_lands(history: History, realm: Place) -> Sentence {
@@ -43,7 +43,7 @@ fn tell_lands(history: History, realm: Place) -> Sentence {
   names = english.listed(lands.map(land => Text(history.island.name(land))))
   Sentence {
     text: "{history.island.name(realm)} holds {english.counted(lands.size, "province")}: {names}.",
-    evidence: history.record.latest_of_each(lands, (land, event) => gives(event, land, realm))
+    evidence: history.annals.latest_of_each(lands, (land, event) => gives(event, land, realm))
       else panic("a realm was given its seat"),
   }
 }
@@ -75,7 +75,7 @@ fn tell_heir(history: History, realm: Place, heir: Person) -> Sentence {
 }
 
 fn tell_war(history: History, realm: Place, war: War) -> Sentence {
-  evidence = history.record.since_latest(
+  evidence = history.annals.since_latest(
     event => event is :war(a, b, _) and war.involves(a) and war.involves(b),
     event => event is :battle(a, b, _) and war.involves(a) and war.involves(b),
   ) else panic("a war is declared")

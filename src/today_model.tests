@@ -68,7 +68,7 @@ fn age(history: History, person: Person) -> Text {
 
 pub fn page(history: History, realm: Place) -> List<Told> {
   var dossier = Dossier {}, told = List<Told>()
-  for entry in history.record.entries { dossier.note(realm, entry) }
+  for entry in history.annals.entries { dossier.note(realm, entry) }
 
   island = history.island
   name = island.name(realm)

@@ -199,7 +199,7 @@ fn legend_line(history: History, realm: Place) {
 
 // The latest events, a line each.
 fn news(history: History, rows: Size) {
-  for entry in history.record.entries.last_items(rows) {
+  for entry in history.annals.entries.last_items(rows) {
     ui.label("{entry.year} {wording.describe(entry, history.island)}", style: Style {
       italic: true,
     })

@@ -210,7 +210,7 @@ test "the legend and the news say just what the annals do" (seed: u32, years: u8
   var screen = large_screen(history)
   expect screen.pane(0, text_column)[map_view.rows_for(text_column)..] == legend
 
-  news = history.record.entries.last_items(news_size).map(entry => dated(history, entry))
+  news = history.annals.entries.last_items(news_size).map(entry => dated(history, entry))
   expect screen.text().lines().map(row => Text(row.trim())).last_items(news_size + 1)[..news_size]
     == news
 }
@@ -292,8 +292,8 @@ test "the annals list every event up to the year that's shown, and none after" {
   history = samples.run(7, 25)
   expect screen.page()
     == (
-      ["The annals: {history.record.entries.size} events"],
-      history.record.entries.map(entry => dated(history, entry)),
+      ["The annals: {history.annals.entries.size} events"],
+      history.annals.entries.map(entry => dated(history, entry)),
     )
 }
 
@@ -748,7 +748,7 @@ test "on a larger screen, that sentence is whole" {
 fn with_longer_names(history: History, letters: Size) -> History {
   edited = json.encode(history.island).replace(`"name":"`, `"name":"` + "A".repeat(letters))
   island = json.try_decode<Atlas>(edited) else panic("a name may have any length")
-  replay(history.seed, island, history.record.by_year())
+  replay(history.seed, island, history.annals.by_year())
 }
 
 // A long name may be broken across rows.

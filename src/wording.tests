@@ -59,7 +59,7 @@ test "a ruler under 16 is killed in the war, and an older one falls in battle" {
     (12, 69, "Queen Odile I of Quengard fell in battle, aged 16."),
   )
   history = samples.run(seed, year)
-  expect history.record.during(year, year).map(entry => describe(entry, history.island)).has(text)
+  expect history.annals.during(year, year).map(entry => describe(entry, history.island)).has(text)
 }
 
 test "a slain ruler's words suit their age, whatever it is" {

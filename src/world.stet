@@ -227,33 +227,33 @@ fn World.forgive(edit self, realm: Place, other: Place) {
 }
 
 // The world that comes of the annals' events, if they can have happened.
-spec fn made_from(record: Annals) -> World? {
-  decreases record.year
+spec fn made_from(annals: Annals) -> World? {
+  decreases annals.year
 
-  if record.year == 0 { return World() }
-  continued(try made_from(record.previous()), record)
+  if annals.year == 0 { return World() }
+  continued(try made_from(annals.previous()), annals)
 }
 
-pub spec fn left_by(record: Annals, state: World) -> Bool {
-  identical(made_from(record), some(state))
+pub spec fn left_by(annals: Annals, state: World) -> Bool {
+  identical(made_from(annals), some(state))
 }
 
 // This never runs. It lets a claim call the real code.
-fn continued(state: World, record: Annals) -> World? {
+fn continued(state: World, annals: Annals) -> World? {
   var next = copy state
-  next.pass_year(record.year, record.events_of(record.year)) catch _ { return none }
+  next.pass_year(annals.year, annals.events_of(annals.year)) catch _ { return none }
   next
 }
 
-pub proof fn owner_is_holder(record: Annals, state: World, place: Place) {
-  require left_by(record, state)
-  decreases record.year
+pub proof fn owner_is_holder(annals: Annals, state: World, place: Place) {
+  require left_by(annals, state)
+  decreases annals.year
 
-  claim state.owner(place) == borders.holder(place, place, record.events())
+  claim state.owner(place) == borders.holder(place, place, annals.events())
 
-  if record.year > 0 and made_from(record.previous()) is some(before) {
-    owner_is_holder(record.previous(), before, place)
-    prove record.events() == record.previous().events() + record.events_of(record.year)
-    borders.holders_follow(place, place, record.previous().events(), record.events_of(record.year))
+  if annals.year > 0 and made_from(annals.previous()) is some(before) {
+    owner_is_holder(annals.previous(), before, place)
+    prove annals.events() == annals.previous().events() + annals.events_of(annals.year)
+    borders.holders_follow(place, place, annals.previous().events(), annals.events_of(annals.year))
   }
 }

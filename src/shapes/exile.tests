@@ -23,7 +23,7 @@ test "being deposed again in the year of a return isn't told as part of the flig
   scribe.live(9, [])
   scribe.live(1, [:returned(0, ada), :crowned(0, ada, :restored), :reign_ended(0, ada, :deposed)])
 
-  evidence = scribe.chronicle.episodes.all[0].thread.evidence(scribe.record)
+  evidence = scribe.chronicle.episodes.all[0].thread.evidence(scribe.annals)
   expect tell(0, ada, evidence, scribe.island).map(sentence => scribe.plain(sentence.text)) == [
     "In 2, Queen Ada I of A was deposed, aged 22, and fled to the court of B.",
     "In 12, after ten years abroad, Ada I came home to A.",
