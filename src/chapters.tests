@@ -277,7 +277,7 @@ fn after_year(history: History, happened: List<Event>) -> History {
 
 // The realm's ruler dies, and all of these lands pass to another.
 fn passing(history: History, realm: Place, lands: [Place], to: Place, means: Means) -> List<Event> {
-  var happened: List<Event> = [:reign_ended(realm, history.state.ruler(realm), :illness)]
+  var happened: List<Event> = [:reign_ended(realm, history.world.ruler(realm), :illness)]
   for land in lands { happened.push(:border(land, realm, to, means)) }
   happened + [:fell(realm, to)]
 }
@@ -292,7 +292,7 @@ test "however one rival passes to the other, the rivalry is told truly" {
 
   is_over_land = each(false, true)
   for _ in 0..each(2, 3, 5) {
-    holder = history.state.owner(4)
+    holder = history.world.owner(4)
     spoils: List<Event> = if is_over_land {
       [:border(4, holder, 1 - holder, :conquest)]
     } else {
@@ -306,9 +306,9 @@ test "however one rival passes to the other, the rivalry is told truly" {
   // In that same year the rivals may have married, and the one that's left may pass to a third.
   (loser, successor): (Place, Place) = each((0, 1), (1, 0))
   var ending: List<Event> = if each(false, true) { [:married(0, ada, "Dara", 1)] } else { [] }
-  ending += passing(history, loser, history.state.lands(loser), successor, each(Means.all))
+  ending += passing(history, loser, history.world.lands(loser), successor, each(Means.all))
   if each(false, true) {
-    lands = history.state.lands(0) + history.state.lands(1)
+    lands = history.world.lands(0) + history.world.lands(1)
     ending += passing(history, successor, lands, 2, :inheritance)
   }
 

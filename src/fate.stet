@@ -8,7 +8,7 @@ import ./names
 import ./world { Exile, Realm, War, World }
 
 // A year in the making. It has its own copy of the world, so all that leaves it is its events.
-type Turn { island: read Atlas, year: Int, rng: Rng, state: World, happened: List<Event> = [] }
+type Turn { island: read Atlas, year: Int, rng: Rng, world: World, happened: List<Event> = [] }
 
 // A seed has a separate stream of numbers for each of these, in each year.
 type Purpose = island | events | climate
@@ -23,15 +23,15 @@ pub fn invent_island(seed: u32) -> Atlas {
 }
 
 // No dice are carried from one year to the next, so a saved world goes on just as it would have.
-pub fn decide_year(seed: u32, year: Int, island: Atlas, state: World) -> List<Event> {
-  var turn = Turn { island, year, rng: dice(seed, :events, year), state }
+pub fn decide_year(seed: u32, year: Int, island: Atlas, world: World) -> List<Event> {
+  var turn = Turn { island, year, rng: dice(seed, :events, year), world }
   if year == 1 {
     turn.found_realms()
     return turn.happened
   }
 
   weather = climate(seed, year)
-  for realm in turn.state.realms.keys() {
+  for realm in turn.world.realms.keys() {
     turn.reap(realm, weather)
     turn.build(realm)
     turn.marry(realm)
@@ -41,15 +41,15 @@ pub fn decide_year(seed: u32, year: Int, island: Atlas, state: World) -> List<Ev
     turn.declare_war(realm)
   }
 
-  for war in copy turn.state.wars { turn.wage(war) }
-  for realm in turn.state.realms.keys() { turn.end_reign(realm) }
-  for exile in state.exiles { turn.bide_time(exile) }
+  for war in copy turn.world.wars { turn.wage(war) }
+  for realm in turn.world.realms.keys() { turn.end_reign(realm) }
+  for exile in world.exiles { turn.bide_time(exile) }
 
   turn.happened
 }
 
 fn Turn.enact(edit self, event: Event) {
-  @state.apply(@year, event) catch _ { panic("the rules allowed {event}, which can't happen") }
+  @world.apply(@year, event) catch _ { panic("the rules allowed {event}, which can't happen") }
   @happened.push(event)
 }
 
@@ -97,9 +97,9 @@ fn Turn.distance(self, a: Place, b: Place) -> Int {
 // Returns the other realms that border this one.
 fn Turn.neighbors(self, realm: Place) -> List<Place> {
   var found = List<Place>()
-  for land in @state.lands(realm) {
+  for land in @world.lands(realm) {
     for beside in @island.neighbors(land) {
-      if @state.owner(beside) != realm { found.push_unique(@state.owner(beside)) }
+      if @world.owner(beside) != realm { found.push_unique(@world.owner(beside)) }
     }
   }
 
@@ -118,7 +118,7 @@ fn climate(seed: u32, year: Int) -> Int {
 
 // An ordinary harvest isn't recorded.
 fn Turn.reap(edit self, realm: Place, weather: Int) {
-  trampled = if @state.is_at_war(realm) { 50 } else { 0 }
+  trampled = if @world.is_at_war(realm) { 50 } else { 0 }
   if @chance(25 + 3 * max(-weather, 0) + trampled) {
     @enact(:famine(realm))
   } else if @chance(35 + 3 * max(weather, 0)) {
@@ -127,10 +127,10 @@ fn Turn.reap(edit self, realm: Place, weather: Int) {
 }
 
 fn Turn.build(edit self, realm: Place) {
-  if @state.realm(realm).grain < 2 or @state.is_at_war(realm) { return }
+  if @world.realm(realm).grain < 2 or @world.is_at_war(realm) { return }
 
-  ruler = @state.ruler(realm)
+  ruler = @world.ruler(realm)
   if @chance(if ruler.nature is :devout { 250 } else { 60 }) {
-    @enact(:built(realm, ruler, @one_of(Work.all), @one_of(@state.lands(realm))))
+    @enact(:built(realm, ruler, @one_of(Work.all), @one_of(@world.lands(realm))))
   }
 }

@@ -2,9 +2,9 @@ import ./samples
 import ./world
 
 test "a world opens with seven ruled realms that share the whole island" (seed: u32) {
-  state = samples.run(seed, 1).state
-  expect state.realms.size == 7
-  expect state.realms.keys().sum(realm => state.lands(realm).size) == atlas.province_count
+  world = samples.run(seed, 1).world
+  expect world.realms.size == 7
+  expect world.realms.keys().sum(realm => world.lands(realm).size) == atlas.province_count
 }
 
 test "a seed always gives the same history" {
@@ -42,7 +42,7 @@ test "realms fall and others rise, and no single one swallows the island for goo
   late = history.annals.during(1000, 1500)
   expect late.any(entry => entry.event is :fell(_, _))
   expect late.any(entry => entry.event is :revolted(_, _))
-  expect 3 <= history.state.realms.size <= world.tincture_count
+  expect 3 <= history.world.realms.size <= world.tincture_count
 }
 
 test "the map is what the recorded border changes add up to" (seed: u32) {
@@ -57,7 +57,7 @@ test "the map is what the recorded border changes add up to" (seed: u32) {
       }
     }
 
-    expect holder == history.state.owner(province)
+    expect holder == history.world.owner(province)
   }
 }
 

@@ -3,9 +3,9 @@ part of fate
 
 // Plotters like a child on the throne, and a hungry people.
 fn Turn.plot(edit self, realm: Place) {
-  ruler = @state.ruler(realm)
+  ruler = @world.ruler(realm)
   weakness = (if @age_of(ruler) < adulthood { 30 } else { 0 })
-    + (if @state.realm(realm).grain < -1 { 10 } else { 0 })
+    + (if @world.realm(realm).grain < -1 { 10 } else { 0 })
   if not @chance(2 + weakness) { return }
 
   if @chance(650) { @depose(realm) } else { @enact(:reign_ended(realm, ruler, :murdered)) }
@@ -15,11 +15,11 @@ fn Turn.plot(edit self, realm: Place) {
 // A deposed ruler flees, or sends the heir if too old to hope for a return. They go to the
 // consort's house if they can, and never to the realm that beat them.
 fn Turn.depose(edit self, realm: Place, conqueror: Place? = none) {
-  ruler = @state.ruler(realm)
-  fugitive = if @age_of(ruler) < 50 { some(ruler) } else { @state.realm(realm).heir }
-  refuges = @state.realms.keys().filter(other => other != realm and some(other) != conqueror)
+  ruler = @world.ruler(realm)
+  fugitive = if @age_of(ruler) < 50 { some(ruler) } else { @world.realm(realm).heir }
+  refuges = @world.realms.keys().filter(other => other != realm and some(other) != conqueror)
   host =
-    refuges.first_where(other => some(other) == @state.realm(realm).ally) else @rng.choice(refuges)
+    refuges.first_where(other => some(other) == @world.realm(realm).ally) else @rng.choice(refuges)
   @enact(:reign_ended(realm, ruler, :deposed))
   if fugitive is some(exile) and host is some(refuge) { @enact(:exiled(realm, exile, refuge)) }
 }
@@ -33,7 +33,7 @@ fn Turn.bide_time(edit self, exile: Exile) {
   is_ready = @year - exile.since >= years_to_prepare and @age_of(exile.person) >= adulthood
   if not is_ready or not @chance(if exile.person.nature is :bold { 70 } else { 35 }) { return }
 
-  is_welcome = @chance(if @state.realm(@state.owner(exile.realm)).grain < 0 { 650 } else { 400 })
+  is_welcome = @chance(if @world.realm(@world.owner(exile.realm)).grain < 0 { 650 } else { 400 })
   if is_welcome { @restore(exile) } else { @enact(:repulsed(exile.realm, exile.person)) }
 }
 
@@ -41,10 +41,10 @@ fn Turn.bide_time(edit self, exile: Exile) {
 fn Turn.restore(edit self, exile: Exile) {
   realm = exile.realm
   @enact(:returned(realm, exile.person))
-  if @state.realms.has(realm) {
-    @enact(:reign_ended(realm, @state.ruler(realm), :deposed))
+  if @world.realms.has(realm) {
+    @enact(:reign_ended(realm, @world.ruler(realm), :deposed))
   } else {
-    @secede(realm, @state.owner(realm))
+    @secede(realm, @world.owner(realm))
   }
 
   @crown(realm, exile.person, :restored)

@@ -19,7 +19,7 @@ fn Turn.crown(edit self, realm: Place, person: Person, right: Right) {
   number = if person.number > 0 {
     person.number
   } else {
-    @state.last_number(realm, person.name) + 1
+    @world.last_number(realm, person.name) + 1
   }
 
   @enact(:crowned(realm, Person { ..person, number }, right))
@@ -27,26 +27,26 @@ fn Turn.crown(edit self, realm: Place, person: Person, right: Right) {
 
 // A ruler marries into a neighbor's house, though seldom into one that either has a grudge against.
 fn Turn.marry(edit self, realm: Place) {
-  ruler = @state.ruler(realm)
-  is_eligible = @state.realm(realm).ally is none and adulthood <= @age_of(ruler) <= last_fertile_age
+  ruler = @world.ruler(realm)
+  is_eligible = @world.realm(realm).ally is none and adulthood <= @age_of(ruler) <= last_fertile_age
   if not is_eligible or not @chance(250) { return }
 
   house = @rng.choice(@neighbors(realm)) else return
-  is_bitter = @state.realm(realm).grudge == some(house) or @state.realm(house).grudge == some(realm)
-  if @state.are_fighting(realm, house) or (is_bitter and not @chance(250)) { return }
+  is_bitter = @world.realm(realm).grudge == some(house) or @world.realm(house).grudge == some(realm)
+  if @world.are_fighting(realm, house) or (is_bitter and not @chance(250)) { return }
 
   consort = names.person(edit @rng, if ruler.sex is :woman { :man } else { :woman }, house)
   @enact(:married(realm, ruler, consort, house))
 
-  is_dowry_due = @state.lands(house).size > @state.lands(realm).size + 2 and @chance(200)
+  is_dowry_due = @world.lands(house).size > @world.lands(realm).size + 2 and @chance(200)
   if is_dowry_due and @frontier(house, realm).first_where(land => land != house) is some(dowry) {
     @enact(:border(dowry, house, realm, :dowry))
   }
 }
 
 fn Turn.bear_heir(edit self, realm: Place) {
-  is_hoping = @state.realm(realm).ally is not none and @state.realm(realm).heir is none
-  if is_hoping and @age_of(@state.ruler(realm)) <= last_fertile_age and @chance(200) {
+  is_hoping = @world.realm(realm).ally is not none and @world.realm(realm).heir is none
+  if is_hoping and @age_of(@world.ruler(realm)) <= last_fertile_age and @chance(200) {
     @enact(:born(realm, @person(realm, 0)))
   }
 }
@@ -57,12 +57,12 @@ fn Turn.is_dying(edit self, person: Person) -> Bool {
 
 // A small realm with no heir may pass to the house that its ruler married into.
 fn Turn.end_reign(edit self, realm: Place) {
-  ruler = @state.ruler(realm)
+  ruler = @world.ruler(realm)
   if not @is_dying(ruler) { return }
 
   ending: Ending = if @age_of(ruler) >= 62 { :old_age } else { :illness }
-  is_dying_out = @state.realm(realm).heir is none and @state.lands(realm).size <= 5
-  if is_dying_out and @state.realm(realm).ally is some(house) and @chance(600) {
+  is_dying_out = @world.realm(realm).heir is none and @world.lands(realm).size <= 5
+  if is_dying_out and @world.realm(realm).ally is some(house) and @chance(600) {
     @enact(:reign_ended(realm, ruler, ending))
     @absorb(house, realm, :inheritance)
   } else {
@@ -72,8 +72,8 @@ fn Turn.end_reign(edit self, realm: Place) {
 
 // The throne goes to the heir, and failing that to whomever the lords choose.
 fn Turn.succeed(edit self, realm: Place, ending: Ending) {
-  @enact(:reign_ended(realm, @state.ruler(realm), ending))
-  if @state.realm(realm).heir is some(heir) {
+  @enact(:reign_ended(realm, @world.ruler(realm), ending))
+  if @world.realm(realm).heir is some(heir) {
     @crown(realm, heir, :heir)
   } else {
     @crown(realm, @grown_person(realm), :chosen)

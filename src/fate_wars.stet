@@ -6,10 +6,10 @@ const rest_after_war = 4
 
 // Hunger and grudges start wars, and full granaries and marriages hold them off.
 fn Turn.declare_war(edit self, realm: Place) {
-  Realm { grain, grudge, ally, last_peace, .. } = copy @state.realm(realm)
-  ruler = @state.ruler(realm)
+  Realm { grain, grudge, ally, last_peace, .. } = copy @world.realm(realm)
+  ruler = @world.ruler(realm)
   is_ready = @year - last_peace > rest_after_war and @age_of(ruler) >= adulthood
-  if not is_ready or @state.is_at_war(realm) { return }
+  if not is_ready or @world.is_at_war(realm) { return }
 
   eagerness = (if ruler.nature is :bold { 55 } else { 16 }) + (if grudge is none { 0 } else { 30 })
   if not @chance(if grain > 0 { eagerness / 4 } else { eagerness }) { return }
@@ -23,14 +23,14 @@ fn Turn.declare_war(edit self, realm: Place) {
 }
 
 fn Turn.strength(self, realm: Place) -> Int {
-  boldness = if @state.ruler(realm).nature is :bold { 4 } else { 0 }
-  5 + @state.lands(realm).size + @state.realm(realm).grain + boldness
+  boldness = if @world.ruler(realm).nature is :bold { 4 } else { 0 }
+  5 + @world.lands(realm).size + @world.realm(realm).grain + boldness
 }
 
 // A war goes on until one side is three victories ahead, or both are tired of it.
 fn Turn.wage(edit self, war: War) {
   // Another war may have ended one of the realms earlier in the year.
-  if not @state.are_fighting(war.attacker, war.defender) or not @chance(800) { return }
+  if not @world.are_fighting(war.attacker, war.defender) or not @chance(800) { return }
 
   (attack, defense) = (@strength(war.attacker), @strength(war.defender))
   attacker_wins = @rng.below(attack + defense) < attack
@@ -52,19 +52,19 @@ fn sides(war: War, is_attacker_first: Bool) -> (Place, Place) {
 
 // Returns the provinces of a realm that border its enemy, with the most surrounded first.
 fn Turn.frontier(self, realm: Place, enemy: Place) -> List<Place> {
-  @state.lands(realm)
+  @world.lands(realm)
     .filter(land => @sides_facing(land, enemy) > 0)
     .sorted_by(land => -1000 * @sides_facing(land, enemy) / @island.neighbors(land).size)
 }
 
 fn Turn.sides_facing(self, province: Place, realm: Place) -> Int {
-  @island.neighbors(province).count(beside => @state.owner(beside) == realm)
+  @island.neighbors(province).count(beside => @world.owner(beside) == realm)
 }
 
 // The victor takes a province for each victory that it's ahead. A seat is only taken with the
 // whole realm.
 fn Turn.take_spoils(edit self, victor: Place, vanquished: Place, lead: Int) {
-  if @state.lands(vanquished).size <= lead and @neighbors(vanquished).has(victor) {
+  if @world.lands(vanquished).size <= lead and @neighbors(vanquished).has(victor) {
     @depose(vanquished, conqueror: victor)
     return @absorb(victor, vanquished, :conquest)
   }
@@ -76,14 +76,14 @@ fn Turn.take_spoils(edit self, victor: Place, vanquished: Place, lead: Int) {
 }
 
 fn Turn.absorb(edit self, successor: Place, realm: Place, means: Means) {
-  for land in @state.lands(realm) { @enact(:border(land, realm, successor, means)) }
+  for land in @world.lands(realm) { @enact(:border(land, realm, successor, means)) }
   @enact(:fell(realm, successor))
 }
 
 // Large realms and hungry ones come apart, beginning at the province farthest from the seat.
 fn Turn.revolt(edit self, realm: Place) {
-  lands = @state.lands(realm)
-  hunger = max(-@state.realm(realm).grain, 0)
+  lands = @world.lands(realm)
+  hunger = max(-@world.realm(realm).grain, 0)
   if lands.size < 6 or not @chance((lands.size - 5) * (2 + hunger)) { return }
 
   seat = lands.max_by(land => @distance(realm, land)) else panic("there are lands")
@@ -95,7 +95,7 @@ fn Turn.revolt(edit self, realm: Place) {
 
 // A province breaks away, with up to a third of its master's lands.
 fn Turn.secede(edit self, seat: Place, master: Place) {
-  followers = @state.lands(master).size / 3 - 1
+  followers = @world.lands(master).size / 3 - 1
   @enact(:revolted(seat, master))
   @enact(:border(seat, master, seat, :revolt))
   for _ in 0..followers {

@@ -6,13 +6,13 @@ import ./borders
 import ./chronicle { Chronicle, still_rests_on, written_from }
 import ./events { Event }
 import ./fate
-import ./world { World }
+import ./world { World, left_by, owner_is_holder }
 
 pub type History {
   pub readonly seed: u32,
   pub readonly island: Atlas,
   pub readonly annals: Annals,
-  pub readonly state: World,
+  pub readonly world: World,
   pub readonly chronicle: Chronicle,
 }
   // The ages reach exactly to the last year that has passed.
@@ -25,7 +25,7 @@ pub type History {
   claim written_from(@annals, @island) == some(@chronicle)
 
   // So does how the realms stand.
-  claim world.left_by(@annals, @state)
+  claim left_by(@annals, @world)
 
 // A new history is in year 1, with its realms just founded.
 pub fn History.new(seed: u32) -> History {
@@ -46,10 +46,10 @@ fn begin(seed: u32, island: Atlas, founding: [Event]) -> History {
       and result.annals.has_years([founding])
   }
 
-  var state = World(), annals = Annals()
-  state.pass_year(1, founding)
+  var world = World(), annals = Annals()
+  world.pass_year(1, founding)
   annals.add_year(founding)
-  History { seed, island, chronicle: Chronicle(annals, island), annals, state }
+  History { seed, island, chronicle: Chronicle(annals, island), annals, world }
 }
 
 // `years` has the events of year 1, then those of year 2, and so on. Fails if they can't have
@@ -60,20 +60,20 @@ pub fn replay(seed: u32, island: Atlas, years: [List<Event>]) -> History {
   }
 
   // A failure leaves these partway through a year, so they're only a History once all have passed.
-  var History { annals, state, chronicle, .. } = take begin(seed, island, years.first() else [])
+  var History { annals, world, chronicle, .. } = take begin(seed, island, years.first() else [])
   for happened in years[1..] {
     invariant chronicle.year() == annals.year and chronicle.rests_on(annals)
     invariant written_from(annals, island) == some(chronicle)
-    invariant world.left_by(annals, state)
+    invariant left_by(annals, world)
 
-    state.pass_year(annals.year + 1, happened)
+    world.pass_year(annals.year + 1, happened)
     annals.add_year(happened)
     spec earlier = chronicle
     chronicle.read_year(annals, island)
     proof still_rests_on(chronicle, earlier, annals)
   }
 
-  History { seed, island, annals, state, chronicle }
+  History { seed, island, annals, world, chronicle }
 }
 
 pub fn History.year(self) -> Size { @annals.year }
@@ -91,7 +91,7 @@ pub fn History.advance(edit self) {
   claim @year() == old @year() + 1 and (old self).is_start_of(self)
   claim @chronicle.only_adds_to(old @chronicle, @annals)
 
-  @add_year(fate.decide_year(@seed, @year() + 1, @island, @state))
+  @add_year(fate.decide_year(@seed, @year() + 1, @island, @world))
 }
 
 // Returns the map and the chronicle as they stood in that year. They're made again from the start,
@@ -114,7 +114,7 @@ pub fn History.as_of(self, year: Int) -> History {
   recalled
 }
 
-// Takes the next year's events from a later state of the same history.
+// Takes the next year's events from a later year of the same history.
 pub fn History.relive_year(edit self, later: History) {
   require @year() < later.year()
   proved require @is_start_of(later)
@@ -130,7 +130,7 @@ fn History.add_year(edit self, happened: [Event]) {
   claim @annals.entries
     == old @annals.entries + happened.map(event => Entry { year: @annals.year, event })
 
-  @state.pass_year(@year() + 1, happened) catch _ { panic("the year's events fit those before") }
+  @world.pass_year(@year() + 1, happened) catch _ { panic("the year's events fit those before") }
   @annals.add_year(happened)
   @chronicle.read_year(@annals, @island)
   proof still_rests_on(@chronicle, old @chronicle, @annals)
@@ -155,7 +155,7 @@ pub proof fn the_start_of_a_start(first: History, second: History, third: Histor
 
 // No province has changed hands without an event, and every such event has been carried out.
 pub proof fn each_border_is_on_record(history: History, place: Place) {
-  claim history.state.owner(place) == borders.holder(place, place, history.annals.events())
+  claim history.world.owner(place) == borders.holder(place, place, history.annals.events())
 
-  world.owner_is_holder(history.annals, history.state, place)
+  owner_is_holder(history.annals, history.world, place)
 }

@@ -9,9 +9,9 @@ import ./wording
 pub fn write(history: History) -> Text {
   var text = "# The Chronicle of World {history.seed}\n\nAs written in year {history.year()}.\n\n"
   text.add("Each save replaces this file, so copy it before you add notes.\n\n")
-  for realm in history.state.realms_by_size() {
-    lands = history.state.lands(realm).map(land => Text(history.island.name(land))).join(", ")
-    ruler = wording.titled(history.state.ruler(realm))
+  for realm in history.world.realms_by_size() {
+    lands = history.world.lands(realm).map(land => Text(history.island.name(land))).join(", ")
+    ruler = wording.titled(history.world.ruler(realm))
     text.add("- **{history.island.name(realm)}**, under {ruler}: {lands}\n")
   }
 

@@ -32,7 +32,7 @@ fn Tincture.shade(self, percent: Int) -> Color {
 }
 
 fn tincture_of(history: History, realm: Place) -> Tincture {
-  tinctures[history.state.realm(realm).tincture]
+  tinctures[history.world.realm(realm).tincture]
 }
 
 // Returns a sample of a realm's land, for a legend.
@@ -98,8 +98,8 @@ fn province_at(history: History, projection: Projection, column: Int, pixel_row:
 fn land(history: History, upper: Place?, lower: Place?) -> (Char, Style) {
   (above, below) = (color_of(history, upper), color_of(history, lower))
   top = upper else return ('▄', Style { color: below, background: above })
-  realm = history.state.owner(top)
-  if lower.map(bottom => history.state.owner(bottom)) != some(realm) {
+  realm = history.world.owner(top)
+  if lower.map(bottom => history.world.owner(bottom)) != some(realm) {
     return ('▀', Style { color: above, background: below })
   }
 
@@ -112,7 +112,7 @@ fn brightness(province: Place) -> Int { 100 - 4 * (province % 5) }
 
 fn color_of(history: History, province: Place?) -> Color {
   place = province else return sea
-  tincture_of(history, history.state.owner(place)).shade(brightness(place))
+  tincture_of(history, history.world.owner(place)).shade(brightness(place))
 }
 
 // A map has to be this wide to name the provinces as well as the realms.
@@ -126,9 +126,9 @@ const highlight = Style { bold: true, reverse: true }
 fn put_labels(edit frame: Frame, history: History, projection: Projection, marked: [Place]) {
   var places = List<Place>(), taken = List<Label>()
   lesser = if projection.width >= detailed_width { atlas.all_places() } else { [] }
-  for place in marked + history.state.realms_by_size() + lesser { places.push_unique(place) }
+  for place in marked + history.world.realms_by_size() + lesser { places.push_unique(place) }
   for place in places {
-    is_seat = history.state.owner(place) == place
+    is_seat = history.world.owner(place) == place
     name = history.island.name(place)
     text = if is_seat { name.upper_ascii() } else { Text(name) }
     (column, town_row) = projection.locate(history.island.town(place))

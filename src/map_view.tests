@@ -1,6 +1,7 @@
 // These tests read a drawn map as a person would, by matching its colors to the legend's.
 import ./ledger
 import ./samples
+import ./world { World, tincture_count }
 
 data Glyph { char: Char, style: Style }
 
@@ -145,16 +146,16 @@ test "on a crowded map, each marked province is named or has its town marked" (
 test "a marked name isn't moved off the map" { check_marks(History(108)) }
 
 test "no two realms on a map can have the same color or hatching" {
-  expect Set.of(tinctures.map(each => each.hatching)).size == world.tincture_count
-  var state = world.World()
-  state.pass_year(1, samples.founding())
+  expect Set.of(tinctures.map(each => each.hatching)).size == tincture_count
+  var world = World()
+  world.pass_year(1, samples.founding())
   for seat in [2, 14, 16, 28, 30, 4, 18, 32, 6, 20, 34, 8].map(each => Place(each)) {
-    state.pass_year(2, [
+    world.pass_year(2, [
       :revolted(seat, 0),
       :border(seat, 0, seat, :revolt),
       :crowned(seat, samples.bors, :rebel),
     ])
   }
 
-  expect Set.of(state.realms.map((_, realm) => realm.tincture)).size == world.tincture_count
+  expect Set.of(world.realms.map((_, realm) => realm.tincture)).size == tincture_count
 }

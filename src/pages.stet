@@ -26,24 +26,19 @@ table color_of(temper: Temper) -> Color {
 }
 
 // The chapter is shown below the headings that lead up to it, so a change to those is seen.
-pub fn chronicle(edit state: App, heading_count: Size) {
-  ages = state.shown().chronicle.ages.all[..]
-  first = max(state.chapter + 1 - heading_count, 0)
+pub fn chronicle(edit app: App, heading_count: Size) {
+  ages = app.shown().chronicle.ages.all[..]
+  first = max(app.chapter + 1 - heading_count, 0)
   for at in first..min(first + heading_count, ages.size) {
-    contents_line(state.shown(), ages[at], is_marked: at == state.chapter)
+    contents_line(app.shown(), ages[at], is_marked: at == app.chapter)
   }
 
   ui.separator()
-  if state.is_running {
-    ui.scroll_list(
-      "latest",
-      state.lines.size,
-      follows_end: true,
-      at => spaced_line(state.lines[at]),
-    )
+  if app.is_running {
+    ui.scroll_list("latest", app.lines.size, follows_end: true, at => spaced_line(app.lines[at]))
   } else {
-    name = "chapter {state.chapter}"
-    state.line = ui.list(name, state.lines.size, state.line, at => spaced_line(state.lines[at]))
+    name = "chapter {app.chapter}"
+    app.line = ui.list(name, app.lines.size, app.line, at => spaced_line(app.lines[at]))
   }
 }
 
@@ -68,13 +63,12 @@ fn line(shown: Line) {
   })
 }
 
-pub fn contents(edit state: App) {
+pub fn contents(edit app: App) {
   ui.label("The ages", style: gold)
   ui.separator()
-  ages = state.shown().chronicle.ages.all[..]
-  chosen =
-    ui.list("contents", ages.size, state.chapter, at => contents_line(state.shown(), ages[at]))
-  if chosen != state.chapter { state.turn_to(chosen) }
+  ages = app.shown().chronicle.ages.all[..]
+  chosen = ui.list("contents", ages.size, app.chapter, at => contents_line(app.shown(), ages[at]))
+  if chosen != app.chapter { app.turn_to(chosen) }
 }
 
 fn contents_line(history: History, age: Age, is_marked: Bool = false) {
@@ -91,18 +85,18 @@ fn contents_line(history: History, age: Age, is_marked: Bool = false) {
   ui.styled_text(runs, wraps: false)
 }
 
-pub fn realms(edit state: App) {
-  edit shelf = state.shelf else panic("the list is made before it's shown")
+pub fn realms(edit app: App) {
+  edit shelf = app.shelf else panic("the list is made before it's shown")
   ui.label("The realms", style: gold)
   ui.separator()
   shelf.chosen =
     ui.list("realms", shelf.listings.size, shelf.chosen, at => ui.label(shelf.listings[at].text))
 }
 
-pub fn book(edit state: App) {
-  realm = state.shelf?.realm() else panic("a book is opened from the list")
-  name = Text(state.shown().island.name(realm))
-  edit shelf = state.shelf else panic("a book is opened from the list")
+pub fn book(edit app: App) {
+  realm = app.shelf?.realm() else panic("a book is opened from the list")
+  name = Text(app.shown().island.name(realm))
+  edit shelf = app.shelf else panic("a book is opened from the list")
   leaf = shelf.leaf else panic("the book is open")
   ui.row(gap: 2, () => {
     ui.label("{name}: {leaf.title}", style: gold)
@@ -118,18 +112,17 @@ pub fn book(edit state: App) {
 // An opened line is cut short if that's what it takes to leave its events this many rows.
 const min_event_rows = 6
 
-pub fn evidence(edit state: App) {
+pub fn evidence(edit app: App) {
   ui.with_size((columns, rows) => {
-    opened = state.chosen_line()
+    opened = app.chosen_line()
     entries = opened.sentence.evidence.entries[..]
 
     // The list's scroll bar takes a column, and the count and the rule take a row each.
-    event_rows = max(min_event_rows, event_height(state.shown(), state.chosen_event(), columns - 1))
+    event_rows = max(min_event_rows, event_height(app.shown(), app.chosen_event(), columns - 1))
     ui.column(height: :at_most(max(rows - 2 - event_rows, 1)), () => line(opened))
     ui.label("This rests on {entries.size.with_noun("recorded event")}:", style: faint)
     ui.separator()
-    state.event =
-      ui.list("evidence", entries.size, state.event, at => event(state.shown(), entries[at]))
+    app.event = ui.list("evidence", entries.size, app.event, at => event(app.shown(), entries[at]))
   })
 }
 

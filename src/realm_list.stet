@@ -7,14 +7,14 @@ pub data Listing { realm: Place, text: Text }
 
 // Standing realms come first, as in the legend, and then the fallen, with the latest fall first.
 pub fn listings(history: History) -> List<Listing> {
-  standing = history.state.realms_by_size().map(realm => Listing {
+  standing = history.world.realms_by_size().map(realm => Listing {
     realm,
-    text: "{history.island.name(realm)}, {english.counted(history.state.lands(realm).size, "province")}",
+    text: "{history.island.name(realm)}, {english.counted(history.world.lands(realm).size, "province")}",
   })
 
   var last_falls = Map<Place, Int>()
   for entry in history.annals.entries {
-    if entry.event is :fell(realm, _) and not history.state.realms.has(realm) {
+    if entry.event is :fell(realm, _) and not history.world.realms.has(realm) {
       last_falls[realm] = entry.year
     }
   }

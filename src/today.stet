@@ -13,11 +13,11 @@ pub fn tell(history: History, realm: Place) -> List<Sentence> {
   claim every sentence in result { history.annals.backs(sentence.evidence) }
 
   var told = List<Sentence>()
-  if history.state.realms.get(realm) is some(standing) {
+  if history.world.realms.get(realm) is some(standing) {
     told.push(tell_lands(history, realm))
     told.push(tell_ruler(history, realm))
     if standing.heir is some(heir) { told.push(tell_heir(history, realm, heir)) }
-    for war in history.state.wars {
+    for war in history.world.wars {
       if war.involves(realm) { told.push(tell_war(history, realm, war)) }
     }
 
@@ -27,7 +27,7 @@ pub fn tell(history: History, realm: Place) -> List<Sentence> {
     told.push(sentences.retell(fall, history.island))
   }
 
-  for exile in history.state.exiles {
+  for exile in history.world.exiles {
     if tell_exile(history, realm, exile) is some(sentence) { told.push(sentence) }
   }
 
@@ -39,7 +39,7 @@ fn latest(history: History, wanted: fn(Event) -> Bool) -> Evidence {
 }
 
 fn tell_lands(history: History, realm: Place) -> Sentence {
-  lands = history.island.alphabetical(history.state.lands(realm))
+  lands = history.island.alphabetical(history.world.lands(realm))
   names = english.listed(lands.map(land => Text(history.island.name(land))))
   Sentence {
     text: "{history.island.name(realm)} holds {english.counted(lands.size, "province")}: {names}.",
@@ -58,7 +58,7 @@ fn gives(event: Event, land: Place, realm: Place) -> Bool {
 }
 
 fn tell_ruler(history: History, realm: Place) -> Sentence {
-  ruler = history.state.ruler(realm)
+  ruler = history.world.ruler(realm)
   coronation = latest(history, event => event is :crowned(home, _, _) and home == realm)
   age = wording.aged(ruler, history.year())
   Sentence {

@@ -9,10 +9,10 @@ import ./ledger
 import ./realm_list
 import ./samples
 
-type Screen { state: App, session: ui.Session }
+type Screen { app: App, session: ui.Session }
 
 fn Screen.new(years: Int = 1, size: (Int, Int) = (100, 30), seed: u32 = 7) -> Screen {
-  var screen = Screen { state: App(samples.run(seed, years)), session: ui.Session.new(size) }
+  var screen = Screen { app: App(samples.run(seed, years)), session: ui.Session.new(size) }
   _ = screen.text()
   screen
 }
@@ -20,7 +20,7 @@ fn Screen.new(years: Int = 1, size: (Int, Int) = (100, 30), seed: u32 = 7) -> Sc
 fn Screen.frame(edit self) -> tui.Frame {
   @session.render((edit provider) => with ui.View = edit provider {
     show(
-      edit @state,
+      edit @app,
       (history, _) => :saved(history.year()),
       (history, realm) => "{history.island.name(realm)} of {history.year()}",
     )
@@ -45,8 +45,8 @@ test "the map and its legend name every realm" {
   var screen = Screen()
   shown = screen.text()
   expect shown.contains("Year 1 ") and shown.contains("World 7")
-  for realm in screen.state.shown().state.realms.keys() {
-    name = screen.state.shown().island.name(realm)
+  for realm in screen.app.shown().world.realms.keys() {
+    name = screen.app.shown().island.name(realm)
     expect shown.contains(name) and shown.contains(name.upper_ascii())
   }
 }
@@ -68,7 +68,7 @@ test "the years run by themselves, until they're paused" {
 test "the large map names provinces too" {
   var screen = Screen(size: (120, 44))
   shown = screen.press("m")
-  expect atlas.all_places().count(place => shown.contains(screen.state.shown().island.name(place)))
+  expect atlas.all_places().count(place => shown.contains(screen.app.shown().island.name(place)))
     > 25
 }
 
@@ -91,15 +91,15 @@ const left = "\x1b[D"
 test "every line of every chapter opens to show its events" {
   var screen = Screen(years: 150, size: (200, 90))
   screen.press(left.repeat(20))
-  for chapter in 0..screen.state.shown().chronicle.ages.all.size {
-    expect screen.state.chapter == chapter
-    for line in chapters.chapter(screen.state.shown(), chapter) {
+  for chapter in 0..screen.app.shown().chronicle.ages.all.size {
+    expect screen.app.chapter == chapter
+    for line in chapters.chapter(screen.app.shown(), chapter) {
       shown = screen.press("\r")
       entries = line.sentence.evidence.entries
       expect shown.contains(line.sentence.text.first_bytes(40))
       expect shown.contains("rests on {entries.size} recorded event")
       for entry in entries.first_items(60) {
-        expect shown.contains("{entry.year} {wording.describe(entry, screen.state.shown().island)}")
+        expect shown.contains("{entry.year} {wording.describe(entry, screen.app.shown().island)}")
       }
 
       screen.press("\r{down}")
@@ -111,18 +111,18 @@ test "every line of every chapter opens to show its events" {
 
 test "reading stops time, and running it again goes back to the latest chapter" {
   var screen = Screen(years: 150)
-  latest = screen.state.chapter
+  latest = screen.app.chapter
   expect screen.press(each(up, left, "\r", "c")).contains("paused")
   screen.wait(2s)
   screen.press("{left} ")
-  expect screen.state.shown().year() == 150 and screen.state.chapter == latest
-  expect screen.state.is_running and screen.state.page is not :evidence
+  expect screen.app.shown().year() == 150 and screen.app.chapter == latest
+  expect screen.app.is_running and screen.app.page is not :evidence
 }
 
 test "the list of ages has every heading, and leads to its chapter" {
   var screen = Screen(years: 300, size: (160, 40))
   shown = screen.press("c")
-  for age in screen.state.shown().chronicle.ages.all {
+  for age in screen.app.shown().chronicle.ages.all {
     expect age.headings.all.all(title => shown.contains(title.name.text))
   }
 
@@ -137,36 +137,36 @@ test "the annals and the keys each have a page" {
 
 test "going back shows a golden age under the heading that it had then" {
   var screen = Screen(years: 1000, size: (160, 80))
-  ages = screen.state.present.chronicle.ages.all
+  ages = screen.app.present.chronicle.ages.all
   age = ages.first_where(each => each.headings.latest().name.text.contains("False Dawn"))
     else panic("this world has one")
   [hopeful, revised] = age.headings.all else panic("it's renamed once")
-  screen.state.visit(revised.year)
+  screen.app.visit(revised.year)
   expect screen.text().contains(revised.name.text)
 
   shown = screen.press("[")
   expect shown.contains("Year {revised.year - 10} ") and shown.contains("of 1000")
   expect shown.contains(hopeful.name.text) and not shown.contains(revised.name.text)
-  expect screen.press("p").contains("Year 1000 ") and not screen.state.is_in_past()
+  expect screen.press("p").contains("Year 1000 ") and not screen.app.is_in_past()
 }
 
 test "time that runs on from the past reaches the present, and changes nothing on the way" {
   var screen = Screen(years: 25)
   expect screen.press("[[[[").contains("Year 1 ")
-  expect screen.press("]n").contains("Year 12 ") and screen.state.present.year() == 25
-  expect screen.press("N").contains("Year 112 ") and screen.state.present == samples.run(7, 112)
+  expect screen.press("]n").contains("Year 12 ") and screen.app.present.year() == 25
+  expect screen.press("N").contains("Year 112 ") and screen.app.present == samples.run(7, 112)
 }
 
 test "an opened event leads to its year" {
   var screen = Screen(years: 150)
   screen.press("{left}\r{down}")
-  year = screen.state.chosen_event().year
+  year = screen.app.chosen_event().year
   expect year < 150 and screen.press("g").contains("Year {year} ")
 }
 
 // The tests from here on read whole rows, on a screen that's large enough for none to be cut short.
 fn large_screen(take history: History) -> Screen {
-  var screen = Screen { state: App(history), session: ui.Session.new((400, 220)) }
+  var screen = Screen { app: App(history), session: ui.Session.new((400, 220)) }
   _ = screen.text()
   screen
 }
@@ -179,7 +179,7 @@ const news_size = 19
 // Returns the rows that aren't blank between the title bar and the news, with single spaces.
 fn Screen.pane(edit self, from: Size, to: Size) -> List<Text> {
   rows = @text().lines().map(row => row.char_list())
-  end = rows.size - 1 - if @state.page is :annals { 0 } else { news_size }
+  end = rows.size - 1 - if @app.page is :annals { 0 } else { news_size }
   rows[1..end].filter_map(row => {
     text = row[min(from, row.size)..min(to, row.size)].map(char => "{char}").join("")
     if text.is_blank() { none } else { text.words().list().join(" ") }
@@ -202,7 +202,7 @@ test "the legend and the news say just what the annals do" (seed: u32, years: u8
   legend = ledger.standings(history).map(standing => {
     realm = standing.realm
     war = if standing.is_at_war { " war" } else { "" }
-    hunger = if history.state.realm(realm).grain <= -2 { " hunger" } else { "" }
+    hunger = if history.world.realm(realm).grain <= -2 { " hunger" } else { "" }
     names = "{history.island.name(realm)} {wording.regnal_name(standing.ruler)}"
     "{map_view.swatch(history, realm).text} {standing.lands.size} {names}{war}{hunger}"
   })
@@ -243,7 +243,7 @@ test "the ages on the screen follow one another, from year 1 to the year that's 
     expect next_year == year + 1
   }
 
-  expect above_chapter.map(row => row.starts_with("▸")).find(true) == screen.state.chapter
+  expect above_chapter.map(row => row.starts_with("▸")).find(true) == screen.app.chapter
 }
 
 fn as_shown(line: chapters.Line) -> Text {
@@ -263,7 +263,7 @@ test "an opened line shows its events and no others, and marks the chosen one on
   history = samples.run(7, 150)
   var screen = large_screen(history)
   screen.press(left)
-  for line in chapters.chapter(history, screen.state.chapter) {
+  for line in chapters.chapter(history, screen.app.chapter) {
     entries = line.sentence.evidence.entries
     screen.press("\r{down}")
     (opened, listed) = screen.page()
@@ -312,24 +312,24 @@ test "whatever is pressed, the screen has the chronicle of the year that it name
     }
 
     shown = screen.text()
-    history = screen.state.shown()
+    history = screen.app.shown()
     expect shown.starts_with("Year {history.year()} ")
-    expect screen.state.lines == chapters.chapter(history, screen.state.chapter)
+    expect screen.app.lines == chapters.chapter(history, screen.app.chapter)
   }
 
-  expect screen.state.shown() == samples.run(7, screen.state.shown().year())
+  expect screen.app.shown() == samples.run(7, screen.app.shown().year())
 }
 
 test "every page of a past year looks just as it did then" (seed: u32, years: u8) {
   year = 1 + Int(years)
-  var then = Screen { state: App(samples.run(seed, year)), session: ui.Session.new((120, 40)) }
+  var then = Screen { app: App(samples.run(seed, year)), session: ui.Session.new((120, 40)) }
   var recalled = Screen {
-    state: App(samples.run(seed, year + 100)),
+    app: App(samples.run(seed, year + 100)),
     session: ui.Session.new((120, 40)),
   }
 
-  then.state.pause()
-  recalled.state.visit(year)
+  then.app.pause()
+  recalled.app.visit(year)
   _ = (then.text(), recalled.text())
 
   // Only the title bar tells them apart.
@@ -363,7 +363,7 @@ fn Screen.struck_out(edit self) -> List<Text> {
 test "stepping through the years stops time, and a save says how far it went" {
   var screen = Screen(years: 30)
   expect screen.press(each("n", "[")).contains("paused")
-  expect screen.press("s").contains("Saved up to year {screen.state.present.year()}.")
+  expect screen.press("s").contains("Saved up to year {screen.app.present.year()}.")
 }
 
 test "Esc takes back a q" {
@@ -409,7 +409,7 @@ test "time stops at year 100000, and says so whenever it's asked to go on" {
 test "at 80 by 24, the longest question on leaving is whole" {
   set_time_limit(120s)
   var screen = Screen {
-    state: App(samples.run(7, 100_000), saved_year: 99_990),
+    app: App(samples.run(7, 100_000), saved_year: 99_990),
     session: ui.Session.new((80, 24)),
   }
 
@@ -434,7 +434,7 @@ test "a history that is already longer keeps its years, and gets no more" {
   expect screen.press("n").contains(its_end) and screen.clock() == (100_100, true)
 
   // Its recorded years still pass, on both sides of year 100000.
-  screen.state.visit(99_950)
+  screen.app.visit(99_950)
   screen.wait(7s)
   expect not screen.press("N").contains("chronicle ends") and screen.clock() == (100_050, true)
   expect screen.press("N").contains(its_end) and screen.clock() == (100_100, true)
@@ -478,14 +478,14 @@ test "leaving the list finds the chronicle as it was, and Space runs time" {
 
   screen.press("r ")
   screen.wait(1s)
-  expect screen.state.page is :chronicle and screen.clock() == (171, false)
+  expect screen.app.page is :chronicle and screen.clock() == (171, false)
 }
 
 // Returns the number of realms that the legend shows, and the row that follows them.
 fn Screen.legend(edit self) -> (Size, Text) {
   rows = @text().lines()
   swatches =
-    @state.shown().state.realms.keys().map(realm => map_view.swatch(@state.shown(), realm).text)
+    @app.shown().world.realms.keys().map(realm => map_view.swatch(@app.shown(), realm).text)
   is_legend = rows.map(
     row => swatches.any(swatch => row.strip_prefix("{swatch} ")?.trim().get(0)?.is_digit() == true)
   )
@@ -514,7 +514,7 @@ test "at any height, the legend shows or counts every realm" {
 
 // Opens a realm's book from the chronicle.
 fn Screen.open_book(edit self, name: Str) -> ignorable Text {
-  at = realm_list.listings(@state.shown()).find_where(each => each.text.starts_with("{name},"))
+  at = realm_list.listings(@app.shown()).find_where(each => each.text.starts_with("{name},"))
     else panic("{name} isn't listed")
   @press("r{down.repeat(at)}\r")
 }
@@ -581,9 +581,9 @@ test "an event of a book leads to that book in its year, and Esc goes back a ste
   expect screen.press("g").contains("{war} 1).") and screen.clock() == (139, true)
   expect screen.press("p").contains("{war} 2).") and screen.clock() == (140, true)
   expect screen.press(escape).contains("The realms")
-    and screen.state.shelf?.realm() == samples.place(screen.state.shown(), "Jorion")
+    and screen.app.shelf?.realm() == samples.place(screen.app.shown(), "Jorion")
   screen.press(escape)
-  expect screen.state.page is :chronicle
+  expect screen.app.page is :chronicle
 }
 
 test "the annals, the map and the keys go back to the book, and Space leaves it" {
@@ -595,7 +595,7 @@ test "the annals, the map and the keys go back to the book, and Space leaves it"
 
   screen.press(each(" ", "\r "))
   screen.wait(1s)
-  expect screen.state.page is :chronicle and screen.clock() == (171, false)
+  expect screen.app.page is :chronicle and screen.clock() == (171, false)
 }
 
 test "whatever is pressed, the list and the book are those of the year that's shown" (
@@ -607,9 +607,9 @@ test "whatever is pressed, the list and the book are those of the year that's sh
   screen.open_book("Orecca")
   for choice in choices.first_items(20) {
     screen.press(keys[choice % keys.size])
-    shelf = screen.state.shelf else continue
-    history = screen.state.shown()
-    expect not screen.state.is_running and screen.state.page is not :chronicle | :contents
+    shelf = screen.app.shelf else continue
+    history = screen.app.shown()
+    expect not screen.app.is_running and screen.app.page is not :chronicle | :contents
     expect shelf.listings == realm_list.listings(history)
     expect shelf.lines == (shelf.leaf.map(leaf => books.page(history, shelf.realm(), leaf)) else [])
   }
@@ -650,7 +650,7 @@ test "e writes the open book in the year that's shown, and does nothing elsewher
   screen.press("r")
   screen.open_book("Verney")
   screen.press(each("", right, "\r"))
-  expect screen.press("e").contains("Wrote Verney of 170.") and screen.state.has_unsaved_years()
+  expect screen.press("e").contains("Wrote Verney of 170.") and screen.app.has_unsaved_years()
 }
 
 test "at 80 by 24, the hints and the page of keys are whole" {
@@ -673,7 +673,7 @@ test "S saves the year that's shown on every page, and changes only the status l
   screen.press(each("", "\r{down}", "c", "a", "m", "?", "r{down}", "r\r{right}{down}", "r\r\r"))
   before = screen.frame().runs()[..23]
   expect screen.press("S").contains("Saved up to year 170.")
-  expect screen.frame().runs()[..23] == before and screen.state.present == samples.run(7, 180)
+  expect screen.frame().runs()[..23] == before and screen.app.present == samples.run(7, 180)
 }
 
 test "S keeps a book's page and its chosen line" {
@@ -729,18 +729,18 @@ test "at 80 by 24, a long sentence is cut short so that each of its events can b
   expect sentence[0].starts_with("· Eleven crowns were seized by usurpers,")
   expect sentence.join(" ").ends_with("…") and listed.size == 6
 
-  entries = screen.state.chosen_line().sentence.evidence.entries
+  entries = screen.app.chosen_line().sentence.evidence.entries
   expect entries.size == 33
   for entry in entries[1..] {
     screen.press(down)
-    expect screen.opened().1.join(" ").contains(dated(screen.state.shown(), entry))
+    expect screen.opened().1.join(" ").contains(dated(screen.app.shown(), entry))
   }
 }
 
 test "on a larger screen, that sentence is whole" {
   var screen = open_longest_sentence((100, 70))
   sentence = screen.opened().0.join(" ")
-  expect sentence == as_shown(screen.state.chosen_line())
+  expect sentence == as_shown(screen.app.chosen_line())
     and sentence.ends_with("and Umanth in 1383.")
 }
 
@@ -757,11 +757,11 @@ fn without_spaces(rows: [Text]) -> Text { rows.join("").replace(" ", "") }
 // Opens the chosen line, and reads its first few events and its last.
 fn Screen.check_opening(edit self) {
   @press("\r")
-  whole = without_spaces([as_shown(@state.chosen_line())])
+  whole = without_spaces([as_shown(@app.chosen_line())])
   for key in ["", down, down, down, "\x1b[F", up] {
     @press(key)
     (sentence, listed) = @opened()
-    chosen = without_spaces([dated(@state.shown(), @state.chosen_event())])
+    chosen = without_spaces([dated(@app.shown(), @app.chosen_event())])
     expect listed.size >= 6 and without_spaces(listed).contains(chosen)
     if without_spaces(sentence) == whole { continue }
 
@@ -785,7 +785,7 @@ test "at 80 by 24 or larger, any line leaves room to read each of its events" (
 ) {
   history = with_longer_names(samples.run(seed, 80), letters)
   size = each((80, 24), (80 + columns, 24 + rows / 4))
-  var screen = Screen { state: App(history), session: ui.Session.new(size) }
+  var screen = Screen { app: App(history), session: ui.Session.new(size) }
   _ = screen.text()
 
   // These are the first lines of a chapter, and then of a book.
@@ -801,10 +801,10 @@ test "at 80 by 24 or larger, any line leaves room to read each of its events" (
 // The drawn names are too short for that.
 test "an event that takes more than six rows is given them" {
   history = with_longer_names(samples.run(7, 80), 100)
-  var screen = Screen { state: App(history), session: ui.Session.new((80, 24)) }
+  var screen = Screen { app: App(history), session: ui.Session.new((80, 24)) }
   _ = screen.text()
   screen.press(" {left}\x1b[H")
-  for _ in 0..screen.state.lines.size {
+  for _ in 0..screen.app.lines.size {
     screen.check_opening()
     screen.press(down)
   }
@@ -843,7 +843,7 @@ test "r goes back from a book to its realm, and c leaves the list, which then st
   expect screen.press("\r").contains("Verney: Today")
   expect screen.press("c").contains("The ages")
   screen.press(escape)
-  expect screen.state.page is :chronicle and screen.press("r\r").contains("Rosbourne: Today")
+  expect screen.app.page is :chronicle and screen.press("r\r").contains("Rosbourne: Today")
 }
 
 test "the map and the keys close an opened sentence" {

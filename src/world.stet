@@ -234,22 +234,22 @@ spec fn made_from(annals: Annals) -> World? {
   continued(try made_from(annals.previous()), annals)
 }
 
-pub spec fn left_by(annals: Annals, state: World) -> Bool {
-  identical(made_from(annals), some(state))
+pub spec fn left_by(annals: Annals, world: World) -> Bool {
+  identical(made_from(annals), some(world))
 }
 
 // This never runs. It lets a claim call the real code.
-fn continued(state: World, annals: Annals) -> World? {
-  var next = copy state
+fn continued(world: World, annals: Annals) -> World? {
+  var next = copy world
   next.pass_year(annals.year, annals.events_of(annals.year)) catch _ { return none }
   next
 }
 
-pub proof fn owner_is_holder(annals: Annals, state: World, place: Place) {
-  require left_by(annals, state)
+pub proof fn owner_is_holder(annals: Annals, world: World, place: Place) {
+  require left_by(annals, world)
   decreases annals.year
 
-  claim state.owner(place) == borders.holder(place, place, annals.events())
+  claim world.owner(place) == borders.holder(place, place, annals.events())
 
   if annals.year > 0 and made_from(annals.previous()) is some(before) {
     owner_is_holder(annals.previous(), before, place)

@@ -1,10 +1,10 @@
 import ./samples { ada, bors }
 
 fn after(happened: [Event]) -> World {
-  var state = World()
-  state.pass_year(1, samples.founding())
-  state.pass_year(2, happened)
-  state
+  var world = World()
+  world.pass_year(1, samples.founding())
+  world.pass_year(2, happened)
+  world
 }
 
 test "a conquest moves one province, and leaves a grudge that a marriage ends" {
@@ -16,9 +16,9 @@ test "a conquest moves one province, and leaves a grudge that a marriage ends" {
   ]
   expect after(war[..2]).wars == [War { attacker: 0, defender: 1, lead: 1 }]
 
-  state = after(war)
-  expect state.owner(3) == 0 and state.lands(1).size == 19 and state.wars.is_empty()
-  expect state.realm(1).grudge == 0
+  world = after(war)
+  expect world.owner(3) == 0 and world.lands(1).size == 19 and world.wars.is_empty()
+  expect world.realm(1).grudge == 0
   expect after(war + [:married(0, ada, "Col", 1)]).realm(1).grudge is none
 }
 
@@ -31,8 +31,8 @@ test "a province that revolts becomes a realm with a color of its own, and can f
     :border(14, 14, 0, :conquest),
     :fell(14, 0),
   ]
-  state = after(revolt + [:war(14, 1, :hunger)] + conquest)
-  expect state.realms.keys() == [0, 1] and state.wars.is_empty() and state.realm(0).grudge is none
+  world = after(revolt + [:war(14, 1, :hunger)] + conquest)
+  expect world.realms.keys() == [0, 1] and world.wars.is_empty() and world.realm(0).grudge is none
 }
 
 test "what can't have happened is refused" {
@@ -81,9 +81,9 @@ test "an event is refused if just one thing about it is wrong" {
     ([:reign_ended(0, ada, :slain)], :crowned(0, child, :heir)),
     ([:reign_ended(0, ada, :slain)], :crowned(0, Person { ..ada, born: 3 }, :heir)),
   )
-  var state = after([])
-  for earlier in before { state.apply(2, earlier) }
-  expect state.apply(2, event) fails Impossible { year: 2 }
+  var world = after([])
+  for earlier in before { world.apply(2, earlier) }
+  expect world.apply(2, event) fails Impossible { year: 2 }
 }
 
 test "a realm can't fall with its ruler on the throne" {
@@ -97,25 +97,25 @@ test "a year can't end with a realm's ruler or its heir in exile" {
 }
 
 test "no realm is founded twice, or on another's land" {
-  var state = World()
-  state.apply(1, :founded(0, [0, 2]))
-  expect state.apply(1, each(Event.founded(0, [4]), :founded(1, [1, 2]))) fails Impossible {
+  var world = World()
+  world.apply(1, :founded(0, [0, 2]))
+  expect world.apply(1, each(Event.founded(0, [4]), :founded(1, [1, 2]))) fails Impossible {
     year: 1,
   }
 }
 
 test "any events are either applied or refused" (happened: List<Event>) {
-  state = after(happened) catch e {
+  world = after(happened) catch e {
     expect e == Impossible { year: 2 }
     return
   }
 
-  expect state.realms.keys().sum(realm => state.lands(realm).size) == atlas.province_count
+  expect world.realms.keys().sum(realm => world.lands(realm).size) == atlas.province_count
 }
 
 test "hunger eases with time" {
-  var state = after([:famine(0), :famine(0)])
-  expect state.realm(0).grain == -2
-  for year in 3..=20 { state.pass_year(year, []) }
-  expect state.realm(0).grain == 0
+  var world = after([:famine(0), :famine(0)])
+  expect world.realm(0).grain == -2
+  for year in 3..=20 { world.pass_year(year, []) }
+  expect world.realm(0).grain == 0
 }
