@@ -6,7 +6,7 @@ import ./books { Leaf }
 import ./chapters { Line }
 import ./history { History }
 import ./saves { LaterYears, Outcome, Problem }
-import ./shelf { Shelf }
+import ./sections { Section, Sheet, Shelf }
 
 pub table Pace | beat: Duration | years: Size | title: Str {
   slow         | 3s             | 1           | "a year in 3 seconds"
@@ -19,8 +19,9 @@ pub table Pace | beat: Duration | years: Size | title: Str {
 // No year is added after this one, since memory and the time to go back grow with the years.
 const last_year = 100_000
 
-// `evidence` has the events of the chosen line of the chronicle or of a book.
-pub type Page = chronicle | evidence | contents | annals | map | help | realms | book
+// A page that's laid over the section being read, in place of any other. `evidence` has the events
+// of the chosen line, and `contents` has the ages.
+pub type Overlay = evidence | contents | annals | map | help
 
 // Time stops while the user reads, so the chosen line can't change under them.
 pub type App {
@@ -28,16 +29,15 @@ pub type App {
   past: History? = none,  // an earlier year that the user has gone back to
   pub readonly pace: Pace = :steady,
   pub readonly is_running: Bool = false,
-  pub readonly page: Page = :chronicle,
-  pub readonly chapter: Size = 0,
-  pub readonly lines: List<Line> = [],  // that chapter's
-  pub line: Size = 0,
+  pub section: Section = :chronicle,
+  pub readonly overlay: Overlay? = none,
+  pub readonly chapter: Size = 0,  // The chronicle stays open here while the realms are read.
+  pub chapter_sheet: Sheet = Sheet([]),
   pub readonly saved_year: Size,  // the last year that's saved, or 0
   pub readonly notice: Text = "",
   pub readonly notice_count: Size = 0,  // how many there have been, including repeats
   pub is_leaving: Bool = false,         // whether the user is being asked to save first
   pub event: Size = 0,                  // the chosen one on the page of evidence
-  pub shelf: Shelf? = none,             // This is none unless the user has gone to the realms.
 }
   // What's shown as the past is an earlier year of this same history.
   claim if @past is some(past) { past.year() < @present.year() and past.is_start_of(@present) }
@@ -173,9 +173,10 @@ fn App.report(edit self, outcome: Outcome) -> ignorable Bool {
 pub fn App.hand_out(edit self, write: fn(History, Place) -> Text fails Problem) {
   claim @has_unsaved_years() == old @has_unsaved_years()
 
-  if @page is not :book | :evidence { return }
+  if @overlay is some(overlay) and overlay is not :evidence { return }
 
-  realm = @shelf?.realm() else return
+  :book(book) = @section else return
+  realm = book.shelf.realm()
   name = write(@shown(), realm) catch problem { return @announce("Not written: {problem.message}") }
   @announce("Wrote {name}.")
 }
@@ -192,7 +193,7 @@ pub fn App.pause(edit self) { @is_running = false }
 pub fn App.toggle_running(edit self) {
   if @is_running { return @pause() }
 
-  @leave_shelf()
+  @section = :chronicle
   @catch_up(runs: true)
 }
 
@@ -201,72 +202,67 @@ pub fn App.change_pace(edit self, steps: Int) {
   @pace = Pace.all.get(Int(@pace) + steps) else @pace
 }
 
-// The page that the others go back to.
-fn App.home(self) -> Page {
-  shelf = @shelf else return :chronicle
-  if shelf.leaf is none { :realms } else { :book }
-}
+pub fn App.shows_chronicle(self) -> Bool { @section is :chronicle and @overlay is none }
 
-// Asking for the page that's showing goes back.
-pub fn App.toggle_page(edit self, page: Page) {
-  if @page == page { return @go_back() }
+// Asking for the overlay that's showing goes back.
+pub fn App.toggle_overlay(edit self, overlay: Overlay) {
+  if @overlay == overlay { return @go_back() }
 
-  if page is :contents { @leave_shelf() }
-  if page is :realms and @shelf is none { @shelf = Shelf(@shown()) }
-  if page is :realms { @close_book() }
-  if page is :contents | :evidence | :realms { @pause() }
-  @page = page
+  if overlay is :contents { @section = :chronicle }
+  if overlay is :contents | :evidence { @pause() }
+  @overlay = overlay
   @event = 0
 }
 
-pub fn App.go_back(edit self) {
-  if @page is :realms { @leave_shelf() }
-  if @page is :book { @close_book() }
-  @page = @home()
+// Shows the list of realms, or goes back if that's already showing.
+pub fn App.toggle_realms(edit self) {
+  match @section {
+    :chronicle => @section = :realms(Shelf(@shown()))
+    :realms(_) => if @overlay is none { @section = :chronicle }
+    :book(book) => @section = :realms(book.shelf)
+  }
+
+  @overlay = none
+  @pause()
 }
 
-// Opens what's chosen, on a page where something can be opened. Any other page goes back.
+pub fn App.go_back(edit self) {
+  if @overlay is none { @section = @section.outer() } else { @overlay = none }
+}
+
+// Opens the chosen line or realm. An overlay has nothing to open, so it goes back.
 pub fn App.open_chosen(edit self) {
-  match @page {
-    :chronicle => @toggle_page(:evidence)
-    :realms => @open_book(:today)
-    :book => if @shelf is some(shelf) and not shelf.lines.is_empty() { @toggle_page(:evidence) }
-    :evidence | :contents | :annals | :map | :help => @go_back()
+  if @overlay is not none { return @go_back() }
+
+  match @section {
+    :chronicle => @toggle_overlay(:evidence)
+    :realms(shelf) => @section = :book(shelf.open_book(@shown(), :today))
+    :book(book) => if not book.sheet.lines.is_empty() { @toggle_overlay(:evidence) }
   }
 }
 
-fn App.open_book(edit self, leaf: Leaf) {
-  var shelf = @shelf.take() else panic("a book is opened from the list")
-  shelf.open_book(@shown(), leaf)
-  @shelf = shelf
-  @follow_home()
-}
-
-fn App.close_book(edit self) {
-  if edit @shelf is some(shelf) { shelf.close_book() }
-}
-
-fn App.leave_shelf(edit self) {
-  @shelf = none
-  @follow_home()
-}
-
-// The home page has new lines, so one that was opened is closed. Pages such as the map stay up.
-fn App.follow_home(edit self) {
-  if @page is :evidence | :realms | :book { @page = @home() }
+// An opened line is closed when there are new lines under it. Overlays such as the map stay up.
+fn App.close_line(edit self) {
+  if @overlay is some(:evidence) { @overlay = none }
 }
 
 pub fn App.chosen_line(self) -> read Line {
-  if @shelf is some(shelf) { shelf.lines[shelf.line] } else { @lines[@line] }
+  sheet = if @section is :book(book) { book.sheet } else { @chapter_sheet }
+  sheet.lines[sheet.chosen]
 }
 
 pub fn App.chosen_event(self) -> read Entry { @chosen_line().sentence.evidence.entries[@event] }
 
-// Turns the pages of the open book, or the chronicle's chapters. Nothing happens past either end.
+// Turns the chronicle's chapters, or the pages of the open book. Nothing happens past either end.
 pub fn App.turn_by(edit self, steps: Int) {
-  if @shelf is none { return @turn_to(@chapter + steps) }
-  if @shelf?.leaf is some(leaf) and Leaf.all.get(Int(leaf) + steps) is some(next) {
-    @open_book(next)
+  match @section {
+    :chronicle => @turn_to(@chapter + steps)
+    :realms(_) => {}
+    :book(book) => {
+      leaf = Leaf.all.get(Int(book.leaf) + steps) else return
+      @section = :book(book.shelf.open_book(@shown(), leaf))
+      @close_line()
+    }
   }
 }
 
@@ -278,14 +274,13 @@ pub fn App.turn_to(edit self, chapter: Int) {
 
 // Brings the pages up to date with the year that's shown, and chooses the chronicle's latest line.
 fn App.show_year(edit self) {
-  @shelf = @shelf.map(shelf => shelf.in_year_of(@shown()))
+  @section = @section.in_year_of(@shown())
   @load_chapter(chapters.count(@shown()) - 1)
-  @line = @lines.size - 1
+  @chapter_sheet.chosen = @chapter_sheet.lines.size - 1
 }
 
 fn App.load_chapter(edit self, chapter: Size) {
   @chapter = chapter
-  @lines = chapters.chapter(@shown(), chapter)
-  @line = 0
-  @follow_home()
+  @chapter_sheet = Sheet(chapters.chapter(@shown(), chapter))
+  @close_line()
 }

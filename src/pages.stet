@@ -8,6 +8,7 @@ import ./books { Leaf }
 import ./chapters { Line }
 import ./english
 import ./history { History }
+import ./sections { Book, Sheet, Shelf }
 import ./wording
 
 pub const gold = Style { color: :yellow, bold: true }
@@ -34,12 +35,22 @@ pub fn chronicle(edit app: App, heading_count: Size) {
   }
 
   ui.separator()
+  edit sheet = app.chapter_sheet
   if app.is_running {
-    ui.scroll_list("latest", app.lines.size, follows_end: true, at => spaced_line(app.lines[at]))
+    ui.scroll_list(
+      "latest",
+      sheet.lines.size,
+      follows_end: true,
+      at => spaced_line(sheet.lines[at]),
+    )
   } else {
-    name = "chapter {app.chapter}"
-    app.line = ui.list(name, app.lines.size, app.line, at => spaced_line(app.lines[at]))
+    choose_line("chapter {app.chapter}", edit sheet)
   }
+}
+
+fn choose_line(list_name: Str, edit sheet: Sheet) {
+  sheet.chosen =
+    ui.list(list_name, sheet.lines.size, sheet.chosen, at => spaced_line(sheet.lines[at]))
 }
 
 fn spaced_line(shown: Line) {
@@ -85,28 +96,22 @@ fn contents_line(history: History, age: Age, is_marked: Bool = false) {
   ui.styled_text(runs, wraps: false)
 }
 
-pub fn realms(edit app: App) {
-  edit shelf = app.shelf else panic("the list is made before it's shown")
+pub fn realms(edit shelf: Shelf) {
   ui.label("The realms", style: gold)
   ui.separator()
   shelf.chosen =
     ui.list("realms", shelf.listings.size, shelf.chosen, at => ui.label(shelf.listings[at].text))
 }
 
-pub fn book(edit app: App) {
-  realm = app.shelf?.realm() else panic("a book is opened from the list")
-  name = Text(app.shown().island.name(realm))
-  edit shelf = app.shelf else panic("a book is opened from the list")
-  leaf = shelf.leaf else panic("the book is open")
+pub fn book(edit book: Book) {
   ui.row(gap: 2, () => {
-    ui.label("{name}: {leaf.title}", style: gold)
-    ui.label("page {Int(leaf) + 1} of {Leaf.all.size}", style: faint)
+    ui.label("{book.realm_name}: {book.leaf.title}", style: gold)
+    ui.label("page {Int(book.leaf) + 1} of {Leaf.all.size}", style: faint)
   })
 
   ui.separator()
-  if shelf.lines.is_empty() { return ui.text(books.blank_page) }
-  shelf.line =
-    ui.list("book {leaf.name}", shelf.lines.size, shelf.line, at => spaced_line(shelf.lines[at]))
+  if book.sheet.lines.is_empty() { return ui.text(books.blank_page) }
+  choose_line("book {book.leaf.name}", edit book.sheet)
 }
 
 // An opened line is cut short if that's what it takes to leave its events this many rows.

@@ -1,7 +1,7 @@
 // What the screen shows, and what each key does.
 import extra/term_ui as ui
 import extra/tui { Run, Style }
-import ./app { App, Page }
+import ./app { App, Overlay }
 import ./atlas { Place }
 import ./history { History }
 import ./map_view
@@ -23,9 +23,9 @@ pub fn show(
 ) {
   title_bar(app)
   ui.with_size((columns, rows) => {
-    if app.page is :map { return map(app, height: :fill) }
+    if app.overlay == :map { return map(app, height: :fill) }
 
-    news_rows = if app.page is :annals { 0 } else { rows / 11 }
+    news_rows = if app.overlay == :annals { 0 } else { rows / 11 }
     ui.row(height: :fill, gap: 2, () => {
       if columns >= two_pane_width { map_pane(app, columns * 44 / 100, rows - news_rows) }
       ui.column(width: :fill, () => text_pane(edit app, rows))
@@ -72,43 +72,48 @@ fn leaving_dialog(edit app: App, write: fn(History, LaterYears) -> Outcome) {
 }
 
 fn text_pane(edit app: App, rows: Size) {
-  match app.page {
-    :chronicle | :map => pages.chronicle(edit app, heading_count: rows / 7)
-    :evidence => pages.evidence(edit app)
-    :contents => pages.contents(edit app)
-    :annals => pages.annals(app.shown())
-    :help => pages.help()
-    :realms => pages.realms(edit app)
-    :book => pages.book(edit app)
+  match app.overlay {
+    some(:evidence) => pages.evidence(edit app)
+    some(:contents) => pages.contents(edit app)
+    some(:annals) => pages.annals(app.shown())
+    some(:help) => pages.help()
+    some(:map) => {}  // It takes the whole screen.
+    none => match edit app.section {
+      :chronicle => pages.chronicle(edit app, heading_count: rows / 7)
+      :realms(shelf) => pages.realms(edit shelf)
+      :book(book) => pages.book(edit book)
+    }
   }
 }
 
 fn hints(app: App) -> Str {
-  match app.page {
-    :chronicle if app.is_running =>
-      "Space pause  ↑↓ read  ←→ chapters  +- pace  r realms  s save  ? keys  q quit"
-    :chronicle => "Space run  ↑↓ choose  Enter open  ←→ chapters  r realms  s save  ? keys  q quit"
-    :evidence => "↑↓ find an event on the map  g go to its year  Esc back  ? keys  q quit"
-    :contents => "↑↓ choose  Enter read  Esc back  ? keys  q quit"
-    :realms => "↑↓ choose  Enter its book  [ ] other years  Esc back  ? keys  q quit"
-    :book => "↑↓ choose  Enter its events  ←→ pages  e handout  Esc back  ? keys  q quit"
-    :annals | :map | :help => "Esc back  Space pause or run  ? keys  q quit"
+  match app.overlay {
+    some(:evidence) => "↑↓ find an event on the map  g go to its year  Esc back  ? keys  q quit"
+    some(:contents) => "↑↓ choose  Enter read  Esc back  ? keys  q quit"
+    some(:annals | :map | :help) => "Esc back  Space pause or run  ? keys  q quit"
+    none => match app.section {
+      :chronicle if app.is_running =>
+        "Space pause  ↑↓ read  ←→ chapters  +- pace  r realms  s save  ? keys  q quit"
+      :chronicle =>
+        "Space run  ↑↓ choose  Enter open  ←→ chapters  r realms  s save  ? keys  q quit"
+      :realms(_) => "↑↓ choose  Enter its book  [ ] other years  Esc back  ? keys  q quit"
+      :book(_) => "↑↓ choose  Enter its events  ←→ pages  e handout  Esc back  ? keys  q quit"
+    }
   }
 }
 
-const page_keys: List<(Char, Page)> = [
+const overlay_keys: List<(Char, Overlay)> = [
   ('c', :contents),
   ('a', :annals),
   ('m', :map),
   ('?', :help),
-  ('r', :realms),
 ]
 
 fn keys(edit app: App) {
   // Trying to move through the chronicle stops time, which is what makes its lines choosable.
   ui.intercept_keys(event => {
     is_reading = event is :key(:up | :down | :page_up | :page_down | :home | :end, _)
-    if not (is_reading and app.is_running and app.page is :chronicle) { return false }
+    if not (is_reading and app.is_running and app.shows_chronicle()) { return false }
     app.pause()
     true
   })
@@ -117,10 +122,11 @@ fn keys(edit app: App) {
   if ui.is_pressed(:escape) { app.go_back() }
   if ui.is_pressed(:left) { app.turn_by(-1) }
   if ui.is_pressed(:right) { app.turn_by(1) }
-  for (key, page) in page_keys {
-    if ui.is_pressed(:char(key)) { app.toggle_page(page) }
+  for (key, overlay) in overlay_keys {
+    if ui.is_pressed(:char(key)) { app.toggle_overlay(overlay) }
   }
 
+  if ui.is_pressed(:char('r')) { app.toggle_realms() }
   if ui.is_pressed(:char(' ')) { app.toggle_running() }
   if ui.is_pressed(:char('+')) or ui.is_pressed(:char('=')) { app.change_pace(1) }
   if ui.is_pressed(:char('-')) { app.change_pace(-1) }
@@ -129,7 +135,7 @@ fn keys(edit app: App) {
   if ui.is_pressed(:char('[')) { app.visit(app.shown().year() - 10) }
   if ui.is_pressed(:char(']')) { app.visit(app.shown().year() + 10) }
   if ui.is_pressed(:char('p')) { app.visit(app.present.year()) }
-  if app.page is :evidence and ui.is_pressed(:char('g')) { app.visit(app.chosen_event().year) }
+  if app.overlay == :evidence and ui.is_pressed(:char('g')) { app.visit(app.chosen_event().year) }
 
   if app.is_running and ui.every("years", app.pace.beat) { app.beat() }
 }
@@ -157,8 +163,8 @@ fn map(app: App, height: ui.Length) {
 }
 
 fn marked_places(app: App) -> List<Place> {
-  if app.page is :evidence { return app.chosen_event().event.places() }
-  realm = app.shelf?.realm() else return []
+  if app.overlay == :evidence { return app.chosen_event().event.places() }
+  realm = app.section.realm() else return []
 
   // The seat goes first, so that it's named however crowded the map is.
   app.shown().world.lands(realm).sorted_by(land => land != realm)

@@ -116,7 +116,7 @@ test "reading stops time, and running it again goes back to the latest chapter" 
   screen.wait(2s)
   screen.press("{left} ")
   expect screen.app.shown().year() == 150 and screen.app.chapter == latest
-  expect screen.app.is_running and screen.app.page is not :evidence
+  expect screen.app.is_running and screen.app.overlay != :evidence
 }
 
 test "the list of ages has every heading, and leads to its chapter" {
@@ -179,7 +179,7 @@ const news_size = 19
 // Returns the rows that aren't blank between the title bar and the news, with single spaces.
 fn Screen.pane(edit self, from: Size, to: Size) -> List<Text> {
   rows = @text().lines().map(row => row.char_list())
-  end = rows.size - 1 - if @app.page is :annals { 0 } else { news_size }
+  end = rows.size - 1 - if @app.overlay == :annals { 0 } else { news_size }
   rows[1..end].filter_map(row => {
     text = row[min(from, row.size)..min(to, row.size)].map(char => "{char}").join("")
     if text.is_blank() { none } else { text.words().list().join(" ") }
@@ -314,7 +314,7 @@ test "whatever is pressed, the screen has the chronicle of the year that it name
     shown = screen.text()
     history = screen.app.shown()
     expect shown.starts_with("Year {history.year()} ")
-    expect screen.app.lines == chapters.chapter(history, screen.app.chapter)
+    expect screen.app.chapter_sheet.lines == chapters.chapter(history, screen.app.chapter)
   }
 
   expect screen.app.shown() == samples.run(7, screen.app.shown().year())
@@ -478,7 +478,7 @@ test "leaving the list finds the chronicle as it was, and Space runs time" {
 
   screen.press("r ")
   screen.wait(1s)
-  expect screen.app.page is :chronicle and screen.clock() == (171, false)
+  expect screen.app.shows_chronicle() and screen.clock() == (171, false)
 }
 
 // Returns the number of realms that the legend shows, and the row that follows them.
@@ -581,9 +581,9 @@ test "an event of a book leads to that book in its year, and Esc goes back a ste
   expect screen.press("g").contains("{war} 1).") and screen.clock() == (139, true)
   expect screen.press("p").contains("{war} 2).") and screen.clock() == (140, true)
   expect screen.press(escape).contains("The realms")
-    and screen.app.shelf?.realm() == samples.place(screen.app.shown(), "Jorion")
+    and screen.app.section.realm() == samples.place(screen.app.shown(), "Jorion")
   screen.press(escape)
-  expect screen.app.page is :chronicle
+  expect screen.app.shows_chronicle()
 }
 
 test "the annals, the map and the keys go back to the book, and Space leaves it" {
@@ -595,7 +595,7 @@ test "the annals, the map and the keys go back to the book, and Space leaves it"
 
   screen.press(each(" ", "\r "))
   screen.wait(1s)
-  expect screen.app.page is :chronicle and screen.clock() == (171, false)
+  expect screen.app.shows_chronicle() and screen.clock() == (171, false)
 }
 
 test "whatever is pressed, the list and the book are those of the year that's shown" (
@@ -607,11 +607,18 @@ test "whatever is pressed, the list and the book are those of the year that's sh
   screen.open_book("Orecca")
   for choice in choices.first_items(20) {
     screen.press(keys[choice % keys.size])
-    shelf = screen.app.shelf else continue
     history = screen.app.shown()
-    expect not screen.app.is_running and screen.app.page is not :chronicle | :contents
+    shelf = match screen.app.section {
+      :chronicle => continue
+      :realms(listed) => listed
+      :book(book) => {
+        expect book.sheet.lines == books.page(history, book.shelf.realm(), book.leaf)
+        book.shelf
+      }
+    }
+
+    expect not screen.app.is_running and screen.app.overlay != :contents
     expect shelf.listings == realm_list.listings(history)
-    expect shelf.lines == (shelf.leaf.map(leaf => books.page(history, shelf.realm(), leaf)) else [])
   }
 }
 
@@ -804,7 +811,7 @@ test "an event that takes more than six rows is given them" {
   var screen = Screen { app: App(history), session: ui.Session.new((80, 24)) }
   _ = screen.text()
   screen.press(" {left}\x1b[H")
-  for _ in 0..screen.app.lines.size {
+  for _ in 0..screen.app.chapter_sheet.lines.size {
     screen.check_opening()
     screen.press(down)
   }
@@ -843,7 +850,7 @@ test "r goes back from a book to its realm, and c leaves the list, which then st
   expect screen.press("\r").contains("Verney: Today")
   expect screen.press("c").contains("The ages")
   screen.press(escape)
-  expect screen.app.page is :chronicle and screen.press("r\r").contains("Rosbourne: Today")
+  expect screen.app.shows_chronicle() and screen.press("r\r").contains("Rosbourne: Today")
 }
 
 test "the map and the keys close an opened sentence" {
