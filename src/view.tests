@@ -1,4 +1,3 @@
-// A Session runs the view with no terminal.
 import json
 import ./atlas { Atlas }
 import ./books
@@ -8,38 +7,8 @@ import ./history { replay }
 import ./ledger
 import ./realm_list
 import ./samples
-
-type Screen { app: App, session: ui.Session }
-
-fn Screen.new(years: Int = 1, size: (Int, Int) = (100, 30), seed: u32 = 7) -> Screen {
-  var screen = Screen { app: App(samples.run(seed, years)), session: ui.Session.new(size) }
-  _ = screen.text()
-  screen
-}
-
-fn Screen.frame(edit self) -> tui.Frame {
-  @session.render((edit provider) => with ui.View = edit provider {
-    show(
-      edit @app,
-      (history, _) => :saved(history.year()),
-      (history, realm) => "{history.island.name(realm)} of {history.year()}",
-    )
-  })
-}
-
-fn Screen.text(edit self) -> Text { @frame().text() }
-
-fn Screen.press(edit self, typed: Str) -> ignorable Text {
-  @session.send_keys(typed)
-  @text()
-}
-
-fn Screen.wait(edit self, time: Duration) {
-  for _ in 0..time.ms() / 50 {
-    @session.advance(50ms)
-    _ = @frame()
-  }
-}
+import ./screens { Screen, as_shown, large }
+import ./typing { down, end, enter, escape, home, left, right, up }
 
 test "the map and its legend name every realm" {
   var screen = Screen()
@@ -83,18 +52,13 @@ test "any keys can be pressed on a screen of any size" (columns: u8, rows: u8, c
   }
 }
 
-const up = "\x1b[A"
-const down = "\x1b[B"
-const right = "\x1b[C"
-const left = "\x1b[D"
-
 test "every line of every chapter opens to show its events" {
   var screen = Screen(years: 150, size: (200, 90))
   screen.press(left.repeat(20))
   for chapter in 0..screen.app.shown().chronicle.ages.all.size {
     expect screen.app.chapter == chapter
     for line in chapters.chapter(screen.app.shown(), chapter) {
-      shown = screen.press("\r")
+      shown = screen.press(enter)
       entries = line.sentence.evidence.entries
       expect shown.contains(line.sentence.text.first_bytes(40))
       expect shown.contains("rests on {entries.size} recorded event")
@@ -102,7 +66,7 @@ test "every line of every chapter opens to show its events" {
         expect shown.contains("{entry.year} {wording.describe(entry, screen.app.shown().island)}")
       }
 
-      screen.press("\r{down}")
+      screen.press("{enter}{down}")
     }
 
     screen.press(right)
@@ -112,7 +76,7 @@ test "every line of every chapter opens to show its events" {
 test "reading stops time, and running it again goes back to the latest chapter" {
   var screen = Screen(years: 150)
   latest = screen.app.chapter
-  expect screen.press(each(up, left, "\r", "c")).contains("paused")
+  expect screen.press(each(up, left, enter, "c")).contains("paused")
   screen.wait(2s)
   screen.press("{left} ")
   expect screen.app.shown().year() == 150 and screen.app.chapter == latest
@@ -126,7 +90,7 @@ test "the list of ages has every heading, and leads to its chapter" {
     expect age.headings.all.all(title => shown.contains(title.name.text))
   }
 
-  expect screen.press("\x1b[H\r").contains("Seven realms were founded in 1")
+  expect screen.press("{home}{enter}").contains("Seven realms were founded in 1")
 }
 
 test "the annals and the keys each have a page" {
@@ -159,38 +123,9 @@ test "time that runs on from the past reaches the present, and changes nothing o
 
 test "an opened event leads to its year" {
   var screen = Screen(years: 150)
-  screen.press("{left}\r{down}")
+  screen.press("{left}{enter}{down}")
   year = screen.app.chosen_event().year
   expect year < 150 and screen.press("g").contains("Year {year} ")
-}
-
-// The tests from here on read whole rows, on a screen that's large enough for none to be cut short.
-fn large_screen(take history: History) -> Screen {
-  var screen = Screen { app: App(history), session: ui.Session.new((400, 220)) }
-  _ = screen.text()
-  screen
-}
-
-// On that screen, the map and its legend have the columns before this one.
-const text_column = 176
-
-const news_size = 19
-
-// Returns the rows that aren't blank between the title bar and the news, with single spaces.
-fn Screen.pane(edit self, from: Size, to: Size) -> List<Text> {
-  rows = @text().lines().map(row => row.char_list())
-  end = rows.size - 1 - if @app.overlay == :annals { 0 } else { news_size }
-  rows[1..end].filter_map(row => {
-    text = row[min(from, row.size)..min(to, row.size)].map(char => "{char}").join("")
-    if text.is_blank() { none } else { text.words().list().join(" ") }
-  })
-}
-
-// Returns the rows of the text pane above its rule, and those below.
-fn Screen.page(edit self) -> (List<Text>, List<Text>) {
-  rows = @pane(text_column, 399)
-  rule = rows.find_where(row => row.starts_with("──")) else panic("a page has a rule")
-  (copy rows[..rule], copy rows[rule + 1..])
 }
 
 fn dated(history: History, entry: Entry) -> Text {
@@ -207,12 +142,11 @@ test "the legend and the news say just what the annals do" (seed: u32, years: u8
     "{map_view.swatch(history, realm).text} {standing.lands.size} {names}{war}{hunger}"
   })
 
-  var screen = large_screen(history)
-  expect screen.pane(0, text_column)[map_view.rows_for(text_column)..] == legend
+  var screen = Screen.showing(history, large)
+  expect screen.legend() == legend
 
-  news = history.annals.entries.last_items(news_size).map(entry => dated(history, entry))
-  expect screen.text().lines().map(row => Text(row.trim())).last_items(news_size + 1)[..news_size]
-    == news
+  news = history.annals.entries.last_items(19).map(entry => dated(history, entry))
+  expect screen.panes().news == news
 }
 
 test "the ages on the screen follow one another, from year 1 to the year that's shown" (
@@ -220,7 +154,7 @@ test "the ages on the screen follow one another, from year 1 to the year that's 
   years: u8,
   goes_back: Bool,
 ) {
-  var screen = large_screen(samples.run(seed, 20 + 2 * Int(years)))
+  var screen = Screen(years: 20 + 2 * Int(years), size: large, seed: seed)
   screen.press(if goes_back { "[" } else { " " })
   year = (if goes_back { 10 } else { 20 }) + 2 * Int(years)
   expect screen.text().starts_with("Year {year} ")
@@ -246,13 +180,9 @@ test "the ages on the screen follow one another, from year 1 to the year that's 
   expect above_chapter.map(row => row.starts_with("▸")).find(true) == screen.app.chapter
 }
 
-fn as_shown(line: chapters.Line) -> Text {
-  if line.role is :body { "· {line.sentence.text}" } else { "{line.sentence.text} {line.years}" }
-}
-
 test "a chapter shows its lines and their years, whether time is running or not" (seed: u32) {
   history = samples.run(seed, 120)
-  var screen = large_screen(history)
+  var screen = Screen.showing(history, large)
   for at in reverse 0..chapters.count(history) {
     expect screen.page().1.join(" ") == chapters.chapter(history, at).map(as_shown).join(" ")
     screen.press(left)
@@ -261,11 +191,11 @@ test "a chapter shows its lines and their years, whether time is running or not"
 
 test "an opened line shows its events and no others, and marks the chosen one on the map" {
   history = samples.run(7, 150)
-  var screen = large_screen(history)
+  var screen = Screen.showing(history, large)
   screen.press(left)
   for line in chapters.chapter(history, screen.app.chapter) {
     entries = line.sentence.evidence.entries
-    screen.press("\r{down}")
+    screen.press("{enter}{down}")
     (opened, listed) = screen.page()
     expect opened.join(" ").starts_with("{as_shown(line)} This rests on {entries.size} recorded")
     expect listed == entries.map(entry => dated(history, entry))
@@ -277,17 +207,13 @@ test "an opened line shows its events and no others, and marks the chosen one on
       .list()
     named =
       atlas.all_places().map(place => history.island.name(place)).filter(name => words.has(name))
-    marked = screen.frame()
-      .runs()[1..map_view.rows_for(text_column)]
-      .flat_map(runs => runs.filter(run => run.style.reverse and run.style.bold))
-    expect marked.map(run => run.text.lower_ascii()).sorted()
-      == named.map(name => name.lower_ascii()).sorted()
-    screen.press("\r{down}")
+    expect screen.marked() == named.map(name => name.lower_ascii()).sorted()
+    screen.press("{enter}{down}")
   }
 }
 
 test "the annals list every event up to the year that's shown, and none after" {
-  var screen = large_screen(samples.run(7, 35))
+  var screen = Screen(years: 35, size: large)
   screen.press("[a")
   history = samples.run(7, 25)
   expect screen.page()
@@ -307,7 +233,7 @@ test "whatever is pressed, the screen has the chronicle of the year that it name
     match move {
       :char(key) => screen.press([" ", "n", "[", "]", "p", "g", "c", "a", "+", "s", "S"][key % 11])
       :arrow(key) => screen.press([up, down, left, right][key % 4])
-      :enter => screen.press("\r")
+      :enter => screen.press(enter)
       :wait => screen.wait(1s)
     }
 
@@ -322,42 +248,34 @@ test "whatever is pressed, the screen has the chronicle of the year that it name
 
 test "every page of a past year looks just as it did then" (seed: u32, years: u8) {
   year = 1 + Int(years)
-  var then = Screen { app: App(samples.run(seed, year)), session: ui.Session.new((120, 40)) }
-  var recalled = Screen {
-    app: App(samples.run(seed, year + 100)),
-    session: ui.Session.new((120, 40)),
-  }
-
+  var then = Screen(years: year, size: (120, 40), seed: seed)
+  var recalled = Screen(years: year + 100, size: (120, 40), seed: seed)
   then.app.pause()
   recalled.app.visit(year)
   _ = (then.text(), recalled.text())
 
   // Only the title bar tells them apart.
-  for keys in ["", right, "\r", "c", "a", "m", "r", "\r", right, right, "\r"] {
+  for keys in ["", right, enter, "c", "a", "m", "r", enter, right, right, enter] {
     then.press(keys)
     recalled.press(keys)
-    expect recalled.frame().runs()[1..] == then.frame().runs()[1..]
+    expect recalled.runs() == then.runs()
   }
 }
 
 test "a heading is struck out if, and only if, it has been replaced" {
   history = samples.run(7, 300)
-  var screen = large_screen(history)
+  var screen = Screen.showing(history, large)
   screen.press("c")
   former = history.chronicle.ages.all
     .filter(age => age.headings.all.size > 1)
     .map(age => age.headings.all[0].name.text)
   expect screen.struck_out() == former
 
-  screen.press("\x1b[H\r")
+  screen.press("{home}{enter}")
   expect screen.struck_out()
     == former + chapters.chapter(history, 0)
       .filter(line => line.role is :former_title)
       .map(line => line.sentence.text)
-}
-
-fn Screen.struck_out(edit self) -> List<Text> {
-  @frame().runs().flat_map(runs => runs.filter(run => run.style.strike).map(run => run.text))
 }
 
 test "stepping through the years stops time, and a save says how far it went" {
@@ -369,16 +287,10 @@ test "stepping through the years stops time, and a save says how far it went" {
 test "Esc takes back a q" {
   var screen = Screen()
   expect screen.press("q").contains("Save up to year 1 before leaving?")
-  expect not screen.press("\x1b").contains("before leaving") and not screen.session.has_quit()
+  expect not screen.press(escape).contains("before leaving") and not screen.session.has_quit()
 }
 
 const the_end = "The chronicle ends at year 100000."
-
-// Returns the title bar's year, and whether it says that time is paused.
-fn Screen.clock(edit self) -> (Int?, Bool) {
-  bar = @text().cut('\n').0
-  (bar.words().get(1)?.to_int(), bar.contains("paused"))
-}
 
 test "time stops at year 100000, and says so whenever it's asked to go on" {
   set_time_limit(120s)
@@ -408,12 +320,7 @@ test "time stops at year 100000, and says so whenever it's asked to go on" {
 
 test "at 80 by 24, the longest question on leaving is whole" {
   set_time_limit(120s)
-  var screen = Screen {
-    app: App(samples.run(7, 100_000), saved_year: 99_990),
-    session: ui.Session.new((80, 24)),
-  }
-
-  _ = screen.text()
+  var screen = Screen.showing(samples.run(7, 100_000), (80, 24), saved_year: 99_990)
   expect screen.press("q").contains("Replace the save of year 99990 with year 100000?")
 }
 
@@ -440,19 +347,8 @@ test "a history that is already longer keeps its years, and gets no more" {
   expect screen.press("N").contains(its_end) and screen.clock() == (100_100, true)
 }
 
-const escape = "\x1b"
-
-// Returns the text of the chosen item, on one line.
-fn Screen.chosen(edit self) -> Text {
-  rows = @frame().runs()[1..].map(runs => {
-    runs.filter(run => run.style.reverse).map(run => run.text).join("")
-  })
-
-  rows.join(" ").words().list().join(" ")
-}
-
 test "r stops time, and lists the realms of the year that's shown" {
-  var screen = large_screen(samples.run(7, 170))
+  var screen = Screen(years: 170, size: large)
   expect screen.press("r").contains("paused")
   screen.wait(2s)
   for (key, year) in [("", 170), ("[", 160), ("n", 161), ("]", 170), ("N", 270), ("[p", 270)] {
@@ -481,55 +377,48 @@ test "leaving the list finds the chronicle as it was, and Space runs time" {
   expect screen.app.shows_chronicle() and screen.clock() == (171, false)
 }
 
-// Returns the number of realms that the legend shows, and the row that follows them.
-fn Screen.legend(edit self) -> (Size, Text) {
-  rows = @text().lines()
-  swatches =
-    @app.shown().world.realms.keys().map(realm => map_view.swatch(@app.shown(), realm).text)
-  is_legend = rows.map(
-    row => swatches.any(swatch => row.strip_prefix("{swatch} ")?.trim().get(0)?.is_digit() == true)
+// Returns the number of realms that the legend shows, and any row that follows them.
+fn realms_in_legend(edit screen: Screen) -> (Size, Text?) {
+  rows = screen.legend()
+  history = screen.app.shown()
+  swatches = history.world.realms.keys().map(realm => map_view.swatch(history, realm).text)
+  shown = rows.count(
+    row => swatches.any(swatch => row.strip_prefix("{swatch} ")?.get(0)?.is_digit() == true)
   )
-  end = is_legend.find_last_where(each => each).map(at => at + 1) else panic("there's no legend")
-  (is_legend.count(each => each), rows[end].cut_text("   ").0)
+  expect shown > 0
+  (shown, rows.get(shown))
 }
 
 test "the legend's last line counts the realms that it has no room for" {
   var seven = Screen(years: 170, size: (80, 24))
-  expect seven.legend().0 == 7 and not seven.text().contains("more (r)")
+  expect realms_in_legend(edit seven).0 == 7 and not seven.text().contains("more (r)")
 
   var small = Screen(years: 140, size: (80, 24), seed: 3)
-  expect small.legend() == (6, "and 2 more (r)")
+  expect realms_in_legend(edit small) == (6, some("and 2 more (r)"))
 
-  var large = Screen(years: 140, size: (120, 40), seed: 3)
-  expect large.legend().0 == 8 and not large.text().contains("more (r)")
+  var roomy = Screen(years: 140, size: (120, 40), seed: 3)
+  expect realms_in_legend(edit roomy).0 == 8 and not roomy.text().contains("more (r)")
 }
 
 test "at any height, the legend shows or counts every realm" {
   var screen = Screen(years: 140, size: (each(70, 80, 120), each(8..40)), seed: 3)
   screen.press(each("", "a"))
-  (shown, next_row) = screen.legend()
+  (shown, next_row) = realms_in_legend(edit screen)
   expect shown == 8 or (shown < 7 and next_row == "and {8 - shown} more (r)")
   expect screen.text().contains("more (r)") == (shown < 8)
-}
-
-// Opens a realm's book from the chronicle.
-fn Screen.open_book(edit self, name: Str) -> ignorable Text {
-  at = realm_list.listings(@app.shown()).find_where(each => each.text.starts_with("{name},"))
-    else panic("{name} isn't listed")
-  @press("r{down.repeat(at)}\r")
 }
 
 test "each page of a book is headed, shows its lines, and opens each to its events" {
   history = samples.run(7, 170)
   name = each("Verney", "Duntor")
-  var screen = large_screen(history)
+  var screen = Screen.showing(history, large)
   screen.open_book(name)
   screen.press(left)
   for at, title in ["Today", "Rulers", "Stories"] {
     lines = books.page(history, samples.place(history, name), books.Leaf.all[at])
     expect screen.page() == (["{name}: {title} page {at + 1} of 3"], lines.map(as_shown))
     for line in lines {
-      screen.press("\r")
+      screen.press(enter)
       (opened, listed) = screen.page()
       expect opened[0] == as_shown(line)
       expect listed == line.sentence.evidence.entries.map(entry => dated(history, entry))
@@ -547,11 +436,11 @@ test "a page with no stories says so, and doesn't open" {
   var screen = Screen(years: 130, seed: 6)
   screen.open_book("Branost")
   shown = screen.press("{right}{right}")
-  expect shown.contains("No stories yet.") and screen.press("\r{down}\rg") == shown
+  expect shown.contains("No stories yet.") and screen.press("{enter}{down}{enter}g") == shown
 }
 
 test "a change of year keeps the page, until the realm hasn't arisen" {
-  var screen = large_screen(samples.run(6, 110))
+  var screen = Screen(years: 110, size: large, seed: 6)
   screen.open_book("Orecca")
   screen.press("{right}{down}{down}[")
   expect screen.clock() == (100, true)
@@ -563,7 +452,7 @@ test "a change of year keeps the page, until the realm hasn't arisen" {
           "· King Merric I (54–78), heir, was deposed.",
         ],
       )
-  expect screen.press("\r").contains("54 King Merric I inherited the crown of Orecca")
+  expect screen.press(enter).contains("54 King Merric I inherited the crown of Orecca")
   expect screen.press(left).contains("In 78, the realm of Orecca passed to Ulminster.")
 
   screen.press("[[[[[[")
@@ -574,10 +463,10 @@ test "a change of year keeps the page, until the realm hasn't arisen" {
 
 test "an event of a book leads to that book in its year, and Esc goes back a step at a time" {
   war = "Jorion has been at war with Ravhaven since 139 (battles won 0, lost"
-  var screen = large_screen(samples.run(3, 140))
+  var screen = Screen(years: 140, size: large, seed: 3)
   screen.open_book("Jorion")
   screen.press(down.repeat(screen.page().1.find("· {war} 2).") else panic("there's no such war")))
-  expect screen.press("\r").contains("This rests on 3 recorded events")
+  expect screen.press(enter).contains("This rests on 3 recorded events")
   expect screen.press("g").contains("{war} 1).") and screen.clock() == (139, true)
   expect screen.press("p").contains("{war} 2).") and screen.clock() == (140, true)
   expect screen.press(escape).contains("The realms")
@@ -593,7 +482,7 @@ test "the annals, the map and the keys go back to the book, and Space leaves it"
   screen.press(each("a", "m", "?"))
   expect screen.press(escape) == before
 
-  screen.press(each(" ", "\r "))
+  screen.press(each(" ", "{enter} "))
   screen.wait(1s)
   expect screen.app.shows_chronicle() and screen.clock() == (171, false)
 }
@@ -601,8 +490,8 @@ test "the annals, the map and the keys go back to the book, and Space leaves it"
 test "whatever is pressed, the list and the book are those of the year that's shown" (
   choices: List<u8>,
 ) {
-  keys: List<Text> =
-    [up, down, left, right, escape, "\r", "\r", "r"] + "[]gpnN cam".char_list().map(key => "{key}")
+  keys: List<Text> = [up, down, left, right, escape, enter, enter, "r"]
+    + "[]gpnN cam".char_list().map(key => "{key}")
   var screen = Screen(years: 110, seed: 6)
   screen.open_book("Orecca")
   for choice in choices.first_items(20) {
@@ -622,26 +511,17 @@ test "whatever is pressed, the list and the book are those of the year that's sh
   }
 }
 
-// Returns the names that stand out on the map, in small letters and in order.
-fn Screen.marked(edit self) -> List<Text> {
-  @frame()
-    .runs()[1..]
-    .flat_map(runs => runs.filter(run => run.style.reverse and run.style.bold))
-    .map(run => run.text.lower_ascii())
-    .sorted()
-}
-
 test "the map marks the chosen realm's provinces, until an event is opened" {
   verney: List<Text> = ["brancrag", "lorheim", "verney"]
-  var screen = large_screen(samples.run(7, 170))
+  var screen = Screen(years: 170, size: large)
   screen.press("r{down.repeat(7)}")
   expect screen.marked().is_empty()
-  for key in [up, "\r", "m", "m"] {
+  for key in [up, enter, "m", "m"] {
     screen.press(key)
     expect screen.marked() == verney
   }
 
-  screen.press("{down.repeat(4)}\r")
+  screen.press("{down.repeat(4)}{enter}")
   expect screen.marked() == ["drayux", "verney", "wyrlow"]
   screen.press(" ")
   expect screen.marked().is_empty()
@@ -649,20 +529,25 @@ test "the map marks the chosen realm's provinces, until an event is opened" {
 
 test "e writes the open book in the year that's shown, and does nothing elsewhere" {
   var screen = Screen(years: 180)
-  for key in ["[", "\r", "r"] {
+  for key in ["[", enter, "r"] {
     before = screen.press(key)
     expect screen.press("e") == before
   }
 
   screen.press("r")
   screen.open_book("Verney")
-  screen.press(each("", right, "\r"))
+  screen.press(each("", right, enter))
   expect screen.press("e").contains("Wrote Verney of 170.") and screen.app.has_unsaved_years()
 }
 
 test "at 80 by 24, the hints and the page of keys are whole" {
   var screen = Screen(years: 170, size: (80, 24))
-  for (key, hint) in [("", "r realms"), (" ", "r realms"), ("r", "its book"), ("\r", "e handout")] {
+  for (key, hint) in [
+    ("", "r realms"),
+    (" ", "r realms"),
+    ("r", "its book"),
+    (enter, "e handout"),
+  ] {
     shown = screen.press(key)
     expect shown.contains(hint) and shown.trim().ends_with("q quit")
   }
@@ -677,7 +562,19 @@ test "at 80 by 24, the hints and the page of keys are whole" {
 test "S saves the year that's shown on every page, and changes only the status line" {
   var screen = Screen(years: 180, size: (80, 24))
   screen.press("[{left}{down}")
-  screen.press(each("", "\r{down}", "c", "a", "m", "?", "r{down}", "r\r{right}{down}", "r\r\r"))
+  screen.press(
+    each(
+      "",
+      "{enter}{down}",
+      "c",
+      "a",
+      "m",
+      "?",
+      "r{down}",
+      "r{enter}{right}{down}",
+      "r{enter}{enter}",
+    )
+  )
   before = screen.frame().runs()[..23]
   expect screen.press("S").contains("Saved up to year 170.")
   expect screen.frame().runs()[..23] == before and screen.app.present == samples.run(7, 180)
@@ -709,23 +606,9 @@ test "S doesn't stop time" {
   expect screen.clock() == (172, false)
 }
 
-// Returns the rows that an opened line has, and all those that its events have, on a screen of two
-// panes. They're trimmed, and lack the scroll bar.
-fn Screen.opened(edit self) -> (List<Text>, List<Text>) {
-  frame = @frame()
-  from = frame.columns * 44 / 100 + 2
-  rows = frame.text().lines()[1..frame.rows - 1 - (frame.rows - 2) / 11].map(row => {
-    text = row.char_list()[min(from, row.char_count())..].map(char => "{char}").join("")
-    Text(text.trim_suffix("┃").trim())
-  })
-
-  rule = rows.find_where(row => row.starts_with("──")) else panic("the events have no room")
-  (copy rows[..rule - 1], copy rows[rule + 1..])
-}
-
 fn open_longest_sentence(size: (Int, Int)) -> Screen {
   var screen = Screen(years: 1383, size: size, seed: 46001)
-  screen.press(" \x1b[H{down}{down}\r")
+  screen.press(" {home}{down}{down}{enter}")
   screen
 }
 
@@ -763,9 +646,9 @@ fn without_spaces(rows: [Text]) -> Text { rows.join("").replace(" ", "") }
 
 // Opens the chosen line, and reads its first few events and its last.
 fn Screen.check_opening(edit self) {
-  @press("\r")
+  @press(enter)
   whole = without_spaces([as_shown(@app.chosen_line())])
-  for key in ["", down, down, down, "\x1b[F", up] {
+  for key in ["", down, down, down, end, up] {
     @press(key)
     (sentence, listed) = @opened()
     chosen = without_spaces([dated(@app.shown(), @app.chosen_event())])
@@ -792,11 +675,10 @@ test "at 80 by 24 or larger, any line leaves room to read each of its events" (
 ) {
   history = with_longer_names(samples.run(seed, 80), letters)
   size = each((80, 24), (80 + columns, 24 + rows / 4))
-  var screen = Screen { app: App(history), session: ui.Session.new(size) }
-  _ = screen.text()
+  var screen = Screen.showing(history, size)
 
   // These are the first lines of a chapter, and then of a book.
-  for keys in [" \x1b[H", "r\r"] {
+  for keys in [" {home}", "r{enter}"] {
     screen.press(keys)
     for _ in 0..5 {
       screen.check_opening()
@@ -808,9 +690,8 @@ test "at 80 by 24 or larger, any line leaves room to read each of its events" (
 // The drawn names are too short for that.
 test "an event that takes more than six rows is given them" {
   history = with_longer_names(samples.run(7, 80), 100)
-  var screen = Screen { app: App(history), session: ui.Session.new((80, 24)) }
-  _ = screen.text()
-  screen.press(" {left}\x1b[H")
+  var screen = Screen.showing(history, (80, 24))
+  screen.press(" {left}{home}")
   for _ in 0..screen.app.chapter_sheet.lines.size {
     screen.check_opening()
     screen.press(down)
@@ -847,16 +728,16 @@ test "r goes back from a book to its realm, and c leaves the list, which then st
   expect screen.press(right).contains("Verney: Rulers")
   expect screen.press("r").contains("The realms")
     and screen.chosen().contains("Verney, three provinces")
-  expect screen.press("\r").contains("Verney: Today")
+  expect screen.press(enter).contains("Verney: Today")
   expect screen.press("c").contains("The ages")
   screen.press(escape)
-  expect screen.app.shows_chronicle() and screen.press("r\r").contains("Rosbourne: Today")
+  expect screen.app.shows_chronicle() and screen.press("r{enter}").contains("Rosbourne: Today")
 }
 
 test "the map and the keys close an opened sentence" {
   var screen = Screen(years: 170, size: (80, 24))
   before = screen.press(" ")
-  screen.press("\r")
+  screen.press(enter)
   expect screen.opened().0.join(" ")
     == "· The houses of Thorngard and Rosbourne married three times, in 137, 141 and 168."
   screen.press(each("m", "?"))
