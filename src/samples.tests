@@ -1,10 +1,11 @@
 // People and events that several modules' tests share.
-import ./annals { Annals }
+import ./annals { Annals, Entry }
 import ./atlas
 import ./chronicle { Chronicle }
 import ./fate
 import ./events { Event, Person }
 import ./history { History }
+import ./wording
 
 pub const ada = Person { name: "Ada", number: 1, sex: :woman, born: -20, nature: :steady }
 pub const bors = Person { name: "Bors", number: 1, sex: :man, born: -20, nature: :bold }
@@ -28,6 +29,11 @@ pub fn run(seed: u32, years: Int) -> History {
 pub fn place(history: History, name: Str) -> atlas.Place {
   atlas.all_places().first_where(each => history.island.name(each) == name)
     else panic("there's no {name}")
+}
+
+// Returns an event as the annals show it.
+pub fn dated(history: History, entry: Entry) -> Text {
+  "{entry.year} {wording.describe(entry, history.island)}"
 }
 
 // A chronicler who is fed events directly, which needn't obey the rules of the world.
