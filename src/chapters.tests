@@ -52,7 +52,7 @@ test "a ruler who is deposed in the year of their birth is told of correctly" {
     :exiled(0, king, 1),
     :crowned(0, bors, :usurper),
   ]
-  history = replay(1, History(1).island, [samples.founding(), coup])
+  history = samples.history_of([samples.founding(), coup])
   expect chapter(history, 0)
     .any(line => line.sentence.text.contains("deposed, in infancy, and fled"))
   check_chronicle(history)
@@ -250,7 +250,7 @@ test "a lull also opens to the events of the heading that it quotes" {
     == ("The Lull before the Wars of Grimcombe", "11–21")
 
   cited = lines[0].sentence.evidence.entries
-  told = cited.map(entry => "{entry.year} {wording.describe(entry, history.island)}")
+  told = cited.map(entry => samples.dated(history, entry))
   expect told.size == 13 and cited[1..].all(entry => entry.event is :battle(_, _, _))
   expect [told[0], told[1], told[12]] == [
     "11 Wynne was born heir to Hestor.",
@@ -285,10 +285,7 @@ fn passing(history: History, realm: Place, lands: [Place], to: Place, means: Mea
 // Few rivalries end in an inheritance, so a drawn world seldom has one.
 test "however one rival passes to the other, the rivalry is told truly" {
   col = Person { ..bors, name: "Col" }
-  var history = replay(1, History(1).island, [
-    samples.founding(),
-    [:revolted(2, 0), :border(2, 0, 2, :revolt), :crowned(2, col, :rebel)],
-  ])
+  var history = samples.history_of([samples.founding(), samples.rise(2, col)])
 
   is_over_land = each(false, true)
   for _ in 0..each(2, 3, 5) {
@@ -331,11 +328,7 @@ test "however a realm and its ruler come and go, an age is named truly" (
   for year in 2..=last {
     var happened = List<Event>()
     for _ in 0..changes.first_items(5).count(each => each == year) {
-      happened += if stands {
-        [:reign_ended(2, col, :deposed), :border(2, 2, 0, :conquest), :fell(2, 0)]
-      } else {
-        [:revolted(2, 0), :border(2, 0, 2, :revolt), :crowned(2, col, :rebel)]
-      }
+      happened += if stands { samples.fall(2, col) } else { samples.rise(2, col) }
 
       stands = not stands
     }
@@ -351,7 +344,7 @@ test "however a realm and its ruler come and go, an age is named truly" (
   }
 
   years.grow_by(10, [:famine(1), :famine(1)])
-  check_chronicle(replay(1, History(1).island, years))
+  check_chronicle(samples.history_of(years))
 }
 
 fn is_upset(event: Event) -> Bool {

@@ -150,11 +150,7 @@ test "no two realms on a map can have the same color or hatching" {
   var world = World()
   world.pass_year(1, samples.founding())
   for seat in [2, 14, 16, 28, 30, 4, 18, 32, 6, 20, 34, 8].map(each => Place(each)) {
-    world.pass_year(2, [
-      :revolted(seat, 0),
-      :border(seat, 0, seat, :revolt),
-      :crowned(seat, samples.bors, :rebel),
-    ])
+    world.pass_year(2, samples.rise(seat))
   }
 
   expect Set.of(world.realms.map((_, realm) => realm.tincture)).size == tincture_count

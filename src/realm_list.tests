@@ -1,6 +1,5 @@
 import ./ledger
-import ./samples { bors }
-import ./events { Event }
+import ./samples { fall, rise }
 
 fn texts(history: History) -> List<Text> { listings(history).map(listing => listing.text) }
 
@@ -20,17 +19,9 @@ test "world 7 has seven standing realms and four fallen ones in year 170" {
   ]
 }
 
-fn rise(seat: Place) -> List<Event> {
-  [:revolted(seat, 0), :border(seat, 0, seat, :revolt), :crowned(seat, bors, :rebel)]
-}
-
-fn fall(seat: Place) -> List<Event> {
-  [:reign_ended(seat, bors, :deposed), :border(seat, seat, 0, :conquest), :fell(seat, 0)]
-}
-
 test "realms that fell in one year are alphabetical, and one that fell twice has its latest fall" {
   (first, second) = each((Place(2), Place(4)), (Place(4), Place(2)))
-  history = history.replay(1, History(1).island, [
+  history = samples.history_of([
     samples.founding(),
     rise(6) + fall(6) + rise(8) + fall(8),
     rise(first) + rise(second) + fall(first) + fall(second),

@@ -34,7 +34,7 @@ test "a reign within one year gives that year once, even if it's repeated" {
   child = Person { name: "Col", number: 1, sex: :man, born: 0, nature: :steady }
   brief: List<Event> = [:crowned(0, child, :restored), :reign_ended(0, child, :slain)]
   year: List<Event> = [:reign_ended(0, ada, :slain)] + brief + brief + [:crowned(0, bors, :usurper)]
-  history = history.replay(1, History(1).island, [samples.founding(), year])
+  history = samples.history_of([samples.founding(), year])
   expect tell(history.annals, 0).map(sentence => sentence.text) == [
     "Queen Ada I (1–2), founder, fell in battle.",
     "King Col I (2), restored, was killed in the war.",

@@ -1,6 +1,6 @@
 // People and events that several modules' tests share.
 import ./annals { Annals, Entry }
-import ./atlas
+import ./atlas { Atlas, Place }
 import ./chronicle { Chronicle }
 import ./fate
 import ./events { Event, Person }
@@ -20,13 +20,37 @@ pub fn founding() -> List<Event> {
   ]
 }
 
+// The province breaks away from realm 0, and becomes a realm.
+pub fn rise(seat: Place, ruler: Person = bors) -> List<Event> {
+  [:revolted(seat, 0), :border(seat, 0, seat, :revolt), :crowned(seat, ruler, :rebel)]
+}
+
+// Realm 0 takes it back.
+pub fn fall(seat: Place, ruler: Person = bors) -> List<Event> {
+  [:reign_ended(seat, ruler, :deposed), :border(seat, seat, 0, :conquest), :fell(seat, 0)]
+}
+
+// Events that are made up for a test happen on world 1's island.
+pub const sample_island: Atlas = fate.invent_island(1)
+
+// Returns the history that has these events in year 1, year 2 and so on.
+pub fn history_of(years: [List<Event>]) -> History { history.replay(1, sample_island, years) }
+
+// Writes realm 0 of that island as A, realm 1 as B and province 2 as C.
+pub fn plain(text: Str) -> Text {
+  text
+    .replace(sample_island.name(0), "A")
+    .replace(sample_island.name(1), "B")
+    .replace(sample_island.name(2), "C")
+}
+
 pub fn run(seed: u32, years: Int) -> History {
   var history = History(seed)
   while history.year() < years { history.advance() }
   history
 }
 
-pub fn place(history: History, name: Str) -> atlas.Place {
+pub fn place(history: History, name: Str) -> Place {
   atlas.all_places().first_where(each => history.island.name(each) == name)
     else panic("there's no {name}")
 }
@@ -37,26 +61,20 @@ pub fn dated(history: History, entry: Entry) -> Text {
 }
 
 // A chronicler who is fed events directly, which needn't obey the rules of the world.
-pub data Scribe { island: atlas.Atlas, annals: Annals, chronicle: Chronicle }
+pub data Scribe { annals: Annals, chronicle: Chronicle }
 
 pub fn Scribe.new() -> Scribe {
-  island = fate.invent_island(1)
   var annals = Annals()
   annals.add_year(founding())
-  Scribe { island, chronicle: Chronicle(annals, island), annals }
+  Scribe { chronicle: Chronicle(annals, sample_island), annals }
 }
 
 // The same events happen in each of the years.
 pub fn Scribe.live(edit self, years: Int, happened: [Event]) {
   for _ in 0..years {
     @annals.add_year(happened)
-    @chronicle.read_year(@annals, @island)
+    @chronicle.read_year(@annals, sample_island)
   }
-}
-
-// Writes realm 0 as A, realm 1 as B and province 2 as C.
-pub fn Scribe.plain(self, text: Str) -> Text {
-  text.replace(@island.name(0), "A").replace(@island.name(1), "B").replace(@island.name(2), "C")
 }
 
 // Each item has an episode's years, and every name that it has had.
@@ -64,6 +82,6 @@ pub fn Scribe.episodes(self) -> List<Text> {
   @chronicle.episodes.all.map(episode => {
     names = episode.titles.all.map(title => title.name.text).join(" > ")
     ending = if episode.thread.is_over { "{episode.thread.last}" } else { "" }
-    @plain("{episode.thread.first}-{ending} {names}")
+    plain("{episode.thread.first}-{ending} {names}")
   })
 }

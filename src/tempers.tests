@@ -8,7 +8,7 @@ const fighting: List<Event> = [:battle(1, 0, 2), :battle(1, 0, 2)]
 fn contents(scribe: Scribe) -> List<Text> {
   scribe.chronicle.ages.all.map(age => {
     headings = age.headings.all.map(title => "{title.name.text} ({title.year})")
-    scribe.plain("{age.first}-{age.last} {headings.join(", ")}")
+    samples.plain("{age.first}-{age.last} {headings.join(", ")}")
   })
 }
 
@@ -56,7 +56,7 @@ test "other ages are renamed for what came of them" {
   var scribe = after_founding()
   scribe.live(30, happened)
   scribe.live(10, plenty)
-  expect scribe.plain(scribe.chronicle.ages.all[1].headings.latest().name.text) == name
+  expect samples.plain(scribe.chronicle.ages.all[1].headings.latest().name.text) == name
 }
 
 test "one eventful year isn't yet an age" {

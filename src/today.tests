@@ -8,10 +8,6 @@ fn page(history: History, name: Str) -> List<Sentence> {
 
 fn texts(history: History, name: Str) -> List<Text> { page(history, name).map(each => each.text) }
 
-fn opened(history: History, sentence: Sentence) -> List<Text> {
-  sentence.evidence.entries.map(entry => "{entry.year} {wording.describe(entry, history.island)}")
-}
-
 const adela = "Adela II, now aged 66, fled from Duntor to Verney in 150, and is still in exile."
 
 test "a standing realm has its lands, ruler, heir, war, grudge and guest" {
@@ -28,7 +24,8 @@ test "a standing realm has its lands, ruler, heir, war, grudge and guest" {
   told = page(history, "Verney")
   expect told.map(sentence => sentence.evidence.entries.map(entry => entry.year))
     == [[1, 150, 158], [135], [139], [170, 170], [165], [150]]
-  expect opened(history, told[4]) == ["165 Drayux took Wyrlow from Verney."]
+  expect told[4].evidence.entries.map(entry => samples.dated(history, entry))
+    == ["165 Drayux took Wyrlow from Verney."]
 }
 
 test "a fallen realm has its latest fall and its exiles" {
@@ -44,9 +41,7 @@ test "a fallen realm has its latest fall and its exiles" {
     .has("Vesna, now aged 41, fled from Verney to Eldmarch in 174, and is still in exile.")
 }
 
-fn after(years: [List<Event>]) -> History {
-  history.replay(1, History(1).island, [samples.founding()] + years)
-}
+fn after(years: [List<Event>]) -> History { samples.history_of([samples.founding()] + years) }
 
 test "someone who was born this year is in infancy" {
   baby = Person { name: "Col", sex: :man, born: 2, nature: :steady }
@@ -79,7 +74,7 @@ test "a realm that an edited save founds with no lands has its seat from that fo
     :founded(1, []),
     :crowned(1, bors, :founder),
   ]
-  history = history.replay(1, History(1).island, [founding])
+  history = samples.history_of([founding])
   lands = tell(history, 1)[0]
   expect lands.text == "{history.island.name(1)} holds one province: {history.island.name(1)}."
   expect lands.evidence.entries.map(entry => entry.event) == [founding[2]]

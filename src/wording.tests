@@ -1,15 +1,9 @@
-import ./fate
 import ./samples { ada, bors }
 
 const heir = Person { ..ada, number: 0 }
 
-// Realm 0 is written as A, realm 1 as B, and province 2 as C.
 fn told(event: Event) -> Text {
-  island = fate.invent_island(1)
-  describe(Entry { year: 10, event }, island)
-    .replace(island.name(0), "A")
-    .replace(island.name(1), "B")
-    .replace(island.name(2), "C")
+  samples.plain(describe(Entry { year: 10, event }, samples.sample_island))
 }
 
 test told {

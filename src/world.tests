@@ -23,15 +23,10 @@ test "a conquest moves one province, and leaves a grudge that a marriage ends" {
 }
 
 test "a province that revolts becomes a realm with a color of its own, and can fall again" {
-  revolt: List<Event> = [:revolted(14, 0), :border(14, 0, 14, :revolt), :crowned(14, bors, :rebel)]
+  revolt = samples.rise(14)
   expect Set.of(after(revolt).realms.map((_, realm) => realm.tincture)).size == 3
 
-  conquest: List<Event> = [
-    :reign_ended(14, bors, :deposed),
-    :border(14, 14, 0, :conquest),
-    :fell(14, 0),
-  ]
-  world = after(revolt + [:war(14, 1, :hunger)] + conquest)
+  world = after(revolt + [:war(14, 1, :hunger)] + samples.fall(14))
   expect world.realms.keys() == [0, 1] and world.wars.is_empty() and world.realm(0).grudge is none
 }
 
@@ -87,7 +82,7 @@ test "an event is refused if just one thing about it is wrong" {
 }
 
 test "a realm can't fall with its ruler on the throne" {
-  revolt: List<Event> = [:revolted(14, 0), :border(14, 0, 14, :revolt), :crowned(14, bors, :rebel)]
+  revolt = samples.rise(14)
   expect after(revolt + [:border(14, 14, 0, :conquest), :fell(14, 0)]) fails Impossible { year: 2 }
 }
 

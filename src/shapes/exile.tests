@@ -24,8 +24,9 @@ test "being deposed again in the year of a return isn't told as part of the flig
   scribe.live(1, [:returned(0, ada), :crowned(0, ada, :restored), :reign_ended(0, ada, :deposed)])
 
   evidence = scribe.chronicle.episodes.all[0].thread.evidence(scribe.annals)
-  expect tell(0, ada, evidence, scribe.island).map(sentence => scribe.plain(sentence.text)) == [
-    "In 2, Queen Ada I of A was deposed, aged 22, and fled to the court of B.",
-    "In 12, after ten years abroad, Ada I came home to A.",
-  ]
+  expect tell(0, ada, evidence, samples.sample_island).map(sentence => samples.plain(sentence.text))
+    == [
+      "In 2, Queen Ada I of A was deposed, aged 22, and fled to the court of B.",
+      "In 12, after ten years abroad, Ada I came home to A.",
+    ]
 }

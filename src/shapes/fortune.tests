@@ -98,5 +98,5 @@ fn titles_since_year_2(scribe: Scribe, plot: Plot) -> List<(Int, Text)> {
   episode = scribe.chronicle.episodes.all.first_where(
     each => each.thread.plot == plot and each.thread.first == 2
   ) else return []
-  episode.titles.all.map(title => (title.year, scribe.plain(title.name.text)))
+  episode.titles.all.map(title => (title.year, samples.plain(title.name.text)))
 }
