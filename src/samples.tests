@@ -77,6 +77,14 @@ pub fn Scribe.live(edit self, years: Int, happened: [Event]) {
   }
 }
 
+// Each item has an age's years, and every heading that it has had.
+pub fn Scribe.ages(self) -> List<Text> {
+  @chronicle.ages.all.map(age => {
+    headings = age.headings.all.map(title => "{title.name.text} ({title.year})")
+    plain("{age.first}-{age.last} {headings.join(", ")}")
+  })
+}
+
 // Each item has an episode's years, and every name that it has had.
 pub fn Scribe.episodes(self) -> List<Text> {
   @chronicle.episodes.all.map(episode => {

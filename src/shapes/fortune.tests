@@ -1,4 +1,6 @@
 import /src/events { Means }
+import /src/excerpts { struck_out, told_as }
+import /src/history { History }
 import /src/plots { Plot }
 import /src/samples { Scribe }
 
@@ -99,4 +101,46 @@ fn titles_since_year_2(scribe: Scribe, plot: Plot) -> List<(Int, Text)> {
     each => each.thread.plot == plot and each.thread.first == 2
   ) else return []
   episode.titles.all.map(title => (title.year, samples.plain(title.name.text)))
+}
+
+// Returns the first year of each episode that has that title, or once had it.
+fn beginnings(history: History, title: Str) -> List<Int> {
+  history.chronicle.episodes.all
+    .filter(episode => episode.titles.all.any(each => each.name.text == title))
+    .map(episode => episode.thread.first)
+}
+
+test "a decline isn't announced in a year of victory, or a rise in a year of defeat" {
+  history = samples.run(1, 1000)
+  expect not beginnings(history, "The Decline of Norumber").has(540)
+  expect not beginnings(history, "The Rise of Aldbourne").has(664)
+
+  overreach = told_as(history, "The Overreach of Norumber", "520–540") else panic("it's told")
+  expect struck_out(overreach) == ["The Rise of Norumber, my title from 528 to 540"]
+}
+
+test "a rise that had to wait is named in a later year of gains" {
+  year = each(42..=48)
+  expect beginnings(samples.run(43, year), "The Rise of Hesisle")
+    == if year < 48 { [] } else { [41] }
+}
+
+test "a rise that is over before it can be named has no former title" {
+  waning = told_as(samples.run(178, 40), "The Waxing and Waning of Dunbourne", "22–32")
+    else panic("it's told")
+  expect struck_out(waning).is_empty()
+}
+
+test "a finished rise is only an overreach if the realm conquered something" {
+  waning = told_as(samples.run(401, 65), "The Waxing and Waning of Hesumber", "60–65")
+    else panic("it isn't told")
+  expect waning[0].sentence.evidence.count() == 11
+
+  renamed = told_as(samples.run(15, 155), "The Waxing and Waning of Dunhaven", "117–155")
+    else panic("it isn't told")
+  expect struck_out(renamed) is [rise]
+    and rise.starts_with("The Rise of Dunhaven,")
+    and rise.ends_with(" to 155")
+
+  expect told_as(samples.run(7, 180), "The Overreach of Duntor", "23–53") is not none
 }
