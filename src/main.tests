@@ -71,6 +71,15 @@ fn save_elsewhere(year: Int) {
 
 // ## Starting and stopping
 
+test "README.md's example runs as shown, however long its reader takes to begin" {
+  run_as_written()
+  Env.arguments = ["7", "--folder", "example"]
+  (seconds, leaving) = each((0, "q"), (25, "q"), (130, "q,n"))
+  printed = play("{",".repeat(2 * seconds)}{"[".repeat(seconds / 10 + 1)},N,{enter},S,{leaving}")
+  expect printed.contains("Saved up to year 101.") and io.exists("example/world-7.md")
+  expect play("q").contains("World 7 reached year 101,")
+}
+
 test "with no arguments, a world is drawn from 1 to 999999" {
   run_as_written()
   Env.arguments = []

@@ -139,6 +139,24 @@ test "an opened line shows its events and no others, and marks the chosen one on
   }
 }
 
+test "README.md's example opens the sentence that it shows" {
+  var screen = Screen(years: 4, size: (80, 24))
+  expect screen.press("[N").contains("The Foreign Grave of Elspeth I of Verney")
+  screen.press(enter)
+  (above, below) = screen.page()
+  expect above == [
+    "· In 100, after 18 years abroad, Elspeth I",
+    "of Verney died in exile, aged 22.",
+    "This rests on 2 recorded events:",
+  ]
+  expect below == [
+    "82 Elspeth I fled from Verney to the",
+    "court of Eldmarch.",
+    "100 Elspeth I of Verney died in exile,",
+    "aged 22.",
+  ]
+}
+
 test "the map and the keys close an opened sentence" {
   var screen = Screen(years: 170, size: (80, 24))
   before = screen.press(" ")
