@@ -154,7 +154,7 @@ pub proof fn the_start_of_a_start(first: History, second: History, third: Histor
 }
 
 // No province has changed hands without an event, and every such event has been carried out.
-pub proof fn each_border_is_on_record(history: History, place: Place) {
+pub proof fn each_border_is_in_the_annals(history: History, place: Place) {
   claim history.world.owner(place) == borders.holder(place, place, history.annals.events())
 
   owner_is_holder(history.annals, history.world, place)
