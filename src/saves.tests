@@ -242,7 +242,7 @@ test "nor do saves of past years, made while another copy saves its present" {
 test "whatever fails in a save, the old history or the new one is left" {
   later = samples.run(7, 20)
   earlier = later.as_of(10)
-  keep(10)
+  expect save("kept", earlier) == :saved(10)
   simulate(() => sim.with_crashes(() => try_to_save(later)))
   Disk.restart(Sim.below(9))
 
